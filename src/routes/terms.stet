@@ -1,0 +1,23 @@
+// The routes for what the team has agreed to.
+import error
+import server/http { Request, Response, Staff }
+import server/verbs { Verbs }
+import /src/contract { Contract }
+import /src/state { database }
+
+pub fn add_routes(edit router: http.Router<Text>) {
+  router.read("GET /contract", show_contract)
+
+  // allow(mass-assignment): the team sets every field of the contract.
+  router.write("PUT /contract", set_contract)
+}
+
+fn show_contract(_: Staff<Text>) -> Contract { error.found(database.state().contract) }
+
+fn set_contract(caller: Staff<Text>, request: Request, contract: Contract) -> Response {
+  if contract.fault() is some(fault) { fail error.bad_request("{fault.message}", code: "{fault}") }
+  database.write(request, caller, (state, _) => {
+    state.contract = contract
+    http.empty(204)
+  })
+}
