@@ -1,0 +1,162 @@
+// The paid licenses, and who holds them. The live service and a replay both change them only
+// through the methods here.
+import ./calendar { Day }
+
+const id_bytes = ascii_set("abcdefghijklmnopqrstuvwxyz0123456789.-_+@")
+
+// Upper case is refused, so that two spellings of an address can't be two people.
+pub type PersonId = Text where is_id(it), "must be 1 to 100 of a-z, 0-9 and .-_+@"
+
+fn is_id(text: Str) -> Bool {
+  1 <= text.size <= 100 and text.bytes.all(byte => id_bytes.has(byte))
+}
+
+// The people who maintain one shared library. Those who hold a license are its editors.
+pub type Maintainers = Set<PersonId>
+
+pub data Notice { given: Day, due: Day } where given < due
+
+// A viewer keeps the notice under which they were downgraded.
+pub type Access = editor | on_notice(Notice) | viewer(Notice)
+
+pub data Seat {
+  since: Day,             // when they first held a license
+  asked_on: Day? = none,  // when they last asked to keep it or to have it back
+  access: Access = :editor,
+}
+
+pub fn Seat.is_editor(self) -> Bool { @access is not :viewer(_) }
+
+pub type Source = reused | bought
+
+pub type Pool {
+  pub readonly seats: Map<PersonId, Seat> = Map(),
+  pub readonly editors: Size = 0,
+  pub readonly held: Size = 0,     // the licenses taken on and not yet given up
+  pub readonly minimum: Size = 0,  // the licenses that the contract charges for in any case
+}
+  claim @editors == @seats.values().count(seat => seat.is_editor())
+
+  // Every editor has a license.
+  claim @editors <= @held
+
+pub fn Pool.new() -> Pool { Pool {} }
+
+// The number of licenses that are paid for.
+pub fn Pool.licenses(self) -> Size { max(@held, @minimum) }
+
+pub fn Pool.free(self) -> Int { @licenses() - @editors }
+
+pub fn Pool.is_editor(self, person: PersonId) -> Bool {
+  @seats.get(person) is some(seat) and seat.is_editor()
+}
+
+pub fn Pool.has_editor(self, library: Maintainers) -> Bool {
+  library.any(person => @is_editor(person))
+}
+
+// One more license is in use, and it was bought if and only if none was free.
+spec fn took_one(before: Pool, after: Pool, source: Source) -> Bool {
+  after.editors == before.editors + 1
+    and (source is :bought) == (before.free() == 0)
+    and after.licenses() == before.licenses() + if source is :bought { 1 } else { 0 }
+}
+
+// Gives a license to someone who has none.
+fn Pool.seat(edit self, person: PersonId, since: Day, asked_on: Day?) -> Source {
+  require not @is_editor(person)
+  claim took_one(old self, self, result)
+
+  source: Source = if @free() > 0 { :reused } else { :bought }
+  @seats[person] = Seat { since, asked_on }
+  @editors += 1
+  @held = max(@held, @editors)
+  source
+}
+
+// Adds a person as an editor.
+pub fn Pool.add(edit self, person: PersonId, since: Day) -> Source {
+  require not @seats.has(person)
+  claim took_one(old self, self, result) and @is_editor(person)
+
+  @seat(person, since, none)
+}
+
+pub type Answer = already_editor | notice_withdrawn | restored(Source)
+
+// The quick way back: whoever asks is an editor at once, with no notice hanging over them.
+pub fn Pool.ask(edit self, person: PersonId, today: Day) -> Answer {
+  require @seats.has(person)
+  claim @seats.get(person) is some(seat) and seat.access is :editor
+  claim every other: PersonId {
+    other == person or @seats.get(other) == (old @seats).get(other)
+  }
+
+  claim (result is :restored(_)) == not (old self).is_editor(person)
+  claim if result is :restored(source) {
+    took_one(old self, self, source)
+  } else {
+    @licenses() == (old self).licenses() and @editors == old @editors
+  }
+
+  Seat { since, access, .. } = @seats[person]
+  if access is :viewer(_) { return :restored(@seat(person, since, today)) }
+  @seats[person] = Seat { since, asked_on: today }
+  if access is :editor { :already_editor } else { :notice_withdrawn }
+}
+
+// Puts an editor on notice, or with none, takes them off it.
+pub fn Pool.set_notice(edit self, person: PersonId, notice: Notice?) {
+  require @is_editor(person)
+  claim every anyone: PersonId { @is_editor(anyone) == (old self).is_editor(anyone) }
+  claim @licenses() == (old self).licenses() and @editors == old @editors
+
+  access: Access = if notice is some(given) { :on_notice(given) } else { :editor }
+  @seats[person] = Seat { ..@seats[person], access }
+}
+
+pub fn Pool.is_only_editor(self, person: PersonId, library: Maintainers) -> Bool {
+  library.has(person)
+    and @is_editor(person)
+    and library.all(other => other == person or not @is_editor(other))
+}
+
+// Makes a person a viewer, and returns true, if their notice has run out and no library depends on
+// them. This is the only way to lose a license.
+pub fn Pool.downgrade(edit self, person: PersonId, libraries: [Maintainers], today: Day) -> Bool {
+  claim result
+    == ((old @seats).get(person)?.access is some(:on_notice(notice))
+      and notice.due <= today
+      and not libraries.any(library => (old self).is_only_editor(person, library)))
+  claim if result { not @is_editor(person) } else { identical(self, old self) }
+  claim every other: PersonId {
+    other == person or @seats.get(other) == (old @seats).get(other)
+  }
+
+  claim @licenses() == (old self).licenses()
+
+  // No library is left with nobody who can edit it.
+  claim every library in libraries {
+    if (old self).has_editor(library) { @has_editor(library) }
+  }
+
+  seat = @seats.get(person) else return false
+  :on_notice(notice) = seat.access else return false
+  if today < notice.due { return false }
+  if libraries.any(library => @is_only_editor(person, library)) { return false }
+  @seats[person] = Seat { ..seat, access: :viewer(notice) }
+  @editors -= 1
+  true
+}
+
+// Starts a billing period. If the contract allows it, the free licenses above its minimum go.
+pub fn Pool.start_period(edit self, minimum: Size, may_reduce: Bool) {
+  claim @licenses() == max(minimum, if may_reduce { @editors } else { (old self).licenses() })
+  claim identical(@seats, old @seats)
+
+  @held = if may_reduce { @editors } else { @licenses() }
+  @minimum = minimum
+}
+
+// Corrects the current period's minimum. Licenses that only a mistaken one called for go with it.
+pub fn Pool.set_minimum(edit self, minimum: Size) { @minimum = minimum }
