@@ -1,0 +1,48 @@
+// The activity that is known on one day. Decisions read activity only from here, and this can't
+// hold anything that came to light later.
+import ./calendar { Day }
+import ./pool { PersonId }
+
+// A day on which someone edited. A day's activity is known on the next day at the earliest.
+pub data Edit { day: Day, known_on: Day } where day < known_on
+
+pub type Known {
+  pub readonly today: Day,
+  pub readonly first_day: Day? = none,       // the day of the earliest edit by anyone
+  pub readonly through: Day? = none,         // the last day whose activity is complete
+  edits: Map<PersonId, List<Edit>> = Map(),  // in order of day, with no day twice
+}
+  claim every _, list in @edits {
+    every edit_day in list { edit_day.known_on <= @today }
+  }
+  claim if @through is some(day) { day < @today }
+
+pub fn Known.new(today: Day) -> Known { Known { today } }
+
+pub fn Known.advance_to(edit self, today: Day) {
+  proved require today >= @today
+
+  @today = today
+}
+
+pub fn Known.complete_through(edit self, day: Day) {
+  proved require day < @today
+
+  @through = max(day, @through else day)
+}
+
+pub fn Known.learn(edit self, person: PersonId, news: Edit) {
+  proved require news.known_on <= @today
+
+  @first_day = min(news.day, @first_day else news.day)
+  edit list = @edits.get_or_insert(person, [])
+  at = list.partition_point(earlier => earlier.day < news.day)
+  if list.get(at)?.day != some(news.day) { list.insert(at, news) }
+}
+
+// Returns the days on which a person is known to have edited, earliest first.
+pub fn Known.edits_by(self, person: PersonId) -> [Edit] {
+  claim every each_edit in result { each_edit.known_on <= @today }
+
+  @edits.get(person) else []
+}
