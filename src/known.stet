@@ -8,14 +8,21 @@ pub data Edit { day: Day, known_on: Day } where day < known_on
 
 pub type Known {
   pub readonly today: Day,
-  pub readonly first_day: Day? = none,       // the day of the earliest edit by anyone
-  pub readonly through: Day? = none,         // the last day whose activity is complete
-  edits: Map<PersonId, List<Edit>> = Map(),  // in order of day, with no day twice
+  pub readonly first_day: Day? = none,  // the day of the earliest edit by anyone
+  pub readonly through: Day? = none,    // the last day whose activity is complete
+  edits: Map<PersonId, List<Edit>> = Map(),
 }
   claim every _, list in @edits {
     every edit_day in list { edit_day.known_on <= @today }
   }
+  claim every _, list in @edits { is_in_order(list) }
   claim if @through is some(day) { day < @today }
+
+spec fn is_in_order(list: [Edit]) -> Bool {
+  every i in 0..list.size {
+    every j in 0..i { list[j].day < list[i].day }
+  }
+}
 
 pub fn Known.new(today: Day) -> Known { Known { today } }
 
@@ -45,4 +52,10 @@ pub fn Known.edits_by(self, person: PersonId) -> [Edit] {
   claim every each_edit in result { each_edit.known_on <= @today }
 
   @edits.get(person) else []
+}
+
+pub fn Known.has_edited_since(self, person: PersonId, day: Day) -> Bool {
+  claim result == @edits_by(person).any(each_edit => each_edit.day >= day)
+
+  @edits_by(person).last() is some(last) and last.day >= day
 }

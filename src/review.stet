@@ -1,0 +1,128 @@
+// The review, which applies a policy to the pool on one day. The live service runs it every night
+// and whenever its inputs change, and a replay runs it for each day of the past.
+import ./contract { Period }
+import ./event { Event }
+import ./known { Known }
+import ./policy { Policy }
+import ./pool { Maintainers, Notice, PersonId, Pool, Seat }
+
+// Everything that a review may go by.
+pub data Facts {
+  policy: read Policy,
+  known: read Known,
+  libraries: [Maintainers],
+  periods: [Period],
+}
+
+pub fn review(edit pool: Pool, facts: Facts) -> List<Event> {
+  claim every library in facts.libraries {
+    if (old pool).has_editor(library) { pool.has_editor(library) }
+  }
+
+  claim every person: PersonId {
+    if (old pool).is_editor(person) and not pool.is_editor(person) {
+      was_warned_and_stayed_away((old pool).seats[person], person, facts.known)
+    }
+  }
+
+  // A notice is never backdated, or shorter than the policy's.
+  claim every person, seat in pool.seats {
+    if seat.access is :on_notice(notice) and (old pool).seats.get(person) != some(seat) {
+      notice.given == facts.known.today and notice.due >= notice.given + facts.policy.notice_days
+    }
+  }
+
+  // The review never ends with a license that it bought and another that is free.
+  claim pool.licenses() == (old pool).licenses() or pool.free() == 0
+
+  // Downgrades come first, so that their licenses are there to reuse.
+  var events = List<Event>()
+  downgrade_due(edit pool, facts, edit events)
+  restore_active(edit pool, facts.known, edit events)
+  update_notices(edit pool, facts, edit events)
+  events
+}
+
+// Their notice has run out, all of its days' activity is known, and none of that is theirs.
+spec fn was_warned_and_stayed_away(seat: Seat, person: PersonId, known: Known) -> Bool {
+  seat.access is :on_notice(notice)
+    and notice.due <= known.today
+    and known.through is some(through)
+    and through >= notice.due - 1
+    and every each_edit in known.edits_by(person) { each_edit.day < notice.given }
+}
+
+fn Facts.reclaims(self, person: PersonId, seat: Seat) -> Bool {
+  @policy.reclaims(@policy.habit(@known, person, seat))
+}
+
+fn Facts.upholds(self, notice: Notice, person: PersonId, seat: Seat) -> Bool {
+  not @known.has_edited_since(person, notice.given) and @reclaims(person, seat)
+}
+
+fn Facts.is_due(self, person: PersonId, seat: Seat) -> Bool {
+  :on_notice(notice) = seat.access else return false
+  through = @known.through else return false
+  through >= notice.due - 1 and @upholds(notice, person, seat)
+}
+
+// The longest idle go first, so that a library keeps whichever of its editors worked last.
+fn downgrade_due(edit pool: Pool, facts: Facts, edit events: List<Event>) {
+  var due = pool.seats.filter_map((person, seat) => {
+    if not facts.is_due(person, seat) { return none }
+    (-facts.policy.habit(facts.known, person, seat).idle_days, copy person)
+  })
+
+  due.sort()
+  for (_, person) in due {
+    if pool.downgrade(person, facts.libraries, facts.known.today) {
+      events.push(:downgraded(person))
+    }
+  }
+}
+
+// An edit by a viewer shows that their downgrade was a mistake, or that they're back at work.
+fn restore_active(edit pool: Pool, known: Known, edit events: List<Event>) {
+  active = pool.seats.filter_map((person, seat) => {
+    :viewer(notice) = seat.access else return none
+    if known.has_edited_since(person, notice.given) { copy person } else { none }
+  })
+
+  for person in active {
+    if pool.ask(person, known.today) is :restored(source) { events.push(:restored(person, source)) }
+  }
+}
+
+fn update_notices(edit pool: Pool, facts: Facts, edit events: List<Event>) {
+  needed = only_editors(pool, facts.libraries)
+  for person, seat in copy pool.seats {
+    match seat.access {
+      :editor => if facts.reclaims(person, seat) and not needed.has(person) {
+        notice = facts.policy.notice(facts.known.today, facts.periods)
+        pool.set_notice(person, notice)
+        events.push(:notice_given(person, notice.due))
+      }
+      :on_notice(notice) => if needed.has(person) or not facts.upholds(notice, person, seat) {
+        pool.set_notice(person, none)
+        events.push(:notice_withdrawn(person))
+      }
+      :viewer(_) => {}
+    }
+  }
+}
+
+// Returns everyone who is the only editor of some library.
+pub fn only_editors(pool: Pool, libraries: [Maintainers]) -> Set<PersonId> {
+  Set.of(libraries.filter_map(library => only_editor(pool, library)))
+}
+
+fn only_editor(pool: Pool, library: Maintainers) -> PersonId? {
+  var found: PersonId? = none
+  for person in library {
+    if not pool.is_editor(person) { continue }
+    if found is not none { return none }
+    found = person
+  }
+
+  found
+}
