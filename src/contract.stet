@@ -67,3 +67,5 @@ pub fn Contract.periods(self) -> List<Period> {
 
   periods
 }
+
+pub fn Period.covers(self, day: Day) -> Bool { @start <= day < @end }

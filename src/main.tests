@@ -1,5 +1,6 @@
 // These tests run the real server on a simulated network, disk and clock. It starts on Monday
 // 2027-03-01, at six in the morning in Brazil.
+import json
 import server/scenarios { TestClient, anonymous, as_user, kill, start }
 
 const team_token = "a-token-for-the-design-system-team"
@@ -27,5 +28,61 @@ test "the contract is checked, kept from strangers, and outlasts a crash" with s
     kill()
     start([])
     expect team().get("/contract").json_at("terms.0.price") == "270.00"
+  })
+}
+
+fn add_people(since: Str, ids: [Str]) {
+  people = ids.map(id => json.object().put("id", id).put("editor_since", since).finish())
+  expect team().post("/people", "\{\"people\":[{people.join(",")}]}").status() == 204
+}
+
+fn licenses() -> (Int, Int) {
+  reply = team().get("/licenses")
+  (reply.int_at("paid"), reply.int_at("free"))
+}
+
+data FeedItem {
+  date: Text,
+  kind: Text,
+  person: Text? = none,
+  license: Text? = none,
+  by: Int? = none,
+}
+
+data Feed is json.Json { events: List<FeedItem> }
+
+// Returns the events after a number, each as a line such as "2027-03-01 added ana reused".
+fn feed(after: Int) -> List<Text> {
+  json.decode<Feed>(team().get("/events?after={after}").body).events.map(it => {
+    details = [it.person, it.license, it.by.map(by => "{by}")].filter_map(detail => copy detail)
+    "{it.date} {it.kind} {details.join(" ")}"
+  })
+}
+
+test "a new editor takes a license that the contract already pays for" with scenarios {
+  with_server(() => {
+    add_people("2026-10-01", ["ana"])
+    with_minimum = quarterly.replace("270.00", `270.00,"minimum_licenses":2`)
+    expect team().put("/contract", with_minimum).status() == 204
+    expect licenses() == (2, 1)
+
+    add_people("2027-03-01", ["ana", "bia", "caio"])
+    expect licenses() == (3, 0)
+    expect feed(0) == [
+      "2027-03-01 imported ana",
+      "2027-03-01 licenses_changed 1",
+      "2027-03-01 added bia reused",
+      "2027-03-01 added caio bought",
+    ]
+
+    expect team().get("/events?after=1&limit=1").int_at("events.size") == 1
+  })
+}
+
+test "a list of people with one bad date adds nobody" with scenarios {
+  with_server(() => {
+    people = `{"people":[{"id":"ana"},{"id":"bia","editor_since":"2027-03-02"}]}`
+    expect team().post("/people", people).text_at("error") == "future"
+    expect licenses() == (0, 0)
   })
 }

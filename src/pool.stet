@@ -1,5 +1,6 @@
 // The paid licenses, and who holds them. The live service and a replay both change them only
 // through the methods here.
+import server/store
 import ./calendar { Day }
 
 const id_bytes = ascii_set("abcdefghijklmnopqrstuvwxyz0123456789.-_+@")
@@ -39,6 +40,8 @@ pub type Pool {
 
   // Every editor has a license.
   claim @editors <= @held
+
+pub Pool is store.Row
 
 pub fn Pool.new() -> Pool { Pool {} }
 
@@ -80,6 +83,13 @@ pub fn Pool.add(edit self, person: PersonId, since: Day) -> Source {
   claim took_one(old self, self, result) and @is_editor(person)
 
   @seat(person, since, none)
+}
+
+// Records that a person has held a license since an earlier day than was thought.
+pub fn Pool.backdate(edit self, person: PersonId, since: Day) {
+  require @seats.has(person)
+
+  @seats[person].since = min(@seats[person].since, since)
 }
 
 pub type Answer = already_editor | notice_withdrawn | restored(Source)

@@ -1,15 +1,41 @@
 // The stored data, and the rules that every change to it has to pass.
 import server/saved_state { Tx }
 import server/store
-import ./contract { Contract }
+import ./calendar { Day }
+import ./contract { Contract, Period }
+import ./event { Event }
+import ./pool { Pool }
 
-pub type State { pub contract: Contract? = none }
+pub data Entry { day: Day, event: Event }
+
+pub type State {
+  pub contract: Contract? = none,
+  pub pool: Pool = Pool(),
+  pub feed: store.Table<Int, Entry> = store.Table(),  // numbered from 1
+}
+
 pub State is store.Tables
 
 pub const database = saved_state.Database<State>.new()
 
+const max_people = 5_000
+
+pub fn State.periods(self) -> List<Period> { @contract?.periods() else [] }
+
 pub State is saved_state.Stored {
-  fn rules(_before: State, after: State, edit tx: Tx) {
+  fn rules(before: State, after: State, edit tx: Tx) {
     tx.guard_rule("the contract is sound", after.contract?.fault() is none)
+    tx.guard_rule("the feed only grows", after.feed.all_old_rows(before.feed, _ => false))
+    tx.guard_rule(
+      "a license is bought only if none is free",
+      after.pool.licenses() <= max(before.pool.licenses(), after.pool.minimum)
+        or after.pool.free() == 0,
+    )
+
+    tx.guard_rule(
+      "the team has a limited size",
+      after.pool.seats.size <= max_people,
+      message: "There can be at most 5,000 people.",
+    )
   }
 }

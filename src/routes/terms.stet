@@ -2,7 +2,9 @@
 import error
 import server/http { Request, Response, Staff }
 import server/verbs { Verbs }
+import /src/calendar { day_at }
 import /src/contract { Contract }
+import /src/live
 import /src/state { database }
 
 pub fn add_routes(edit router: http.Router<Text>) {
@@ -16,8 +18,8 @@ fn show_contract(_: Staff<Text>) -> Contract { error.found(database.state().cont
 
 fn set_contract(caller: Staff<Text>, request: Request, contract: Contract) -> Response {
   if contract.fault() is some(fault) { fail error.bad_request("{fault.message}", code: "{fault}") }
-  database.write(request, caller, (state, _) => {
-    state.contract = contract
+  database.write(request, caller, (state, tx) => {
+    live.set_contract(edit state, contract, day_at(tx.now))
     http.empty(204)
   })
 }
