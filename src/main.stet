@@ -7,12 +7,14 @@ import server/config
 import server/http
 import server/saved_state
 import ./access
+import ./routes/libraries
 import ./routes/people
 import ./routes/reports
 import ./routes/terms
 import ./state { database }
 
 fn add_routes(edit router: http.Router<Text>) {
+  libraries.add_routes(edit router)
   people.add_routes(edit router)
   reports.add_routes(edit router)
   terms.add_routes(edit router)

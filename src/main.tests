@@ -86,3 +86,20 @@ test "a list of people with one bad date adds nobody" with scenarios {
     expect licenses() == (0, 0)
   })
 }
+
+fn set_library(name: Str, maintainers: [Text], since: Str = "2026-10-01") -> scenarios.Reply {
+  body = json.object().put("maintainers", maintainers).put("since", since).finish()
+  team().put("/libraries/{name}", body)
+}
+
+test "a library is maintained by people who have been added" with scenarios {
+  with_server(() => {
+    add_people("2026-10-01", ["ana", "bia"])
+    expect set_library("icons", ["ana", "zeca"]).text_at("error") == "unknown_person"
+    expect set_library("icons", ["ana"], "2027-03-02").text_at("error") == "future"
+    expect set_library("icons", ["ana"]).status() == 204
+    expect set_library("icons", ["bia", "bia"], "2027-01-01").status() == 204
+    expect team().get("/libraries").json_at("libraries")
+      == `[{"name":"icons","maintainers":["bia"],"editors":["bia"]}]`
+  })
+}

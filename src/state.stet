@@ -4,14 +4,16 @@ import server/store
 import ./calendar { Day }
 import ./contract { Contract, Period }
 import ./event { Event }
-import ./pool { Pool }
+import ./library { Library }
+import ./pool { Maintainers, Pool }
 
 pub data Entry { day: Day, event: Event }
 
 pub type State {
   pub contract: Contract? = none,
   pub pool: Pool = Pool(),
-  pub feed: store.Table<Int, Entry> = store.Table(),  // numbered from 1
+  pub libraries: store.Table<Text, Library> = store.Table(),  // by name
+  pub feed: store.Table<Int, Entry> = store.Table(),          // numbered from 1
 }
 
 pub State is store.Tables
@@ -19,13 +21,24 @@ pub State is store.Tables
 pub const database = saved_state.Database<State>.new()
 
 const max_people = 5_000
+const max_libraries = 500
 
 pub fn State.periods(self) -> List<Period> { @contract?.periods() else [] }
+
+// Returns each library's current maintainers.
+pub fn State.maintainers(self) -> List<Maintainers> {
+  @libraries.all().map(row => row.value().maintainers())
+}
 
 pub State is saved_state.Stored {
   fn rules(before: State, after: State, edit tx: Tx) {
     tx.guard_rule("the contract is sound", after.contract?.fault() is none)
     tx.guard_rule("the feed only grows", after.feed.all_old_rows(before.feed, _ => false))
+    tx.guard_rule(
+      "no downgrade takes a library's last editor",
+      after.maintainers().all(it => after.pool.has_editor(it) or not before.pool.has_editor(it)),
+    )
+
     tx.guard_rule(
       "a license is bought only if none is free",
       after.pool.licenses() <= max(before.pool.licenses(), after.pool.minimum)
@@ -34,8 +47,8 @@ pub State is saved_state.Stored {
 
     tx.guard_rule(
       "the team has a limited size",
-      after.pool.seats.size <= max_people,
-      message: "There can be at most 5,000 people.",
+      after.pool.seats.size <= max_people and after.libraries.size() <= max_libraries,
+      message: "There can be at most 5,000 people and 500 libraries.",
     )
   }
 }

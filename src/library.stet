@@ -1,0 +1,31 @@
+// A shared library, and who has maintained it over time.
+import ./calendar { Day }
+import ./pool { Maintainers }
+
+pub data Version { since: Day, maintainers: Maintainers }
+pub data Library { versions: List<Version> = [] }  // earliest first
+
+// Records who maintains it from a day on, in place of whatever was recorded for those days.
+pub fn Library.set(edit self, since: Day, take maintainers: Maintainers) {
+  @versions.retain(version => version.since < since)
+  if @versions.last()?.maintainers != some(maintainers) {
+    @versions.push(Version { since, maintainers })
+  }
+}
+
+pub fn Library.maintainers_on(self, day: Day) -> Maintainers {
+  @versions.last_where(version => version.since <= day)?.maintainers else Set()
+}
+
+pub fn Library.maintainers(self) -> Maintainers { @versions.last()?.maintainers else Set() }
+
+test "a library remembers who maintained it on each day" {
+  var library = Library {}
+  library.set(10, Set.of(["ana"]))
+  library.set(30, Set.of(["caio"]))
+  library.set(20, Set.of(["bia"]))
+  library.set(25, Set.of(["bia"]))
+  expect [9, 19, 20, 30].map(day => library.maintainers_on(day).keys().join(","))
+    == ["", "ana", "bia", "bia"]
+  expect library.versions.size == 2
+}

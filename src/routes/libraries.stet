@@ -1,0 +1,50 @@
+// The routes for shared libraries.
+import error
+import json { Json }
+import time { Date }
+import server/http { Request, Response, Staff }
+import server/verbs { Verbs }
+import /src/calendar { day_at }
+import /src/library { Library }
+import /src/pool { PersonId }
+import /src/state { database }
+
+pub fn add_routes(edit router: http.Router<Text>) {
+  router.read("GET /libraries", list_libraries)
+  router.write("PUT /libraries/:name", set_library)
+}
+
+type Name = Text where 1 <= it.size <= 200
+type People = List<PersonId> where it.size <= 100, "can have at most 100 people"
+data NewVersion is Json { maintainers: People, since: Date? = none }
+
+fn set_library(caller: Staff<Text>, request: Request, name: Name, new: NewVersion) -> Response {
+  database.write(request, caller, (state, tx) => {
+    today = day_at(tx.now)
+    since = new.since?.day_number() else today
+    error.check(since <= today, "since is in the future.", code: "future")
+    for index, person in new.maintainers {
+      is_known = state.pool.seats.has(person)
+      error.check(is_known, "maintainers[{index}] hasn't been added.", code: "unknown_person")
+    }
+
+    var library = state.libraries.get(name) else Library {}
+    library.set(since, Set.of(new.maintainers))
+    state.libraries.put(name, library)
+    http.empty(204)
+  })
+}
+
+data LibraryView { name: Text, maintainers: List<PersonId>, editors: List<PersonId> }
+data Libraries is Json { libraries: List<LibraryView> }
+
+fn list_libraries(_: Staff<Text>, request: Request) -> Libraries {
+  database.read(request, state => {
+    libraries = state.libraries.all().to_list().map(((name, library)) => {
+      maintainers = library.maintainers().keys()
+      LibraryView { name, maintainers, editors: maintainers.filter(it => state.pool.is_editor(it)) }
+    })
+
+    Libraries { libraries }
+  })
+}
