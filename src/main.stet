@@ -8,6 +8,7 @@ import server/http
 import server/saved_state
 import ./access
 import ./routes/libraries
+import ./routes/loading
 import ./routes/people
 import ./routes/reports
 import ./routes/terms
@@ -15,6 +16,7 @@ import ./state { database }
 
 fn add_routes(edit router: http.Router<Text>) {
   libraries.add_routes(edit router)
+  loading.add_routes(edit router)
   people.add_routes(edit router)
   reports.add_routes(edit router)
   terms.add_routes(edit router)

@@ -103,3 +103,40 @@ test "a library is maintained by people who have been added" with scenarios {
       == `[{"name":"icons","maintainers":["bia"],"editors":["bia"]}]`
   })
 }
+
+fn load(rows: Str, query: Str = "") -> scenarios.Reply {
+  team().post("/activity{query}", "person,date\n{rows}", :text)
+}
+
+test "a file of activity is complete through yesterday, unless the team says otherwise"
+    with scenarios {
+  with_server(() => {
+    add_people("2026-10-01", ["ana"])
+    expect load("ana,2027-01-05\n", "?through=2027-01-31").body
+      == `{"rows":1,"activity_through":"2027-01-31"}`
+    expect load("").text_at("activity_through") == "2027-02-28"
+    expect load("", "?through=2027-03-01").text_at("error") == "future"
+    expect load("", "?through=").status() == 400
+  })
+}
+
+test "a file with a bad line is refused, and the reply says which" with scenarios {
+  with_server(() => {
+    add_people("2026-10-01", ["ana"])
+    for bad in [
+      "zeca,2027-01-05,",
+      "ana,2027-03-02,",
+      "ana,2026-09-30,",
+      "ana,2027-02-30,",
+      "ana,2027-01-05,2027-01-04",
+      "ana,2027-01-05,2027-03-02",
+      "ana",
+    ] {
+      reply = team().post("/activity", "person,date,known_on\nana,2027-01-04,\n{bad}\n", :text)
+      expect reply.status() == 400 and reply.text_at("message").lower_ascii().contains("line 3")
+    }
+
+    expect team().post("/activity", each("", "<html>"), :text).status() == 400
+    expect load("", "?through=2027-01-01").text_at("activity_through") == "2027-01-01"
+  })
+}

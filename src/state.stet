@@ -1,6 +1,7 @@
 // The stored data, and the rules that every change to it has to pass.
 import server/saved_state { Tx }
 import server/store
+import ./activity { Activity }
 import ./calendar { Day }
 import ./contract { Contract, Period }
 import ./event { Event }
@@ -12,6 +13,7 @@ pub data Entry { day: Day, event: Event }
 pub type State {
   pub contract: Contract? = none,
   pub pool: Pool = Pool(),
+  pub activity: Activity = Activity(),
   pub libraries: store.Table<Text, Library> = store.Table(),  // by name
   pub feed: store.Table<Int, Entry> = store.Table(),          // numbered from 1
 }

@@ -1,0 +1,35 @@
+fn reports(days: [Int]) -> List<Report> { days.map(day => Report { day }) }
+
+fn known_edits(activity: Activity, today: Day, latest: Size = 100) -> List<(Int, Int)> {
+  activity.known_today(["ana"], today, latest).edits_by("ana").map(it => (it.day, it.known_on))
+}
+
+test "history is known day by day, and later edits from the day that they're loaded" {
+  var activity = Activity()
+  activity.record("ana", reports([90, 10, 10]) + [Report { day: 20, known_on: 50 }], 100)
+  activity.complete_through(99, 100)
+  activity.record("ana", reports([30, 90, 101]), 107)
+  activity.record("ana", reports([101]), 110)
+  expect known_edits(activity, 110) == [(10, 11), (20, 50), (30, 31), (90, 91), (101, 107)]
+}
+
+test "today's edit is known tomorrow" {
+  var activity = Activity()
+  activity.record("ana", reports([100]), 100)
+  expect known_edits(activity, 100) == [] and known_edits(activity, 101) == [(100, 101)]
+}
+
+test "a review is given the first edit and the latest, across pages" {
+  var activity = Activity()
+  activity.record("ana", reports([1, 2, 400, 731, 732, 1500]), 2000)
+  activity.record("ana.maria", reports([1600]), 2000)
+  expect known_edits(activity, 2000, latest: 3).map(it => it.0) == [1, 731, 732, 1500]
+}
+
+test "loading old activity doesn't make newer days incomplete" {
+  var activity = Activity()
+  expect activity.through() is none
+  activity.complete_through(99, 100)
+  activity.complete_through(50, 101)
+  expect activity.through() == 99
+}
