@@ -3,6 +3,7 @@ import ./calendar { Day }
 import ./contract { Contract }
 import ./event { Event }
 import ./pool { PersonId }
+import ./review { Facts }
 import ./state { Entry, State }
 
 fn publish(edit state: State, today: Day, take event: Event) {
@@ -26,4 +27,26 @@ pub fn add_person(edit state: State, person: PersonId, since: Day, today: Day) {
   if state.pool.seats.has(person) { return state.pool.backdate(person, since) }
   source = state.pool.add(person, since)
   publish(edit state, today, if since < today { :imported(person) } else { :added(person, source) })
+}
+
+pub fn run_review(edit state: State, today: Day) {
+  (known, libraries, periods) = (state.known(today), state.maintainers(), state.periods())
+  facts = Facts { policy: state.policy, known, libraries, periods }
+  for event in review.review(edit state.pool, facts) { publish(edit state, today, event) }
+}
+
+// Runs at midnight, or as soon after as the service is up.
+pub fn start_day(edit state: State, today: Day) {
+  before = state.pool.licenses()
+  if state.periods().first_where(it => it.covers(today)) is some(period) {
+    if period.start == today {
+      state.pool.start_period(period.minimum, period.may_reduce)
+    } else if period.minimum != state.pool.minimum {
+      // The service was down on the billing date, so it's too late to give anything up.
+      state.pool.start_period(period.minimum, false)
+    }
+  }
+
+  publish_licenses(edit state, today, before)
+  run_review(edit state, today)
 }

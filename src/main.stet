@@ -5,14 +5,19 @@ import settings
 import system
 import server/config
 import server/http
-import server/saved_state
+import server/jobs
+import server/saved_state { Tx }
 import ./access
+import ./calendar
+import ./live
 import ./routes/libraries
 import ./routes/loading
 import ./routes/people
 import ./routes/reports
 import ./routes/terms
-import ./state { database }
+import ./state { State, database }
+
+fn start_day(edit state: State, edit tx: Tx) { live.start_day(edit state, calendar.day_at(tx.now)) }
 
 fn add_routes(edit router: http.Router<Text>) {
   libraries.add_routes(edit router)
@@ -20,6 +25,7 @@ fn add_routes(edit router: http.Router<Text>) {
   people.add_routes(edit router)
   reports.add_routes(edit router)
   terms.add_routes(edit router)
+  router.background(() => jobs.daily(database, "start the day", calendar.brasilia(), start_day))
   router.health("/healthz", () => true)
 }
 

@@ -1,7 +1,8 @@
 // These tests run the real server on a simulated network, disk and clock. It starts on Monday
 // 2027-03-01, at six in the morning in Brazil.
 import json
-import server/scenarios { TestClient, anonymous, as_user, kill, start }
+import time
+import server/scenarios { TestClient, anonymous, as_user, day, kill, start, wait }
 
 const team_token = "a-token-for-the-design-system-team"
 
@@ -138,5 +139,97 @@ test "a file with a bad line is refused, and the reply says which" with scenario
 
     expect team().post("/activity", each("", "<html>"), :text).status() == 400
     expect load("", "?through=2027-01-01").text_at("activity_through") == "2027-01-01"
+  })
+}
+
+fn set_policy(policy: Str) { expect team().put("/policy", policy).status() == 204 }
+
+// Ana edits every day, Bia once a month, and Caio stopped in October. Adding them is events 1 to 3.
+fn set_up_team() {
+  expect team().put("/contract", quarterly).status() == 204
+  add_people("2026-10-01", ["ana", "bia", "caio"])
+  daily = List.filled_by(28, i => "ana,2027-02-{(i + 1).zero_pad(2)}\n").join("")
+  expect load("{daily}bia,2027-01-05\nbia,2027-02-05\ncaio,2026-10-01\n").status() == 200
+}
+
+// Lets days pass, and then loads their activity, which is only Ana's.
+fn pass_days(count: Int) {
+  wait(day * count)
+  expect load("ana,{time.date(Clock.now() - day)}\n").status() == 200
+}
+
+test "people are told apart by rhythm, and nobody gets notice until there's a policy"
+    with scenarios {
+  with_server(() => {
+    set_up_team()
+    people = team().get("/people")
+    expect [0, 1, 2].map(i => people.text_at("people.{i}.rhythm"))
+      == ["daily", "monthly", "stopped"]
+    expect feed(3) == [] and team().get("/policy").text_at("reclaim") == "nobody"
+    expect team().put("/policy", `{"reclaim":"stopped","notice_days":0}`).status() == 400
+    expect team().put("/policy", `{"reclaim":"stopped","window_days":5}`).status() == 400
+  })
+}
+
+test "an idle license is reclaimed with notice, reused, or given up on the billing date"
+    with scenarios {
+  with_server(() => {
+    set_up_team()
+    set_policy(`{"reclaim":"stopped_and_monthly"}`)
+    expect team().get("/people").text_at("people.2.downgrade_on") == "2027-03-08"
+    pass_days(6)
+    expect licenses() == (3, 0)
+    pass_days(1)
+    add_people("2027-03-08", ["davi"])
+    wait(day * 23)
+    expect licenses() == (3, 1)
+    wait(day)
+    expect feed(3) == [
+      "2027-03-01 notice_given bia",
+      "2027-03-01 notice_given caio",
+      "2027-03-08 downgraded caio",
+      "2027-03-08 downgraded bia",
+      "2027-03-08 added davi reused",
+      "2027-04-01 licenses_changed -1",
+    ]
+  })
+}
+
+test "nobody is downgraded while activity isn't being loaded" with scenarios {
+  with_server(() => {
+    set_up_team()
+    set_policy(`{"reclaim":"stopped"}`)
+    wait(day * 20)
+    expect load("caio,2027-03-04\n").status() == 200
+    expect feed(3) == ["2027-03-01 notice_given caio", "2027-03-21 notice_withdrawn caio"]
+  })
+}
+
+test "a library's only editor is kept until it has another" with scenarios {
+  with_server(() => {
+    set_up_team()
+    set_policy(`{"reclaim":"stopped"}`)
+    expect set_library("icons", ["caio"]).status() == 204
+    pass_days(10)
+    expect team().get("/people").json_at("people.2.is_only_editor") == "true"
+    expect set_library("icons", ["caio", "ana"], "2027-03-11").status() == 204
+    pass_days(7)
+    expect feed(4) == [
+      "2027-03-01 notice_withdrawn caio",
+      "2027-03-11 notice_given caio",
+      "2027-03-18 downgraded caio",
+    ]
+  })
+}
+
+test "a billing date that the service was down for gives up nothing" with scenarios {
+  with_server(() => {
+    terms = `270.00,"minimum_licenses":5},{"from":"2027-04-01","price":300,"minimum_licenses":1`
+    expect team().put("/contract", quarterly.replace("270.00", terms)).status() == 204
+    kill()
+    wait(day * 33)
+    start([])
+    wait(1h)
+    expect licenses() == (5, 5)
   })
 }

@@ -2,16 +2,19 @@
 import server/saved_state { Tx }
 import server/store
 import ./activity { Activity }
-import ./calendar { Day }
+import ./calendar { Day, day_at }
 import ./contract { Contract, Period }
 import ./event { Event }
+import ./known { Known }
 import ./library { Library }
+import ./policy { Policy }
 import ./pool { Maintainers, Pool }
 
 pub data Entry { day: Day, event: Event }
 
 pub type State {
   pub contract: Contract? = none,
+  pub policy: Policy = Policy { reclaim: :nobody },
   pub pool: Pool = Pool(),
   pub activity: Activity = Activity(),
   pub libraries: store.Table<Text, Library> = store.Table(),  // by name
@@ -32,7 +35,13 @@ pub fn State.maintainers(self) -> List<Maintainers> {
   @libraries.all().map(row => row.value().maintainers())
 }
 
+pub fn State.known(self, today: Day) -> Known {
+  @activity.known_today(@pool.seats.keys(), today, @policy.daily_edit_days)
+}
+
 pub State is saved_state.Stored {
+  keeps_jobs = true
+
   fn rules(before: State, after: State, edit tx: Tx) {
     tx.guard_rule("the contract is sound", after.contract?.fault() is none)
     tx.guard_rule("the feed only grows", after.feed.all_old_rows(before.feed, _ => false))
@@ -41,6 +50,14 @@ pub State is saved_state.Stored {
       after.maintainers().all(it => after.pool.has_editor(it) or not before.pool.has_editor(it)),
     )
 
+    today = day_at(tx.now)
+    had_notice = before.pool.seats.all((person, seat) => match seat.access {
+      :editor => after.pool.is_editor(person)
+      :on_notice(notice) => after.pool.is_editor(person) or notice.due <= today
+      :viewer(_) => true
+    })
+
+    tx.guard_rule("a downgrade waits for its notice to run out", had_notice)
     tx.guard_rule(
       "a license is bought only if none is free",
       after.pool.licenses() <= max(before.pool.licenses(), after.pool.minimum)

@@ -4,7 +4,7 @@ import ./pool { Notice }
 
 // Returns the rule that an edit breaks. It starts from a team in which Ana and Bia are on notice,
 // Ana maintains a library, and one license is free.
-fn broken_rule(make_edit: fn(edit State)) -> Text? {
+fn broken_rule(make_edit: fn(edit State), today: Int = 2) -> Text? {
   var before = State {}, library = Library {}
   for person in ["ana", "bia", "caio"] {
     _ = before.pool.add(person, 0)
@@ -16,7 +16,7 @@ fn broken_rule(make_edit: fn(edit State)) -> Text? {
   before.libraries.put("icons", library)
   before.feed.put(1, Entry { day: 2, event: :downgraded("caio") })
 
-  var after = copy before, tx = saved_state.fake_tx("team", Moment.epoch())
+  var after = copy before, tx = saved_state.fake_tx("team", Moment.epoch() + 24h * today + 3h)
   make_edit(edit after)
   saved_state.run_rules(before, after, edit tx)
   tx.broken_rule.map(rule => "{rule.text()}")
@@ -26,6 +26,11 @@ test "a downgrade that was told of no libraries still can't take one's last edit
   expect broken_rule(state => expect state.pool.downgrade("bia", [], 2)) is none
   expect broken_rule(state => expect state.pool.downgrade("ana", [], 2))
     == "no downgrade takes a library's last editor"
+}
+
+test "a downgrade that was told the wrong day can't cut a notice short" {
+  expect broken_rule(state => expect state.pool.downgrade("bia", [], 2), today: 1)
+    == "a downgrade waits for its notice to run out"
 }
 
 test "licenses can't be added while one is free" {

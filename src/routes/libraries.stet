@@ -6,6 +6,7 @@ import server/http { Request, Response, Staff }
 import server/verbs { Verbs }
 import /src/calendar { day_at }
 import /src/library { Library }
+import /src/live
 import /src/pool { PersonId }
 import /src/state { database }
 
@@ -31,6 +32,7 @@ fn set_library(caller: Staff<Text>, request: Request, name: Name, new: NewVersio
     var library = state.libraries.get(name) else Library {}
     library.set(since, Set.of(new.maintainers))
     state.libraries.put(name, library)
+    live.run_review(edit state, today)
     http.empty(204)
   })
 }

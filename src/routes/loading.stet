@@ -7,6 +7,7 @@ import server/http { Request, Response, Staff }
 import server/verbs { Verbs }
 import /src/activity { Report }
 import /src/calendar { Day, date_of, day_at }
+import /src/live
 import /src/pool { PersonId, Pool }
 import /src/state { database }
 
@@ -92,6 +93,7 @@ fn load_activity(
     }
 
     state.activity.complete_through(through, today)
+    live.run_review(edit state, today)
     activity_through = state.activity.through().map(day => date_of(day))
     http.json_of(200, Loaded { rows: count, activity_through })
   })

@@ -4,12 +4,15 @@ import json { Json }
 import time { Date }
 import server/http { Request, Response, Staff }
 import server/verbs { Verbs }
-import /src/calendar { day_at }
+import /src/calendar { Day, date_of, day_at }
 import /src/live
+import /src/policy { Rhythm }
 import /src/pool { PersonId }
-import /src/state { database }
+import /src/review
+import /src/state { State, database }
 
 pub fn add_routes(edit router: http.Router<Text>) {
+  router.read("GET /people", list_people)
   router.with(http.Options { max_body: 1 << 20 }, group => group.write("POST /people", add_people))
 }
 
@@ -26,5 +29,49 @@ fn add_people(caller: Staff<Text>, request: Request, new: NewPeople) -> Response
     }
 
     http.empty(204)
+  })
+}
+
+type Role = editor | viewer
+
+data PersonView {
+  id: PersonId,
+  role: Role,
+  editor_since: Date,
+  rhythm: Rhythm,
+  last_edit: Date?,
+  idle_days: Int,
+  is_only_editor: Bool,
+  downgrade_on: Date?,
+}
+
+PersonView is Json { writes_null = true }
+
+fn views_of(state: State, people: [PersonId], today: Day) -> List<PersonView> {
+  known = state.known(today)
+  needed = review.only_editors(state.pool, state.maintainers())
+  people.map(id => {
+    seat = error.found(state.pool.seats.get(id))
+    habit = state.policy.habit(known, id, seat)
+    PersonView {
+      id,
+      role: if seat.is_editor() { :editor } else { :viewer },
+      editor_since: date_of(seat.since),
+      rhythm: habit.rhythm,
+      last_edit: habit.last_edit.map(day => date_of(day)),
+      idle_days: habit.idle_days,
+      is_only_editor: needed.has(id),
+      downgrade_on: if seat.access is :on_notice(notice) { date_of(notice.due) } else { none },
+    }
+  })
+}
+
+data People is Json { activity_through: Date?, people: List<PersonView> }
+
+fn list_people(_: Staff<Text>, request: Request) -> People {
+  today = day_at(Clock.now())
+  database.read(request, state => People {
+    activity_through: state.activity.through().map(day => date_of(day)),
+    people: views_of(state, state.pool.seats.keys().sorted(), today),
   })
 }
