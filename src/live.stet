@@ -2,7 +2,7 @@
 import ./calendar { Day }
 import ./contract { Contract }
 import ./event { Event }
-import ./pool { PersonId }
+import ./pool { Answer, PersonId }
 import ./review { Facts }
 import ./state { Entry, State }
 
@@ -33,6 +33,28 @@ pub fn run_review(edit state: State, today: Day) {
   (known, libraries, periods) = (state.known(today), state.maintainers(), state.periods())
   facts = Facts { policy: state.policy, known, libraries, periods }
   for event in review.review(edit state.pool, facts) { publish(edit state, today, event) }
+}
+
+pub fn ask(edit state: State, person: PersonId, today: Day) -> Answer {
+  answer = state.pool.ask(person, today)
+  match answer {
+    :already_editor => {}
+    :notice_withdrawn => publish(edit state, today, :notice_withdrawn(person))
+    :restored(source) => publish(edit state, today, :restored(person, source))
+  }
+
+  answer
+}
+
+// A review doesn't see today's edits until tomorrow, so those who made them count as having asked.
+// Editors ask first, so as not to be downgraded, and viewers last, to reuse what the review frees.
+pub fn review_load(edit state: State, edited_today: [PersonId], today: Day) {
+  for person in edited_today {
+    if state.pool.is_editor(person) { _ = ask(edit state, person, today) }
+  }
+
+  run_review(edit state, today)
+  for person in edited_today { _ = ask(edit state, person, today) }
 }
 
 // Runs at midnight, or as soon after as the service is up.

@@ -15,6 +15,7 @@ import ./routes/loading
 import ./routes/people
 import ./routes/reports
 import ./routes/terms
+import ./routes/way_back
 import ./state { State, database }
 
 fn start_day(edit state: State, edit tx: Tx) { live.start_day(edit state, calendar.day_at(tx.now)) }
@@ -25,6 +26,7 @@ fn add_routes(edit router: http.Router<Text>) {
   people.add_routes(edit router)
   reports.add_routes(edit router)
   terms.add_routes(edit router)
+  way_back.add_routes(edit router)
   router.background(() => jobs.daily(database, "start the day", calendar.brasilia(), start_day))
   router.health("/healthz", () => true)
 }

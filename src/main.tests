@@ -1,6 +1,7 @@
 // These tests run the real server on a simulated network, disk and clock. It starts on Monday
 // 2027-03-01, at six in the morning in Brazil.
 import json
+import tasks
 import time
 import server/scenarios { TestClient, anonymous, as_user, day, kill, start, wait }
 
@@ -231,5 +232,83 @@ test "a billing date that the service was down for gives up nothing" with scenar
     start([])
     wait(1h)
     expect licenses() == (5, 5)
+  })
+}
+
+fn with_key(person: Str) -> TestClient {
+  key = team().post("/people/{person}/key", "").text_at("key")
+  as_user(person).with_header("authorization", "Bearer {key}")
+}
+
+test "a person sees their notice, and can keep their license or have it back" with scenarios {
+  with_server(() => {
+    set_up_team()
+    (bia, caio) = (with_key("bia"), with_key("caio"))
+    set_policy(`{"reclaim":"stopped_and_monthly"}`)
+    expect bia.get("/me").text_at("downgrade_on") == "2027-03-08"
+    expect bia.post("/me/license", "").text_at("outcome") == "notice_withdrawn"
+    pass_days(7)
+    expect bia.get("/me").text_at("role") == "editor"
+      and caio.get("/me").text_at("role") == "viewer"
+    expect caio.post("/me/license", "").text_at("outcome") == "restored"
+    expect team().post("/people/caio/license", "").text_at("outcome") == "already_editor"
+    expect team().post("/people/zeca/license", "").status() == 404
+    pass_days(1)
+    expect feed(5) == [
+      "2027-03-01 notice_withdrawn bia",
+      "2027-03-08 downgraded caio",
+      "2027-03-08 restored caio reused",
+    ]
+  })
+}
+
+test "an edit on the day of a downgrade stops it, and a viewer's edit undoes one" with scenarios {
+  with_server(() => {
+    set_up_team()
+    set_policy(`{"reclaim":"stopped_and_monthly"}`)
+    wait(day * 7)
+    expect load("bia,2027-03-08\n").status() == 200
+    expect load("caio,2027-03-08\n").status() == 200
+    expect feed(5) == [
+      "2027-03-08 notice_withdrawn bia",
+      "2027-03-08 downgraded caio",
+      "2027-03-08 restored caio reused",
+    ]
+  })
+}
+
+test "a key stops working when it's replaced or revoked" with scenarios {
+  with_server(() => {
+    set_up_team()
+    (first, second) = (with_key("bia"), with_key("bia"))
+    expect first.get("/me").status() == 401 and second.get("/me").status() == 200
+    expect team().delete("/people/bia/key").status() == 204
+    expect second.post("/me/license", "").status() == 401
+    expect team().get("/me").status() == 403
+  })
+}
+
+// Leaves Bia and Caio as viewers, with one free license between them.
+fn set_up_one_free_license() -> List<TestClient> {
+  set_up_team()
+  set_policy(`{"reclaim":"stopped_and_monthly"}`)
+  pass_days(7)
+  add_people("2027-03-08", ["davi"])
+  [with_key("bia"), with_key("caio")]
+}
+
+test "when two people ask at once for one free license, whatever fails, just one is bought"
+    with scenarios {
+  set_time_limit(120s)
+  with_server(() => {
+    viewers = set_up_one_free_license()
+    replies = simulate(() => tasks.map_index(2, i => viewers[i].post("/me/license", "")))
+    for i, reply in replies {
+      if reply.end is :status(200) { expect viewers[i].get("/me").text_at("role") == "editor" }
+    }
+
+    for viewer in viewers { expect viewer.post("/me/license", "").status() == 200 }
+    expect licenses() == (4, 0)
+    expect feed(8).map(line => copy (line.words().last() else "")) == ["reused", "bought"]
   })
 }

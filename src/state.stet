@@ -1,4 +1,5 @@
 // The stored data, and the rules that every change to it has to pass.
+import error
 import server/saved_state { Tx }
 import server/store
 import ./activity { Activity }
@@ -12,13 +13,21 @@ import ./pool { Maintainers, Pool }
 
 pub data Entry { day: Day, event: Event }
 
+pub data Key { hash: Text }
+pub data KeyIndexes { hash: store.Index<Text> }
+
+pub KeyIndexes is store.Indexes<Text, Key> {
+  fn add_keys(edit self, _person: Text, key: Key) { @hash.add_unique(key.hash) }
+}
+
 pub type State {
   pub contract: Contract? = none,
   pub policy: Policy = Policy { reclaim: :nobody },
   pub pool: Pool = Pool(),
   pub activity: Activity = Activity(),
-  pub libraries: store.Table<Text, Library> = store.Table(),  // by name
-  pub feed: store.Table<Int, Entry> = store.Table(),          // numbered from 1
+  pub libraries: store.Table<Text, Library> = store.Table(),                     // by name
+  pub keys: store.Table<Text, Key, store.InMemory, KeyIndexes> = store.Table(),  // by person
+  pub feed: store.Table<Int, Entry> = store.Table(),                             // numbered from 1
 }
 
 pub State is store.Tables
@@ -41,6 +50,11 @@ pub fn State.known(self, today: Day) -> Known {
 
 pub State is saved_state.Stored {
   keeps_jobs = true
+
+  fn check_caller(self, user: saved_state.AppUser, _now: Moment) {
+    hash = user.key_hash else return
+    if @keys.find(it => it.hash, hash) is none { fail error.new(401, code: "key_revoked") }
+  }
 
   fn rules(before: State, after: State, edit tx: Tx) {
     tx.guard_rule("the contract is sound", after.contract?.fault() is none)

@@ -2,8 +2,9 @@
 import error
 import json { Json }
 import time { Date }
-import server/http { Request, Response, Staff }
+import server/http { Request, Response, SignedIn, Staff }
 import server/verbs { Verbs }
+import /src/access
 import /src/calendar { Day, date_of, day_at }
 import /src/live
 import /src/policy { Rhythm }
@@ -13,6 +14,7 @@ import /src/state { State, database }
 
 pub fn add_routes(edit router: http.Router<Text>) {
   router.read("GET /people", list_people)
+  router.read("GET /me", show_self)
   router.with(http.Options { max_body: 1 << 20 }, group => group.write("POST /people", add_people))
 }
 
@@ -74,4 +76,9 @@ fn list_people(_: Staff<Text>, request: Request) -> People {
     activity_through: state.activity.through().map(day => date_of(day)),
     people: views_of(state, state.pool.seats.keys().sorted(), today),
   })
+}
+
+fn show_self(caller: SignedIn<Text>, request: Request) -> PersonView {
+  (person, today) = (access.person_of(caller), day_at(Clock.now()))
+  database.read(request, state => views_of(state, [person], today)[0])
 }
