@@ -1,0 +1,123 @@
+// Replays history under a policy, one day at a time, with the same pool and review as the live
+// service.
+import ./billing { Costs }
+import ./calendar { Day }
+import ./contract { Period }
+import ./known { Edit, Known }
+import ./library { Library }
+import ./policy { Policy }
+import ./pool { Maintainers, PersonId, Pool }
+import ./review { Facts }
+
+pub type Person {
+  id: PersonId,
+  since: Day,
+  days: List<Day>,   // what really happened, in order. Only a lockout depends on this.
+  news: List<Edit>,  // the same edits, in the order in which they became known
+}
+
+pub fn Person.new(id: PersonId, since: Day, edits: [Edit]) -> Person {
+  Person {
+    id,
+    since,
+    days: edits.map(it => it.day).sorted(),
+    news: edits.sorted_by(it => it.known_on),
+  }
+}
+
+fn Person.edited_on(self, day: Day) -> Bool {
+  @days.get(@days.partition_point(it => it < day)) == some(day)
+}
+
+pub data History {
+  people: List<Person>,
+  libraries: List<Library>,
+  periods: List<Period>,
+  loads: List<(Day, Day)>,  // in order: a day of loading, and the last complete day by then
+}
+
+// Returns the last day whose activity was complete on `today`. History from before the first load
+// counts as having come in daily.
+fn History.complete_on(self, today: Day) -> Day {
+  claim result < today
+
+  (_, loaded) = @loads.last_where(((day, _)) => day <= today) else return today - 1
+  min(max(loaded, @loads[0].0 - 1), today - 1)
+}
+
+pub data Moves { downgrades: List<Day> = [], lockouts: List<Day> = [] }
+
+pub data Outcome {
+  costs: Costs,
+  moves: Map<PersonId, Moves>,  // for each person who was ever downgraded
+}
+
+// Everyone who had joined by `from` starts with a license and no notice. Nobody answers a notice
+// except by editing. A viewer who comes to edit is locked out, and asks for their license back.
+pub fn replay(history: History, policy: Policy, from: Day, to: Day) -> Outcome {
+  var pool = Pool(), known = Known(from), moves = Map<PersonId, Moves>(), daily = List<Size>()
+  var learned = List.filled(history.people.size, 0)
+  var libraries = history.libraries.map(library => library.maintainers_on(from))
+  for person in history.people {
+    if person.since < from { _ = pool.add(person.id, person.since) }
+  }
+
+  for today in from..=to {
+    invariant known.today <= today
+
+    known.advance_to(today)
+    catch_up(edit known, edit learned, history)
+    follow_handovers(edit libraries, history.libraries, today)
+    period =
+      history.periods.first_where(it => it.covers(today)) else panic("the contract covers it")
+    if today == period.start or today == from {
+      pool.start_period(period.minimum, period.may_reduce)
+    }
+
+    for event in review.review(edit pool, Facts {
+      policy,
+      known,
+      libraries,
+      periods: history.periods,
+    }) {
+      if event is :downgraded(id) {
+        moves.get_or_insert(id, Moves {}).downgrades.push(known.today)
+      }
+    }
+
+    work(edit pool, edit moves, history.people, today)
+    daily.push(pool.licenses())
+  }
+
+  Outcome { costs: billing.costs(history.periods, from, daily), moves }
+}
+
+// Learns what had become known by `known.today`. `learned` counts each person's news so far.
+fn catch_up(edit known: Known, edit learned: List<Int>, history: History) {
+  claim known.today == old known.today
+
+  known.complete_through(history.complete_on(known.today))
+  for i, person in history.people {
+    while person.news.get(learned[i]) is some(news) and news.known_on <= known.today {
+      known.learn(person.id, news)
+      learned[i] += 1
+    }
+  }
+}
+
+fn follow_handovers(edit current: List<Maintainers>, libraries: [Library], today: Day) {
+  for i, library in libraries {
+    if library.versions.any(it => it.since == today) { current[i] = library.maintainers_on(today) }
+  }
+}
+
+// The working day, which follows its review.
+fn work(edit pool: Pool, edit moves: Map<PersonId, Moves>, people: [Person], today: Day) {
+  for person in people {
+    if person.since == today { _ = pool.add(person.id, today) }
+    if person.edited_on(today) and not pool.is_editor(person.id) {
+      moves.get_or_insert(person.id, Moves {}).lockouts.push(today)
+      _ = pool.ask(person.id, today)
+    }
+  }
+}
