@@ -51,6 +51,14 @@ pub fn Activity.record(edit self, person: PersonId, reports: [Report], today: Da
   }
 }
 
+pub fn Activity.edits_by(self, person: PersonId) -> List<Edit> {
+  @pages.all().under(person).values().flat_map(page => copy page.edits)
+}
+
+pub fn Activity.loads_in_order(self) -> List<(Day, Day)> {
+  @loads.all().map(row => (Day(row.key()), row.value()))
+}
+
 // Returns what is known today, with just each person's first edit and their `latest` last ones.
 // That's all that a policy looks at, so a review doesn't slow down as the years go by.
 pub fn Activity.known_today(self, people: [PersonId], today: Day, latest: Size) -> Known {

@@ -13,6 +13,7 @@ import ./live
 import ./routes/libraries
 import ./routes/loading
 import ./routes/people
+import ./routes/replays
 import ./routes/reports
 import ./routes/terms
 import ./routes/way_back
@@ -24,6 +25,7 @@ fn add_routes(edit router: http.Router<Text>) {
   libraries.add_routes(edit router)
   loading.add_routes(edit router)
   people.add_routes(edit router)
+  replays.add_routes(edit router)
   reports.add_routes(edit router)
   terms.add_routes(edit router)
   way_back.add_routes(edit router)

@@ -312,3 +312,51 @@ test "when two people ask at once for one free license, whatever fails, just one
     expect feed(8).map(line => copy (line.words().last() else "")) == ["reused", "bought"]
   })
 }
+
+fn try_policy(policy: Str, dates: Str = "") -> scenarios.Reply {
+  team().post("/replays", "\{\"policy\":{policy}{dates}}")
+}
+
+test "a replay reports the money saved and the lockouts, and changes nothing" with scenarios {
+  with_server(() => {
+    set_up_team()
+    reply = try_policy(`{"reclaim":"stopped"}`)
+    expect reply.text_at("from") == "2026-10-01" and reply.text_at("to") == "2027-02-28"
+
+    // All three are downgraded on December 8, when that quarter is already paid for. In the next,
+    // a license costs 3.00 a day, and of the 59 days replayed, Bia needs one for 55 and Ana for 28.
+    expect reply.json_at("no_reclaiming.cost") == "1341.00"
+    expect reply.json_at("proposed.bills.0.amount") == "810.00"
+    expect reply.json_at("proposed.bills.1.amount") == "249.00"
+    expect reply.json_at("saved_against_current") == "282.00"
+    expect reply.int_at("proposed.downgrades") == 3 and reply.int_at("proposed.lockouts") == 2
+    expect reply.json_at("people.1")
+      == `{"id":"bia","downgraded_on":["2026-12-08"],"locked_out_on":["2027-01-05"]}`
+    expect feed(3) == [] and licenses() == (3, 0)
+
+    set_policy(`{"reclaim":"stopped"}`)
+    gentler = try_policy(`{"reclaim":"nobody"}`)
+    expect gentler.json_at("saved_against_current") == "-282.00"
+    expect gentler.json_at("saved_against_no_reclaiming") == "0.00"
+  })
+}
+
+test "a replay refuses days that it has no terms or activity for" with scenarios {
+  with_server(() => {
+    policy = `{"reclaim":"stopped"}`
+    expect try_policy(policy).text_at("error") == "no_contract"
+    expect team().put("/contract", quarterly).status() == 204
+    expect try_policy(policy).text_at("error") == "no_activity"
+    set_up_team()
+    expect try_policy(policy, `,"to":"2027-03-01"`).text_at("error") == "no_activity"
+    expect try_policy(policy, `,"from":"2026-09-30"`).text_at("error") == "no_contract"
+    expect try_policy(policy, `,"to":"0000-01-01"`).text_at("error") == "no_contract"
+    expect try_policy(policy, `,"from":"2027-03-01"`).text_at("error") == "bad_dates"
+    expect try_policy(policy, `,"from":"2027-02-28"`).json_at("proposed.cost") == "9.00"
+
+    expect team().put("/contract", quarterly.replace("2026-10", "2020-10")).status() == 204
+    expect try_policy(policy).text_at("from") == "2026-03-01"
+    expect try_policy(policy, `,"from":"2025-02-28"`).status() == 200
+    expect try_policy(policy, `,"from":"2025-02-27"`).text_at("error") == "bad_dates"
+  })
+}
