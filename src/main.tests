@@ -1,8 +1,11 @@
 // These tests run the real server on a simulated network, disk and clock. It starts on Monday
 // 2027-03-01, at six in the morning in Brazil.
 import json
+import random
 import tasks
 import time
+import server/access_test { Customer }
+import server/request_search
 import server/scenarios { TestClient, anonymous, as_user, day, kill, start, wait }
 
 const team_token = "a-token-for-the-design-system-team"
@@ -359,4 +362,74 @@ test "a replay refuses days that it has no terms or activity for" with scenarios
     expect try_policy(policy, `,"from":"2025-02-28"`).status() == 200
     expect try_policy(policy, `,"from":"2025-02-27"`).text_at("error") == "bad_dates"
   })
+}
+
+// The team loads each morning what was edited the day before, and a viewer who comes to edit asks
+// for their license. A replay of those days should then decide just what the service did.
+test "a replay of the policy in force matches what the live service did" with scenarios {
+  set_time_limit(120s)
+  with_server(() => {
+    people: List<Text> = ["ana", "bia", "caio"]
+    policy = `{"reclaim":"stopped_and_monthly","daily_edit_days":2,"window_days":4,`
+      + `"stopped_after_days":6,"monthly_idle_days":2,"notice_days":2}`
+    expect team().put("/contract", quarterly).status() == 204
+    add_people("2027-03-01", people)
+    expect set_library("icons", ["bia", "caio"], "2027-03-01").status() == 204
+    set_policy(policy)
+    expect load("").status() == 200
+
+    var rng = random.new(7), license_days = 0
+    for _ in 0..45 {
+      var rows = ""
+      for index, person in people {
+        if rng.below(7) > 0 { continue }
+        rows += "{person},{time.date(Clock.now())}\n"
+        views = team().get("/people")
+        if views.text_at("people.{index}.role") == "viewer" {
+          expect team().post("/people/{person}/license", "").status() == 200
+        }
+      }
+
+      license_days += licenses().0
+      wait(day)
+      expect load(rows).status() == 200
+    }
+
+    reply = try_policy(policy, `,"from":"2027-03-01"`)
+    events = feed(0).filter(line => not line.starts_with("2027-04-15"))
+    downgrades = events.count(line => line.contains("downgraded"))
+    lockouts = events.count(line => line.contains("restored"))
+    expect downgrades > 3 and reply.int_at("current.downgrades") == downgrades
+    expect lockouts > 3 and reply.int_at("current.lockouts") == lockouts
+    expect reply.int_at("current.bills.0.license_days")
+        + reply.int_at("current.bills.1.license_days")
+      == license_days
+  })
+}
+
+// Each person is a customer here, and the team serves them all. There are no leavers, since a
+// person has just one key. Revoking it has a test of its own above.
+fn set_up_person(name: Str) -> Customer {
+  terms = `270.00,"minimum_licenses":3,"reduces_only_at_renewal":true`
+  expect team().put("/contract", quarterly.replace("270.00", terms)).status() == 204
+  add_people("2026-10-01", [name, "{name}.spare"])
+  expect set_library("{name}-icons", ["{name}.spare"]).status() == 204
+  expect load("{name},2026-10-02\n", "?through=2027-02-28").status() == 200
+  set_policy(`{"reclaim":"stopped"}`)
+  expect try_policy(`{"reclaim":"stopped"}`).status() == 200
+  _ = with_key("{name}.spare")
+  Customer {
+    people: [with_key(name)],
+    staff: [team()],
+    staff_only: ["/* except /me /me/license /healthz"],
+  }
+}
+
+test "a person's key reaches nothing but their own license" with scenarios {
+  set_time_limit(5m)
+  access_test.run(with_server, set_up_person)
+}
+
+test "no sequence of requests breaks a rule" (seed: request_search.Seed) with scenarios {
+  request_search.run(with_server, seed, set_up_person)
 }
