@@ -17,3 +17,28 @@
 5. A replay makes each decision using only the activity known by that date.
 6. A replay's costs are exact to the cent.
 7. Only the design system team sees or changes anything about other people.
+
+## Other rules
+- Days are Brasília's (UTC−3), and all amounts are in the contract's one currency.
+- Idle days run from a person's joining, last edit or last request, whichever is latest, up to the
+  last day with complete activity. Days before the earliest loaded edit don't count.
+- A downgrade waits until activity is loaded through the day before it's due.
+- A notice is withdrawn if its person edits or asks, becomes a library's only editor, or is no longer
+  someone that the policy reclaims. Otherwise it keeps its date when the policy changes.
+- If all of a library's editors are due on one day, it keeps the one who has been idle least.
+- A viewer gets their license back when an edit of theirs from their notice on is loaded.
+- An edit dated today counts as asking for the license, and counts toward a rhythm from tomorrow.
+- Without `known_on`, an edit from before the day of the first load counts as known the next day, and
+  a later one from the day it's loaded. An edit that's loaded twice keeps the earlier date.
+- A file is refused whole if a line has an unknown person, a future date, or one before `editor_since`.
+- An id is in lower case. Adding someone again can only move their `editor_since` earlier. Someone
+  added with a past date is published as `imported`, since their license isn't a new purchase.
+- People and libraries aren't deleted. For a leaver, revoke their key and hand over their libraries,
+  and they're reclaimed as stopped. For a retired library, set no maintainers.
+- Setting a library's maintainers `since` a date replaces what was recorded from that date on.
+- Loading a contract corrects the current period's minimum at once. Outside its billing dates, or if
+  the service is down for all of one, no license is given up, but reclaiming goes on.
+- A replay defaults to the latest 365 days that have both activity and terms, and bills only its days.
+  It starts with everyone who had joined as an editor, even if they were a viewer then.
+- In a replay, nobody answers a notice except by editing. A lockout is a day on which a viewer came
+  to edit, and they get a license back that day.
