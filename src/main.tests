@@ -6,7 +6,9 @@ import tasks
 import time
 import server/access_test { Customer }
 import server/request_search
-import server/scenarios { TestClient, anonymous, as_user, day, kill, start, wait }
+import server/scenarios {
+  TestClient, anonymous, as_user, day, kill, power_loss, main_host, start, wait,
+}
 
 const team_token = "a-token-for-the-design-system-team"
 
@@ -226,6 +228,45 @@ test "a library's only editor is kept until it has another" with scenarios {
   })
 }
 
+test "every library keeps an editor, wherever it comes in the list" with scenarios {
+  with_server(() => {
+    set_up_team()
+    for name in ["buttons", "icons", "logos"] { expect set_library(name, ["ana"]).status() == 204 }
+    expect set_library(each("buttons", "icons", "logos"), ["bia", "caio"]).status() == 204
+    set_policy(`{"reclaim":"stopped_and_monthly"}`)
+    pass_days(7)
+    expect feed(5) == ["2027-03-08 downgraded caio", "2027-03-08 notice_withdrawn bia"]
+  })
+}
+
+test "a free license is paid for until the renewal, if the contract says so" with scenarios {
+  with_server(() => {
+    set_up_team()
+    contract = `{"billing_dates":["2027-03-01","2027-03-10","2027-03-12","2027-03-14"],"terms":[`
+      + `{"from":"2027-03-01","price":90,"reduces_only_at_renewal":true},`
+      + `{"from":"2027-03-12","price":90,"reduces_only_at_renewal":true}]}`
+    expect team().put("/contract", contract).status() == 204
+    set_policy(`{"reclaim":"stopped"}`)
+    pass_days(7)
+    wait(day * 3)
+    expect licenses() == (3, 1)
+    wait(day)
+    expect feed(4) == ["2027-03-08 downgraded caio", "2027-03-12 licenses_changed -1"]
+  })
+}
+
+test "a downgrade that waits for billing comes on its period's last day" with scenarios {
+  with_server(() => {
+    set_up_team()
+    set_policy(`{"reclaim":"stopped","waits_for_billing":true}`)
+    expect team().get("/events?after=3").text_at("events.0.due") == "2027-03-31"
+    pass_days(29)
+    pass_days(1)
+    wait(day)
+    expect feed(4) == ["2027-03-31 downgraded caio", "2027-04-01 licenses_changed -1"]
+  })
+}
+
 test "a billing date that the service was down for gives up nothing" with scenarios {
   with_server(() => {
     terms = `270.00,"minimum_licenses":5},{"from":"2027-04-01","price":300,"minimum_licenses":1`
@@ -316,6 +357,21 @@ test "when two people ask at once for one free license, whatever fails, just one
   })
 }
 
+// This leaves the store its reserved space. `set_disk_fault(:full)` would fail writes to that too.
+test "a license comes back even when the disk is full" with scenarios {
+  with_server(() => {
+    viewers = set_up_one_free_license()
+    main_host().edit_disk(disk => { disk.free_bytes = 0 })
+    expect viewers[0].post("/me/license", "").text_at("outcome") == "restored"
+    expect team().post("/people/caio/license", "").text_at("outcome") == "restored"
+
+    power_loss()
+    main_host().edit_disk(disk => { disk.free_bytes = 1 << 30 })
+    start([])
+    expect licenses() == (4, 0)
+  })
+}
+
 fn try_policy(policy: Str, dates: Str = "") -> scenarios.Reply {
   team().post("/replays", "\{\"policy\":{policy}{dates}}")
 }
@@ -341,6 +397,56 @@ test "a replay reports the money saved and the lockouts, and changes nothing" wi
     gentler = try_policy(`{"reclaim":"nobody"}`)
     expect gentler.json_at("saved_against_current") == "-282.00"
     expect gentler.json_at("saved_against_no_reclaiming") == "0.00"
+  })
+}
+
+// Returns the dates on which a replay of a policy downgrades a person.
+fn replayed_downgrades(policy: Str, person: Str) -> List<Text> {
+  reply = json.parse(try_policy(policy).body)
+  affected =
+    reply.at("people").items().first_where(it => it.at("id").text() == person) else return []
+  affected.at("downgraded_on").decode<List<Text>>()
+}
+
+test "a replay protects a library's only editor for just the days that they had it" with scenarios {
+  with_server(() => {
+    set_up_team()
+    policy = `{"reclaim":"stopped"}`
+    expect set_library("buttons", ["ana"]).status() == 204
+
+    // Caio's notice runs out on December 8.
+    expect set_library("icons", ["caio"], "2026-12-09").status() == 204
+    expect replayed_downgrades(policy, "caio") == ["2026-12-08"]
+    expect set_library("icons", ["caio"], "2026-12-08").status() == 204
+    expect replayed_downgrades(policy, "caio") == []
+    expect set_library("icons", ["ana"], "2027-02-01").status() == 204
+    expect replayed_downgrades(policy, "caio") == ["2027-02-08"]
+  })
+}
+
+test "a replay goes by the day that the file says an edit became known" with scenarios {
+  with_server(() => {
+    set_up_team()
+    policy = `{"reclaim":"stopped"}`
+    header = "person,date,known_on"
+
+    // Caio edited during the notice that runs out on December 8.
+    expect team().post("/activity", "{header}\ncaio,2026-12-05,2026-12-09\n", :text).status() == 200
+    expect replayed_downgrades(policy, "caio") == ["2026-12-08", "2027-02-15"]
+    expect team().post("/activity", "{header}\ncaio,2026-12-05,2026-12-08\n", :text).status() == 200
+    expect replayed_downgrades(policy, "caio") == ["2027-02-11"]
+  })
+}
+
+test "a replay waits for a late load, as the service would have" with scenarios {
+  with_server(() => {
+    set_up_team()
+
+    // Under this policy Caio's notice is from March 1 to 8, but nothing is loaded until the 11th.
+    pass_days(10)
+    pass_days(1)
+    expect replayed_downgrades(`{"reclaim":"stopped","stopped_after_days":150}`, "caio")
+      == ["2027-03-11"]
   })
 }
 
