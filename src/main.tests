@@ -1,23 +1,15 @@
 // These tests run the real server on a simulated network, disk and clock. It starts on Monday
 // 2027-03-01, at six in the morning in Brazil.
 import json
-import random
 import tasks
 import time
 import server/access_test { Customer }
 import server/request_search
 import server/scenarios {
-  TestClient, anonymous, as_user, day, kill, power_loss, main_host, start, wait,
+  TestClient, anonymous, as_user, day, kill, main_host, power_loss, start, wait,
 }
-
-const team_token = "a-token-for-the-design-system-team"
-
-fn with_server(scene: fn()) {
-  scenarios.run(main, settings: ["TEAM_TOKENS=team:{team_token}"], scene)
-}
-
-fn team() -> TestClient {
-  as_user("team").with_header("authorization", "Bearer {team_token}")
+import ./steps {
+  add_people, events, licenses, set_library, set_policy, team, try_policy, with_server,
 }
 
 const quarterly = `{"billing_dates":["2026-10-01","2027-01-01","2027-04-01","2027-07-01"],`
@@ -38,29 +30,9 @@ test "the contract is checked, kept from strangers, and outlasts a crash" with s
   })
 }
 
-fn add_people(since: Str, ids: [Str]) {
-  people = ids.map(id => json.object().put("id", id).put("editor_since", since).finish())
-  expect team().post("/people", "\{\"people\":[{people.join(",")}]}").status() == 204
-}
-
-fn licenses() -> (Int, Int) {
-  reply = team().get("/licenses")
-  (reply.int_at("paid"), reply.int_at("free"))
-}
-
-data FeedItem {
-  date: Text,
-  kind: Text,
-  person: Text? = none,
-  license: Text? = none,
-  by: Int? = none,
-}
-
-data Feed is json.Json { events: List<FeedItem> }
-
 // Returns the events after a number, each as a line such as "2027-03-01 added ana reused".
 fn feed(after: Int) -> List<Text> {
-  json.decode<Feed>(team().get("/events?after={after}").body).events.map(it => {
+  events(after).map(it => {
     details = [it.person, it.license, it.by.map(by => "{by}")].filter_map(detail => copy detail)
     "{it.date} {it.kind} {details.join(" ")}"
   })
@@ -92,11 +64,6 @@ test "a list of people with one bad date adds nobody" with scenarios {
     expect team().post("/people", people).text_at("error") == "future"
     expect licenses() == (0, 0)
   })
-}
-
-fn set_library(name: Str, maintainers: [Text], since: Str = "2026-10-01") -> scenarios.Reply {
-  body = json.object().put("maintainers", maintainers).put("since", since).finish()
-  team().put("/libraries/{name}", body)
 }
 
 test "a library is maintained by people who have been added" with scenarios {
@@ -147,8 +114,6 @@ test "a file with a bad line is refused, and the reply says which" with scenario
     expect load("", "?through=2027-01-01").text_at("activity_through") == "2027-01-01"
   })
 }
-
-fn set_policy(policy: Str) { expect team().put("/policy", policy).status() == 204 }
 
 // Ana edits every day, Bia once a month, and Caio stopped in October. Adding them is events 1 to 3.
 fn set_up_team() {
@@ -372,10 +337,6 @@ test "a license comes back even when the disk is full" with scenarios {
   })
 }
 
-fn try_policy(policy: Str, dates: Str = "") -> scenarios.Reply {
-  team().post("/replays", "\{\"policy\":{policy}{dates}}")
-}
-
 test "a replay reports the money saved and the lockouts, and changes nothing" with scenarios {
   with_server(() => {
     set_up_team()
@@ -467,49 +428,6 @@ test "a replay refuses days that it has no terms or activity for" with scenarios
     expect try_policy(policy).text_at("from") == "2026-03-01"
     expect try_policy(policy, `,"from":"2025-02-28"`).status() == 200
     expect try_policy(policy, `,"from":"2025-02-27"`).text_at("error") == "bad_dates"
-  })
-}
-
-// The team loads each morning what was edited the day before, and a viewer who comes to edit asks
-// for their license. A replay of those days should then decide just what the service did.
-test "a replay of the policy in force matches what the live service did" with scenarios {
-  set_time_limit(120s)
-  with_server(() => {
-    people: List<Text> = ["ana", "bia", "caio"]
-    policy = `{"reclaim":"stopped_and_monthly","daily_edit_days":2,"window_days":4,`
-      + `"stopped_after_days":6,"monthly_idle_days":2,"notice_days":2}`
-    expect team().put("/contract", quarterly).status() == 204
-    add_people("2027-03-01", people)
-    expect set_library("icons", ["bia", "caio"], "2027-03-01").status() == 204
-    set_policy(policy)
-    expect load("").status() == 200
-
-    var rng = random.new(7), license_days = 0
-    for _ in 0..45 {
-      var rows = ""
-      for index, person in people {
-        if rng.below(7) > 0 { continue }
-        rows += "{person},{time.date(Clock.now())}\n"
-        views = team().get("/people")
-        if views.text_at("people.{index}.role") == "viewer" {
-          expect team().post("/people/{person}/license", "").status() == 200
-        }
-      }
-
-      license_days += licenses().0
-      wait(day)
-      expect load(rows).status() == 200
-    }
-
-    reply = try_policy(policy, `,"from":"2027-03-01"`)
-    events = feed(0).filter(line => not line.starts_with("2027-04-15"))
-    downgrades = events.count(line => line.contains("downgraded"))
-    lockouts = events.count(line => line.contains("restored"))
-    expect downgrades > 3 and reply.int_at("current.downgrades") == downgrades
-    expect lockouts > 3 and reply.int_at("current.lockouts") == lockouts
-    expect reply.int_at("current.bills.0.license_days")
-        + reply.int_at("current.bills.1.license_days")
-      == license_days
   })
 }
 

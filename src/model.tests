@@ -8,10 +8,10 @@ import ./policy { Policy, Reclaim }
 import ./pool { PersonId }
 import ./replay { History, Moves, Person }
 
-const names: List<PersonId> = ["ana", "bia", "caio", "davi"]
-const day_count = 60
+pub const names: List<PersonId> = ["ana", "bia", "caio", "davi"]
+pub const day_count = 60
 
-data World {
+pub data World {
   policy: Policy,
   since: List<Int>,                         // by person
   edits: List<List<Edit>>,                  // by person
@@ -21,7 +21,7 @@ data World {
   from: Int,
 }
 
-fn world_of(seed: u64) -> World {
+pub fn world_of(seed: u64) -> World {
   var rng = random.new(seed)
   daily_edit_days = 1 + rng.below(4)
   policy = Policy {
