@@ -104,7 +104,7 @@ fn World.history(self) -> History {
   }
 }
 
-data Model {
+pub data Model {
   world: World,
   today: Int = 0,
   licenses: Int = 0,
@@ -123,7 +123,7 @@ fn Model.through(self) -> Int {
   max(loaded, @world.loads[0].0 - 1)
 }
 
-fn Model.idle_days(self, person: Int) -> Int {
+pub fn Model.idle_days(self, person: Int) -> Int {
   first = [0, 1, 2, 3].flat_map(it => @known_days(it)).min() else return 0
   signs = @known_days(person) + [first, @world.since[person], @asked_on[person]]
   max(@through() - (signs.max() else panic("there are signs")), 0)
@@ -137,7 +137,7 @@ fn Model.should_go(self, person: Int) -> Bool {
   not is_daily and policy.reclaim == :stopped_and_monthly and idle >= policy.monthly_idle_days
 }
 
-fn Model.is_needed(self, person: Int) -> Bool {
+pub fn Model.is_needed(self, person: Int) -> Bool {
   @world.libraries.any(handovers => {
     (_, people) = handovers.last_where(it => it.0 <= @today) else return false
     people.has(person) and people.all(other => other == person or not @is_editor[other])
@@ -148,16 +148,16 @@ fn Model.edited_in_notice(self, person: Int) -> Bool {
   @notice[person] is some((given, _)) and @known_days(person).any(day => day >= given)
 }
 
-fn Model.editors(self) -> Int { @is_editor.count(it => it) }
+pub fn Model.editors(self) -> Int { @is_editor.count(it => it) }
 
-fn Model.give_license(edit self, person: Int) {
+pub fn Model.give_license(edit self, person: Int) {
   if @editors() == @licenses { @licenses += 1 }
   @is_editor[person] = true
   @notice[person] = none
   @asked_on[person] = @today
 }
 
-fn Model.review(edit self) {
+pub fn Model.review(edit self) {
   for person in [0, 1, 2, 3].sorted_by(it => -@idle_days(it)) {
     (_, due) = @notice[person] else continue
     may_go = @should_go(person) and not @edited_in_notice(person) and not @is_needed(person)
@@ -187,6 +187,10 @@ fn Model.review(edit self) {
   }
 }
 
+pub fn Model.start_period(edit self, period: Period) {
+  @licenses = max(period.minimum, if period.may_reduce { @editors() } else { @licenses })
+}
+
 // Returns each bill in cents.
 fn Model.run(edit self) -> List<Int> {
   for person in 0..4 {
@@ -196,7 +200,7 @@ fn Model.run(edit self) -> List<Int> {
   var bills = List<Int>()
   for period in copy @world.periods {
     if period.end <= @world.from { continue }
-    @licenses = max(period.minimum, if period.may_reduce { @editors() } else { @licenses })
+    @start_period(period)
     var owed = 0
     for today in max(period.start, @world.from)..min(period.end, day_count) {
       @today = today

@@ -39,6 +39,7 @@ pub data FeedItem {
   date: Text,
   kind: Text,
   person: Text? = none,
+  due: Text? = none,
   license: Text? = none,
   by: Int? = none,
 }

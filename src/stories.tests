@@ -3,9 +3,11 @@
 import json { Json }
 import random
 import time { Date }
-import server/scenarios { wait }
+import server/scenarios { power_loss, start, wait }
 import ./contract { Contract, Terms }
-import ./model { World, day_count, names, world_of }
+import ./known { Edit }
+import ./model { Model, World, day_count, names, world_of }
+import ./policy { Policy }
 import ./steps {
   FeedItem, add_people, events, licenses, set_library, set_policy, team, try_policy, with_server,
 }
@@ -13,14 +15,18 @@ import ./steps {
 // Day 0 is 2027-03-01, when a scene starts.
 fn date(day: Int) -> Date { Date.from_day_number(20_878 + day) }
 
-data Row { person: Int, day: Int }
+data Row { person: Int, day: Int, known_on: Int? = none }
 
 type Step =
+  | set_up  // Loads the contract and the first policy.
   | midnight
   | hand_over(library: Int, since: Int, people: List<Int>)
   | load(through: Int, rows: List<Row>)
   | join(person: Int)
   | come_to_edit(person: Int)  // A viewer finds that they're locked out, and asks.
+  | ask(person: Int)
+  | change_policy(Policy)
+  | power_cut
 
 data Story { world: World, contract: Contract, days: List<List<Step>> = [] }
 
@@ -54,7 +60,7 @@ fn tidy_story(seed: u64) -> Story {
   var rng = random.new(~seed), story = Story(world_of(seed), edit rng), loaded_on = 0
   (world, load_rarity) = (copy story.world, 1 + rng.below(5))
   for today in 0..=day_count {
-    var steps: List<Step> = if today == 0 { [] } else { [:midnight] }
+    var steps: List<Step> = if today == 0 { [:set_up] } else { [:midnight] }
     for library, handovers in world.libraries {
       (_, people) = handovers.first_where(it => it.0 == today) else continue
       steps.push(:hand_over(library, today, people.filter(it => world.since[it] < today)))
@@ -83,31 +89,98 @@ fn tidy_story(seed: u64) -> Story {
   story
 }
 
-data PersonView { id: Text, role: Text }
+// The service starts with some history behind it, and the team is careless. Edits are loaded late,
+// twice or on their own day, with or without `known_on`, and handovers are backdated.
+fn untidy_story(seed: u64) -> Story {
+  var rng = random.new(~seed), story = Story(world_of(seed), edit rng)
+  (world, first_day, load_rarity) =
+    (copy story.world, rng.below(2) * rng.below(30), 1 + rng.below(4))
+  var unsent = copy world.edits
+  for today in 0..=day_count {
+    var steps: List<Step> = if today == 0 { [] } else { [:midnight] }
+    if today < first_day {
+      story.days.push(steps)
+      continue
+    }
+
+    if today == first_day { steps.push(:set_up) }
+    joined = [0, 1, 2, 3].filter(it => world.since[it] <= today)
+    for person in joined {
+      if max(world.since[person], first_day) == today { steps.push(:join(person)) }
+      if rng.below(30) == 0 { steps.push(:ask(person)) }
+    }
+
+    if today == first_day or today == day_count or rng.below(load_rarity) == 0 {
+      var rows = List<Row>()
+      for person, edit edits in unsent {
+        for it in edits {
+          if it.known_on > today and not (it.day <= today and rng.below(4) == 0) { continue }
+          known_on = if rng.below(2) == 0 { some(min(it.known_on, today)) } else { none }
+          rows.push(Row { person, day: it.day, known_on })
+        }
+
+        edits.retain(it => it.known_on > today)
+      }
+
+      days_behind = if today == first_day or today == day_count {
+        0
+      } else {
+        rng.below(2) * rng.below(6)
+      }
+
+      steps.push(:load(today - 1 - days_behind, rows))
+    }
+
+    if rng.below(8) == 0 {
+      since = today - rng.below(2) * rng.below(20)
+      steps.push(:hand_over(rng.below(3), since, joined.filter(_ => rng.below(3) == 0)))
+    }
+
+    if rng.below(40) == 0 {
+      steps.push(:change_policy(world_of(u64(rng.below(1000))).policy))
+    }
+
+    if rng.below(40) == 0 { steps.push(:power_cut) }
+    story.days.push(steps)
+  }
+
+  story
+}
+
+data PersonView { id: Text, role: Text, idle_days: Int, is_only_editor: Bool, downgrade_on: Text? }
 data People is Json { people: List<PersonView> }
 
 fn people() -> List<PersonView> { json.decode<People>(team().get("/people").body).people }
 
-fn Story.set_up(self) {
-  expect team().put("/contract", json.encode(@contract)).status() == 204
-  set_policy(json.encode(@world.policy))
-}
-
 fn Story.play(self, step: Step) {
   match step {
+    :set_up => {
+      expect team().put("/contract", json.encode(@contract)).status() == 204
+      set_policy(json.encode(@world.policy))
+    }
     :midnight => wait(24h, jumps: 2)
     :hand_over(library, since, people) => {
       maintainers: List<Text> = people.map(it => "{names[it]}")
       expect set_library("library-{library}", maintainers, "{date(since)}").status() == 204
     }
     :load(through, rows) => {
-      lines = rows.map(row => "{names[row.person]},{date(row.day)}\n").join("")
-      reply = team().post("/activity?through={date(through)}", "person,date\n{lines}", :text)
-      expect reply.status() == 200
+      var file = "person,date,known_on\n"
+      for row in rows {
+        known_on = row.known_on.map(day => "{date(day)}") else ""
+        file += "{names[row.person]},{date(row.day)},{known_on}\n"
+      }
+
+      expect team().post("/activity?through={date(through)}", file, :text).status() == 200
     }
     :join(person) => add_people("{date(@world.since[person])}", [names[person]])
     :come_to_edit(person) => if people().any(it => it.id == names[person] and it.role == "viewer") {
-      expect team().post("/people/{names[person]}/license", "").status() == 200
+      @play(:ask(person))
+    }
+    :ask(person) => expect team().post("/people/{names[person]}/license", "").status() == 200
+    :change_policy(policy) => set_policy(json.encode(policy))
+    :power_cut => {
+      power_loss()
+      start([])
     }
   }
 }
@@ -119,7 +192,6 @@ data Comparison is Json { current: Summary, people: List<Affected> }
 
 // Returns who was downgraded and locked out, and when.
 fn compare_replay_with_live(story: Story) -> List<Affected> {
-  story.set_up()
   var paid = List<Int>()
   for steps in story.days {
     for step in steps { story.play(step) }
@@ -158,5 +230,123 @@ test "a replay matches the live service through many downgrades and lockouts" wi
   with_server(() => {
     live = compare_replay_with_live(story)
     expect live.sum(it => it.downgraded_on.size) > 3 and live.sum(it => it.locked_out_on.size) > 3
+  })
+}
+
+// The plain model, as a live service. Its world has only what the team has sent so far.
+data Live { model: Model, is_set_up: Bool = false, joined: List<Int> = [] }
+
+fn Live.new(story: Story) -> Live {
+  world = World { ..story.world, edits: [[], [], [], []], libraries: [[], [], []], loads: [] }
+  Live { model: Model { world } }
+}
+
+fn Live.follow(edit self, step: Step) {
+  match step {
+    :set_up => {
+      @is_set_up = true
+      for period in copy @model.world.periods {
+        if period.start <= @model.today { @model.licenses = period.minimum }
+      }
+    }
+    :midnight => {
+      @model.today += 1
+      for period in copy @model.world.periods {
+        if @is_set_up and period.start == @model.today { @model.start_period(period) }
+      }
+
+      @model.review()
+    }
+    :hand_over(library, since, people) => {
+      @model.world.libraries[library].retain(it => it.0 < since)
+      @model.world.libraries[library].push((since, people))
+      @model.review()
+    }
+    :load(through, rows) => @load(through, rows)
+    :join(person) => {
+      @joined.push(person)
+      @model.give_license(person)
+      @model.asked_on[person] = 0  // Being loaded isn't a sign of life.
+    }
+    :come_to_edit(person) => if not @model.is_editor[person] { @ask(person) }
+    :ask(person) => @ask(person)
+    :change_policy(policy) => {
+      @model.world.policy = policy
+      @model.review()
+    }
+    :power_cut => {}
+  }
+}
+
+fn Live.ask(edit self, person: Int) {
+  if not @model.is_editor[person] { @model.give_license(person) }
+  @model.notice[person] = none
+  @model.asked_on[person] = @model.today
+}
+
+fn Live.load(edit self, through: Int, rows: [Row]) {
+  today = @model.today
+  @model.world.loads.push((today, max(through, @model.world.loads.last()?.1 else through)))
+  for row in rows {
+    is_history = row.day < @model.world.loads[0].0
+    known_on = max(row.known_on else if is_history { 0 } else { today }, row.day + 1)
+    edit edits = @model.world.edits[row.person]
+    if edits.any(it => it.day == row.day and it.known_on <= known_on) { continue }
+    edits.retain(it => it.day != row.day)
+    edits.push(Edit { day: row.day, known_on })
+  }
+
+  at_work = rows.filter(row => row.day == today).map(row => row.person)
+  for person in at_work {
+    if @model.is_editor[person] { @ask(person) }
+  }
+
+  @model.review()
+  for person in at_work { @ask(person) }
+}
+
+fn Live.people(self) -> List<PersonView> {
+  @joined.sorted().map(person => {
+    is_editor = @model.is_editor[person]
+    PersonView {
+      id: names[person],
+      role: if is_editor { "editor" } else { "viewer" },
+      idle_days: @model.idle_days(person),
+      is_only_editor: is_editor and @model.is_needed(person),
+      downgrade_on: if is_editor { @model.notice[person].map(it => "{date(it.1)}") } else { none },
+    }
+  })
+}
+
+// What the team would make of the feed alone, since that's how notices and changes reach people.
+fn expect_feed_to_tell(people: [PersonView], paid: Int) {
+  feed = events(0)
+  for person in people {
+    last = feed.last_where(it => it.person == person.id) else panic("joining is published")
+    expect (last.kind == "downgraded") == (person.role == "viewer")
+    expect last.due == person.downgrade_on
+  }
+
+  // Someone who is imported may have brought a license, which the feed doesn't count.
+  bought = feed.count(it => it.license == "bought") + feed.sum(it => it.by else 0)
+  expect bought <= paid <= bought + feed.count(it => it.kind == "imported")
+}
+
+test "the live service agrees with the plain model every day" (seed: u64) with scenarios {
+  set_time_limit(5m)
+  story = untidy_story(seed)
+  with_server(() => {
+    var live = Live(story)
+    for steps in story.days {
+      for step in steps {
+        story.play(step)
+        live.follow(step)
+      }
+
+      (views, paid) = (live.people(), live.model.licenses)
+      expect people() == views
+      expect licenses() == (paid, paid - live.model.editors())
+      expect_feed_to_tell(views, paid)
+    }
   })
 }
