@@ -192,7 +192,7 @@ pub fn Model.start_period(edit self, period: Period) {
 }
 
 // Returns each bill in cents.
-fn Model.run(edit self) -> List<Int> {
+pub fn Model.run(edit self) -> List<Int> {
   for person in 0..4 {
     if @world.since[person] < @world.from { @give_license(person) }
   }

@@ -4,7 +4,7 @@ import json { Json }
 import random
 import time { Date }
 import server/scenarios { power_loss, start, wait }
-import ./contract { Contract, Terms }
+import ./contract { Contract, Money, Terms }
 import ./known { Edit }
 import ./model { Model, World, day_count, names, world_of }
 import ./policy { Policy }
@@ -185,10 +185,18 @@ fn Story.play(self, step: Step) {
   }
 }
 
-data BillView { license_days: Int }
-data Summary { bills: List<BillView> }
+data BillView { from: Date, to: Date, license_days: Int, amount: Money }
+data Summary { cost: Money, downgrades: Int, lockouts: Int, bills: List<BillView> }
 data Affected { id: Text, downgraded_on: List<Text>, locked_out_on: List<Text> }
-data Comparison is Json { current: Summary, people: List<Affected> }
+
+data Comparison is Json {
+  saved_against_current: Money,
+  saved_against_no_reclaiming: Money,
+  proposed: Summary,
+  current: Summary,
+  no_reclaiming: Summary,
+  people: List<Affected>,
+}
 
 // Returns who was downgraded and locked out, and when.
 fn compare_replay_with_live(story: Story) -> List<Affected> {
@@ -348,5 +356,49 @@ test "the live service agrees with the plain model every day" (seed: u64) with s
       expect licenses() == (paid, paid - live.model.editors())
       expect_feed_to_tell(views, paid)
     }
+  })
+}
+
+// Checks one policy's part of a reply. Returns its cost in cents, and whom it affects.
+fn expect_as_modeled(summary: Summary, world: World, policy: Policy) -> (Int, List<Affected>) {
+  var model = Model { world: World { ..world, policy } }
+  bills = model.run()
+  billed = world.periods.filter(it => it.end > world.from)
+  expect summary.bills.map(bill => bill.amount.units) == bills and summary.cost.units == bills.sum()
+  expect summary.bills.map(bill => (bill.from, bill.to))
+    == billed.map(it => (date(max(it.start, world.from)), date(min(it.end, day_count) - 1)))
+
+  affected = names.filter(id => model.moves.has(id)).map(id => Affected {
+    id,
+    downgraded_on: model.moves[id].downgrades.map(day => "{date(day)}"),
+    locked_out_on: model.moves[id].lockouts.map(day => "{date(day)}"),
+  })
+
+  expect summary.downgrades == affected.sum(it => it.downgraded_on.size)
+  expect summary.lockouts == affected.sum(it => it.locked_out_on.size)
+  (bills.sum(), affected)
+}
+
+test "a replay of what the team sent agrees with the plain model" (seed: u64, policy_seed: u64)
+    with scenarios {
+  set_time_limit(5m)
+  (story, policy) = (untidy_story(seed), world_of(policy_seed).policy)
+  with_server(() => {
+    var live = Live(story)
+    for step in story.days.flat_map(steps => copy steps) {
+      story.play(step)
+      live.follow(step)
+    }
+
+    sent = live.model.world
+    reply = json.decode<Comparison>(
+      try_policy(json.encode(policy), ",\"from\":\"{date(sent.from)}\"").body
+    )
+    (proposed, affected) = expect_as_modeled(reply.proposed, sent, policy)
+    (current, _) = expect_as_modeled(reply.current, sent, sent.policy)
+    (no_reclaiming, _) = expect_as_modeled(reply.no_reclaiming, sent, Policy { reclaim: :nobody })
+    expect reply.people == affected
+    expect reply.saved_against_current.units == current - proposed
+    expect reply.saved_against_no_reclaiming.units == no_reclaiming - proposed
   })
 }
