@@ -3,7 +3,7 @@ import error
 import server/saved_state { Tx }
 import server/store
 import ./activity { Activity }
-import ./calendar { Day, day_at }
+import ./calendar { Day, date_of, day_at }
 import ./contract { Contract, Period }
 import ./event { Event }
 import ./known { Known }
@@ -59,19 +59,22 @@ pub State is saved_state.Stored {
   fn rules(before: State, after: State, edit tx: Tx) {
     tx.guard_rule("the contract is sound", after.contract?.fault() is none)
     tx.guard_rule("the feed only grows", after.feed.all_old_rows(before.feed, _ => false))
-    tx.guard_rule(
-      "no downgrade takes a library's last editor",
-      after.maintainers().all(it => after.pool.has_editor(it) or not before.pool.has_editor(it)),
-    )
+    tx.guard_rule("no downgrade takes a library's last editor", keeps_editors(before, after))
 
     today = day_at(tx.now)
-    had_notice = before.pool.seats.all((person, seat) => match seat.access {
-      :editor => after.pool.is_editor(person)
-      :on_notice(notice) => after.pool.is_editor(person) or notice.due <= today
-      :viewer(_) => true
-    })
-
-    tx.guard_rule("a downgrade waits for its notice to run out", had_notice)
+    tx.guard_rule("a notice is as long as the policy says", gives_full_notice(before, after, today))
+    tx.guard_rule(
+      "a downgrade waits for its notice to run out",
+      waits_for_notice(before, after, today),
+    )
+    tx.guard_rule(
+      "only someone who stayed away is downgraded",
+      spares_the_active(before, after, today),
+    )
+    tx.guard_rule(
+      "licenses are given up only as the contract allows",
+      reduces_in_time(before, after, today),
+    )
     tx.guard_rule(
       "a license is bought only if none is free",
       after.pool.licenses() <= max(before.pool.licenses(), after.pool.minimum)
@@ -84,4 +87,49 @@ pub State is saved_state.Stored {
       message: "There can be at most 5,000 people and 500 libraries.",
     )
   }
+}
+
+// The rules below read the stored rows for themselves, and not through `maintainers`, `known` or
+// `periods`. A review goes by those, so a slip in one would fool both the review and its rule.
+
+fn keeps_editors(before: State, after: State) -> Bool {
+  after.libraries.all().values().all(library => {
+    latest = library.versions.last() else return true
+    after.pool.has_editor(latest.maintainers) or not before.pool.has_editor(latest.maintainers)
+  })
+}
+
+fn gives_full_notice(before: State, after: State, today: Day) -> Bool {
+  after.pool.seats.all((person, seat) => {
+    :on_notice(notice) = seat.access else return true
+    before.pool.seats.get(person)?.access == some(seat.access)
+      or (notice.given == today and notice.due >= today + after.policy.notice_days)
+  })
+}
+
+fn waits_for_notice(before: State, after: State, today: Day) -> Bool {
+  before.pool.seats.all((person, seat) => match seat.access {
+    :editor => after.pool.is_editor(person)
+    :on_notice(notice) => after.pool.is_editor(person) or notice.due <= today
+    :viewer(_) => true
+  })
+}
+
+// All of the notice's days have been loaded, and none of their edits is the person's.
+fn spares_the_active(before: State, after: State, today: Day) -> Bool {
+  before.pool.seats.all((person, seat) => {
+    :on_notice(notice) = seat.access else return true
+    if after.pool.is_editor(person) { return true }
+    through = after.activity.through() else return false
+    through >= notice.due - 1
+      and after.activity.edits_by(person).all(it => it.day < notice.given or it.known_on > today)
+  })
+}
+
+fn reduces_in_time(before: State, after: State, today: Day) -> Bool {
+  if after.pool.held >= before.pool.held { return true }
+  contract = after.contract else return false
+  date = date_of(today)
+  terms = contract.terms.last_where(it => it.from <= date) else return false
+  contract.billing_dates.has(date) and (terms.from == date or not terms.reduces_only_at_renewal)
 }

@@ -1,10 +1,12 @@
 // These tests break the rules in `State.rules` on purpose. The routes never do, so nothing else
 // would notice if a rule were weakened.
+import ./activity { Report }
+import ./contract { Terms }
 import ./pool { Notice }
 
 // Returns the rule that an edit breaks. It starts from a team in which Ana and Bia are on notice,
-// Ana maintains a library, and one license is free.
-fn broken_rule(make_edit: fn(edit State), today: Int = 2) -> Text? {
+// Ana maintains the second of three libraries, and one license is free.
+fn broken_rule(make_edit: fn(edit State), today: Int = 2, through: Int = 1) -> Text? {
   var before = State {}, library = Library {}
   for person in ["ana", "bia", "caio"] {
     _ = before.pool.add(person, 0)
@@ -12,7 +14,10 @@ fn broken_rule(make_edit: fn(edit State), today: Int = 2) -> Text? {
   }
 
   expect before.pool.downgrade("caio", [], 2)
-  library.set(0, Set.of(["ana"]))
+  before.activity.complete_through(through, 2)
+  library.set(0, Set.of(["bia"]))
+  library.set(1, Set.of(["ana"]))
+  for name in ["buttons", "logos"] { before.libraries.put(name, Library {}) }
   before.libraries.put("icons", library)
   before.feed.put(1, Entry { day: 2, event: :downgraded("caio") })
 
@@ -33,6 +38,43 @@ test "a downgrade that was told the wrong day can't cut a notice short" {
     == "a downgrade waits for its notice to run out"
 }
 
+test "a downgrade that was told of no activity still can't take someone who edited" {
+  rule = "only someone who stayed away is downgraded"
+  expect broken_rule(state => expect state.pool.downgrade("bia", [], 2), through: 0) == rule
+  for (day, expected) in [(0, none), (1, some(rule))] {
+    expect broken_rule(state => {
+      state.activity.record("bia", [Report { day }], 2)
+      expect state.pool.downgrade("bia", [], 2)
+    }) == expected
+  }
+}
+
+test "a notice can't be short or backdated" {
+  rule = "a notice is as long as the policy says"
+  expect broken_rule(state => state.pool.set_notice("bia", Notice { given: 2, due: 9 })) is none
+  expect broken_rule(state => state.pool.set_notice("bia", Notice { given: 2, due: 8 })) == rule
+  expect broken_rule(state => state.pool.set_notice("bia", Notice { given: 1, due: 9 })) == rule
+}
+
+// Gives up the free license, under a contract that bills on days 2, 4 and 6 and renews on day 6.
+fn reduce(edit state: State, reduces_only_at_renewal: Bool) {
+  state.contract = Contract {
+    billing_dates: [2, 4, 6, 8].map(day => date_of(day)),
+    terms: [2, 6].map(day => Terms { from: date_of(day), price: 1, reduces_only_at_renewal }),
+  }
+
+  state.pool.start_period(0, true)
+}
+
+test "a license can be given up only on a billing date whose terms allow it" {
+  rule = "licenses are given up only as the contract allows"
+  expect broken_rule(state => reduce(edit state, false), today: 4) is none
+  expect broken_rule(state => reduce(edit state, false), today: 5) == rule
+  expect broken_rule(state => reduce(edit state, true), today: 4) == rule
+  expect broken_rule(state => reduce(edit state, true), today: 6) is none
+  expect broken_rule(state => state.pool.start_period(0, true)) == rule
+}
+
 test "licenses can't be added while one is free" {
   expect broken_rule(state => { _ = state.pool.add("davi", 2) }) is none
   expect broken_rule(state => {
@@ -48,7 +90,7 @@ test "the feed only grows" {
 test "there are at most 5,000 people and 500 libraries" {
   expect broken_rule(state => for i in 3..5000 { _ = state.pool.add("p{i}", 2) }) is none
   expect broken_rule(state => for i in 3..5001 { _ = state.pool.add("p{i}", 2) }) is not none
-  expect broken_rule(state => for i in 1..500 { state.libraries.put("{i}", Library {}) }) is none
-  expect broken_rule(state => for i in 1..501 { state.libraries.put("{i}", Library {}) })
+  expect broken_rule(state => for i in 3..500 { state.libraries.put("{i}", Library {}) }) is none
+  expect broken_rule(state => for i in 3..501 { state.libraries.put("{i}", Library {}) })
     is not none
 }
