@@ -62,6 +62,8 @@ pub fn Activity.loads_in_order(self) -> List<(Day, Day)> {
 // Returns what is known today, with just each person's first edit and their `latest` last ones.
 // That's all that a policy looks at, so a review doesn't slow down as the years go by.
 pub fn Activity.known_today(self, people: [PersonId], today: Day, latest: Size) -> Known {
+  claim result.today == today
+
   var known = Known(today)
 
   // This can be today or later only if the machine's clock has been set back.

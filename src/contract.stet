@@ -51,6 +51,16 @@ fn is_rising(dates: [Date]) -> Bool {
 // Returns the billing periods in order, with no gaps between them.
 pub fn Contract.periods(self) -> List<Period> {
   require @fault() is none
+  claim result.size == @billing_dates.size - 1
+  claim every i, period in result {
+    period.start == @billing_dates[i].day_number()
+      and period.end == @billing_dates[i + 1].day_number()
+      and @terms.last_where(it => it.from <= @billing_dates[i]) is some(terms)
+      and period.price == terms.price
+      and period.minimum == terms.minimum_licenses
+      and period.may_reduce
+        == (terms.from == @billing_dates[i] or not terms.reduces_only_at_renewal)
+  }
 
   var periods = List<Period>()
   for i in 1..@billing_dates.size {

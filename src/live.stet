@@ -2,9 +2,9 @@
 import ./calendar { Day }
 import ./contract { Contract }
 import ./event { Event }
-import ./pool { Answer, PersonId }
+import ./pool { Answer, PersonId, takes_nothing }
 import ./review { Facts }
-import ./state { Entry, State }
+import ./state { Entry, State, gives_full_notice, keeps_editors, reduces_in_time, waits_for_notice }
 
 fn publish(edit state: State, today: Day, take event: Event) {
   state.feed.insert(state.feed.size() + 1, Entry { day: today, event })
@@ -24,18 +24,26 @@ fn publish_licenses(edit state: State, today: Day, before: Size) {
 
 // Loading a person again changes nothing, except that an earlier date corrects theirs.
 pub fn add_person(edit state: State, person: PersonId, since: Day, today: Day) {
+  claim takes_nothing((old state).pool, state.pool)
+
   if state.pool.seats.has(person) { return state.pool.backdate(person, since) }
   source = state.pool.add(person, since)
   publish(edit state, today, if since < today { :imported(person) } else { :added(person, source) })
 }
 
 pub fn run_review(edit state: State, today: Day) {
+  claim keeps_editors(old state, state)
+  claim gives_full_notice(old state, state, today)
+  claim waits_for_notice(old state, state, today)
+
   (known, libraries, periods) = (state.known(today), state.maintainers(), state.periods())
   facts = Facts { policy: state.policy, known, libraries, periods }
   for event in review.review(edit state.pool, facts) { publish(edit state, today, event) }
 }
 
 pub fn ask(edit state: State, person: PersonId, today: Day) -> Answer {
+  claim takes_nothing((old state).pool, state.pool)
+
   answer = state.pool.ask(person, today)
   match answer {
     :already_editor => {}
@@ -49,16 +57,30 @@ pub fn ask(edit state: State, person: PersonId, today: Day) -> Answer {
 // A review doesn't see today's edits until tomorrow, so those who made them count as having asked.
 // Editors ask first, so as not to be downgraded, and viewers last, to reuse what the review frees.
 pub fn review_load(edit state: State, edited_today: [PersonId], today: Day) {
+  claim keeps_editors(old state, state)
+  claim gives_full_notice(old state, state, today)
+  claim waits_for_notice(old state, state, today)
+
   for person in edited_today {
+    invariant takes_nothing((old state).pool, state.pool)
+
     if state.pool.is_editor(person) { _ = ask(edit state, person, today) }
   }
 
   run_review(edit state, today)
-  for person in edited_today { _ = ask(edit state, person, today) }
+  spec reviewed = state.pool
+  for person in edited_today {
+    invariant takes_nothing(reviewed, state.pool)
+
+    _ = ask(edit state, person, today)
+  }
 }
 
 // Runs at midnight, or as soon after as the service is up.
 pub fn start_day(edit state: State, today: Day) {
+  claim keeps_editors(old state, state)
+  claim reduces_in_time(old state, state, today)
+
   before = state.pool.licenses()
   if state.periods().first_where(it => it.covers(today)) is some(period) {
     if period.start == today {

@@ -65,6 +65,14 @@ spec fn took_one(before: Pool, after: Pool, source: Source) -> Bool {
     and after.licenses() == before.licenses() + if source is :bought { 1 } else { 0 }
 }
 
+// Nobody has lost a license or been given notice.
+pub spec fn takes_nothing(before: Pool, after: Pool) -> Bool {
+  every person: PersonId {
+    after.seats.get(person)?.access == before.seats.get(person)?.access
+      or after.seats.get(person)?.access is some(:editor)
+  }
+}
+
 // Gives a license to someone who has none.
 fn Pool.seat(edit self, person: PersonId, since: Day, asked_on: Day?) -> Source {
   require not @is_editor(person)

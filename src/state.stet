@@ -41,7 +41,10 @@ pub fn State.periods(self) -> List<Period> { @contract?.periods() else [] }
 
 // Returns each library's current maintainers.
 pub fn State.maintainers(self) -> List<Maintainers> {
-  @libraries.all().map(row => row.value().maintainers())
+  claim result.size == @libraries.entries().size
+  claim every i, row in @libraries.entries() { identical(result[i], row.1.maintainers()) }
+
+  @libraries.all().values().map(library => library.maintainers())
 }
 
 pub fn State.known(self, today: Day) -> Known {
@@ -57,30 +60,43 @@ pub State is saved_state.Stored {
   }
 
   fn rules(before: State, after: State, edit tx: Tx) {
-    tx.guard_rule("the contract is sound", after.contract?.fault() is none)
-    tx.guard_rule("the feed only grows", after.feed.all_old_rows(before.feed, _ => false))
-    tx.guard_rule("no downgrade takes a library's last editor", keeps_editors(before, after))
-
     today = day_at(tx.now)
-    tx.guard_rule("a notice is as long as the policy says", gives_full_notice(before, after, today))
-    tx.guard_rule(
+    tx.guard_rule("the contract is sound", after.contract?.fault() is none)
+
+    kept_feed =
+      tx.keeps_rule("the feed only grows", after.feed.all_old_rows(before.feed, _ => false))
+    proved require kept_feed
+
+    kept_editors =
+      tx.keeps_rule("no downgrade takes a library's last editor", keeps_editors(before, after))
+    proved require kept_editors
+
+    kept_length = tx.keeps_rule(
+      "a notice is as long as the policy says",
+      gives_full_notice(before, after, today),
+    )
+    proved require kept_length
+
+    kept_notice = tx.keeps_rule(
       "a downgrade waits for its notice to run out",
       waits_for_notice(before, after, today),
     )
+    proved require kept_notice
+
+    kept_reuse =
+      tx.keeps_rule("a license is bought only if none is free", reuses_first(before, after))
+    proved require kept_reuse
+
+    kept_terms = tx.keeps_rule(
+      "licenses are given up only as the contract allows",
+      reduces_in_time(before, after, today),
+    )
+    proved require kept_terms
+
     tx.guard_rule(
       "only someone who stayed away is downgraded",
       spares_the_active(before, after, today),
     )
-    tx.guard_rule(
-      "licenses are given up only as the contract allows",
-      reduces_in_time(before, after, today),
-    )
-    tx.guard_rule(
-      "a license is bought only if none is free",
-      after.pool.licenses() <= max(before.pool.licenses(), after.pool.minimum)
-        or after.pool.free() == 0,
-    )
-
     tx.guard_rule(
       "the team has a limited size",
       after.pool.seats.size <= max_people and after.libraries.size() <= max_libraries,
@@ -92,14 +108,18 @@ pub State is saved_state.Stored {
 // The rules below read the stored rows for themselves, and not through `maintainers`, `known` or
 // `periods`. A review goes by those, so a slip in one would fool both the review and its rule.
 
-fn keeps_editors(before: State, after: State) -> Bool {
+pub fn keeps_editors(before: State, after: State) -> Bool {
   after.libraries.all().values().all(library => {
     latest = library.versions.last() else return true
     after.pool.has_editor(latest.maintainers) or not before.pool.has_editor(latest.maintainers)
   })
 }
 
-fn gives_full_notice(before: State, after: State, today: Day) -> Bool {
+fn reuses_first(before: State, after: State) -> Bool {
+  after.pool.licenses() <= max(before.pool.licenses(), after.pool.minimum) or after.pool.free() == 0
+}
+
+pub fn gives_full_notice(before: State, after: State, today: Day) -> Bool {
   after.pool.seats.all((person, seat) => {
     :on_notice(notice) = seat.access else return true
     before.pool.seats.get(person)?.access == some(seat.access)
@@ -107,7 +127,7 @@ fn gives_full_notice(before: State, after: State, today: Day) -> Bool {
   })
 }
 
-fn waits_for_notice(before: State, after: State, today: Day) -> Bool {
+pub fn waits_for_notice(before: State, after: State, today: Day) -> Bool {
   before.pool.seats.all((person, seat) => match seat.access {
     :editor => after.pool.is_editor(person)
     :on_notice(notice) => after.pool.is_editor(person) or notice.due <= today
@@ -126,7 +146,7 @@ fn spares_the_active(before: State, after: State, today: Day) -> Bool {
   })
 }
 
-fn reduces_in_time(before: State, after: State, today: Day) -> Bool {
+pub fn reduces_in_time(before: State, after: State, today: Day) -> Bool {
   if after.pool.held >= before.pool.held { return true }
   contract = after.contract else return false
   date = date_of(today)

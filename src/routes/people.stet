@@ -8,7 +8,7 @@ import /src/access
 import /src/calendar { Day, date_of, day_at }
 import /src/live
 import /src/policy { Rhythm }
-import /src/pool { PersonId }
+import /src/pool { PersonId, takes_nothing }
 import /src/review
 import /src/state { State, database }
 
@@ -24,7 +24,10 @@ data NewPeople is Json { people: List<NewPerson> }
 fn add_people(caller: Staff<Text>, request: Request, new: NewPeople) -> Response {
   database.write(request, caller, (state, tx) => {
     today = day_at(tx.now)
+    spec before = state.pool
     for index, person in new.people {
+      invariant takes_nothing(before, state.pool)
+
       since = person.editor_since?.day_number() else today
       error.check(since <= today, "people[{index}].editor_since is in the future.", code: "future")
       live.add_person(edit state, person.id, since, today)
