@@ -7,6 +7,12 @@ pub data Library { versions: List<Version> = [] }  // earliest first
 
 // Records who maintains it from a day on, in place of whatever was recorded for those days.
 pub fn Library.set(edit self, since: Day, take maintainers: Maintainers) {
+  claim @maintainers() == old maintainers
+  claim every day: Day {
+    @maintainers_on(day)
+      == if day < since { (old self).maintainers_on(day) } else { old maintainers }
+  }
+
   @versions.retain(version => version.since < since)
   if @versions.last()?.maintainers != some(maintainers) {
     @versions.push(Version { since, maintainers })

@@ -55,6 +55,15 @@ pub data Outcome {
 // Everyone who had joined by `from` starts with a license and no notice. Nobody answers a notice
 // except by editing. A viewer who comes to edit is locked out, and asks for their license back.
 pub fn replay(history: History, policy: Policy, from: Day, to: Day) -> Outcome {
+  // There's a review for each day in turn, and it's the only way to lose a license.
+  claim before review.review(_, facts) { facts.known.today == from + review.review.calls.size }
+  claim never uses Pool.downgrade except [review.review]
+
+  // It protects every library, with the maintainers that it had on that day.
+  claim before review.review(_, facts) {
+    are_as_on(facts.libraries, history.libraries, facts.known.today)
+  }
+
   var pool = Pool(), known = Known(from), moves = Map<PersonId, Moves>(), daily = List<Size>()
   var learned = List.filled(history.people.size, 0)
   var libraries = history.libraries.map(library => library.maintainers_on(from))
@@ -64,6 +73,8 @@ pub fn replay(history: History, policy: Policy, from: Day, to: Day) -> Outcome {
 
   for today in from..=to {
     invariant known.today <= today
+    invariant review.review.calls.size == today - from
+    invariant are_as_on(libraries, history.libraries, max(today - 1, from))
 
     known.advance_to(today)
     catch_up(edit known, edit learned, history)
@@ -105,7 +116,18 @@ fn catch_up(edit known: Known, edit learned: List<Int>, history: History) {
   }
 }
 
+spec fn are_as_on(current: [Maintainers], libraries: [Library], day: Int) -> Bool {
+  current.size == libraries.size and every i, library in libraries {
+    current[i] == (library.versions.last_where(it => it.since <= day)?.maintainers else Set())
+  }
+}
+
 fn follow_handovers(edit current: List<Maintainers>, libraries: [Library], today: Day) {
+  claim if are_as_on(old current, libraries, today)
+      or are_as_on(old current, libraries, today - 1) {
+    are_as_on(current, libraries, today)
+  }
+
   for i, library in libraries {
     if library.versions.any(it => it.since == today) { current[i] = library.maintainers_on(today) }
   }

@@ -43,6 +43,8 @@ fn days_of(state: State, wanted: Wanted) -> (Day, Day) {
 }
 
 fn history_of(state: State) -> History {
+  claim identical(result.libraries, state.libraries.entries().map(row => row.1))
+
   History {
     people: state.pool.seats.map((id, seat) => Person(id, seat.since, state.activity.edits_by(id))),
     libraries: state.libraries.all().values(),
