@@ -40,6 +40,11 @@ pub fn Known.complete_through(edit self, day: Day) {
 
 pub fn Known.learn(edit self, person: PersonId, news: Edit) {
   proved require news.known_on <= @today
+  claim every anyone: PersonId {
+    every it in @edits_by(anyone) {
+      (old self).edits_by(anyone).has(it) or (anyone == person and it == news)
+    }
+  }
 
   @first_day = min(news.day, @first_day else news.day)
   edit list = @edits.get_or_insert(person, [])

@@ -10,13 +10,15 @@ import ./pool { Maintainers, PersonId, Pool }
 import ./review { Facts }
 
 pub type Person {
-  id: PersonId,
+  pub readonly id: PersonId,
   since: Day,
-  days: List<Day>,   // what really happened, in order. Only a lockout depends on this.
-  news: List<Edit>,  // the same edits, in the order in which they became known
+  days: List<Day>,                // what really happened, in order. Only a lockout depends on this.
+  pub readonly news: List<Edit>,  // the same edits, in the order in which they became known
 }
 
 pub fn Person.new(id: PersonId, since: Day, edits: [Edit]) -> Person {
+  claim result.id == id and result.since == since and is_permutation(result.news, edits)
+
   Person {
     id,
     since,
@@ -36,10 +38,27 @@ pub data History {
   loads: List<(Day, Day)>,  // in order: a day of loading, and the last complete day by then
 }
 
+// Everything in `known` had come to light by its day: each edit, and that no others were missing.
+spec fn History.had_shown(self, known: Known) -> Bool {
+  (every id: PersonId {
+    every news in known.edits_by(id) {
+      news.known_on <= known.today
+        and any person in @people { person.id == id and person.news.has(news) }
+    }
+  }) and if known.through is some(through) { @had_loaded(through, known.today) }
+}
+
+spec fn History.had_loaded(self, day: Day, today: Day) -> Bool {
+  day < today
+    and (@loads.size == 0
+      or day < @loads[0].0
+      or any (loaded_on, through) in @loads { loaded_on <= today and day <= through })
+}
+
 // Returns the last day whose activity was complete on `today`. History from before the first load
 // counts as having come in daily.
 fn History.complete_on(self, today: Day) -> Day {
-  claim result < today
+  claim @had_loaded(result, today)
 
   (_, loaded) = @loads.last_where(((day, _)) => day <= today) else return today - 1
   min(max(loaded, @loads[0].0 - 1), today - 1)
@@ -59,6 +78,9 @@ pub fn replay(history: History, policy: Policy, from: Day, to: Day) -> Outcome {
   claim before review.review(_, facts) { facts.known.today == from + review.review.calls.size }
   claim never uses Pool.downgrade except [review.review]
 
+  // It's told only what had come to light by that day.
+  claim before review.review(_, facts) { history.had_shown(facts.known) }
+
   // It protects every library, with the maintainers that it had on that day.
   claim before review.review(_, facts) {
     are_as_on(facts.libraries, history.libraries, facts.known.today)
@@ -72,7 +94,7 @@ pub fn replay(history: History, policy: Policy, from: Day, to: Day) -> Outcome {
   }
 
   for today in from..=to {
-    invariant known.today <= today
+    invariant known.today <= today and history.had_shown(known)
     invariant review.review.calls.size == today - from
     invariant are_as_on(libraries, history.libraries, max(today - 1, from))
 
@@ -106,10 +128,15 @@ pub fn replay(history: History, policy: Policy, from: Day, to: Day) -> Outcome {
 // Learns what had become known by `known.today`. `learned` counts each person's news so far.
 fn catch_up(edit known: Known, edit learned: List<Int>, history: History) {
   claim known.today == old known.today
+  claim if history.had_shown(old known) { history.had_shown(known) }
 
   known.complete_through(history.complete_on(known.today))
   for i, person in history.people {
+    invariant if history.had_shown(old known) { history.had_shown(known) }
+
     while person.news.get(learned[i]) is some(news) and news.known_on <= known.today {
+      invariant if history.had_shown(old known) { history.had_shown(known) }
+
       known.learn(person.id, news)
       learned[i] += 1
     }

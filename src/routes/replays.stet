@@ -44,6 +44,10 @@ fn days_of(state: State, wanted: Wanted) -> (Day, Day) {
 
 fn history_of(state: State) -> History {
   claim identical(result.libraries, state.libraries.entries().map(row => row.1))
+  claim result.loads == state.activity.loads_in_order()
+  claim every person in result.people {
+    every news in person.news { state.activity.has(person.id, news) }
+  }
 
   History {
     people: state.pool.seats.map((id, seat) => Person(id, seat.since, state.activity.edits_by(id))),
