@@ -1,7 +1,7 @@
 // The editing activity that has been loaded, and when each part of it became known.
 import server/store
 import ./calendar { Day }
-import ./known { Edit, Known }
+import ./known { Edit, Known, is_in_order }
 import ./pool { PersonId }
 
 // An edit as the team reports it.
@@ -20,6 +20,16 @@ pub type Activity {
 pub Activity is store.Tables
 
 pub fn Activity.new() -> Activity { Activity {} }
+
+// Each page is in order, and has only its own days.
+pub spec fn Activity.is_valid(self) -> Bool {
+  every key: (Text, Int) {
+    if @pages.row(key) is some(page) {
+      is_in_order(page.edits)
+        and every stored in page.edits { stored.day.floor_div(page_days) == key.1 }
+    }
+  }
+}
 
 // The edit is stored for that person, with that `known_on`.
 pub spec fn Activity.has(self, person: Text, stored: Edit) -> Bool {
@@ -48,9 +58,21 @@ spec fn Report.tells_of(self, stored: Edit, first_load: Day, today: Day) -> Bool
 pub fn Activity.record(edit self, person: PersonId, reports: [Report], today: Day) {
   claim @adds_only(old self, person, reports, (old self).first_load() else today, today)
 
+  claim if (old self).is_valid() { @is_valid() }
+
+  // No edit is lost.
+  claim every report in reports { @has_day(person, report.day) }
+  claim @keeps_days_of(old self)
+
   first_load = @first_load() else today
-  for number, group in reports.group_by(report => report.day.floor_div(page_days)) {
+  groups = reports.group_by(report => report.day.floor_div(page_days))
+  for number, group in groups {
     invariant @adds_only(old self, person, reports, first_load, today)
+    invariant if (old self).is_valid() { @is_valid() }
+    invariant @keeps_days_of(old self)
+    invariant every report in reports {
+      _rest.has(report.day.floor_div(page_days)) or @has_day(person, report.day)
+    }
 
     var page = @pages.get((person, number)) else Page {}
     page.add(group, first_load, today)
@@ -78,7 +100,31 @@ spec fn Activity.adds_only(
   }
 }
 
+spec fn Page.knows_of(self, day: Day, by: Day) -> Bool {
+  any stored in @edits { stored.day == day and stored.known_on <= by }
+}
+
+spec fn Activity.has_day(self, person: Text, day: Day) -> Bool {
+  @pages.row((person, day.floor_div(page_days))) is some(page)
+    and any stored in page.edits { stored.day == day }
+}
+
+spec fn Activity.keeps_days_of(self, before: Activity) -> Bool {
+  every key: (Text, Int) {
+    if before.pages.row(key) is some(earlier) {
+      @pages.row(key) is some(page)
+        and every it in earlier.edits { page.knows_of(it.day, it.known_on) }
+    }
+  }
+}
+
 fn Page.add(edit self, reports: [Report], first_load: Day, today: Day) {
+  claim is_in_order(@edits)
+  claim every earlier in old @edits { @knows_of(earlier.day, earlier.known_on) }
+  claim every report in reports {
+    any stored in @edits { stored.day == report.day }
+  }
+
   claim every stored in @edits {
     (old @edits).has(stored) or any report in reports { report.tells_of(stored, first_load, today) }
   }
@@ -106,36 +152,94 @@ pub fn Activity.loads_in_order(self) -> List<(Day, Day)> {
   @loads.all().to_list().map(((day, through)) => (Day(day), through))
 }
 
+// None of the person's stored edits that are known by now is later than their last in `known`.
+pub spec fn Activity.is_up_to_date(self, known: Known, person: PersonId) -> Bool {
+  every (key, page) in @pages.entries() {
+    if key.0 == person {
+      every stored in page.edits {
+        stored.known_on > known.today or any it in known.edits_by(person) { it.day >= stored.day }
+      }
+    }
+  }
+}
+
 // Returns what is known today, with just each person's first edit and their `latest` last ones.
 // That's all that a policy looks at, so a review doesn't slow down as the years go by.
 pub fn Activity.known_today(self, people: [PersonId], today: Day, latest: Size) -> Known {
   claim result.today == today
+  claim if result.through is some(day) { @through() is some(loaded) and day <= loaded }
+  claim if @is_valid() and latest >= 1 {
+    every person in people { @is_up_to_date(result, person) }
+  }
 
   var known = Known(today)
 
   // This can be today or later only if the machine's clock has been set back.
   if @through() is some(day) { known.complete_through(min(day, today - 1)) }
 
-  for person in people {
-    for first_page in @pages.all().under(person).limit(1).values() {
-      if first_page.edits.first_where(it => it.known_on <= today) is some(first) {
-        known.learn(person, first)
-      }
+  for at, person in people {
+    invariant if @is_valid() and latest >= 1 {
+      every earlier in people[..at] { @is_up_to_date(known, earlier) }
     }
 
-    var wanted = latest
-    for row in @pages.all().under(person).reversed() {
-      page = row.value()
-      for recent in reverse page.edits {
-        if wanted == 0 { break }
-        if recent.known_on > today { continue }
-        known.learn(person, recent)
-        wanted -= 1
-      }
-
-      if wanted == 0 { break }
-    }
+    @tell_first(edit known, person)
+    @tell_latest(edit known, person, latest)
   }
 
   known
+}
+
+fn Activity.tell_first(self, edit known: Known, person: PersonId) {
+  claim known.includes(old known)
+
+  page = @pages.all().under(person).limit(1).values().first() else return
+  if page.edits.first_where(it => it.known_on <= known.today) is some(first) {
+    known.learn(person, first)
+  }
+}
+
+spec fn Page.has_nothing_known(self, today: Day, from: Int) -> Bool {
+  every i, stored in @edits { i < from or stored.known_on > today }
+}
+
+fn Activity.tell_latest(self, edit known: Known, person: PersonId, latest: Size) {
+  claim known.today == old known.today and known.through == old known.through
+  claim known.includes(old known)
+  claim if @is_valid() and latest >= 1 { @is_up_to_date(known, person) }
+
+  var wanted = latest
+  keys = @pages.all().under(person).keys()
+  prove every i in 0..keys.size { keys[i].0 == person }
+  prove every i in 0..keys.size {
+    every j in 0..i { keys[j].1 < keys[i].1 }
+  }
+
+  prove every (key, _) in @pages.entries() { key.0 != person or keys.has(key) }
+  for at, key in reverse keys {
+    invariant known.includes(old known)
+    invariant if @is_valid() {
+      @is_up_to_date(known, person)
+        or (wanted == latest and every i in at..keys.size {
+          @pages.row(keys[i]) is some(later) and later.has_nothing_known(known.today, 0)
+        })
+    }
+
+    page = @pages.get(key) else panic("its key was just listed")
+    for index, recent in reverse page.edits {
+      invariant known.includes(old known)
+      invariant if @is_valid() {
+        @is_up_to_date(known, person)
+          or (wanted == latest
+            and page.has_nothing_known(known.today, index)
+            and every i in at + 1..keys.size {
+              @pages.row(keys[i]) is some(later) and later.has_nothing_known(known.today, 0)
+            })
+      }
+
+      if wanted == 0 { return }
+      if recent.known_on > known.today { continue }
+      known.learn(person, recent)
+      wanted -= 1
+    }
+  }
 }

@@ -33,3 +33,28 @@ test "loading old activity doesn't make newer days incomplete" {
   activity.complete_through(50, 101)
   expect activity.through() == 99
 }
+
+// Days on both sides of a page's end, and a few years apart.
+type NearPageEnd = Int where 0 <= it < 24
+
+fn spread(near: NearPageEnd) -> Day { near / 8 * page_days * 2 + page_days - 4 + near % 8 }
+
+test "a review is given the same first and latest edits as a plain list has" (
+  loads: List<List<NearPageEnd>>,
+  last: NearPageEnd,
+  latest: NearPageEnd,
+) {
+  var activity = Activity(), days = Set<Int>()
+  for load in loads {
+    activity.record("ana", load.map(it => Report { day: spread(it) }), 5000)
+    days.extend(load.map(it => Int(spread(it))))
+  }
+
+  in_order = days.keys().sorted()
+  expect activity.edits_by("ana").map(it => Int(it.day)) == in_order
+
+  today = spread(last)
+  past = in_order.filter(day => day < today)
+  expect known_edits(activity, today, latest).map(it => it.0)
+    == past.filter(day => day == past[0] or past.last_items(latest).has(day))
+}

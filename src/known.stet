@@ -18,9 +18,15 @@ pub type Known {
   claim every _, list in @edits { is_in_order(list) }
   claim if @through is some(day) { day < @today }
 
-spec fn is_in_order(list: [Edit]) -> Bool {
+pub spec fn is_in_order(list: [Edit]) -> Bool {
   every i in 0..list.size {
     every j in 0..i { list[j].day < list[i].day }
+  }
+}
+
+pub spec fn Known.includes(self, earlier: Known) -> Bool {
+  every person: PersonId {
+    every it in earlier.edits_by(person) { @edits_by(person).has(it) }
   }
 }
 
@@ -40,6 +46,9 @@ pub fn Known.complete_through(edit self, day: Day) {
 
 pub fn Known.learn(edit self, person: PersonId, news: Edit) {
   proved require news.known_on <= @today
+  claim @edits_by(person).any(it => it.day == news.day)
+  claim @includes(old self)
+
   claim every anyone: PersonId {
     every it in @edits_by(anyone) {
       (old self).edits_by(anyone).has(it) or (anyone == person and it == news)

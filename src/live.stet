@@ -4,7 +4,10 @@ import ./contract { Contract }
 import ./event { Event }
 import ./pool { Answer, PersonId, takes_nothing }
 import ./review { Facts }
-import ./state { Entry, State, gives_full_notice, keeps_editors, reduces_in_time, waits_for_notice }
+import ./state {
+  Entry, State, gives_full_notice, keeps_editors, reduces_in_time, only_the_absent_went,
+  waits_for_notice,
+}
 
 fn publish(edit state: State, today: Day, take event: Event) {
   state.feed.insert(state.feed.size() + 1, Entry { day: today, event })
@@ -35,6 +38,9 @@ pub fn run_review(edit state: State, today: Day) {
   claim keeps_editors(old state, state)
   claim gives_full_notice(old state, state, today)
   claim waits_for_notice(old state, state, today)
+  claim if state.activity.is_valid() {
+    only_the_absent_went(old state, state, state.activity.through(), today)
+  }
 
   (known, libraries, periods) = (state.known(today), state.maintainers(), state.periods())
   facts = Facts { policy: state.policy, known, libraries, periods }
@@ -60,6 +66,9 @@ pub fn review_load(edit state: State, edited_today: [PersonId], today: Day) {
   claim keeps_editors(old state, state)
   claim gives_full_notice(old state, state, today)
   claim waits_for_notice(old state, state, today)
+  claim if state.activity.is_valid() {
+    only_the_absent_went(old state, state, state.activity.through(), today)
+  }
 
   for person in edited_today {
     invariant takes_nothing((old state).pool, state.pool)

@@ -6,7 +6,7 @@ import ./activity { Activity }
 import ./calendar { Day, date_of, day_at }
 import ./contract { Contract, Period }
 import ./event { Event }
-import ./known { Known }
+import ./known { Edit, Known }
 import ./library { Library }
 import ./policy { Policy }
 import ./pool { Maintainers, Pool }
@@ -93,10 +93,12 @@ pub State is saved_state.Stored {
     )
     proved require kept_terms
 
-    tx.guard_rule(
-      "only someone who stayed away is downgraded",
-      spares_the_active(before, after, today),
-    )
+    stayed_away = spares_the_active(before, after, today)
+    tx.guard_rule("only someone who stayed away is downgraded", stayed_away)
+    if not tx.skips_proof {
+      proved require if before.activity.is_valid() { after.activity.is_valid() and stayed_away }
+    }
+
     tx.guard_rule(
       "the team has a limited size",
       after.pool.seats.size <= max_people and after.libraries.size() <= max_libraries,
@@ -104,6 +106,8 @@ pub State is saved_state.Stored {
     )
   }
 }
+
+pub proof fn new_activity_is_valid() { claim State {}.activity.is_valid() }
 
 // The rules below read the stored rows for themselves, and not through `maintainers`, `known` or
 // `periods`. A review goes by those, so a slip in one would fool both the review and its rule.
@@ -137,6 +141,8 @@ pub fn waits_for_notice(before: State, after: State, today: Day) -> Bool {
 
 // All of the notice's days have been loaded, and none of their edits is the person's.
 fn spares_the_active(before: State, after: State, today: Day) -> Bool {
+  claim if only_the_absent_went(before, after, after.activity.through(), today) { result }
+
   before.pool.seats.all((person, seat) => {
     :on_notice(notice) = seat.access else return true
     if after.pool.is_editor(person) { return true }
@@ -144,6 +150,19 @@ fn spares_the_active(before: State, after: State, today: Day) -> Bool {
     through >= notice.due - 1
       and after.activity.edits_by(person).all(it => it.day < notice.given or it.known_on > today)
   })
+}
+
+// The same, for proofs, which can't assume that reading a table returns.
+pub spec fn only_the_absent_went(before: State, after: State, through: Day?, today: Day) -> Bool {
+  every person, seat in before.pool.seats {
+    if seat.access is :on_notice(notice) and not after.pool.is_editor(person) {
+      through is some(day) and day >= notice.due - 1 and every stored: Edit {
+        if after.activity.has(person, stored) {
+          stored.day < notice.given or stored.known_on > today
+        }
+      }
+    }
+  }
 }
 
 pub fn reduces_in_time(before: State, after: State, today: Day) -> Bool {
