@@ -22,6 +22,11 @@ import ./state { State, database }
 fn start_day(edit state: State, edit tx: Tx) { live.start_day(edit state, calendar.day_at(tx.now)) }
 
 fn add_routes(edit router: http.Router<Text>) {
+  // A route is only for the team, unless it's named here.
+  claim before http.Router.adds(_, route, _) {
+    route.entry is :staff or route.text is "GET /me" | "POST /me/license" | "GET /healthz"
+  }
+
   libraries.add_routes(edit router)
   loading.add_routes(edit router)
   people.add_routes(edit router)

@@ -8,6 +8,7 @@ import server/request_search
 import server/scenarios {
   TestClient, anonymous, as_user, day, kill, main_host, power_loss, start, wait,
 }
+import server/two_worlds
 import ./steps {
   add_people, events, licenses, set_library, set_policy, team, try_policy, with_server,
 }
@@ -452,6 +453,25 @@ fn set_up_person(name: Str) -> Customer {
 test "a person's key reaches nothing but their own license" with scenarios {
   set_time_limit(5m)
   access_test.run(with_server, set_up_person)
+}
+
+// Bia is a viewer with no library, so nothing that the team does about others concerns her.
+test "a person can't tell what has happened to someone else" with scenarios {
+  set_time_limit(5m)
+  secret = each(0..4)
+  two_worlds.run(with_server, worlds => {
+    bia = copy set_up_one_free_license()[0]
+    _ = worlds.secretly(owner: team(), outsiders: [bia, anonymous()], () => match secret {
+      0 => team().post("/people/caio/license", "")  // This takes the free license.
+      1 => load("davi,2027-03-08\ncaio,2027-01-20\n")
+      2 => team().post("/people", `{"people":[{"id":"edu"}]}`)
+      else => set_library("icons", ["davi"])
+    })
+
+    for outsider in [bia, anonymous()] {
+      _ = outsider.put("/libraries/icons", `{"maintainers":["edu"]}`)
+    }
+  })
 }
 
 test "no sequence of requests breaks a rule" (seed: request_search.Seed) with scenarios {

@@ -6,9 +6,10 @@ import server/http { Request, Response, SignedIn, Staff }
 import server/verbs { Verbs }
 import /src/access
 import /src/calendar { Day, date_of, day_at }
+import /src/known { Known }
 import /src/live
-import /src/policy { Rhythm }
-import /src/pool { PersonId, takes_nothing }
+import /src/policy { Policy, Rhythm }
+import /src/pool { PersonId, Seat, takes_nothing }
 import /src/review
 import /src/state { State, database }
 
@@ -52,23 +53,46 @@ data PersonView {
 
 PersonView is Json { writes_null = true }
 
+fn view_of(
+  policy: Policy,
+  known: Known,
+  id: PersonId,
+  seat: Seat,
+  is_only_editor: Bool,
+) -> PersonView {
+  habit = policy.habit(known, id, seat)
+  PersonView {
+    id,
+    role: if seat.is_editor() { :editor } else { :viewer },
+    editor_since: date_of(seat.since),
+    rhythm: habit.rhythm,
+    last_edit: habit.last_edit.map(day => date_of(day)),
+    idle_days: habit.idle_days,
+    is_only_editor,
+    downgrade_on: if seat.access is :on_notice(notice) { date_of(notice.due) } else { none },
+  }
+}
+
+// Of other people's activity, a person's view depends only on which days the loads cover.
+pub proof fn view_hides_others(
+  policy: Policy,
+  a: Known,
+  b: Known,
+  id: PersonId,
+  seat: Seat,
+  is_only_editor: Bool,
+) {
+  require a.edits_by(id) == b.edits_by(id), a.first_day == b.first_day, a.through == b.through
+
+  claim view_of(policy, a, id, seat, is_only_editor) == view_of(policy, b, id, seat, is_only_editor)
+}
+
 fn views_of(state: State, people: [PersonId], today: Day) -> List<PersonView> {
   known = state.known(today)
   needed = review.only_editors(state.pool, state.maintainers())
-  people.map(id => {
-    seat = error.found(state.pool.seats.get(id))
-    habit = state.policy.habit(known, id, seat)
-    PersonView {
-      id,
-      role: if seat.is_editor() { :editor } else { :viewer },
-      editor_since: date_of(seat.since),
-      rhythm: habit.rhythm,
-      last_edit: habit.last_edit.map(day => date_of(day)),
-      idle_days: habit.idle_days,
-      is_only_editor: needed.has(id),
-      downgrade_on: if seat.access is :on_notice(notice) { date_of(notice.due) } else { none },
-    }
-  })
+  people.map(
+    id => view_of(state.policy, known, id, error.found(state.pool.seats.get(id)), needed.has(id))
+  )
 }
 
 data People is Json { activity_through: Date?, people: List<PersonView> }

@@ -33,6 +33,13 @@ fn ask_for_person(caller: Staff<Text>, request: Request, id: PersonId) -> Respon
 data Outcome is Json { outcome: Text }
 
 fn ask(edit state: State, person: PersonId, now: Moment) -> Response {
+  // Only a stranger is refused, and nobody else's seat changes.
+  claim succeeds == (old state).pool.seats.has(person)
+  claim if succeeds { state.pool.seats.get(person)?.access is some(:editor) }
+  claim every other: PersonId {
+    other == person or state.pool.seats.get(other) == (old state).pool.seats.get(other)
+  }
+
   if not state.pool.seats.has(person) { fail error.not_found() }
   outcome = match live.ask(edit state, person, day_at(now)) {
     :already_editor => "already_editor"
