@@ -86,6 +86,11 @@ pub fn replay(history: History, policy: Policy, from: Day, to: Day) -> Outcome {
     are_as_on(facts.libraries, history.libraries, facts.known.today)
   }
 
+  // One count of licenses is billed for each day.
+  claim before billing.costs(periods, first_day, daily) {
+    periods == history.periods and first_day == from and daily.size == max(to - from + 1, 0)
+  }
+
   var pool = Pool(), known = Known(from), moves = Map<PersonId, Moves>(), daily = List<Size>()
   var learned = List.filled(history.people.size, 0)
   var libraries = history.libraries.map(library => library.maintainers_on(from))
@@ -95,7 +100,7 @@ pub fn replay(history: History, policy: Policy, from: Day, to: Day) -> Outcome {
 
   for today in from..=to {
     invariant known.today <= today and history.had_shown(known)
-    invariant review.review.calls.size == today - from
+    invariant review.review.calls.size == today - from and daily.size == today - from
     invariant are_as_on(libraries, history.libraries, max(today - 1, from))
 
     known.advance_to(today)

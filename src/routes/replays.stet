@@ -44,6 +44,7 @@ fn days_of(state: State, wanted: Wanted) -> (Day, Day) {
 
 fn history_of(state: State) -> History {
   claim identical(result.libraries, state.libraries.entries().map(row => row.1))
+  claim result.periods == state.periods()
   claim result.loads == state.activity.loads_in_order()
   claim every person in result.people {
     every news in person.news { state.activity.has(person.id, news) }
@@ -60,7 +61,13 @@ fn history_of(state: State) -> History {
 data BillView { from: Date, to: Date, license_days: Int, amount: Money }
 data Summary { cost: Money, downgrades: Int, lockouts: Int, bills: List<BillView> }
 
+spec fn Summary.adds_up(self) -> Bool { @cost.units == @bills.sum(bill => bill.amount.units) }
+
 fn summary_of(outcome: Outcome) -> Summary {
+  claim result.adds_up()
+  claim result.bills.map(it => (it.license_days, it.amount.units))
+    == outcome.costs.bills.map(it => (Int(it.license_days), it.amount.units))
+
   Summary {
     cost: outcome.costs.total,
     downgrades: outcome.moves.values().sum(it => it.downgrades.size),
@@ -95,23 +102,35 @@ data Comparison is Json {
   people: List<Affected>,  // under the proposed policy
 }
 
+fn comparison_of(state: State, wanted: Wanted) -> Comparison {
+  claim if succeeds {
+    result.saved_against_current.units == result.current.cost.units - result.proposed.cost.units
+      and result.saved_against_no_reclaiming.units
+        == result.no_reclaiming.cost.units - result.proposed.cost.units
+  }
+
+  claim if succeeds {
+    result.proposed.adds_up() and result.current.adds_up() and result.no_reclaiming.adds_up()
+  }
+
+  (from, to) = days_of(state, wanted)
+  history = history_of(state)
+  outcome = replay.replay(history, wanted.policy, from, to)
+  proposed = summary_of(outcome)
+  current = summary_of(replay.replay(history, state.policy, from, to))
+  no_reclaiming = summary_of(replay.replay(history, Policy { reclaim: :nobody }, from, to))
+  Comparison {
+    from: date_of(from),
+    to: date_of(to),
+    saved_against_current: current.cost - proposed.cost,
+    saved_against_no_reclaiming: no_reclaiming.cost - proposed.cost,
+    proposed,
+    current,
+    no_reclaiming,
+    people: affected_by(outcome),
+  }
+}
+
 fn compare(_: Staff<Text>, request: Request, wanted: Wanted) -> Comparison {
-  database.read(request, state => {
-    (from, to) = days_of(state, wanted)
-    history = history_of(state)
-    outcome = replay.replay(history, wanted.policy, from, to)
-    proposed = summary_of(outcome)
-    current = summary_of(replay.replay(history, state.policy, from, to))
-    no_reclaiming = summary_of(replay.replay(history, Policy { reclaim: :nobody }, from, to))
-    Comparison {
-      from: date_of(from),
-      to: date_of(to),
-      saved_against_current: current.cost - proposed.cost,
-      saved_against_no_reclaiming: no_reclaiming.cost - proposed.cost,
-      proposed,
-      current,
-      no_reclaiming,
-      people: affected_by(outcome),
-    }
-  })
+  database.read(request, state => comparison_of(state, wanted))
 }
