@@ -6,7 +6,7 @@ import time
 import server/access_test { Customer }
 import server/request_search
 import server/scenarios {
-  TestClient, anonymous, as_user, day, kill, main_host, power_loss, start, wait,
+  TestClient, anonymous, as_user, day, kill, main_host, power_loss, start, wait, write,
 }
 import server/two_worlds
 import ./steps {
@@ -56,6 +56,13 @@ test "a new editor takes a license that the contract already pays for" with scen
     ]
 
     expect team().get("/events?after=1&limit=1").int_at("events.size") == 1
+  })
+}
+
+test "adding someone again can only move their date earlier" with scenarios {
+  with_server(() => {
+    for since in ["2027-01-01", "2026-10-01", "2027-02-01"] { add_people(since, ["ana"]) }
+    expect team().get("/people").text_at("people.0.editor_since") == "2026-10-01"
   })
 }
 
@@ -194,6 +201,19 @@ test "a library's only editor is kept until it has another" with scenarios {
   })
 }
 
+test "the nightly review gives notice to someone whose library has another editor again"
+    with scenarios {
+  with_server(() => {
+    set_up_team()
+    expect set_library("icons", ["bia", "caio"]).status() == 204
+    set_policy(`{"reclaim":"stopped_and_monthly"}`)
+    pass_days(7)
+    expect team().post("/people/caio/license", "").text_at("outcome") == "restored"
+    wait(day)
+    expect feed(8) == ["2027-03-09 notice_given bia"]
+  })
+}
+
 test "every library keeps an editor, wherever it comes in the list" with scenarios {
   with_server(() => {
     set_up_team()
@@ -245,6 +265,18 @@ test "a billing date that the service was down for gives up nothing" with scenar
   })
 }
 
+test "a higher minimum applies even if the service was down on its billing date" with scenarios {
+  with_server(() => {
+    terms = `270.00},{"from":"2027-04-01","price":300,"minimum_licenses":4`
+    expect team().put("/contract", quarterly.replace("270.00", terms)).status() == 204
+    kill()
+    wait(day * 33)
+    start([])
+    wait(1h)
+    expect licenses() == (4, 4)
+  })
+}
+
 fn with_key(person: Str) -> TestClient {
   key = team().post("/people/{person}/key", "").text_at("key")
   as_user(person).with_header("authorization", "Bearer {key}")
@@ -287,6 +319,31 @@ test "an edit on the day of a downgrade stops it, and a viewer's edit undoes one
   })
 }
 
+test "a viewer whose edit is in a load reuses the license that the same load frees" with scenarios {
+  with_server(() => {
+    set_up_team()
+    set_policy(`{"reclaim":"stopped"}`)
+    pass_days(7)
+    add_people("2027-03-08", ["davi"])
+    set_policy(`{"reclaim":"stopped_and_monthly"}`)
+    wait(day * 7)
+    expect load("caio,2027-03-15\nana,2027-03-15\n").status() == 200
+    expect feed(7) == ["2027-03-15 downgraded bia", "2027-03-15 restored caio reused"]
+  })
+}
+
+test "late in the evening it's still the same day in Brazil" with scenarios {
+  with_server(() => {
+    set_up_team()
+    wait(17h + 30m)
+    set_policy(`{"reclaim":"stopped"}`)
+    expect load("ana,2027-03-01\n").text_at("activity_through") == "2027-02-28"
+    expect team().get("/people").text_at("people.0.last_edit") == "2027-02-28"
+    expect with_key("caio").post("/me/license", "").status() == 200
+    expect feed(3) == ["2027-03-01 notice_given caio", "2027-03-01 notice_withdrawn caio"]
+  })
+}
+
 test "a key stops working when it's replaced or revoked" with scenarios {
   with_server(() => {
     set_up_team()
@@ -295,6 +352,19 @@ test "a key stops working when it's replaced or revoked" with scenarios {
     expect team().delete("/people/bia/key").status() == 204
     expect second.post("/me/license", "").status() == 401
     expect team().get("/me").status() == 403
+  })
+}
+
+test "a key that's revoked while its request is arriving changes nothing" with scenarios {
+  with_server(() => {
+    set_up_team()
+    set_policy(`{"reclaim":"stopped"}`)
+    key = team().post("/people/caio/key", "").text_at("key")
+    head = "POST /me/license HTTP/1.1\r\nhost: localhost\r\nauthorization: Bearer {key}\r\n"
+    _ = write("caio", "{head}content-type: application/json\r\ncontent-length: 2\r\n\r\n", 1s)
+    expect team().delete("/people/caio/key").status() == 204
+    expect write("caio", `{}`, 1s)[0].status() == 401
+    expect feed(4) == []
   })
 }
 
@@ -424,6 +494,7 @@ test "a replay refuses days that it has no terms or activity for" with scenarios
     expect try_policy(policy, `,"to":"0000-01-01"`).text_at("error") == "no_contract"
     expect try_policy(policy, `,"from":"2027-03-01"`).text_at("error") == "bad_dates"
     expect try_policy(policy, `,"from":"2027-02-28"`).json_at("proposed.cost") == "9.00"
+    expect try_policy(policy, `,"to":"2027-01-01"`).json_at("no_reclaiming.cost") == "819.00"
 
     expect team().put("/contract", quarterly.replace("2026-10", "2020-10")).status() == 204
     expect try_policy(policy).text_at("from") == "2026-03-01"

@@ -1,12 +1,18 @@
 // The steps that scenes share. They run the real server on a simulated network, disk and clock.
 import json { Json }
-import server/scenarios { Reply, TestClient, as_user }
+import server/scenarios { Reply, TestClient, as_user, checkpoint }
 import ./main
 
 const team_token = "a-token-for-the-design-system-team"
 
 pub fn with_server(scene: fn()) {
-  scenarios.run(main.main, settings: ["TEAM_TOKENS=team:{team_token}"], scene)
+  scenarios.run(main.main, settings: ["TEAM_TOKENS=team:{team_token}"], () => {
+    since = checkpoint()
+    scene()
+
+    // No reply would show that the nightly job had tried to break a rule, and been stopped.
+    expect not since.was_logged("State.rules rejected a change")
+  })
 }
 
 pub fn team() -> TestClient {
