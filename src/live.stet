@@ -48,6 +48,7 @@ pub fn run_review(edit state: State, today: Day) {
 }
 
 pub fn ask(edit state: State, person: PersonId, today: Day) -> Answer {
+  claim state.pool.seats.get(person)?.access is some(:editor)
   claim takes_nothing((old state).pool, state.pool)
 
   answer = state.pool.ask(person, today)
@@ -63,6 +64,7 @@ pub fn ask(edit state: State, person: PersonId, today: Day) -> Answer {
 // A review doesn't see today's edits until tomorrow, so those who made them count as having asked.
 // Editors ask first, so as not to be downgraded, and viewers last, to reuse what the review frees.
 pub fn review_load(edit state: State, edited_today: [PersonId], today: Day) {
+  claim every person in edited_today { state.pool.seats.get(person)?.access is some(:editor) }
   claim keeps_editors(old state, state)
   claim gives_full_notice(old state, state, today)
   claim waits_for_notice(old state, state, today)
@@ -78,8 +80,9 @@ pub fn review_load(edit state: State, edited_today: [PersonId], today: Day) {
 
   run_review(edit state, today)
   spec reviewed = state.pool
-  for person in edited_today {
+  for at, person in edited_today {
     invariant takes_nothing(reviewed, state.pool)
+    invariant every it in edited_today[..at] { state.pool.seats.get(it)?.access is some(:editor) }
 
     _ = ask(edit state, person, today)
   }
