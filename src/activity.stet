@@ -226,7 +226,6 @@ fn Activity.tell_latest(self, edit known: Known, person: PersonId, latest: Size)
 
     page = @pages.get(key) else panic("its key was just listed")
     for index, recent in reverse page.edits {
-      invariant known.includes(old known)
       invariant if @is_valid() {
         @is_up_to_date(known, person)
           or (wanted == latest

@@ -140,8 +140,6 @@ fn catch_up(edit known: Known, edit learned: List<Int>, history: History) {
     invariant if history.had_shown(old known) { history.had_shown(known) }
 
     while person.news.get(learned[i]) is some(news) and news.known_on <= known.today {
-      invariant if history.had_shown(old known) { history.had_shown(known) }
-
       known.learn(person.id, news)
       learned[i] += 1
     }
