@@ -145,6 +145,14 @@ pub fn Activity.edits_by(self, person: PersonId) -> List<Edit> {
   @pages.all().under(person).values().flat_map(page => copy page.edits)
 }
 
+// Reads only the pages that it needs, however many years are stored.
+pub fn Activity.edits_from(self, person: PersonId, day: Day) -> List<Edit> {
+  claim every stored in result { @has(person, stored) and stored.day >= day }
+
+  pages = @pages.all().under(person).from((person, day.floor_div(page_days))).values()
+  pages.flat_map(page => page.edits.filter(it => it.day >= day))
+}
+
 pub fn Activity.loads_in_order(self) -> List<(Day, Day)> {
   claim result.size == @loads.entries().size
   claim every i, row in @loads.entries() { result[i].0 == row.0 and result[i].1 == row.1 }

@@ -54,6 +54,9 @@ test "a review is given the same first and latest edits as a plain list has" (
   expect activity.edits_by("ana").map(it => Int(it.day)) == in_order
 
   today = spread(last)
+  expect activity.edits_from("ana", today).map(it => Int(it.day))
+    == in_order.filter(day => day >= today)
+
   past = in_order.filter(day => day < today)
   expect known_edits(activity, today, latest).map(it => it.0)
     == past.filter(day => day == past[0] or past.last_items(latest).has(day))

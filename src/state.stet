@@ -148,7 +148,7 @@ fn spares_the_active(before: State, after: State, today: Day) -> Bool {
     if after.pool.is_editor(person) { return true }
     through = after.activity.through() else return false
     through >= notice.due - 1
-      and after.activity.edits_by(person).all(it => it.day < notice.given or it.known_on > today)
+      and after.activity.edits_from(person, notice.given).all(it => it.known_on > today)
   })
 }
 
