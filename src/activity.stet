@@ -49,19 +49,25 @@ pub fn Activity.complete_through(edit self, day: Day, today: Day) {
 
 // Unless a report says otherwise, an edit from before the first load is history, and counts as
 // known on the next day. A later one became known today.
-spec fn Report.tells_of(self, stored: Edit, first_load: Day, today: Day) -> Bool {
+spec fn Report.counts_from(self, first_load: Day, today: Day) -> Int {
   earliest = @known_on else if @day < first_load { @day } else { today }
-  stored.day == @day and stored.known_on == max(earliest, @day + 1)
+  max(earliest, @day + 1)
+}
+
+spec fn Report.tells_of(self, stored: Edit, first_load: Day, today: Day) -> Bool {
+  stored.day == @day and stored.known_on == @counts_from(first_load, today)
 }
 
 // An edit that's reported twice keeps the earlier date.
 pub fn Activity.record(edit self, person: PersonId, reports: [Report], today: Day) {
   claim @adds_only(old self, person, reports, (old self).first_load() else today, today)
-
   claim if (old self).is_valid() { @is_valid() }
 
-  // No edit is lost.
-  claim every report in reports { @has_day(person, report.day) }
+  // No edit is lost, or put off.
+  claim every report in reports {
+    @knows_of(person, report.day, report.counts_from((old self).first_load() else today, today))
+  }
+
   claim @keeps_days_of(old self)
 
   first_load = @first_load() else today
@@ -71,7 +77,8 @@ pub fn Activity.record(edit self, person: PersonId, reports: [Report], today: Da
     invariant if (old self).is_valid() { @is_valid() }
     invariant @keeps_days_of(old self)
     invariant every report in reports {
-      _rest.has(report.day.floor_div(page_days)) or @has_day(person, report.day)
+      _rest.has(report.day.floor_div(page_days))
+        or @knows_of(person, report.day, report.counts_from(first_load, today))
     }
 
     var page = @pages.get((person, number)) else Page {}
@@ -100,15 +107,15 @@ spec fn Activity.adds_only(
   }
 }
 
-spec fn Page.knows_of(self, day: Day, by: Day) -> Bool {
+spec fn Page.knows_of(self, day: Day, by: Int) -> Bool {
   any stored in @edits { stored.day == day and stored.known_on <= by }
 }
 
-spec fn Activity.has_day(self, person: Text, day: Day) -> Bool {
-  @pages.row((person, day.floor_div(page_days))) is some(page)
-    and any stored in page.edits { stored.day == day }
+spec fn Activity.knows_of(self, person: Text, day: Day, by: Int) -> Bool {
+  @pages.row((person, day.floor_div(page_days))) is some(page) and page.knows_of(day, by)
 }
 
+// Each day that was stored still is, and is known no later than it was.
 spec fn Activity.keeps_days_of(self, before: Activity) -> Bool {
   every key: (Text, Int) {
     if before.pages.row(key) is some(earlier) {
@@ -121,10 +128,7 @@ spec fn Activity.keeps_days_of(self, before: Activity) -> Bool {
 fn Page.add(edit self, reports: [Report], first_load: Day, today: Day) {
   claim is_in_order(@edits)
   claim every earlier in old @edits { @knows_of(earlier.day, earlier.known_on) }
-  claim every report in reports {
-    any stored in @edits { stored.day == report.day }
-  }
-
+  claim every report in reports { @knows_of(report.day, report.counts_from(first_load, today)) }
   claim every stored in @edits {
     (old @edits).has(stored) or any report in reports { report.tells_of(stored, first_load, today) }
   }
@@ -206,6 +210,7 @@ fn Activity.tell_first(self, edit known: Known, person: PersonId) {
   }
 }
 
+// None of its edits from that position on is known yet.
 spec fn Page.has_nothing_known(self, today: Day, from: Int) -> Bool {
   every i, stored in @edits { i < from or stored.known_on > today }
 }

@@ -103,6 +103,10 @@ data Comparison is Json {
 }
 
 fn comparison_of(state: State, wanted: Wanted) -> Comparison {
+  claim before replay.replay(replayed, _, _, _) {
+    last history_of(state) returned stored and identical(stored, replayed)
+  }
+
   claim if succeeds {
     result.saved_against_current.units == result.current.cost.units - result.proposed.cost.units
       and result.saved_against_no_reclaiming.units
