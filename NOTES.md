@@ -8,6 +8,12 @@
   two other replays of the same history: the policy in force, and reclaiming nothing.
 - **How does the vendor charge for part of a billing period?** We assume by the day, with each bill
   rounded once, half a cent up, and that licenses can be given up only on a billing date.
+- **May a person know that they're a library's only editor?** `GET /me` says so, and getting no notice
+  would tell them anyway, but it reveals that the library's other maintainers are viewers. We take
+  that as a fact about the person, and likewise the day from which their idle days are counted,
+  which can be that of someone else's edit.
+- **Does the minimum outlast the contract?** After the last billing date it stays as it was, but
+  loading a contract that doesn't cover today sets it to 0, even if it's the same contract.
 
 ## Rules that must always hold
 1. Nobody is downgraded while they are the only editor of a shared library.

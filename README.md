@@ -65,21 +65,58 @@ On a billing date, free licenses are given up as far as the contract allows.
 
 ## What's checked
 
-**Proved,** for the code that both the live service and a replay run:
-- No downgrade leaves a library without an editor. Finding a day's libraries is only tested.
-- A person who is added or restored gets a newly bought license if and only if none is free, and
-  there are never more editors than licenses.
-- A notice is at least as long as the policy says. Nobody is downgraded until it has run out and
-  the activity of all its days is known, or if they're known to have edited since it was given.
-- Asking leaves a person an editor with no notice.
-- The activity that a decision is given never includes an edit that became known after its date.
-  Working out when an edit became known is only tested.
-- Each bill is the exact price of its license-days, to the nearest cent, and a cost is the sum of its
-  bills. Counting each day's licenses, subtracting the savings and writing the reply are only tested.
+The numbers are those of the rules in NOTES.md. The proofs take the store's tables on trust, and say
+nothing of a call that panics.
 
-**Checked on every saved change:** no downgrade takes a library's last editor or comes before its
-date, and no license above the contract's minimum is added while one is free.
+**Proved for every route and the nightly job,** and checked again on every saved change:
+- (1) No downgrade takes the last editor among a stored library's current maintainers.
+- (2) Above the minimum, no license is added while one is left free. There are never more editors
+  than licenses. Keeping that minimum in step with the contract is only tested.
+- (3) A notice runs from the day it's given, for at least as long as the policy says. Nobody is
+  downgraded without one, before it has run out, before the activity of all its days is loaded, or
+  if a stored edit of theirs from that day on is known. That last part assumes that the stored
+  activity was written by this service.
+- A license that has been taken on is given up only on a billing date whose terms allow it. Loading
+  a contract can still lower the minimum on any day.
+- No event in the feed is changed or removed.
 
-**Only tested:** rhythms, who gets notice, and lockouts (against a plain model); that changing the
-future changes no earlier decision; that a replay matches the live service; who may call each route;
-crashes and simultaneous requests; and the largest sizes.
+A service that did nothing would keep those rules too. That notices are given, downgrades made,
+licenses given up and events published is only tested.
+
+**Proved of the code that decides:**
+- (1) A replay's review on each day is given every stored library, with that day's maintainers, and
+  leaves none without an editor. Setting a library changes only the days from `since` on.
+- (2) Live or in a replay, a person who is added or restored gets a newly bought license if and only
+  if none is free.
+- (3) A replay's review keeps the rules on notices above, by the activity that it's given. A load
+  loses no edit, and leaves whoever it's told edited today as an editor with no notice.
+- (4) Asking refuses nobody who has been added, and leaves them an editor with no notice. It can still
+  fail to be saved.
+- (5) A load stores each edit as known on the day that NOTES.md says. A replay's review is given only
+  stored edits that were known by its day. It takes a day's activity as complete only if a load had
+  said so by then, or the day is from before the first load. Finding the first and the latest load
+  is only tested, and so is giving a replay all that was known.
+- (6) Each bill is the exact price of its license-days, to the nearest cent, at the terms in force as
+  its period starts. A cost is the sum of its bills, and a saving is the difference of two costs.
+  Counting each day's licenses and writing the JSON are only tested.
+- (7) Only the team may call a route, apart from `GET /me`, `POST /me/license` and `GET /healthz`.
+  Asking changes nobody else's license or notice. Given their own seat and whether they're a
+  library's only editor, what a person is shown of themselves depends on nobody else's edits, except
+  for the date of the earliest. Telling who is calling is only tested.
+
+Those proofs start from values that have been read. Getting them out of a request, such as a file's
+rows and `known_on` or a library's `since`, is only tested.
+
+**Only checked on every saved change:** the contract's dates and terms are in order, and there are at
+most 5,000 people and 500 libraries.
+
+**Only tested:**
+- Rhythms, who gets notice and when, `waits_for_billing`, lockouts and the feed. Generated stories of
+  60 days are played on the server, and each day's state and a replay's reply must agree with a plain
+  model. They have late and repeated edits, backdated handovers, changes of policy and power cuts.
+- That a replay gives the same dates and license-days as the live service, where each load is
+  complete through the day before, and that changing the future changes no earlier decision.
+- That a viewer with no library can't tell what happened to someone else, and who may call each route.
+- That a license comes back when the disk is full. That uses the store's reserve, and each request
+  rewrites every seat, so the reserve lasted for only six requests with 4,900 people.
+- Crashes, simultaneous requests and the largest sizes.
