@@ -277,6 +277,31 @@ test "a higher minimum applies even if the service was down on its billing date"
   })
 }
 
+// A contract with these billing dates, each given as a month and a day of 2027, and one set of
+// terms.
+fn contract_of(dates: [Str], minimum: Int) -> Text {
+  quoted = dates.map(date => "\"2027-{date}\"")
+  terms = "\{\"from\":{quoted[0]},\"price\":90,\"minimum_licenses\":{minimum}}"
+  "\{\"billing_dates\":[{quoted.join(",")}],\"terms\":[{terms}]}"
+}
+
+test "between billing dates, a contract that corrects nothing gives up no license" with scenarios {
+  with_server(() => {
+    first = contract_of(["01-01", "03-03"], 5)
+    expect team().put("/contract", first).status() == 204
+    (days, next) = each(
+      (4, first),                               // the same one again, after its end
+      (0, contract_of(["03-03", "06-03"], 1)),  // a renewal, ahead of time
+      (4, contract_of(["03-03", "06-03"], 1)),  // a renewal, two days late
+    )
+    wait(day * days)
+    expect team().put("/contract", next).status() == 204
+    expect licenses() == (5, 5)
+    expect team().post("/people", `{"people":[{"id":"ana"},{"id":"bia"}]}`).status() == 204
+    expect events(1).map(it => copy it.license) == [some("reused"), some("reused")]
+  })
+}
+
 fn with_key(person: Str) -> TestClient {
   key = team().post("/people/{person}/key", "").text_at("key")
   as_user(person).with_header("authorization", "Bearer {key}")
