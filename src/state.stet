@@ -1,5 +1,6 @@
 // The stored data, and the rules that every change to it has to pass.
 import error
+import time { Date }
 import server/saved_state { Tx }
 import server/store
 import ./activity { Activity }
@@ -166,9 +167,22 @@ pub spec fn only_the_absent_went(before: State, after: State, through: Day?, tod
 }
 
 pub fn reduces_in_time(before: State, after: State, today: Day) -> Bool {
-  if after.pool.held >= before.pool.held { return true }
-  contract = after.contract else return false
   date = date_of(today)
+  pays_for_fewer = after.pool.licenses() < before.pool.licenses()
+  is_reduced = after.pool.held < before.pool.held
+    or (pays_for_fewer and not corrects_contract(before, after, date))
+  if not is_reduced { return true }
+  contract = after.contract else return false
   terms = contract.terms.last_where(it => it.from <= date) else return false
   contract.billing_dates.has(date) and (terms.from == date or not terms.reduces_only_at_renewal)
+}
+
+// One contract has replaced another, and both of them cover the date.
+fn corrects_contract(before: State, after: State, date: Date) -> Bool {
+  before.contract != after.contract and covers(before, date) and covers(after, date)
+}
+
+fn covers(state: State, date: Date) -> Bool {
+  contract = state.contract else return false
+  contract.billing_dates.any(it => it <= date) and contract.billing_dates.any(it => it > date)
 }

@@ -6,8 +6,14 @@ import ./pool { Notice }
 
 // Returns the rule that an edit breaks. It starts from a team in which Ana and Bia are on notice,
 // Ana maintains the second of three libraries, and one license is free.
-fn broken_rule(make_edit: fn(edit State), today: Int = 2, through: Int = 1) -> Text? {
-  var before = State {}, library = Library {}
+fn broken_rule(
+  make_edit: fn(edit State),
+  today: Int = 2,
+  through: Int = 1,
+  take contract: Contract? = none,
+) -> Text? {
+  var before = State { contract }, library = Library {}
+  before.pool.set_minimum(before.contract?.terms.first()?.minimum_licenses else 0)
   for person in ["ana", "bia", "caio"] {
     _ = before.pool.add(person, 0)
     before.pool.set_notice(person, Notice { given: 1, due: 2 })
@@ -73,6 +79,28 @@ test "a license can be given up only on a billing date whose terms allow it" {
   expect broken_rule(state => reduce(edit state, true), today: 4) == rule
   expect broken_rule(state => reduce(edit state, true), today: 6) is none
   expect broken_rule(state => state.pool.start_period(0, true)) == rule
+}
+
+fn one_period(start: Int, end: Int, minimum_licenses: Int) -> Contract {
+  Contract {
+    billing_dates: [date_of(start), date_of(end)],
+    terms: [Terms { from: date_of(start), price: 1, minimum_licenses }],
+  }
+}
+
+test "between billing dates, only a corrected contract can lower the minimum" {
+  rule = "licenses are given up only as the contract allows"
+  for (stored, loaded, is_allowed) in [
+    (one_period(0, 9, 5), one_period(0, 9, 4), true),
+    (one_period(0, 9, 5), one_period(0, 9, 5), false),
+    (one_period(0, 9, 5), one_period(3, 9, 4), false),
+    (one_period(0, 1, 5), one_period(1, 9, 4), false),
+  ] {
+    expect broken_rule(contract: stored, make_edit: state => {
+      state.contract = loaded
+      state.pool.set_minimum(4)
+    }) == if is_allowed { none } else { some(rule) }
+  }
 }
 
 test "licenses can't be added while one is free" {
