@@ -12,8 +12,8 @@
   would tell them anyway, but it reveals that the library's other maintainers are viewers. We take
   that as a fact about the person, and likewise the day from which their idle days are counted,
   which can be that of someone else's edit.
-- **Does the minimum outlast the contract?** After the last billing date it stays as it was, but
-  loading a contract that doesn't cover today sets it to 0, even if it's the same contract.
+- **Does the minimum outlast the contract?** We assume so. While no contract covers the day, the
+  licenses that are paid for stay as they were.
 
 ## Rules that must always hold
 1. Nobody is downgraded while they are the only editor of a shared library.
@@ -42,8 +42,9 @@
 - People and libraries aren't deleted. For a leaver, revoke their key and hand over their libraries,
   and they're reclaimed as stopped. For a retired library, set no maintainers.
 - Setting a library's maintainers `since` a date replaces what was recorded from that date on.
-- Loading a contract corrects the current period's minimum at once. Outside its billing dates, or if
-  the service is down for all of one, no license is given up, but reclaiming goes on.
+- If a contract and the one that it replaces both cover today, it corrects the minimum at once.
+- Outside the contract's billing dates, or if one has passed while the service was down or before it
+  was loaded, no license is given up, but reclaiming goes on.
 - A replay defaults to the latest 365 days that have both activity and terms, and bills only its days.
   It starts with everyone who had joined as an editor, even if they were a viewer then.
 - In a replay, nobody answers a notice except by editing. A lockout is a day on which a viewer came

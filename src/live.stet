@@ -13,10 +13,20 @@ fn publish(edit state: State, today: Day, take event: Event) {
   state.feed.insert(state.feed.size() + 1, Entry { day: today, event })
 }
 
+// A contract that doesn't cover today says nothing of today's licenses, so they stay as they are.
 pub fn set_contract(edit state: State, take contract: Contract, today: Day) {
-  before = state.pool.licenses()
-  state.pool.set_minimum(contract.periods().first_where(it => it.covers(today))?.minimum else 0)
+  claim reduces_in_time(old state, state, today)
+
+  (before, stored) = (state.pool.licenses(), state.period_on(today))
   state.contract = contract
+  if state.period_on(today) is some(period) {
+    if stored is some(replaced) {
+      if period.minimum != replaced.minimum { state.pool.set_minimum(period.minimum) }
+    } else {
+      state.pool.start_period(period.minimum, false)
+    }
+  }
+
   publish_licenses(edit state, today, before)
 }
 
@@ -94,7 +104,7 @@ pub fn start_day(edit state: State, today: Day) {
   claim reduces_in_time(old state, state, today)
 
   before = state.pool.licenses()
-  if state.periods().first_where(it => it.covers(today)) is some(period) {
+  if state.period_on(today) is some(period) {
     if period.start == today {
       state.pool.start_period(period.minimum, period.may_reduce)
     } else if period.minimum != state.pool.minimum {

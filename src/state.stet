@@ -40,6 +40,15 @@ const max_libraries = 500
 
 pub fn State.periods(self) -> List<Period> { @contract?.periods() else [] }
 
+pub fn State.period_on(self, day: Day) -> Period? {
+  claim if result is some(period) {
+    covers(@contract, date_of(day))
+      and if period.start == day and period.may_reduce { allows_reduction(@contract, date_of(day)) }
+  }
+
+  @periods().first_where(it => it.covers(day))
+}
+
 // Returns each library's current maintainers.
 pub fn State.maintainers(self) -> List<Maintainers> {
   claim result.size == @libraries.entries().size
@@ -166,23 +175,24 @@ pub spec fn only_the_absent_went(before: State, after: State, through: Day?, tod
   }
 }
 
+// Unless today is a billing date that allows it, only a corrected minimum lowers what's paid for.
 pub fn reduces_in_time(before: State, after: State, today: Day) -> Bool {
   date = date_of(today)
-  pays_for_fewer = after.pool.licenses() < before.pool.licenses()
-  is_reduced = after.pool.held < before.pool.held
-    or (pays_for_fewer and not corrects_contract(before, after, date))
-  if not is_reduced { return true }
-  contract = after.contract else return false
+  if allows_reduction(after.contract, date) { return true }
+  is_correction = before.contract != after.contract
+    and covers(before.contract, date)
+    and covers(after.contract, date)
+  after.pool.held >= before.pool.held
+    and (is_correction or after.pool.licenses() >= before.pool.licenses())
+}
+
+fn allows_reduction(stored: Contract?, date: Date) -> Bool {
+  contract = stored else return false
   terms = contract.terms.last_where(it => it.from <= date) else return false
   contract.billing_dates.has(date) and (terms.from == date or not terms.reduces_only_at_renewal)
 }
 
-// One contract has replaced another, and both of them cover the date.
-fn corrects_contract(before: State, after: State, date: Date) -> Bool {
-  before.contract != after.contract and covers(before, date) and covers(after, date)
-}
-
-fn covers(state: State, date: Date) -> Bool {
-  contract = state.contract else return false
+fn covers(stored: Contract?, date: Date) -> Bool {
+  contract = stored else return false
   contract.billing_dates.any(it => it <= date) and contract.billing_dates.any(it => it > date)
 }
