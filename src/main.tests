@@ -302,6 +302,18 @@ test "between billing dates, a contract that corrects nothing gives up no licens
   })
 }
 
+test "a renewal that's loaded on its billing date gives up the free licenses" with scenarios {
+  with_server(() => {
+    set_up_team()
+    expect team().put("/contract", contract_of(["01-01", "03-10"], 0)).status() == 204
+    set_policy(`{"reclaim":"stopped"}`)
+    pass_days(7)
+    wait(day * 2)
+    expect team().put("/contract", contract_of(["01-01", "03-10", "06-10"], 0)).status() == 204
+    expect feed(4) == ["2027-03-08 downgraded caio", "2027-03-10 licenses_changed -1"]
+  })
+}
+
 fn with_key(person: Str) -> TestClient {
   key = team().post("/people/{person}/key", "").text_at("key")
   as_user(person).with_header("authorization", "Bearer {key}")
