@@ -305,7 +305,8 @@ test "between billing dates, a contract that corrects nothing gives up no licens
 test "a renewal that's loaded on its billing date gives up the free licenses" with scenarios {
   with_server(() => {
     set_up_team()
-    expect team().put("/contract", contract_of(["01-01", "03-10"], 0)).status() == 204
+    end = each("03-10", "06-10")  // The second renews early.
+    expect team().put("/contract", contract_of(["01-01", end], 0)).status() == 204
     set_policy(`{"reclaim":"stopped"}`)
     pass_days(7)
     wait(day * 2)
