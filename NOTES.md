@@ -43,6 +43,7 @@
   and they're reclaimed as stopped. For a retired library, set no maintainers.
 - Setting a library's maintainers `since` a date replaces what was recorded from that date on.
 - If a contract and the one that it replaces both cover today, it corrects the minimum at once.
+- A contract that's loaded on one of its billing dates gives up free licenses then, if midnight didn't.
 - Outside the contract's billing dates, or if one has passed while the service was down or before it
   was loaded, no license is given up, but reclaiming goes on.
 - A replay defaults to the latest 365 days that have both activity and terms, and bills only its days.

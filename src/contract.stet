@@ -79,3 +79,5 @@ pub fn Contract.periods(self) -> List<Period> {
 }
 
 pub fn Period.covers(self, day: Day) -> Bool { @start <= day < @end }
+
+pub fn Period.reduces_on(self, day: Day) -> Bool { day == @start and @may_reduce }

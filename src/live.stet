@@ -1,8 +1,8 @@
 // The changes that the live service makes to its data. Each one publishes what it decides.
 import ./calendar { Day }
-import ./contract { Contract }
+import ./contract { Contract, Period }
 import ./event { Event }
-import ./pool { Answer, PersonId, takes_nothing }
+import ./pool { Answer, PersonId, Pool, takes_nothing }
 import ./review { Facts }
 import ./state {
   Entry, State, gives_full_notice, keeps_editors, reduces_in_time, only_the_absent_went,
@@ -20,14 +20,25 @@ pub fn set_contract(edit state: State, take contract: Contract, today: Day) {
   (before, stored) = (state.pool.licenses(), state.period_on(today))
   state.contract = contract
   if state.period_on(today) is some(period) {
-    if stored is some(replaced) {
-      if period.minimum != replaced.minimum { state.pool.set_minimum(period.minimum) }
-    } else {
-      state.pool.start_period(period.minimum, false)
+    if stored is some(replaced) and period.minimum != replaced.minimum {
+      state.pool.set_minimum(period.minimum)
     }
+
+    // Do what the midnight job would have, if it had had this contract.
+    is_newly_due = period.reduces_on(today) and stored?.reduces_on(today) != some(true)
+    if stored is none or is_newly_due { follow_period(edit state.pool, period, today) }
   }
 
   publish_licenses(edit state, today, before)
+}
+
+fn follow_period(edit pool: Pool, period: Period, today: Day) {
+  if period.start == today {
+    pool.start_period(period.minimum, period.may_reduce)
+  } else if period.minimum != pool.minimum {
+    // The billing date was missed, so it's too late to give anything up.
+    pool.start_period(period.minimum, false)
+  }
 }
 
 fn publish_licenses(edit state: State, today: Day, before: Size) {
@@ -104,15 +115,7 @@ pub fn start_day(edit state: State, today: Day) {
   claim reduces_in_time(old state, state, today)
 
   before = state.pool.licenses()
-  if state.period_on(today) is some(period) {
-    if period.start == today {
-      state.pool.start_period(period.minimum, period.may_reduce)
-    } else if period.minimum != state.pool.minimum {
-      // The service was down on the billing date, so it's too late to give anything up.
-      state.pool.start_period(period.minimum, false)
-    }
-  }
-
+  if state.period_on(today) is some(period) { follow_period(edit state.pool, period, today) }
   publish_licenses(edit state, today, before)
   run_review(edit state, today)
 }

@@ -43,7 +43,7 @@ pub fn State.periods(self) -> List<Period> { @contract?.periods() else [] }
 pub fn State.period_on(self, day: Day) -> Period? {
   claim if result is some(period) {
     covers(@contract, date_of(day))
-      and if period.start == day and period.may_reduce { allows_reduction(@contract, date_of(day)) }
+      and if period.reduces_on(day) { allows_reduction(@contract, date_of(day)) }
   }
 
   @periods().first_where(it => it.covers(day))
