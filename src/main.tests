@@ -315,6 +315,17 @@ test "a renewal that's loaded on its billing date gives up the free licenses" wi
   })
 }
 
+test "a mistaken minimum can be corrected after a billing date has passed" with scenarios {
+  with_server(() => {
+    set_up_team()
+    terms = `270.00,"reduces_only_at_renewal":true,"minimum_licenses":`
+    expect team().put("/contract", quarterly.replace("270.00", "{terms}50")).status() == 204
+    wait(day * 32)
+    expect team().put("/contract", quarterly.replace("270.00", "{terms}5")).status() == 204
+    expect licenses() == (5, 2)
+  })
+}
+
 fn with_key(person: Str) -> TestClient {
   key = team().post("/people/{person}/key", "").text_at("key")
   as_user(person).with_header("authorization", "Bearer {key}")
