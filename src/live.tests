@@ -68,3 +68,23 @@ test "a contract that's loaded in parts, by each billing date, costs what the wh
     expect careless.pool.licenses() == prompt.pool.licenses()
   }
 }
+
+test "once its minimums are corrected, a contract costs what it would have without the mistake" (
+  seed: u64,
+) {
+  var rng = random.new(seed), right = State {}, corrected = State {}
+  (contract, corrected_on) = (draw_contract(edit rng), rng.below(day_count))
+  var mistaken = copy contract
+  for edit terms in mistaken.terms { terms.minimum_licenses = rng.below(20) }
+  set_contract(edit right, contract, 0)
+  set_contract(edit corrected, mistaken, 0)
+  for today in 0..day_count {
+    start_day(edit right, today)
+    start_day(edit corrected, today)
+    person: PersonId = "p{rng.below(6)}"
+    come_or_go(edit right, person, today)
+    come_or_go(edit corrected, person, today)
+    if today == corrected_on { set_contract(edit corrected, contract, today) }
+    if today >= corrected_on { expect corrected.pool.licenses() == right.pool.licenses() }
+  }
+}
