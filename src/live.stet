@@ -32,9 +32,10 @@ pub fn set_contract(edit state: State, take contract: Contract, today: Day) {
   publish_licenses(edit state, today, before)
 }
 
+// A period that changes nothing isn't started, so that its minimum can still be corrected.
 fn follow_period(edit pool: Pool, period: Period, today: Day) {
-  if period.start == today {
-    pool.start_period(period.minimum, period.may_reduce)
+  if period.reduces_on(today) {
+    pool.start_period(period.minimum, true)
   } else if period.minimum != pool.minimum {
     // The billing date was missed, so it's too late to give anything up.
     pool.start_period(period.minimum, false)
