@@ -519,6 +519,28 @@ test "a replay goes by the day that the file says an edit became known" with sce
   })
 }
 
+test "a misspelled through vouches for no days" with scenarios {
+  with_server(() => {
+    set_up_team()
+    set_policy(`{"reclaim":"stopped"}`)
+    wait(day * 7)
+    _ = load("ana,2027-03-02\n", "?thru=2027-03-02")
+    expect load("caio,2027-03-05\n").status() == 200
+    expect feed(4) == ["2027-03-08 notice_withdrawn caio"]
+  })
+}
+
+test "a misspelled known_on doesn't let a replay see an edit early" with scenarios {
+  with_server(() => {
+    set_up_team()
+    for header in ["person,date, known_on", "person,date,known_on"] {
+      _ = team().post("/activity", "{header}\ncaio,2026-12-05,2026-12-09\n", :text)
+    }
+
+    expect replayed_downgrades(`{"reclaim":"stopped"}`, "caio") == ["2026-12-08", "2027-02-15"]
+  })
+}
+
 test "a replay waits for a late load, as the service would have" with scenarios {
   with_server(() => {
     set_up_team()
