@@ -541,6 +541,31 @@ test "a misspelled known_on doesn't let a replay see an edit early" with scenari
   })
 }
 
+test "a load goes by the date in its query, whatever that's called, or is refused" (name: Text)
+    with scenarios {
+  with_server(() => {
+    reply = load("", "?{name.percent_encode()}=2027-01-31")
+    if reply.status() != 400 { expect reply.text_at("activity_through") == "2027-01-31" }
+  })
+}
+
+test "a file's known_on is read or refused however it's written, and other columns are ignored"
+    with scenarios {
+  with_server(() => {
+    add_people("2026-10-01", ["ana"])
+    row = "ana,2027-01-05,2027-01-04\n"  // This is refused if its known_on is read.
+    for first in ["known", "Known", "KNOWN", " known", "know"] {
+      for rest in ["_on", "_On", "_on ", " on", "-on", "On", "_at", ""] {
+        expect team().post("/activity", "person,date,{first}{rest}\n{row}", :text).status() == 400
+      }
+    }
+
+    for other in ["created_on", "unknown", ""] {
+      expect team().post("/activity", "person,date,{other}\n{row}", :text).status() == 200
+    }
+  })
+}
+
 test "a replay waits for a late load, as the service would have" with scenarios {
   with_server(() => {
     set_up_team()
