@@ -37,6 +37,8 @@
 - Without `known_on`, an edit from before the day of the first load counts as known the next day, and
   a later one from the day it's loaded. An edit that's loaded twice keeps the earlier date.
 - A file is refused whole if a line has an unknown person, a future date, or one before `editor_since`.
+- A file's other columns are ignored. But it's refused if it has no `known_on` and another column
+  starts with "know", or if it's sent with a query that has no `through`.
 - An id is in lower case. Adding someone again can only move their `editor_since` earlier. Someone
   added with a past date is published as `imported`, since their license isn't a new purchase.
 - People and libraries aren't deleted. For a leaver, revoke their key and hand over their libraries,

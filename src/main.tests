@@ -545,7 +545,7 @@ test "a load goes by the date in its query, whatever that's called, or is refuse
     with scenarios {
   with_server(() => {
     reply = load("", "?{name.percent_encode()}=2027-01-31")
-    if reply.status() != 400 { expect reply.text_at("activity_through") == "2027-01-31" }
+    expect reply.status() == 400 or reply.text_at("activity_through") == "2027-01-31"
   })
 }
 

@@ -26,6 +26,11 @@ fn parse(text: Str) -> Map<PersonId, Rows> {
   var by_person = Map<PersonId, Rows>(), reader = csv.named_reader(text, ',', max_cells: 100)
   has_columns = reader.names.has("person") and reader.names.has("date")
   error.check(has_columns, "The first line must name the columns person and date.", code: "bad_csv")
+
+  // Other columns are ignored, but without this one, a replay would see its edits too early.
+  is_misspelled = not reader.names.has("known_on")
+    and reader.names.any(name => name.trim().lower_ascii().starts_with("know"))
+  error.check(not is_misspelled, "The column known_on must have just that name.", code: "bad_csv")
   while reader.next() {
     row = reader.decode<Row>(csv.RecordOptions { allow_missing: ["known_on"] })
     edit rows = by_person.get_or_insert(row.person, Rows {})
@@ -70,6 +75,11 @@ fn load_activity(
   coverage: Coverage,
   body: http.Body,
 ) -> Response {
+  // A misspelled `through` would also vouch for every day.
+  query = request.target().cut('?').1 else ""
+  is_understood = query.is_empty() or coverage.through is not none
+  error.check(is_understood, "The only parameter is through.", code: "bad_query")
+
   by_person = request.compute(() => {
     text = body.bytes.utf8() else fail error.bad_request("The file isn't UTF-8.", code: "bad_csv")
     parse(text) catch e {
