@@ -599,6 +599,14 @@ test "a replay refuses days that it has no terms or activity for" with scenarios
   })
 }
 
+test "a replay can start on the first day of the calendar" with scenarios {
+  with_server(() => {
+    set_up_team()
+    expect team().put("/contract", quarterly.replace("2026-10-01", "0000-01-01")).status() == 204
+    expect try_policy(`{"reclaim":"stopped"}`, `,"to":"0000-01-05"`).text_at("from") == "0000-01-01"
+  })
+}
+
 // Each person is a customer here, and the team serves them all. There are no leavers, since a
 // person has just one key. Revoking it has a test of its own above.
 fn set_up_person(name: Str) -> Customer {
