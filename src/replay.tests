@@ -52,3 +52,18 @@ test "a library protects whoever maintained it at the time" {
   outcome = replay(history, quick, 0, 29)
   expect outcome.moves["bia"].downgrades == [8] and outcome.moves["ana"].downgrades == [22]
 }
+
+test "a replay gives the same answer wherever it is in the calendar" (anywhere: Day) {
+  (earliest, latest) = (-719_528, 2_932_896 - 30)
+  for start in [earliest, min(Int(anywhere), latest), latest] {
+    history = History {
+      people: [person("ana", start, [start, start + 25])],
+      libraries: [],
+      periods: [Period { start, end: start + 30, price: 30, minimum: 0, may_reduce: true }],
+      loads: each([], [(start + 1, start), (start + 9, start + 8)]),
+    }
+
+    outcome = replay(history, quick, start, start + 29)
+    expect outcome.costs.total == 30 and outcome.moves["ana"].lockouts == [start + 25]
+  }
+}
