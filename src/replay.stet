@@ -48,7 +48,7 @@ spec fn History.had_shown(self, known: Known) -> Bool {
   }) and if known.through is some(through) { @had_loaded(through, known.today) }
 }
 
-spec fn History.had_loaded(self, day: Day, today: Day) -> Bool {
+spec fn History.had_loaded(self, day: Int, today: Day) -> Bool {
   day < today
     and (@loads.size == 0
       or day < @loads[0].0
@@ -56,8 +56,8 @@ spec fn History.had_loaded(self, day: Day, today: Day) -> Bool {
 }
 
 // Returns the last day whose activity was complete on `today`. History from before the first load
-// counts as having come in daily.
-fn History.complete_on(self, today: Day) -> Day {
+// counts as having come in daily. On the calendar's first day, the result is too early for a Day.
+fn History.complete_on(self, today: Day) -> Int {
   claim @had_loaded(result, today)
 
   (_, loaded) = @loads.last_where(((day, _)) => day <= today) else return today - 1
@@ -135,7 +135,7 @@ fn catch_up(edit known: Known, edit learned: List<Int>, history: History) {
   claim known.today == old known.today
   claim if history.had_shown(old known) { history.had_shown(known) }
 
-  known.complete_through(history.complete_on(known.today))
+  if Day.of(history.complete_on(known.today)) is some(day) { known.complete_through(day) }
   for i, person in history.people {
     invariant if history.had_shown(old known) { history.had_shown(known) }
 

@@ -55,12 +55,13 @@ test "a library protects whoever maintained it at the time" {
 
 test "a replay gives the same answer wherever it is in the calendar" (anywhere: Day) {
   (earliest, latest) = (-719_528, 2_932_896 - 30)
+  load_days: List<Int> = each([], [1, 9, 12])
   for start in [earliest, min(Int(anywhere), latest), latest] {
     history = History {
       people: [person("ana", start, [start, start + 25])],
       libraries: [],
       periods: [Period { start, end: start + 30, price: 30, minimum: 0, may_reduce: true }],
-      loads: each([], [(start + 1, start), (start + 9, start + 8)]),
+      loads: load_days.map(day => (Day(start + day), Day(start + day - 1))),
     }
 
     outcome = replay(history, quick, start, start + 29)
