@@ -1,8 +1,14 @@
-// What's paid for should depend on what the contract says, and not on how it came to be loaded.
+// Tests of the live changes, with no server.
 import random
-import ./calendar { date_of }
+import system { FakeDisk }
+import tasks
+import server/rules
+import server/saved_state
+import ./calendar { date_of, day_at }
 import ./contract { Terms }
+import ./library { Library }
 import ./pool { Notice }
+import ./state { database }
 
 const day_count = 40
 
@@ -45,6 +51,7 @@ fn come_or_go(edit state: State, person: PersonId, today: Day) {
   }
 }
 
+// What's paid for should depend on what the contract says, and not on how it came to be loaded.
 test "a contract that's loaded in parts, by each billing date, costs what the whole does" (
   seed: u64,
 ) {
@@ -86,5 +93,34 @@ test "once its minimums are corrected, a contract costs what it would have witho
     come_or_go(edit corrected, person, today)
     if today == corrected_on { set_contract(edit corrected, contract, today) }
     if today >= corrected_on { expect corrected.pool.licenses() == right.pool.licenses() }
+  }
+}
+
+// Saves a change, under `State.rules`.
+fn change(make_edit: fn(edit State, Day)) {
+  database.change(rules.no_caller(), (state, tx) => make_edit(edit state, day_at(tx.now)))
+}
+
+// A request has 256 MiB. This is less, so that a smaller history is enough to fill it.
+const little_memory = tasks.Limits { memory: 2 << 20 }
+
+fn hand_over_often(edit state: State, people: [PersonId], today: Day) {
+  var library = Library {}
+  for ago in reverse 0..100 { library.set(today - ago, Set.of(people[ago % 2..])) }
+  for i in 0..20 { state.libraries.put("{i}", library) }
+}
+
+test "a license comes back however long the libraries' history is"
+    with Fs, Disk, FileInfo, FileControl = FakeDisk.new() {
+  people = List.filled_by(100, i => PersonId("p{i}"))
+  with saved_state.Store = database.open() {
+    change((state, today) => {
+      for person in people { add_person(edit state, person, today, today) }
+      hand_over_often(edit state, people, today)
+    })
+
+    tasks.isolated(limits: little_memory, () => {
+      change((state, today) => expect ask(edit state, "p0", today) == :already_editor)
+    })
   }
 }
