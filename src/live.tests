@@ -4,9 +4,11 @@ import system { FakeDisk }
 import tasks
 import server/rules
 import server/saved_state
+import ./activity { Report }
 import ./calendar { date_of, day_at }
 import ./contract { Terms }
 import ./library { Library }
+import ./policy { Policy }
 import ./pool { Notice }
 import ./state { database }
 
@@ -121,6 +123,45 @@ test "a license comes back however long the libraries' history is"
 
     tasks.isolated(limits: little_memory, () => {
       change((state, today) => expect ask(edit state, "p0", today) == :already_editor)
+    })
+  }
+}
+
+type Growth = handovers | edits | events
+
+test "a notice, a downgrade and the way back take little memory, whichever history has built up"
+    with Fs, Disk, FileInfo, FileControl = FakeDisk.new() {
+  (people, growth) = (List.filled_by(100, i => PersonId("p{i}")), each(Growth.all))
+  with saved_state.Store = database.open() {
+    change((state, today) => {
+      days_worked = if growth is :edits { 4000 } else { 1 }
+      reports = List.filled_by(days_worked, i => Report { day: today - 100 - i })
+      for person in people {
+        add_person(edit state, person, today - 5000, today)
+        state.activity.record(person, reports, today)
+      }
+
+      if growth is :handovers { hand_over_often(edit state, people, today) }
+      if growth is :events {
+        for _ in 0..50_000 { publish(edit state, today, :imported("p0")) }
+      }
+
+      state.policy = Policy { reclaim: :stopped }
+    })
+
+    tasks.isolated(limits: little_memory, () => {
+      for _ in 0..2 {
+        change((state, today) => {
+          state.activity.record("p0", [Report { day: today }], today)
+          state.activity.complete_through(today - 1, today)
+          review_load(edit state, ["p0"], today)
+        })
+
+        _ = tasks.sleep(24h * 7)
+        change((state, today) => start_day(edit state, today))
+      }
+
+      change((state, today) => expect ask(edit state, "p1", today) == :restored(:reused))
     })
   }
 }
