@@ -49,12 +49,14 @@ pub fn State.period_on(self, day: Day) -> Period? {
   @periods().first_where(it => it.covers(day))
 }
 
-// Returns each library's current maintainers.
+// Returns each library's current maintainers. A row has all of its history, so it's read in place.
 pub fn State.maintainers(self) -> List<Maintainers> {
   claim result.size == @libraries.entries().size
   claim every i, row in @libraries.entries() { identical(result[i], row.1.maintainers()) }
 
-  @libraries.all().values().map(library => library.maintainers())
+  @libraries.all().keys().map(name => {
+    @libraries.read(name, library => library.maintainers()) else panic("its name was just listed")
+  })
 }
 
 pub fn State.known(self, today: Day) -> Known {
@@ -123,9 +125,13 @@ pub proof fn new_activity_is_valid() { claim State {}.activity.is_valid() }
 // `periods`. A review goes by those, so a slip in one would fool both the review and its rule.
 
 pub fn keeps_editors(before: State, after: State) -> Bool {
-  after.libraries.all().values().all(library => {
-    latest = library.versions.last() else return true
-    after.pool.has_editor(latest.maintainers) or not before.pool.has_editor(latest.maintainers)
+  after.libraries.all().keys().all(name => {
+    kept = after.libraries.read(name, library => {
+      latest = library.versions.last() else return true
+      after.pool.has_editor(latest.maintainers) or not before.pool.has_editor(latest.maintainers)
+    })
+
+    kept != some(false)
   })
 }
 

@@ -42,8 +42,8 @@ data Libraries is Json { libraries: List<LibraryView> }
 
 fn list_libraries(_: Staff<Text>, request: Request) -> Libraries {
   database.read(request, state => {
-    libraries = state.libraries.all().to_list().map(((name, library)) => {
-      maintainers = library.maintainers().keys()
+    libraries = state.libraries.all().map(row => {
+      (name, maintainers) = (row.key(), row.read(library => library.maintainers().keys()))
       LibraryView { name, maintainers, editors: maintainers.filter(it => state.pool.is_editor(it)) }
     })
 
