@@ -165,6 +165,11 @@ fn follow_handovers(edit current: List<Maintainers>, libraries: [Library], today
 
 // The working day, which follows its review.
 fn work(edit pool: Pool, edit moves: Map<PersonId, Moves>, people: [Person], today: Day) {
+  // Today's edits aren't known yet, so they can't end an editor's notice or their idle days.
+  claim every id: PersonId {
+    if (old pool).is_editor(id) { pool.seats.get(id) == (old pool).seats.get(id) }
+  }
+
   for person in people {
     if person.since == today { _ = pool.add(person.id, today) }
     if person.edited_on(today) and not pool.is_editor(person.id) {
