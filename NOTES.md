@@ -1,6 +1,22 @@
 # Notes
 
 ## Open questions
+- **When did a late edit from before the first load become known?** Without `known_on` we say the
+  next day, so that history can be loaded over several days. A replay then goes by an edit that the
+  live service didn't have, and can show fewer downgrades. Loading an edit again without its
+  `known_on` also moves it earlier, for good. We could require `known_on` for such edits instead.
+- **Does an imported person bring a license of their own?** We assume that they took a free one if
+  there was any. If they brought their own, the next person is bought a license while one is free.
+  They also count as idle at once, so they can get notice before their activity is loaded.
+- **Should a library that's handed to viewers get an editor back?** It doesn't, even if the handover
+  is backdated to before their downgrade. `GET /libraries` shows it with no editors until one asks.
+- **Should a downgrade that misses its billing date wait for the next?** With `waits_for_billing` it
+  needs a load on the period's last day. Otherwise it's made at the next load, and saves nothing in
+  that period unless its license is reused.
+- **Should a replay leave out the days before the earliest loaded edit?** It bills them, and nobody
+  is idle on them, so with three months of activity, a year's savings are those of three months.
+- **Does rule 4 have to hold on a full disk?** It does only while the store's reserve lasts, which for
+  a large team is a few requests. A row for each seat would stretch that, but needs a migration.
 - **How does a notice reach its person?** SPEC.md names no mail server, chat or design tool API, so
   the service calls nothing. It publishes each notice and license change in a feed for the team to
   relay and apply, and shows each person their own. A notice runs from the day it's published.
@@ -41,6 +57,7 @@
   starts with "know", or if it's sent with a query that has no `through`.
 - An id is in lower case. Adding someone again can only move their `editor_since` earlier. Someone
   added with a past date is published as `imported`, since their license isn't a new purchase.
+- A library's name can't have a slash.
 - People and libraries aren't deleted. For a leaver, revoke their key and hand over their libraries,
   and they're reclaimed as stopped. For a retired library, set no maintainers.
 - Setting a library's maintainers `since` a date replaces what was recorded from that date on.
@@ -48,7 +65,7 @@
 - A contract that's loaded on one of its billing dates gives up free licenses then, if midnight didn't.
 - Outside the contract's billing dates, or if one has passed while the service was down or before it
   was loaded, no license is given up, but reclaiming goes on.
-- A replay defaults to the latest 365 days that have both activity and terms, and bills only its days.
-  It starts with everyone who had joined as an editor, even if they were a viewer then.
+- A replay defaults to the contract's latest 365 days up to the last with complete activity, and bills
+  only its days. It starts with everyone who had joined as an editor, even if they were a viewer then.
 - In a replay, nobody answers a notice except by editing. A lockout is a day on which a viewer came
   to edit, and they get a license back that day.

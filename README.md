@@ -76,8 +76,8 @@ nothing of a call that panics.
   downgraded without one, before it has run out, before the activity of all its days is loaded, or
   if a stored edit of theirs from that day on is known. That last part assumes that the stored
   activity was written by this service.
-- A license that has been taken on is given up only on a billing date whose terms allow it. Loading
-  a contract can still lower the minimum on any day.
+- The number of licenses paid for falls only on a billing date whose terms allow it. The exception is
+  a correction: a changed contract can lower the minimum on a day that it and the old one both cover.
 - No event in the feed is changed or removed.
 
 A service that did nothing would keep those rules too. That notices are given, downgrades made,
@@ -92,10 +92,12 @@ licenses given up and events published is only tested.
   loses no edit, and leaves whoever it's told edited today as an editor with no notice.
 - (4) Asking refuses nobody who has been added, and leaves them an editor with no notice. It can still
   fail to be saved.
-- (5) A load stores each edit as known on the day that NOTES.md says. A replay's review is given only
-  stored edits that were known by its day. It takes a day's activity as complete only if a load had
-  said so by then, or the day is from before the first load. Finding the first and the latest load
-  is only tested, and so is giving a replay all that was known.
+- (5) A load stores each edit as known on the day that NOTES.md says. Without `known_on`, that's an
+  assumption for an edit from before the first load, which counts as known the next day however late
+  it's loaded. A replay's review is given only stored edits that were known by its day, and counting
+  lockouts changes nothing for anyone who is an editor. A replay takes a day's activity as complete
+  only if a load had said so by then, or the day is from before the first load. Finding the first
+  and the latest load is only tested, and so is giving a replay all that was known.
 - (6) Each bill is the exact price of its license-days, to the nearest cent, at the terms in force as
   its period starts. A cost is the sum of its bills, and a saving is the difference of two costs.
   Counting each day's licenses and writing the JSON are only tested.
@@ -117,6 +119,9 @@ most 5,000 people and 500 libraries.
 - That a replay gives the same dates and license-days as the live service, where each load is
   complete through the day before, and that changing the future changes no earlier decision.
 - That a viewer with no library can't tell what happened to someone else, and who may call each route.
-- That a license comes back when the disk is full. That uses the store's reserve, and each request
-  rewrites every seat, so the reserve lasted for only six requests with 4,900 people.
+- That a contract costs the same if it's loaded in parts, loaded again or has its minimum corrected.
+- That a license comes back when the disk is full. That uses the store's reserve, and each person's
+  first request of the day rewrites every seat, so with 4,900 people it lasted for five or six.
+- That reviews and requests for a license take little memory, however much history is stored. A
+  replay does read all of it, and may use 1 GiB.
 - Crashes, simultaneous requests and the largest sizes.
