@@ -60,6 +60,7 @@ pub fn run_review(edit state: State, today: Day) {
   claim keeps_editors(old state, state)
   claim gives_full_notice(old state, state, today)
   claim waits_for_notice(old state, state, today)
+  claim state.pool.held >= old state.pool.held and state.pool.minimum == old state.pool.minimum
   claim if state.activity.is_valid() {
     only_the_absent_went(old state, state, state.activity.through(), today)
   }
