@@ -48,6 +48,14 @@ It doesn't call the design tool or send mail: the team reads its decisions from 
 | `POST /me/license` | Keeps their license, or gives it back at once |
 
 There can be 5,000 people, 500 libraries of 100 maintainers, 8 MiB in a file and 731 days in a replay.
+On a full disk, a request for a license that can't be saved may be refused.
+
+## Loading activity
+
+- Load an imported person's activity with them. They count as idle from their `editor_since`, so
+  without it they can get notice at once.
+- With `waits_for_billing`, load activity on each period's last day. Otherwise its downgrades wait
+  for the next load, which is too late to give up their licenses for the period that follows.
 
 ## A policy
 
