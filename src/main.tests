@@ -519,6 +519,29 @@ test "a replay goes by the day that the file says an edit became known" with sce
   })
 }
 
+fn load_dated(rows: Str) {
+  expect team().post("/activity", "person,date,known_on\n{rows}", :text).status() == 200
+}
+
+test "loading an edit again changes a replay only if it has an earlier known_on" with scenarios {
+  with_server(() => {
+    policy = `{"reclaim":"stopped"}`
+    expect team().put("/contract", quarterly).status() == 204
+    add_people("2026-10-01", ["ana"])
+    load_dated("ana,2026-10-01,\nana,2026-12-05,2026-12-20\n")
+    expect replayed_downgrades(policy, "ana") == ["2026-12-08", "2027-02-26"]
+
+    before = try_policy(policy).body
+    expect load("ana,2026-12-05\n").status() == 200
+    expect replayed_downgrades(policy, "ana") == ["2026-12-08", "2027-02-26"]
+    load_dated("ana,2026-12-05,\nana,2026-12-05,2026-12-21\n")
+    expect try_policy(policy).body == before
+
+    load_dated("ana,2026-12-05,2026-12-06\n")
+    expect replayed_downgrades(policy, "ana") == ["2027-02-11"]
+  })
+}
+
 test "a misspelled through vouches for no days" with scenarios {
   with_server(() => {
     set_up_team()
