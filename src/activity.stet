@@ -69,6 +69,7 @@ pub fn Activity.record(edit self, person: PersonId, reports: [Report], today: Da
   }
 
   claim @keeps_days_of(old self)
+  claim if (old self).is_valid() { @moves_only_as_told(old self, person, reports) }
 
   first_load = @first_load() else today
   groups = reports.group_by(report => report.day.floor_div(page_days))
@@ -121,6 +122,27 @@ spec fn Activity.keeps_days_of(self, before: Activity) -> Bool {
     if before.pages.row(key) is some(earlier) {
       @pages.row(key) is some(page)
         and every it in earlier.edits { page.knows_of(it.day, it.known_on) }
+    }
+  }
+}
+
+spec fn Report.corrects(self, stored: Edit) -> Bool {
+  @day == stored.day and @known_on is some(given) and given < stored.known_on
+}
+
+// Each edit that was stored is just as it was, unless a report of it has an earlier `known_on`.
+spec fn Activity.moves_only_as_told(
+  self,
+  before: Activity,
+  person: Text,
+  reports: [Report],
+) -> Bool {
+  every key: (Text, Int) {
+    if before.pages.row(key) is some(earlier) {
+      every it in earlier.edits {
+        (@pages.row(key) is some(page) and page.edits.has(it))
+          or (key.0 == person and any report in reports { report.corrects(it) })
+      }
     }
   }
 }

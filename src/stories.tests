@@ -90,7 +90,8 @@ fn tidy_story(seed: u64) -> Story {
 }
 
 // The service starts with some history behind it, and the team is careless. Edits are loaded late,
-// twice or on their own day, with or without `known_on`, and handovers are backdated.
+// twice or on their own day, with or without `known_on`, exports overlap, and handovers are
+// backdated.
 fn untidy_story(seed: u64) -> Story {
   var rng = random.new(~seed), story = Story(world_of(seed), edit rng)
   (world, first_day, load_rarity) =
@@ -120,6 +121,9 @@ fn untidy_story(seed: u64) -> Story {
         }
 
         edits.retain(it => it.known_on > today)
+        for it in world.edits[person] {
+          if it.day < today and rng.below(10) == 0 { rows.push(Row { person, day: it.day }) }
+        }
       }
 
       days_behind = if today == first_day or today == day_count {
@@ -295,7 +299,9 @@ fn Live.ask(edit self, person: Int) {
 fn Live.load(edit self, through: Int, rows: [Row]) {
   today = @model.today
   @model.world.loads.push((today, max(through, @model.world.loads.last()?.1 else through)))
+  stored = copy @model.world.edits
   for row in rows {
+    if row.known_on is none and stored[row.person].any(it => it.day == row.day) { continue }
     is_history = row.day < @model.world.loads[0].0
     known_on = max(row.known_on else if is_history { 0 } else { today }, row.day + 1)
     edit edits = @model.world.edits[row.person]
