@@ -3,8 +3,8 @@
 ## Open questions
 - **When did a late edit from before the first load become known?** Without `known_on` we say the
   next day, so that history can be loaded over several days. A replay then goes by an edit that the
-  live service didn't have, and can show fewer downgrades. Loading an edit again without its
-  `known_on` also moves it earlier, for good. We could require `known_on` for such edits instead.
+  live service didn't have, and can show fewer downgrades.
+  We could require `known_on` for such edits instead.
 - **Should a library that's handed to viewers get an editor back?** It doesn't, even if the handover
   is backdated to before their downgrade. `GET /libraries` shows it with no editors until one asks.
 
@@ -30,7 +30,9 @@
 - A viewer gets their license back when an edit of theirs from their notice on is loaded.
 - An edit dated today counts as asking for the license, and counts toward a rhythm from tomorrow.
 - Without `known_on`, an edit from before the day of the first load counts as known the next day, and
-  a later one from the day it's loaded. An edit that's loaded twice keeps the earlier date.
+  a later one from the day it's loaded. No edit is known before the day after it.
+- A row without `known_on` leaves an edit that an earlier load stored as it is. Otherwise an edit
+  that's loaded twice keeps the earlier date.
 - A file is refused whole if a line has an unknown person, a future date, or one before `editor_since`.
 - A file's other columns are ignored. But it's refused if it has no `known_on` and another column
   starts with "know", or if it's sent with a query that has no `through`.

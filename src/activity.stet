@@ -58,14 +58,19 @@ spec fn Report.tells_of(self, stored: Edit, first_load: Day, today: Day) -> Bool
   stored.day == @day and stored.known_on == @counts_from(first_load, today)
 }
 
-// An edit that's reported twice keeps the earlier date.
+// An edit that's reported twice keeps the earlier date, but only a `known_on` moves a stored one.
 pub fn Activity.record(edit self, person: PersonId, reports: [Report], today: Day) {
   claim @adds_only(old self, person, reports, (old self).first_load() else today, today)
   claim if (old self).is_valid() { @is_valid() }
 
   // No edit is lost, or put off.
   claim every report in reports {
-    @knows_of(person, report.day, report.counts_from((old self).first_load() else today, today))
+    (old self).is_repeated_by(person, report)
+      or @knows_of(
+        person,
+        report.day,
+        report.counts_from((old self).first_load() else today, today),
+      )
   }
 
   claim @keeps_days_of(old self)
@@ -77,8 +82,16 @@ pub fn Activity.record(edit self, person: PersonId, reports: [Report], today: Da
     invariant @adds_only(old self, person, reports, first_load, today)
     invariant if (old self).is_valid() { @is_valid() }
     invariant @keeps_days_of(old self)
+    invariant if (old self).is_valid() { @moves_only_as_told(old self, person, reports) }
+    invariant every later: Int {
+      if _rest.has(later) {
+        @pages.row((person, later)) == (old self).pages.row((person, later))
+      }
+    }
+
     invariant every report in reports {
       _rest.has(report.day.floor_div(page_days))
+        or (old self).is_repeated_by(person, report)
         or @knows_of(person, report.day, report.counts_from(first_load, today))
     }
 
@@ -116,6 +129,16 @@ spec fn Activity.knows_of(self, person: Text, day: Day, by: Int) -> Bool {
   @pages.row((person, day.floor_div(page_days))) is some(page) and page.knows_of(day, by)
 }
 
+// The report has no `known_on`, and its edit is already stored.
+spec fn Page.is_repeated_by(self, report: Report) -> Bool {
+  report.known_on is none and any stored in @edits { stored.day == report.day }
+}
+
+spec fn Activity.is_repeated_by(self, person: Text, report: Report) -> Bool {
+  @pages.row((person, report.day.floor_div(page_days))) is some(page)
+    and page.is_repeated_by(report)
+}
+
 // Each day that was stored still is, and is known no later than it was.
 spec fn Activity.keeps_days_of(self, before: Activity) -> Bool {
   every key: (Text, Int) {
@@ -150,13 +173,21 @@ spec fn Activity.moves_only_as_told(
 fn Page.add(edit self, reports: [Report], first_load: Day, today: Day) {
   claim is_in_order(@edits)
   claim every earlier in old @edits { @knows_of(earlier.day, earlier.known_on) }
-  claim every report in reports { @knows_of(report.day, report.counts_from(first_load, today)) }
-  claim every stored in @edits {
-    (old @edits).has(stored) or any report in reports { report.tells_of(stored, first_load, today) }
+  claim every report in reports {
+    (old self).is_repeated_by(report)
+      or @knows_of(report.day, report.counts_from(first_load, today))
   }
 
+  claim every stored in @edits {
+    (old @edits).has(stored) or any report in reports {
+      report.tells_of(stored, first_load, today) and not (old self).is_repeated_by(report)
+    }
+  }
+
+  stored_days = Set.of(@edits.map(it => it.day))
   for report in reports {
     day = report.day
+    if report.known_on is none and stored_days.has(day) { continue }
     known_on = report.known_on else if day < first_load { day } else { today }
     @edits.push(Edit { day, known_on: max(known_on, day + 1) })
   }

@@ -13,6 +13,13 @@ test "history is known day by day, and later edits from the day that they're loa
   expect known_edits(activity, 110) == [(10, 11), (20, 50), (30, 31), (90, 91), (101, 107)]
 }
 
+test "within one load, an edit keeps the earliest of its dates, given or not" {
+  var activity = Activity()
+  rows = [Report { day: 20, known_on: 50 }, Report { day: 20 }]
+  activity.record("ana", each(rows.list(), rows.reversed()), 100)
+  expect known_edits(activity, 100) == [(20, 21)]
+}
+
 test "today's edit is known tomorrow" {
   var activity = Activity()
   activity.record("ana", reports([100]), 100)
