@@ -542,6 +542,60 @@ test "loading an edit again changes a replay only if it has an earlier known_on"
   })
 }
 
+// Each morning, loads a file with no rows.
+fn pass_quiet_days(count: Int) {
+  for _ in 0..count {
+    wait(day)
+    expect load("").status() == 200
+  }
+}
+
+// Ana has stopped by March 1, unless her edit of February 20 is known.
+fn set_up_lone_editor() {
+  expect team().put("/contract", quarterly).status() == 204
+  add_people("2026-12-30", ["ana"])
+  expect load("ana,2026-12-30\n").status() == 200
+}
+
+test "history that's loaded after the first notice's day doesn't undo a replay's downgrade"
+    with scenarios {
+  with_server(() => {
+    policy = `{"reclaim":"stopped"}`
+    set_up_lone_editor()
+    set_policy(policy)
+    pass_quiet_days(8)
+    expect feed(1) == ["2027-03-01 notice_given ana", "2027-03-08 downgraded ana"]
+
+    wait(day)
+    expect load("ana,2027-02-20\n").status() == 200
+    expect replayed_downgrades(policy, "ana") == ["2027-03-08"]
+    reply = try_policy(policy)
+    expect reply.int_at("proposed.lockouts") == 0 and reply.json_at("proposed.cost") == "209.87"
+    expect reply.text_at("from") == "2026-10-01"
+  })
+}
+
+type InTime = before_any_notice | on_the_day_of_the_notice | with_known_on
+
+test "history counts from the next day if it's loaded in time, or says so" with scenarios {
+  how = each(InTime.all)
+  with_server(() => {
+    policy = `{"reclaim":"stopped"}`
+    set_up_lone_editor()
+    if how is not :before_any_notice { set_policy(policy) }
+    if how is :on_the_day_of_the_notice { expect load("ana,2027-02-20\n").status() == 200 }
+    pass_quiet_days(8)
+    wait(day)
+    load_dated(match how {
+      :before_any_notice => "ana,2027-02-20,\n"
+      :on_the_day_of_the_notice => ""
+      :with_known_on => "ana,2027-02-20,2027-02-21\n"
+    })
+
+    expect try_policy(policy).int_at("proposed.downgrades") == 0
+  })
+}
+
 test "a misspelled through vouches for no days" with scenarios {
   with_server(() => {
     set_up_team()
