@@ -36,6 +36,15 @@ pub spec fn Activity.has(self, person: Text, stored: Edit) -> Bool {
   any (key, page) in @pages.entries() { key.0 == person and page.edits.has(stored) }
 }
 
+// The edits that were known before today are the same in both, and so are their dates.
+pub spec fn Activity.knew_the_same(self, other: Activity, today: Day) -> Bool {
+  every person: Text {
+    every stored: Edit {
+      stored.known_on >= today or @has(person, stored) == other.has(person, stored)
+    }
+  }
+}
+
 // Returns the last day whose activity is complete.
 pub fn Activity.through(self) -> Day? { @loads.all().reversed().limit(1).values().first() }
 

@@ -1,4 +1,5 @@
 // The changes that the live service makes to its data. Each one publishes what it decides.
+import ./activity { Report }
 import ./calendar { Day }
 import ./contract { Contract, Period }
 import ./event { Event }
@@ -82,6 +83,20 @@ pub fn ask(edit state: State, person: PersonId, today: Day) -> Answer {
   }
 
   answer
+}
+
+// Stores the edits of one load, which are listed by person.
+pub fn record_edits(edit state: State, load: [(PersonId, List<Report>)], today: Day) {
+  // After the day of the first notice, only a `known_on` can change what was known before today.
+  claim if (old state).activity.is_valid()
+      and (any (_, entry) in state.feed.entries() {
+        entry.event is :notice_given(_, _) and entry.day < today
+      })
+      and (every (_, reports) in load { every report in reports { report.known_on is none } }) {
+    state.activity.knew_the_same((old state).activity, today)
+  }
+
+  for (person, reports) in load { state.activity.record(person, reports, today) }
 }
 
 // A review doesn't see today's edits until tomorrow, so those who made them count as having asked.

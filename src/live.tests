@@ -4,7 +4,6 @@ import system { FakeDisk }
 import tasks
 import server/rules
 import server/saved_state
-import ./activity { Report }
 import ./calendar { date_of, day_at }
 import ./contract { Terms }
 import ./library { Library }

@@ -97,6 +97,13 @@ fn untidy_story(seed: u64) -> Story {
   (world, first_day, load_rarity) =
     (copy story.world, rng.below(2) * rng.below(30), 1 + rng.below(4))
   var unsent = copy world.edits
+  for edit edits in unsent {
+    for edit it in edits {
+      // Some of the history is mislaid, and turns up in the first weeks.
+      if it.day < first_day and rng.below(2) == 0 { it.known_on = first_day + rng.below(20) }
+    }
+  }
+
   for today in 0..=day_count {
     var steps: List<Step> = if today == 0 { [] } else { [:midnight] }
     if today < first_day {
@@ -246,7 +253,12 @@ test "a replay matches the live service through many downgrades and lockouts" wi
 }
 
 // The plain model, as a live service. Its world has only what the team has sent so far.
-data Live { model: Model, is_set_up: Bool = false, joined: List<Int> = [] }
+data Live {
+  model: Model,
+  is_set_up: Bool = false,
+  joined: List<Int> = [],
+  first_notice: Int? = none,
+}
 
 fn Live.new(story: Story) -> Live {
   world = World { ..story.world, edits: [[], [], [], []], libraries: [[], [], []], loads: [] }
@@ -288,6 +300,10 @@ fn Live.follow(edit self, step: Step) {
     }
     :power_cut => {}
   }
+
+  if @first_notice is none and @model.notice.any(it => it is not none) {
+    @first_notice = @model.today
+  }
 }
 
 fn Live.ask(edit self, person: Int) {
@@ -302,7 +318,7 @@ fn Live.load(edit self, through: Int, rows: [Row]) {
   stored = copy @model.world.edits
   for row in rows {
     if row.known_on is none and stored[row.person].any(it => it.day == row.day) { continue }
-    is_history = row.day < @model.world.loads[0].0
+    is_history = row.day < @model.world.loads[0].0 and today <= (@first_notice else today)
     known_on = max(row.known_on else if is_history { 0 } else { today }, row.day + 1)
     edit edits = @model.world.edits[row.person]
     if edits.any(it => it.day == row.day and it.known_on <= known_on) { continue }

@@ -98,11 +98,11 @@ fn load_activity(
     var count = 0, edited_today = List<PersonId>()
     for person, rows in by_person {
       check_rows(state.pool, person, rows, today)
-      state.activity.record(person, rows.reports, today)
       count += rows.reports.size
       if rows.reports.any(report => report.day == today) { edited_today.push(person) }
     }
 
+    live.record_edits(edit state, by_person.map((person, rows) => (person, rows.reports)), today)
     state.activity.complete_through(through, today)
     live.review_load(edit state, edited_today, today)
     activity_through = state.activity.through().map(day => date_of(day))
