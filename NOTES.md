@@ -1,10 +1,6 @@
 # Notes
 
 ## Open questions
-- **When did a late edit from before the first load become known?** Without `known_on` we say the
-  next day, so that history can be loaded over several days. A replay then goes by an edit that the
-  live service didn't have, and can show fewer downgrades.
-  We could require `known_on` for such edits instead.
 - **Should a library that's handed to viewers get an editor back?** It doesn't, even if the handover
   is backdated to before their downgrade. `GET /libraries` shows it with no editors until one asks.
 
@@ -13,7 +9,8 @@
 2. A free license is always reused before another is bought, and every editor has a license.
 3. Nobody is downgraded before their notice has run out, or if they edited during it.
 4. Whoever asks for their license back gets it at once, unless a full disk keeps it from being saved.
-5. A replay makes each decision using only the activity known by that date.
+5. A replay makes each decision using only the activity known by that date. After the day of the
+   first notice, a load without `known_on` never changes which edits count as known on an earlier day.
 6. A replay's costs are exact to the cent.
 7. Only the design system team sees or changes anything about other people.
 
@@ -29,8 +26,9 @@
 - If all of a library's editors are due on one day, it keeps the one who has been idle least.
 - A viewer gets their license back when an edit of theirs from their notice on is loaded.
 - An edit dated today counts as asking for the license, and counts toward a rhythm from tomorrow.
-- Without `known_on`, an edit from before the day of the first load counts as known the next day, and
-  a later one from the day it's loaded. No edit is known before the day after it.
+- Without `known_on`, an edit counts as known from the day it's loaded. The exception is history: an
+  edit from before the day of the first load, that's loaded by the end of the first notice's day or
+  while there has been no notice. That's known the next day. No edit is known before the day after it.
 - A row without `known_on` leaves an edit that an earlier load stored as it is. Otherwise an edit
   that's loaded twice keeps the earlier date.
 - A file is refused whole if a line has an unknown person, a future date, or one before `editor_since`.

@@ -52,6 +52,11 @@ On a full disk, a request for a license that can't be saved may be refused.
 
 ## Loading activity
 
+- Load your history by the day of the service's first notice. Until that day ends, an edit from
+  before the first load counts as known the day after it was made. **Older history that's loaded
+  after that day needs `known_on`,** or replays go by it only from the day you loaded it.
+- Exports may overlap. A row without `known_on` leaves a stored edit as it is, and one with
+  `known_on` can move it earlier, but never later.
 - Load an imported person's activity with them. They count as idle from their `editor_since`, so
   without it they can get notice at once.
 - With `waits_for_billing`, load activity on each period's last day. Otherwise its downgrades wait

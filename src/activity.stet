@@ -38,9 +38,19 @@ pub spec fn Activity.has(self, person: Text, stored: Edit) -> Bool {
 
 // The edits that were known before today are the same in both, and so are their dates.
 pub spec fn Activity.knew_the_same(self, other: Activity, today: Day) -> Bool {
-  every person: Text {
-    every stored: Edit {
-      stored.known_on >= today or @has(person, stored) == other.has(person, stored)
+  @has_past_of(other, today) and other.has_past_of(self, today)
+}
+
+pub proof fn past_carries_over(a: Activity, b: Activity, c: Activity, today: Day) {
+  claim if b.knew_the_same(a, today) and c.knew_the_same(b, today) { c.knew_the_same(a, today) }
+}
+
+spec fn Activity.has_past_of(self, other: Activity, today: Day) -> Bool {
+  every key: (Text, Int) {
+    if other.pages.row(key) is some(theirs) {
+      every it in theirs.edits {
+        it.known_on >= today or (@pages.row(key) is some(page) and page.edits.has(it))
+      }
     }
   }
 }
@@ -56,39 +66,46 @@ pub fn Activity.complete_through(edit self, day: Day, today: Day) {
   @loads.put(today, max(day, @through() else day))
 }
 
-// Unless a report says otherwise, an edit from before the first load is history, and counts as
-// known on the next day. A later one became known today.
-spec fn Report.counts_from(self, first_load: Day, today: Day) -> Int {
-  earliest = @known_on else if @day < first_load { @day } else { today }
+// Unless a report says otherwise, an edit from before `history_end` is history, and counts as known
+// on the next day. Any other became known today.
+spec fn Report.counts_from(self, history_end: Day?, today: Day) -> Int {
+  earliest = @known_on else if history_end is some(end) and @day < end { @day } else { today }
   max(earliest, @day + 1)
 }
 
-spec fn Report.tells_of(self, stored: Edit, first_load: Day, today: Day) -> Bool {
-  stored.day == @day and stored.known_on == @counts_from(first_load, today)
+spec fn Report.tells_of(self, stored: Edit, history_end: Day?, today: Day) -> Bool {
+  stored.day == @day and stored.known_on == @counts_from(history_end, today)
 }
 
 // An edit that's reported twice keeps the earlier date, but only a `known_on` moves a stored one.
-pub fn Activity.record(edit self, person: PersonId, reports: [Report], today: Day) {
-  claim @adds_only(old self, person, reports, (old self).first_load() else today, today)
+// With `takes_history`, the edits from before the first load are history. Without it, none are.
+pub fn Activity.record(
+  edit self,
+  person: PersonId,
+  reports: [Report],
+  today: Day,
+  takes_history: Bool,
+) {
+  spec end = if takes_history { some((old self).first_load() else today) } else { none }
+  claim @adds_only(old self, person, reports, end, today)
   claim if (old self).is_valid() { @is_valid() }
 
   // No edit is lost, or put off.
   claim every report in reports {
     (old self).is_repeated_by(person, report)
-      or @knows_of(
-        person,
-        report.day,
-        report.counts_from((old self).first_load() else today, today),
-      )
+      or @knows_of(person, report.day, report.counts_from(end, today))
   }
 
   claim @keeps_days_of(old self)
   claim if (old self).is_valid() { @moves_only_as_told(old self, person, reports) }
+  claim if (old self).is_valid() and not takes_history and reports.all(it => it.known_on is none) {
+    @knew_the_same(old self, today)
+  }
 
-  first_load = @first_load() else today
+  history_end = if takes_history { some(@first_load() else today) } else { none }
   groups = reports.group_by(report => report.day.floor_div(page_days))
   for number, group in groups {
-    invariant @adds_only(old self, person, reports, first_load, today)
+    invariant @adds_only(old self, person, reports, history_end, today)
     invariant if (old self).is_valid() { @is_valid() }
     invariant @keeps_days_of(old self)
     invariant if (old self).is_valid() { @moves_only_as_told(old self, person, reports) }
@@ -101,11 +118,11 @@ pub fn Activity.record(edit self, person: PersonId, reports: [Report], today: Da
     invariant every report in reports {
       _rest.has(report.day.floor_div(page_days))
         or (old self).is_repeated_by(person, report)
-        or @knows_of(person, report.day, report.counts_from(first_load, today))
+        or @knows_of(person, report.day, report.counts_from(history_end, today))
     }
 
     var page = @pages.get((person, number)) else Page {}
-    page.add(group, first_load, today)
+    page.add(group, history_end, today)
     @pages.put((person, number), page)
   }
 }
@@ -116,7 +133,7 @@ spec fn Activity.adds_only(
   before: Activity,
   person: Text,
   reports: [Report],
-  first_load: Day,
+  history_end: Day?,
   today: Day,
 ) -> Bool {
   every key: (Text, Int) {
@@ -124,7 +141,7 @@ spec fn Activity.adds_only(
       every stored in page.edits {
         (before.pages.row(key) is some(earlier) and earlier.edits.has(stored))
           or (key.0 == person
-            and any report in reports { report.tells_of(stored, first_load, today) })
+            and any report in reports { report.tells_of(stored, history_end, today) })
       }
     }
   }
@@ -179,17 +196,17 @@ spec fn Activity.moves_only_as_told(
   }
 }
 
-fn Page.add(edit self, reports: [Report], first_load: Day, today: Day) {
+fn Page.add(edit self, reports: [Report], history_end: Day?, today: Day) {
   claim is_in_order(@edits)
   claim every earlier in old @edits { @knows_of(earlier.day, earlier.known_on) }
   claim every report in reports {
     (old self).is_repeated_by(report)
-      or @knows_of(report.day, report.counts_from(first_load, today))
+      or @knows_of(report.day, report.counts_from(history_end, today))
   }
 
   claim every stored in @edits {
     (old @edits).has(stored) or any report in reports {
-      report.tells_of(stored, first_load, today) and not (old self).is_repeated_by(report)
+      report.tells_of(stored, history_end, today) and not (old self).is_repeated_by(report)
     }
   }
 
@@ -197,7 +214,7 @@ fn Page.add(edit self, reports: [Report], first_load: Day, today: Day) {
   for report in reports {
     day = report.day
     if report.known_on is none and stored_days.has(day) { continue }
-    known_on = report.known_on else if day < first_load { day } else { today }
+    known_on = report.known_on else if history_end is some(end) and day < end { day } else { today }
     @edits.push(Edit { day, known_on: max(known_on, day + 1) })
   }
 

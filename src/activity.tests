@@ -6,30 +6,44 @@ fn known_edits(activity: Activity, today: Day, latest: Size = 100) -> List<(Int,
 
 test "history is known day by day, and later edits from the day that they're loaded" {
   var activity = Activity()
-  activity.record("ana", reports([90, 10, 10]) + [Report { day: 20, known_on: 50 }], 100)
+  activity.record(
+    "ana",
+    reports([90, 10, 10]) + [Report { day: 20, known_on: 50 }],
+    100,
+    takes_history: true,
+  )
   activity.complete_through(99, 100)
-  activity.record("ana", reports([30, 90, 101]), 107)
-  activity.record("ana", reports([101]), 110)
+  activity.record("ana", reports([30, 90, 101]), 107, takes_history: true)
+  activity.record("ana", reports([101]), 110, takes_history: true)
   expect known_edits(activity, 110) == [(10, 11), (20, 50), (30, 31), (90, 91), (101, 107)]
+}
+
+test "once history isn't taken, a new edit is known from its load however old it is" {
+  var activity = Activity()
+  activity.record("ana", reports([10]), 100, takes_history: true)
+  activity.complete_through(99, 100)
+  late = reports([10, 30, 107]) + [Report { day: 20, known_on: 50 }]
+  activity.record("ana", late, 107, takes_history: false)
+  expect known_edits(activity, 108) == [(10, 11), (20, 50), (30, 107), (107, 108)]
 }
 
 test "within one load, an edit keeps the earliest of its dates, given or not" {
   var activity = Activity()
   rows = [Report { day: 20, known_on: 50 }, Report { day: 20 }]
-  activity.record("ana", each(rows.list(), rows.reversed()), 100)
+  activity.record("ana", each(rows.list(), rows.reversed()), 100, takes_history: true)
   expect known_edits(activity, 100) == [(20, 21)]
 }
 
 test "today's edit is known tomorrow" {
   var activity = Activity()
-  activity.record("ana", reports([100]), 100)
+  activity.record("ana", reports([100]), 100, takes_history: true)
   expect known_edits(activity, 100) == [] and known_edits(activity, 101) == [(100, 101)]
 }
 
 test "a review is given the first edit and the latest, across pages" {
   var activity = Activity()
-  activity.record("ana", reports([1, 2, 400, 731, 732, 1500]), 2000)
-  activity.record("ana.maria", reports([1600]), 2000)
+  activity.record("ana", reports([1, 2, 400, 731, 732, 1500]), 2000, takes_history: true)
+  activity.record("ana.maria", reports([1600]), 2000, takes_history: true)
   expect known_edits(activity, 2000, latest: 3).map(it => it.0) == [1, 731, 732, 1500]
 }
 
@@ -53,7 +67,7 @@ test "a review is given the same first and latest edits as a plain list has" (
 ) {
   var activity = Activity(), days = Set<Int>()
   for load in loads {
-    activity.record("ana", load.map(it => Report { day: spread(it) }), 5000)
+    activity.record("ana", load.map(it => Report { day: spread(it) }), 5000, takes_history: true)
     days.extend(load.map(it => Int(spread(it))))
   }
 

@@ -1,5 +1,5 @@
 // The changes that the live service makes to its data. Each one publishes what it decides.
-import ./activity { Report }
+import ./activity { Activity, Report }
 import ./calendar { Day }
 import ./contract { Contract, Period }
 import ./event { Event }
@@ -87,16 +87,42 @@ pub fn ask(edit state: State, person: PersonId, today: Day) -> Answer {
 
 // Stores the edits of one load, which are listed by person.
 pub fn record_edits(edit state: State, load: [(PersonId, List<Report>)], today: Day) {
+  spec is_past_first_notice = any (_, entry) in (old state).feed.entries() {
+    entry.event is :notice_given(_, _) and entry.day < today
+  }
+
+  spec is_undated = every (_, reports) in load {
+    every it in reports { it.known_on is none }
+  }
+
+  claim before Activity.record(_, _, _, day, as_history) {
+    day == today and as_history == not is_past_first_notice
+  }
+
+  claim if (old state).activity.is_valid() { state.activity.is_valid() }
+
   // After the day of the first notice, only a `known_on` can change what was known before today.
-  claim if (old state).activity.is_valid()
-      and (any (_, entry) in state.feed.entries() {
-        entry.event is :notice_given(_, _) and entry.day < today
-      })
-      and (every (_, reports) in load { every report in reports { report.known_on is none } }) {
+  claim if (old state).activity.is_valid() and is_past_first_notice and is_undated {
     state.activity.knew_the_same((old state).activity, today)
   }
 
-  for (person, reports) in load { state.activity.record(person, reports, today) }
+  takes_history = not state.gave_notice_before(today)
+  prove takes_history == not is_past_first_notice
+  for (person, reports) in load {
+    invariant if (old state).activity.is_valid() { state.activity.is_valid() }
+    invariant if (old state).activity.is_valid() and is_past_first_notice and is_undated {
+      state.activity.knew_the_same((old state).activity, today)
+    }
+
+    spec earlier = state.activity
+    prove if is_undated { reports.all(it => it.known_on is none) }
+    state.activity.record(person, reports, today, takes_history)
+    prove if (old state).activity.is_valid() and is_past_first_notice and is_undated {
+      state.activity.knew_the_same(earlier, today)
+    }
+
+    proof activity.past_carries_over((old state).activity, earlier, state.activity, today)
+  }
 }
 
 // A review doesn't see today's edits until tomorrow, so those who made them count as having asked.

@@ -137,7 +137,7 @@ test "a notice, a downgrade and the way back take little memory, whichever histo
       reports = List.filled_by(days_worked, i => Report { day: today - 100 - i })
       for person in people {
         add_person(edit state, person, today - 5000, today)
-        state.activity.record(person, reports, today)
+        state.activity.record(person, reports, today, takes_history: true)
       }
 
       if growth is :handovers { hand_over_often(edit state, people, today) }
@@ -151,7 +151,7 @@ test "a notice, a downgrade and the way back take little memory, whichever histo
     tasks.isolated(limits: little_memory, () => {
       for _ in 0..2 {
         change((state, today) => {
-          state.activity.record("p0", [Report { day: today }], today)
+          record_edits(edit state, [("p0", [Report { day: today }])], today)
           state.activity.complete_through(today - 1, today)
           review_load(edit state, ["p0"], today)
         })

@@ -63,6 +63,18 @@ pub fn State.known(self, today: Day) -> Known {
   @activity.known_today(@pool.seats.keys(), today, @policy.daily_edit_days)
 }
 
+// This stops at the first such notice, and little comes before that but each person's joining.
+pub fn State.gave_notice_before(self, day: Day) -> Bool {
+  claim result
+    == any (_, entry) in @feed.entries() { entry.event is :notice_given(_, _) and entry.day < day }
+
+  for row in @feed.all() {
+    if row.read(entry => entry.event is :notice_given(_, _) and entry.day < day) { return true }
+  }
+
+  false
+}
+
 pub State is saved_state.Stored {
   keeps_jobs = true
 

@@ -49,7 +49,7 @@ test "a downgrade that was told of no activity still can't take someone who edit
   expect broken_rule(state => expect state.pool.downgrade("bia", [], 2), through: 0) == rule
   for (day, expected) in [(0, none), (1, some(rule))] {
     expect broken_rule(state => {
-      state.activity.record("bia", [Report { day }], 2)
+      state.activity.record("bia", [Report { day }], 2, takes_history: true)
       expect state.pool.downgrade("bia", [], 2)
     }) == expected
   }
