@@ -36,7 +36,7 @@ It doesn't call the design tool or send mail: the team reads its decisions from 
 | `PUT /libraries/:name`, `GET /libraries` | A shared library's `maintainers`, `since` a date or from today. Those who hold a license are its editors |
 | `POST /activity?through=DATE` | CSV with the columns `person`, `date` and optionally `known_on`. `through` says that all activity up to that day has now been loaded, and defaults to yesterday. If you send several files, give all but the last an old date |
 | `PUT`, `GET /policy` | The policy in force. At first it reclaims nobody |
-| `POST /replays` | Replays a `policy`, optionally `from` and `to` dates, beside the current policy and no reclaiming. It gives each one's bills and lockouts, the savings, and who was affected when |
+| `POST /replays` | Replays a `policy`, optionally `from` and `to` dates, beside the current policy and no reclaiming. It gives each one's bills and lockouts, the savings, and who was affected when. `activity_from` is the date of the earliest loaded edit, or null, and no savings come from the days before it |
 | `GET /licenses` | How many are paid for, in use and free |
 | `GET /events?after=N&limit=N` | Every notice, downgrade, reuse, purchase and reduction, in order |
 | `POST /people/:id/license` | Ends a person's notice, or gives their license back |

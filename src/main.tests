@@ -571,7 +571,7 @@ test "history that's loaded after the first notice's day doesn't undo a replay's
     expect replayed_downgrades(policy, "ana") == ["2027-03-08"]
     reply = try_policy(policy)
     expect reply.int_at("proposed.lockouts") == 0 and reply.json_at("proposed.cost") == "209.87"
-    expect reply.text_at("from") == "2026-10-01"
+    expect reply.text_at("from") == "2026-10-01" and reply.text_at("activity_from") == "2026-12-30"
   })
 }
 
@@ -673,6 +673,24 @@ test "a replay refuses days that it has no terms or activity for" with scenarios
     expect try_policy(policy).text_at("from") == "2026-03-01"
     expect try_policy(policy, `,"from":"2025-02-28"`).status() == 200
     expect try_policy(policy, `,"from":"2025-02-27"`).text_at("error") == "bad_dates"
+  })
+}
+
+test "a replay says when the earliest loaded edit was, even if it's outside the replay"
+    with scenarios {
+  with_server(() => {
+    policy = `{"reclaim":"stopped"}`
+    expect team().put("/contract", quarterly).status() == 204
+    add_people("2026-10-01", ["ana"])
+    expect load("").status() == 200
+    expect try_policy(policy).json_at("activity_from") == "null"
+
+    load_dated("ana,2027-03-01,\n")  // This isn't known until tomorrow.
+    expect try_policy(policy).text_at("activity_from") == "2027-03-01"
+
+    add_people("2026-10-01", ["bia"])
+    load_dated("bia,2027-01-20,\nbia,2026-11-02,2027-03-01\n")
+    expect try_policy(policy, `,"from":"2027-02-01"`).text_at("activity_from") == "2026-11-02"
   })
 }
 

@@ -38,6 +38,9 @@ pub data History {
   loads: List<(Day, Day)>,  // in order: a day of loading, and the last complete day by then
 }
 
+// Returns the day of the earliest edit by anyone, whenever it became known.
+pub fn History.first_edit(self) -> Day? { @people.filter_map(person => person.days.first()).min() }
+
 // Everything in `known` had come to light by its day: each edit, and that no others were missing.
 spec fn History.had_shown(self, known: Known) -> Bool {
   (every id: PersonId {

@@ -201,6 +201,7 @@ data Summary { cost: Money, downgrades: Int, lockouts: Int, bills: List<BillView
 data Affected { id: Text, downgraded_on: List<Text>, locked_out_on: List<Text> }
 
 data Comparison is Json {
+  activity_from: Date?,
   saved_against_current: Money,
   saved_against_no_reclaiming: Money,
   proposed: Summary,
@@ -420,6 +421,7 @@ test "a replay of what the team sent agrees with the plain model" (seed: u64, po
     (current, _) = expect_as_modeled(reply.current, sent, sent.policy)
     (no_reclaiming, _) = expect_as_modeled(reply.no_reclaiming, sent, Policy { reclaim: :nobody })
     expect reply.people == affected
+    expect reply.activity_from == sent.edits.flat_map(edits => edits.map(it => date(it.day))).min()
     expect reply.saved_against_current.units == current - proposed
     expect reply.saved_against_no_reclaiming.units == no_reclaiming - proposed
   })

@@ -91,9 +91,10 @@ fn affected_by(outcome: Outcome) -> List<Affected> {
   })
 }
 
-data Comparison is Json {
+data Comparison {
   from: Date,
   to: Date,
+  activity_from: Date?,
   saved_against_current: Money,
   saved_against_no_reclaiming: Money,
   proposed: Summary,
@@ -101,6 +102,8 @@ data Comparison is Json {
   no_reclaiming: Summary,
   people: List<Affected>,  // under the proposed policy
 }
+
+Comparison is Json { writes_null = true }
 
 fn comparison_of(state: State, wanted: Wanted) -> Comparison {
   claim before replay.replay(replayed, _, _, _) {
@@ -126,6 +129,7 @@ fn comparison_of(state: State, wanted: Wanted) -> Comparison {
   Comparison {
     from: date_of(from),
     to: date_of(to),
+    activity_from: history.first_edit().map(day => date_of(day)),
     saved_against_current: current.cost - proposed.cost,
     saved_against_no_reclaiming: no_reclaiming.cost - proposed.cost,
     proposed,
