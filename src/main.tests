@@ -596,6 +596,76 @@ test "history counts from the next day if it's loaded in time, or says so" with 
   })
 }
 
+// Ana maintains icons. She and Caio last edited on October 1. Adding the three is events 1 to 3.
+fn set_up_idle_team(bias_edit: Str = "2026-10-05") {
+  expect team().put("/contract", quarterly).status() == 204
+  add_people("2026-10-01", ["ana", "bia", "caio"])
+  expect set_library("icons", ["ana"]).status() == 204
+  expect load("ana,2026-10-01\nbia,{bias_edit}\ncaio,2026-10-01\n").status() == 200
+}
+
+test "a library that's handed to viewers gets back the one who has been idle least" with scenarios {
+  with_server(() => {
+    set_up_idle_team()
+    set_policy(`{"reclaim":"stopped"}`)
+    pass_quiet_days(7)
+    expect feed(5) == ["2027-03-08 downgraded caio", "2027-03-08 downgraded bia"]
+
+    expect set_library("icons", ["bia", "caio"], "2027-03-08").status() == 204
+    expect feed(7) == ["2027-03-08 restored bia reused", "2027-03-08 notice_given ana"]
+    expect events(8)[0].due == "2027-03-15"
+    expect team().get("/libraries").json_at("libraries.0.editors") == `["bia"]`
+    expect team().get("/people").int_at("people.1.idle_days") == 153 and licenses() == (3, 1)
+
+    expect set_library("icons", ["ana"], "2027-03-08").status() == 204
+    expect feed(9) == ["2027-03-08 notice_withdrawn ana", "2027-03-08 notice_given bia"]
+    expect events(10)[0].due == "2027-03-15"
+  })
+}
+
+test "of viewers who are equally idle, a library gets back the id that sorts last" with scenarios {
+  maintainers: List<Text> = each(["bia", "caio"], ["caio", "bia"])
+  with_server(() => {
+    set_up_idle_team(bias_edit: "2026-10-01")
+    set_policy(`{"reclaim":"stopped"}`)
+    pass_quiet_days(7)
+    expect set_library("icons", maintainers, "2027-03-08").status() == 204
+    expect feed(7) == ["2027-03-08 restored caio reused", "2027-03-08 notice_given ana"]
+  })
+}
+
+test "a replay pays for the editor that a library gets back, and counts no lockout" with scenarios {
+  with_server(() => {
+    policy = `{"reclaim":"stopped"}`
+    set_up_idle_team()
+    expect set_library("icons", ["bia", "caio"], "2027-02-01").status() == 204
+    expect ["ana", "bia", "caio"].map(person => replayed_downgrades(policy, person))
+      == [["2027-02-08"], ["2026-12-12"], ["2026-12-08"]]
+
+    reply = try_policy(policy)
+    expect reply.int_at("proposed.lockouts") == 0
+    expect reply.int_at("proposed.bills.1.license_days") == 87
+    expect reply.json_at("proposed.bills.1.amount") == "261.00"
+    expect reply.json_at("proposed.cost") == "1071.00"
+    expect reply.json_at("saved_against_no_reclaiming") == "270.00"
+  })
+}
+
+test "libraries get their editors back in order of name, and can share one" with scenarios {
+  is_first = each(true, false)
+  with_server(() => {
+    policy = `{"reclaim":"stopped"}`
+    set_up_idle_team()
+    expect set_library("icons", ["bia", "caio"], "2027-02-01").status() == 204
+    name = if is_first { "buttons" } else { "type" }
+    expect set_library(name, ["caio"], "2027-02-01").status() == 204
+    expect try_policy(policy).json_at("proposed.cost")
+      == if is_first { "1071.00" } else { "1155.00" }
+    expect replayed_downgrades(policy, "bia").join(" ")
+      == if is_first { "2026-12-12" } else { "2026-12-12 2027-02-08" }
+  })
+}
+
 test "a misspelled through vouches for no days" with scenarios {
   with_server(() => {
     set_up_team()
