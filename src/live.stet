@@ -58,7 +58,7 @@ pub fn add_person(edit state: State, person: PersonId, since: Day, today: Day) {
 }
 
 pub fn run_review(edit state: State, today: Day) {
-  claim keeps_editors(old state, state)
+  claim keeps_editors(old state, state) and state.serves_libraries()
   claim gives_full_notice(old state, state, today)
   claim waits_for_notice(old state, state, today)
   claim state.pool.held >= old state.pool.held and state.pool.minimum == old state.pool.minimum
@@ -129,7 +129,7 @@ pub fn record_edits(edit state: State, load: [(PersonId, List<Report>)], today: 
 // Editors ask first, so as not to be downgraded, and viewers last, to reuse what the review frees.
 pub fn review_load(edit state: State, edited_today: [PersonId], today: Day) {
   claim every person in edited_today { state.pool.seats.get(person)?.access is some(:editor) }
-  claim keeps_editors(old state, state)
+  claim keeps_editors(old state, state) and state.serves_libraries()
   claim gives_full_notice(old state, state, today)
   claim waits_for_notice(old state, state, today)
   claim if state.activity.is_valid() {
@@ -154,7 +154,7 @@ pub fn review_load(edit state: State, edited_today: [PersonId], today: Day) {
 
 // Runs at midnight, or as soon after as the service is up.
 pub fn start_day(edit state: State, today: Day) {
-  claim keeps_editors(old state, state)
+  claim keeps_editors(old state, state) and state.serves_libraries()
   claim reduces_in_time(old state, state, today)
 
   before = state.pool.licenses()

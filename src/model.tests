@@ -8,7 +8,7 @@ import ./policy { Policy, Reclaim }
 import ./pool { PersonId }
 import ./replay { History, Moves, Person }
 
-pub const names: List<PersonId> = ["ana", "bia", "caio", "davi"]
+pub const names: List<PersonId> = ["ana", "bia", "caio", "davi"]  // in the order that they sort
 pub const day_count = 60
 
 pub data World {
@@ -169,6 +169,17 @@ pub fn Model.review(edit self) {
 
   for person in 0..4 {
     if not @is_editor[person] and @edited_in_notice(person) { @give_license(person) }
+  }
+
+  for handovers in copy @world.libraries {
+    (_, people) = handovers.last_where(it => it.0 <= @today) else continue
+    if people.any(it => @is_editor[it] or @world.since[it] == @today) { continue }
+    joined = people.filter(it => @world.since[it] < @today)
+    least_idle = joined.map(it => @idle_days(it)).min() else continue
+    person = joined.filter(it => @idle_days(it) == least_idle).max() else panic("someone is")
+    asked_on = @asked_on[person]
+    @give_license(person)
+    @asked_on[person] = asked_on  // It isn't a request.
   }
 
   for person in 0..4 {

@@ -58,6 +58,11 @@ pub fn Pool.has_editor(self, library: Maintainers) -> Bool {
   library.any(person => @is_editor(person))
 }
 
+// The library has an editor, unless none of its maintainers has joined.
+pub spec fn Pool.serves(self, library: Maintainers) -> Bool {
+  @has_editor(library) or every person in library { not @seats.has(person) }
+}
+
 // One more license is in use, and it was bought if and only if none was free.
 spec fn took_one(before: Pool, after: Pool, source: Source) -> Bool {
   after.editors == before.editors + 1

@@ -95,6 +95,10 @@ pub State is saved_state.Stored {
       tx.keeps_rule("no downgrade takes a library's last editor", keeps_editors(before, after))
     proved require kept_editors
 
+    kept_libraries =
+      tx.keeps_rule("no library is left without an editor", strands_no_library(before, after))
+    proved require kept_libraries
+
     kept_length = tx.keeps_rule(
       "a notice is as long as the policy says",
       gives_full_notice(before, after, today),
@@ -145,6 +149,28 @@ pub fn keeps_editors(before: State, after: State) -> Bool {
 
     kept != some(false)
   })
+}
+
+// A library that's already stored without an editor holds up no change while it waits for a review.
+pub fn strands_no_library(before: State, after: State) -> Bool {
+  after.libraries.all().keys().all(name => not after.is_stranded(name) or before.is_stranded(name))
+}
+
+// The library has maintainers, and none of them is an editor.
+fn State.is_stranded(self, name: Str) -> Bool {
+  found = @libraries.read(name, library => {
+    latest = library.versions.last() else return false
+    not latest.maintainers.is_empty() and not @pool.has_editor(latest.maintainers)
+  })
+
+  found == some(true)
+}
+
+// Each library has an editor, if any of its maintainers has been added.
+pub spec fn State.serves_libraries(self) -> Bool {
+  every (_, library) in @libraries.entries() {
+    if library.versions.last() is some(latest) { @pool.serves(latest.maintainers) }
+  }
 }
 
 fn reuses_first(before: State, after: State) -> Bool {

@@ -39,6 +39,20 @@ test "a downgrade that was told of no libraries still can't take one's last edit
     == "no downgrade takes a library's last editor"
 }
 
+fn hand_over(edit state: State, name: Str, maintainers: [Text]) {
+  var library = Library {}
+  library.set(2, Set.of(maintainers.map(it => pool.PersonId(it))))
+  state.libraries.put(name, library)
+}
+
+test "a library can't be handed to viewers alone" {
+  name = each("icons", "logos", "new")
+  expect broken_rule(state => hand_over(edit state, name, [])) is none
+  expect broken_rule(state => hand_over(edit state, name, ["caio", "bia"])) is none
+  expect broken_rule(state => hand_over(edit state, name, ["caio"]))
+    == "no library is left without an editor"
+}
+
 test "a downgrade that was told the wrong day can't cut a notice short" {
   expect broken_rule(state => expect state.pool.downgrade("bia", [], 2), today: 1)
     == "a downgrade waits for its notice to run out"
