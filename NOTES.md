@@ -1,11 +1,11 @@
 # Notes
 
 ## Open questions
-- **Should a library that's handed to viewers get an editor back?** It doesn't, even if the handover
-  is backdated to before their downgrade. `GET /libraries` shows it with no editors until one asks.
+None.
 
 ## Rules that must always hold
-1. Nobody is downgraded while they are the only editor of a shared library.
+1. Nobody is downgraded while they are the only editor of a shared library. Once the policy has been
+   applied, every library that has maintainers has an editor.
 2. A free license is always reused before another is bought, and every editor has a license.
 3. Nobody is downgraded before their notice has run out, or if they edited during it.
 4. Whoever asks for their license back gets it at once, unless a full disk keeps it from being saved.
@@ -24,8 +24,13 @@
 - A notice is withdrawn if its person edits or asks, becomes a library's only editor, or is no longer
   someone that the policy reclaims. Otherwise it keeps its date when the policy changes.
 - If all of a library's editors are due on one day, it keeps the one who has been idle least.
+- A library with no editor gets back the maintainer who has been idle least, or on a tie the id that
+  sorts last. That follows the downgrades and the licenses given back for an edit, and comes before
+  notices. Libraries go in order of name, and someone who is back for one serves their others too.
+- Such a return is published as `restored`. It isn't a request, so their idle days run on.
 - A viewer gets their license back when an edit of theirs from their notice on is loaded.
 - An edit dated today counts as asking for the license, and counts toward a rhythm from tomorrow.
+  Its person's libraries need nobody else back.
 - Without `known_on`, an edit counts as known from the day it's loaded. The exception is history: an
   edit from before the day of the first load, that's loaded by the end of the first notice's day or
   while there has been no notice. That's known the next day. No edit is known before the day after it.
@@ -54,3 +59,6 @@
   `activity_from` is that edit's date, whenever it became known and whichever days are replayed.
 - In a replay, nobody answers a notice except by editing. A lockout is a day on which a viewer came
   to edit, and they get a license back that day.
+- In a replay, a library's returning editor is billed, and isn't a lockout. Maintainers who join later
+  don't count, and a library needs nobody back on a day when one of its maintainers joins.
+- A replay applies the policy once a day, with that day's load and handovers together.

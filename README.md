@@ -33,7 +33,7 @@ It doesn't call the design tool or send mail: the team reads its decisions from 
 | `PUT`, `GET /contract` | `billing_dates`, and `terms`. Each set of terms is `from` a billing date, with a `price` for one license for one period, and optionally `minimum_licenses` and `reduces_only_at_renewal`. New terms are a renewal |
 | `POST /people` | Adds editors. `editor_since` defaults to today |
 | `GET /people` | Each person's role, rhythm, idle days and `downgrade_on` date |
-| `PUT /libraries/:name`, `GET /libraries` | A shared library's `maintainers`, `since` a date or from today. Those who hold a license are its editors |
+| `PUT /libraries/:name`, `GET /libraries` | A shared library's `maintainers`, `since` a date or from today. Those who hold a license are its editors. If none does, the one who has been idle least gets theirs back |
 | `POST /activity?through=DATE` | CSV with the columns `person`, `date` and optionally `known_on`. `through` says that all activity up to that day has now been loaded, and defaults to yesterday. If you send several files, give all but the last an old date |
 | `PUT`, `GET /policy` | The policy in force. At first it reclaims nobody |
 | `POST /replays` | Replays a `policy`, optionally `from` and `to` dates, beside the current policy and no reclaiming. It gives each one's bills and lockouts, the savings, and who was affected when. `activity_from` is the date of the earliest loaded edit, or null, and no savings come from the days before it |
@@ -61,6 +61,8 @@ On a full disk, a request for a license that can't be saved may be refused.
   without it they can get notice at once.
 - With `waits_for_billing`, load activity on each period's last day. Otherwise its downgrades wait
   for the next load, which is too late to give up their licenses for the period that follows.
+- Load the day's activity before you hand a library to viewers. Otherwise its editor may be bought a
+  license that the load would have freed, which a replay doesn't bill.
 
 ## A policy
 
@@ -82,7 +84,8 @@ The numbers are those of the rules in NOTES.md. The proofs take the store's tabl
 nothing of a call that panics.
 
 **Proved for every route and the nightly job,** and checked again on every saved change:
-- (1) No downgrade takes the last editor among a stored library's current maintainers.
+- (1) No downgrade takes the last editor among a stored library's current maintainers. No change
+  leaves a library with maintainers and no editor, unless it was already stored that way.
 - (2) Above the minimum, no license is added while one is left free. There are never more editors
   than licenses. Keeping that minimum in step with the contract is only tested.
 - (3) A notice runs from the day it's given, for at least as long as the policy says. Nobody is
@@ -97,17 +100,21 @@ A service that did nothing would keep those rules too. That notices are given, d
 licenses given up and events published is only tested.
 
 **Proved of the code that decides:**
-- (1) A replay's review on each day is given every stored library, with that day's maintainers, and
-  leaves none without an editor. Setting a library changes only the days from `since` on.
+- (1) Once the policy has been applied, every library has an editor, if any of its maintainers has
+  joined. A replay's review on each day is given every stored library, with that day's maintainers.
+  It leaves one to wait only for a maintainer who joins that day, and who ends the day as an editor.
+  Setting a library changes only the days from `since` on.
 - (2) Live or in a replay, a person who is added or restored gets a newly bought license if and only
   if none is free.
 - (3) A replay's review keeps the rules on notices above, by the activity that it's given. A load
   loses no edit, and leaves whoever it's told edited today as an editor with no notice.
 - (4) Asking refuses nobody who has been added, and leaves them an editor with no notice. It can still
   fail to be saved.
-- (5) A load stores each edit as known on the day that NOTES.md says. Without `known_on`, that's an
-  assumption for an edit from before the first load, which counts as known the next day however late
-  it's loaded. A replay's review is given only stored edits that were known by its day, and counting
+- (5) A load stores each edit as known on the day that NOTES.md says, which for history is an
+  assumption. Only an earlier `known_on` moves a stored edit. After the day of the feed's first
+  notice, a load without `known_on` doesn't change which edits were known on any earlier day. Those
+  two assume that the stored activity was written by this service.
+- (5) A replay's review is given only stored edits that were known by its day, and counting
   lockouts changes nothing for anyone who is an editor. A replay takes a day's activity as complete
   only if a load had said so by then, or the day is from before the first load. Finding the first
   and the latest load is only tested, and so is giving a replay all that was known.
@@ -126,11 +133,13 @@ rows and `known_on` or a library's `since`, is only tested.
 most 5,000 people and 500 libraries.
 
 **Only tested:**
-- Rhythms, who gets notice and when, `waits_for_billing`, lockouts and the feed. Generated stories of
-  60 days are played on the server, and each day's state and a replay's reply must agree with a plain
-  model. They have late and repeated edits, backdated handovers, changes of policy and power cuts.
+- Rhythms, who gets notice and when, whom a library gets back, `waits_for_billing`, lockouts,
+  `activity_from` and the feed. Generated stories of 60 days are played on the server, and each day's
+  state and a replay's reply must agree with a plain model. They have late and repeated edits, mislaid
+  history, backdated handovers, changes of policy and power cuts.
 - That a replay gives the same dates and license-days as the live service, where each load is
-  complete through the day before, and that changing the future changes no earlier decision.
+  complete through the day before, and none follows that day's handover to viewers.
+- That changing the future changes no earlier decision of a replay.
 - That a viewer with no library can't tell what happened to someone else, and who may call each route.
 - That a contract costs the same if it's loaded in parts, loaded again or has its minimum corrected.
 - That a license comes back when the disk is full. That uses the store's reserve, and each person's

@@ -3,11 +3,12 @@ import ./activity { Activity, Report }
 import ./calendar { Day }
 import ./contract { Contract, Period }
 import ./event { Event }
-import ./pool { Answer, PersonId, Pool, takes_nothing }
+import ./library { Library }
+import ./pool { Answer, Maintainers, PersonId, Pool, drops_nothing, only_gives, takes_nothing }
 import ./review { Facts }
 import ./state {
   Entry, State, gives_full_notice, keeps_editors, reduces_in_time, only_the_absent_went,
-  waits_for_notice,
+  strands_no_library, waits_for_notice,
 }
 
 fn publish(edit state: State, today: Day, take event: Event) {
@@ -57,23 +58,43 @@ pub fn add_person(edit state: State, person: PersonId, since: Day, today: Day) {
   publish(edit state, today, if since < today { :imported(person) } else { :added(person, source) })
 }
 
-pub fn run_review(edit state: State, today: Day) {
-  claim keeps_editors(old state, state) and state.serves_libraries()
+// The caller makes everyone in `arriving` an editor next, so their libraries need nobody else back.
+pub fn run_review(edit state: State, today: Day, arriving: [PersonId] = []) {
+  claim keeps_editors(old state, state)
+  claim every (_, library) in state.libraries.entries() {
+    if library.versions.last() is some(latest) {
+      state.pool.serves(latest.maintainers) or arriving.any(it => latest.maintainers.has(it))
+    }
+  }
+
   claim gives_full_notice(old state, state, today)
   claim waits_for_notice(old state, state, today)
-  claim state.pool.held >= old state.pool.held and state.pool.minimum == old state.pool.minimum
+  claim drops_nothing((old state).pool, state.pool)
+  claim state.pool.licenses() == (old state).pool.licenses() or state.pool.free() == 0
   claim if state.activity.is_valid() {
     only_the_absent_went(old state, state, state.activity.through(), today)
   }
 
   (known, libraries, periods) = (state.known(today), state.maintainers(), state.periods())
-  facts = Facts { policy: state.policy, known, libraries, periods }
+  facts = Facts { policy: state.policy, known, libraries, periods, arriving }
   for event in review.review(edit state.pool, facts) { publish(edit state, today, event) }
+}
+
+pub fn set_library(edit state: State, name: Str, since: Day, maintainers: Maintainers, today: Day) {
+  claim state.serves_libraries()
+  claim if maintainers.all(it => (old state).pool.seats.has(it)) {
+    strands_no_library(old state, state)
+  }
+
+  var library = state.libraries.get(name) else Library {}
+  library.set(since, maintainers)
+  state.libraries.put(name, library)
+  run_review(edit state, today)
 }
 
 pub fn ask(edit state: State, person: PersonId, today: Day) -> Answer {
   claim state.pool.seats.get(person)?.access is some(:editor)
-  claim takes_nothing((old state).pool, state.pool)
+  claim only_gives((old state).pool, state.pool)
 
   answer = state.pool.ask(person, today)
   match answer {
@@ -129,7 +150,10 @@ pub fn record_edits(edit state: State, load: [(PersonId, List<Report>)], today: 
 // Editors ask first, so as not to be downgraded, and viewers last, to reuse what the review frees.
 pub fn review_load(edit state: State, edited_today: [PersonId], today: Day) {
   claim every person in edited_today { state.pool.seats.get(person)?.access is some(:editor) }
-  claim keeps_editors(old state, state) and state.serves_libraries()
+  claim drops_nothing((old state).pool, state.pool)
+  claim state.pool.licenses() == (old state).pool.licenses() or state.pool.free() == 0
+  claim keeps_editors(old state, state)
+  claim state.serves_libraries()
   claim gives_full_notice(old state, state, today)
   claim waits_for_notice(old state, state, today)
   claim if state.activity.is_valid() {
@@ -137,24 +161,36 @@ pub fn review_load(edit state: State, edited_today: [PersonId], today: Day) {
   }
 
   for person in edited_today {
-    invariant takes_nothing((old state).pool, state.pool)
+    invariant only_gives((old state).pool, state.pool)
 
     if state.pool.is_editor(person) { _ = ask(edit state, person, today) }
   }
 
-  run_review(edit state, today)
+  run_review(edit state, today, arriving: edited_today)
   spec reviewed = state.pool
   for at, person in edited_today {
-    invariant takes_nothing(reviewed, state.pool)
+    invariant only_gives(reviewed, state.pool)
     invariant every it in edited_today[..at] { state.pool.seats.get(it)?.access is some(:editor) }
 
     _ = ask(edit state, person, today)
+  }
+
+  prove every (_, library) in state.libraries.entries() {
+    if library.versions.last() is some(latest) { state.pool.serves(latest.maintainers) }
+  } by {
+    if library.versions.last() is some(latest) {
+      pool.stays_served(reviewed, state.pool, latest.maintainers)
+      prove if edited_today.any(it => latest.maintainers.has(it)) {
+        state.pool.has_editor(latest.maintainers)
+      }
+    }
   }
 }
 
 // Runs at midnight, or as soon after as the service is up.
 pub fn start_day(edit state: State, today: Day) {
-  claim keeps_editors(old state, state) and state.serves_libraries()
+  claim keeps_editors(old state, state)
+  claim state.serves_libraries()
   claim reduces_in_time(old state, state, today)
 
   before = state.pool.licenses()

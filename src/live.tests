@@ -6,7 +6,6 @@ import server/rules
 import server/saved_state
 import ./calendar { date_of, day_at }
 import ./contract { Terms }
-import ./library { Library }
 import ./policy { Policy }
 import ./pool { Notice }
 import ./state { database }
@@ -95,6 +94,31 @@ test "once its minimums are corrected, a contract costs what it would have witho
     if today == corrected_on { set_contract(edit corrected, contract, today) }
     if today >= corrected_on { expect corrected.pool.licenses() == right.pool.licenses() }
   }
+}
+
+// Ana and Bia are viewers, and maintain a library. An older release could store that.
+fn with_stranded_library() -> State {
+  var state = State {}, icons = Library {}
+  for person in ["ana", "bia", "ana", "bia"] { come_or_go(edit state, person, 10) }
+  icons.set(10, Set.of(["ana", "bia"]))
+  state.libraries.put("icons", icons)
+  state
+}
+
+fn events_after(state: State, number: Int) -> List<Event> {
+  state.feed.all().after(number).values().map(entry => copy entry.event)
+}
+
+test "a library that's stored without an editor gets one at midnight" {
+  var state = with_stranded_library()
+  start_day(edit state, 11)
+  expect events_after(state, 2) == [:restored("bia", :reused)]
+}
+
+test "a library needs nobody else back if a load says that one of its viewers edited today" {
+  var state = with_stranded_library()
+  review_load(edit state, ["ana"], 11)
+  expect events_after(state, 2) == [:restored("ana", :reused)]
 }
 
 // Saves a change, under `State.rules`.

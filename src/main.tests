@@ -381,6 +381,28 @@ test "a viewer whose edit is in a load reuses the license that the same load fre
   })
 }
 
+test "a handover reuses a license that's due that day only if the day's load came first"
+    with scenarios {
+  is_loaded_first = each(true, false)
+  with_server(() => {
+    set_up_team()
+    set_policy(`{"reclaim":"stopped"}`)
+    pass_days(7)
+    add_people("2027-03-08", ["davi"])
+    set_policy(`{"reclaim":"stopped_and_monthly"}`)
+    wait(day * 7)
+    if is_loaded_first { expect load("ana,2027-03-14\n").status() == 200 }
+    expect set_library("icons", ["caio"], "2027-03-15").status() == 204
+    expect load("ana,2027-03-14\n").status() == 200
+    expect feed(7)
+      == if is_loaded_first {
+        ["2027-03-15 downgraded bia", "2027-03-15 restored caio reused"]
+      } else {
+        ["2027-03-15 restored caio bought", "2027-03-15 downgraded bia"]
+      }
+  })
+}
+
 test "late in the evening it's still the same day in Brazil" with scenarios {
   with_server(() => {
     set_up_team()

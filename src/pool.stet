@@ -78,6 +78,28 @@ pub spec fn takes_nothing(before: Pool, after: Pool) -> Bool {
   }
 }
 
+pub proof fn stays_served(before: Pool, after: Pool, library: Maintainers) {
+  claim if takes_nothing(before, after) and before.serves(library) { after.serves(library) }
+}
+
+// No license has been given up, and nobody has been forgotten.
+pub spec fn drops_nothing(before: Pool, after: Pool) -> Bool {
+  after.held >= before.held
+    and after.minimum == before.minimum
+    and every person: PersonId { after.seats.has(person) or not before.seats.has(person) }
+}
+
+// Whoever's seat has changed is an editor with no notice, and free licenses went to them first.
+pub spec fn only_gives(before: Pool, after: Pool) -> Bool {
+  drops_nothing(before, after)
+    and after.editors >= before.editors
+    and (after.licenses() == before.licenses() or after.free() == 0)
+    and every person: PersonId {
+      after.seats.get(person) == before.seats.get(person)
+        or after.seats.get(person)?.access is some(:editor)
+    }
+}
+
 // Gives a license to someone who has none.
 fn Pool.seat(edit self, person: PersonId, since: Day, asked_on: Day?) -> Source {
   require not @is_editor(person)
@@ -126,6 +148,19 @@ pub fn Pool.ask(edit self, person: PersonId, today: Day) -> Answer {
   if access is :viewer(_) { return :restored(@seat(person, since, today)) }
   @seats[person] = Seat { since, asked_on: today }
   if access is :editor { :already_editor } else { :notice_withdrawn }
+}
+
+// Gives a viewer their license back without their asking, so their idle days run on.
+pub fn Pool.restore(edit self, person: PersonId) -> Source {
+  require @seats.has(person) and not @is_editor(person)
+  claim took_one(old self, self, result)
+  claim @seats.get(person) == Seat { ..(old @seats)[person], access: :editor }
+  claim every other: PersonId {
+    other == person or @seats.get(other) == (old @seats).get(other)
+  }
+
+  Seat { since, asked_on, .. } = @seats[person]
+  @seat(person, since, asked_on)
 }
 
 // Puts an editor on notice, or with none, takes them off it.

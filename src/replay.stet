@@ -89,6 +89,13 @@ pub fn replay(history: History, policy: Policy, from: Day, to: Day) -> Outcome {
     are_as_on(facts.libraries, history.libraries, facts.known.today)
   }
 
+  // A library waits for an editor only if that's someone who joins on that very day.
+  claim before review.review(_, facts) {
+    every id in facts.arriving {
+      any person in history.people { person.id == id and person.since == facts.known.today }
+    }
+  }
+
   // One count of licenses is billed for each day.
   claim before billing.costs(periods, first_day, daily) {
     periods == history.periods and first_day == from and daily.size == max(to - from + 1, 0)
@@ -115,11 +122,13 @@ pub fn replay(history: History, policy: Policy, from: Day, to: Day) -> Outcome {
       pool.start_period(period.minimum, period.may_reduce)
     }
 
+    arriving = history.people.filter_map(it => if it.since == today { copy it.id } else { none })
     for event in review.review(edit pool, Facts {
       policy,
       known,
       libraries,
       periods: history.periods,
+      arriving,
     }) {
       if event is :downgraded(id) {
         moves.get_or_insert(id, Moves {}).downgrades.push(known.today)
@@ -172,6 +181,8 @@ fn work(edit pool: Pool, edit moves: Map<PersonId, Moves>, people: [Person], tod
   claim every id: PersonId {
     if (old pool).is_editor(id) { pool.seats.get(id) == (old pool).seats.get(id) }
   }
+
+  claim every person in people { person.since != today or pool.is_editor(person.id) }
 
   for person in people {
     if person.since == today { _ = pool.add(person.id, today) }

@@ -53,6 +53,19 @@ test "a library protects whoever maintained it at the time" {
   expect outcome.moves["bia"].downgrades == [8] and outcome.moves["ana"].downgrades == [22]
 }
 
+test "a library needs a viewer back unless another of its maintainers has joined by that day" {
+  for (joins_on, license_days, downgrades) in [(15, 5, 1), (16, 9, 2)] {
+    var history = history_of([person("ana", 0, [0]), person("bia", joins_on, [])])
+    var icons = Library {}
+    icons.set(15, Set.of(["ana", "bia"]))
+    history.libraries = [icons]
+    outcome = replay(history, quick, 0, 19)
+    expect outcome.costs.bills[1].license_days == license_days
+    expect outcome.moves["ana"].downgrades.size == downgrades
+      and outcome.moves["ana"].lockouts == []
+  }
+}
+
 test "a replay gives the same answer wherever it is in the calendar" (anywhere: Day) {
   (earliest, latest) = (-719_528, 2_932_896 - 30)
   load_days: List<Int> = each([], [1, 9, 12])

@@ -4,14 +4,15 @@ import ./contract { Period }
 import ./event { Event }
 import ./known { Known }
 import ./policy { Policy }
-import ./pool { Maintainers, Notice, PersonId, Pool, Seat }
+import ./pool { Maintainers, Notice, PersonId, Pool, Seat, drops_nothing, only_gives }
 
 // Everything that a review may go by.
 pub data Facts {
   policy: read Policy,
   known: read Known,
-  libraries: [Maintainers],
+  libraries: [Maintainers],  // in order of name
   periods: [Period],
+  arriving: [PersonId],  // who is made an editor once this review is over
 }
 
 pub fn review(edit pool: Pool, facts: Facts) -> List<Event> {
@@ -19,18 +20,16 @@ pub fn review(edit pool: Pool, facts: Facts) -> List<Event> {
     if (old pool).has_editor(library) { pool.has_editor(library) }
   }
 
+  claim every library in facts.libraries { pool.serves(library) or facts.awaits_editor(library) }
+
   claim every person: PersonId {
     if (old pool).is_editor(person) and not pool.is_editor(person) {
       was_warned_and_stayed_away((old pool).seats[person], person, facts.known)
     }
   }
 
-  // A notice is never backdated, or shorter than the policy's.
-  claim every person, seat in pool.seats {
-    if seat.access is :on_notice(notice) and (old pool).seats.get(person) != some(seat) {
-      notice.given == facts.known.today and notice.due >= notice.given + facts.policy.notice_days
-    }
-  }
+  claim starts_notices_today(old pool, pool, facts)
+  claim drops_nothing(old pool, pool)
 
   // The review never ends with a license that it bought and another that is free.
   claim pool.licenses() == (old pool).licenses() or pool.free() == 0
@@ -39,6 +38,7 @@ pub fn review(edit pool: Pool, facts: Facts) -> List<Event> {
   var events = List<Event>()
   downgrade_due(edit pool, facts, edit events)
   restore_active(edit pool, facts.known, edit events)
+  restore_maintainers(edit pool, facts, edit events)
   update_notices(edit pool, facts, edit events)
   events
 }
@@ -50,6 +50,15 @@ spec fn was_warned_and_stayed_away(seat: Seat, person: PersonId, known: Known) -
     and known.through is some(through)
     and through >= notice.due - 1
     and every each_edit in known.edits_by(person) { each_edit.day < notice.given }
+}
+
+// A notice is never backdated, or shorter than the policy's.
+spec fn starts_notices_today(before: Pool, after: Pool, facts: Facts) -> Bool {
+  every person, seat in after.seats {
+    if seat.access is :on_notice(notice) and before.seats.get(person) != some(seat) {
+      notice.given == facts.known.today and notice.due >= notice.given + facts.policy.notice_days
+    }
+  }
 }
 
 fn Facts.reclaims(self, person: PersonId, seat: Seat) -> Bool {
@@ -66,11 +75,32 @@ fn Facts.is_due(self, person: PersonId, seat: Seat) -> Bool {
   through >= notice.due - 1 and @upholds(notice, person, seat)
 }
 
+fn Facts.awaits_editor(self, library: Maintainers) -> Bool {
+  @arriving.any(person => library.has(person))
+}
+
+// Orders people from the longest idle to the least, and then by id.
+fn Facts.rank(self, person: PersonId, seat: Seat) -> (Int, PersonId) {
+  (-@policy.habit(@known, person, seat).idle_days, copy person)
+}
+
 // The longest idle go first, so that a library keeps whichever of its editors worked last.
 fn downgrade_due(edit pool: Pool, facts: Facts, edit events: List<Event>) {
+  claim drops_nothing(old pool, pool) and pool.licenses() == (old pool).licenses()
+  claim every library in facts.libraries {
+    if (old pool).has_editor(library) { pool.has_editor(library) }
+  }
+
+  claim every person: PersonId {
+    pool.seats.get(person) == (old pool).seats.get(person)
+      or ((old pool).seats.get(person) is some(seat)
+        and was_warned_and_stayed_away(seat, person, facts.known)
+        and not pool.is_editor(person))
+  }
+
   var due = pool.seats.filter_map((person, seat) => {
     if not facts.is_due(person, seat) { return none }
-    (-facts.policy.habit(facts.known, person, seat).idle_days, copy person)
+    facts.rank(person, seat)
   })
 
   due.sort()
@@ -83,6 +113,8 @@ fn downgrade_due(edit pool: Pool, facts: Facts, edit events: List<Event>) {
 
 // An edit by a viewer shows that their downgrade was a mistake, or that they're back at work.
 fn restore_active(edit pool: Pool, known: Known, edit events: List<Event>) {
+  claim only_gives(old pool, pool)
+
   active = pool.seats.filter_map((person, seat) => {
     :viewer(notice) = seat.access else return none
     if known.has_edited_since(person, notice.given) { copy person } else { none }
@@ -93,7 +125,30 @@ fn restore_active(edit pool: Pool, known: Known, edit events: List<Event>) {
   }
 }
 
+// A library with no editor gets back the maintainer whom downgrades would have spared.
+fn restore_maintainers(edit pool: Pool, facts: Facts, edit events: List<Event>) {
+  claim every library in facts.libraries { pool.serves(library) or facts.awaits_editor(library) }
+  claim only_gives(old pool, pool)
+
+  for at, library in facts.libraries {
+    invariant every done in facts.libraries[..at] { pool.serves(done) or facts.awaits_editor(done) }
+
+    if pool.has_editor(library) or facts.awaits_editor(library) { continue }
+    joined = library.filter_map(person => facts.rank(person, try pool.seats.get(person)))
+    (_, person) = joined.max() else continue
+    source = pool.restore(person)
+    events.push(:restored(person, source))
+  }
+}
+
 fn update_notices(edit pool: Pool, facts: Facts, edit events: List<Event>) {
+  claim starts_notices_today(old pool, pool, facts) and drops_nothing(old pool, pool)
+  claim pool.licenses() == (old pool).licenses() and pool.editors == old pool.editors
+  claim every anyone: PersonId {
+    pool.is_editor(anyone) == (old pool).is_editor(anyone)
+      and pool.seats.has(anyone) == (old pool).seats.has(anyone)
+  }
+
   needed = only_editors(pool, facts.libraries)
   for person, seat in copy pool.seats {
     match seat.access {

@@ -27,7 +27,13 @@ fn Team.edited(edit self, person: PersonId, day: Day) {
 fn Team.review_on(edit self, today: Day, days_behind: Int = 0) -> List<Event> {
   @known.advance_to(today)
   @known.complete_through(today - 1 - days_behind)
-  review(edit @pool, Facts { policy: @policy, known: @known, libraries: @libraries, periods: [] })
+  review(edit @pool, Facts {
+    policy: @policy,
+    known: @known,
+    libraries: @libraries,
+    periods: [],
+    arriving: [],
+  })
 }
 
 test "someone who has stopped gets notice, and is downgraded when it runs out" {
@@ -84,4 +90,19 @@ test "a viewer who turns out to have edited reuses a license freed in the same r
   team.pool.start_period(0, true)
   team.edited("ana", 65)
   expect team.review_on(75) == [:downgraded("bia"), :restored("ana", :reused)]
+}
+
+test "a library gets an editor back after the downgrades and the edits, and before notices" {
+  var team = Team(["ana", "bia", "caio", "davi"])
+  team.edited("davi", 7)
+  _ = team.review_on(61)
+  expect team.review_on(68).size == 4  // Davi gets notice, and the others are downgraded.
+  team.pool.start_period(0, true)
+  team.edited("ana", 65)
+  team.libraries = [Set.of(["ana", "caio"]), Set.of(["bia"]), Set(), Set.of(["not-yet-hired"])]
+  expect team.review_on(75)
+    == [:downgraded("davi"), :restored("ana", :reused), :restored("bia", :bought)]
+
+  team.libraries = [Set.of(["caio"]), Set.of(["bia", "caio"])]
+  expect team.review_on(76) == [:restored("caio", :bought), :notice_given("bia", 83)]
 }

@@ -53,6 +53,19 @@ test "a library can't be handed to viewers alone" {
     == "no library is left without an editor"
 }
 
+test "a library that's already stored without an editor holds up no change" {
+  var before = State {}, tx = saved_state.fake_tx("team", Moment.epoch() + 51h)
+  _ = before.pool.add("ana", 0)
+  before.pool.set_notice("ana", Notice { given: 1, due: 2 })
+  expect before.pool.downgrade("ana", [], 2)
+  hand_over(edit before, "icons", ["ana"])
+
+  var after = copy before
+  _ = after.pool.add("bia", 2)
+  saved_state.run_rules(before, after, edit tx)
+  expect tx.broken_rule is none
+}
+
 test "a downgrade that was told the wrong day can't cut a notice short" {
   expect broken_rule(state => expect state.pool.downgrade("bia", [], 2), today: 1)
     == "a downgrade waits for its notice to run out"

@@ -8,6 +8,7 @@ import ./contract { Contract, Money, Terms }
 import ./known { Edit }
 import ./model { Model, World, day_count, names, world_of }
 import ./policy { Policy }
+import ./pool { PersonId }
 import ./steps {
   FeedItem, add_people, events, licenses, set_library, set_policy, team, try_policy, with_server,
 }
@@ -55,10 +56,12 @@ fn Story.new(take world: World, edit rng: random.Rng) -> Story {
 }
 
 // Everything happens as a replay supposes. Libraries are recorded as they change, and a load, on
-// whichever mornings there is one, has all of the activity up to the day before.
+// whichever mornings there is one, has all of the activity up to the day before. None follows a
+// handover that brings someone back, since a replay makes all of a day's downgrades before that.
 fn tidy_story(seed: u64) -> Story {
   var rng = random.new(~seed), story = Story(world_of(seed), edit rng), loaded_on = 0
   (world, load_rarity) = (copy story.world, 1 + rng.below(5))
+  var live = Live(story)
   for today in 0..=day_count {
     var steps: List<Step> = if today == 0 { [:set_up] } else { [:midnight] }
     for library, handovers in world.libraries {
@@ -66,7 +69,10 @@ fn tidy_story(seed: u64) -> Story {
       steps.push(:hand_over(library, today, people.filter(it => world.since[it] < today)))
     }
 
-    if today == 0 or today == day_count or rng.below(load_rarity) == 0 {
+    (editors, followed) = (live.model.editors(), steps.size)
+    for step in steps { live.follow(step) }
+    is_someone_back = live.model.editors() > editors
+    if today == 0 or today == day_count or (rng.below(load_rarity) == 0 and not is_someone_back) {
       var rows = List<Row>()
       for person, edits in world.edits {
         for it in edits {
@@ -83,6 +89,7 @@ fn tidy_story(seed: u64) -> Story {
       if edits.any(it => it.day == today) { steps.push(:come_to_edit(person)) }
     }
 
+    for step in steps[followed..] { live.follow(step) }
     story.days.push(steps)
   }
 
@@ -163,6 +170,10 @@ data People is Json { people: List<PersonView> }
 
 fn people() -> List<PersonView> { json.decode<People>(team().get("/people").body).people }
 
+fn is_viewer(person: Int) -> Bool {
+  people().any(it => it.id == names[person] and it.role == "viewer")
+}
+
 fn Story.play(self, step: Step) {
   match step {
     :set_up => {
@@ -184,9 +195,7 @@ fn Story.play(self, step: Step) {
       expect team().post("/activity?through={date(through)}", file, :text).status() == 200
     }
     :join(person) => add_people("{date(@world.since[person])}", [names[person]])
-    :come_to_edit(person) => if people().any(it => it.id == names[person] and it.role == "viewer") {
-      @play(:ask(person))
-    }
+    :come_to_edit(person) => if is_viewer(person) { @play(:ask(person)) }
     :ask(person) => expect team().post("/people/{names[person]}/license", "").status() == 200
     :change_policy(policy) => set_policy(json.encode(policy))
     :power_cut => {
@@ -212,9 +221,16 @@ data Comparison is Json {
 
 // Returns who was downgraded and locked out, and when.
 fn compare_replay_with_live(story: Story) -> List<Affected> {
-  var paid = List<Int>()
-  for steps in story.days {
-    for step in steps { story.play(step) }
+  var paid = List<Int>(), lockouts = List<(PersonId, Int)>()
+  for today, steps in story.days {
+    for step in steps {
+      if step is :come_to_edit(person) and is_viewer(person) {
+        lockouts.push((names[person], today))
+      }
+
+      story.play(step)
+    }
+
     paid.push(licenses().0)
   }
 
@@ -226,7 +242,7 @@ fn compare_replay_with_live(story: Story) -> List<Affected> {
   live = names.map(id => Affected {
     id,
     downgraded_on: dates_of(feed, "downgraded", id),
-    locked_out_on: dates_of(feed, "restored", id),
+    locked_out_on: lockouts.filter(it => it.0 == id).map(it => "{date(it.1)}"),
   })
 
   expect replayed.people == live.filter(it => not it.downgraded_on.is_empty())

@@ -5,7 +5,6 @@ import time { Date }
 import server/http { Request, Response, Staff }
 import server/verbs { Verbs }
 import /src/calendar { day_at }
-import /src/library { Library }
 import /src/live
 import /src/pool { PersonId }
 import /src/state { database }
@@ -25,14 +24,13 @@ fn set_library(caller: Staff<Text>, request: Request, name: Name, new: NewVersio
     since = new.since?.day_number() else today
     error.check(since <= today, "since is in the future.", code: "future")
     for index, person in new.maintainers {
+      invariant every it in new.maintainers[..index] { state.pool.seats.has(it) }
+
       is_known = state.pool.seats.has(person)
       error.check(is_known, "maintainers[{index}] hasn't been added.", code: "unknown_person")
     }
 
-    var library = state.libraries.get(name) else Library {}
-    library.set(since, Set.of(new.maintainers))
-    state.libraries.put(name, library)
-    live.run_review(edit state, today)
+    live.set_library(edit state, name, since, Set.of(new.maintainers), today)
     http.empty(204)
   })
 }
