@@ -103,7 +103,8 @@ licenses given up and events published is only tested.
 - (1) Once the policy has been applied, every library has an editor, if any of its maintainers has
   joined. A replay's review on each day is given every stored library, with that day's maintainers.
   It leaves one to wait only for a maintainer who joins that day, and who ends the day as an editor.
-  Setting a library changes only the days from `since` on.
+  Setting a library changes only the days from `since` on. When the live service applies the policy,
+  and that a replay has added everyone who joined earlier, are only tested.
 - (2) Live or in a replay, a person who is added or restored gets a newly bought license if and only
   if none is free.
 - (3) A replay's review keeps the rules on notices above, by the activity that it's given. A load

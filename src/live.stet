@@ -88,8 +88,20 @@ pub fn set_library(edit state: State, name: Str, since: Day, maintainers: Mainta
 
   var library = state.libraries.get(name) else Library {}
   library.set(since, maintainers)
+  spec current = library.maintainers()
   state.libraries.put(name, library)
   run_review(edit state, today)
+
+  // The review saw to this library, and took no editor from the others.
+  prove if maintainers.all(it => (old state).pool.seats.has(it)) {
+    current.is_empty() or state.pool.has_editor(current)
+  }
+
+  prove every (_, other) in state.libraries.entries() {
+    if other.versions.last() is some(latest) and (old state).pool.has_editor(latest.maintainers) {
+      state.pool.has_editor(latest.maintainers)
+    }
+  }
 }
 
 pub fn ask(edit state: State, person: PersonId, today: Day) -> Answer {
@@ -116,8 +128,14 @@ pub fn record_edits(edit state: State, load: [(PersonId, List<Report>)], today: 
     every it in reports { it.known_on is none }
   }
 
-  claim before Activity.record(_, _, _, day, as_history) {
-    day == today and as_history == not is_past_first_notice
+  // Everyone's reports are recorded in turn, with history only up to the day of the first notice.
+  claim Activity.record.calls.size == load.size
+  claim before Activity.record(_, whose, recorded, day, as_history) {
+    load.get(Activity.record.calls.size) is some(next)
+      and whose == next.0
+      and recorded == next.1
+      and day == today
+      and as_history == not is_past_first_notice
   }
 
   claim if (old state).activity.is_valid() { state.activity.is_valid() }
@@ -129,7 +147,8 @@ pub fn record_edits(edit state: State, load: [(PersonId, List<Report>)], today: 
 
   takes_history = not state.gave_notice_before(today)
   prove takes_history == not is_past_first_notice
-  for (person, reports) in load {
+  for at, (person, reports) in load {
+    invariant Activity.record.calls.size == at
     invariant if (old state).activity.is_valid() { state.activity.is_valid() }
     invariant if (old state).activity.is_valid() and is_past_first_notice and is_undated {
       state.activity.knew_the_same((old state).activity, today)
