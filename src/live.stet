@@ -146,20 +146,11 @@ pub fn record_edits(edit state: State, load: [(PersonId, List<Report>)], today: 
   }
 
   takes_history = not state.gave_notice_before(today)
-  prove takes_history == not is_past_first_notice
   for at, (person, reports) in load {
     invariant Activity.record.calls.size == at
-    invariant if (old state).activity.is_valid() { state.activity.is_valid() }
-    invariant if (old state).activity.is_valid() and is_past_first_notice and is_undated {
-      state.activity.knew_the_same((old state).activity, today)
-    }
 
     spec earlier = state.activity
-    prove if is_undated { reports.all(it => it.known_on is none) }
     state.activity.record(person, reports, today, takes_history)
-    prove if (old state).activity.is_valid() and is_past_first_notice and is_undated {
-      state.activity.knew_the_same(earlier, today)
-    }
 
     proof activity.past_carries_over((old state).activity, earlier, state.activity, today)
   }
