@@ -5,30 +5,40 @@ None.
 
 ## Rules that must always hold
 1. Nobody is downgraded while they are the only editor of a shared library. Once the policy has been
-   applied, every library that has maintainers has an editor.
+   applied, every library that has maintainers has an editor, and one with a maintainer who isn't
+   away has an editor who isn't away.
 2. A free license is always reused before another is bought, and every editor has a license.
 3. Nobody is downgraded before their notice has run out, or if they edited during it.
 4. Whoever asks for their license back gets it at once, unless a full disk keeps it from being saved.
+   A leaver's key no longer signs in, so the team has to ask for them.
 5. A replay makes each decision using only the activity known by that date. After the day of the
    first notice, a load without `known_on` never changes which edits count as known on an earlier day.
+   No decision of a replay depends on an absence, or a change to one, that wasn't known by that day.
 6. A replay's costs are exact to the cent.
 7. Only the design system team sees or changes anything about other people.
+8. Once the policy has been applied on the day that someone is due back, they hold a license, without
+   having to ask.
 
 ## Other rules
 - Days are Brasília's (UTC−3), and all amounts are in the contract's one currency.
 - Part of a billing period is charged by the day. Each bill is rounded once, half a cent up.
-- Idle days run from a person's joining, last edit or last request, whichever is latest, up to the
-  last day with complete activity. Days before the earliest loaded edit don't count.
+- Idle days run from a person's joining, last edit, last request or last return from leave, whichever
+  is latest, up to the last day with complete activity. Days before the earliest loaded edit don't count.
 - A notice runs from the day it's published in the feed.
 - A downgrade waits until activity is loaded through the day before it's due.
-- A notice is withdrawn if its person edits or asks, becomes a library's only editor, or is no longer
-  someone that the policy reclaims. Otherwise it keeps its date when the policy changes.
+- A notice is withdrawn if its person edits, asks or comes back, is spared for a library, or is no
+  longer someone that the policy reclaims. Otherwise it keeps its date when the policy changes.
+- A library's only editor is spared, even when away. So is its only editor who isn't away, though
+  `is_only_editor` doesn't count that.
 - If all of a library's editors are due on one day, it keeps the one who has been idle least.
-- A library with no editor gets back the maintainer who has been idle least, or on a tie the id that
-  sorts last. That follows the downgrades and the licenses given back for an edit, and comes before
-  notices. Libraries go in order of name, and someone who is back for one serves their others too.
+- A library with no editor who isn't away gets back the least idle maintainer who isn't away, or on a
+  tie the id that sorts last. If all are away, it `needs_cover`, and gets one of them back only if it
+  has no editor. That follows the downgrades and the licenses given back for an edit or after leave,
+  and comes before notices. Libraries go in order of name, and someone who is back for one serves
+  their others too.
 - Such a return is published as `restored`. It isn't a request, so their idle days run on.
-- A viewer gets their license back when an edit of theirs from their notice on is loaded.
+- A viewer gets their license back when an edit of theirs from their notice on is loaded. Their idle
+  days start again, but it isn't a request, so an edit from before an absence doesn't end it.
 - An edit dated today counts as asking for the license, and counts toward a rhythm from tomorrow.
   Its person's libraries need nobody else back.
 - Without `known_on`, an edit counts as known from the day it's loaded. The exception is history: an
@@ -45,8 +55,8 @@ None.
 - `GET /me` tells a person whether they're a library's only editor, and their idle days, which can
   run from someone else's edit. Under rule 7, both are facts about that person.
 - A library's name can't have a slash.
-- People and libraries aren't deleted. For a leaver, revoke their key and hand over their libraries,
-  and they're reclaimed as stopped. For a retired library, set no maintainers.
+- People and libraries aren't deleted. For a leaver, record an absence and hand over their libraries.
+  For a retired library, set no maintainers.
 - Setting a library's maintainers `since` a date replaces what was recorded from that date on.
 - The minimum outlasts the contract: while none covers the day, what's paid for stays as it was.
 - If a contract and the one that it replaces both cover today, it corrects the minimum at once.
@@ -62,3 +72,25 @@ None.
 - In a replay, a library's returning editor is billed, and isn't a lockout. Maintainers who join later
   don't count, and a library needs nobody back on a day when one of its maintainers joins.
 - A replay applies the policy once a day, with that day's load and handovers together.
+
+## Absences
+- A person has one absence on record. Recording or cancelling one replaces what was recorded from its
+  `known_on` on. `from` has to be after `editor_since`, and `back_on` after `from`.
+- Cancelling succeeds if there's nothing to cancel, but is refused if its query has no `known_on` and
+  isn't empty.
+- Someone is away from `from` through the day before `back_on`, or for good if they're a leaver,
+  unless they've asked for their license or are known to have edited on or after `from`.
+- Someone away gets an ordinary notice whatever their rhythm: a leaver under every policy, and
+  someone on leave under every policy but `nobody`. Idleness brings notices too.
+- Leave gives no notice that would be due on or after `back_on`, and one that it gave is withdrawn if
+  `back_on` is moved that early.
+- While their record stands, a leaver's key gets 401 from `from` on, away or not.
+- On `back_on`, under any policy and whatever they did meanwhile, a person isn't downgraded, any notice
+  is withdrawn and their idle days start again. Viewers are `restored` in order of id, just after the
+  licenses given back for an edit. It isn't a request, so they're away again if the absence is extended.
+- If the service is down on `back_on`, the return happens when it's next up, even if the absence is
+  then replaced. If `back_on` had passed when it was recorded, the return happens only in replays.
+  Cancelling isn't a return.
+- A replay goes by each day's record as it was known then. A return happens if that day's record or the
+  previous day's has that `back_on`. It's billed, and isn't a lockout. One from before the replay's
+  first day still starts the person's idle days again.
