@@ -1,4 +1,5 @@
 // The changes that the live service makes to its data. Each one publishes what it decides.
+import ./absence { Absence, Record }
 import ./activity { Activity, Report }
 import ./calendar { Day }
 import ./contract { Contract, Period }
@@ -102,6 +103,20 @@ pub fn set_library(edit state: State, name: Str, since: Day, maintainers: Mainta
       state.pool.has_editor(latest.maintainers)
     }
   }
+}
+
+// Records a person's absence, or with none, cancels it.
+pub fn set_absence(
+  edit state: State,
+  person: PersonId,
+  absence: Absence?,
+  known_on: Day,
+  today: Day,
+) {
+  var record = state.absences.get(person) else Record {}
+  record.set(known_on, absence)
+  state.absences.put(person, record)
+  run_review(edit state, today)
 }
 
 pub fn ask(edit state: State, person: PersonId, today: Day) -> Answer {

@@ -10,6 +10,7 @@ import server/saved_state { Tx }
 import ./access
 import ./calendar
 import ./live
+import ./routes/absences
 import ./routes/libraries
 import ./routes/loading
 import ./routes/people
@@ -27,6 +28,7 @@ fn add_routes(edit router: http.Router<Text>) {
     route.entry is :staff or route.text is "GET /me" | "POST /me/license" | "GET /healthz"
   }
 
+  absences.add_routes(edit router)
   libraries.add_routes(edit router)
   loading.add_routes(edit router)
   people.add_routes(edit router)

@@ -10,11 +10,9 @@ import server/scenarios {
 }
 import server/two_worlds
 import ./steps {
-  add_people, events, licenses, set_library, set_policy, team, try_policy, with_server,
+  add_people, events, licenses, load, quarterly, set_library, set_policy, team, try_policy,
+  with_server,
 }
-
-const quarterly = `{"billing_dates":["2026-10-01","2027-01-01","2027-04-01","2027-07-01"],`
-  + `"terms":[{"from":"2026-10-01","price":270.00}]}`
 
 test "the contract is checked, kept from strangers, and outlasts a crash" with scenarios {
   with_server(() => {
@@ -84,10 +82,6 @@ test "a library is maintained by people who have been added" with scenarios {
     expect team().get("/libraries").json_at("libraries")
       == `[{"name":"icons","maintainers":["bia"],"editors":["bia"]}]`
   })
-}
-
-fn load(rows: Str, query: Str = "") -> scenarios.Reply {
-  team().post("/activity{query}", "person,date\n{rows}", :text)
 }
 
 test "a file of activity is complete through yesterday, unless the team says otherwise"

@@ -3,6 +3,7 @@ import error
 import time { Date }
 import server/saved_state { Tx }
 import server/store
+import ./absence { Absence, Record }
 import ./activity { Activity }
 import ./calendar { Day, date_of, day_at }
 import ./contract { Contract, Period }
@@ -10,7 +11,7 @@ import ./event { Event }
 import ./known { Edit, Known }
 import ./library { Library }
 import ./policy { Policy }
-import ./pool { Maintainers, Pool }
+import ./pool { Maintainers, PersonId, Pool }
 
 pub data Entry { day: Day, event: Event }
 
@@ -29,6 +30,7 @@ pub type State {
   pub libraries: store.Table<Text, Library> = store.Table(),                     // by name
   pub keys: store.Table<Text, Key, store.InMemory, KeyIndexes> = store.Table(),  // by person
   pub feed: store.Table<Int, Entry> = store.Table(),                             // numbered from 1
+  pub absences: store.Table<PersonId, Record> = store.Table(),
 }
 
 pub State is store.Tables
@@ -57,6 +59,11 @@ pub fn State.maintainers(self) -> List<Maintainers> {
   @libraries.all().keys().map(name => {
     @libraries.read(name, library => library.maintainers()) else panic("its name was just listed")
   })
+}
+
+// Returns the absence that a person has on record, without copying their earlier ones.
+pub fn State.absence_of(self, person: PersonId) -> Absence? {
+  try @absences.read(person, record => record.current())
 }
 
 pub fn State.known(self, today: Day) -> Known {

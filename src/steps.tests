@@ -19,6 +19,9 @@ pub fn team() -> TestClient {
   as_user("team").with_header("authorization", "Bearer {team_token}")
 }
 
+pub const quarterly = `{"billing_dates":["2026-10-01","2027-01-01","2027-04-01","2027-07-01"],`
+  + `"terms":[{"from":"2026-10-01","price":270.00}]}`
+
 pub fn add_people(since: Str, ids: [Str]) {
   people = ids.map(id => json.object().put("id", id).put("editor_since", since).finish())
   expect team().post("/people", "\{\"people\":[{people.join(",")}]}").status() == 204
@@ -27,6 +30,10 @@ pub fn add_people(since: Str, ids: [Str]) {
 pub fn set_library(name: Str, maintainers: [Text], since: Str = "2026-10-01") -> Reply {
   body = json.object().put("maintainers", maintainers).put("since", since).finish()
   team().put("/libraries/{name}", body)
+}
+
+pub fn load(rows: Str, query: Str = "") -> Reply {
+  team().post("/activity{query}", "person,date\n{rows}", :text)
 }
 
 pub fn set_policy(policy: Str) { expect team().put("/policy", policy).status() == 204 }

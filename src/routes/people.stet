@@ -4,6 +4,7 @@ import json { Json }
 import time { Date }
 import server/http { Request, Response, SignedIn, Staff }
 import server/verbs { Verbs }
+import /src/absence { Absence }
 import /src/access
 import /src/calendar { Day, date_of, day_at }
 import /src/known { Known }
@@ -40,6 +41,9 @@ fn add_people(caller: Staff<Text>, request: Request, new: NewPeople) -> Response
 
 type Role = editor | viewer
 
+data AbsenceView { from: Date, back_on: Date? }
+AbsenceView is Json { writes_null = true }
+
 data PersonView {
   id: PersonId,
   role: Role,
@@ -49,6 +53,7 @@ data PersonView {
   idle_days: Int,
   is_only_editor: Bool,
   downgrade_on: Date?,
+  absence: AbsenceView?,
 }
 
 PersonView is Json { writes_null = true }
@@ -59,6 +64,7 @@ fn view_of(
   id: PersonId,
   seat: Seat,
   is_only_editor: Bool,
+  absence: Absence?,
 ) -> PersonView {
   habit = policy.habit(known, id, seat)
   PersonView {
@@ -70,6 +76,10 @@ fn view_of(
     idle_days: habit.idle_days,
     is_only_editor,
     downgrade_on: if seat.access is :on_notice(notice) { date_of(notice.due) } else { none },
+    absence: absence.map(it => AbsenceView {
+      from: date_of(it.from),
+      back_on: it.back_on.map(day => date_of(day)),
+    }),
   }
 }
 
@@ -81,18 +91,21 @@ pub proof fn view_hides_others(
   id: PersonId,
   seat: Seat,
   is_only_editor: Bool,
+  absence: Absence?,
 ) {
   require a.edits_by(id) == b.edits_by(id), a.first_day == b.first_day, a.through == b.through
 
-  claim view_of(policy, a, id, seat, is_only_editor) == view_of(policy, b, id, seat, is_only_editor)
+  claim view_of(policy, a, id, seat, is_only_editor, absence)
+    == view_of(policy, b, id, seat, is_only_editor, absence)
 }
 
 fn views_of(state: State, people: [PersonId], today: Day) -> List<PersonView> {
   known = state.known(today)
   needed = review.only_editors(state.pool, state.maintainers())
-  people.map(
-    id => view_of(state.policy, known, id, error.found(state.pool.seats.get(id)), needed.has(id))
-  )
+  people.map(id => {
+    seat = error.found(state.pool.seats.get(id))
+    view_of(state.policy, known, id, seat, needed.has(id), state.absence_of(id))
+  })
 }
 
 data People is Json { activity_through: Date?, people: List<PersonView> }

@@ -1,0 +1,56 @@
+// The routes that record leave and leavers.
+import error
+import json { Json }
+import time { Date }
+import server/http { Request, Response, Staff }
+import server/verbs { Verbs }
+import /src/absence { Absence, is_in_order }
+import /src/calendar { day_at }
+import /src/live
+import /src/pool { PersonId }
+import /src/state { State, database }
+
+pub fn add_routes(edit router: http.Router<Text>) {
+  router.write("PUT /people/:id/absence", set_absence)
+  router.write("DELETE /people/:id/absence", cancel_absence)
+}
+
+data NewAbsence is Json { from: Date, back_on: Date? = none, known_on: Date? = none }
+
+fn set_absence(caller: Staff<Text>, request: Request, id: PersonId, new: NewAbsence) -> Response {
+  database.write(request, caller, (state, tx) => {
+    seat = error.found(state.pool.seats.get(id))
+    (from, back_on) = (new.from.day_number(), new.back_on?.day_number())
+    error.check(from > seat.since, "from must be after editor_since.", code: "not_yet_editor")
+    error.check(is_in_order(from, back_on), "back_on must be after from.", code: "bad_dates")
+    record(edit state, id, Absence { from, back_on }, new.known_on, tx.now)
+  })
+}
+
+data Cancellation { known_on: Date? = none }
+Cancellation is http.Query { null_is_none = false }
+
+fn cancel_absence(
+  caller: Staff<Text>,
+  request: Request,
+  id: PersonId,
+  cancellation: Cancellation,
+) -> Response {
+  // With a misspelled `known_on`, replays would go on counting a mistaken absence as a saving.
+  query = request.target().cut('?').1 else ""
+  is_understood = query.is_empty() or cancellation.known_on is not none
+  error.check(is_understood, "The only parameter is known_on.", code: "bad_query")
+
+  database.write(request, caller, (state, tx) => {
+    if not state.pool.seats.has(id) { fail error.not_found() }
+    record(edit state, id, none, cancellation.known_on, tx.now)
+  })
+}
+
+fn record(edit state: State, id: PersonId, new: Absence?, known: Date?, now: Moment) -> Response {
+  today = day_at(now)
+  known_on = known?.day_number() else today
+  error.check(known_on <= today, "known_on is in the future.", code: "future")
+  live.set_absence(edit state, id, new, known_on, today)
+  http.empty(204)
+}

@@ -1,0 +1,79 @@
+// Scenes about leave and leavers. Each starts on 2027-03-01, and a date with no year is in 2027.
+import json
+import server/scenarios { Reply, kill, start }
+import /src/steps { add_people, load, quarterly, set_policy, team, with_server }
+
+with scenarios
+
+const stopped = `{"reclaim":"stopped"}`
+
+fn in_full(date: Str) -> Text {
+  if date.size == 5 { "2027-{date}" } else { date }
+}
+
+// Ana and Bia are editors who last edited on February 26.
+fn set_up(policy: Str? = stopped) {
+  expect team().put("/contract", quarterly).status() == 204
+  add_people("2026-10-01", ["ana", "bia"])
+  expect load("ana,2027-02-26\nbia,2027-02-26\n").status() == 200
+  if policy is some(given) { set_policy(given) }
+}
+
+fn try_recording(person: Str, from: Str, back_on: Str? = none, known_on: Str? = none) -> Reply {
+  var body = json.object().put("from", in_full(from))
+  if back_on is some(date) { body = body.put("back_on", in_full(date)) }
+  if known_on is some(date) { body = body.put("known_on", in_full(date)) }
+  team().put("/people/{person}/absence", body.finish())
+}
+
+fn away(person: Str, from: Str, back_on: Str? = none, known_on: Str? = none) {
+  expect try_recording(person, from, back_on, known_on).status() == 204
+}
+
+fn cancel(person: Str, query: Str = "") {
+  expect team().delete("/people/{person}/absence{query}").status() == 204
+}
+
+// Returns one field of what the team sees of Ana, as JSON.
+fn anas(field: Str) -> Text { team().get("/people").json_at("people.0.{field}") }
+
+test "a person has one absence, which outlasts a crash and can be replaced or cancelled" {
+  with_server(() => {
+    set_up()
+    cancel("ana")
+    expect anas("absence") == "null"
+    away("ana", "03-03", "04-12")
+    kill()
+    start([])
+    expect anas("absence") == `{"from":"2027-03-03","back_on":"2027-04-12"}`
+    expect team().get("/people").json_at("people.1.absence") == "null"
+    away("ana", "03-05", known_on: "02-01")
+    expect anas("absence") == `{"from":"2027-03-05","back_on":null}`
+    cancel("ana", each("", "?known_on=2027-03-01", "?known_on=2027-01-01"))
+    expect anas("absence") == "null"
+  })
+}
+
+test "an absence with a bad date or a misspelled name is refused, and changes nothing" {
+  with_server(() => {
+    set_up()
+    away("ana", "2026-10-02", "2026-10-03")
+    for reply in [
+      try_recording("ana", "03-20", "03-20"),
+      try_recording("ana", "03-20", "03-19"),
+      try_recording("ana", "2026-10-01"),
+      try_recording("ana", "03-20", known_on: "03-02"),
+      team().put("/people/ana/absence", `{"back_on":"2027-04-12"}`),
+      team().put("/people/ana/absence", `{"from":"2027-03-03","back":"2027-04-12"}`),
+      team().delete("/people/ana/absence?known_on=2027-03-02"),
+      team().delete("/people/ana/absence?known_on="),
+      team().delete("/people/ana/absence?known=2027-01-01"),
+    ] {
+      expect reply.status() == 400
+    }
+
+    expect anas("absence") == `{"from":"2026-10-02","back_on":"2026-10-03"}`
+    expect try_recording("zoe", "03-20").status() == 404
+    expect team().delete("/people/zoe/absence").status() == 404
+  })
+}
