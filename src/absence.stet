@@ -1,11 +1,25 @@
 // A person's leave or their leaving, and what was on record about it over time.
 import ./calendar { Day }
+import ./known { Known }
+import ./pool { PersonId, Seat }
 
 // `from` is the first day away. Someone with no day back is a leaver.
 pub data Absence { from: Day, back_on: Day? = none } where is_in_order(from, back_on)
 
 pub fn is_in_order(from: Day, back_on: Day?) -> Bool {
   if back_on is some(day) { from < day } else { true }
+}
+
+pub fn Absence.is_leaving(self) -> Bool { @back_on is none }
+
+pub fn Absence.covers(self, day: Day) -> Bool {
+  @from <= day and if @back_on is some(back_on) { day < back_on } else { true }
+}
+
+// Someone who has asked or edited since their absence began isn't away, whatever its dates say.
+pub fn Absence.keeps_away(self, known: Known, person: PersonId, seat: Seat) -> Bool {
+  has_asked = seat.asked_on is some(day) and day >= @from
+  @covers(known.today) and not has_asked and not known.has_edited_since(person, @from)
 }
 
 pub data Version { known_on: Day, absence: Absence? }

@@ -27,12 +27,13 @@ pub Policy is Json
 pub data Habit { rhythm: Rhythm, idle_days: Size, last_edit: Day? }
 
 // Idle days are counted only where activity has been loaded, so missing data makes nobody idle.
-// They start again when a person joins, edits or asks for their license.
+// They start again when a person joins, edits or asks for their license, or it's renewed for them.
 pub fn Policy.habit(self, known: Known, person: PersonId, seat: Seat) -> Habit {
   edits = known.edits_by(person)
   last_edit = edits.last()?.day
   idle_days = if known.first_day is some(first_day) and known.through is some(through) {
-    last_sign = max(max(seat.since, seat.asked_on else seat.since), last_edit else first_day)
+    fresh_start = max(seat.asked_on else seat.since, seat.renewed_on else seat.since)
+    last_sign = max(max(seat.since, fresh_start), last_edit else first_day)
     max(through - last_sign, 0)
   } else {
     0

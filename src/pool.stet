@@ -24,6 +24,7 @@ pub data Seat {
   since: Day,             // when they first held a license
   asked_on: Day? = none,  // when they last asked to keep it or to have it back
   access: Access = :editor,
+  renewed_on: Day? = none,  // when their idle days last started again without their asking
 }
 
 pub fn Seat.is_editor(self) -> Bool { @access is not :viewer(_) }
@@ -101,12 +102,12 @@ pub spec fn only_gives(before: Pool, after: Pool) -> Bool {
 }
 
 // Gives a license to someone who has none.
-fn Pool.seat(edit self, person: PersonId, since: Day, asked_on: Day?) -> Source {
+fn Pool.seat(edit self, person: PersonId, seat: Seat) -> Source {
   require not @is_editor(person)
   claim took_one(old self, self, result)
 
   source: Source = if @free() > 0 { :reused } else { :bought }
-  @seats[person] = Seat { since, asked_on }
+  @seats[person] = Seat { ..seat, access: :editor }
   @editors += 1
   @held = max(@held, @editors)
   source
@@ -117,7 +118,7 @@ pub fn Pool.add(edit self, person: PersonId, since: Day) -> Source {
   require not @seats.has(person)
   claim took_one(old self, self, result) and @is_editor(person)
 
-  @seat(person, since, none)
+  @seat(person, Seat { since })
 }
 
 // Records that a person has held a license since an earlier day than was thought.
@@ -144,9 +145,32 @@ pub fn Pool.ask(edit self, person: PersonId, today: Day) -> Answer {
     @licenses() == (old self).licenses() and @editors == old @editors
   }
 
-  Seat { since, access, .. } = @seats[person]
-  if access is :viewer(_) { return :restored(@seat(person, since, today)) }
-  @seats[person] = Seat { since, asked_on: today }
+  @keep(person, Seat { ..@seats[person], asked_on: today })
+}
+
+// Does what asking would, but isn't a request, and so doesn't end an absence.
+pub fn Pool.renew(edit self, person: PersonId, today: Day) -> Answer {
+  require @seats.has(person)
+  claim @seats.get(person) == Seat { ..(old @seats)[person], access: :editor, renewed_on: today }
+  claim every other: PersonId {
+    other == person or @seats.get(other) == (old @seats).get(other)
+  }
+
+  claim (result is :restored(_)) == not (old self).is_editor(person)
+  claim if result is :restored(source) {
+    took_one(old self, self, source)
+  } else {
+    @licenses() == (old self).licenses() and @editors == old @editors
+  }
+
+  @keep(person, Seat { ..@seats[person], renewed_on: today })
+}
+
+// Makes a person an editor with no notice, and with the dates of `seat`.
+fn Pool.keep(edit self, person: PersonId, seat: Seat) -> Answer {
+  access = @seats[person].access
+  if access is :viewer(_) { return :restored(@seat(person, seat)) }
+  @seats[person] = Seat { ..seat, access: :editor }
   if access is :editor { :already_editor } else { :notice_withdrawn }
 }
 
@@ -159,8 +183,7 @@ pub fn Pool.restore(edit self, person: PersonId) -> Source {
     other == person or @seats.get(other) == (old @seats).get(other)
   }
 
-  Seat { since, asked_on, .. } = @seats[person]
-  @seat(person, since, asked_on)
+  @seat(person, @seats[person])
 }
 
 // Puts an editor on notice, or with none, takes them off it.

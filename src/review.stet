@@ -121,7 +121,9 @@ fn restore_active(edit pool: Pool, known: Known, edit events: List<Event>) {
   })
 
   for person in active {
-    if pool.ask(person, known.today) is :restored(source) { events.push(:restored(person, source)) }
+    if pool.renew(person, known.today) is :restored(source) {
+      events.push(:restored(person, source))
+    }
   }
 }
 

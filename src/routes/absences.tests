@@ -1,6 +1,7 @@
 // Scenes about leave and leavers. Each starts on 2027-03-01, and a date with no year is in 2027.
 import json
-import server/scenarios { Reply, kill, start }
+import time
+import server/scenarios { Reply, day, kill, start, wait }
 import /src/steps { add_people, load, quarterly, set_policy, team, with_server }
 
 with scenarios
@@ -32,6 +33,14 @@ fn away(person: Str, from: Str, back_on: Str? = none, known_on: Str? = none) {
 
 fn cancel(person: Str, query: Str = "") {
   expect team().delete("/people/{person}/absence{query}").status() == 204
+}
+
+// Lets the days pass up to a date. Each morning, loads a file with no rows.
+fn pass_until(date: Str) {
+  while "{time.date(Clock.now())}" < in_full(date) {
+    wait(day)
+    expect load("").status() == 200
+  }
 }
 
 // Returns one field of what the team sees of Ana, as JSON.
@@ -75,5 +84,47 @@ test "an absence with a bad date or a misspelled name is refused, and changes no
     expect anas("absence") == `{"from":"2026-10-02","back_on":"2026-10-03"}`
     expect try_recording("zoe", "03-20").status() == 404
     expect team().delete("/people/zoe/absence").status() == 404
+  })
+}
+
+test "someone is away from their first day through the day before they're back" {
+  with_server(() => {
+    set_up(policy: none)
+    away("ana", "03-03", "04-12")
+    for (date, is_away) in [("03-02", false), ("03-03", true), ("04-11", true), ("04-12", false)] {
+      pass_until(date)
+      expect anas("is_away") == "{is_away}"
+      expect team().get("/people").json_at("people.1.is_away") == "false"
+    }
+  })
+}
+
+type Sign = request | edit_of_today | edit_of_yesterday
+
+test "an edit or a request ends an absence only if it's from the first day on" {
+  (sign, date) = (each(Sign.all), each("03-02", "03-03"))
+  with_server(() => {
+    set_up(policy: none)
+    away("ana", "03-03")
+    pass_until(date)
+    if sign is :request {
+      expect team().post("/people/ana/license", "").status() == 200
+    }
+
+    if sign is :edit_of_yesterday { wait(day) }
+    if sign is not :request { expect load("ana,{in_full(date)}\n").status() == 200 }
+    pass_until("03-03")
+    expect anas("is_away") == "{date == "03-02"}"
+  })
+}
+
+test "getting a license back for an edit from before an absence doesn't end it" {
+  with_server(() => {
+    set_up(`{"reclaim":"stopped","stopped_after_days":2}`)
+    away("ana", "03-09")
+    pass_until("03-10")
+    expect anas("role") == `"viewer"`
+    expect load("ana,2027-03-05\n").status() == 200
+    expect anas("role") == `"editor"` and anas("idle_days") == "0" and anas("is_away") == "true"
   })
 }

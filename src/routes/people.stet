@@ -53,6 +53,7 @@ data PersonView {
   idle_days: Int,
   is_only_editor: Bool,
   downgrade_on: Date?,
+  is_away: Bool,
   absence: AbsenceView?,
 }
 
@@ -76,6 +77,7 @@ fn view_of(
     idle_days: habit.idle_days,
     is_only_editor,
     downgrade_on: if seat.access is :on_notice(notice) { date_of(notice.due) } else { none },
+    is_away: absence is some(recorded) and recorded.keeps_away(known, id, seat),
     absence: absence.map(it => AbsenceView {
       from: date_of(it.from),
       back_on: it.back_on.map(day => date_of(day)),
@@ -94,6 +96,7 @@ pub proof fn view_hides_others(
   absence: Absence?,
 ) {
   require a.edits_by(id) == b.edits_by(id), a.first_day == b.first_day, a.through == b.through
+  require a.today == b.today
 
   claim view_of(policy, a, id, seat, is_only_editor, absence)
     == view_of(policy, b, id, seat, is_only_editor, absence)
