@@ -5,6 +5,7 @@ import error
 import server/auth
 import server/config
 import server/http
+import ./calendar { day_at }
 import ./pool { PersonId }
 import ./state { database }
 
@@ -19,7 +20,7 @@ pub fn sign_in(team: config.Tokens, request: http.SignInRequest) -> auth.SignIn<
   }
 
   auth.by_hash(request.bearer(), hash => {
-    (person, _) = database.state().keys.find(it => it.hash, codec.hex(hash)) else return :unknown
+    person = database.state().key_holder(codec.hex(hash), day_at(Clock.now())) else return :unknown
     :found("{person_prefix}{person}", 0)
   })
 }

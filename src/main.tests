@@ -6,12 +6,12 @@ import time
 import server/access_test { Customer }
 import server/request_search
 import server/scenarios {
-  TestClient, anonymous, as_user, day, kill, main_host, power_loss, start, wait, write,
+  TestClient, anonymous, day, kill, main_host, power_loss, start, wait, write,
 }
 import server/two_worlds
 import ./steps {
   add_people, events, licenses, load, quarterly, set_library, set_policy, team, try_policy,
-  with_server,
+  with_key, with_server,
 }
 
 test "the contract is checked, kept from strangers, and outlasts a crash" with scenarios {
@@ -318,11 +318,6 @@ test "a mistaken minimum can be corrected after a billing date has passed" with 
     expect team().put("/contract", quarterly.replace("270.00", "{terms}5")).status() == 204
     expect licenses() == (5, 2)
   })
-}
-
-fn with_key(person: Str) -> TestClient {
-  key = team().post("/people/{person}/key", "").text_at("key")
-  as_user(person).with_header("authorization", "Bearer {key}")
 }
 
 test "a person sees their notice, and can keep their license or have it back" with scenarios {

@@ -66,6 +66,14 @@ pub fn State.absence_of(self, person: PersonId) -> Absence? {
   try @absences.read(person, record => record.current())
 }
 
+// Returns whose key has this hash. A leaver's key is nobody's from their first day away.
+pub fn State.key_holder(self, hash: Str, today: Day) -> PersonId? {
+  (id, _) = try @keys.find(it => it.hash, hash)
+  person = PersonId(id)
+  has_left = @absence_of(person) is some(absence) and absence.is_leaving() and absence.covers(today)
+  if has_left { none } else { person }
+}
+
 pub fn State.known(self, today: Day) -> Known {
   @activity.known_today(@pool.seats.keys(), today, @policy.daily_edit_days)
 }
@@ -85,9 +93,9 @@ pub fn State.gave_notice_before(self, day: Day) -> Bool {
 pub State is saved_state.Stored {
   keeps_jobs = true
 
-  fn check_caller(self, user: saved_state.AppUser, _now: Moment) {
+  fn check_caller(self, user: saved_state.AppUser, now: Moment) {
     hash = user.key_hash else return
-    if @keys.find(it => it.hash, hash) is none { fail error.new(401, code: "key_revoked") }
+    if @key_holder(hash, day_at(now)) is none { fail error.new(401, code: "key_revoked") }
   }
 
   fn rules(before: State, after: State, edit tx: Tx) {

@@ -22,6 +22,11 @@ pub fn team() -> TestClient {
 pub const quarterly = `{"billing_dates":["2026-10-01","2027-01-01","2027-04-01","2027-07-01"],`
   + `"terms":[{"from":"2026-10-01","price":270.00}]}`
 
+pub fn with_key(person: Str) -> TestClient {
+  key = team().post("/people/{person}/key", "").text_at("key")
+  as_user(person).with_header("authorization", "Bearer {key}")
+}
+
 pub fn add_people(since: Str, ids: [Str]) {
   people = ids.map(id => json.object().put("id", id).put("editor_since", since).finish())
   expect team().post("/people", "\{\"people\":[{people.join(",")}]}").status() == 204

@@ -1,8 +1,8 @@
 // Scenes about leave and leavers. Each starts on 2027-03-01, and a date with no year is in 2027.
 import json
 import time
-import server/scenarios { Reply, day, kill, start, wait }
-import /src/steps { add_people, load, quarterly, set_policy, team, with_server }
+import server/scenarios { Reply, day, kill, start, wait, write }
+import /src/steps { add_people, load, quarterly, set_policy, team, with_key, with_server }
 
 with scenarios
 
@@ -126,5 +126,36 @@ test "getting a license back for an edit from before an absence doesn't end it" 
     expect anas("role") == `"viewer"`
     expect load("ana,2027-03-05\n").status() == 200
     expect anas("role") == `"editor"` and anas("idle_days") == "0" and anas("is_away") == "true"
+  })
+}
+
+test "a leaver's key is refused from their first day away, for as long as the record stands" {
+  with_server(() => {
+    set_up(policy: none)
+    (ana, bia) = (with_key("ana"), with_key("bia"))
+    away("ana", "03-03")
+    away("bia", "03-03", "04-12")
+    pass_until("03-02")
+    expect ana.get("/me").json_at("absence") == `{"from":"2027-03-03","back_on":null}`
+    pass_until("03-03")
+    expect ana.get("/me").status() == 401 and ana.post("/me/license", "").status() == 401
+    expect bia.get("/me").json_at("is_away") == "true"
+    expect bia.post("/me/license", "").status() == 200
+
+    expect team().post("/people/ana/license", "").status() == 200 and anas("is_away") == "false"
+    expect ana.get("/me").status() == 401
+    cancel("ana")
+    expect ana.get("/me").json_at("absence") == "null"
+  })
+}
+
+test "a key whose holder leaves while its request is arriving changes nothing" {
+  with_server(() => {
+    set_up()
+    key = team().post("/people/ana/key", "").text_at("key")
+    head = "POST /me/license HTTP/1.1\r\nhost: localhost\r\nauthorization: Bearer {key}\r\n"
+    _ = write("ana", "{head}content-type: application/json\r\ncontent-length: 2\r\n\r\n", 1s)
+    away("ana", "03-01")
+    expect write("ana", `{}`, 1s)[0].status() == 401 and anas("is_away") == "true"
   })
 }
