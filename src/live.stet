@@ -77,7 +77,8 @@ pub fn run_review(edit state: State, today: Day, arriving: [PersonId] = []) {
   }
 
   (known, libraries, periods) = (state.known(today), state.maintainers(), state.periods())
-  facts = Facts { policy: state.policy, known, libraries, periods, arriving }
+  absences = state.current_absences()
+  facts = Facts { policy: state.policy, known, libraries, periods, arriving, absences }
   for event in review.review(edit state.pool, facts) { publish(edit state, today, event) }
 }
 

@@ -1,5 +1,6 @@
 // A reclaiming policy: how working rhythms are told apart, and which of them give up a license.
 import json { Json }
+import ./absence { Absence }
 import ./calendar { Day }
 import ./contract { Period }
 import ./known { Edit, Known }
@@ -57,6 +58,12 @@ pub fn Policy.reclaims(self, habit: Habit) -> Bool {
     :monthly => @reclaim is :stopped_and_monthly and habit.idle_days >= @monthly_idle_days
     :stopped => @reclaim is not :nobody
   }
+}
+
+// Whether someone who is away gives up their license, by a notice that's due on that day.
+pub fn Policy.reclaims_during(self, absence: Absence, due: Day) -> Bool {
+  back_on = absence.back_on else return true
+  @reclaim is not :nobody and due < back_on
 }
 
 // Returns the notice to give today. Past the contract's end, there's no billing date to wait for.

@@ -129,6 +129,7 @@ pub fn replay(history: History, policy: Policy, from: Day, to: Day) -> Outcome {
       libraries,
       periods: history.periods,
       arriving,
+      absences: Map(),
     }) {
       if event is :downgraded(id) {
         moves.get_or_insert(id, Moves {}).downgrades.push(known.today)

@@ -1,5 +1,6 @@
 // The review, which applies a policy to the pool on one day. The live service runs it every night
 // and whenever its inputs change, and a replay runs it for each day of the past.
+import ./absence { Absence }
 import ./contract { Period }
 import ./event { Event }
 import ./known { Known }
@@ -12,7 +13,8 @@ pub data Facts {
   known: read Known,
   libraries: [Maintainers],  // in order of name
   periods: [Period],
-  arriving: [PersonId],  // who is made an editor once this review is over
+  arriving: [PersonId],                   // who is made an editor once this review is over
+  absences: read Map<PersonId, Absence>,  // as they're on record today
 }
 
 pub fn review(edit pool: Pool, facts: Facts) -> List<Event> {
@@ -61,12 +63,18 @@ spec fn starts_notices_today(before: Pool, after: Pool, facts: Facts) -> Bool {
   }
 }
 
-fn Facts.reclaims(self, person: PersonId, seat: Seat) -> Bool {
+fn Facts.is_too_idle(self, person: PersonId, seat: Seat) -> Bool {
   @policy.reclaims(@policy.habit(@known, person, seat))
 }
 
+fn Facts.is_away(self, person: PersonId, seat: Seat) -> Bool {
+  @absences.get(person) is some(absence) and absence.keeps_away(@known, person, seat)
+}
+
 fn Facts.upholds(self, notice: Notice, person: PersonId, seat: Seat) -> Bool {
-  not @known.has_edited_since(person, notice.given) and @reclaims(person, seat)
+  if @known.has_edited_since(person, notice.given) { return false }
+  @is_too_idle(person, seat)
+    or (@is_away(person, seat) and @policy.reclaims_during(@absences[person], notice.due))
 }
 
 fn Facts.is_due(self, person: PersonId, seat: Seat) -> Bool {
@@ -154,8 +162,9 @@ fn update_notices(edit pool: Pool, facts: Facts, edit events: List<Event>) {
   needed = only_editors(pool, facts.libraries)
   for person, seat in copy pool.seats {
     match seat.access {
-      :editor => if facts.reclaims(person, seat) and not needed.has(person) {
+      :editor => if facts.is_too_idle(person, seat) or facts.is_away(person, seat) {
         notice = facts.policy.notice(facts.known.today, facts.periods)
+        if needed.has(person) or not facts.upholds(notice, person, seat) { continue }
         pool.set_notice(person, notice)
         events.push(:notice_given(person, notice.due))
       }

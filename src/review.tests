@@ -33,6 +33,7 @@ fn Team.review_on(edit self, today: Day, days_behind: Int = 0) -> List<Event> {
     libraries: @libraries,
     periods: [],
     arriving: [],
+    absences: Map(),
   })
 }
 

@@ -66,6 +66,15 @@ pub fn State.absence_of(self, person: PersonId) -> Absence? {
   try @absences.read(person, record => record.current())
 }
 
+pub fn State.current_absences(self) -> Map<PersonId, Absence> {
+  var current = Map<PersonId, Absence>()
+  for person in @absences.all().keys() {
+    if @absence_of(person) is some(absence) { current[person] = absence }
+  }
+
+  current
+}
+
 // Returns whose key has this hash. A leaver's key is nobody's from their first day away.
 pub fn State.key_holder(self, hash: Str, today: Day) -> PersonId? {
   (id, _) = try @keys.find(it => it.hash, hash)

@@ -2,7 +2,7 @@
 import json
 import time
 import server/scenarios { Reply, day, kill, start, wait, write }
-import /src/steps { add_people, load, quarterly, set_policy, team, with_key, with_server }
+import /src/steps { add_people, events, load, quarterly, set_policy, team, with_key, with_server }
 
 with scenarios
 
@@ -41,6 +41,14 @@ fn pass_until(date: Str) {
     wait(day)
     expect load("").status() == 200
   }
+}
+
+// Returns the events but for people's being added, as lines such as "03-03 notice_given ana 03-10".
+fn feed() -> List<Text> {
+  events(0).filter(it => it.kind != "imported").map(it => {
+    details = [it.person, it.due, it.license, it.by.map(by => "{by}")].filter_map(part => copy part)
+    "{it.date} {it.kind} {details.join(" ")}".replace("2027-", "")
+  })
 }
 
 // Returns one field of what the team sees of Ana, as JSON.
@@ -157,5 +165,88 @@ test "a key whose holder leaves while its request is arriving changes nothing" {
     _ = write("ana", "{head}content-type: application/json\r\ncontent-length: 2\r\n\r\n", 1s)
     away("ana", "03-01")
     expect write("ana", `{}`, 1s)[0].status() == 401 and anas("is_away") == "true"
+  })
+}
+
+test "someone on leave gets notice on their first day away, and is downgraded when it runs out" {
+  with_server(() => {
+    set_up()
+    away("ana", "03-03", "04-12")
+    pass_until("04-11")
+    expect feed()
+      == ["03-03 notice_given ana 03-10", "03-10 downgraded ana", "04-01 licenses_changed -1"]
+  })
+}
+
+test "leave gives no notice that would be due on the day back, or while nobody is reclaimed" {
+  (policy, back_on) = each((some(stopped), "03-10"), (none, "04-12"))
+  with_server(() => {
+    set_up(policy)
+    away("ana", "03-03", back_on)
+    pass_until("04-12")
+    expect feed() == []
+  })
+}
+
+test "a notice for leave waits for billing, if they're still away by then" {
+  with_server(() => {
+    set_up(`{"reclaim":"stopped","waits_for_billing":true}`)
+    away("ana", "03-03", "04-12")
+    away("bia", "03-03", "03-31")
+    pass_until("03-30")
+    expect feed() == ["03-03 notice_given ana 03-31"]
+  })
+}
+
+test "an edit during leave withdraws its notice, and no other follows" {
+  with_server(() => {
+    set_up()
+    away("ana", "03-03", "04-12")
+    pass_until("03-06")
+    expect load("ana,2027-03-05\n").status() == 200 and anas("is_away") == "false"
+    pass_until("04-12")
+    expect feed() == ["03-03 notice_given ana 03-10", "03-06 notice_withdrawn ana"]
+  })
+}
+
+test "someone who asks during leave has their license back, and no other notice" {
+  with_server(() => {
+    set_up()
+    away("ana", "03-03", "04-12")
+    pass_until("03-20")
+    expect with_key("ana").post("/me/license", "").status() == 200 and anas("is_away") == "false"
+    pass_until("04-12")
+    expect feed()[2..] == ["03-20 restored ana reused"]
+  })
+}
+
+type Change = cancelled | shortened | put_off | nobody_reclaimed
+
+test "a notice for leave is withdrawn at once when the leave no longer calls for it" {
+  change = each(Change.all)
+  with_server(() => {
+    set_up()
+    away("ana", "03-01", "04-12")
+    match change {
+      :cancelled => cancel("ana")
+      :shortened => away("ana", "03-01", "03-08")
+      :put_off => away("ana", "03-02", "04-12")
+      :nobody_reclaimed => set_policy(`{"reclaim":"nobody"}`)
+    }
+
+    expect feed() == ["03-01 notice_given ana 03-08", "03-01 notice_withdrawn ana"]
+  })
+}
+
+test "a leaver is reclaimed under every policy, and stays a viewer if that's cancelled" {
+  policy = each(none, some(stopped), some(`{"reclaim":"stopped_and_monthly"}`))
+  with_server(() => {
+    set_up(policy)
+    ana = with_key("ana")
+    away("ana", "03-03")
+    pass_until("03-11")
+    cancel("ana")
+    expect feed() == ["03-03 notice_given ana 03-10", "03-10 downgraded ana"]
+    expect ana.get("/me").json_at("absence") == "null" and anas("role") == `"viewer"`
   })
 }
