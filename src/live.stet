@@ -59,8 +59,24 @@ pub fn add_person(edit state: State, person: PersonId, since: Day, today: Day) {
   publish(edit state, today, if since < today { :imported(person) } else { :added(person, source) })
 }
 
+// Returns who is due back today, or was on a day that the service was down for. The caller passes
+// them to a review, since those days won't count again.
+fn take_returns(edit state: State, today: Day) -> List<PersonId> {
+  last_done = replace(edit state.returns_through, today) else today
+  state.current_absences().filter_map((person, absence) => {
+    back_on = try absence.back_on
+    if back_on == today or last_done < back_on < today { copy person } else { none }
+  })
+}
+
 // The caller makes everyone in `arriving` an editor next, so their libraries need nobody else back.
-pub fn run_review(edit state: State, today: Day, arriving: [PersonId] = []) {
+// Those in `were_due` come back, whatever their records say now.
+pub fn run_review(
+  edit state: State,
+  today: Day,
+  arriving: [PersonId] = [],
+  were_due: [PersonId] = [],
+) {
   claim keeps_editors(old state, state)
   claim every (_, library) in state.libraries.entries() {
     if library.versions.last() is some(latest) {
@@ -76,9 +92,10 @@ pub fn run_review(edit state: State, today: Day, arriving: [PersonId] = []) {
     only_the_absent_went(old state, state, state.activity.through(), today)
   }
 
+  returning = Set.of(take_returns(edit state, today) + were_due)
   (known, libraries, periods) = (state.known(today), state.maintainers(), state.periods())
   absences = state.current_absences()
-  facts = Facts { policy: state.policy, known, libraries, periods, arriving, absences }
+  facts = Facts { policy: state.policy, known, libraries, periods, arriving, absences, returning }
   for event in review.review(edit state.pool, facts) { publish(edit state, today, event) }
 }
 
@@ -114,10 +131,13 @@ pub fn set_absence(
   known_on: Day,
   today: Day,
 ) {
+  // Up to now, the old record decides. So a return that's still to be made isn't lost, and a
+  // `back_on` that has passed brings none.
+  were_due = take_returns(edit state, today)
   var record = state.absences.get(person) else Record {}
   record.set(known_on, absence)
   state.absences.put(person, record)
-  run_review(edit state, today)
+  run_review(edit state, today, were_due: were_due)
 }
 
 pub fn ask(edit state: State, person: PersonId, today: Day) -> Answer {

@@ -121,6 +121,23 @@ test "a library needs nobody else back if a load says that one of its viewers ed
   expect events_after(state, 2) == [:restored("ana", :reused)]
 }
 
+// The service was down from day 11, and the team's call gets in before the nightly job does.
+test "after an outage, a return is made by the record that stood on its day" {
+  today = each(12, 15)
+  new = each(none, some(Absence { from: 5 }), some(Absence { from: 30, back_on: 40 }))
+  var state = State {}
+  for person in ["ana", "bia", "ana", "bia"] { come_or_go(edit state, person, 1) }
+  set_absence(edit state, "ana", Absence { from: 5, back_on: 12 }, 10, 10)
+
+  var late = copy state
+  set_absence(edit state, "ana", new, today, today)
+  expect state.pool.is_editor("ana")
+
+  set_absence(edit late, "bia", Absence { from: 5, back_on: 11 }, today, today)
+  start_day(edit late, today)
+  expect events_after(late, 2) == [:restored("ana", :reused)]
+}
+
 // Saves a change, under `State.rules`.
 fn change(make_edit: fn(edit State, Day)) {
   database.change(rules.no_caller(), (state, tx) => make_edit(edit state, day_at(tx.now)))

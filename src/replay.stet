@@ -130,6 +130,7 @@ pub fn replay(history: History, policy: Policy, from: Day, to: Day) -> Outcome {
       periods: history.periods,
       arriving,
       absences: Map(),
+      returning: Set(),
     }) {
       if event is :downgraded(id) {
         moves.get_or_insert(id, Moves {}).downgrades.push(known.today)

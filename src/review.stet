@@ -15,6 +15,7 @@ pub data Facts {
   periods: [Period],
   arriving: [PersonId],                   // who is made an editor once this review is over
   absences: read Map<PersonId, Absence>,  // as they're on record today
+  returning: read Set<PersonId>,          // who comes back from leave today
 }
 
 pub fn review(edit pool: Pool, facts: Facts) -> List<Event> {
@@ -40,6 +41,7 @@ pub fn review(edit pool: Pool, facts: Facts) -> List<Event> {
   var events = List<Event>()
   downgrade_due(edit pool, facts, edit events)
   restore_active(edit pool, facts.known, edit events)
+  welcome_back(edit pool, facts, edit events)
   restore_maintainers(edit pool, facts, edit events)
   update_notices(edit pool, facts, edit events)
   events
@@ -80,7 +82,7 @@ fn Facts.upholds(self, notice: Notice, person: PersonId, seat: Seat) -> Bool {
 fn Facts.is_due(self, person: PersonId, seat: Seat) -> Bool {
   :on_notice(notice) = seat.access else return false
   through = @known.through else return false
-  through >= notice.due - 1 and @upholds(notice, person, seat)
+  through >= notice.due - 1 and @upholds(notice, person, seat) and not @returning.has(person)
 }
 
 fn Facts.awaits_editor(self, library: Maintainers) -> Bool {
@@ -131,6 +133,19 @@ fn restore_active(edit pool: Pool, known: Known, edit events: List<Event>) {
   for person in active {
     if pool.renew(person, known.today) is :restored(source) {
       events.push(:restored(person, source))
+    }
+  }
+}
+
+// Whoever comes back from leave starts afresh, whatever has happened meanwhile.
+fn welcome_back(edit pool: Pool, facts: Facts, edit events: List<Event>) {
+  claim only_gives(old pool, pool)
+
+  for person in facts.returning.keys().sorted() {
+    match pool.renew(person, facts.known.today) {
+      :already_editor => {}
+      :notice_withdrawn => events.push(:notice_withdrawn(person))
+      :restored(source) => events.push(:restored(person, source))
     }
   }
 }

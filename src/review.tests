@@ -34,6 +34,7 @@ fn Team.review_on(edit self, today: Day, days_behind: Int = 0) -> List<Event> {
     periods: [],
     arriving: [],
     absences: Map(),
+    returning: Set(),
   })
 }
 

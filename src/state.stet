@@ -31,6 +31,7 @@ pub type State {
   pub keys: store.Table<Text, Key, store.InMemory, KeyIndexes> = store.Table(),  // by person
   pub feed: store.Table<Int, Entry> = store.Table(),                             // numbered from 1
   pub absences: store.Table<PersonId, Record> = store.Table(),
+  pub returns_through: Day? = none,  // the last day whose returns from leave have been seen to
 }
 
 pub State is store.Tables

@@ -168,13 +168,19 @@ test "a key whose holder leaves while its request is arriving changes nothing" {
   })
 }
 
-test "someone on leave gets notice on their first day away, and is downgraded when it runs out" {
+test "someone on leave is downgraded with notice, and has a license waiting on the day back" {
   with_server(() => {
     set_up()
     away("ana", "03-03", "04-12")
-    pass_until("04-11")
-    expect feed()
-      == ["03-03 notice_given ana 03-10", "03-10 downgraded ana", "04-01 licenses_changed -1"]
+    pass_until("04-12")
+    expect feed() == [
+      "03-03 notice_given ana 03-10",
+      "03-10 downgraded ana",
+      "04-01 licenses_changed -1",
+      "04-12 restored ana bought",
+    ]
+
+    expect anas("is_away") == "false" and anas("idle_days") == "0"
   })
 }
 
@@ -248,5 +254,76 @@ test "a leaver is reclaimed under every policy, and stays a viewer if that's can
     cancel("ana")
     expect feed() == ["03-03 notice_given ana 03-10", "03-10 downgraded ana"]
     expect ana.get("/me").json_at("absence") == "null" and anas("role") == `"viewer"`
+  })
+}
+
+test "the shortest leave that frees a license ends the day after its downgrade" {
+  with_server(() => {
+    set_up()
+    away("ana", "03-03", "03-11")
+    pass_until("03-11")
+    expect feed()[1..] == ["03-10 downgraded ana", "03-11 restored ana reused"]
+  })
+}
+
+test "someone who is back early has their license at once, under any policy" {
+  policy = each(stopped, `{"reclaim":"nobody"}`)
+  with_server(() => {
+    set_up()
+    away("ana", "03-03", "04-12")
+    pass_until("03-20")
+    set_policy(policy)
+    away("ana", "03-03", "03-20")
+    expect feed()[2..] == ["03-20 restored ana reused"]
+  })
+}
+
+test "coming back isn't a request, so someone whose leave is then extended is away again" {
+  with_server(() => {
+    set_up()
+    away("ana", "03-03", "04-12")
+    pass_until("04-12")
+    away("ana", "03-03", "05-10")
+    expect anas("is_away") == "true"
+    expect feed()[3..] == ["04-12 restored ana bought", "04-12 notice_given ana 04-19"]
+  })
+}
+
+test "coming back ends a notice for idleness that's due that day, even after an edit meanwhile" {
+  with_server(() => {
+    set_up(`{"reclaim":"stopped","stopped_after_days":3,"notice_days":2}`)
+    away("ana", "03-02", "03-10")
+    pass_until("03-04")
+    expect load("ana,2027-03-03\n").status() == 200
+    pass_until("03-13")
+    expect feed().filter(it => it.contains("ana")).last_items(2)
+      == ["03-08 notice_given ana 03-10", "03-10 notice_withdrawn ana"]
+    expect anas("idle_days") == "2"
+  })
+}
+
+test "a return that the service was down for happens when it's next up, and only once" {
+  with_server(() => {
+    set_up()
+    away("ana", "03-03", "03-12")
+    pass_until("03-10")
+    kill()
+    wait(day * 5)
+    start([])
+    wait(1h)
+    expect feed()[2..] == ["03-15 restored ana reused"]
+    pass_until("03-18")
+    expect anas("idle_days") == "2"
+  })
+}
+
+test "a day back that has already passed gives no license, and doesn't restart idle days" {
+  with_server(() => {
+    set_up()
+    away("ana", "03-03", "04-12")
+    pass_until("03-20")
+    away("ana", "03-03", "03-19", known_on: each("03-01", "03-20"))
+    pass_until("04-12")
+    expect feed()[2..] == ["04-01 licenses_changed -1"] and anas("idle_days") == "44"
   })
 }
