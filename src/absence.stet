@@ -1,7 +1,7 @@
 // A person's leave or their leaving, and what was on record about it over time.
 import ./calendar { Day }
 import ./known { Known }
-import ./pool { PersonId, Seat }
+import ./pool { PersonId, Pool, Seat }
 
 // `from` is the first day away. Someone with no day back is a leaver.
 pub data Absence { from: Day, back_on: Day? = none } where is_in_order(from, back_on)
@@ -20,6 +20,12 @@ pub fn Absence.covers(self, day: Day) -> Bool {
 pub fn Absence.keeps_away(self, known: Known, person: PersonId, seat: Seat) -> Bool {
   has_asked = seat.asked_on is some(day) and day >= @from
   @covers(known.today) and not has_asked and not known.has_edited_since(person, @from)
+}
+
+pub fn who_is_away(absences: Map<PersonId, Absence>, pool: Pool, known: Known) -> Set<PersonId> {
+  Set.of(absences.filter_map((person, absence) => {
+    if absence.keeps_away(known, person, try pool.seats.get(person)) { copy person } else { none }
+  }))
 }
 
 pub data Version { known_on: Day, absence: Absence? }

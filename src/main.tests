@@ -80,7 +80,7 @@ test "a library is maintained by people who have been added" with scenarios {
     expect set_library("icons", ["ana"]).status() == 204
     expect set_library("icons", ["bia", "bia"], "2027-01-01").status() == 204
     expect team().get("/libraries").json_at("libraries")
-      == `[{"name":"icons","maintainers":["bia"],"editors":["bia"]}]`
+      == `[{"name":"icons","maintainers":["bia"],"editors":["bia"],"needs_cover":false}]`
   })
 }
 

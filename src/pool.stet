@@ -59,6 +59,15 @@ pub fn Pool.has_editor(self, library: Maintainers) -> Bool {
   library.any(person => @is_editor(person))
 }
 
+// An editor who is away can't look after a library.
+pub fn Pool.has_editor_here(self, library: Maintainers, away: Set<PersonId>) -> Bool {
+  library.any(person => @is_editor(person) and not away.has(person))
+}
+
+pub fn Pool.has_maintainer_here(self, library: Maintainers, away: Set<PersonId>) -> Bool {
+  library.any(person => @seats.has(person) and not away.has(person))
+}
+
 // The library has an editor, unless none of its maintainers has joined.
 pub spec fn Pool.serves(self, library: Maintainers) -> Bool {
   @has_editor(library) or every person in library { not @seats.has(person) }
@@ -196,19 +205,26 @@ pub fn Pool.set_notice(edit self, person: PersonId, notice: Notice?) {
   @seats[person] = Seat { ..@seats[person], access }
 }
 
-pub fn Pool.is_only_editor(self, person: PersonId, library: Maintainers) -> Bool {
-  library.has(person)
-    and @is_editor(person)
-    and library.all(other => other == person or not @is_editor(other))
+// They're the library's only editor, or its only one who isn't away.
+fn Pool.is_needed(self, person: PersonId, library: Maintainers, away: Set<PersonId>) -> Bool {
+  library.has(person) and @is_editor(person) and library.all(other => {
+    other == person or not @is_editor(other) or (away.has(other) and not away.has(person))
+  })
 }
 
 // Makes a person a viewer, and returns true, if their notice has run out and no library depends on
 // them. This is the only way to lose a license.
-pub fn Pool.downgrade(edit self, person: PersonId, libraries: [Maintainers], today: Day) -> Bool {
+pub fn Pool.downgrade(
+  edit self,
+  person: PersonId,
+  libraries: [Maintainers],
+  today: Day,
+  away: Set<PersonId> = Set(),
+) -> Bool {
   claim result
     == ((old @seats).get(person)?.access is some(:on_notice(notice))
       and notice.due <= today
-      and not libraries.any(library => (old self).is_only_editor(person, library)))
+      and not libraries.any(library => (old self).is_needed(person, library, away)))
   claim if result { not @is_editor(person) } else { identical(self, old self) }
   claim every other: PersonId {
     other == person or @seats.get(other) == (old @seats).get(other)
@@ -224,7 +240,7 @@ pub fn Pool.downgrade(edit self, person: PersonId, libraries: [Maintainers], tod
   seat = @seats.get(person) else return false
   :on_notice(notice) = seat.access else return false
   if today < notice.due { return false }
-  if libraries.any(library => @is_only_editor(person, library)) { return false }
+  if libraries.any(library => @is_needed(person, library, away)) { return false }
   @seats[person] = Seat { ..seat, access: :viewer(notice) }
   @editors -= 1
   true

@@ -1,6 +1,6 @@
 // The review, which applies a policy to the pool on one day. The live service runs it every night
 // and whenever its inputs change, and a replay runs it for each day of the past.
-import ./absence { Absence }
+import ./absence { Absence, who_is_away }
 import ./contract { Period }
 import ./event { Event }
 import ./known { Known }
@@ -37,13 +37,16 @@ pub fn review(edit pool: Pool, facts: Facts) -> List<Event> {
   // The review never ends with a license that it bought and another that is free.
   claim pool.licenses() == (old pool).licenses() or pool.free() == 0
 
+  // Nothing that a review does is a request, so this holds throughout.
+  away = who_is_away(facts.absences, pool, facts.known)
+
   // Downgrades come first, so that their licenses are there to reuse.
   var events = List<Event>()
-  downgrade_due(edit pool, facts, edit events)
+  downgrade_due(edit pool, facts, away, edit events)
   restore_active(edit pool, facts.known, edit events)
   welcome_back(edit pool, facts, edit events)
-  restore_maintainers(edit pool, facts, edit events)
-  update_notices(edit pool, facts, edit events)
+  restore_maintainers(edit pool, facts, away, edit events)
+  update_notices(edit pool, facts, away, edit events)
   events
 }
 
@@ -95,7 +98,7 @@ fn Facts.rank(self, person: PersonId, seat: Seat) -> (Int, PersonId) {
 }
 
 // The longest idle go first, so that a library keeps whichever of its editors worked last.
-fn downgrade_due(edit pool: Pool, facts: Facts, edit events: List<Event>) {
+fn downgrade_due(edit pool: Pool, facts: Facts, away: Set<PersonId>, edit events: List<Event>) {
   claim drops_nothing(old pool, pool) and pool.licenses() == (old pool).licenses()
   claim every library in facts.libraries {
     if (old pool).has_editor(library) { pool.has_editor(library) }
@@ -115,7 +118,7 @@ fn downgrade_due(edit pool: Pool, facts: Facts, edit events: List<Event>) {
 
   due.sort()
   for (_, person) in due {
-    if pool.downgrade(person, facts.libraries, facts.known.today) {
+    if pool.downgrade(person, facts.libraries, facts.known.today, away) {
       events.push(:downgraded(person))
     }
   }
@@ -150,23 +153,35 @@ fn welcome_back(edit pool: Pool, facts: Facts, edit events: List<Event>) {
   }
 }
 
-// A library with no editor gets back the maintainer whom downgrades would have spared.
-fn restore_maintainers(edit pool: Pool, facts: Facts, edit events: List<Event>) {
+// A library with no editor gets back the maintainer whom downgrades would have spared. Those who
+// are away don't count, unless all of them are.
+fn restore_maintainers(
+  edit pool: Pool,
+  facts: Facts,
+  away: Set<PersonId>,
+  edit events: List<Event>,
+) {
   claim every library in facts.libraries { pool.serves(library) or facts.awaits_editor(library) }
   claim only_gives(old pool, pool)
 
   for at, library in facts.libraries {
     invariant every done in facts.libraries[..at] { pool.serves(done) or facts.awaits_editor(done) }
 
-    if pool.has_editor(library) or facts.awaits_editor(library) { continue }
-    joined = library.filter_map(person => facts.rank(person, try pool.seats.get(person)))
+    if pool.has_editor_here(library, away) or facts.awaits_editor(library) { continue }
+    is_anyone_here = pool.has_maintainer_here(library, away)
+    if not is_anyone_here and pool.has_editor(library) { continue }
+    joined = library.filter_map(person => {
+      if is_anyone_here and away.has(person) { return none }
+      facts.rank(person, try pool.seats.get(person))
+    })
+
     (_, person) = joined.max() else continue
     source = pool.restore(person)
     events.push(:restored(person, source))
   }
 }
 
-fn update_notices(edit pool: Pool, facts: Facts, edit events: List<Event>) {
+fn update_notices(edit pool: Pool, facts: Facts, away: Set<PersonId>, edit events: List<Event>) {
   claim starts_notices_today(old pool, pool, facts) and drops_nothing(old pool, pool)
   claim pool.licenses() == (old pool).licenses() and pool.editors == old pool.editors
   claim every anyone: PersonId {
@@ -174,10 +189,14 @@ fn update_notices(edit pool: Pool, facts: Facts, edit events: List<Event>) {
       and pool.seats.has(anyone) == (old pool).seats.has(anyone)
   }
 
-  needed = only_editors(pool, facts.libraries)
+  var needed = only_editors(pool, facts.libraries)
+  if not away.is_empty() {
+    needed.add_all(only_editors(pool, facts.libraries, ignoring: away))
+  }
+
   for person, seat in copy pool.seats {
     match seat.access {
-      :editor => if facts.is_too_idle(person, seat) or facts.is_away(person, seat) {
+      :editor => if facts.is_too_idle(person, seat) or away.has(person) {
         notice = facts.policy.notice(facts.known.today, facts.periods)
         if needed.has(person) or not facts.upholds(notice, person, seat) { continue }
         pool.set_notice(person, notice)
@@ -193,14 +212,18 @@ fn update_notices(edit pool: Pool, facts: Facts, edit events: List<Event>) {
 }
 
 // Returns everyone who is the only editor of some library.
-pub fn only_editors(pool: Pool, libraries: [Maintainers]) -> Set<PersonId> {
-  Set.of(libraries.filter_map(library => only_editor(pool, library)))
+pub fn only_editors(
+  pool: Pool,
+  libraries: [Maintainers],
+  ignoring: Set<PersonId> = Set(),
+) -> Set<PersonId> {
+  Set.of(libraries.filter_map(library => only_editor(pool, library, ignoring)))
 }
 
-fn only_editor(pool: Pool, library: Maintainers) -> PersonId? {
+fn only_editor(pool: Pool, library: Maintainers, ignoring: Set<PersonId>) -> PersonId? {
   var found: PersonId? = none
   for person in library {
-    if not pool.is_editor(person) { continue }
+    if not pool.is_editor(person) or ignoring.has(person) { continue }
     if found is not none { return none }
     found = person
   }

@@ -3,7 +3,7 @@ import error
 import time { Date }
 import server/saved_state { Tx }
 import server/store
-import ./absence { Absence, Record }
+import ./absence { Absence, Record, who_is_away }
 import ./activity { Activity }
 import ./calendar { Day, date_of, day_at }
 import ./contract { Contract, Period }
@@ -74,6 +74,12 @@ pub fn State.current_absences(self) -> Map<PersonId, Absence> {
   }
 
   current
+}
+
+// This reads only the latest edit of those who have an absence on record.
+pub fn State.away(self, today: Day) -> Set<PersonId> {
+  absences = @current_absences()
+  who_is_away(absences, @pool, @activity.known_today(absences.keys(), today, 1))
 }
 
 // Returns whose key has this hash. A leaver's key is nobody's from their first day away.

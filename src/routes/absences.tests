@@ -2,7 +2,9 @@
 import json
 import time
 import server/scenarios { Reply, day, kill, start, wait, write }
-import /src/steps { add_people, events, load, quarterly, set_policy, team, with_key, with_server }
+import /src/steps {
+  add_people, events, load, quarterly, set_library, set_policy, team, with_key, with_server,
+}
 
 with scenarios
 
@@ -325,5 +327,100 @@ test "a day back that has already passed gives no license, and doesn't restart i
     away("ana", "03-03", "03-19", known_on: each("03-01", "03-20"))
     pass_until("04-12")
     expect feed()[2..] == ["04-01 licenses_changed -1"] and anas("idle_days") == "44"
+  })
+}
+
+// Ana last edited on February 26. Bia and Caio have stopped, and Bia has been idle less.
+fn set_up_library(maintainers: [Text]) {
+  expect team().put("/contract", quarterly).status() == 204
+  add_people("2026-10-01", ["ana", "bia", "caio"])
+  expect load("ana,2027-02-26\nbia,2026-10-05\ncaio,2026-10-01\n").status() == 200
+  expect set_library("icons", maintainers).status() == 204
+  set_policy(stopped)
+}
+
+// Lets the days pass up to a date, and returns those on which the library needed cover.
+fn days_needing_cover(until: Str) -> List<Text> {
+  var dates = List<Text>()
+  while "{time.date(Clock.now())}" < in_full(until) {
+    date = "{time.date(Clock.now() + day)}"
+    pass_until(date)
+    if team().get("/libraries").json_at("libraries.0.needs_cover") == "true" { dates.push(date) }
+  }
+
+  dates
+}
+
+test "a library gets another editor while its own is away" {
+  with_server(() => {
+    set_up_library(["ana", "bia", "caio"])
+    away("ana", "03-15", "04-12")
+    expect days_needing_cover(until: "03-16") == []
+    expect team().get("/people").json_at("people.1.is_only_editor") == "false"
+    expect days_needing_cover(until: "04-13") == []
+    expect feed()[2..] == [
+      "03-08 downgraded caio",
+      "03-08 downgraded bia",
+      "03-15 restored bia reused",
+      "03-15 notice_given ana 03-22",
+      "03-22 downgraded ana",
+      "04-01 licenses_changed -2",
+      "04-12 restored ana bought",
+      "04-12 notice_given bia 04-19",
+    ]
+  })
+}
+
+test "a library's only maintainer is kept while away, and it needs cover" {
+  with_server(() => {
+    set_up_library(["ana"])
+    away("ana", "03-15", "04-12")
+    dates = days_needing_cover(until: "04-13")
+    expect dates.size == 28 and dates[0] == "2027-03-15" and dates[27] == "2027-04-11"
+    expect feed()[4..] == ["04-01 licenses_changed -2"]
+  })
+}
+
+test "a library's only editor who isn't away is spared, even on the day that they're due" {
+  with_server(() => {
+    set_up_library(["ana", "caio"])
+    pass_until("03-07")
+    away("ana", "03-08")
+    pass_until("03-15")
+    expect feed()[2..] == [
+      "03-08 notice_given ana 03-15",
+      "03-08 notice_withdrawn caio",
+      "03-08 downgraded bia",
+      "03-15 downgraded ana",
+    ]
+  })
+}
+
+test "a library that's handed to viewers gets back one who is away only if all of them are" {
+  is_caio_away = each(false, true)
+  with_server(() => {
+    set_up_library([])
+    expect days_needing_cover(until: "03-08") == []
+    away("bia", "03-08")
+    if is_caio_away { away("caio", "03-08") }
+    expect set_library("icons", ["bia", "caio"], "2027-03-08").status() == 204
+    expect feed()[4..] == ["03-08 restored {if is_caio_away { "bia" } else { "caio" }} reused"]
+    expect team().get("/libraries").json_at("libraries.0.needs_cover") == "{is_caio_away}"
+  })
+}
+
+test "an absence that's long over leaves a viewer as they are" {
+  with_server(() => {
+    set_up_library(["ana", "bia", "caio"])
+    away("ana", "03-15", "04-12")
+    pass_until("03-09")
+    before = feed()
+    away("caio", "2026-11-01", "2026-12-01")
+    expect try_recording("caio", "03-20", "03-20").status() == 400
+    expect try_recording("caio", "2026-10-01").status() == 400
+    expect try_recording("caio", "03-20", known_on: "03-10").status() == 400
+    people = team().get("/people")
+    expect people.json_at("people.2.absence") == `{"from":"2026-11-01","back_on":"2026-12-01"}`
+    expect people.text_at("people.2.role") == "viewer" and feed() == before
   })
 }

@@ -35,14 +35,24 @@ fn set_library(caller: Staff<Text>, request: Request, name: Name, new: NewVersio
   })
 }
 
-data LibraryView { name: Text, maintainers: List<PersonId>, editors: List<PersonId> }
+data LibraryView {
+  name: Text,
+  maintainers: List<PersonId>,
+  editors: List<PersonId>,
+  needs_cover: Bool,
+}
+
 data Libraries is Json { libraries: List<LibraryView> }
 
 fn list_libraries(_: Staff<Text>, request: Request) -> Libraries {
+  today = day_at(Clock.now())
   database.read(request, state => {
+    away = state.away(today)
     libraries = state.libraries.all().map(row => {
       (name, maintainers) = (row.key(), row.read(library => library.maintainers().keys()))
-      LibraryView { name, maintainers, editors: maintainers.filter(it => state.pool.is_editor(it)) }
+      editors = maintainers.filter(it => state.pool.is_editor(it))
+      needs_cover = not maintainers.is_empty() and maintainers.all(it => away.has(it))
+      LibraryView { name, maintainers, editors, needs_cover }
     })
 
     Libraries { libraries }
