@@ -48,6 +48,16 @@ pub fn Record.as_known_on(self, day: Int) -> Absence? {
 
 pub fn Record.current(self) -> Absence? { (try @versions.last()).absence }
 
+// The previous day's record counts too, since the service acts on that one at midnight.
+pub fn Record.returns_on(self, day: Day) -> Bool {
+  @as_known_on(day)?.back_on == some(day) or @as_known_on(day - 1)?.back_on == some(day)
+}
+
+pub fn Record.last_return_before(self, day: Day) -> Day? {
+  days_back = @versions.filter_map(version => version.absence?.back_on)
+  days_back.filter(back_on => back_on < day and @returns_on(back_on)).max()
+}
+
 test "a record remembers what was known on each day" {
   (leave, leaving) = (Absence { from: 5, back_on: 50 }, Absence { from: 5 })
   var record = Record {}

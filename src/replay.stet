@@ -1,5 +1,6 @@
 // Replays history under a policy, one day at a time, with the same pool and review as the live
 // service.
+import ./absence { Absence, Record }
 import ./billing { Costs }
 import ./calendar { Day }
 import ./contract { Period }
@@ -36,6 +37,20 @@ pub data History {
   libraries: List<Library>,
   periods: List<Period>,
   loads: List<(Day, Day)>,  // in order: a day of loading, and the last complete day by then
+  absences: Map<PersonId, Record> = Map(),
+}
+
+fn History.absences_on(self, day: Day) -> Map<PersonId, Absence> {
+  var absences = Map<PersonId, Absence>()
+  for id, record in @absences {
+    if record.as_known_on(day) is some(absence) { absences[id] = absence }
+  }
+
+  absences
+}
+
+fn History.returning_on(self, day: Day) -> Set<PersonId> {
+  Set.of(@absences.filter_map((id, record) => if record.returns_on(day) { copy id } else { none }))
 }
 
 // Returns the day of the earliest edit by anyone, whenever it became known.
@@ -108,6 +123,11 @@ pub fn replay(history: History, policy: Policy, from: Day, to: Day) -> Outcome {
     if person.since < from { _ = pool.add(person.id, person.since) }
   }
 
+  // A return from before the first day starts idle days again, just as an edit from then does.
+  for id, record in history.absences {
+    if record.last_return_before(from) is some(day) { _ = pool.renew(id, day) }
+  }
+
   for today in from..=to {
     invariant known.today <= today and history.had_shown(known)
     invariant review.review.calls.size == today - from and daily.size == today - from
@@ -129,8 +149,8 @@ pub fn replay(history: History, policy: Policy, from: Day, to: Day) -> Outcome {
       libraries,
       periods: history.periods,
       arriving,
-      absences: Map(),
-      returning: Set(),
+      absences: history.absences_on(today),
+      returning: history.returning_on(today),
     }) {
       if event is :downgraded(id) {
         moves.get_or_insert(id, Moves {}).downgrades.push(known.today)

@@ -3,7 +3,8 @@ import json
 import time
 import server/scenarios { Reply, day, kill, start, wait, write }
 import /src/steps {
-  add_people, events, load, quarterly, set_library, set_policy, team, with_key, with_server,
+  add_people, events, load, quarterly, set_library, set_policy, team, try_policy, with_key,
+  with_server,
 }
 
 with scenarios
@@ -14,11 +15,11 @@ fn in_full(date: Str) -> Text {
   if date.size == 5 { "2027-{date}" } else { date }
 }
 
-// Ana and Bia are editors who last edited on February 26.
-fn set_up(policy: Str? = stopped) {
+// Ana and Bia are editors, who by default last edited on February 26.
+fn set_up(policy: Str? = stopped, edits: Str = "ana,2027-02-26\nbia,2027-02-26\n") {
   expect team().put("/contract", quarterly).status() == 204
   add_people("2026-10-01", ["ana", "bia"])
-  expect load("ana,2027-02-26\nbia,2027-02-26\n").status() == 200
+  expect load(edits).status() == 200
   if policy is some(given) { set_policy(given) }
 }
 
@@ -422,5 +423,69 @@ test "an absence that's long over leaves a viewer as they are" {
     people = team().get("/people")
     expect people.json_at("people.2.absence") == `{"from":"2026-11-01","back_on":"2026-12-01"}`
     expect people.text_at("people.2.role") == "viewer" and feed() == before
+  })
+}
+
+test "a replay bills a return, and doesn't count it as a lockout" {
+  with_server(() => {
+    set_up()
+    away("ana", "03-03", "04-12")
+    pass_until("04-13")
+    expect load("ana,2027-04-12\n").status() == 200
+    reply = try_policy(stopped)
+    expect reply.json_at("people")
+      == `[{"id":"ana","downgraded_on":["2027-03-10"],"locked_out_on":[]}]`
+    expect reply.int_at("proposed.bills.2.license_days") == 13
+    expect reply.json_at("proposed.bills.2.amount") == "38.57"
+    expect reply.json_at("proposed.cost") == "1118.57"
+    expect reply.json_at("saved_against_no_reclaiming") == "32.64"
+  })
+}
+
+// Returns a replay's downgrades of Ana as JSON, its cost, and the cost of reclaiming nobody.
+fn replayed(dates: Str = "") -> (Text, Text, Text) {
+  reply = try_policy(stopped, dates)
+  is_affected = reply.int_at("people.size") > 0 and reply.text_at("people.0.id") == "ana"
+  downgrades: Text = if is_affected { reply.json_at("people.0.downgraded_on") } else { "[]" }
+  (downgrades, reply.json_at("proposed.cost"), reply.json_at("no_reclaiming.cost"))
+}
+
+test "a replay goes by a leaver's record as it was known on each day" {
+  with_server(() => {
+    set_up(edits: "bia,2027-02-26\n")
+    away("ana", "2026-12-01")
+    expect replayed() == ("[]", "894.00", "894.00")
+    away("ana", "2026-12-01", known_on: "2026-12-20")
+    expect replayed() == (`["2026-12-27"]`, "717.00", "717.00")
+    cancel("ana")
+    expect replayed() == (`["2026-12-27"]`, "717.00", "717.00")
+    cancel("ana", "?known_on=2026-12-20")
+    expect replayed() == ("[]", "894.00", "894.00")
+  })
+}
+
+test "a replay has a return if that day's record or the previous day's has it" {
+  with_server(() => {
+    set_up(edits: "bia,2027-02-26\n")
+    away("ana", "2026-12-01", "02-01", known_on: "2026-12-01")
+    away("ana", "2026-12-01", "06-01", known_on: "02-01")
+    expect replayed() == (`["2026-12-08","2027-02-08"]`, "801.00", "894.00")
+    away("ana", "2026-12-01", "06-01", known_on: "01-31")
+    expect replayed() == (`["2026-12-08"]`, "717.00", "894.00")
+    away("ana", "2026-12-01", "02-01", known_on: "02-02")
+    expect replayed() == (`["2026-12-08"]`, "717.00", "894.00")
+    away("ana", "2026-12-01", "02-01", known_on: "02-01")
+    expect replayed() == (`["2026-12-08"]`, "801.00", "894.00")
+  })
+}
+
+test "a return from before a replay's first day starts idle days again, if it was known in time" {
+  with_server(() => {
+    set_up_library([])
+    away("ana", "2026-10-02", "2026-12-01", known_on: "2026-12-02")
+    expect replayed(`,"from":"2027-01-01"`).0 == `["2027-01-08"]`
+    away("ana", "2026-10-02", "2026-12-01", known_on: "2026-12-01")
+    expect replayed(`,"from":"2027-01-01"`).0 == `["2027-02-07"]`
+      and replayed().0 == `["2027-02-07"]`
   })
 }

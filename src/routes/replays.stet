@@ -55,6 +55,7 @@ fn history_of(state: State) -> History {
     libraries: state.libraries.all().values(),
     periods: state.periods(),
     loads: state.activity.loads_in_order(),
+    absences: state.absences.all().to_map(),
   }
 }
 
