@@ -1,6 +1,7 @@
 // Checks the replay against a slow, plain model, which is written from README.md's words and calls
 // none of the code's rules. The model looks through all of history afresh for every decision.
 import random
+import ./absence { Absence, Record }
 import ./contract { Period, Price }
 import ./known { Edit }
 import ./library { Library }
@@ -19,6 +20,8 @@ pub data World {
   periods: List<Period>,
   loads: List<(Int, Int)>,
   from: Int,
+  // by person: what was known from a day on
+  absences: List<List<(Int, Absence?)>> = [[], [], [], []],
 }
 
 pub fn world_of(seed: u64) -> World {
@@ -88,6 +91,31 @@ pub fn world_of(seed: u64) -> World {
   world
 }
 
+// Draws leave or a leaving, which may be long over or still to come, or else a cancellation.
+pub fn draw_absence(edit rng: random.Rng, since: Int, today: Int, standing: Absence?) -> Absence? {
+  if rng.below(6) == 0 { return none }
+  var from = max(today - 8 + rng.below(14), since + 1)
+  if standing is some(it) and rng.below(2) == 0 { from = it.from }
+  if rng.below(5) == 0 { return Absence { from } }
+  back_on = if rng.below(2) == 0 { today - 1 + rng.below(4) } else { from + rng.below(20) }
+  Absence { from, back_on: max(back_on, from + 1) }
+}
+
+pub fn world_with_absences(seed: u64) -> World {
+  var world = world_of(seed), rng = random.new(seed +% 1)
+  for person, edit changes in world.absences {
+    for day in 0..day_count {
+      standing = changes.last()?.1
+      is_due_back = standing?.back_on is some(back_on) and back_on == day
+      if rng.below(if is_due_back { 3 } else { 15 }) == 0 {
+        changes.push((day, draw_absence(edit rng, world.since[person], day, standing)))
+      }
+    }
+  }
+
+  world
+}
+
 fn World.history(self) -> History {
   libraries = @libraries.map(handovers => {
     var library = Library {}
@@ -96,7 +124,15 @@ fn World.history(self) -> History {
   })
 
   people = List.filled_by(names.size, i => Person(names[i], @since[i], @edits[i]))
+  var absences = Map<PersonId, Record>()
+  for person, changes in @absences {
+    for (day, absence) in changes {
+      absences.get_or_insert(names[person], Record {}).set(day, absence)
+    }
+  }
+
   History {
+    absences,
     people,
     libraries,
     periods: @periods,
@@ -110,7 +146,8 @@ pub data Model {
   licenses: Int = 0,
   is_editor: List<Bool> = [false, false, false, false],
   notice: List<(Int, Int)?> = [none, none, none, none],  // given and due. A viewer keeps theirs.
-  asked_on: List<Int> = [0, 0, 0, 0],
+  idle_from: List<Int> = [0, 0, 0, 0],
+  requests: List<(Int, Int)> = [],  // who asked for their license, and when
   moves: Map<PersonId, Moves> = Map(),
 }
 
@@ -125,11 +162,33 @@ fn Model.through(self) -> Int {
 
 pub fn Model.idle_days(self, person: Int) -> Int {
   first = [0, 1, 2, 3].flat_map(it => @known_days(it)).min() else return 0
-  signs = @known_days(person) + [first, @world.since[person], @asked_on[person]]
+  signs = @known_days(person) + [first, @world.since[person], @idle_from[person]]
   max(@through() - (signs.max() else panic("there are signs")), 0)
 }
 
-fn Model.should_go(self, person: Int) -> Bool {
+pub fn Model.absence(self, person: Int, day: Int) -> Absence? {
+  @world.absences[person].last_where(it => it.0 <= day)?.1
+}
+
+pub fn Model.is_away(self, person: Int) -> Bool {
+  absence = @absence(person, @today) else return false
+  signs = @known_days(person) + @requests.filter(it => it.0 == person).map(it => it.1)
+  absence.from <= @today < (absence.back_on else 1000) and signs.all(day => day < absence.from)
+}
+
+// Returns whose record, as it was on `known_on`, has them back on that day.
+pub fn Model.due_back(self, day: Int, known_on: Int) -> List<Int> {
+  [0, 1, 2, 3].filter(it => @absence(it, known_on)?.back_on is some(back_on) and back_on == day)
+}
+
+fn Model.should_go(self, person: Int, due: Int) -> Bool {
+  if @is_too_idle(person) { return true }
+  if not @is_away(person) { return false }
+  back_on = @absence(person, @today)?.back_on else return true
+  @world.policy.reclaim != :nobody and due < back_on
+}
+
+fn Model.is_too_idle(self, person: Int) -> Bool {
   (policy, idle, days) = (@world.policy, @idle_days(person), @known_days(person))
   if idle >= policy.stopped_after_days { return policy.reclaim != :nobody }
   last = days.max() else return false
@@ -137,10 +196,17 @@ fn Model.should_go(self, person: Int) -> Bool {
   not is_daily and policy.reclaim == :stopped_and_monthly and idle >= policy.monthly_idle_days
 }
 
-pub fn Model.is_needed(self, person: Int) -> Bool {
-  @world.libraries.any(handovers => {
-    (_, people) = handovers.last_where(it => it.0 <= @today) else return false
-    people.has(person) and people.all(other => other == person or not @is_editor[other])
+pub fn Model.libraries(self) -> List<List<Int>> {
+  @world.libraries.filter_map(handovers => handovers.last_where(it => it.0 <= @today)?.1)
+}
+
+pub fn Model.is_only_editor(self, person: Int) -> Bool {
+  @libraries().any(people => Set.of(people.filter(it => @is_editor[it])).keys() == [person])
+}
+
+fn Model.is_needed(self, person: Int) -> Bool {
+  @is_only_editor(person) or @libraries().any(people => {
+    Set.of(people.filter(it => @is_editor[it] and not @is_away(it))).keys() == [person]
   })
 }
 
@@ -154,13 +220,26 @@ pub fn Model.give_license(edit self, person: Int) {
   if @editors() == @licenses { @licenses += 1 }
   @is_editor[person] = true
   @notice[person] = none
-  @asked_on[person] = @today
+  @idle_from[person] = @today
 }
 
-pub fn Model.review(edit self) {
+pub fn Model.start_afresh(edit self, person: Int) {
+  if not @is_editor[person] { @give_license(person) }
+  @notice[person] = none
+  @idle_from[person] = @today
+}
+
+pub fn Model.ask(edit self, person: Int) {
+  @start_afresh(person)
+  @requests.push((person, @today))
+}
+
+// Those `at_work` have edited today, and ask once this is over.
+pub fn Model.review(edit self, returning: [Int] = [], at_work: [Int] = []) {
   for person in [0, 1, 2, 3].sorted_by(it => -@idle_days(it)) {
     (_, due) = @notice[person] else continue
-    may_go = @should_go(person) and not @edited_in_notice(person) and not @is_needed(person)
+    if returning.has(person) { continue }
+    may_go = @should_go(person, due) and not @edited_in_notice(person) and not @is_needed(person)
     if @is_editor[person] and @through() >= due - 1 and may_go {
       @is_editor[person] = false
       @moves.get_or_insert(names[person], Moves {}).downgrades.push(@today)
@@ -171,30 +250,32 @@ pub fn Model.review(edit self) {
     if not @is_editor[person] and @edited_in_notice(person) { @give_license(person) }
   }
 
-  for handovers in copy @world.libraries {
-    (_, people) = handovers.last_where(it => it.0 <= @today) else continue
-    if people.any(it => @is_editor[it] or @world.since[it] == @today) { continue }
-    joined = people.filter(it => @world.since[it] < @today)
+  for person in returning { @start_afresh(person) }
+
+  for people in @libraries() {
+    if people.any(it => @world.since[it] == @today or at_work.has(it)) { continue }
+    var joined = people.filter(it => @world.since[it] < @today)
+    if not joined.all(it => @is_away(it)) { joined.retain(it => not @is_away(it)) }
+    if joined.any(it => @is_editor[it]) { continue }
     least_idle = joined.map(it => @idle_days(it)).min() else continue
     person = joined.filter(it => @idle_days(it) == least_idle).max() else panic("someone is")
-    asked_on = @asked_on[person]
+    idle_from = @idle_from[person]
     @give_license(person)
-    @asked_on[person] = asked_on  // It isn't a request.
+    @idle_from[person] = idle_from  // It isn't a request.
   }
 
   for person in 0..4 {
     if not @is_editor[person] { continue }
-    if not @should_go(person) or @is_needed(person) or @edited_in_notice(person) {
-      @notice[person] = none
-    } else if @notice[person] is none {
-      var due = @today + @world.policy.notice_days
-      while @world.policy.waits_for_billing
-          and @world.periods.any(it => it.start <= due < it.end - 1) {
-        due += 1
-      }
-
-      @notice[person] = (@today, due)
+    var due = @today + @world.policy.notice_days
+    while @world.policy.waits_for_billing
+        and @world.periods.any(it => it.start <= due < it.end - 1) {
+      due += 1
     }
+
+    notice = @notice[person] else (@today, due)
+    may_go =
+      @should_go(person, notice.1) and not @is_needed(person) and not @edited_in_notice(person)
+    @notice[person] = if may_go { notice } else { none }
   }
 }
 
@@ -202,10 +283,18 @@ pub fn Model.start_period(edit self, period: Period) {
   @licenses = max(period.minimum, if period.may_reduce { @editors() } else { @licenses })
 }
 
+fn Model.replayed_returns(self, day: Int) -> List<Int> {
+  @due_back(day, known_on: day - 1) + @due_back(day, known_on: day)
+}
+
 // Returns each bill in cents.
 pub fn Model.run(edit self) -> List<Int> {
   for person in 0..4 {
     if @world.since[person] < @world.from { @give_license(person) }
+  }
+
+  for day in 0..@world.from {
+    for person in @replayed_returns(day) { @idle_from[person] = day }
   }
 
   var bills = List<Int>()
@@ -215,12 +304,12 @@ pub fn Model.run(edit self) -> List<Int> {
     var owed = 0
     for today in max(period.start, @world.from)..min(period.end, day_count) {
       @today = today
-      @review()
+      @review(@replayed_returns(today))
       for person in 0..4 {
         if @world.since[person] == today { @give_license(person) }
         if not @is_editor[person] and @world.edits[person].any(it => it.day == today) {
           @moves.get_or_insert(names[person], Moves {}).lockouts.push(today)
-          @give_license(person)
+          @ask(person)
         }
       }
 
@@ -235,7 +324,7 @@ pub fn Model.run(edit self) -> List<Int> {
 }
 
 test "a replay agrees with the plain model" (seed: u64) {
-  world = world_of(seed)
+  world = each(world_of(seed), world_with_absences(seed))
   outcome = replay.replay(world.history(), world.policy, world.from, day_count - 1)
   var model = Model { world }
   expect outcome.costs.bills.map(bill => bill.amount.units) == model.run()
@@ -263,6 +352,36 @@ test "what happens from a day on changes no decision up to that day" (seed: u64,
   }
 
   expect downgrades_until(changed, cut) == downgrades_until(world, cut)
+}
+
+test "what's recorded about absences after a day changes nothing in a replay up to that day" (
+  seed: u64,
+  other_seed: u64,
+) {
+  (world, cut) = (world_with_absences(seed), 15 + Int(seed % (day_count - 15)))
+  var changed = copy world, rng = random.new(other_seed)
+  for person, edit changes in changed.absences {
+    changes.retain(it => it.0 <= cut)
+    for day in cut + 1..cut + 1 + rng.below(4) {
+      changes.push((day, draw_absence(edit rng, world.since[person], rng.below(day), none)))
+    }
+  }
+
+  expect downgrades_until(changed, cut) == downgrades_until(world, cut)
+  outcomes = [world, changed].map(it => replay.replay(it.history(), it.policy, it.from, cut))
+  expect outcomes[0].moves == outcomes[1].moves
+    and outcomes[0].costs.bills == outcomes[1].costs.bills
+}
+
+test "nobody is locked out on the day that they're due back" (seed: u64) {
+  world = world_with_absences(seed)
+  (model, outcome) =
+    (Model { world }, replay.replay(world.history(), world.policy, world.from, day_count - 1))
+  for person, id in names {
+    for day in outcome.moves.get(id)?.lockouts else [] {
+      expect not model.replayed_returns(day).has(person)
+    }
+  }
 }
 
 test "reclaiming never costs more than keeping every license" (seed: u64) {

@@ -4,9 +4,10 @@ import json { Json }
 import random
 import time { Date }
 import server/scenarios { power_loss, start, wait }
+import ./absence { Absence }
 import ./contract { Contract, Money, Terms }
 import ./known { Edit }
-import ./model { Model, World, day_count, names, world_of }
+import ./model { Model, World, day_count, draw_absence, names, world_of }
 import ./policy { Policy }
 import ./pool { PersonId }
 import ./steps {
@@ -28,6 +29,7 @@ type Step =
   | ask(person: Int)
   | change_policy(Policy)
   | power_cut
+  | record_absence(person: Int, known_on: Int, absence: Absence?)
 
 data Story { world: World, contract: Contract, days: List<List<Step>> = [] }
 
@@ -98,12 +100,13 @@ fn tidy_story(seed: u64) -> Story {
 
 // The service starts with some history behind it, and the team is careless. Edits are loaded late,
 // twice or on their own day, with or without `known_on`, exports overlap, and handovers are
-// backdated.
+// backdated. In most stories there are absences, which are changed and backdated too.
 fn untidy_story(seed: u64) -> Story {
   var rng = random.new(~seed), story = Story(world_of(seed), edit rng)
   (world, first_day, load_rarity) =
     (copy story.world, rng.below(2) * rng.below(30), 1 + rng.below(4))
-  var unsent = copy world.edits
+  has_absences = rng.below(4) > 0
+  var unsent = copy world.edits, standing: List<Absence?> = [none, none, none, none]
   for edit edits in unsent {
     for edit it in edits {
       // Some of the history is mislaid, and turns up in the first weeks.
@@ -154,6 +157,14 @@ fn untidy_story(seed: u64) -> Story {
       steps.push(:hand_over(rng.below(3), since, joined.filter(_ => rng.below(3) == 0)))
     }
 
+    for person in joined {
+      is_due_back = standing[person]?.back_on is some(back_on) and back_on == today
+      if has_absences and rng.below(if is_due_back { 3 } else { 15 }) == 0 {
+        standing[person] = draw_absence(edit rng, world.since[person], today, standing[person])
+        steps.push(:record_absence(person, today - rng.below(2) * rng.below(12), standing[person]))
+      }
+    }
+
     if rng.below(40) == 0 {
       steps.push(:change_policy(world_of(u64(rng.below(1000))).policy))
     }
@@ -165,10 +176,21 @@ fn untidy_story(seed: u64) -> Story {
   story
 }
 
-data PersonView { id: Text, role: Text, idle_days: Int, is_only_editor: Bool, downgrade_on: Text? }
+data PersonView {
+  id: Text,
+  role: Text,
+  idle_days: Int,
+  is_only_editor: Bool,
+  is_away: Bool,
+  downgrade_on: Text?,
+}
+
 data People is Json { people: List<PersonView> }
 
 fn people() -> List<PersonView> { json.decode<People>(team().get("/people").body).people }
+
+data LibraryView { needs_cover: Bool }
+data Libraries is Json { libraries: List<LibraryView> }
 
 fn is_viewer(person: Int) -> Bool {
   people().any(it => it.id == names[person] and it.role == "viewer")
@@ -201,6 +223,17 @@ fn Story.play(self, step: Step) {
     :power_cut => {
       power_loss()
       start([])
+    }
+    :record_absence(person, known_on, absence) => {
+      path = "/people/{names[person]}/absence"
+      reply = if absence is some(it) {
+        body = json.object().put("from", date(it.from)).put("known_on", date(known_on))
+        team().put(path, body.put("back_on", it.back_on.map(day => date(day))).finish())
+      } else {
+        team().delete("{path}?known_on={date(known_on)}")
+      }
+
+      expect reply.status() == 204
     }
   }
 }
@@ -296,7 +329,7 @@ fn Live.follow(edit self, step: Step) {
         if @is_set_up and period.start == @model.today { @model.start_period(period) }
       }
 
-      @model.review()
+      @model.review(@model.due_back(@model.today, known_on: @model.today))
     }
     :hand_over(library, since, people) => {
       @model.world.libraries[library].retain(it => it.0 < since)
@@ -307,26 +340,27 @@ fn Live.follow(edit self, step: Step) {
     :join(person) => {
       @joined.push(person)
       @model.give_license(person)
-      @model.asked_on[person] = 0  // Being loaded isn't a sign of life.
+      @model.idle_from[person] = 0  // Being loaded isn't a sign of life.
     }
-    :come_to_edit(person) => if not @model.is_editor[person] { @ask(person) }
-    :ask(person) => @ask(person)
+    :come_to_edit(person) => if not @model.is_editor[person] { @model.ask(person) }
+    :ask(person) => @model.ask(person)
     :change_policy(policy) => {
       @model.world.policy = policy
       @model.review()
     }
     :power_cut => {}
+    :record_absence(person, known_on, absence) => {
+      @model.world.absences[person].retain(it => it.0 < known_on)
+      @model.world.absences[person].push((known_on, absence))
+      @model.review(
+        @model.due_back(@model.today, known_on: @model.today).filter(it => it == person)
+      )
+    }
   }
 
   if @first_notice is none and @model.notice.any(it => it is not none) {
     @first_notice = @model.today
   }
-}
-
-fn Live.ask(edit self, person: Int) {
-  if not @model.is_editor[person] { @model.give_license(person) }
-  @model.notice[person] = none
-  @model.asked_on[person] = @model.today
 }
 
 fn Live.load(edit self, through: Int, rows: [Row]) {
@@ -345,11 +379,11 @@ fn Live.load(edit self, through: Int, rows: [Row]) {
 
   at_work = rows.filter(row => row.day == today).map(row => row.person)
   for person in at_work {
-    if @model.is_editor[person] { @ask(person) }
+    if @model.is_editor[person] { @model.ask(person) }
   }
 
-  @model.review()
-  for person in at_work { @ask(person) }
+  @model.review(at_work: at_work)
+  for person in at_work { @model.ask(person) }
 }
 
 fn Live.people(self) -> List<PersonView> {
@@ -359,7 +393,8 @@ fn Live.people(self) -> List<PersonView> {
       id: names[person],
       role: if is_editor { "editor" } else { "viewer" },
       idle_days: @model.idle_days(person),
-      is_only_editor: is_editor and @model.is_needed(person),
+      is_only_editor: @model.is_only_editor(person),
+      is_away: @model.is_away(person),
       downgrade_on: if is_editor { @model.notice[person].map(it => "{date(it.1)}") } else { none },
     }
   })
@@ -394,6 +429,10 @@ test "the live service agrees with the plain model every day" (seed: u64) with s
       expect people() == views
       expect licenses() == (paid, paid - live.model.editors())
       expect_feed_to_tell(views, paid)
+      expect json.decode<Libraries>(team().get("/libraries").body).libraries
+          .map(it => it.needs_cover)
+        == live.model.libraries()
+          .map(all => not all.is_empty() and all.all(it => live.model.is_away(it)))
     }
   })
 }
