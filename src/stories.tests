@@ -59,8 +59,9 @@ fn Story.new(take world: World, edit rng: random.Rng) -> Story {
 
 // Everything happens as a replay supposes. Libraries are recorded as they change, and a load, on
 // whichever mornings there is one, has all of the activity up to the day before. None follows a
-// handover that brings someone back, since a replay makes all of a day's downgrades before that.
-fn tidy_story(seed: u64) -> Story {
+// handover or a midnight that brings someone back, since a replay makes all of a day's downgrades
+// before that.
+fn tidy_story(seed: u64, has_absences: Bool = false) -> Story {
   var rng = random.new(~seed), story = Story(world_of(seed), edit rng), loaded_on = 0
   (world, load_rarity) = (copy story.world, 1 + rng.below(5))
   var live = Live(story)
@@ -69,6 +70,14 @@ fn tidy_story(seed: u64) -> Story {
     for library, handovers in world.libraries {
       (_, people) = handovers.first_where(it => it.0 == today) else continue
       steps.push(:hand_over(library, today, people.filter(it => world.since[it] < today)))
+    }
+
+    for person in 0..4 {
+      if has_absences
+          and plan_absence(edit rng, world, person, live.model.absence(person, today), today)
+            is some(absence) {
+        steps.push(:record_absence(person, today, absence))
+      }
     }
 
     (editors, followed) = (live.model.editors(), steps.size)
@@ -96,6 +105,24 @@ fn tidy_story(seed: u64) -> Story {
   }
 
   story
+}
+
+// Now and then, plans an absence for someone whose last one is over. No library changes hands
+// during it, since midnight would act for the old maintainers, and a replay only for the new.
+fn plan_absence(
+  edit rng: random.Rng,
+  world: World,
+  person: Int,
+  last: Absence?,
+  today: Int,
+) -> Absence? {
+  if world.since[person] >= today or rng.below(5) > 0 { return none }
+  if last is some(it) and (it.back_on else today) >= today { return none }
+  from = today + 1 + rng.below(5)
+  back_on = if rng.below(5) == 0 { none } else { some(from + 1 + rng.below(15)) }
+  handovers = world.libraries.flat_map(library => library.map(it => it.0))
+  if handovers.any(day => from <= day <= (back_on else day_count)) { return none }
+  Absence { from, back_on }
 }
 
 // The service starts with some history behind it, and the team is careless. Edits are loaded late,
@@ -292,7 +319,15 @@ test "a replay of the policy in force matches what the live service did" (seed: 
   with_server(() => { _ = compare_replay_with_live(tidy_story(seed)) })
 }
 
-// The test above would also pass if nothing ever happened in its stories.
+test "a replay matches the live service when absences are recorded ahead" (seed: u64)
+    with scenarios {
+  set_time_limit(5m)
+  with_server(() => {
+    _ = compare_replay_with_live(tidy_story(seed, has_absences: true))
+  })
+}
+
+// The tests above would also pass if nothing ever happened in their stories.
 test "a replay matches the live service through many downgrades and lockouts" with scenarios {
   story = tidy_story(8)
   expect story.world.libraries.size == 2

@@ -1,10 +1,11 @@
 // Scenes about leave and leavers. Each starts on 2027-03-01, and a date with no year is in 2027.
 import json
+import tasks
 import time
 import server/scenarios { Reply, day, kill, start, wait, write }
 import /src/steps {
-  add_people, events, load, quarterly, set_library, set_policy, team, try_policy, with_key,
-  with_server,
+  add_people, events, licenses, load, quarterly, set_library, set_policy, team, try_policy,
+  with_key, with_server,
 }
 
 with scenarios
@@ -487,5 +488,38 @@ test "a return from before a replay's first day starts idle days again, if it wa
     away("ana", "2026-10-02", "2026-12-01", known_on: "2026-12-01")
     expect replayed(`,"from":"2027-01-01"`).0 == `["2027-02-07"]`
       and replayed().0 == `["2027-02-07"]`
+  })
+}
+
+test "a return at midnight doesn't wait for the license that the morning's load frees" {
+  with_server(() => {
+    set_up()
+    away("ana", "03-03", "04-12")
+    away("bia", "04-05")
+    pass_until("04-13")
+    expect feed()[4..] == ["04-12 restored ana bought", "04-12 downgraded bia"]
+    expect licenses() == (2, 1)
+    expect try_policy(stopped).int_at("proposed.bills.2.license_days") == 12
+  })
+}
+
+test "when a library's editors go away at once, whatever fails, it keeps one who hasn't" {
+  set_time_limit(120s)
+  with_server(() => {
+    set_up_library(["ana", "bia", "caio"])
+    pass_until("03-08")
+    leavers = ["ana", "bia"]
+    replies = simulate(() => tasks.map_index(2, i => try_recording(leavers[i], "03-08")))
+    people = team().get("/people")
+    for i, reply in replies {
+      if reply.end is :status(204) { expect people.json_at("people.{i}.is_away") == "true" }
+    }
+
+    expect [0, 1, 2].any(i => {
+      people.text_at("people.{i}.role") == "editor"
+        and people.json_at("people.{i}.is_away") == "false"
+    })
+
+    expect licenses().0 == 3
   })
 }
