@@ -67,10 +67,24 @@ def check():
     assert len(call("GET", "/events?limit=1000")["events"]) == 1000
 
 
+def check_absences(count):
+    """Records some of those who stopped as leavers, and hands a library to the last hundred."""
+    away = PEOPLE[2::3][-count:]
+    for id in away:
+        call("PUT", f"/people/{id}/absence", {"from": DATES[1], "known_on": DATES[1]})
+    call("PUT", "/libraries/l0", {"maintainers": away[-100:]})
+    assert [it["name"] for it in call("GET", "/libraries")["libraries"] if it["needs_cover"]] == ["l0"]
+    report = call("POST", "/replays", {"policy": {"reclaim": "nobody"}, "from": DATES[0], "to": DATES[DAYS - 1]})
+    assert report["no_reclaiming"]["downgrades"] == count
+    call("DELETE", f"/people/{away[0]}/absence")
+    assert sum(it["is_away"] for it in call("GET", "/people")["people"]) == count - 1
+
+
 server = start()
 try:
     load_team()
     check()
+    check_absences(101)
     before = call("GET", "/people")["people"]
     server.kill()
     server.wait()
