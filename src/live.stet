@@ -62,6 +62,10 @@ pub fn add_person(edit state: State, person: PersonId, since: Day, today: Day) {
 // Returns who is due back today, or was on a day that the service was down for. The caller passes
 // them to a review, since those days won't count again.
 fn take_returns(edit state: State, today: Day) -> List<PersonId> {
+  claim every person: PersonId {
+    if state.stored_absence(person)?.back_on == some(today) { result.has(person) }
+  }
+
   last_done = replace(edit state.returns_through, today) else today
   state.current_absences().filter_map((person, absence) => {
     back_on = try absence.back_on
@@ -78,6 +82,8 @@ pub fn run_review(
   were_due: [PersonId] = [],
 ) {
   claim keeps_editors(old state, state)
+  claim state.has_licenses_waiting(today)
+  claim every person in were_due { state.pool.is_editor(person) }
   claim every (_, library) in state.libraries.entries() {
     if library.versions.last() is some(latest) {
       state.pool.serves(latest.maintainers) or arriving.any(it => latest.maintainers.has(it))
@@ -100,7 +106,7 @@ pub fn run_review(
 }
 
 pub fn set_library(edit state: State, name: Str, since: Day, maintainers: Maintainers, today: Day) {
-  claim state.serves_libraries()
+  claim state.serves_libraries() and state.has_licenses_waiting(today)
   claim if maintainers.all(it => (old state).pool.seats.has(it)) {
     strands_no_library(old state, state)
   }
@@ -131,6 +137,14 @@ pub fn set_absence(
   known_on: Day,
   today: Day,
 ) {
+  claim state.stored_absence(person) == absence
+  claim state.serves_libraries() and state.has_licenses_waiting(today)
+
+  // Replacing a record on its day back doesn't undo the return.
+  claim if (old state).stored_absence(person)?.back_on == some(today) {
+    state.pool.is_editor(person)
+  }
+
   // Up to now, the old record decides. So a return that's still to be made isn't lost, and a
   // `back_on` that has passed brings none.
   were_due = take_returns(edit state, today)
@@ -199,7 +213,7 @@ pub fn review_load(edit state: State, edited_today: [PersonId], today: Day) {
   claim drops_nothing((old state).pool, state.pool)
   claim state.pool.licenses() == (old state).pool.licenses() or state.pool.free() == 0
   claim keeps_editors(old state, state)
-  claim state.serves_libraries()
+  claim state.serves_libraries() and state.has_licenses_waiting(today)
   claim gives_full_notice(old state, state, today)
   claim waits_for_notice(old state, state, today)
   claim if state.activity.is_valid() {
@@ -236,7 +250,7 @@ pub fn review_load(edit state: State, edited_today: [PersonId], today: Day) {
 // Runs at midnight, or as soon after as the service is up.
 pub fn start_day(edit state: State, today: Day) {
   claim keeps_editors(old state, state)
-  claim state.serves_libraries()
+  claim state.serves_libraries() and state.has_licenses_waiting(today)
   claim reduces_in_time(old state, state, today)
 
   before = state.pool.licenses()

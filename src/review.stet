@@ -31,6 +31,7 @@ pub fn review(edit pool: Pool, facts: Facts) -> List<Event> {
     }
   }
 
+  claim every person in facts.returning { pool.is_editor(person) }
   claim starts_notices_today(old pool, pool, facts)
   claim drops_nothing(old pool, pool)
 
@@ -143,8 +144,12 @@ fn restore_active(edit pool: Pool, known: Known, edit events: List<Event>) {
 // Whoever comes back from leave starts afresh, whatever has happened meanwhile.
 fn welcome_back(edit pool: Pool, facts: Facts, edit events: List<Event>) {
   claim only_gives(old pool, pool)
+  claim every person in facts.returning { pool.is_editor(person) }
 
-  for person in facts.returning.keys().sorted() {
+  people = facts.returning.keys().sorted()
+  for at, person in people {
+    invariant every done in people[..at] { pool.is_editor(done) }
+
     match pool.renew(person, facts.known.today) {
       :already_editor => {}
       :notice_withdrawn => events.push(:notice_withdrawn(person))

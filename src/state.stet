@@ -64,10 +64,14 @@ pub fn State.maintainers(self) -> List<Maintainers> {
 
 // Returns the absence that a person has on record, without copying their earlier ones.
 pub fn State.absence_of(self, person: PersonId) -> Absence? {
+  claim result == @stored_absence(person)
+
   try @absences.read(person, record => record.current())
 }
 
 pub fn State.current_absences(self) -> Map<PersonId, Absence> {
+  claim every person: PersonId { result.get(person) == @stored_absence(person) }
+
   var current = Map<PersonId, Absence>()
   for person in @absences.all().keys() {
     if @absence_of(person) is some(absence) { current[person] = absence }
@@ -202,6 +206,17 @@ pub spec fn State.serves_libraries(self) -> Bool {
   every (_, library) in @libraries.entries() {
     if library.versions.last() is some(latest) { @pool.serves(latest.maintainers) }
   }
+}
+
+// Everyone whose record has them back today holds a license.
+pub spec fn State.has_licenses_waiting(self, today: Day) -> Bool {
+  every person: PersonId {
+    if @stored_absence(person)?.back_on == some(today) { @pool.is_editor(person) }
+  }
+}
+
+pub spec fn State.stored_absence(self, person: PersonId) -> Absence? {
+  @absences.row(person)?.versions.last()?.absence
 }
 
 fn reuses_first(before: State, after: State) -> Bool {
