@@ -23,6 +23,13 @@ pub fn Absence.keeps_away(self, known: Known, person: PersonId, seat: Seat) -> B
 }
 
 pub fn who_is_away(absences: Map<PersonId, Absence>, pool: Pool, known: Known) -> Set<PersonId> {
+  claim every person: PersonId {
+    result.has(person)
+      == (absences.get(person) is some(absence)
+        and pool.seats.get(person) is some(seat)
+        and absence.keeps_away(known, person, seat))
+  }
+
   Set.of(absences.filter_map((person, absence) => {
     if absence.keeps_away(known, person, try pool.seats.get(person)) { copy person } else { none }
   }))

@@ -254,6 +254,12 @@ pub spec fn Activity.is_up_to_date(self, known: Known, person: PersonId) -> Bool
   }
 }
 
+pub spec fn Activity.has_all_of(self, known: Known) -> Bool {
+  every person: PersonId {
+    every it in known.edits_by(person) { @has(person, it) }
+  }
+}
+
 // Returns what is known today, with just each person's first edit and their `latest` last ones.
 // That's all that a policy looks at, so a review doesn't slow down as the years go by.
 pub fn Activity.known_today(self, people: [PersonId], today: Day, latest: Size) -> Known {
@@ -263,12 +269,15 @@ pub fn Activity.known_today(self, people: [PersonId], today: Day, latest: Size) 
     every person in people { @is_up_to_date(result, person) }
   }
 
+  claim @has_all_of(result)
+
   var known = Known(today)
 
   // This can be today or later only if the machine's clock has been set back.
   if @through() is some(day) { known.complete_through(min(day, today - 1)) }
 
   for at, person in people {
+    invariant @has_all_of(known)
     invariant if @is_valid() and latest >= 1 {
       every earlier in people[..at] { @is_up_to_date(known, earlier) }
     }
@@ -282,6 +291,7 @@ pub fn Activity.known_today(self, people: [PersonId], today: Day, latest: Size) 
 
 fn Activity.tell_first(self, edit known: Known, person: PersonId) {
   claim known.includes(old known)
+  claim if @has_all_of(old known) { @has_all_of(known) }
 
   page = @pages.all().under(person).limit(1).values().first() else return
   if page.edits.first_where(it => it.known_on <= known.today) is some(first) {
@@ -298,6 +308,7 @@ fn Activity.tell_latest(self, edit known: Known, person: PersonId, latest: Size)
   claim known.today == old known.today and known.through == old known.through
   claim known.includes(old known)
   claim if @is_valid() and latest >= 1 { @is_up_to_date(known, person) }
+  claim if @has_all_of(old known) { @has_all_of(known) }
 
   var wanted = latest
   keys = @pages.all().under(person).keys()

@@ -90,6 +90,15 @@ pub fn run_review(
     }
   }
 
+  claim if state.activity.is_valid() {
+    every (_, library) in state.libraries.entries() {
+      if library.versions.last() is some(latest) {
+        state.looks_after(latest.maintainers, today)
+          or arriving.any(it => latest.maintainers.has(it))
+      }
+    }
+  }
+
   claim gives_full_notice(old state, state, today)
   claim waits_for_notice(old state, state, today)
   claim drops_nothing((old state).pool, state.pool)
@@ -103,10 +112,17 @@ pub fn run_review(
   absences = state.current_absences()
   facts = Facts { policy: state.policy, known, libraries, periods, arriving, absences, returning }
   for event in review.review(edit state.pool, facts) { publish(edit state, today, event) }
+
+  prove if state.activity.is_valid() {
+    every person, _ in state.pool.seats {
+      facts.is_here(person, state.pool) == not state.is_away(person, today)
+    }
+  }
 }
 
 pub fn set_library(edit state: State, name: Str, since: Day, maintainers: Maintainers, today: Day) {
   claim state.serves_libraries() and state.has_licenses_waiting(today)
+  claim if state.activity.is_valid() { state.looks_after_libraries(today) }
   claim if maintainers.all(it => (old state).pool.seats.has(it)) {
     strands_no_library(old state, state)
   }
@@ -139,6 +155,7 @@ pub fn set_absence(
 ) {
   claim state.stored_absence(person) == absence
   claim state.serves_libraries() and state.has_licenses_waiting(today)
+  claim if state.activity.is_valid() { state.looks_after_libraries(today) }
 
   // Replacing a record on its day back doesn't undo the return.
   claim if (old state).stored_absence(person)?.back_on == some(today) {
@@ -214,6 +231,7 @@ pub fn review_load(edit state: State, edited_today: [PersonId], today: Day) {
   claim state.pool.licenses() == (old state).pool.licenses() or state.pool.free() == 0
   claim keeps_editors(old state, state)
   claim state.serves_libraries() and state.has_licenses_waiting(today)
+  claim if state.activity.is_valid() { state.looks_after_libraries(today) }
   claim gives_full_notice(old state, state, today)
   claim waits_for_notice(old state, state, today)
   claim if state.activity.is_valid() {
@@ -222,17 +240,34 @@ pub fn review_load(edit state: State, edited_today: [PersonId], today: Day) {
 
   for person in edited_today {
     invariant only_gives((old state).pool, state.pool)
+    invariant state.pool.licenses() == (old state).pool.licenses()
 
     if state.pool.is_editor(person) { _ = ask(edit state, person, today) }
   }
 
   run_review(edit state, today, arriving: edited_today)
   spec reviewed = state.pool
+  spec at_review = state
   for at, person in edited_today {
     invariant only_gives(reviewed, state.pool)
     invariant every it in edited_today[..at] { state.pool.seats.get(it)?.access is some(:editor) }
+    invariant every it in edited_today[..at] { state.pool.seats.get(it)?.asked_on == some(today) }
+    invariant every it: PersonId {
+      edited_today.has(it) or state.pool.seats.get(it) == reviewed.seats.get(it)
+    }
 
     _ = ask(edit state, person, today)
+  }
+
+  // Whoever asked isn't away, and nothing has changed for anyone else.
+  prove every it: PersonId {
+    state.is_away(it, today) == (at_review.is_away(it, today) and not edited_today.has(it))
+  }
+
+  prove every (_, library) in state.libraries.entries() {
+    if state.activity.is_valid() and library.versions.last() is some(latest) {
+      state.looks_after(latest.maintainers, today)
+    }
   }
 
   prove every (_, library) in state.libraries.entries() {
@@ -251,6 +286,7 @@ pub fn review_load(edit state: State, edited_today: [PersonId], today: Day) {
 pub fn start_day(edit state: State, today: Day) {
   claim keeps_editors(old state, state)
   claim state.serves_libraries() and state.has_licenses_waiting(today)
+  claim if state.activity.is_valid() { state.looks_after_libraries(today) }
   claim reduces_in_time(old state, state, today)
 
   before = state.pool.licenses()

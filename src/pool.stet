@@ -73,6 +73,19 @@ pub spec fn Pool.serves(self, library: Maintainers) -> Bool {
   @has_editor(library) or every person in library { not @seats.has(person) }
 }
 
+// The library has an editor who isn't away, if it has such a maintainer.
+pub spec fn Pool.looks_after(self, library: Maintainers, away: Set<PersonId>) -> Bool {
+  @has_editor_here(library, away) or not @has_maintainer_here(library, away)
+}
+
+// Nobody has been added, and nobody has asked for their license.
+pub spec fn has_no_news(before: Pool, after: Pool) -> Bool {
+  every person: PersonId {
+    after.seats.has(person) == before.seats.has(person)
+      and after.seats.get(person)?.asked_on == before.seats.get(person)?.asked_on
+  }
+}
+
 // One more license is in use, and it was bought if and only if none was free.
 spec fn took_one(before: Pool, after: Pool, source: Source) -> Bool {
   after.editors == before.editors + 1
@@ -201,6 +214,8 @@ pub fn Pool.set_notice(edit self, person: PersonId, notice: Notice?) {
   claim every anyone: PersonId { @is_editor(anyone) == (old self).is_editor(anyone) }
   claim @licenses() == (old self).licenses() and @editors == old @editors
 
+  claim has_no_news(old self, self)
+
   access: Access = if notice is some(given) { :on_notice(given) } else { :editor }
   @seats[person] = Seat { ..@seats[person], access }
 }
@@ -236,6 +251,12 @@ pub fn Pool.downgrade(
   claim every library in libraries {
     if (old self).has_editor(library) { @has_editor(library) }
   }
+
+  claim every library in libraries {
+    if (old self).has_editor_here(library, away) { @has_editor_here(library, away) }
+  }
+
+  claim has_no_news(old self, self)
 
   seat = @seats.get(person) else return false
   :on_notice(notice) = seat.access else return false

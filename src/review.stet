@@ -5,7 +5,7 @@ import ./contract { Period }
 import ./event { Event }
 import ./known { Known }
 import ./policy { Policy }
-import ./pool { Maintainers, Notice, PersonId, Pool, Seat, drops_nothing, only_gives }
+import ./pool { Maintainers, Notice, PersonId, Pool, Seat, drops_nothing, has_no_news, only_gives }
 
 // Everything that a review may go by.
 pub data Facts {
@@ -31,6 +31,11 @@ pub fn review(edit pool: Pool, facts: Facts) -> List<Event> {
     }
   }
 
+  claim every library in facts.libraries {
+    facts.awaits_editor(library) or facts.is_looked_after(library, pool)
+  }
+
+  claim has_no_news(old pool, pool)
   claim every person in facts.returning { pool.is_editor(person) }
   claim starts_notices_today(old pool, pool, facts)
   claim drops_nothing(old pool, pool)
@@ -58,6 +63,16 @@ spec fn was_warned_and_stayed_away(seat: Seat, person: PersonId, known: Known) -
     and known.through is some(through)
     and through >= notice.due - 1
     and every each_edit in known.edits_by(person) { each_edit.day < notice.given }
+}
+
+pub spec fn Facts.is_here(self, person: PersonId, pool: Pool) -> Bool {
+  pool.seats.get(person) is some(seat) and not @is_away(person, seat)
+}
+
+// If the library has a maintainer who isn't away, it has an editor who isn't.
+pub spec fn Facts.is_looked_after(self, library: Maintainers, pool: Pool) -> Bool {
+  (every person in library { not @is_here(person, pool) })
+    or any person in library { @is_here(person, pool) and pool.is_editor(person) }
 }
 
 // A notice is never backdated, or shorter than the policy's.
@@ -101,6 +116,7 @@ fn Facts.rank(self, person: PersonId, seat: Seat) -> (Int, PersonId) {
 // The longest idle go first, so that a library keeps whichever of its editors worked last.
 fn downgrade_due(edit pool: Pool, facts: Facts, away: Set<PersonId>, edit events: List<Event>) {
   claim drops_nothing(old pool, pool) and pool.licenses() == (old pool).licenses()
+  claim has_no_news(old pool, pool)
   claim every library in facts.libraries {
     if (old pool).has_editor(library) { pool.has_editor(library) }
   }
@@ -127,7 +143,7 @@ fn downgrade_due(edit pool: Pool, facts: Facts, away: Set<PersonId>, edit events
 
 // An edit by a viewer shows that their downgrade was a mistake, or that they're back at work.
 fn restore_active(edit pool: Pool, known: Known, edit events: List<Event>) {
-  claim only_gives(old pool, pool)
+  claim only_gives(old pool, pool) and has_no_news(old pool, pool)
 
   active = pool.seats.filter_map((person, seat) => {
     :viewer(notice) = seat.access else return none
@@ -143,7 +159,7 @@ fn restore_active(edit pool: Pool, known: Known, edit events: List<Event>) {
 
 // Whoever comes back from leave starts afresh, whatever has happened meanwhile.
 fn welcome_back(edit pool: Pool, facts: Facts, edit events: List<Event>) {
-  claim only_gives(old pool, pool)
+  claim only_gives(old pool, pool) and has_no_news(old pool, pool)
   claim every person in facts.returning { pool.is_editor(person) }
 
   people = facts.returning.keys().sorted()
@@ -167,9 +183,17 @@ fn restore_maintainers(
   edit events: List<Event>,
 ) {
   claim every library in facts.libraries { pool.serves(library) or facts.awaits_editor(library) }
-  claim only_gives(old pool, pool)
+  claim every library in facts.libraries {
+    pool.looks_after(library, away) or facts.awaits_editor(library)
+  }
+
+  claim only_gives(old pool, pool) and has_no_news(old pool, pool)
 
   for at, library in facts.libraries {
+    invariant every done in facts.libraries[..at] {
+      pool.looks_after(done, away) or facts.awaits_editor(done)
+    }
+
     invariant every done in facts.libraries[..at] { pool.serves(done) or facts.awaits_editor(done) }
 
     if pool.has_editor_here(library, away) or facts.awaits_editor(library) { continue }
@@ -189,6 +213,7 @@ fn restore_maintainers(
 fn update_notices(edit pool: Pool, facts: Facts, away: Set<PersonId>, edit events: List<Event>) {
   claim starts_notices_today(old pool, pool, facts) and drops_nothing(old pool, pool)
   claim pool.licenses() == (old pool).licenses() and pool.editors == old pool.editors
+  claim has_no_news(old pool, pool)
   claim every anyone: PersonId {
     pool.is_editor(anyone) == (old pool).is_editor(anyone)
       and pool.seats.has(anyone) == (old pool).seats.has(anyone)

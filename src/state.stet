@@ -208,6 +208,29 @@ pub spec fn State.serves_libraries(self) -> Bool {
   }
 }
 
+// This reads the stored rows, and not what a review is told of them.
+pub spec fn State.is_away(self, person: PersonId, today: Day) -> Bool {
+  @stored_absence(person) is some(absence)
+    and absence.from <= today
+    and (if absence.back_on is some(back_on) { today < back_on })
+    and (if @pool.seats.get(person)?.asked_on is some(day) { day < absence.from })
+    and every stored: Edit {
+      if @activity.has(person, stored) { stored.day < absence.from or stored.known_on > today }
+    }
+}
+
+// If the library has a maintainer who isn't away, it has an editor who isn't.
+pub spec fn State.looks_after(self, library: Maintainers, today: Day) -> Bool {
+  (every person in library { not @pool.seats.has(person) or @is_away(person, today) })
+    or any person in library { @pool.is_editor(person) and not @is_away(person, today) }
+}
+
+pub spec fn State.looks_after_libraries(self, today: Day) -> Bool {
+  every (_, library) in @libraries.entries() {
+    if library.versions.last() is some(latest) { @looks_after(latest.maintainers, today) }
+  }
+}
+
 // Everyone whose record has them back today holds a license.
 pub spec fn State.has_licenses_waiting(self, today: Day) -> Bool {
   every person: PersonId {
