@@ -154,6 +154,14 @@ pub fn set_absence(
   today: Day,
 ) {
   claim state.stored_absence(person) == absence
+
+  // What was on record before `known_on` stays as it was, and so do other people's records.
+  claim state.absences.differs_only_at((old state).absences, person)
+  claim every day: Day {
+    state.absences.row(person)?.as_known_on(day)
+      == if day < known_on { (old state).absences.row(person)?.as_known_on(day) } else { absence }
+  }
+
   claim state.serves_libraries() and state.has_licenses_waiting(today)
   claim if state.activity.is_valid() { state.looks_after_libraries(today) }
 

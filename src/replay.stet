@@ -40,7 +40,18 @@ pub data History {
   absences: Map<PersonId, Record> = Map(),
 }
 
+// The person's absence by the last change that was known on that day.
+spec fn History.had_on_record(self, id: PersonId, day: Int) -> Absence? {
+  @absences.get(id)?.versions.last_where(it => it.known_on <= day)?.absence
+}
+
+spec fn History.had_return(self, id: PersonId, day: Day) -> Bool {
+  @had_on_record(id, day)?.back_on == some(day) or @had_on_record(id, day - 1)?.back_on == some(day)
+}
+
 fn History.absences_on(self, day: Day) -> Map<PersonId, Absence> {
+  claim every id: PersonId { result.get(id) == @had_on_record(id, day) }
+
   var absences = Map<PersonId, Absence>()
   for id, record in @absences {
     if record.as_known_on(day) is some(absence) { absences[id] = absence }
@@ -50,6 +61,8 @@ fn History.absences_on(self, day: Day) -> Map<PersonId, Absence> {
 }
 
 fn History.returning_on(self, day: Day) -> Set<PersonId> {
+  claim every id: PersonId { result.has(id) == @had_return(id, day) }
+
   Set.of(@absences.filter_map((id, record) => if record.returns_on(day) { copy id } else { none }))
 }
 
@@ -99,6 +112,16 @@ pub fn replay(history: History, policy: Policy, from: Day, to: Day) -> Outcome {
   // It's told only what had come to light by that day.
   claim before review.review(_, facts) { history.had_shown(facts.known) }
 
+  // It goes by each absence as it was on record that day.
+  claim before review.review(_, facts) {
+    every id: PersonId {
+      facts.absences.get(id) == history.had_on_record(id, facts.known.today)
+        and facts.returning.has(id) == history.had_return(id, facts.known.today)
+    }
+  }
+
+  claim never uses Pool.renew except [review.review, recall_returns]
+
   // It protects every library, with the maintainers that it had on that day.
   claim before review.review(_, facts) {
     are_as_on(facts.libraries, history.libraries, facts.known.today)
@@ -123,11 +146,7 @@ pub fn replay(history: History, policy: Policy, from: Day, to: Day) -> Outcome {
     if person.since < from { _ = pool.add(person.id, person.since) }
   }
 
-  // A return from before the first day starts idle days again, just as an edit from then does.
-  for id, record in history.absences {
-    if record.last_return_before(from) is some(day) { _ = pool.renew(id, day) }
-  }
-
+  recall_returns(edit pool, history, from)
   for today in from..=to {
     invariant known.today <= today and history.had_shown(known)
     invariant review.review.calls.size == today - from and daily.size == today - from
@@ -162,6 +181,15 @@ pub fn replay(history: History, policy: Policy, from: Day, to: Day) -> Outcome {
   }
 
   Outcome { costs: billing.costs(history.periods, from, daily), moves }
+}
+
+// A return from before the first day starts idle days again, just as an edit from then does.
+fn recall_returns(edit pool: Pool, history: History, from: Day) {
+  claim before Pool.renew(_, id, day) { day < from and history.had_return(id, day) }
+
+  for id, record in history.absences {
+    if record.last_return_before(from) is some(day) { _ = pool.renew(id, day) }
+  }
 }
 
 // Learns what had become known by `known.today`. `learned` counts each person's news so far.

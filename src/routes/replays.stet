@@ -7,6 +7,7 @@ import server/verbs { Verbs }
 import /src/calendar { Day, date_of }
 import /src/contract { Money }
 import /src/policy { Policy }
+import /src/pool { PersonId }
 import /src/replay { History, Outcome, Person }
 import /src/state { State, database }
 
@@ -46,6 +47,7 @@ fn history_of(state: State) -> History {
   claim identical(result.libraries, state.libraries.entries().map(row => row.1))
   claim result.periods == state.periods()
   claim result.loads == state.activity.loads_in_order()
+  claim every id: PersonId { result.absences.get(id) == state.absences.row(id) }
   claim every person in result.people {
     every news in person.news { state.activity.has(person.id, news) }
   }
