@@ -167,7 +167,7 @@ test "a license comes back however long the libraries' history is"
   }
 }
 
-type Growth = handovers | edits | events
+type Growth = handovers | edits | events | absences
 
 test "a notice, a downgrade and the way back take little memory, whichever history has built up"
     with Fs, Disk, FileInfo, FileControl = FakeDisk.new() {
@@ -184,6 +184,12 @@ test "a notice, a downgrade and the way back take little memory, whichever histo
       if growth is :handovers { hand_over_often(edit state, people, today) }
       if growth is :events {
         for _ in 0..50_000 { publish(edit state, today, :imported("p0")) }
+      }
+
+      if growth is :absences {
+        var record = Record {}
+        for ago in reverse 0..2000 { record.set(today - ago, Absence { from: today + 100 + ago }) }
+        for person in people { state.absences.put(person, record) }
       }
 
       state.policy = Policy { reclaim: :stopped }

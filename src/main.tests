@@ -792,6 +792,8 @@ fn set_up_person(name: Str) -> Customer {
   expect set_library("{name}-icons", ["{name}.spare"]).status() == 204
   expect load("{name},2026-10-02\n", "?through=2027-02-28").status() == 200
   set_policy(`{"reclaim":"stopped"}`)
+  leave = `{"from":"2027-02-27","back_on":"2027-03-12","known_on":"2027-02-20"}`
+  expect team().put("/people/{name}.spare/absence", leave).status() == 204
   expect try_policy(`{"reclaim":"stopped"}`).status() == 200
   _ = with_key("{name}.spare")
   Customer {
@@ -809,13 +811,14 @@ test "a person's key reaches nothing but their own license" with scenarios {
 // Bia is a viewer with no library, so nothing that the team does about others concerns her.
 test "a person can't tell what has happened to someone else" with scenarios {
   set_time_limit(5m)
-  secret = each(0..4)
+  secret = each(0..5)
   two_worlds.run(with_server, worlds => {
     bia = copy set_up_one_free_license()[0]
     _ = worlds.secretly(owner: team(), outsiders: [bia, anonymous()], () => match secret {
       0 => team().post("/people/caio/license", "")  // This takes the free license.
       1 => load("davi,2027-03-08\ncaio,2027-01-20\n")
       2 => team().post("/people", `{"people":[{"id":"edu"}]}`)
+      3 => team().put("/people/davi/absence", `{"from":"2027-03-09"}`)
       else => set_library("icons", ["davi"])
     })
 
