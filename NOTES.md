@@ -1,7 +1,9 @@
 # Notes
 
 ## Open questions
-None.
+- Should a return from before a replay's first day start that person's idle days again? The ticket
+  doesn't say. It does now, as an edit from then would, or the replay would count their leave as
+  idleness and overstate its savings.
 
 ## Rules that must always hold
 1. Nobody is downgraded while they are the only editor of a shared library. Once the policy has been
@@ -38,7 +40,8 @@ None.
   their others too.
 - Such a return is published as `restored`. It isn't a request, so their idle days run on.
 - A viewer gets their license back when an edit of theirs from their notice on is loaded. Their idle
-  days start again, but it isn't a request, so an edit from before an absence doesn't end it.
+  days start again, but it isn't a request, so an edit from before an absence doesn't end it. One
+  that was given back by a release without absences was stored as a request, and still counts as one.
 - An edit dated today counts as asking for the license, and counts toward a rhythm from tomorrow.
   Its person's libraries need nobody else back.
 - Without `known_on`, an edit counts as known from the day it's loaded. The exception is history: an
@@ -73,7 +76,7 @@ None.
   don't count, and a library needs nobody back on a day when one of its maintainers joins.
 - A replay applies the policy once a day, with that day's load and handovers together.
 
-## Absences
+### Absences
 - A person has one absence on record. Recording or cancelling one replaces what was recorded from its
   `known_on` on. `from` has to be after `editor_since`, and `back_on` after `from`.
 - Cancelling succeeds if there's nothing to cancel, but is refused if its query has no `known_on` and

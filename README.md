@@ -1,8 +1,9 @@
 # Reclaiming idle editor licenses
 
 An HTTP service that moves a design team's paid editor licenses between people. It sorts people by
-working rhythm, downgrades idle ones to viewer after a notice, gives a license back on request, and
-replays the past year to show what another policy would have saved and whom it would have locked out.
+working rhythm, downgrades idle ones to viewer after a notice, gives a license back on request or after
+leave, and replays the past year to show what another policy would have saved and whom it would have
+locked out.
 It doesn't call the design tool or send mail: the team reads its decisions from `/events`.
 
 ## Running it
@@ -32,10 +33,12 @@ It doesn't call the design tool or send mail: the team reads its decisions from 
 |-|-|
 | `PUT`, `GET /contract` | `billing_dates`, and `terms`. Each set of terms is `from` a billing date, with a `price` for one license for one period, and optionally `minimum_licenses` and `reduces_only_at_renewal`. New terms are a renewal |
 | `POST /people` | Adds editors. `editor_since` defaults to today |
-| `GET /people` | Each person's role, rhythm, idle days and `downgrade_on` date |
-| `PUT /libraries/:name`, `GET /libraries` | A shared library's `maintainers`, `since` a date or from today. Those who hold a license are its editors. If none does, the one who has been idle least gets theirs back |
+| `GET /people` | Each person's role, rhythm, idle days, `downgrade_on` date, `absence` and `is_away` |
+| `PUT /people/:id/absence` | Records leave `from` its first day until they're `back_on`, or without `back_on`, a leaver. It replaces the one on record, from today or from `known_on` |
+| `DELETE /people/:id/absence?known_on=DATE` | Cancels it, from today or from `known_on` |
+| `PUT /libraries/:name`, `GET /libraries` | A shared library's `maintainers`, `since` a date or from today. Those who hold a license are its editors. If no editor is there to look after it, the least idle maintainer who isn't away gets theirs back. `needs_cover` says that all of them are away |
 | `POST /activity?through=DATE` | CSV with the columns `person`, `date` and optionally `known_on`. `through` says that all activity up to that day has now been loaded, and defaults to yesterday. If you send several files, give all but the last an old date |
-| `PUT`, `GET /policy` | The policy in force. At first it reclaims nobody |
+| `PUT`, `GET /policy` | The policy in force. At first it reclaims nobody but leavers |
 | `POST /replays` | Replays a `policy`, optionally `from` and `to` dates, beside the current policy and no reclaiming. It gives each one's bills and lockouts, the savings, and who was affected when. `activity_from` is the date of the earliest loaded edit, or null, and no savings come from the days before it |
 | `GET /licenses` | How many are paid for, in use and free |
 | `GET /events?after=N&limit=N` | Every notice, downgrade, reuse, purchase and reduction, in order |
@@ -44,7 +47,7 @@ It doesn't call the design tool or send mail: the team reads its decisions from 
 
 | With a person's key | |
 |-|-|
-| `GET /me` | Their role, rhythm and notice |
+| `GET /me` | Their role, rhythm, notice and absence |
 | `POST /me/license` | Keeps their license, or gives it back at once |
 
 There can be 5,000 people, 500 libraries of 100 maintainers, 8 MiB in a file and 731 days in a replay.
@@ -64,6 +67,19 @@ On a full disk, a request for a license that can't be saved may be refused.
 - Load the day's activity before you hand a library to viewers. Otherwise its editor may be bought a
   license that the load would have freed, which a replay doesn't bill.
 
+## Leave and leavers
+
+Someone who is away gets an ordinary notice, whatever their rhythm, and has a license waiting at
+midnight on their day back. Editing or asking ends an absence early. A leaver is reclaimed under every
+policy, even in a replay's `no_reclaiming`, and their key stops working. NOTES.md has the full rules.
+
+- Give a past absence its `known_on`, or replays go by it only from today. To take a mistaken one out
+  of replays, cancel it with the `known_on` that it had.
+- If someone is back early, set `back_on` to today. Cancelling gives no license back.
+- Hand over a library that `needs_cover`. Until then it keeps an editor, even one who has left.
+- Returns, and a library's cover, come at midnight. So they may buy a license that the morning's load
+  would have freed, which a replay doesn't bill.
+
 ## A policy
 
 | Field | Default | |
@@ -75,8 +91,8 @@ On a full disk, a request for a license that can't be saved may be refused.
 | `notice_days` | 7 | From a notice to its downgrade |
 | `waits_for_billing` | false | Puts each downgrade off until the last day of its billing period |
 
-The policy is applied at midnight in Brasília, and whenever it, a library or the activity changes.
-On a billing date, free licenses are given up as far as the contract allows.
+The policy is applied at midnight in Brasília, and whenever it, a library, an absence or the activity
+changes. On a billing date, free licenses are given up as far as the contract allows.
 
 ## What's checked
 
@@ -105,6 +121,9 @@ licenses given up and events published is only tested.
   It leaves one to wait only for a maintainer who joins that day, and who ends the day as an editor.
   Setting a library changes only the days from `since` on. When the live service applies the policy,
   and that a replay has added everyone who joined earlier, are only tested.
+- (1) Once the live service has applied the policy, a library with a maintainer who isn't away has an
+  editor who isn't away. That assumes that the stored activity was written by this service. A replay's
+  review keeps the same rule by what it's told, again unless a maintainer joins that day.
 - (2) Live or in a replay, a person who is added or restored gets a newly bought license if and only
   if none is free.
 - (3) A replay's review keeps the rules on notices above, by the activity that it's given. A load
@@ -119,27 +138,38 @@ licenses given up and events published is only tested.
   lockouts changes nothing for anyone who is an editor. A replay takes a day's activity as complete
   only if a load had said so by then, or the day is from before the first load. Finding the first
   and the latest load is only tested, and so is giving a replay all that was known.
+- (5) A replay's review is given each absence just as it was on record that day, and the returns that
+  are in that day's record or the previous day's. A return from before its first day counts only if it
+  was on record in the same way. Recording or cancelling changes nothing from before its `known_on`,
+  and nobody else's record.
 - (6) Each bill is the exact price of its license-days, to the nearest cent, at the terms in force as
   its period starts. A cost is the sum of its bills, and a saving is the difference of two costs.
   Counting each day's licenses and writing the JSON are only tested.
 - (7) Only the team may call a route, apart from `GET /me`, `POST /me/license` and `GET /healthz`.
-  Asking changes nobody else's license or notice. Given their own seat and whether they're a
-  library's only editor, what a person is shown of themselves depends on nobody else's edits, except
-  for the date of the earliest. Telling who is calling is only tested.
+  Asking changes nobody else's license or notice. Given their own seat and absence, and whether
+  they're a library's only editor, what a person is shown of themselves on a day depends on nobody
+  else's edits, except for the date of the earliest. Telling who is calling, which includes refusing a
+  leaver's key, is only tested.
+- (8) Once the live service has applied the policy, everyone whose record has them back today holds a
+  license. So does someone whose record is replaced on that day, and so do those who return in a
+  replay's review. A return that the service was down for is only tested.
 
 Those proofs start from values that have been read. Getting them out of a request, such as a file's
-rows and `known_on` or a library's `since`, is only tested.
+rows and `known_on`, a library's `since` or an absence's dates, is only tested.
 
 **Only checked on every saved change:** the contract's dates and terms are in order, and there are at
 most 5,000 people and 500 libraries.
 
 **Only tested:**
 - Rhythms, who gets notice and when, whom a library gets back, `waits_for_billing`, lockouts,
-  `activity_from` and the feed. Generated stories of 60 days are played on the server, and each day's
-  state and a replay's reply must agree with a plain model. They have late and repeated edits, mislaid
-  history, backdated handovers, changes of policy and power cuts.
+  `activity_from`, `is_away`, `needs_cover`, idle days after leave and the feed. Generated stories of
+  60 days are played on the server, and each day's state and a replay's reply must agree with a plain
+  model. They have late and repeated edits, mislaid history, backdated handovers, absences that are
+  changed, backdated and cancelled, changes of policy and power cuts.
 - That a replay gives the same dates and license-days as the live service, where each load is
-  complete through the day before, and none follows that day's handover to viewers.
+  complete through the day before, and none follows a license given back that day
+  for a library or after leave. Absences there are recorded ahead and left as they are, and no
+  library changes hands during one.
 - That changing the future changes no earlier decision of a replay.
 - That a viewer with no library can't tell what happened to someone else, and who may call each route.
 - That a contract costs the same if it's loaded in parts, loaded again or has its minimum corrected.
