@@ -221,9 +221,7 @@ pub fn record_edits(edit state: State, load: [(PersonId, List<Report>)], today: 
   }
 
   takes_history = not state.gave_notice_before(today)
-  for at, (person, reports) in load {
-    invariant Activity.record.calls.size == at
-
+  for (person, reports) in load {
     spec earlier = state.activity
     state.activity.record(person, reports, today, takes_history)
 
