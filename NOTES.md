@@ -1,16 +1,20 @@
 # Notes
 
 ## Open questions
-- Should a return from before a replay's first day start that person's idle days again? The ticket
-  doesn't say. It does now, as an edit from then would, or the replay would count their leave as
-  idleness and overstate its savings.
+- Should a library's only editor be able to hand back their license? The ticket makes no exception,
+  but rule 1 forbids it, so they get 409 until the library has another editor.
+- Should a hand-back last if rule 1 or 8 calls for that person? It doesn't now. Someone who hands back
+  on their `back_on` is restored if the policy is applied again that day. A library's only editor who
+  isn't away may hand back, since a refusal would tell them of others' absences, but the library then
+  gets a maintainer back, who may be them.
 
 ## Rules that must always hold
 1. Nobody is downgraded while they are the only editor of a shared library. Once the policy has been
    applied, every library that has maintainers has an editor, and one with a maintainer who isn't
    away has an editor who isn't away.
 2. A free license is always reused before another is bought, and every editor has a license.
-3. Nobody is downgraded before their notice has run out, or if they edited during it.
+3. Nobody is downgraded without notice, before it has run out, or if they edited during it, unless they
+   hand their license back with their own key.
 4. Whoever asks for their license back gets it at once, unless a full disk keeps it from being saved.
    A leaver's key no longer signs in, so the team has to ask for them.
 5. A replay makes each decision using only the activity known by that date. After the day of the
@@ -20,6 +24,7 @@
 7. Only the design system team sees or changes anything about other people.
 8. Once the policy has been applied on the day that someone is due back, they hold a license, without
    having to ask.
+9. An edit from the day of handing back, or earlier, never undoes it.
 
 ## Other rules
 - Days are Brasília's (UTC−3), and all amounts are in the contract's one currency.
@@ -30,8 +35,8 @@
 - A downgrade waits until activity is loaded through the day before it's due.
 - A notice is withdrawn if its person edits, asks or comes back, is spared for a library, or is no
   longer someone that the policy reclaims. Otherwise it keeps its date when the policy changes.
-- A library's only editor is spared, even when away. So is its only editor who isn't away, though
-  `is_only_editor` doesn't count that.
+- The policy spares a library's only editor, even when away. It also spares its only editor who isn't
+  away, though `is_only_editor` doesn't count that.
 - If all of a library's editors are due on one day, it keeps the one who has been idle least.
 - A library with no editor who isn't away gets back the least idle maintainer who isn't away, or on a
   tie the id that sorts last. If all are away, it `needs_cover`, and gets one of them back only if it
@@ -39,11 +44,12 @@
   and comes before notices. Libraries go in order of name, and someone who is back for one serves
   their others too.
 - Such a return is published as `restored`. It isn't a request, so their idle days run on.
-- A viewer gets their license back when an edit of theirs from their notice on is loaded. Their idle
-  days start again, but it isn't a request, so an edit from before an absence doesn't end it. One
-  that was given back by a release without absences was stored as a request, and still counts as one.
-- An edit dated today counts as asking for the license, and counts toward a rhythm from tomorrow.
-  Its person's libraries need nobody else back.
+- A viewer gets their license back when an edit of theirs is loaded that's from their notice on, or
+  if they handed it back, from a later day than that. Their idle days start again, but it isn't a
+  request, so an edit from before an absence doesn't end it. One that was given back by a release
+  without absences was stored as a request, and still counts as one.
+- An edit dated today counts toward a rhythm from tomorrow. Unless its person is a viewer who handed
+  back today, it also counts as asking for the license, and their libraries need nobody else back.
 - Without `known_on`, an edit counts as known from the day it's loaded. The exception is history: an
   edit from before the day of the first load, that's loaded by the end of the first notice's day or
   while there has been no notice. That's known the next day. No edit is known before the day after it.
@@ -97,3 +103,14 @@
 - A replay goes by each day's record as it was known then. A return happens if that day's record or the
   previous day's has that `back_on`. It's billed, and isn't a lockout. One from before the replay's
   first day still starts the person's idle days again.
+
+### Handing back
+- It takes effect at once under any policy, and is published as `downgraded` with `handed_back` true.
+  Any notice ends, with no `notice_withdrawn`. For someone who is already a viewer, nothing changes.
+- Whoever `is_only_editor` gets 409 `only_editor`, and nothing changes.
+- It isn't a request, so idle days run on and an absence doesn't end. Replays ignore it.
+- It doesn't apply the policy. A library's cover, and the withdrawal of a notice of someone who is now
+  its only editor, come when that's next applied.
+- An edit that's too early to bring the license back still counts toward idle days and ends an absence,
+  once it's known. So it can affect whom a library gets back.
+- It may be refused on a full disk, whose reserve is kept for those who ask for a license.
