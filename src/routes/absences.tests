@@ -1,5 +1,4 @@
 // Scenes about leave and leavers. Each starts on 2027-03-01, and a date with no year is in 2027.
-import json
 import tasks
 import time
 import server/scenarios { Reply, day, kill, start, wait, write }
@@ -7,56 +6,13 @@ import /src/steps {
   add_people, events, licenses, load, quarterly, set_library, set_policy, team, try_policy,
   with_key, with_server,
 }
+import ./steps_by_date { anas, away, feed, in_full, pass_until, set_up, stopped, try_recording }
 
 with scenarios
-
-const stopped = `{"reclaim":"stopped"}`
-
-fn in_full(date: Str) -> Text {
-  if date.size == 5 { "2027-{date}" } else { date }
-}
-
-// Ana and Bia are editors, who by default last edited on February 26.
-fn set_up(policy: Str? = stopped, edits: Str = "ana,2027-02-26\nbia,2027-02-26\n") {
-  expect team().put("/contract", quarterly).status() == 204
-  add_people("2026-10-01", ["ana", "bia"])
-  expect load(edits).status() == 200
-  if policy is some(given) { set_policy(given) }
-}
-
-fn try_recording(person: Str, from: Str, back_on: Str? = none, known_on: Str? = none) -> Reply {
-  var body = json.object().put("from", in_full(from))
-  if back_on is some(date) { body = body.put("back_on", in_full(date)) }
-  if known_on is some(date) { body = body.put("known_on", in_full(date)) }
-  team().put("/people/{person}/absence", body.finish())
-}
-
-fn away(person: Str, from: Str, back_on: Str? = none, known_on: Str? = none) {
-  expect try_recording(person, from, back_on, known_on).status() == 204
-}
 
 fn cancel(person: Str, query: Str = "") {
   expect team().delete("/people/{person}/absence{query}").status() == 204
 }
-
-// Lets the days pass up to a date. Each morning, loads a file with no rows.
-fn pass_until(date: Str) {
-  while "{time.date(Clock.now())}" < in_full(date) {
-    wait(day)
-    expect load("").status() == 200
-  }
-}
-
-// Returns the events but for people's being added, as lines such as "03-03 notice_given ana 03-10".
-fn feed() -> List<Text> {
-  events(0).filter(it => it.kind != "imported").map(it => {
-    details = [it.person, it.due, it.license, it.by.map(by => "{by}")].filter_map(part => copy part)
-    "{it.date} {it.kind} {details.join(" ")}".replace("2027-", "")
-  })
-}
-
-// Returns one field of what the team sees of Ana, as JSON.
-fn anas(field: Str) -> Text { team().get("/people").json_at("people.0.{field}") }
 
 test "a person has one absence, which outlasts a crash and can be replaced or cancelled" {
   with_server(() => {
