@@ -26,7 +26,10 @@ pub fn sign_in(team: config.Tokens, request: http.SignInRequest) -> auth.SignIn<
 }
 
 // Returns whose key the caller has. A team's token is nobody's.
-pub fn person_of(caller: http.SignedIn<Text>) -> PersonId {
-  id = caller.id.strip_prefix(person_prefix) else fail error.forbidden(code: "not_a_person")
-  error.found(PersonId.of(id))
+pub fn person_of(caller_id: Str) -> PersonId {
+  person_signed_in_as(caller_id) else fail error.forbidden(code: "not_a_person")
+}
+
+pub fn person_signed_in_as(caller_id: Str) -> PersonId? {
+  PersonId.of(try caller_id.strip_prefix(person_prefix))
 }

@@ -9,4 +9,5 @@ pub type Event =
   | notice_withdrawn(person: PersonId)
   | downgraded(person: PersonId)
   | restored(person: PersonId, source: Source)
-  | licenses_changed(by: Int)  // by a reduction or by the contract's minimum
+  | licenses_changed(by: Int)      // by a reduction or by the contract's minimum
+  | handed_back(person: PersonId)  // a downgrade that they chose

@@ -5,7 +5,9 @@ import ./calendar { Day }
 import ./contract { Contract, Period }
 import ./event { Event }
 import ./library { Library }
-import ./pool { Answer, Maintainers, PersonId, Pool, drops_nothing, only_gives, takes_nothing }
+import ./pool {
+  Answer, HandBack, Maintainers, PersonId, Pool, drops_nothing, only_gives, takes_nothing,
+}
 import ./review { Facts }
 import ./state {
   Entry, State, gives_full_notice, keeps_editors, reduces_in_time, only_the_absent_went,
@@ -190,6 +192,12 @@ pub fn ask(edit state: State, person: PersonId, today: Day) -> Answer {
     :restored(source) => publish(edit state, today, :restored(person, source))
   }
 
+  answer
+}
+
+pub fn hand_back(edit state: State, person: PersonId, today: Day) -> HandBack {
+  answer = state.pool.hand_back(person, state.maintainers(), today)
+  if answer is :handed_back { publish(edit state, today, :handed_back(person)) }
   answer
 }
 

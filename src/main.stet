@@ -25,7 +25,8 @@ fn start_day(edit state: State, edit tx: Tx) { live.start_day(edit state, calend
 fn add_routes(edit router: http.Router<Text>) {
   // A route is only for the team, unless it's named here.
   claim before http.Router.adds(_, route, _) {
-    route.entry is :staff or route.text is "GET /me" | "POST /me/license" | "GET /healthz"
+    route.entry is :staff
+      or route.text is "GET /me" | "POST /me/license" | "DELETE /me/license" | "GET /healthz"
   }
 
   absences.add_routes(edit router)

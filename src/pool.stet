@@ -17,8 +17,8 @@ pub type Maintainers = Set<PersonId>
 
 pub data Notice { given: Day, due: Day } where given < due
 
-// A viewer keeps the notice under which they were downgraded.
-pub type Access = editor | on_notice(Notice) | viewer(Notice)
+// A viewer keeps the notice under which they were downgraded, or the day that they handed back.
+pub type Access = editor | on_notice(Notice) | viewer(Notice) | handed_back(Day)
 
 pub data Seat {
   since: Day,             // when they first held a license
@@ -27,7 +27,7 @@ pub data Seat {
   renewed_on: Day? = none,  // when their idle days last started again without their asking
 }
 
-pub fn Seat.is_editor(self) -> Bool { @access is not :viewer(_) }
+pub fn Seat.is_editor(self) -> Bool { @access is :editor | :on_notice(_) }
 
 pub type Source = reused | bought
 
@@ -191,7 +191,7 @@ pub fn Pool.renew(edit self, person: PersonId, today: Day) -> Answer {
 // Makes a person an editor with no notice, and with the dates of `seat`.
 fn Pool.keep(edit self, person: PersonId, seat: Seat) -> Answer {
   access = @seats[person].access
-  if access is :viewer(_) { return :restored(@seat(person, seat)) }
+  if not @is_editor(person) { return :restored(@seat(person, seat)) }
   @seats[person] = Seat { ..seat, access: :editor }
   if access is :editor { :already_editor } else { :notice_withdrawn }
 }
@@ -228,7 +228,7 @@ fn Pool.is_needed(self, person: PersonId, library: Maintainers, away: Set<Person
 }
 
 // Makes a person a viewer, and returns true, if their notice has run out and no library depends on
-// them. This is the only way to lose a license.
+// them. This is the only way to lose a license without handing it back.
 pub fn Pool.downgrade(
   edit self,
   person: PersonId,
@@ -265,6 +265,24 @@ pub fn Pool.downgrade(
   @seats[person] = Seat { ..seat, access: :viewer(notice) }
   @editors -= 1
   true
+}
+
+pub type HandBack = handed_back | already_viewer | only_editor
+
+// Makes an editor a viewer at once, unless a library has no other. It isn't a request.
+pub fn Pool.hand_back(
+  edit self,
+  person: PersonId,
+  libraries: [Maintainers],
+  today: Day,
+) -> HandBack {
+  require @seats.has(person)
+
+  if not @is_editor(person) { return :already_viewer }
+  if libraries.any(library => @is_needed(person, library, away: Set())) { return :only_editor }
+  @seats[person] = Seat { ..@seats[person], access: :handed_back(today) }
+  @editors -= 1
+  :handed_back
 }
 
 // Starts a billing period. If the contract allows it, the free licenses above its minimum go.

@@ -236,7 +236,7 @@ fn update_notices(edit pool: Pool, facts: Facts, away: Set<PersonId>, edit event
         pool.set_notice(person, none)
         events.push(:notice_withdrawn(person))
       }
-      :viewer(_) => {}
+      :viewer(_) | :handed_back(_) => {}
     }
   }
 }

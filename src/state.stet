@@ -4,6 +4,7 @@ import time { Date }
 import server/saved_state { Tx }
 import server/store
 import ./absence { Absence, Record, who_is_away }
+import ./access
 import ./activity { Activity }
 import ./calendar { Day, date_of, day_at }
 import ./contract { Contract, Period }
@@ -140,9 +141,10 @@ pub State is saved_state.Stored {
     )
     proved require kept_length
 
+    is_own_choice = is_hand_back_by(tx.user_id, before, after, today)
     kept_notice = tx.keeps_rule(
       "a downgrade waits for its notice to run out",
-      waits_for_notice(before, after, today),
+      is_own_choice or waits_for_notice(before, after, today),
     )
     proved require kept_notice
 
@@ -156,7 +158,7 @@ pub State is saved_state.Stored {
     )
     proved require kept_terms
 
-    stayed_away = spares_the_active(before, after, today)
+    stayed_away = is_own_choice or spares_the_active(before, after, today)
     tx.guard_rule("only someone who stayed away is downgraded", stayed_away)
     if not tx.skips_proof {
       proved require if before.activity.is_valid() { after.activity.is_valid() and stayed_away }
@@ -254,11 +256,20 @@ pub fn gives_full_notice(before: State, after: State, today: Day) -> Bool {
   })
 }
 
+// The caller has handed back their own license today, and nobody else's seat has changed.
+fn is_hand_back_by(caller_id: Str, before: State, after: State, today: Day) -> Bool {
+  caller = access.person_signed_in_as(caller_id) else return false
+  after.pool.seats.get(caller)?.access == some(:handed_back(today))
+    and before.pool.seats.all((person, seat) => {
+      person == caller or after.pool.seats.get(person) == some(seat)
+    })
+}
+
 pub fn waits_for_notice(before: State, after: State, today: Day) -> Bool {
   before.pool.seats.all((person, seat) => match seat.access {
     :editor => after.pool.is_editor(person)
     :on_notice(notice) => after.pool.is_editor(person) or notice.due <= today
-    :viewer(_) => true
+    :viewer(_) | :handed_back(_) => true
   })
 }
 

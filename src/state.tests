@@ -11,6 +11,7 @@ fn broken_rule(
   today: Int = 2,
   through: Int = 1,
   take contract: Contract? = none,
+  caller: Str = "team",
 ) -> Text? {
   var before = State { contract }, library = Library {}
   before.pool.set_minimum(before.contract?.terms.first()?.minimum_licenses else 0)
@@ -27,7 +28,7 @@ fn broken_rule(
   before.libraries.put("icons", library)
   before.feed.put(1, Entry { day: 2, event: :downgraded("caio") })
 
-  var after = copy before, tx = saved_state.fake_tx("team", Moment.epoch() + 24h * today + 3h)
+  var after = copy before, tx = saved_state.fake_tx(caller, Moment.epoch() + 24h * today + 3h)
   make_edit(edit after)
   saved_state.run_rules(before, after, edit tx)
   tx.broken_rule.map(rule => "{rule.text()}")
@@ -80,6 +81,40 @@ test "a downgrade that was told of no activity still can't take someone who edit
       expect state.pool.downgrade("bia", [], 2)
     }) == expected
   }
+}
+
+// Returns the rule that's broken if a person hands back a day before their notice runs out.
+fn broken_by_handing_back(caller: Str, person: PersonId, dated: Day = 1) -> Text? {
+  broken_rule(today: 1, caller: caller, make_edit: state => {
+    expect state.pool.hand_back(person, [], dated) == :handed_back
+  })
+}
+
+test "only a person's own key can cut their notice short, and only by handing back that day" {
+  rule = "a downgrade waits for its notice to run out"
+  expect broken_by_handing_back("person:bia", "bia") is none
+  expect broken_by_handing_back(each("", "team", "bia", "person:ana"), "bia") == rule
+  expect broken_by_handing_back("person:bia", "bia", dated: 0) == rule
+  expect broken_rule(
+    make_edit: state => { expect state.pool.downgrade("bia", [], 2) },
+    today: 1,
+    caller: "person:bia",
+  ) == rule
+}
+
+test "a person who hands back can't take someone else's license with theirs" {
+  expect broken_rule(
+    make_edit: state => {
+      hand_over(edit state, "icons", [])
+      for person in ["bia", "ana"] { expect state.pool.hand_back(person, [], 1) == :handed_back }
+    },
+    today: 1,
+    caller: "person:bia",
+  ) == "a downgrade waits for its notice to run out"
+}
+
+test "a hand-back that was told of no libraries still can't take one's last editor" {
+  expect broken_by_handing_back("person:ana", "ana") == "no downgrade takes a library's last editor"
 }
 
 test "a notice can't be short or backdated" {

@@ -60,6 +60,7 @@ pub data FeedItem {
   due: Text? = none,
   license: Text? = none,
   by: Int? = none,
+  handed_back: Bool? = none,
 }
 
 data Feed is Json { events: List<FeedItem> }

@@ -122,6 +122,6 @@ fn list_people(_: Staff<Text>, request: Request) -> People {
 }
 
 fn show_self(caller: SignedIn<Text>, request: Request) -> PersonView {
-  (person, today) = (access.person_of(caller), day_at(Clock.now()))
+  (person, today) = (access.person_of(caller.id), day_at(Clock.now()))
   database.read(request, state => views_of(state, [person], today)[0])
 }

@@ -30,6 +30,7 @@ data EventView {
   due: Date? = none,
   license: Source? = none,
   by: Int? = none,
+  handed_back: Bool? = none,
 }
 
 fn view_of(number: Int, entry: Entry) -> EventView {
@@ -45,6 +46,7 @@ fn view_of(number: Int, entry: Entry) -> EventView {
     }
     :notice_withdrawn(person) => EventView { ..plain, kind: "notice_withdrawn", person }
     :downgraded(person) => EventView { ..plain, kind: "downgraded", person }
+    :handed_back(person) => EventView { ..plain, kind: "downgraded", person, handed_back: true }
     :restored(person, license) => EventView { ..plain, kind: "restored", person, license }
     :licenses_changed(change) => EventView { ..plain, kind: "licenses_changed", by: change }
   }

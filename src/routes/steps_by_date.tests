@@ -41,7 +41,8 @@ pub fn pass_until(date: Str) {
 // Returns the events but for people's being added, as lines such as "03-03 notice_given ana 03-10".
 pub fn feed() -> List<Text> {
   events(0).filter(it => it.kind != "imported").map(it => {
-    details = [it.person, it.due, it.license, it.by.map(by => "{by}")].filter_map(part => copy part)
+    (by, handed_back) = (it.by.map(n => "{n}"), it.handed_back.map(flag => "handed_back={flag}"))
+    details = [it.person, it.due, it.license, by, handed_back].filter_map(part => copy part)
     "{it.date} {it.kind} {details.join(" ")}".replace("2027-", "")
   })
 }

@@ -1,4 +1,4 @@
-// The routes by which a person keeps their license or gets it back.
+// The routes by which a person keeps their license, hands it back or gets it back.
 import codec
 import error
 import json { Json }
@@ -13,13 +13,14 @@ import /src/state { Key, State, database }
 
 pub fn add_routes(edit router: http.Router<Text>) {
   router.write("POST /me/license", ask_for_self)
+  router.write("DELETE /me/license", hand_back)
   router.write("POST /people/:id/license", ask_for_person)
   router.write("POST /people/:id/key", issue_key)
   router.write("DELETE /people/:id/key", revoke_key)
 }
 
 fn ask_for_self(caller: SignedIn<Text>, request: Request) -> Response {
-  person = access.person_of(caller)
+  person = access.person_of(caller.id)
   database.write(request, caller, (state, tx) => {
     tx.allow_when_full()
     ask(edit state, person, tx.now)
@@ -48,6 +49,21 @@ fn ask(edit state: State, person: PersonId, now: Moment) -> Response {
   }
 
   http.json_of(200, Outcome { outcome })
+}
+
+fn hand_back(caller: SignedIn<Text>, request: Request) -> Response {
+  database.write(request, caller, (state, tx) => {
+    outcome = match live.hand_back(edit state, access.person_of(tx.user_id), day_at(tx.now)) {
+      :handed_back => "handed_back"
+      :already_viewer => "already_viewer"
+      :only_editor => fail error.conflict(
+        "You're the only editor of a shared library. It needs another first.",
+        code: "only_editor",
+      )
+    }
+
+    http.json_of(200, Outcome { outcome })
+  })
 }
 
 // A person has one key, so a new one ends the one before.

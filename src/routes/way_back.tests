@@ -1,0 +1,127 @@
+// Scenes about handing a license back.
+import server/scenarios { TestClient, anonymous, kill, start }
+import /src/steps { add_people, licenses, load, set_library, team, with_key, with_server }
+import ./steps_by_date { anas, away, feed, pass_until, set_up, stopped }
+
+with scenarios
+
+fn hands_back(person: TestClient) {
+  reply = person.delete("/me/license")
+  expect reply.status() == 200 and reply.body == `{"outcome":"handed_back"}`
+}
+
+test "a license that's handed back is free at once under any policy, and is given up as usual" {
+  policy = each(none, some(stopped), some(`{"reclaim":"stopped","waits_for_billing":true}`))
+  with_server(() => {
+    set_up(policy)
+    ana = with_key("ana")
+    hands_back(ana)
+    me = ana.get("/me")
+    expect ["role", "idle_days", "downgrade_on"].map(field => me.json_at(field))
+      == [`"viewer"`, "2", "null"]
+    expect licenses() == (2, 1)
+
+    again = ana.delete("/me/license")
+    expect again.status() == 200 and again.body == `{"outcome":"already_viewer"}`
+    kill()
+    start([])
+    expect anas("role") == `"viewer"`
+    pass_until("04-01")
+    expect feed() == ["03-01 downgraded ana handed_back=true", "04-01 licenses_changed -1"]
+  })
+}
+
+test "a license that's handed back is reused, and can be asked for and handed back again" {
+  with_server(() => {
+    set_up()
+    ana = with_key("ana")
+    hands_back(ana)
+    pass_until("03-02")
+    add_people("2027-03-02", ["caio"])
+    pass_until("03-03")
+    expect ana.post("/me/license", "").text_at("outcome") == "restored" and licenses() == (3, 0)
+    hands_back(ana)
+    expect licenses() == (3, 1)
+    expect feed()[1..] == [
+      "03-02 added caio reused",
+      "03-03 restored ana bought",
+      "03-03 downgraded ana handed_back=true",
+    ]
+  })
+}
+
+const anas_old_edit = "ana,2026-10-05\nbia,2027-02-26\n"
+
+test "handing back ends a notice, and an edit from during it then brings nothing back" {
+  with_server(() => {
+    set_up(edits: anas_old_edit)
+    pass_until("03-03")
+    hands_back(with_key("ana"))
+    expect anas("downgrade_on") == "null"
+    pass_until("03-04")
+    expect load("ana,2027-03-02\n").status() == 200
+    pass_until("03-31")
+    expect feed() == ["03-01 notice_given ana 03-08", "03-03 downgraded ana handed_back=true"]
+  })
+}
+
+test "someone whom the policy downgraded hasn't handed back, even if they then try to" {
+  with_server(() => {
+    set_up(edits: anas_old_edit)
+    pass_until("03-08")
+    expect team().get("/events?after=3").json_at("events")
+      == `[{"number":4,"date":"2027-03-08","kind":"downgraded","person":"ana"}]`
+    expect with_key("ana").delete("/me/license").text_at("outcome") == "already_viewer"
+    expect load("ana,2027-03-02\n").status() == 200
+    expect feed()[2..] == ["03-08 restored ana reused"]
+  })
+}
+
+test "someone on leave who hands back is still away, and has a license on their day back" {
+  with_server(() => {
+    set_up()
+    away("ana", "03-03", "04-12")
+    pass_until("03-04")
+    hands_back(with_key("ana"))
+    expect anas("is_away") == "true"
+    pass_until("04-12")
+    expect feed() == [
+      "03-03 notice_given ana 03-10",
+      "03-04 downgraded ana handed_back=true",
+      "04-01 licenses_changed -1",
+      "04-12 restored ana bought",
+    ]
+  })
+}
+
+test "the team, a stranger and a leaver can't hand back" {
+  with_server(() => {
+    set_up()
+    ana = with_key("ana")
+    expect team().delete("/me/license").status() == 403
+    expect team().delete("/people/ana/license").status() == 405
+    expect anonymous().delete("/me/license").status() == 401
+    away("ana", "03-03")
+    pass_until("03-03")
+    expect ana.delete("/me/license").status() == 401
+    expect anas("role") == `"editor"` and feed() == ["03-03 notice_given ana 03-10"]
+  })
+}
+
+test "a library's only editor can't hand back until it has another, even when away" {
+  (name, is_away) = (each("buttons", "logos"), each(false, true))
+  with_server(() => {
+    set_up()
+    ana = with_key("ana")
+    expect set_library("icons", ["ana", "bia"]).status() == 204
+    expect set_library(name, ["ana"]).status() == 204
+    if is_away { away("ana", "03-01", "04-12") }
+    refusal = ana.delete("/me/license")
+    expect refusal.status() == 409 and refusal.text_at("error") == "only_editor"
+    expect anas("role") == `"editor"` and feed() == [] and licenses() == (2, 0)
+
+    expect set_library(name, ["ana", "bia"]).status() == 204
+    hands_back(ana)
+    expect with_key("bia").delete("/me/license").status() == 409
+  })
+}
