@@ -237,10 +237,15 @@ pub fn record_edits(edit state: State, load: [(PersonId, List<Report>)], today: 
   }
 }
 
-// A review doesn't see today's edits until tomorrow, so those who made them count as having asked.
-// Editors ask first, so as not to be downgraded, and viewers last, to reuse what the review frees.
+// A review doesn't see today's edits until tomorrow, so those who made them count as having asked,
+// unless they've handed back today. Editors ask first, so as not to be downgraded, and viewers
+// last, to reuse what the review frees.
 pub fn review_load(edit state: State, edited_today: [PersonId], today: Day) {
-  claim every person in edited_today { state.pool.seats.get(person)?.access is some(:editor) }
+  claim every person in edited_today {
+    state.pool.seats.get(person)?.access is some(:editor)
+      or (old state).pool.has_handed_back_since(person, today)
+  }
+
   claim drops_nothing((old state).pool, state.pool)
   claim state.pool.licenses() == (old state).pool.licenses() or state.pool.free() == 0
   claim keeps_editors(old state, state)
@@ -252,22 +257,23 @@ pub fn review_load(edit state: State, edited_today: [PersonId], today: Day) {
     only_the_absent_went(old state, state, state.activity.through(), today)
   }
 
-  for person in edited_today {
+  asking = edited_today.filter(it => not state.pool.has_handed_back_since(it, today))
+  for person in asking {
     invariant only_gives((old state).pool, state.pool)
     invariant state.pool.licenses() == (old state).pool.licenses()
 
     if state.pool.is_editor(person) { _ = ask(edit state, person, today) }
   }
 
-  run_review(edit state, today, arriving: edited_today)
+  run_review(edit state, today, arriving: asking)
   spec reviewed = state.pool
   spec at_review = state
-  for at, person in edited_today {
+  for at, person in asking {
     invariant only_gives(reviewed, state.pool)
-    invariant every it in edited_today[..at] { state.pool.seats.get(it)?.access is some(:editor) }
-    invariant every it in edited_today[..at] { state.pool.seats.get(it)?.asked_on == some(today) }
+    invariant every it in asking[..at] { state.pool.seats.get(it)?.access is some(:editor) }
+    invariant every it in asking[..at] { state.pool.seats.get(it)?.asked_on == some(today) }
     invariant every it: PersonId {
-      edited_today.has(it) or state.pool.seats.get(it) == reviewed.seats.get(it)
+      asking.has(it) or state.pool.seats.get(it) == reviewed.seats.get(it)
     }
 
     _ = ask(edit state, person, today)
@@ -275,7 +281,7 @@ pub fn review_load(edit state: State, edited_today: [PersonId], today: Day) {
 
   // Whoever asked isn't away, and nothing has changed for anyone else.
   prove every it: PersonId {
-    state.is_away(it, today) == (at_review.is_away(it, today) and not edited_today.has(it))
+    state.is_away(it, today) == (at_review.is_away(it, today) and not asking.has(it))
   }
 
   prove every (_, library) in state.libraries.entries() {
@@ -289,7 +295,7 @@ pub fn review_load(edit state: State, edited_today: [PersonId], today: Day) {
   } by {
     if library.versions.last() is some(latest) {
       pool.stays_served(reviewed, state.pool, latest.maintainers)
-      prove if edited_today.any(it => latest.maintainers.has(it)) {
+      prove if asking.any(it => latest.maintainers.has(it)) {
         state.pool.has_editor(latest.maintainers)
       }
     }

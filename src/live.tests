@@ -211,3 +211,11 @@ test "a notice, a downgrade and the way back take little memory, whichever histo
     })
   }
 }
+
+test "an edit of today doesn't undo a hand-back, even if the clock has been set back since" {
+  var state = State {}
+  add_person(edit state, "ana", 1, 1)
+  expect hand_back(edit state, "ana", 11) == :handed_back
+  review_load(edit state, ["ana"], each(10, 11))
+  expect events_after(state, 1) == [:handed_back("ana")]
+}

@@ -55,6 +55,11 @@ pub fn Pool.is_editor(self, person: PersonId) -> Bool {
   @seats.get(person) is some(seat) and seat.is_editor()
 }
 
+// They're a viewer because they handed back on that day or later.
+pub fn Pool.has_handed_back_since(self, person: PersonId, day: Day) -> Bool {
+  @seats.get(person)?.access is some(:handed_back(handed_on)) and handed_on >= day
+}
+
 pub fn Pool.has_editor(self, library: Maintainers) -> Bool {
   library.any(person => @is_editor(person))
 }

@@ -142,12 +142,18 @@ fn downgrade_due(edit pool: Pool, facts: Facts, away: Set<PersonId>, edit events
 }
 
 // An edit by a viewer shows that their downgrade was a mistake, or that they're back at work.
+// People finish their work and then hand back, so an edit from that day shows neither.
 fn restore_active(edit pool: Pool, known: Known, edit events: List<Event>) {
   claim only_gives(old pool, pool) and has_no_news(old pool, pool)
 
   active = pool.seats.filter_map((person, seat) => {
-    :viewer(notice) = seat.access else return none
-    if known.has_edited_since(person, notice.given) { copy person } else { none }
+    is_active = match seat.access {
+      :editor | :on_notice(_) => false
+      :viewer(notice) => known.has_edited_since(person, notice.given)
+      :handed_back(day) => known.has_edited_since(person, day + 1)
+    }
+
+    if is_active { copy person } else { none }
   })
 
   for person in active {

@@ -125,3 +125,57 @@ test "a library's only editor can't hand back until it has another, even when aw
     expect with_key("bia").delete("/me/license").status() == 409
   })
 }
+
+test "only an edit from after the day of handing back brings a license back" {
+  loaded_on = each("03-03", "03-04")
+  with_server(() => {
+    set_up()
+    pass_until("03-02")
+    hands_back(with_key("ana"))
+    for date in ["03-02", "03-03"] {
+      pass_until(date)
+      expect load("ana,2027-03-02\n").status() == 200
+      expect anas("role") == `"viewer"`
+    }
+
+    pass_until(loaded_on)
+    expect load("ana,2027-03-03\n").status() == 200
+    expect feed() == ["03-02 downgraded ana handed_back=true", "{loaded_on} restored ana reused"]
+  })
+}
+
+test "an edit of today that's loaded before handing back doesn't undo it either" {
+  with_server(() => {
+    set_up()
+    expect load("ana,2027-03-01\n").status() == 200
+    hands_back(with_key("ana"))
+    pass_until("03-03")
+    expect feed() == ["03-01 downgraded ana handed_back=true"]
+  })
+}
+
+test "an edit from between two hand-backs doesn't undo the second" {
+  with_server(() => {
+    set_up()
+    ana = with_key("ana")
+    hands_back(ana)
+    pass_until("03-03")
+    expect ana.post("/me/license", "").status() == 200
+    hands_back(ana)
+    expect load("ana,2027-03-02\nana,2027-03-03\n").status() == 200
+    pass_until("03-05")
+    expect anas("role") == `"viewer"`
+  })
+}
+
+test "handing back again doesn't put off the day from which an edit counts" {
+  with_server(() => {
+    set_up()
+    ana = with_key("ana")
+    hands_back(ana)
+    pass_until("03-03")
+    expect ana.delete("/me/license").text_at("outcome") == "already_viewer"
+    expect load("ana,2027-03-02\n").status() == 200
+    expect feed()[1..] == ["03-03 restored ana reused"]
+  })
+}
