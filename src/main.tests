@@ -811,14 +811,15 @@ test "a person's key reaches nothing but their own license" with scenarios {
 // Bia is a viewer with no library, so nothing that the team does about others concerns her.
 test "a person can't tell what has happened to someone else" with scenarios {
   set_time_limit(5m)
-  secret = each(0..5)
+  secret = each(0..6)
   two_worlds.run(with_server, worlds => {
-    bia = copy set_up_one_free_license()[0]
+    (bia, davi) = (copy set_up_one_free_license()[0], with_key("davi"))
     _ = worlds.secretly(owner: team(), outsiders: [bia, anonymous()], () => match secret {
       0 => team().post("/people/caio/license", "")  // This takes the free license.
       1 => load("davi,2027-03-08\ncaio,2027-01-20\n")
       2 => team().post("/people", `{"people":[{"id":"edu"}]}`)
       3 => team().put("/people/davi/absence", `{"from":"2027-03-09"}`)
+      4 => davi.delete("/me/license")
       else => set_library("icons", ["davi"])
     })
 

@@ -1,6 +1,9 @@
 // Scenes about handing a license back.
-import server/scenarios { TestClient, anonymous, kill, start }
-import /src/steps { add_people, licenses, load, set_library, team, with_key, with_server }
+import tasks
+import server/scenarios { TestClient, anonymous, kill, main_host, start, write }
+import /src/steps {
+  add_people, licenses, load, set_library, team, try_policy, with_key, with_server,
+}
 import ./steps_by_date { anas, away, feed, pass_until, set_up, stopped }
 
 with scenarios
@@ -177,5 +180,92 @@ test "handing back again doesn't put off the day from which an edit counts" {
     expect ana.delete("/me/license").text_at("outcome") == "already_viewer"
     expect load("ana,2027-03-02\n").status() == 200
     expect feed()[1..] == ["03-03 restored ana reused"]
+  })
+}
+
+test "someone who hands back on their day back is restored if the policy is applied again that day" {
+  is_applied_again = each(false, true)
+  with_server(() => {
+    set_up()
+    away("ana", "03-02", "03-04")
+    pass_until("03-04")
+    hands_back(with_key("ana"))
+    if is_applied_again { expect load("").status() == 200 }
+    pass_until("03-06")
+    expect feed()[1..].join("") == if is_applied_again { "03-04 restored ana reused" } else { "" }
+  })
+}
+
+test "a library's only editor who isn't away can hand back, and it then gets a maintainer back" {
+  with_server(() => {
+    set_up()
+    expect set_library("icons", ["ana", "bia"]).status() == 204
+    away("bia", "03-01", "04-12")
+    hands_back(with_key("ana"))
+    pass_until("03-02")
+    expect feed() == [
+      "03-01 notice_given bia 03-08",
+      "03-01 downgraded ana handed_back=true",
+      "03-02 restored ana reused",
+    ]
+  })
+}
+
+test "someone on notice is spared once their library's other editor hands back" {
+  with_server(() => {
+    set_up(edits: anas_old_edit)
+    expect set_library("icons", ["ana", "bia"]).status() == 204
+    pass_until("03-07")
+    hands_back(with_key("bia"))
+    pass_until("03-09")
+    expect feed()[1..] == ["03-07 downgraded bia handed_back=true", "03-08 notice_withdrawn ana"]
+  })
+}
+
+test "a replay ignores handing back" {
+  with_server(() => {
+    set_up()
+    if each(true, false) { hands_back(with_key("ana")) }
+    pass_until("03-10")
+    reply = try_policy(stopped)
+    expect reply.int_at("current.downgrades") == 0 and reply.json_at("current.cost") == "948.00"
+  })
+}
+
+test "when a library's two editors hand back at once, whatever fails, just one of them does" {
+  set_time_limit(120s)
+  with_server(() => {
+    set_up()
+    expect set_library("icons", ["ana", "bia"]).status() == 204
+    editors = [with_key("ana"), with_key("bia")]
+    replies = simulate(() => tasks.map_index(2, i => editors[i].delete("/me/license")))
+    for i, reply in replies {
+      if reply.end is :status(200) { expect editors[i].get("/me").text_at("role") == "viewer" }
+    }
+
+    expect editors.map(it => it.delete("/me/license").status()).sorted() == [200, 409]
+    expect licenses() == (2, 1) and feed().size == 1
+  })
+}
+
+test "a key that's revoked while its hand-back is arriving changes nothing" {
+  with_server(() => {
+    set_up()
+    key = team().post("/people/ana/key", "").text_at("key")
+    head = "DELETE /me/license HTTP/1.1\r\nhost: localhost\r\nauthorization: Bearer {key}\r\n"
+    _ = write("ana", "{head}content-type: application/json\r\ncontent-length: 2\r\n\r\n", 1s)
+    expect team().delete("/people/ana/key").status() == 204
+    expect write("ana", `{}`, 1s)[0].status() == 401
+    expect feed() == []
+  })
+}
+
+test "a hand-back leaves a full disk's reserve to those who ask for a license" {
+  with_server(() => {
+    set_up()
+    ana = with_key("ana")
+    main_host().edit_disk(disk => { disk.free_bytes = 0 })
+    expect ana.delete("/me/license").status() == 507
+    expect anas("role") == `"editor"` and feed() == []
   })
 }
