@@ -145,7 +145,8 @@ pub data Model {
   today: Int = 0,
   licenses: Int = 0,
   is_editor: List<Bool> = [false, false, false, false],
-  notice: List<(Int, Int)?> = [none, none, none, none],  // given and due. A viewer keeps theirs.
+  notice: List<(Int, Int)?> = [none, none, none, none],   // given and due. A viewer keeps theirs.
+  handed_back_on: List<Int?> = [none, none, none, none],  // for as long as they're a viewer
   idle_from: List<Int> = [0, 0, 0, 0],
   requests: List<(Int, Int)> = [],  // who asked for their license, and when
   moves: Map<PersonId, Moves> = Map(),
@@ -214,11 +215,16 @@ fn Model.edited_in_notice(self, person: Int) -> Bool {
   @notice[person] is some((given, _)) and @known_days(person).any(day => day >= given)
 }
 
+fn Model.edited_after_handing_back(self, person: Int) -> Bool {
+  @handed_back_on[person] is some(handed_on) and @known_days(person).any(day => day > handed_on)
+}
+
 pub fn Model.editors(self) -> Int { @is_editor.count(it => it) }
 
 pub fn Model.give_license(edit self, person: Int) {
   if @editors() == @licenses { @licenses += 1 }
   @is_editor[person] = true
+  @handed_back_on[person] = none
   @notice[person] = none
   @idle_from[person] = @today
 }
@@ -232,6 +238,14 @@ pub fn Model.start_afresh(edit self, person: Int) {
 pub fn Model.ask(edit self, person: Int) {
   @start_afresh(person)
   @requests.push((person, @today))
+}
+
+pub fn Model.hand_back(edit self, person: Int) {
+  has_left = @absence(person, @today) is some(it) and it.back_on is none and it.from <= @today
+  if has_left or not @is_editor[person] or @is_only_editor(person) { return }
+  @is_editor[person] = false
+  @notice[person] = none
+  @handed_back_on[person] = @today
 }
 
 // Those `at_work` have edited today, and ask once this is over.
@@ -248,6 +262,7 @@ pub fn Model.review(edit self, returning: [Int] = [], at_work: [Int] = []) {
 
   for person in 0..4 {
     if not @is_editor[person] and @edited_in_notice(person) { @give_license(person) }
+    if @edited_after_handing_back(person) { @give_license(person) }
   }
 
   for person in returning { @start_afresh(person) }

@@ -11,7 +11,8 @@ import ./model { Model, World, day_count, draw_absence, names, world_of }
 import ./policy { Policy }
 import ./pool { PersonId }
 import ./steps {
-  FeedItem, add_people, events, licenses, set_library, set_policy, team, try_policy, with_server,
+  FeedItem, add_people, events, licenses, set_library, set_policy, team, try_policy, with_key,
+  with_server,
 }
 
 // Day 0 is 2027-03-01, when a scene starts.
@@ -27,6 +28,7 @@ type Step =
   | join(person: Int)
   | come_to_edit(person: Int)  // A viewer finds that they're locked out, and asks.
   | ask(person: Int)
+  | hand_back(person: Int)
   | change_policy(Policy)
   | power_cut
   | record_absence(person: Int, known_on: Int, absence: Absence?)
@@ -127,12 +129,13 @@ fn plan_absence(
 
 // The service starts with some history behind it, and the team is careless. Edits are loaded late,
 // twice or on their own day, with or without `known_on`, exports overlap, and handovers are
-// backdated. In most stories there are absences, which are changed and backdated too.
+// backdated. In most stories there are absences, which are changed and backdated too. In half,
+// people hand back their licenses.
 fn untidy_story(seed: u64) -> Story {
   var rng = random.new(~seed), story = Story(world_of(seed), edit rng)
   (world, first_day, load_rarity) =
     (copy story.world, rng.below(2) * rng.below(30), 1 + rng.below(4))
-  has_absences = rng.below(4) > 0
+  (has_absences, has_hand_backs) = (rng.below(4) > 0, rng.below(2) == 0)
   var unsent = copy world.edits, standing: List<Absence?> = [none, none, none, none]
   for edit edits in unsent {
     for edit it in edits {
@@ -197,10 +200,21 @@ fn untidy_story(seed: u64) -> Story {
     }
 
     if rng.below(40) == 0 { steps.push(:power_cut) }
+    if has_hand_backs and today > first_day { add_hand_backs(edit steps, edit rng, world, today) }
     story.days.push(steps)
   }
 
   story
+}
+
+// Someone may hand back at any time of day, and is likeliest to on a day that they edit.
+fn add_hand_backs(edit steps: List<Step>, edit rng: random.Rng, world: World, today: Int) {
+  for person, edits in world.edits {
+    rarity = if edits.any(it => it.day == today) { 2 } else { 15 }
+    if today > world.since[person] and rng.below(rarity) == 0 {
+      steps.insert(1 + rng.below(steps.size), :hand_back(person))
+    }
+  }
 }
 
 data PersonView {
@@ -246,6 +260,13 @@ fn Story.play(self, step: Step) {
     :join(person) => add_people("{date(@world.since[person])}", [names[person]])
     :come_to_edit(person) => if is_viewer(person) { @play(:ask(person)) }
     :ask(person) => expect team().post("/people/{names[person]}/license", "").status() == 200
+    :hand_back(person) => {
+      // Whoever can't see themselves, as a leaver can't, is refused in the same way.
+      client = with_key(names[person])
+      me = client.get("/me")
+      is_needed = me.status() == 200 and me.json_at("is_only_editor") == "true"
+      expect client.delete("/me/license").status() == if is_needed { 409 } else { me.status() }
+    }
     :change_policy(policy) => set_policy(json.encode(policy))
     :power_cut => {
       power_loss()
@@ -379,6 +400,7 @@ fn Live.follow(edit self, step: Step) {
     }
     :come_to_edit(person) => if not @model.is_editor[person] { @model.ask(person) }
     :ask(person) => @model.ask(person)
+    :hand_back(person) => @model.hand_back(person)
     :change_policy(policy) => {
       @model.world.policy = policy
       @model.review()
@@ -412,7 +434,9 @@ fn Live.load(edit self, through: Int, rows: [Row]) {
     edits.push(Edit { day: row.day, known_on })
   }
 
-  at_work = rows.filter(row => row.day == today).map(row => row.person)
+  at_work = rows
+    .filter(row => row.day == today and @model.handed_back_on[row.person] != some(today))
+    .map(row => row.person)
   for person in at_work {
     if @model.is_editor[person] { @model.ask(person) }
   }
