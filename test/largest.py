@@ -26,10 +26,10 @@ def start():
     return server
 
 
-def call(method, path, body=None):
+def call(method, path, body=None, token=TOKEN):
     is_csv = isinstance(body, str)
     data = None if body is None else (body if is_csv else json.dumps(body)).encode()
-    headers = {"Authorization": f"Bearer {TOKEN}", "Content-Type": "text/csv" if is_csv else "application/json"}
+    headers = {"Authorization": f"Bearer {token}", "Content-Type": "text/csv" if is_csv else "application/json"}
     began = time.monotonic()
     try:
         reply = urllib.request.urlopen(urllib.request.Request(os.environ["URL"] + path, data, headers, method=method)).read()
@@ -80,11 +80,23 @@ def check_absences(count):
     assert sum(it["is_away"] for it in call("GET", "/people")["people"]) == count - 1
 
 
+def check_hand_backs(count):
+    """Some daily users finish their work and hand back, and then today's edits are loaded."""
+    finished = PEOPLE[::3][:count]
+    free = call("GET", "/licenses")["free"]
+    for id in finished:
+        key = call("POST", f"/people/{id}/key", {})["key"]
+        assert call("DELETE", "/me/license", token=key)["outcome"] == "handed_back"
+    call("POST", "/activity", "person,date\n" + "".join(f"{id},{TODAY}\n" for id in PEOPLE[::3]))
+    assert call("GET", "/licenses")["free"] == free + count
+
+
 server = start()
 try:
     load_team()
     check()
     check_absences(101)
+    check_hand_backs(100)
     before = call("GET", "/people")["people"]
     server.kill()
     server.wait()
