@@ -207,13 +207,14 @@ fn untidy_story(seed: u64) -> Story {
   story
 }
 
-// Someone may hand back at any time of day, and is likeliest to on a day that they edit.
+// Someone may hand back at any time of day, and is likeliest to on a day that they edit. That edit
+// may then be loaded by itself, in a file that vouches for no more days.
 fn add_hand_backs(edit steps: List<Step>, edit rng: random.Rng, world: World, today: Int) {
   for person, edits in world.edits {
-    rarity = if edits.any(it => it.day == today) { 2 } else { 15 }
-    if today > world.since[person] and rng.below(rarity) == 0 {
-      steps.insert(1 + rng.below(steps.size), :hand_back(person))
-    }
+    has_edited = edits.any(it => it.day == today)
+    if today <= world.since[person] or rng.below(if has_edited { 2 } else { 15 }) > 0 { continue }
+    steps.insert(1 + rng.below(steps.size), :hand_back(person))
+    if has_edited and rng.below(2) == 0 { steps.push(:load(-1, [Row { person, day: today }])) }
   }
 }
 
