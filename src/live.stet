@@ -6,7 +6,7 @@ import ./contract { Contract, Period }
 import ./event { Event }
 import ./library { Library }
 import ./pool {
-  Answer, HandBack, Maintainers, PersonId, Pool, drops_nothing, only_gives, takes_nothing,
+  Answer, HandBack, Maintainers, PersonId, Pool, Seat, drops_nothing, only_gives, takes_nothing,
 }
 import ./review { Facts }
 import ./state {
@@ -196,6 +196,30 @@ pub fn ask(edit state: State, person: PersonId, today: Day) -> Answer {
 }
 
 pub fn hand_back(edit state: State, person: PersonId, today: Day) -> HandBack {
+  claim (result is :already_viewer) == not (old state).pool.is_editor(person)
+
+  // An editor is refused only if one of the stored libraries has no other.
+  claim (result is :only_editor) == any (_, library) in state.libraries.entries() {
+    library.versions.last() is some(latest)
+      and (old state).pool.is_only_editor(person, latest.maintainers)
+  }
+
+  // Nothing changes but their access, so it isn't a request, and their license is still paid for.
+  claim if result is :handed_back {
+    state.pool.seats.get(person)
+        == Seat { ..(old state).pool.seats[person], access: :handed_back(today) }
+      and state.pool.free() == (old state).pool.free() + 1
+  } else {
+    identical(state, old state)
+  }
+
+  claim every other: PersonId {
+    other == person or state.pool.seats.get(other) == (old state).pool.seats.get(other)
+  }
+
+  claim state.pool.licenses() == (old state).pool.licenses()
+  claim keeps_editors(old state, state)
+
   answer = state.pool.hand_back(person, state.maintainers(), today)
   if answer is :handed_back { publish(edit state, today, :handed_back(person)) }
   answer

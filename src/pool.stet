@@ -73,6 +73,12 @@ pub fn Pool.has_maintainer_here(self, library: Maintainers, away: Set<PersonId>)
   library.any(person => @seats.has(person) and not away.has(person))
 }
 
+pub spec fn Pool.is_only_editor(self, person: PersonId, library: Maintainers) -> Bool {
+  library.has(person)
+    and @is_editor(person)
+    and every other in library { other == person or not @is_editor(other) }
+}
+
 // The library has an editor, unless none of its maintainers has joined.
 pub spec fn Pool.serves(self, library: Maintainers) -> Bool {
   @has_editor(library) or every person in library { not @seats.has(person) }

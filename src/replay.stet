@@ -108,6 +108,7 @@ pub fn replay(history: History, policy: Policy, from: Day, to: Day) -> Outcome {
   // There's a review for each day in turn, and it's the only way to lose a license.
   claim before review.review(_, facts) { facts.known.today == from + review.review.calls.size }
   claim never uses Pool.downgrade except [review.review]
+  claim never uses Pool.hand_back
 
   // It's told only what had come to light by that day.
   claim before review.review(_, facts) { history.had_shown(facts.known) }
