@@ -4,6 +4,7 @@ import ./activity { Activity, Report }
 import ./calendar { Day }
 import ./contract { Contract, Period }
 import ./event { Event }
+import ./known { Known }
 import ./library { Library }
 import ./pool {
   Answer, HandBack, Maintainers, PersonId, Pool, Seat, drops_nothing, only_gives, takes_nothing,
@@ -68,6 +69,8 @@ fn take_returns(edit state: State, today: Day) -> List<PersonId> {
     if state.stored_absence(person)?.back_on == some(today) { result.has(person) }
   }
 
+  claim every person in result { (old state).is_due_back(person, today) }
+
   last_done = replace(edit state.returns_through, today) else today
   state.current_absences().filter_map((person, absence) => {
     back_on = try absence.back_on
@@ -109,13 +112,63 @@ pub fn run_review(
     only_the_absent_went(old state, state, state.activity.through(), today)
   }
 
+  claim every person: PersonId {
+    if state.activity.is_valid()
+        and (old state).hand_back_stands(person, today)
+        and not were_due.has(person) {
+      state.pool.seats.get(person) == (old state).pool.seats.get(person)
+    }
+  }
+
   returning = Set.of(take_returns(edit state, today) + were_due)
   (known, libraries, periods) = (state.known(today), state.maintainers(), state.periods())
   absences = state.current_absences()
   facts = Facts { policy: state.policy, known, libraries, periods, arriving, absences, returning }
-  for event in review.review(edit state.pool, facts) { publish(edit state, today, event) }
+  proof sees_who_is_away(state, facts, today)
+  prove every person: PersonId {
+    if state.activity.is_valid()
+        and (old state).hand_back_stands(person, today)
+        and not were_due.has(person) {
+      review.hand_back_stands(state.pool, person, facts)
+    }
+  }
 
-  prove if state.activity.is_valid() {
+  for event in review.review(edit state.pool, facts) { publish(edit state, today, event) }
+  proof sees_who_is_away(state, facts, today)
+  proof spared_the_active(old state, state, known, today)
+}
+
+// Whoever has no edit since their notice in what a review is told has none stored either.
+proof fn spared_the_active(before: State, after: State, known: Known, today: Day) {
+  require known.today == today
+  require if known.through is some(day) {
+    after.activity.through() is some(loaded) and day <= loaded
+  }
+
+  require if after.activity.is_valid() {
+    every person, _ in before.pool.seats { after.activity.is_up_to_date(known, person) }
+  }
+
+  require every person, seat in before.pool.seats {
+    if seat.is_editor() and not after.pool.is_editor(person) {
+      review.was_warned_and_stayed_away(seat, person, known)
+    }
+  }
+
+  claim if after.activity.is_valid() {
+    only_the_absent_went(before, after, after.activity.through(), today)
+  }
+}
+
+// A review is told enough of the stored rows to know who is away.
+proof fn sees_who_is_away(state: State, facts: Facts, today: Day) {
+  require facts.known.today == today, state.activity.has_all_of(facts.known)
+  require every person: PersonId { facts.absences.get(person) == state.stored_absence(person) }
+  require if state.activity.is_valid() {
+    every person, _ in state.pool.seats { state.activity.is_up_to_date(facts.known, person) }
+  }
+
+  claim if state.activity.is_valid() {
     every person, _ in state.pool.seats {
       facts.is_here(person, state.pool) == not state.is_away(person, today)
     }
@@ -183,7 +236,11 @@ pub fn set_absence(
 
 pub fn ask(edit state: State, person: PersonId, today: Day) -> Answer {
   claim state.pool.seats.get(person)?.access is some(:editor)
+  claim state.pool.seats.get(person)?.asked_on == some(today)
   claim only_gives((old state).pool, state.pool)
+  claim every other: PersonId {
+    other == person or state.pool.seats.get(other) == (old state).pool.seats.get(other)
+  }
 
   answer = state.pool.ask(person, today)
   match answer {
@@ -281,10 +338,26 @@ pub fn review_load(edit state: State, edited_today: [PersonId], today: Day) {
     only_the_absent_went(old state, state, state.activity.through(), today)
   }
 
+  // No edit from the day of handing back, or earlier, undoes it.
+  claim every person: PersonId {
+    if state.activity.is_valid()
+        and (old state).hand_back_stands(person, today)
+        and (not edited_today.has(person)
+          or (old state).pool.has_handed_back_since(person, today)) {
+      state.pool.seats.get(person) == (old state).pool.seats.get(person)
+    }
+  }
+
   asking = edited_today.filter(it => not state.pool.has_handed_back_since(it, today))
   for person in asking {
     invariant only_gives((old state).pool, state.pool)
     invariant state.pool.licenses() == (old state).pool.licenses()
+    invariant every it: PersonId {
+      if (old state).hand_back_stands(it, today) {
+        state.hand_back_stands(it, today)
+          and state.pool.seats.get(it) == (old state).pool.seats.get(it)
+      }
+    }
 
     if state.pool.is_editor(person) { _ = ask(edit state, person, today) }
   }

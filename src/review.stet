@@ -35,6 +35,12 @@ pub fn review(edit pool: Pool, facts: Facts) -> List<Event> {
     facts.awaits_editor(library) or facts.is_looked_after(library, pool)
   }
 
+  claim every person: PersonId {
+    if hand_back_stands(old pool, person, facts) {
+      pool.seats.get(person) == (old pool).seats.get(person)
+    }
+  }
+
   claim has_no_news(old pool, pool)
   claim every person in facts.returning { pool.is_editor(person) }
   claim starts_notices_today(old pool, pool, facts)
@@ -57,12 +63,29 @@ pub fn review(edit pool: Pool, facts: Facts) -> List<Event> {
 }
 
 // Their notice has run out, all of its days' activity is known, and none of that is theirs.
-spec fn was_warned_and_stayed_away(seat: Seat, person: PersonId, known: Known) -> Bool {
+pub spec fn was_warned_and_stayed_away(seat: Seat, person: PersonId, known: Known) -> Bool {
   seat.access is :on_notice(notice)
     and notice.due <= known.today
     and known.through is some(through)
     and through >= notice.due - 1
     and every each_edit in known.edits_by(person) { each_edit.day < notice.given }
+}
+
+// They handed back and haven't edited on a later day, and neither a return nor a library calls for
+// them.
+pub spec fn hand_back_stands(pool: Pool, person: PersonId, facts: Facts) -> Bool {
+  is_done_editing(pool, person, facts.known)
+    and not facts.returning.has(person)
+    and every library in facts.libraries {
+      if library.has(person) {
+        any other in library { facts.is_here(other, pool) and pool.is_editor(other) }
+      }
+    }
+}
+
+spec fn is_done_editing(pool: Pool, person: PersonId, known: Known) -> Bool {
+  pool.seats.get(person)?.access is some(:handed_back(day))
+    and every each_edit in known.edits_by(person) { each_edit.day <= day }
 }
 
 pub spec fn Facts.is_here(self, person: PersonId, pool: Pool) -> Bool {
@@ -121,6 +144,10 @@ fn downgrade_due(edit pool: Pool, facts: Facts, away: Set<PersonId>, edit events
     if (old pool).has_editor(library) { pool.has_editor(library) }
   }
 
+  claim every library in facts.libraries {
+    if (old pool).has_editor_here(library, away) { pool.has_editor_here(library, away) }
+  }
+
   claim every person: PersonId {
     pool.seats.get(person) == (old pool).seats.get(person)
       or ((old pool).seats.get(person) is some(seat)
@@ -145,6 +172,11 @@ fn downgrade_due(edit pool: Pool, facts: Facts, away: Set<PersonId>, edit events
 // People finish their work and then hand back, so an edit from that day shows neither.
 fn restore_active(edit pool: Pool, known: Known, edit events: List<Event>) {
   claim only_gives(old pool, pool) and has_no_news(old pool, pool)
+  claim every person: PersonId {
+    if is_done_editing(old pool, person, known) {
+      pool.seats.get(person) == (old pool).seats.get(person)
+    }
+  }
 
   active = pool.seats.filter_map((person, seat) => {
     is_active = match seat.access {
@@ -167,6 +199,9 @@ fn restore_active(edit pool: Pool, known: Known, edit events: List<Event>) {
 fn welcome_back(edit pool: Pool, facts: Facts, edit events: List<Event>) {
   claim only_gives(old pool, pool) and has_no_news(old pool, pool)
   claim every person in facts.returning { pool.is_editor(person) }
+  claim every person: PersonId {
+    facts.returning.has(person) or pool.seats.get(person) == (old pool).seats.get(person)
+  }
 
   people = facts.returning.keys().sorted()
   for at, person in people {
@@ -194,6 +229,11 @@ fn restore_maintainers(
   }
 
   claim only_gives(old pool, pool) and has_no_news(old pool, pool)
+  claim every person: PersonId {
+    pool.seats.get(person) == (old pool).seats.get(person) or any library in facts.libraries {
+      library.has(person) and not (old pool).has_editor_here(library, away)
+    }
+  }
 
   for at, library in facts.libraries {
     invariant every done in facts.libraries[..at] {
@@ -223,6 +263,10 @@ fn update_notices(edit pool: Pool, facts: Facts, away: Set<PersonId>, edit event
   claim every anyone: PersonId {
     pool.is_editor(anyone) == (old pool).is_editor(anyone)
       and pool.seats.has(anyone) == (old pool).seats.has(anyone)
+  }
+
+  claim every person: PersonId {
+    (old pool).is_editor(person) or pool.seats.get(person) == (old pool).seats.get(person)
   }
 
   var needed = only_editors(pool, facts.libraries)

@@ -240,6 +240,27 @@ pub spec fn State.has_licenses_waiting(self, today: Day) -> Bool {
   }
 }
 
+// Their day back is today, or one that the service was down for.
+pub spec fn State.is_due_back(self, person: PersonId, today: Day) -> Bool {
+  @stored_absence(person)?.back_on is some(back_on)
+    and (back_on == today or (@returns_through else today) < back_on < today)
+}
+
+// They handed back, and no stored edit of theirs is from a later day. They aren't due back from
+// leave, and each of their libraries has an editor who isn't away.
+pub spec fn State.hand_back_stands(self, person: PersonId, today: Day) -> Bool {
+  @pool.seats.get(person)?.access is some(:handed_back(day))
+    and (every stored: Edit {
+      if @activity.has(person, stored) { stored.day <= day }
+    })
+    and not @is_due_back(person, today)
+    and every (_, library) in @libraries.entries() {
+      if library.versions.last() is some(latest) and latest.maintainers.has(person) {
+        any other in latest.maintainers { @pool.is_editor(other) and not @is_away(other, today) }
+      }
+    }
+}
+
 pub spec fn State.stored_absence(self, person: PersonId) -> Absence? {
   @absences.row(person)?.versions.last()?.absence
 }
