@@ -12,7 +12,7 @@ import ./pool {
 import ./review { Facts }
 import ./state {
   Entry, State, gives_full_notice, keeps_editors, reduces_in_time, only_the_absent_went,
-  strands_no_library, waits_for_notice,
+  reuses_first, strands_no_library, waits_for_notice,
 }
 
 fn publish(edit state: State, today: Day, take event: Event) {
@@ -405,6 +405,7 @@ pub fn start_day(edit state: State, today: Day) {
   claim state.serves_libraries() and state.has_licenses_waiting(today)
   claim if state.activity.is_valid() { state.looks_after_libraries(today) }
   claim reduces_in_time(old state, state, today)
+  claim reuses_first(old state, state)
 
   before = state.pool.licenses()
   if state.period_on(today) is some(period) { follow_period(edit state.pool, period, today) }

@@ -243,6 +243,7 @@ fn restore_maintainers(
     invariant every done in facts.libraries[..at] { pool.serves(done) or facts.awaits_editor(done) }
 
     if pool.has_editor_here(library, away) or facts.awaits_editor(library) { continue }
+    prove not (old pool).has_editor_here(library, away)
     is_anyone_here = pool.has_maintainer_here(library, away)
     if not is_anyone_here and pool.has_editor(library) { continue }
     joined = library.filter_map(person => {

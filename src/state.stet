@@ -265,7 +265,7 @@ pub spec fn State.stored_absence(self, person: PersonId) -> Absence? {
   @absences.row(person)?.versions.last()?.absence
 }
 
-fn reuses_first(before: State, after: State) -> Bool {
+pub fn reuses_first(before: State, after: State) -> Bool {
   after.pool.licenses() <= max(before.pool.licenses(), after.pool.minimum) or after.pool.free() == 0
 }
 
