@@ -1,9 +1,9 @@
 # Reclaiming idle editor licenses
 
 An HTTP service that moves a design team's paid editor licenses between people. It sorts people by
-working rhythm, downgrades idle ones to viewer after a notice, gives a license back on request or after
-leave, and replays the past year to show what another policy would have saved and whom it would have
-locked out.
+working rhythm, downgrades idle ones to viewer after a notice, lets people hand a license back, gives
+one back on request or after leave, and replays the past year to show what another policy would have
+saved and whom it would have locked out.
 It doesn't call the design tool or send mail: the team reads its decisions from `/events`.
 
 ## Running it
@@ -41,14 +41,15 @@ It doesn't call the design tool or send mail: the team reads its decisions from 
 | `PUT`, `GET /policy` | The policy in force. At first it reclaims nobody but leavers |
 | `POST /replays` | Replays a `policy`, optionally `from` and `to` dates, beside the current policy and no reclaiming. It gives each one's bills and lockouts, the savings, and who was affected when. `activity_from` is the date of the earliest loaded edit, or null, and no savings come from the days before it |
 | `GET /licenses` | How many are paid for, in use and free |
-| `GET /events?after=N&limit=N` | Every notice, downgrade, reuse, purchase and reduction, in order |
+| `GET /events?after=N&limit=N` | Every notice, downgrade, reuse, purchase and reduction, in order. A downgrade that its person chose has `handed_back` true |
 | `POST /people/:id/license` | Ends a person's notice, or gives their license back |
 | `POST`, `DELETE /people/:id/key` | Issues or revokes the person's own bearer key |
 
 | With a person's key | |
 |-|-|
 | `GET /me` | Their role, rhythm, notice and absence |
-| `POST /me/license` | Keeps their license, or gives it back at once |
+| `POST /me/license` | Keeps their license, or gets it back at once |
+| `DELETE /me/license` | Hands their license back at once. The `outcome` is `handed_back` or `already_viewer`. A library's only editor gets 409 `only_editor` |
 
 There can be 5,000 people, 500 libraries of 100 maintainers, 8 MiB in a file and 731 days in a replay.
 On a full disk, a request for a license that can't be saved may be refused.
@@ -80,6 +81,16 @@ policy, even in a replay's `no_reclaiming`, and their key stops working. NOTES.m
 - Returns, and a library's cover, come at midnight. So they may buy a license that the morning's load
   would have freed, which a replay doesn't bill.
 
+## Handing back
+
+Someone who has finished with the editor can hand their license back with their own key, under any
+policy. They get it back as any viewer does, except that an edit has to be from a later day. Replays
+ignore it.
+
+- If a library's only editor wants to hand back, give the library another editor first.
+- The policy can still give the license back: when it's next applied, if their library has no editor who
+  isn't away, or on the same day, if that's their day back from leave.
+
 ## A policy
 
 | Field | Default | |
@@ -107,7 +118,8 @@ nothing of a call that panics.
 - (3) A notice runs from the day it's given, for at least as long as the policy says. Nobody is
   downgraded without one, before it has run out, before the activity of all its days is loaded, or
   if a stored edit of theirs from that day on is known. That last part assumes that the stored
-  activity was written by this service.
+  activity was written by this service. The one exception is a change that's made for a person's own
+  key, hands their license back and changes nobody else's. Telling whose key it is is only tested.
 - The number of licenses paid for falls only on a billing date whose terms allow it. The exception is
   a correction: a changed contract can lower the minimum on a day that it and the old one both cover.
 - No event in the feed is changed or removed.
@@ -127,7 +139,10 @@ licenses given up and events published is only tested.
 - (2) Live or in a replay, a person who is added or restored gets a newly bought license if and only
   if none is free.
 - (3) A replay's review keeps the rules on notices above, by the activity that it's given. A load
-  loses no edit, and leaves whoever it's told edited today as an editor with no notice.
+  loses no edit, and leaves whoever it's told edited today as an editor with no notice, unless they had
+  handed back that day.
+- (3) Handing back makes an editor a viewer and frees their license, unless they're a stored library's
+  only editor. It isn't recorded as a request. For that editor, or a viewer, it changes nothing.
 - (4) Asking refuses nobody who has been added, and leaves them an editor with no notice. It can still
   fail to be saved.
 - (5) A load stores each edit as known on the day that NOTES.md says, which for history is an
@@ -145,14 +160,18 @@ licenses given up and events published is only tested.
 - (6) Each bill is the exact price of its license-days, to the nearest cent, at the terms in force as
   its period starts. A cost is the sum of its bills, and a saving is the difference of two costs.
   Counting each day's licenses and writing the JSON are only tested.
-- (7) Only the team may call a route, apart from `GET /me`, `POST /me/license` and `GET /healthz`.
-  Asking changes nobody else's license or notice. Given their own seat and absence, and whether
-  they're a library's only editor, what a person is shown of themselves on a day depends on nobody
-  else's edits, except for the date of the earliest. Telling who is calling, which includes refusing a
-  leaver's key, is only tested.
+- (7) Only the team may call a route, apart from `GET /me`, `POST` and `DELETE /me/license` and
+  `GET /healthz`. Asking or handing back changes nobody else's license or notice. Given their own seat
+  and absence, and whether they're a library's only editor, what a person is shown of themselves on a
+  day depends on nobody else's edits, except for the date of the earliest. Telling who is calling,
+  which includes refusing a leaver's key, is only tested.
 - (8) Once the live service has applied the policy, everyone whose record has them back today holds a
   license. So does someone whose record is replaced on that day, and so do those who return in a
   replay's review. A return that the service was down for is only tested.
+- (9) Someone who has handed back stays a viewer through any load or review, while no edit of theirs
+  from a later day has been loaded, they aren't due back from leave, and each of their libraries has an
+  editor who isn't away. That assumes that the stored activity was written by this service. Picking
+  out a file's edits of today, and that a later edit does bring the license back, are only tested.
 
 Those proofs start from values that have been read. Getting them out of a request, such as a file's
 rows and `known_on`, a library's `since` or an absence's dates, is only tested.
@@ -165,11 +184,12 @@ most 5,000 people and 500 libraries.
   `activity_from`, `is_away`, `needs_cover`, idle days after leave and the feed. Generated stories of
   60 days are played on the server, and each day's state and a replay's reply must agree with a plain
   model. They have late and repeated edits, mislaid history, backdated handovers, absences that are
-  changed, backdated and cancelled, changes of policy and power cuts.
+  changed, backdated and cancelled, hand-backs, changes of policy and power cuts.
 - That a replay gives the same dates and license-days as the live service, where each load is
   complete through the day before, and none follows a license given back that day
   for a library or after leave. Absences there are recorded ahead and left as they are, and no
-  library changes hands during one.
+  library changes hands during one. Nobody hands back there.
+- That a replay is the same whether or not someone handed back.
 - That changing the future changes no earlier decision of a replay.
 - That a viewer with no library can't tell what happened to someone else, and who may call each route.
 - That a contract costs the same if it's loaded in parts, loaded again or has its minimum corrected.
