@@ -372,6 +372,11 @@ fn Live.new(story: Story) -> Live {
   Live { model: Model { world } }
 }
 
+fn Live.due_back(self) -> List<Int> { @model.due_back(@model.today, known_on: @model.today) }
+
+// Whenever the policy is applied on someone's day back, they end up with a license.
+fn Live.review(edit self, at_work: [Int] = []) { @model.review(@due_back(), at_work) }
+
 fn Live.follow(edit self, step: Step) {
   match step {
     :set_up => {
@@ -386,12 +391,12 @@ fn Live.follow(edit self, step: Step) {
         if @is_set_up and period.start == @model.today { @model.start_period(period) }
       }
 
-      @model.review(@model.due_back(@model.today, known_on: @model.today))
+      @review()
     }
     :hand_over(library, since, people) => {
       @model.world.libraries[library].retain(it => it.0 < since)
       @model.world.libraries[library].push((since, people))
-      @model.review()
+      @review()
     }
     :load(through, rows) => @load(through, rows)
     :join(person) => {
@@ -404,15 +409,14 @@ fn Live.follow(edit self, step: Step) {
     :hand_back(person) => @model.hand_back(person)
     :change_policy(policy) => {
       @model.world.policy = policy
-      @model.review()
+      @review()
     }
     :power_cut => {}
     :record_absence(person, known_on, absence) => {
+      were_due = @due_back()
       @model.world.absences[person].retain(it => it.0 < known_on)
       @model.world.absences[person].push((known_on, absence))
-      @model.review(
-        @model.due_back(@model.today, known_on: @model.today).filter(it => it == person)
-      )
+      @model.review(were_due + @due_back())
     }
   }
 
@@ -442,7 +446,7 @@ fn Live.load(edit self, through: Int, rows: [Row]) {
     if @model.is_editor[person] { @model.ask(person) }
   }
 
-  @model.review(at_work: at_work)
+  @review(at_work)
   for person in at_work { @model.ask(person) }
 }
 

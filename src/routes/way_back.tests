@@ -196,6 +196,17 @@ test "someone who hands back on their day back is restored if the policy is appl
   })
 }
 
+test "someone who hands back on their day back is restored if their leave is then extended" {
+  with_server(() => {
+    set_up()
+    away("ana", "03-02", "03-04")
+    pass_until("03-04")
+    hands_back(with_key("ana"))
+    away("ana", "03-02", "04-12")
+    expect feed()[1..] == ["03-04 restored ana reused", "03-04 notice_given ana 03-11"]
+  })
+}
+
 test "a library's only editor who isn't away can hand back, and it then gets a maintainer back" {
   with_server(() => {
     set_up()
