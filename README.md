@@ -107,74 +107,73 @@ changes. On a billing date, free licenses are given up as far as the contract al
 
 ## What's checked
 
-The numbers are those of the rules in NOTES.md. The proofs take the store's tables on trust, and say
-nothing of a call that panics.
+The numbers are those of the rules in NOTES.md. All of the proofs have these limits:
+- They trust the store's tables, assume that the stored activity was written by this service, and say
+  nothing of a call that panics.
+- Reading a request and writing its reply are only tested. So is telling who is calling, which includes
+  whose key it is and refusing a leaver's.
+- Some rules hold once the policy has been applied. That it's applied at the right times is only tested.
 
 **Proved for every route and the nightly job,** and checked again on every saved change:
-- (1) No downgrade takes the last editor among a stored library's current maintainers. No change
-  leaves a library with maintainers and no editor, unless it was already stored that way.
-- (2) Above the minimum, no license is added while one is left free. There are never more editors
-  than licenses. Keeping that minimum in step with the contract is only tested.
-- (3) A notice runs from the day it's given, for at least as long as the policy says. Nobody is
+- (1) No downgrade or hand-back takes a library's last editor. No change leaves a library with
+  maintainers and no editor, unless it was already stored that way.
+- (2) Above the contract's minimum, no license is added while one is left free. There are never more
+  editors than licenses. Keeping that minimum in step with the contract is only tested.
+- (3) A notice runs from the day it's given, for at least as long as the policy then says. Nobody is
   downgraded without one, before it has run out, before the activity of all its days is loaded, or
-  if a stored edit of theirs from that day on is known. That last part assumes that the stored
-  activity was written by this service. The one exception is a change that's made for a person's own
-  key, hands their license back and changes nobody else's. Telling whose key it is is only tested.
+  if they're known to have edited on or after its first day. The one exception is a person who hands
+  back their own license with their own key.
 - The number of licenses paid for falls only on a billing date whose terms allow it. The exception is
   a correction: a changed contract can lower the minimum on a day that it and the old one both cover.
 - No event in the feed is changed or removed.
 
 A service that did nothing would keep those rules too. That notices are given, downgrades made,
-licenses given up and events published is only tested.
+licenses given up and events published is only tested. Nothing proves that a notice isn't too long,
+and REVIEWS.md has a case in which it is.
 
 **Proved of the code that decides:**
-- (1) Once the policy has been applied, every library has an editor, if any of its maintainers has
-  joined. A replay's review on each day is given every stored library, with that day's maintainers.
-  It leaves one to wait only for a maintainer who joins that day, and who ends the day as an editor.
-  Setting a library changes only the days from `since` on. When the live service applies the policy,
-  and that a replay has added everyone who joined earlier, are only tested.
-- (1) Once the live service has applied the policy, a library with a maintainer who isn't away has an
-  editor who isn't away. That assumes that the stored activity was written by this service. A replay's
-  review keeps the same rule by what it's told, again unless a maintainer joins that day.
+- (1) Once the policy has been applied, every library with maintainers has an editor, and one with a
+  maintainer who isn't away has an editor who isn't away.
+- (1) A replay keeps that rule each day, by that day's maintainers, except that a library may wait for
+  one who joins that day as an editor. That a replay has added everyone who joined earlier is only
+  tested. Setting a library's maintainers changes only the days from `since` on.
 - (2) Live or in a replay, a person who is added or restored gets a newly bought license if and only
   if none is free.
-- (3) A replay's review keeps the rules on notices above, by the activity that it's given. A load
-  loses no edit, and leaves whoever it's told edited today as an editor with no notice, unless they had
-  handed back that day.
-- (3) Handing back makes an editor a viewer and frees their license, unless they're a stored library's
-  only editor. It isn't recorded as a request. For that editor, or a viewer, it changes nothing.
-- (4) Asking refuses nobody who has been added, and leaves them an editor with no notice. It can still
-  fail to be saved.
-- (5) A load stores each edit as known on the day that NOTES.md says, which for history is an
-  assumption. Only an earlier `known_on` moves a stored edit. After the day of the feed's first
-  notice, a load without `known_on` doesn't change which edits were known on any earlier day. Those
-  two assume that the stored activity was written by this service.
-- (5) A replay's review is given only stored edits that were known by its day, and counting
-  lockouts changes nothing for anyone who is an editor. A replay takes a day's activity as complete
-  only if a load had said so by then, or the day is from before the first load. Finding the first
-  and the latest load is only tested, and so is giving a replay all that was known.
-- (5) A replay's review is given each absence just as it was on record that day, and the returns that
-  are in that day's record or the previous day's. A return from before its first day counts only if it
-  was on record in the same way. Recording or cancelling changes nothing from before its `known_on`,
-  and nobody else's record.
+- (3) A replay keeps the rules on notices above, by the activity that it's given.
+- (3) A load loses no edit. Whoever edited today ends it as an editor with no notice, unless they had
+  handed back that day. Picking those people out of the file is only tested.
+- (3) Handing back makes an editor a viewer and frees their license, and doesn't count as asking for
+  one. For a library's only editor, or someone who is already a viewer, it changes nothing.
+- (4) Asking for a license leaves anyone who has been added an editor with no notice. The request can
+  still fail to be saved, and the team has to make it for a leaver.
+- (5) A load stores each edit as known on the day that NOTES.md says. For history, that's the day after
+  the edit, whenever the team really learned of it. Only an earlier `known_on` moves a stored edit.
+  After the day of the first notice, a load without `known_on` doesn't change which edits were known
+  on any earlier day.
+- (5) Each day, a replay goes only by stored edits that were known by then, and counting lockouts
+  changes nothing for anyone who is an editor. That it's given all of those edits is only tested.
+- (5) A replay takes a day's activity as complete only if a load had said so by then. The exception is
+  the days before the first load, which count as complete whatever its `through` says. Finding the
+  first and the latest load is only tested.
+- (5) Each day, a replay goes by absences as they were on record then. A return from leave counts only
+  if it was on record on its day or the day before. Recording or cancelling an absence changes nothing
+  from before its `known_on`, and nobody else's record.
 - (6) Each bill is the exact price of its license-days, to the nearest cent, at the terms in force as
   its period starts. A cost is the sum of its bills, and a saving is the difference of two costs.
-  Counting each day's licenses and writing the JSON are only tested.
+  Counting each day's licenses, and replaying the right policy for each cost, are only tested.
 - (7) Only the team may call a route, apart from `GET /me`, `POST` and `DELETE /me/license` and
-  `GET /healthz`. Asking or handing back changes nobody else's license or notice. Given their own seat
-  and absence, and whether they're a library's only editor, what a person is shown of themselves on a
-  day depends on nobody else's edits, except for the date of the earliest. Telling who is calling,
-  which includes refusing a leaver's key, is only tested.
-- (8) Once the live service has applied the policy, everyone whose record has them back today holds a
-  license. So does someone whose record is replaced on that day, and so do those who return in a
-  replay's review. A return that the service was down for is only tested.
-- (9) Someone who has handed back stays a viewer through any load or review, while no edit of theirs
-  from a later day has been loaded, they aren't due back from leave, and each of their libraries has an
-  editor who isn't away. That assumes that the stored activity was written by this service. Picking
-  out a file's edits of today, and that a later edit does bring the license back, are only tested.
-
-Those proofs start from values that have been read. Getting them out of a request, such as a file's
-rows and `known_on`, a library's `since` or an absence's dates, is only tested.
+  `GET /healthz`. Asking or handing back changes only one person's license and notice. That `GET /me`
+  and `POST /me/license` pick the caller's own record is only tested.
+- (7) Other people's edits can change whether a person holds a license, has a notice or is a library's
+  only editor. Beyond that, the person's rhythm and idle days depend on them only through the earliest
+  edit's date.
+- (8) Once the policy has been applied, live or in a replay, everyone who is due back that day holds a
+  license, even if their absence is replaced that day. A return that the service was down for is only tested.
+- (9) Someone who has handed back stays a viewer whenever activity is loaded or the policy is applied,
+  as long as no edit of theirs from a later day has been loaded, they aren't due back from leave, and
+  each of their libraries has an editor who isn't away. That's less than rule 9 says: an edit from the
+  day of handing back, or earlier, can end their absence, and a library can then get them back. That a
+  later edit does bring the license back is only tested.
 
 **Only checked on every saved change:** the contract's dates and terms are in order, and there are at
 most 5,000 people and 500 libraries.
