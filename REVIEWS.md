@@ -67,3 +67,61 @@ they're silent.
 10. **Should a `known_on` in the wrong place be refused, as a misspelled one is?** `PUT` takes an absence's
     `known_on` in the body. Sent the same way to `DELETE /people/ana/absence`, it's ignored, with 204,
     and replays go on counting the mistaken absence. It also gets 200 beside `through` in a load's query.
+
+## 2027-01-09, a second review, at 7d7b711
+
+No new bug was found, and the program wasn't changed. The bug and the ten questions above are still open.
+
+**Tried on the built program:** data from four earlier releases (8a31c5f, a757b15, dbefcf1 and 6b16aed),
+each after a clean stop and after a kill. It all opened, with the same people, keys, feed and replays.
+A kill during a large load kept all of it or none. Also tried were idempotency keys that are repeated or
+shared, more kinds of broken CSV, an upload cut short, the calendar's ends, and policies with the widest
+windows. With 5,000 people and ten years of edits (13 million), a daily load took 0.06 s and the hardest
+replay 17 s, and six replays at once held up no request for a license.
+**Tried on the simulated clock and disk:** a full disk over a day back and a billing date, a clock that
+jumps ahead and back, loads that catch up, and corrections to libraries and `editor_since`.
+Restoring a backup wasn't tried.
+
+### More for the owner to decide
+
+Each of these was seen, and could hurt a user. README.md or NOTES.md allows 11 to 17, and they're silent
+on the rest. The cases start as those above do.
+
+11. **Should recording a library's past erase its present?** Ana's one edit is on 2026-10-05, and she has
+    been the only maintainer of icons since 02-01. To fill in its history, the team records bia as its
+    maintainer since 2026-10-01. That gets 204 and makes bia the maintainer today, and ana, who really
+    is its only editor, is downgraded on 03-08. Question 1 is the same for absences.
+12. **Should a replay warn that a library has no history?** No policy is in force. Ana edited on
+    2026-10-05, and bia on that day, 2026-11-20 and 01-10. Ana has always been icons' only maintainer,
+    but it's loaded without `since`. A replay of `stopped` downgrades her on 2026-12-12 and saves
+    177.00. With `since` 2026-10-01, it saves 0.00.
+13. **Should `known_on` make late history complete?** No policy is in force, and the only load on 03-01
+    is a trial with no rows. On 06-30 all the history is loaded, each edit with the next day as its
+    `known_on`: both on 2026-10-05, 2026-11-20 and 01-10, and bia on 03-05, 04-25 and 06-15. A replay of
+    `stopped` saves 0.00, with no warning. Without the trial it saves 267.04, and nothing takes a load back.
+14. **Should an `editor_since` that's too early be correctable?** No policy is in force, and ana and bia
+    edited on 2026-10-05, 2026-11-20 and 01-10. Caio joined on 02-15 and edited on 02-16, but is added
+    with 2026-02-15. Adding him again with the right date gets 204 and changes nothing. A replay of
+    `stopped` then shows 138.00 saved and a lockout, and `no_reclaiming` costs 1,341.00, not 936.00.
+15. **Should a holiday buy a license for someone who had stopped?** Ana's one edit is on 2026-10-05, and
+    her license is given up on 04-01. She's recorded as away from 04-05 and back on 04-07. One is then
+    bought for her, and she holds it unused until 06-14.
+16. **Should the team's loads use up a full disk's reserve?** NOTES.md says that it's kept for those who
+    ask for a license, and refuses a hand-back for that reason. With 300 more people, 16 daily loads
+    were accepted on a full disk, and then the first request for a license got 507. The nightly job
+    can't use the reserve, so a disk that's full for all of 04-01 gives up no license, as in question 8.
+    `/healthz` says 200 on a full disk.
+17. **Should a late downgrade wait for the activity to catch up?** Ana's notice is due on 03-08, and
+    nothing is loaded until 03-20. A file with `through=2027-03-10` then downgrades her, though she
+    edited on 03-15. The next file restores her.
+18. **Should one load under a wrong clock be undoable?** The machine's clock is a year ahead for one
+    load, and is then put right. `activity_through` stays at 2028-02-28, so downgrades no longer wait
+    for loads: ana, on leave from 03-03, is downgraded on 03-10 with nothing loaded since 03-01. On
+    04-02, a replay with no dates bills through 06-30, and has downgrades in May.
+19. **Should a file that has lost its line ends be refused?** `curl -d @file`, in place of
+    `--data-binary`, strips them. A short file with the columns `person,date,file` then reads as one
+    header. It gets 200 with `rows` 0, and vouches for every day through yesterday. On the built program,
+    two people whose edits of that week were in the file then got notice.
+20. **Should a person's key be able to grow the feed without limit?** On the built program, one key that
+    handed back and asked in turn added 178,908 events in 20 s. None is ever removed, and the team has
+    to read through them all to reach the next decision.
