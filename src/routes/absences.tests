@@ -55,6 +55,88 @@ test "an absence with a bad date or a misspelled name is refused, and changes no
   })
 }
 
+fn expect_other_absence(reply: Reply) {
+  expect reply.status() == 409 and reply.text_at("error") == "other_absence"
+}
+
+fn try_last_december() -> Reply {
+  try_recording("ana", "2026-12-01", "2026-12-20", known_on: "2026-11-20")
+}
+
+test "recording a leaver's holiday is refused until their leaving is cancelled" {
+  with_server(() => {
+    set_up()
+    ana = with_key("ana")
+    away("ana", "03-03")
+    pass_until("03-15")
+    (events_before, replay_before) = (feed(), try_policy(stopped).body)
+    expect_other_absence(try_last_december())
+    expect_other_absence(try_recording("ana", "06-01", "06-20"))
+    expect_other_absence(try_recording("ana", "03-03", "06-20"))
+    expect ana.post("/me/license", "").status() == 401 and anas("role") == `"viewer"`
+    expect anas("absence") == `{"from":"2027-03-03","back_on":null}`
+    expect feed() == events_before and try_policy(stopped).body == replay_before
+
+    away("ana", "03-04")
+    cancel("ana")
+    expect try_last_december().status() == 204
+  })
+}
+
+test "a separate absence is refused until the day back from the one on record" {
+  with_server(() => {
+    set_up()
+    away("ana", "03-03", "04-12")
+    pass_until("03-15")
+    expect_other_absence(try_last_december())
+    expect_other_absence(try_recording("ana", "06-01", "06-20"))
+    expect_other_absence(try_recording("ana", "04-12"))
+    expect_other_absence(try_recording("ana", "03-01", "03-03"))
+    pass_until("04-12")
+    expect feed()[3..] == ["04-12 restored ana bought"]
+
+    expect_other_absence(try_recording("ana", "06-01", "06-20", known_on: "04-11"))
+    away("ana", "06-01", "06-20")
+  })
+}
+
+test "an absence that shares a day with leave replaces it" {
+  (from, back_on) = each(("04-11", none), ("03-03", some("03-15")), ("03-01", some("03-04")))
+  with_server(() => {
+    set_up()
+    away("ana", "03-03", "04-12")
+    pass_until("03-15")
+    away("ana", from, back_on)
+    expect anas("absence.from") == "\"{in_full(from)}\""
+    expect feed()[2..].join("") == if back_on == "03-15" { "03-15 restored ana reused" } else { "" }
+  })
+}
+
+test "a bad date is reported before another absence" {
+  with_server(() => {
+    set_up()
+    away("ana", "03-03")
+    expect try_recording("ana", "06-01", "06-01").text_at("error") == "bad_dates"
+    expect try_recording("ana", "2026-10-01", "2026-10-09").text_at("error") == "not_yet_editor"
+    expect try_recording("ana", "06-01", "06-20", known_on: "03-02").text_at("error") == "future"
+  })
+}
+
+test "when two separate absences are recorded at once, whatever fails, at most one is accepted" {
+  set_time_limit(120s)
+  with_server(() => {
+    set_up()
+    leaves = [("04-01", "04-12"), ("06-01", "06-20")]
+    replies =
+      simulate(() => tasks.map_index(2, i => try_recording("ana", leaves[i].0, leaves[i].1)))
+    for i, reply in replies {
+      if reply.end is :status(204) { expect anas("absence.from") == "\"{in_full(leaves[i].0)}\"" }
+    }
+
+    expect leaves.map(it => try_recording("ana", it.0, it.1).status()).sorted() == [204, 409]
+  })
+}
+
 test "someone is away from their first day through the day before they're back" {
   with_server(() => {
     set_up(policy: none)
