@@ -158,6 +158,10 @@ pub State is saved_state.Stored {
     )
     proved require kept_terms
 
+    kept_absences =
+      tx.keeps_rule("one absence doesn't erase another", erases_no_absence(before, after, today))
+    proved require kept_absences
+
     stayed_away = is_own_choice or spares_the_active(before, after, today)
     tx.guard_rule("only someone who stayed away is downgraded", stayed_away)
     if not tx.skips_proof {
@@ -263,6 +267,18 @@ pub spec fn State.hand_back_stands(self, person: PersonId, today: Day) -> Bool {
 
 pub spec fn State.stored_absence(self, person: PersonId) -> Absence? {
   @absences.row(person)?.versions.last()?.absence
+}
+
+// Unless it's cancelled, a leaver stays one, and leave that's still to end gives way only to other
+// dates for the same absence.
+fn erases_no_absence(before: State, after: State, today: Day) -> Bool {
+  after.absences.all_changes(before.absences, (_, old_row, new_row) => {
+    was = old_row?.versions.last()?.absence else return true
+    now = new_row?.versions.last()?.absence else return true
+    back_on = was.back_on else return now.back_on is none
+    first_shared = max(was.from, now.from)
+    back_on <= today or (was.covers(first_shared) and now.covers(first_shared))
+  })
 }
 
 pub fn reuses_first(before: State, after: State) -> Bool {

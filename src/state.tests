@@ -1,5 +1,6 @@
 // These tests break the rules in `State.rules` on purpose. The routes never do, so nothing else
 // would notice if a rule were weakened.
+import ./absence { Version }
 import ./activity { Report }
 import ./contract { Terms }
 import ./pool { Notice }
@@ -162,6 +163,34 @@ test "between billing dates, only a corrected contract can lower the minimum" {
       state.contract = loaded
       state.pool.set_minimum(4)
     }) == if is_allowed { none } else { some(rule) }
+  }
+}
+
+fn store_absence(edit state: State, absence: Absence?) {
+  state.absences.put("ana", Record { versions: [Version { known_on: 0, absence }] })
+}
+
+test "a leaving, or a day back that's still to come, can't be lost to another absence" {
+  (leaving, leave) = (Absence { from: 1 }, Absence { from: 1, back_on: 5 })
+  changes: List<(Absence, Absence?, Int, Bool)> = [
+    (leaving, none, 4, true),
+    (leaving, Absence { from: 9 }, 4, true),
+    (leaving, leave, 9, false),
+    (leave, none, 4, true),
+    (leave, Absence { from: 4 }, 4, true),
+    (leave, Absence { from: 5 }, 4, false),
+    (leave, Absence { from: 0, back_on: 1 }, 4, false),
+    (leave, Absence { from: 5 }, 5, true),
+  ]
+
+  for (stored, new, today, is_allowed) in changes {
+    var before = State {}, tx = saved_state.fake_tx("team", Moment.epoch() + 24h * today + 3h)
+    store_absence(edit before, stored)
+    var after = copy before
+    store_absence(edit after, new)
+    saved_state.run_rules(before, after, edit tx)
+    expect tx.broken_rule.map(rule => "{rule.text()}")
+      == if is_allowed { none } else { some("one absence doesn't erase another") }
   }
 }
 

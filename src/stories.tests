@@ -7,7 +7,7 @@ import server/scenarios { power_loss, start, wait }
 import ./absence { Absence }
 import ./contract { Contract, Money, Terms }
 import ./known { Edit }
-import ./model { Model, World, day_count, draw_absence, names, world_of }
+import ./model { Model, World, day_count, draw_absence, is_in_the_way, names, world_of }
 import ./policy { Policy }
 import ./pool { PersonId }
 import ./steps {
@@ -190,8 +190,17 @@ fn untidy_story(seed: u64) -> Story {
     for person in joined {
       is_due_back = standing[person]?.back_on is some(back_on) and back_on == today
       if has_absences and rng.below(if is_due_back { 3 } else { 15 }) == 0 {
-        standing[person] = draw_absence(edit rng, world.since[person], today, standing[person])
-        steps.push(:record_absence(person, today - rng.below(2) * rng.below(12), standing[person]))
+        absence = draw_absence(edit rng, world.since[person], today, standing[person])
+        known_on = today - rng.below(2) * rng.below(12)
+        steps.push(:record_absence(person, known_on, absence))
+        if is_in_the_way(standing[person], absence, known_on) {
+          // That's refused. The team gives up, or cancels and tries again.
+          if rng.below(3) == 0 { continue }
+          steps.push(:record_absence(person, known_on, none))
+          steps.push(:record_absence(person, known_on, absence))
+        }
+
+        standing[person] = absence
       }
     }
 
@@ -238,7 +247,7 @@ fn is_viewer(person: Int) -> Bool {
   people().any(it => it.id == names[person] and it.role == "viewer")
 }
 
-fn Story.play(self, step: Step) {
+fn Story.play(self, step: Step, is_refused: Bool = false) {
   match step {
     :set_up => {
       expect team().put("/contract", json.encode(@contract)).status() == 204
@@ -282,7 +291,7 @@ fn Story.play(self, step: Step) {
         team().delete("{path}?known_on={date(known_on)}")
       }
 
-      expect reply.status() == 204
+      expect reply.status() == if is_refused { 409 } else { 204 }
     }
   }
 }
@@ -377,7 +386,13 @@ fn Live.due_back(self) -> List<Int> { @model.due_back(@model.today, known_on: @m
 // Whenever the policy is applied on someone's day back, they end up with a license.
 fn Live.review(edit self, at_work: [Int] = []) { @model.review(@due_back(), at_work) }
 
+fn Live.refuses(self, step: Step) -> Bool {
+  :record_absence(person, known_on, absence) = step else return false
+  is_in_the_way(@model.absence(person, @model.today), absence, known_on)
+}
+
 fn Live.follow(edit self, step: Step) {
+  if @refuses(step) { return }
   match step {
     :set_up => {
       @is_set_up = true
@@ -485,7 +500,7 @@ test "the live service agrees with the plain model every day" (seed: u64) with s
     var live = Live(story)
     for steps in story.days {
       for step in steps {
-        story.play(step)
+        story.play(step, live.refuses(step))
         live.follow(step)
       }
 
@@ -528,7 +543,7 @@ test "a replay of what the team sent agrees with the plain model" (seed: u64, po
   with_server(() => {
     var live = Live(story)
     for step in story.days.flat_map(steps => copy steps) {
-      story.play(step)
+      story.play(step, live.refuses(step))
       live.follow(step)
     }
 
