@@ -25,6 +25,9 @@
 8. Once the policy has been applied on the day that someone is due back, they hold a license, without
    having to ask.
 9. An edit from the day of handing back, or earlier, never undoes it.
+10. Recording leave never undoes a leaving, or loses the day back from a separate absence that's still
+    to end.
+11. A refused call changes nothing.
 
 ## Other rules
 - Days are Brasília's (UTC−3), and all amounts are in the contract's one currency.
@@ -85,6 +88,9 @@
 ### Absences
 - A person has one absence on record. Recording or cancelling one replaces what was recorded from its
   `known_on` on. `from` has to be after `editor_since`, and `back_on` after `from`.
+- A new absence gets 409 `other_absence` if the one on record is a leaver's and the new one has a
+  `back_on`, or if it's leave whose `back_on` is after the new one's `known_on` and the two share no day.
+  Any 400 or 404 comes first.
 - Cancelling succeeds if there's nothing to cancel, but is refused if its query has no `known_on` and
   isn't empty.
 - Someone is away from `from` through the day before `back_on`, or for good if they're a leaver,

@@ -34,7 +34,7 @@ It doesn't call the design tool or send mail: the team reads its decisions from 
 | `PUT`, `GET /contract` | `billing_dates`, and `terms`. Each set of terms is `from` a billing date, with a `price` for one license for one period, and optionally `minimum_licenses` and `reduces_only_at_renewal`. New terms are a renewal |
 | `POST /people` | Adds editors. `editor_since` defaults to today |
 | `GET /people` | Each person's role, rhythm, idle days, `downgrade_on` date, `absence` and `is_away` |
-| `PUT /people/:id/absence` | Records leave `from` its first day until they're `back_on`, or without `back_on`, a leaver. It replaces the one on record, from today or from `known_on` |
+| `PUT /people/:id/absence` | Records leave `from` its first day until they're `back_on`, or without `back_on`, a leaver. It replaces the one on record, from today or from `known_on`, or gets 409 `other_absence` if that would erase a separate one |
 | `DELETE /people/:id/absence?known_on=DATE` | Cancels it, from today or from `known_on` |
 | `PUT /libraries/:name`, `GET /libraries` | A shared library's `maintainers`, `since` a date or from today. Those who hold a license are its editors. If no editor is there to look after it, the least idle maintainer who isn't away gets theirs back. `needs_cover` says that all of them are away |
 | `POST /activity?through=DATE` | CSV with the columns `person`, `date` and optionally `known_on`. `through` says that all activity up to that day has now been loaded, and defaults to yesterday. If you send several files, give all but the last an old date |
@@ -76,6 +76,14 @@ policy, even in a replay's `no_reclaiming`, and their key stops working. NOTES.m
 
 - Give a past absence its `known_on`, or replays go by it only from today. To take a mistaken one out
   of replays, cancel it with the `known_on` that it had.
+- A person has one absence on record. So a leaver can't be given leave, and leave that hasn't ended
+  by the new `known_on` gives way only to an absence that shares a day with it. Both get 409
+  `other_absence`. Record someone's next absence once they're back. To replace the one on record,
+  cancel it first.
+- **History goes in oldest first,** each absence with a `known_on` that's no earlier than the day back
+  from the one before. To add an earlier absence, cancel the one on record, record the earlier one, and
+  then record the later one again with its `known_on`. Do that in one sitting, since a leaver's key
+  works in between. A notice that the absence gave starts again.
 - If someone is back early, set `back_on` to today. Cancelling gives no license back.
 - Hand over a library that `needs_cover`. Until then it keeps an editor, even one who has left.
 - Returns, and a library's cover, come at midnight. So they may buy a license that the morning's load
@@ -123,6 +131,9 @@ The numbers are those of the rules in NOTES.md. All of the proofs have these lim
   downgraded without one, before it has run out, before the activity of all its days is loaded, or
   if they're known to have edited on or after its first day. The one exception is a person who hands
   back their own license with their own key.
+- (10) Unless it's cancelled first, a leaver's record never becomes leave, and leave whose day back is
+  still to come is never replaced by an absence that shares no day with it. That a past `known_on`
+  also protects leave that has ended, and that corrections are accepted, is only tested.
 - The number of licenses paid for falls only on a billing date whose terms allow it. The exception is
   a correction: a changed contract can lower the minimum on a day that it and the old one both cover.
 - No event in the feed is changed or removed.

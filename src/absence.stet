@@ -16,6 +16,14 @@ pub fn Absence.covers(self, day: Day) -> Bool {
   @from <= day and if @back_on is some(back_on) { day < back_on } else { true }
 }
 
+// Whether recording `new` in its place would undo a leaving, or lose the day back from separate
+// leave that hadn't ended by `known_on`.
+pub fn Absence.would_be_lost_to(self, new: Absence, known_on: Day) -> Bool {
+  back_on = @back_on else return not new.is_leaving()
+  shares_a_day = @covers(new.from) or new.covers(@from)
+  back_on > known_on and not shares_a_day
+}
+
 // Someone who has asked or edited since their absence began isn't away, whatever its dates say.
 pub fn Absence.keeps_away(self, known: Known, person: PersonId, seat: Seat) -> Bool {
   has_asked = seat.asked_on is some(day) and day >= @from

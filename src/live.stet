@@ -200,7 +200,9 @@ pub fn set_library(edit state: State, name: Str, since: Day, maintainers: Mainta
   }
 }
 
-// Records a person's absence, or with none, cancels it.
+pub data OtherAbsence {}
+
+// Records a person's absence, or with none, cancels it. Fails if that would erase another.
 pub fn set_absence(
   edit state: State,
   person: PersonId,
@@ -208,21 +210,33 @@ pub fn set_absence(
   known_on: Day,
   today: Day,
 ) {
-  claim state.stored_absence(person) == absence
+  claim if succeeds { state.stored_absence(person) == absence } else { identical(state, old state) }
+
+  // Cancelling always works, and so does recording an absence for someone who has none.
+  claim if absence is none or (old state).stored_absence(person) is none { succeeds }
 
   // What was on record before `known_on` stays as it was, and so do other people's records.
   claim state.absences.differs_only_at((old state).absences, person)
-  claim every day: Day {
-    state.absences.row(person)?.as_known_on(day)
-      == if day < known_on { (old state).absences.row(person)?.as_known_on(day) } else { absence }
+  claim if succeeds {
+    every day: Day {
+      state.absences.row(person)?.as_known_on(day)
+        == if day < known_on { (old state).absences.row(person)?.as_known_on(day) } else { absence }
+    }
   }
 
-  claim state.serves_libraries() and state.has_licenses_waiting(today)
-  claim if state.activity.is_valid() { state.looks_after_libraries(today) }
+  claim if succeeds {
+    state.serves_libraries() and state.has_licenses_waiting(today)
+  }
+
+  claim if succeeds and state.activity.is_valid() { state.looks_after_libraries(today) }
 
   // Replacing a record on its day back doesn't undo the return.
-  claim if (old state).stored_absence(person)?.back_on == some(today) {
+  claim if succeeds and (old state).stored_absence(person)?.back_on == some(today) {
     state.pool.is_editor(person)
+  }
+
+  if state.absence_of(person) is some(standing) and absence is some(new) {
+    if standing.would_be_lost_to(new, known_on) { fail OtherAbsence {} }
   }
 
   // Up to now, the old record decides. So a return that's still to be made isn't lost, and a

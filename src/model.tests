@@ -105,9 +105,8 @@ pub fn draw_absence(edit rng: random.Rng, since: Int, today: Int, standing: Abse
 pub fn is_in_the_way(standing: Absence?, new: Absence?, known_on: Int) -> Bool {
   (some(first), some(second)) = (standing, new) else return false
   back_on = first.back_on else return second.back_on is not none
-  back_on > known_on and every day in first.from..back_on {
-    not (second.from <= day < (second.back_on else 1000))
-  }
+  back_on > known_on
+    and every day in first.from..back_on { not (second.from <= day < (second.back_on else 1000)) }
 }
 
 pub fn world_with_absences(seed: u64) -> World {

@@ -51,6 +51,12 @@ fn record(edit state: State, id: PersonId, new: Absence?, known: Date?, now: Mom
   today = day_at(now)
   known_on = known?.day_number() else today
   error.check(known_on <= today, "known_on is in the future.", code: "future")
-  live.set_absence(edit state, id, new, known_on, today)
+  live.set_absence(edit state, id, new, known_on, today) catch live.OtherAbsence(_) {
+    fail error.conflict(
+      "This would erase the absence on record. Cancel that first, or record a later one once they're back. History goes in oldest first, so after adding an earlier one, record the cancelled one again.",
+      code: "other_absence",
+    )
+  }
+
   http.empty(204)
 }

@@ -57,6 +57,7 @@ test "an absence with a bad date or a misspelled name is refused, and changes no
 
 fn expect_other_absence(reply: Reply) {
   expect reply.status() == 409 and reply.text_at("error") == "other_absence"
+  expect reply.text_at("message").contains("oldest first")
 }
 
 fn try_last_december() -> Reply {
@@ -109,6 +110,17 @@ test "an absence that shares a day with leave replaces it" {
     away("ana", from, back_on)
     expect anas("absence.from") == "\"{in_full(from)}\""
     expect feed()[2..].join("") == if back_on == "03-15" { "03-15 restored ana reused" } else { "" }
+  })
+}
+
+test "an earlier absence goes in once the one on record is cancelled, and a replay has both" {
+  with_server(() => {
+    set_up(edits: "bia,2027-02-26\n")
+    away("ana", "02-01", known_on: "01-20")
+    cancel("ana")
+    expect try_last_december().status() == 204
+    away("ana", "02-01", known_on: "01-20")
+    expect replayed().0 == `["2026-12-08","2027-02-08"]`
   })
 }
 
