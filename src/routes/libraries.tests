@@ -1,0 +1,81 @@
+// Scenes about recording a library's past. Each starts on 2027-03-01, and a date with no year is in
+// 2027.
+import server/scenarios { Reply }
+import /src/steps { set_policy, team, try_policy, with_server }
+import ./steps_by_date { anas, feed, in_full, pass_until, set_up, stopped }
+
+with scenarios
+
+fn hand_over(people: [Text], since: Str) -> Reply {
+  steps.set_library("icons", people, in_full(since))
+}
+
+// Ana has stopped, but has been the only maintainer of icons since February 1.
+fn set_up_icons() {
+  set_up(policy: none, edits: "ana,2026-10-05\nbia,2027-02-26\n")
+  expect hand_over(["ana"], "02-01").status() == 204
+  set_policy(stopped)
+}
+
+fn expect_later_handover(reply: Reply) {
+  expect reply.status() == 409 and reply.text_at("error") == "later_handover"
+  expect reply.text_at("message").contains("oldest first")
+}
+
+fn maintainers() -> Text { team().get("/libraries").json_at("libraries.0.maintainers") }
+
+test "other maintainers can't be backdated to before a library's latest handover" {
+  with_server(() => {
+    set_up_icons()
+    before = try_policy(stopped).body
+    expect_later_handover(hand_over(["bia"], "2026-10-01"))
+    expect_later_handover(hand_over(["ana", "bia"], "01-31"))
+    expect_later_handover(hand_over([], "01-31"))
+    expect try_policy(stopped).body == before
+    pass_until("03-09")
+    expect maintainers() == `["ana"]` and anas("role") == `"editor"` and feed() == []
+  })
+}
+
+test "a retired library can't be given maintainers from before it was retired" {
+  with_server(() => {
+    set_up_icons()
+    expect hand_over([], "02-10").status() == 204
+    expect_later_handover(hand_over(["ana"], "02-09"))
+  })
+}
+
+test "the latest handover can be corrected from its own day" {
+  with_server(() => {
+    set_up_icons()
+    expect hand_over(["bia"], "02-01").status() == 204
+    expect feed() == ["03-01 notice_given ana 03-08"]
+    expect hand_over(["bia"], "2026-10-01").status() == 204
+  })
+}
+
+test "the same people can be backdated, in any order" {
+  with_server(() => {
+    set_up_icons()
+    expect hand_over(["ana", "bia"], "02-10").status() == 204
+    expect hand_over(["bia", "ana", "bia"], "2026-10-01").status() == 204
+  })
+}
+
+test "a library's history goes in oldest first, once today's maintainers are backdated" {
+  with_server(() => {
+    set_up_icons()
+    expect hand_over(["ana"], "2026-10-01").status() == 204
+    expect hand_over(["bia"], "2026-10-01").status() == 204
+    expect hand_over(["ana"], "02-01").status() == 204
+    expect maintainers() == `["ana"]` and anas("downgrade_on") == "null"
+    expect try_policy(stopped).json_at("people.0.downgraded_on") == `["2026-12-12"]`
+  })
+}
+
+test "an unknown maintainer is reported before a later handover" {
+  with_server(() => {
+    set_up_icons()
+    expect hand_over(["zeca"], "2026-10-01").text_at("error") == "unknown_person"
+  })
+}
