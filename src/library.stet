@@ -13,6 +13,11 @@ pub fn Library.set(edit self, since: Day, take maintainers: Maintainers) {
       == if day < since { (old self).maintainers_on(day) } else { old maintainers }
   }
 
+  // Recording its past never changes its present.
+  claim if (old @versions).last() is some(latest) and since < latest.since {
+    @maintainers() == latest.maintainers
+  }
+
   @versions.retain(version => version.since < since)
   if @versions.last()?.maintainers != some(maintainers) {
     @versions.push(Version { since, maintainers })

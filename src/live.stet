@@ -182,6 +182,11 @@ pub fn set_library(edit state: State, name: Str, since: Day, maintainers: Mainta
     strands_no_library(old state, state)
   }
 
+  // Backdating to before the stored library's latest handover doesn't change today's maintainers.
+  claim if (old state).libraries.row(name)?.versions.last() is some(latest) and since < latest.since {
+    state.libraries.row(name)?.versions.last()?.maintainers == some(latest.maintainers)
+  }
+
   var library = state.libraries.get(name) else Library {}
   library.set(since, maintainers)
   spec current = library.maintainers()

@@ -256,7 +256,8 @@ fn Story.play(self, step: Step, is_refused: Bool = false) {
     :midnight => wait(24h, jumps: 2)
     :hand_over(library, since, people) => {
       maintainers: List<Text> = people.map(it => "{names[it]}")
-      expect set_library("library-{library}", maintainers, "{date(since)}").status() == 204
+      reply = set_library("library-{library}", maintainers, "{date(since)}")
+      expect reply.status() == if is_refused { 409 } else { 204 }
     }
     :load(through, rows) => {
       var file = "person,date,known_on\n"
@@ -387,8 +388,20 @@ fn Live.due_back(self) -> List<Int> { @model.due_back(@model.today, known_on: @m
 fn Live.review(edit self, at_work: [Int] = []) { @model.review(@due_back(), at_work) }
 
 fn Live.refuses(self, step: Step) -> Bool {
-  :record_absence(person, known_on, absence) = step else return false
-  is_in_the_way(@model.absence(person, @model.today), absence, known_on)
+  match step {
+    :record_absence(person, known_on, absence) => {
+      is_in_the_way(@model.absence(person, @model.today), absence, known_on)
+    }
+    :hand_over(library, since, people) => {
+      // Other people can't be backdated to a day that today's maintainers aren't on record for.
+      handovers = @model.world.libraries[library]
+      current = Set.of(handovers.last()?.1 else return false)
+      Set.of(people) != current and any day in since..@model.today {
+        handovers.last_where(it => it.0 <= day).map(it => Set.of(it.1)) != some(current)
+      }
+    }
+    else => false
+  }
 }
 
 fn Live.follow(edit self, step: Step) {
