@@ -27,7 +27,8 @@
 9. An edit from the day of handing back, or earlier, never undoes it.
 10. Recording leave never undoes a leaving, or loses the day back from a separate absence that's still
     to end.
-11. A refused call changes nothing.
+11. Backdating a library's maintainers to before its latest handover never changes today's.
+12. A refused call changes nothing.
 
 ## Other rules
 - Days are Brasília's (UTC−3), and all amounts are in the contract's one currency.
@@ -69,7 +70,9 @@
 - A library's name can't have a slash.
 - People and libraries aren't deleted. For a leaver, record an absence and hand over their libraries.
   For a retired library, set no maintainers.
-- Setting a library's maintainers `since` a date replaces what was recorded from that date on.
+- Setting a library's maintainers `since` a date replaces what was recorded from that date on. It gets
+  409 `later_handover` if that's before the day from which today's maintainers are on record, even if
+  there are none, and the new ones aren't the same people. Any 400 or 404 comes first.
 - The minimum outlasts the contract: while none covers the day, what's paid for stays as it was.
 - If a contract and the one that it replaces both cover today, it corrects the minimum at once.
 - A contract that's loaded on one of its billing dates gives up free licenses then, if midnight didn't.

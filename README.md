@@ -36,7 +36,7 @@ It doesn't call the design tool or send mail: the team reads its decisions from 
 | `GET /people` | Each person's role, rhythm, idle days, `downgrade_on` date, `absence` and `is_away` |
 | `PUT /people/:id/absence` | Records leave `from` its first day until they're `back_on`, or without `back_on`, a leaver. It replaces the one on record, from today or from `known_on`, or gets 409 `other_absence` if that would erase a separate one |
 | `DELETE /people/:id/absence?known_on=DATE` | Cancels it, from today or from `known_on` |
-| `PUT /libraries/:name`, `GET /libraries` | A shared library's `maintainers`, `since` a date or from today. Those who hold a license are its editors. If no editor is there to look after it, the least idle maintainer who isn't away gets theirs back. `needs_cover` says that all of them are away |
+| `PUT /libraries/:name`, `GET /libraries` | A shared library's `maintainers`, `since` a date or from today. Those who hold a license are its editors. If no editor is there to look after it, the least idle maintainer who isn't away gets theirs back. `needs_cover` says that all of them are away. Backdating other people to before the latest handover gets 409 `later_handover` |
 | `POST /activity?through=DATE` | CSV with the columns `person`, `date` and optionally `known_on`. `through` says that all activity up to that day has now been loaded, and defaults to yesterday. If you send several files, give all but the last an old date |
 | `PUT`, `GET /policy` | The policy in force. At first it reclaims nobody but leavers |
 | `POST /replays` | Replays a `policy`, optionally `from` and `to` dates, beside the current policy and no reclaiming. It gives each one's bills and lockouts, the savings, and who was affected when. `activity_from` is the date of the earliest loaded edit, or null, and no savings come from the days before it |
@@ -67,6 +67,16 @@ On a full disk, a request for a license that can't be saved may be refused.
   for the next load, which is too late to give up their licenses for the period that follows.
 - Load the day's activity before you hand a library to viewers. Otherwise its editor may be bought a
   license that the load would have freed, which a replay doesn't bill.
+
+## A library's history
+
+**History goes in oldest first.** Maintainers `since` a date replace all that's on record from then on.
+So if today's maintainers are on record from a later day, any others get 409 `later_handover`.
+
+To add earlier maintainers, first backdate today's to the earliest date, which is always allowed. Then
+record each handover in order, ending with today's. Each call applies the policy, so it can give a
+notice that the last call withdraws, or give an earlier maintainer a license back. Do it in one sitting,
+and before a policy is in force if you can.
 
 ## Leave and leavers
 
@@ -185,6 +195,9 @@ and REVIEWS.md has a case in which it is.
   each of their libraries has an editor who isn't away. That's less than rule 9 says: an edit from the
   day of handing back, or earlier, can end their absence, and a library can then get them back. That a
   later edit does bring the license back is only tested.
+- (11) Backdating a library's maintainers to before its latest handover doesn't change today's.
+- (12) An absence or a handover that's refused with 409 changes nothing. For other refusals, that's
+  only tested.
 
 **Only checked on every saved change:** the contract's dates and terms are in order, and there are at
 most 5,000 people and 500 libraries.

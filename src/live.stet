@@ -176,14 +176,19 @@ proof fn sees_who_is_away(state: State, facts: Facts, today: Day) {
 }
 
 pub fn set_library(edit state: State, name: Str, since: Day, maintainers: Maintainers, today: Day) {
-  claim state.serves_libraries() and state.has_licenses_waiting(today)
-  claim if state.activity.is_valid() { state.looks_after_libraries(today) }
+  claim if fails { identical(state, old state) }
+  claim if succeeds {
+    state.serves_libraries() and state.has_licenses_waiting(today)
+  }
+
+  claim if succeeds and state.activity.is_valid() { state.looks_after_libraries(today) }
   claim if maintainers.all(it => (old state).pool.seats.has(it)) {
     strands_no_library(old state, state)
   }
 
   // Backdating to before the stored library's latest handover doesn't change today's maintainers.
-  claim if (old state).libraries.row(name)?.versions.last() is some(latest) and since < latest.since {
+  claim if (old state).libraries.row(name)?.versions.last() is some(latest)
+      and since < latest.since {
     state.libraries.row(name)?.versions.last()?.maintainers == some(latest.maintainers)
   }
 

@@ -5,6 +5,7 @@ import time { Date }
 import server/http { Request, Response, Staff }
 import server/verbs { Verbs }
 import /src/calendar { day_at }
+import /src/library { LaterHandover }
 import /src/live
 import /src/pool { PersonId }
 import /src/state { database }
@@ -30,7 +31,14 @@ fn set_library(caller: Staff<Text>, request: Request, name: Name, new: NewVersio
       error.check(is_known, "maintainers[{index}] hasn't been added.", code: "unknown_person")
     }
 
-    live.set_library(edit state, name, since, Set.of(new.maintainers), today)
+    maintainers = Set.of(new.maintainers)
+    live.set_library(edit state, name, since, maintainers, today) catch LaterHandover(_) {
+      fail error.conflict(
+        "Today's maintainers are on record from a later day. History goes in oldest first, so backdate them to this day, and then record each handover in order, ending with theirs.",
+        code: "later_handover",
+      )
+    }
+
     http.empty(204)
   })
 }
