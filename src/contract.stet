@@ -48,10 +48,16 @@ fn is_rising(dates: [Date]) -> Bool {
   every i in 1..dates.size { dates[i - 1] < dates[i] }
 }
 
+pub spec fn are_in_order(periods: [Period]) -> Bool {
+  every i in 0..periods.size {
+    every j in 0..i { periods[j].end <= periods[i].start }
+  }
+}
+
 // Returns the billing periods in order, with no gaps between them.
 pub fn Contract.periods(self) -> List<Period> {
   require @fault() is none
-  claim result.size == @billing_dates.size - 1
+  claim result.size == @billing_dates.size - 1 and are_in_order(result)
   claim every i, period in result {
     period.start == @billing_dates[i].day_number()
       and period.end == @billing_dates[i + 1].day_number()

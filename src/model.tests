@@ -290,9 +290,9 @@ pub fn Model.review(edit self, returning: [Int] = [], at_work: [Int] = []) {
   for person in 0..4 {
     if not @is_editor[person] { continue }
     var due = @today + @world.policy.notice_days
-    while @world.policy.waits_for_billing
-        and @world.periods.any(it => it.start <= due < it.end - 1) {
-      due += 1
+    billing_dates = @world.periods.flat_map(it => [it.start, it.end])
+    if @world.policy.waits_for_billing and billing_dates.any(it => it > due) {
+      while not billing_dates.has(due + 1) { due += 1 }
     }
 
     notice = @notice[person] else (@today, due)

@@ -2,7 +2,7 @@
 import json { Json }
 import ./absence { Absence }
 import ./calendar { Day }
-import ./contract { Period }
+import ./contract { Period, are_in_order }
 import ./known { Edit, Known }
 import ./pool { Notice, PersonId, Seat }
 
@@ -69,6 +69,21 @@ pub fn Policy.reclaims_during(self, absence: Absence, due: Day) -> Bool {
 // Returns the notice to give today. Past the contract's end, there's no billing date to wait for.
 pub fn Policy.notice(self, today: Day, periods: [Period]) -> Notice {
   claim result.given == today and result.due >= today + @notice_days
+
+  // It's put off only if the policy says so, and then to the eve of a billing date.
+  claim if @waits_for_billing and periods.any(it => it.end > today + @notice_days) {
+    periods.any(it => it.start == result.due + 1 or it.end == result.due + 1)
+  } else {
+    result.due == today + @notice_days
+  }
+
+  // It never waits through a billing date on which the license could have been given up.
+  claim if are_in_order(periods) {
+    every period in periods {
+      not (today + @notice_days < period.start <= result.due)
+        and not (today + @notice_days < period.end <= result.due)
+    }
+  }
 
   earliest = today + @notice_days
   if @waits_for_billing and periods.first_where(it => it.end > earliest) is some(period) {
