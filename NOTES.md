@@ -38,7 +38,8 @@
 - A notice runs from the day it's published in the feed.
 - A downgrade waits until activity is loaded through the day before it's due.
 - A notice is withdrawn if its person edits, asks or comes back, is spared for a library, or is no
-  longer someone that the policy reclaims. Otherwise it keeps its date when the policy changes.
+  longer someone that the policy reclaims. Otherwise it keeps its date when the policy or the
+  contract changes.
 - The policy spares a library's only editor, even when away. It also spares its only editor who isn't
   away, though `is_only_editor` doesn't count that.
 - If all of a library's editors are due on one day, it keeps the one who has been idle least.

@@ -118,7 +118,7 @@ ignore it.
 | `daily_edit_days`, `window_days` | 12, 60 | Anyone else is a **daily** user if they edited on 12 of the 60 days up to their last edit, so a holiday doesn't change that. The rest are **monthly** visitors, or **new** if they haven't edited |
 | `monthly_idle_days` | 14 | How long a monthly visitor is idle before they get notice |
 | `notice_days` | 7 | From a notice to its downgrade |
-| `waits_for_billing` | false | Puts each downgrade off until the last day of its billing period |
+| `waits_for_billing` | false | Puts each downgrade off until the day before the next billing date, which may be the contract's first |
 
 The policy is applied at midnight in Brasília, and whenever it, a library, an absence or the activity
 changes. On a billing date, free licenses are given up as far as the contract allows.
@@ -149,8 +149,7 @@ The numbers are those of the rules in NOTES.md. All of the proofs have these lim
 - No event in the feed is changed or removed.
 
 A service that did nothing would keep those rules too. That notices are given, downgrades made,
-licenses given up and events published is only tested. Nothing proves that a notice isn't too long,
-and REVIEWS.md has a case in which it is.
+licenses given up and events published is only tested.
 
 **Proved of the code that decides:**
 - (1) Once the policy has been applied, every library with maintainers has an editor, and one with a
@@ -160,6 +159,8 @@ and REVIEWS.md has a case in which it is.
   tested. Setting a library's maintainers changes only the days from `since` on.
 - (2) Live or in a replay, a person who is added or restored gets a newly bought license if and only
   if none is free.
+- (3) A notice's date is `notice_days` away. With `waits_for_billing`, it's put off to the day before
+  the next billing date, if there is one, and no further. That a review gives that very notice is only tested.
 - (3) A replay keeps the rules on notices above, by the activity that it's given.
 - (3) A load loses no edit. Whoever edited today ends it as an editor with no notice, unless they had
   handed back that day. Picking those people out of the file is only tested.
@@ -203,7 +204,7 @@ and REVIEWS.md has a case in which it is.
 most 5,000 people and 500 libraries.
 
 **Only tested:**
-- Rhythms, who gets notice and when, whom a library gets back, `waits_for_billing`, lockouts,
+- Rhythms, who gets notice and when, whom a library gets back, lockouts,
   `activity_from`, `is_away`, `needs_cover`, idle days after leave and the feed. Generated stories of
   60 days are played on the server, and each day's state and a replay's reply must agree with a plain
   model. They have late and repeated edits, mislaid history, backdated handovers, absences that are

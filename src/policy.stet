@@ -20,7 +20,7 @@ pub data Policy {
   stopped_after_days: Days = 60,
   monthly_idle_days: Days = 14,
   notice_days: Days = 7,
-  waits_for_billing: Bool = false,  // puts a downgrade off until its billing period's last day
+  waits_for_billing: Bool = false,  // puts a downgrade off until the eve of a billing date
 } where daily_edit_days <= window_days, "daily_edit_days can't be more than window_days"
 
 pub Policy is Json
@@ -87,7 +87,8 @@ pub fn Policy.notice(self, today: Day, periods: [Period]) -> Notice {
 
   earliest = today + @notice_days
   if @waits_for_billing and periods.first_where(it => it.end > earliest) is some(period) {
-    return Notice { given: today, due: period.end - 1 }
+    billing_date = if period.start > earliest { period.start } else { period.end }
+    return Notice { given: today, due: billing_date - 1 }
   }
 
   Notice { given: today, due: earliest }
