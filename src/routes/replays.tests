@@ -1,0 +1,121 @@
+// Scenes about replays that start after someone has left. Each starts on 2027-03-01, and a date
+// with no year is in 2027.
+import server/scenarios { Reply }
+import /src/steps { licenses, load, quarterly, set_library, team, try_policy, with_server }
+import ./steps_by_date { away, in_full, pass_until, set_up, stopped }
+
+with scenarios
+
+fn replayed(from: Str = "04-01", to: Str = "06-30") -> Reply {
+  try_policy(stopped, ",\"from\":\"{in_full(from)}\",\"to\":\"{in_full(to)}\"")
+}
+
+fn costs(reply: Reply) -> List<Text> {
+  ["proposed", "current", "no_reclaiming"].map(it => reply.json_at("{it}.cost"))
+}
+
+const only_bia = `[{"id":"bia","downgraded_on":["2027-05-05"],"locked_out_on":[]}]`
+
+test "a replay doesn't bill someone who left before its first billing period" {
+  set_time_limit(120s)
+  with_server(() => {
+    set_up()
+    away("ana", "03-03")
+    pass_until("07-01")
+    reply = replayed()
+    expect costs(reply) == ["270.00", "270.00", "270.00"] and reply.json_at("people") == only_bia
+    expect reply.int_at("no_reclaiming.downgrades") == 0
+
+    earlier = replayed("03-15", "03-31")
+    expect earlier.json_at("people.0.downgraded_on") == `["2027-03-22"]`
+    expect earlier.json_at("proposed.cost") == "102.00"
+  })
+}
+
+test "a replay bills a past leaver whom a library needs" {
+  set_time_limit(120s)
+  with_server(() => {
+    set_up()
+    expect set_library("icons", ["ana"]).status() == 204
+    away("ana", "03-03")
+    pass_until("07-01")
+    reply = replayed()
+    expect costs(reply) == ["540.00", "540.00", "540.00"] and reply.json_at("people") == only_bia
+  })
+}
+
+test "a replay bills a leaver whose leaving wasn't known on its first day" {
+  set_time_limit(120s)
+  with_server(() => {
+    set_up()
+    pass_until("04-02")
+    away("ana", "03-03")
+    pass_until("07-01")
+    reply = replayed()
+    expect costs(reply) == ["540.00", "540.00", "540.00"]
+    expect reply.json_at("people.0.downgraded_on") == `["2027-04-09"]`
+  })
+}
+
+test "a past leaver who comes to edit in a replay is locked out" {
+  set_time_limit(120s)
+  with_server(() => {
+    set_up()
+    away("ana", "03-03")
+    pass_until("05-11")
+    expect load("ana,2027-05-10\n").status() == 200
+    pass_until("07-01")
+    reply = replayed()
+    expect reply.json_at("people.0")
+      == `{"id":"ana","downgraded_on":[],"locked_out_on":["2027-05-10"]}`
+    expect costs(reply) == ["270.00", "270.00", "424.29"]
+    expect reply.int_at("no_reclaiming.bills.0.license_days") == 143
+  })
+}
+
+// Returns the license-days of April 1 to 10, when nobody but leavers is reclaimed.
+fn early_april() -> Int {
+  pass_until("04-11")
+  replayed(to: "04-10").int_at("no_reclaiming.bills.0.license_days")
+}
+
+test "a replay starts without only a leaver who left before the billing date" {
+  (from, back_on, license_days) =
+    each(("03-31", none, 10), ("04-01", none, 20), ("03-03", some("06-01"), 20))
+  with_server(() => {
+    set_up()
+    away("ana", from, back_on)
+    expect early_april() == license_days
+  })
+}
+
+test "a past leaver's edit from after leaving counts in a replay from the day it was known" {
+  (loaded_on, license_days) = each(("04-01", 20), ("04-05", 16))
+  with_server(() => {
+    set_up()
+    away("ana", "03-03")
+    pass_until(loaded_on)
+    expect load("ana,2027-03-03\n").status() == 200
+    expect early_april() == license_days
+  })
+}
+
+test "an earlier return from leave doesn't give a past leaver a license in a replay" {
+  with_server(() => {
+    set_up()
+    away("ana", "03-02", "03-05")
+    pass_until("03-05")
+    away("ana", "03-10")
+    expect early_april() == 10
+  })
+}
+
+test "a replay has no license for a past leaver even if its first period can't give one up" {
+  with_server(() => {
+    set_up()
+    terms = `270.00,"reduces_only_at_renewal":true`
+    expect team().put("/contract", quarterly.replace("270.00", terms)).status() == 204
+    away("ana", "03-03")
+    expect early_april() == 10 and licenses() == (2, 1)
+  })
+}
