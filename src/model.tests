@@ -312,8 +312,19 @@ fn Model.replayed_returns(self, day: Int) -> List<Int> {
 
 // Returns each bill in cents.
 pub fn Model.run(edit self) -> List<Int> {
+  @today = @world.from
+  first_period =
+    @world.periods.last_where(it => it.start <= @today) else panic("one starts on day 0")
   for person in 0..4 {
-    if @world.since[person] < @world.from { @give_license(person) }
+    if @is_away(person)
+        and @absence(person, @today) is some(absence)
+        and absence.back_on is none
+        and absence.from < first_period.start {
+      @notice[person] = (absence.from, absence.from)
+    } else if @world.since[person] < @today {
+      @give_license(person)
+      @idle_from[person] = 0  // Starting with a license isn't a sign of life.
+    }
   }
 
   for day in 0..@world.from {
@@ -347,7 +358,8 @@ pub fn Model.run(edit self) -> List<Int> {
 }
 
 test "a replay agrees with the plain model" (seed: u64) {
-  world = each(world_of(seed), world_with_absences(seed))
+  var world = each(world_of(seed), world_with_absences(seed))
+  world.from += each(0, 20, 40)  // By the later days, some people have left.
   outcome = replay.replay(world.history(), world.policy, world.from, day_count - 1)
   var model = Model { world }
   expect outcome.costs.bills.map(bill => bill.amount.units) == model.run()
@@ -394,6 +406,34 @@ test "what's recorded about absences after a day changes nothing in a replay up 
   outcomes = [world, changed].map(it => replay.replay(it.history(), it.policy, it.from, cut))
   expect outcomes[0].moves == outcomes[1].moves
     and outcomes[0].costs.bills == outcomes[1].costs.bills
+}
+
+test "someone who left before a replay's first period costs the same as if they had never joined" (
+  seed: u64,
+) {
+  var world = world_with_absences(seed), rng = random.new(~seed)
+  world.from += 25
+  start = world.periods.last_where(it => it.start <= world.from)?.start else panic("one does")
+
+  // Davi has no edits and no library, but may have had leave before.
+  world.edits[3] = []
+  for edit handovers in world.libraries {
+    for edit handover in handovers { handover.1.retain(it => it != 3) }
+  }
+
+  var without = copy world
+  without.since[3] = day_count
+  without.absences[3] = []
+
+  known_on = rng.below(world.from)
+  world.since[3] = 0
+  world.absences[3].retain(it => it.0 < known_on)
+  world.absences[3].push((known_on, Absence { from: 1 + rng.below(start - 1) }))
+
+  outcomes =
+    [world, without].map(it => replay.replay(it.history(), it.policy, it.from, day_count - 1))
+  expect outcomes[0].costs.bills == outcomes[1].costs.bills
+    and outcomes[0].moves == outcomes[1].moves
 }
 
 test "nobody is locked out on the day that they're due back" (seed: u64) {

@@ -49,6 +49,15 @@ spec fn History.had_return(self, id: PersonId, day: Day) -> Bool {
   @had_on_record(id, day)?.back_on == some(day) or @had_on_record(id, day - 1)?.back_on == some(day)
 }
 
+// By what's known, they're away as a leaver, and left before the day's billing period.
+spec fn History.is_long_gone(self, id: PersonId, known: Known) -> Bool {
+  @had_on_record(id, known.today) is some(absence)
+    and absence.back_on is none
+    and @periods.first_where(it => it.start <= known.today < it.end) is some(period)
+    and absence.from < period.start
+    and every news in known.edits_by(id) { news.day < absence.from }
+}
+
 fn History.absences_on(self, day: Day) -> Map<PersonId, Absence> {
   claim every id: PersonId { result.get(id) == @had_on_record(id, day) }
 
@@ -109,6 +118,15 @@ pub fn replay(history: History, policy: Policy, from: Day, to: Day) -> Outcome {
   claim before review.review(_, facts) { facts.known.today == from + review.review.calls.size }
   claim never uses Pool.downgrade except [review.review]
   claim never uses Pool.hand_back
+
+  // It starts with a license for each person who has joined and isn't long gone, and for nobody else.
+  claim before review.review(pool, facts) {
+    if facts.known.today == from {
+      pool.held == pool.editors and every id, _ in pool.seats {
+        pool.is_editor(id) == not history.is_long_gone(id, facts.known)
+      }
+    }
+  }
 
   // It's told only what had come to light by that day.
   claim before review.review(_, facts) { history.had_shown(facts.known) }

@@ -560,16 +560,19 @@ test "a replay of what the team sent agrees with the plain model" (seed: u64, po
       live.follow(step)
     }
 
-    sent = live.model.world
-    reply = json.decode<Comparison>(
-      try_policy(json.encode(policy), ",\"from\":\"{date(sent.from)}\"").body
-    )
-    (proposed, affected) = expect_as_modeled(reply.proposed, sent, policy)
-    (current, _) = expect_as_modeled(reply.current, sent, sent.policy)
-    (no_reclaiming, _) = expect_as_modeled(reply.no_reclaiming, sent, Policy { reclaim: :nobody })
-    expect reply.people == affected
-    expect reply.activity_from == sent.edits.flat_map(edits => edits.map(it => date(it.day))).min()
-    expect reply.saved_against_current.units == current - proposed
-    expect reply.saved_against_no_reclaiming.units == no_reclaiming - proposed
+    // By the later start, some people have left.
+    for from in [story.world.from, story.world.from + 35] {
+      sent = World { ..live.model.world, from }
+      reply = json.decode<Comparison>(
+        try_policy(json.encode(policy), ",\"from\":\"{date(sent.from)}\"").body
+      )
+      (proposed, affected) = expect_as_modeled(reply.proposed, sent, policy)
+      (current, _) = expect_as_modeled(reply.current, sent, sent.policy)
+      (no_reclaiming, _) = expect_as_modeled(reply.no_reclaiming, sent, Policy { reclaim: :nobody })
+      expect reply.people == affected
+      expect reply.activity_from == sent.edits.flat_map(edits => edits.map(it => date(it.day))).min()
+      expect reply.saved_against_current.units == current - proposed
+      expect reply.saved_against_no_reclaiming.units == no_reclaiming - proposed
+    }
   })
 }
