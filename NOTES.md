@@ -80,7 +80,12 @@
 - Outside the contract's billing dates, or if one has passed while the service was down or before it
   was loaded, no license is given up, but reclaiming goes on.
 - A replay defaults to the contract's latest 365 days up to the last with complete activity, and bills
-  only its days. It starts with everyone who had joined as an editor, even if they were a viewer then.
+  only its days. It starts with everyone who had joined as an editor, even if they were a viewer then,
+  except for past leavers.
+- A past leaver is someone who, by what was known on a replay's first day, is away as a leaver whose
+  `from` is before the start of that day's billing period. Under all three policies they start as a
+  viewer with no license, as if given notice on their `from`, and that isn't counted as a downgrade.
+  A replay knows of no requests, so that holds even if the team had asked for their license.
 - A replay bills the days before the earliest loaded edit too, and nobody is idle on them. Its
   `activity_from` is that edit's date, whenever it became known and whichever days are replayed.
 - In a replay, nobody answers a notice except by editing. A lockout is a day on which a viewer came

@@ -95,6 +95,10 @@ policy, even in a replay's `no_reclaiming`, and their key stops working. NOTES.m
   then record the later one again with its `known_on`. Do that in one sitting, since a leaver's key
   works in between. A notice that the absence gave starts again.
 - If someone is back early, set `back_on` to today. Cancelling gives no license back.
+- A replay starts with no license for someone who was known by its first day to have left before that
+  day's billing period. That isn't counted as a downgrade. **So a replay may leave out a leaver's
+  license that you hadn't yet given up,** as when their notice ran past the billing date, the contract
+  allowed no reduction, or you had asked for their license. That holds for all three costs.
 - Hand over a library that `needs_cover`. Until then it keeps an editor, even one who has left.
 - Returns, and a library's cover, come at midnight. So they may buy a license that the morning's load
   would have freed, which a replay doesn't bill.
@@ -180,6 +184,9 @@ licenses given up and events published is only tested.
 - (5) Each day, a replay goes by absences as they were on record then. A return from leave counts only
   if it was on record on its day or the day before. Recording or cancelling an absence changes nothing
   from before its `known_on`, and nobody else's record.
+- (5) As a replay starts, each person in it holds a license unless, by the absences and edits that it
+  knows of that day, they left before that billing period. Apart from the contract's minimum, it
+  holds no others. What then gives a leaver one back is only tested.
 - (6) Each bill is the exact price of its license-days, to the nearest cent, at the terms in force as
   its period starts. A cost is the sum of its bills, and a saving is the difference of two costs.
   Counting each day's licenses, and replaying the right policy for each cost, are only tested.

@@ -239,7 +239,7 @@ fn Pool.is_needed(self, person: PersonId, library: Maintainers, away: Set<Person
 }
 
 // Makes a person a viewer, and returns true, if their notice has run out and no library depends on
-// them. This is the only way to lose a license without handing it back.
+// them. Once a pool is set up, this is the only way to lose a license without handing it back.
 pub fn Pool.downgrade(
   edit self,
   person: PersonId,
@@ -276,6 +276,16 @@ pub fn Pool.downgrade(
   @seats[person] = Seat { ..seat, access: :viewer(notice) }
   @editors -= 1
   true
+}
+
+// Sets a replay up with someone who was downgraded, and whose license was given up, before it
+// starts.
+pub fn Pool.start_as_viewer(edit self, person: PersonId, notice: Notice) {
+  require @is_editor(person)
+
+  @seats[person].access = :viewer(notice)
+  @editors -= 1
+  @held -= 1
 }
 
 pub type HandBack = handed_back | already_viewer | only_editor

@@ -1,13 +1,13 @@
 // Replays history under a policy, one day at a time, with the same pool and review as the live
 // service.
-import ./absence { Absence, Record }
+import ./absence { Absence, Record, who_is_away }
 import ./billing { Costs }
 import ./calendar { Day }
 import ./contract { Period }
 import ./known { Edit, Known }
 import ./library { Library }
 import ./policy { Policy }
-import ./pool { Maintainers, PersonId, Pool }
+import ./pool { Maintainers, Notice, PersonId, Pool }
 import ./review { Facts }
 
 pub type Person {
@@ -75,6 +75,10 @@ fn History.returning_on(self, day: Day) -> Set<PersonId> {
   Set.of(@absences.filter_map((id, record) => if record.returns_on(day) { copy id } else { none }))
 }
 
+fn History.period_on(self, day: Day) -> Period {
+  @periods.first_where(it => it.covers(day)) else panic("the contract covers it")
+}
+
 // Returns the day of the earliest edit by anyone, whenever it became known.
 pub fn History.first_edit(self) -> Day? { @people.filter_map(person => person.days.first()).min() }
 
@@ -108,18 +112,21 @@ pub data Moves { downgrades: List<Day> = [], lockouts: List<Day> = [] }
 
 pub data Outcome {
   costs: Costs,
-  moves: Map<PersonId, Moves>,  // for each person who was ever downgraded
+  moves: Map<PersonId, Moves>,  // for each person who was ever downgraded or locked out
 }
 
-// Everyone who had joined by `from` starts with a license and no notice. Nobody answers a notice
-// except by editing. A viewer who comes to edit is locked out, and asks for their license back.
+// Everyone who had joined by `from` starts with a license and no notice, unless they're long gone.
+// Nobody answers a notice except by editing. A viewer who comes to edit is locked out, and asks for
+// their license back.
 pub fn replay(history: History, policy: Policy, from: Day, to: Day) -> Outcome {
   // There's a review for each day in turn, and it's the only way to lose a license.
   claim before review.review(_, facts) { facts.known.today == from + review.review.calls.size }
   claim never uses Pool.downgrade except [review.review]
   claim never uses Pool.hand_back
+  claim never uses Pool.start_as_viewer except [starting_pool]
 
-  // It starts with a license for each person who has joined and isn't long gone, and for nobody else.
+  // It starts with a license for each person who has joined and isn't long gone, and for nobody
+  // else.
   claim before review.review(pool, facts) {
     if facts.known.today == from {
       pool.held == pool.editors and every id, _ in pool.seats {
@@ -161,11 +168,6 @@ pub fn replay(history: History, policy: Policy, from: Day, to: Day) -> Outcome {
   var pool = Pool(), known = Known(from), moves = Map<PersonId, Moves>(), daily = List<Size>()
   var learned = List.filled(history.people.size, 0)
   var libraries = history.libraries.map(library => library.maintainers_on(from))
-  for person in history.people {
-    if person.since < from { _ = pool.add(person.id, person.since) }
-  }
-
-  recall_returns(edit pool, history, from)
   for today in from..=to {
     invariant known.today <= today and history.had_shown(known)
     invariant review.review.calls.size == today - from and daily.size == today - from
@@ -173,9 +175,9 @@ pub fn replay(history: History, policy: Policy, from: Day, to: Day) -> Outcome {
 
     known.advance_to(today)
     catch_up(edit known, edit learned, history)
+    if today == from { pool = starting_pool(history, known) }
     follow_handovers(edit libraries, history.libraries, today)
-    period =
-      history.periods.first_where(it => it.covers(today)) else panic("the contract covers it")
+    period = history.period_on(today)
     if today == period.start or today == from {
       pool.start_period(period.minimum, period.may_reduce)
     }
@@ -202,11 +204,56 @@ pub fn replay(history: History, policy: Policy, from: Day, to: Day) -> Outcome {
   Outcome { costs: billing.costs(history.periods, from, daily), moves }
 }
 
+// Returns the pool as a replay's first day begins.
+fn starting_pool(history: History, known: Known) -> Pool {
+  claim result.held == result.editors and result.minimum == 0
+  claim every id, _ in result.seats { result.is_editor(id) == not history.is_long_gone(id, known) }
+
+  var pool = Pool()
+  for person in history.people {
+    invariant is_all_editors(pool)
+
+    if person.since < known.today { _ = pool.add(person.id, person.since) }
+  }
+
+  // This comes first, since a return would make a leaver an editor again.
+  recall_returns(edit pool, history, known.today)
+  (absences, period) = (history.absences_on(known.today), history.period_on(known.today))
+  away = who_is_away(absences, pool, known)
+  prove every id, _ in pool.seats {
+    if history.is_long_gone(id, known) { away.has(id) }
+  }
+
+  for id in away {
+    invariant pool.held == pool.editors and pool.minimum == 0
+    invariant every it, _ in pool.seats {
+      pool.is_editor(it) == (_rest.has(it) or not history.is_long_gone(it, known))
+    }
+
+    absence = absences[id]
+    if absence.is_leaving() and absence.from < period.start {
+      pool.start_as_viewer(id, Notice { given: absence.from, due: period.start })
+    }
+  }
+
+  pool
+}
+
+// Everyone holds a license without having asked for it, and there are no others.
+spec fn is_all_editors(pool: Pool) -> Bool {
+  pool.held == pool.editors
+    and pool.minimum == 0
+    and every _, seat in pool.seats { seat.is_editor() and seat.asked_on is none }
+}
+
 // A return from before the first day starts idle days again, just as an edit from then does.
 fn recall_returns(edit pool: Pool, history: History, from: Day) {
   claim before Pool.renew(_, id, day) { day < from and history.had_return(id, day) }
+  claim if is_all_editors(old pool) { is_all_editors(pool) }
 
   for id, record in history.absences {
+    invariant if is_all_editors(old pool) { is_all_editors(pool) }
+
     if record.last_return_before(from) is some(day) { _ = pool.renew(id, day) }
   }
 }

@@ -570,7 +570,8 @@ test "a replay of what the team sent agrees with the plain model" (seed: u64, po
       (current, _) = expect_as_modeled(reply.current, sent, sent.policy)
       (no_reclaiming, _) = expect_as_modeled(reply.no_reclaiming, sent, Policy { reclaim: :nobody })
       expect reply.people == affected
-      expect reply.activity_from == sent.edits.flat_map(edits => edits.map(it => date(it.day))).min()
+      expect reply.activity_from
+        == sent.edits.flat_map(edits => edits.map(it => date(it.day))).min()
       expect reply.saved_against_current.units == current - proposed
       expect reply.saved_against_no_reclaiming.units == no_reclaiming - proposed
     }
