@@ -1,4 +1,5 @@
 // Scenes about a date that's sent in the wrong place. Each starts on 2027-03-01.
+import json
 import server/scenarios { Reply }
 import /src/steps { team, try_policy, with_key, with_server }
 import ./steps_by_date { anas, away, set_up }
@@ -61,5 +62,66 @@ test "a request for a license may have any query" {
   with_server(() => {
     set_up()
     expect with_key("ana").post("/me/license?source=mail", "").status() == 200
+  })
+}
+
+// Each route that takes a date, with a good body, and the parameter that it takes in its query.
+table Dated | method: Str | path: Str             | body: Str                          | parameter: Str? {
+  record    | "PUT"       | "/people/ana/absence" | `{"from":"2027-03-05"}`            | none
+  cancel    | "DELETE"    | "/people/ana/absence" | ""                                 | "known_on"
+  library   | "PUT"       | "/libraries/icons"    | `{"maintainers":["ana"]}`          | none
+  people    | "POST"      | "/people"             | `{"people":[{"id":"caio"}]}`       | none
+  activity  | "POST"      | "/activity"           | "person,date\nana,2027-02-27\n"    | "through"
+  replay    | "POST"      | "/replays"            | `{"policy":{"reclaim":"stopped"}}` | none
+}
+
+fn Dated.call(self, query: Str) -> Reply {
+  team().call(@method, "{@path}?{query}", @body, if self is :activity { :text } else { :json })
+}
+
+test "a route that takes a date refuses every other parameter, wherever it is in the query" (
+  drawn: Text,
+) {
+  with_server(() => {
+    set_up()
+    away("ana", "03-03")
+    for route in Dated.all {
+      (before, own) = (everything(), route.parameter.map(it => "{it}=2027-02-27") else "")
+      for name in [drawn[..], "known_on", "through", "since", "from", "to", "editor_since"] {
+        if route.parameter == some(name) { continue }
+        other = "{name.percent_encode()}=2027-02-27"
+        for query in [other, "{own}&{other}", "{other}&{own}", "{own}&{name.percent_encode()}="] {
+          expect is_bad_query(route.call(query))
+        }
+      }
+
+      expect everything() == before
+      expect route.call(own).status() is 200 | 204
+    }
+  })
+}
+
+test "cancelling takes no body but an empty one or an empty object" (drawn: Text) {
+  with_server(() => {
+    set_up()
+    member = json.object().put(drawn, "2027-02-27").finish()
+    for body in [
+      member[..],
+      drawn,
+      "",
+      `{}`,
+      "\{ }\n",
+      " ",
+      "null",
+      "[]",
+      `{"known_on":null}`,
+      `{}{}`,
+    ] {
+      away("ana", "03-03")
+      is_empty = body.is_empty() or body.words().list().join("") == `{}`
+      expect team().call("DELETE", "/people/ana/absence", body).status()
+        == if is_empty { 204 } else { 400 }
+      expect (anas("absence") == "null") == is_empty
+    }
   })
 }
