@@ -63,6 +63,7 @@
 - A file is refused whole if a line has an unknown person, a future date, or one before `editor_since`.
 - A file's other columns are ignored. But it's refused if it has no `known_on` and another column
   starts with "know", or if it's sent with a query that has no `through`.
+- `bad_query` comes before any fault in the body, and before a 404 for someone who hasn't been added.
 - An id is in lower case. Adding someone again can only move their `editor_since` earlier. Someone
   added with a past date is published as `imported`, since their license isn't a new purchase.
   They take a free license if there is one.
@@ -100,8 +101,8 @@
 - A new absence gets 409 `other_absence` if the one on record is a leaver's and the new one has a
   `back_on`, or if it's leave whose `back_on` is after the new one's `known_on` and the two share no day.
   Any 400 or 404 comes first.
-- Cancelling succeeds if there's nothing to cancel, but is refused if its query has no `known_on` and
-  isn't empty.
+- Cancelling succeeds if there's nothing to cancel. It's refused if its query isn't empty and has no
+  `known_on`, and gets 400 `bad_body` for any body but an empty one or `{}`, which may have spaces.
 - Someone is away from `from` through the day before `back_on`, or for good if they're a leaver,
   unless they've asked for their license or are known to have edited on or after `from`.
 - Someone away gets an ordinary notice whatever their rhythm: a leaver under every policy, and

@@ -51,6 +51,10 @@ It doesn't call the design tool or send mail: the team reads its decisions from 
 | `POST /me/license` | Keeps their license, or gets it back at once |
 | `DELETE /me/license` | Hands their license back at once. The `outcome` is `handed_back` or `already_viewer`. A library's only editor gets 409 `only_editor` |
 
+A date goes in the query only where it's shown above. Both absence routes, `PUT /libraries/:name`,
+`POST /people`, `POST /activity` and `POST /replays` refuse any other parameter with 400 `bad_query`.
+Cancelling an absence takes no body but an empty one or `{}`.
+
 There can be 5,000 people, 500 libraries of 100 maintainers, 8 MiB in a file and 731 days in a replay.
 On a full disk, a request for a license that can't be saved may be refused.
 
@@ -220,6 +224,7 @@ most 5,000 people and 500 libraries.
   complete through the day before, and none follows a license given back that day
   for a library or after leave. Absences there are recorded ahead and left as they are, and no
   library changes hands during one. Nobody hands back there.
+- That a date in the wrong place is refused.
 - That a replay is the same whether or not someone handed back.
 - That changing the future changes no earlier decision of a replay.
 - That a viewer with no library can't tell what happened to someone else, and who may call each route.

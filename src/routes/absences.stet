@@ -2,13 +2,14 @@
 import error
 import json { Json }
 import time { Date }
-import server/http { Request, Response, Staff }
+import server/http { Later, Request, Response, Staff }
 import server/verbs { Verbs }
 import /src/absence { Absence, is_in_order }
 import /src/calendar { day_at }
 import /src/live
 import /src/pool { PersonId }
 import /src/state { State, database }
+import ./query
 
 pub fn add_routes(edit router: http.Router<Text>) {
   router.write("PUT /people/:id/absence", set_absence)
@@ -17,7 +18,14 @@ pub fn add_routes(edit router: http.Router<Text>) {
 
 data NewAbsence is Json { from: Date, back_on: Date? = none, known_on: Date? = none }
 
-fn set_absence(caller: Staff<Text>, request: Request, id: PersonId, new: NewAbsence) -> Response {
+fn set_absence(
+  caller: Staff<Text>,
+  request: Request,
+  id: PersonId,
+  body: Later<NewAbsence>,
+) -> Response {
+  query.require_none(request)
+  new = body.read()
   database.write(request, caller, (state, tx) => {
     seat = error.found(state.pool.seats.get(id))
     (from, back_on) = (new.from.day_number(), new.back_on?.day_number())
@@ -34,17 +42,25 @@ fn cancel_absence(
   caller: Staff<Text>,
   request: Request,
   id: PersonId,
-  cancellation: Cancellation,
+  parameters: Later<Cancellation>,
+  body: http.Body,
 ) -> Response {
-  // With a misspelled `known_on`, replays would go on counting a mistaken absence as a saving.
-  query = request.target().cut('?').1 else ""
-  is_understood = query.is_empty() or cancellation.known_on is not none
-  error.check(is_understood, "The only parameter is known_on.", code: "bad_query")
+  // With a misspelled or misplaced `known_on`, replays would go on counting a mistaken absence as a
+  // saving.
+  query.require_only(request, "known_on")
+  cancellation = parameters.read()
+  is_empty = body.bytes.is_empty() or is_empty_object(body.bytes)
+  error.check(is_empty, "Cancelling takes no body. known_on goes in the query.", code: "bad_body")
 
   database.write(request, caller, (state, tx) => {
     if not state.pool.seats.has(id) { fail error.not_found() }
     record(edit state, id, none, cancellation.known_on, tx.now)
   })
+}
+
+fn is_empty_object(bytes: [u8]) -> Bool {
+  text = bytes.utf8() else return false
+  json.try_decode<Map<Text, json.RawJson>>(text) is some(members) and members.is_empty()
 }
 
 fn record(edit state: State, id: PersonId, new: Absence?, known: Date?, now: Moment) -> Response {

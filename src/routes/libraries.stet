@@ -2,13 +2,14 @@
 import error
 import json { Json }
 import time { Date }
-import server/http { Request, Response, Staff }
+import server/http { Later, Request, Response, Staff }
 import server/verbs { Verbs }
 import /src/calendar { day_at }
 import /src/library { LaterHandover }
 import /src/live
 import /src/pool { PersonId }
 import /src/state { database }
+import ./query
 
 pub fn add_routes(edit router: http.Router<Text>) {
   router.read("GET /libraries", list_libraries)
@@ -19,7 +20,14 @@ type Name = Text where 1 <= it.size <= 200
 type People = List<PersonId> where it.size <= 100, "can have at most 100 people"
 data NewVersion is Json { maintainers: People, since: Date? = none }
 
-fn set_library(caller: Staff<Text>, request: Request, name: Name, new: NewVersion) -> Response {
+fn set_library(
+  caller: Staff<Text>,
+  request: Request,
+  name: Name,
+  body: Later<NewVersion>,
+) -> Response {
+  query.require_none(request)
+  new = body.read()
   database.write(request, caller, (state, tx) => {
     today = day_at(tx.now)
     since = new.since?.day_number() else today

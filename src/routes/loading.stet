@@ -3,13 +3,14 @@ import csv
 import error
 import json { Json }
 import time { Date }
-import server/http { Request, Response, Staff }
+import server/http { Later, Request, Response, Staff }
 import server/verbs { Verbs }
 import /src/activity { Report }
 import /src/calendar { Day, date_of, day_at }
 import /src/live
 import /src/pool { PersonId, Pool }
 import /src/state { database }
+import ./query
 
 pub fn add_routes(edit router: http.Router<Text>) {
   router.with(http.Options { max_body: 8 << 20, time_limit: 60s }, group => {
@@ -72,13 +73,12 @@ data Loaded is Json { rows: Int, activity_through: Date? }
 fn load_activity(
   caller: Staff<Text>,
   request: Request,
-  coverage: Coverage,
+  parameters: Later<Coverage>,
   body: http.Body,
 ) -> Response {
   // A misspelled `through` would also vouch for every day.
-  query = request.target().cut('?').1 else ""
-  is_understood = query.is_empty() or coverage.through is not none
-  error.check(is_understood, "The only parameter is through.", code: "bad_query")
+  query.require_only(request, "through")
+  coverage = parameters.read()
 
   by_person = request.compute(() => {
     text = body.bytes.utf8() else fail error.bad_request("The file isn't UTF-8.", code: "bad_csv")

@@ -2,7 +2,7 @@
 import error
 import json { Json }
 import time { Date }
-import server/http { Request, Response, SignedIn, Staff }
+import server/http { Later, Request, Response, SignedIn, Staff }
 import server/verbs { Verbs }
 import /src/absence { Absence }
 import /src/access
@@ -13,6 +13,7 @@ import /src/policy { Policy, Rhythm }
 import /src/pool { PersonId, Seat, takes_nothing }
 import /src/review
 import /src/state { State, database }
+import ./query
 
 pub fn add_routes(edit router: http.Router<Text>) {
   router.read("GET /people", list_people)
@@ -23,7 +24,9 @@ pub fn add_routes(edit router: http.Router<Text>) {
 data NewPerson { id: PersonId, editor_since: Date? = none }
 data NewPeople is Json { people: List<NewPerson> }
 
-fn add_people(caller: Staff<Text>, request: Request, new: NewPeople) -> Response {
+fn add_people(caller: Staff<Text>, request: Request, body: Later<NewPeople>) -> Response {
+  query.require_none(request)
+  new = body.read()
   database.write(request, caller, (state, tx) => {
     today = day_at(tx.now)
     spec before = state.pool

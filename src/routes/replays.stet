@@ -2,7 +2,7 @@
 import error
 import json { Json }
 import time { Date }
-import server/http { Request, Staff }
+import server/http { Later, Request, Staff }
 import server/verbs { Verbs }
 import /src/calendar { Day, date_of }
 import /src/contract { Money }
@@ -10,10 +10,10 @@ import /src/policy { Policy }
 import /src/pool { PersonId }
 import /src/replay { History, Outcome, Person }
 import /src/state { State, database }
+import ./query
 
 pub fn add_routes(edit router: http.Router<Text>) {
   router.with(http.Options { time_limit: 60s, cpu: 60s, memory: 1 << 30 }, group => {
-    // allow(mass-assignment): the policy is only tried, and nothing is saved.
     group.read("POST /replays", compare)
   })
 }
@@ -142,6 +142,10 @@ fn comparison_of(state: State, wanted: Wanted) -> Comparison {
   }
 }
 
-fn compare(_: Staff<Text>, request: Request, wanted: Wanted) -> Comparison {
+fn compare(_: Staff<Text>, request: Request, body: Later<Wanted>) -> Comparison {
+  query.require_none(request)
+
+  // allow(mass-assignment): the policy is only tried, and nothing is saved.
+  wanted = body.read()
   database.read(request, state => comparison_of(state, wanted))
 }
