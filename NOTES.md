@@ -1,12 +1,7 @@
 # Notes
 
 ## Open questions
-- Should a library's only editor be able to hand back their license? The ticket makes no exception,
-  but rule 1 forbids it, so they get 409 until the library has another editor.
-- Should a hand-back last if rule 1 or 8 calls for that person? It doesn't now. Someone who hands back
-  on their `back_on` is restored if the policy is applied again that day. A library's only editor who
-  isn't away may hand back, since a refusal would tell them of others' absences, but the library then
-  gets a maintainer back, who may be them.
+None.
 
 ## Rules that must always hold
 1. Nobody is downgraded while they are the only editor of a shared library. Once the policy has been
@@ -24,7 +19,9 @@
 7. Only the design system team sees or changes anything about other people.
 8. Once the policy has been applied on the day that someone is due back, they hold a license, without
    having to ask.
-9. An edit from the day of handing back, or earlier, never undoes it.
+9. An edit from the day of handing back, or earlier, never undoes it by itself. But a library's need of
+   an editor (1) and a day back from leave (8) outrank a hand-back, even where such an edit ends
+   someone's absence and their library then gets them back.
 10. Recording leave never undoes a leaving, or loses the day back from a separate absence that's still
     to end.
 11. Backdating a library's maintainers to before its latest handover never changes today's.
@@ -123,7 +120,9 @@
 ### Handing back
 - It takes effect at once under any policy, and is published as `downgraded` with `handed_back` true.
   Any notice ends, with no `notice_withdrawn`. For someone who is already a viewer, nothing changes.
-- Whoever `is_only_editor` gets 409 `only_editor`, and nothing changes.
+- Whoever `is_only_editor` gets 409 `only_editor`, and nothing changes. A library's only editor who
+  isn't away may hand back, but it then gets a maintainer back, who may be them.
+- Someone who hands back on their `back_on` is restored if the policy is applied again that day.
 - It isn't a request, so idle days run on and an absence doesn't end. Replays ignore it.
 - It doesn't apply the policy. A library's cover, and the withdrawal of a notice of someone who is now
   its only editor, come when that's next applied.

@@ -115,7 +115,8 @@ ignore it.
 
 - If a library's only editor wants to hand back, give the library another editor first.
 - The policy can still give the license back: when it's next applied, if their library has no editor who
-  isn't away, or on the same day, if that's their day back from leave.
+  isn't away, or on the same day, if that's their day back from leave. An edit from the day of handing
+  back, or earlier, can end their absence, and so make them the one whom their library gets back.
 
 ## A policy
 
@@ -204,9 +205,8 @@ licenses given up and events published is only tested.
   license, even if their absence is replaced that day. A return that the service was down for is only tested.
 - (9) Someone who has handed back stays a viewer whenever activity is loaded or the policy is applied,
   as long as no edit of theirs from a later day has been loaded, they aren't due back from leave, and
-  each of their libraries has an editor who isn't away. That's less than rule 9 says: an edit from the
-  day of handing back, or earlier, can end their absence, and a library can then get them back. That a
-  later edit does bring the license back is only tested.
+  each of their libraries has an editor who isn't away. That a later edit does bring the license back
+  is only tested.
 - (11) Backdating a library's maintainers to before its latest handover doesn't change today's.
 - (12) An absence or a handover that's refused with 409 changes nothing. For other refusals, that's
   only tested.

@@ -1,5 +1,8 @@
 # Reviews
 
+Each review describes the program as it was then. The bug and questions 1, 7, 10 and 11 have since
+been fixed, and the owner has settled the rest as the program behaves.
+
 ## 2027-01-09, at c424a0e
 
 One bug was found, and the program wasn't changed.

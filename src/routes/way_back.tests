@@ -222,6 +222,20 @@ test "a library's only editor who isn't away can hand back, and it then gets a m
   })
 }
 
+test "a library gets back someone whose absence is ended by an edit from the day of handing back" {
+  has_edited = each(true, false)
+  with_server(() => {
+    set_up(policy: none)
+    expect set_library("icons", ["ana", "bia"]).status() == 204
+    for person in ["ana", "bia"] { away(person, "03-03", "04-12") }
+    pass_until("03-03")
+    hands_back(with_key("ana"))
+    pass_until("03-04")
+    if has_edited { expect load("ana,2027-03-03\n").status() == 200 }
+    expect feed()[1..].join("") == if has_edited { "03-04 restored ana reused" } else { "" }
+  })
+}
+
 test "someone on notice is spared once their library's other editor hands back" {
   with_server(() => {
     set_up(edits: anas_old_edit)
