@@ -26,7 +26,7 @@ def start():
     return server
 
 
-def call(method, path, body=None, token=TOKEN):
+def call(method, path, body=None, token=TOKEN, refusal=None):
     is_csv = isinstance(body, str)
     data = None if body is None else (body if is_csv else json.dumps(body)).encode()
     headers = {"Authorization": f"Bearer {token}", "Content-Type": "text/csv" if is_csv else "application/json"}
@@ -34,7 +34,11 @@ def call(method, path, body=None, token=TOKEN):
     try:
         reply = urllib.request.urlopen(urllib.request.Request(os.environ["URL"] + path, data, headers, method=method)).read()
     except urllib.error.HTTPError as e:
-        raise SystemExit(f"{method} {path}: {e.code} {e.read()}")
+        reply = e.read()
+        if refusal and json.loads(reply)["error"] == refusal:
+            return None
+        raise SystemExit(f"{method} {path}: {e.code} {reply}")
+    assert not refusal, f"{method} {path} wasn't refused"
     route = f"{method} /{path.split('/')[1]}"
     slowest[route] = max(slowest.get(route, 0), time.monotonic() - began)
     return json.loads(reply, parse_float=Decimal) if reply else None
@@ -76,6 +80,14 @@ def check_absences(count):
     assert [it["name"] for it in call("GET", "/libraries")["libraries"] if it["needs_cover"]] == ["l0"]
     report = call("POST", "/replays", {"policy": {"reclaim": "nobody"}, "from": DATES[0], "to": DATES[DAYS - 1]})
     assert report["no_reclaiming"]["downgrades"] == count
+
+    # A replay from the second billing date starts without them.
+    report = call("POST", "/replays", {"policy": {"reclaim": "nobody"}, "from": DATES[17], "to": DATES[DAYS - 1]})
+    assert report["no_reclaiming"]["downgrades"] == 0
+    assert report["no_reclaiming"]["cost"] == Decimal("89.99") * (5000 - count) * (DAYS // 17 - 1)
+
+    call("PUT", f"/people/{away[0]}/absence", {"from": DATES[1], "back_on": DATES[2]}, refusal="other_absence")
+    call("PUT", "/libraries/l0", {"maintainers": PEOPLE[:100], "since": DATES[0]}, refusal="later_handover")
     call("DELETE", f"/people/{away[0]}/absence")
     assert sum(it["is_away"] for it in call("GET", "/people")["people"]) == count - 1
 
