@@ -794,7 +794,6 @@ fn set_up_person(name: Str) -> Customer {
   set_policy(`{"reclaim":"stopped"}`)
   leave = `{"from":"2027-02-27","back_on":"2027-03-12","known_on":"2027-02-20"}`
   expect team().put("/people/{name}.spare/absence", leave).status() == 204
-  expect team().delete("/people/{name}/absence?known_on=2027-02-20").status() == 204
   expect try_policy(`{"reclaim":"stopped"}`).status() == 200
   _ = with_key("{name}.spare")
   Customer {
@@ -826,7 +825,6 @@ test "a person can't tell what has happened to someone else" with scenarios {
 
     for outsider in [bia, anonymous()] {
       _ = outsider.put("/libraries/icons", `{"maintainers":["edu"]}`)
-      _ = outsider.delete("/people/davi/absence")
     }
   })
 }

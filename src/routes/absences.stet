@@ -38,29 +38,33 @@ fn set_absence(
 data Cancellation { known_on: Date? = none }
 Cancellation is http.Query { null_is_none = false }
 
+data NoFields is Json {}
+
 fn cancel_absence(
   caller: Staff<Text>,
   request: Request,
   id: PersonId,
   parameters: Later<Cancellation>,
   body: http.Body,
+  object: Later<NoFields>,
 ) -> Response {
   // With a misspelled or misplaced `known_on`, replays would go on counting a mistaken absence as a
   // saving.
   query.require_only(request, "known_on")
   cancellation = parameters.read()
-  is_empty = body.bytes.is_empty() or is_empty_object(body.bytes)
-  error.check(is_empty, "Cancelling takes no body. known_on goes in the query.", code: "bad_body")
+  if not body.bytes.is_empty() {
+    _ = object.read() catch _ {
+      fail error.bad_request(
+        "Cancelling takes no body. known_on goes in the query.",
+        code: "bad_body",
+      )
+    }
+  }
 
   database.write(request, caller, (state, tx) => {
     if not state.pool.seats.has(id) { fail error.not_found() }
     record(edit state, id, none, cancellation.known_on, tx.now)
   })
-}
-
-fn is_empty_object(bytes: [u8]) -> Bool {
-  text = bytes.utf8() else return false
-  json.try_decode<Map<Text, json.RawJson>>(text) is some(members) and members.is_empty()
 }
 
 fn record(edit state: State, id: PersonId, new: Absence?, known: Date?, now: Moment) -> Response {
