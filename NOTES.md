@@ -1,7 +1,9 @@
 # Notes
 
 ## Open questions
-None.
+- Should a past leaver start a replay with a license if the team had asked for it back? They don't now.
+  The live service no longer counts them as away, but replays know of no requests, and only a person's
+  latest one is stored.
 
 ## Rules that must always hold
 1. Nobody is downgraded while they are the only editor of a shared library. Once the policy has been
@@ -83,7 +85,6 @@ None.
 - A past leaver is someone who, by what was known on a replay's first day, is away as a leaver whose
   `from` is before the start of that day's billing period. Under all three policies they start as a
   viewer with no license, as if given notice on their `from`, and that isn't counted as a downgrade.
-  A replay knows of no requests, so that holds even if the team had asked for their license.
 - A replay bills the days before the earliest loaded edit too, and nobody is idle on them. Its
   `activity_from` is that edit's date, whenever it became known and whichever days are replayed.
 - In a replay, nobody answers a notice except by editing. A lockout is a day on which a viewer came

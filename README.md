@@ -77,10 +77,10 @@ On a full disk, a request for a license that can't be saved may be refused.
 **History goes in oldest first.** Maintainers `since` a date replace all that's on record from then on.
 So if today's maintainers are on record from a later day, any others get 409 `later_handover`.
 
-To add earlier maintainers, first backdate today's to the earliest date, which is always allowed. Then
-record each handover in order, ending with today's. Each call applies the policy, so it can give a
-notice that the last call withdraws, or give an earlier maintainer a license back. Do it in one sitting,
-and before a policy is in force if you can.
+To add earlier maintainers, first backdate today's to the earliest date, which is always allowed and
+erases the handovers in between. Then record every handover in order, ending with today's. Each call
+applies the policy, so it can give a notice that the last call withdraws, or give an earlier maintainer
+a license back. Do it in one sitting, and before a policy is in force if you can.
 
 ## Leave and leavers
 
@@ -169,7 +169,8 @@ licenses given up and events published is only tested.
 - (2) Live or in a replay, a person who is added or restored gets a newly bought license if and only
   if none is free.
 - (3) A notice's date is `notice_days` away. With `waits_for_billing`, it's put off to the day before
-  the next billing date, if there is one, and no further. That a review gives that very notice is only tested.
+  the first billing date after that, if there is one, and no further. That a review gives that very
+  notice is only tested.
 - (3) A replay keeps the rules on notices above, by the activity that it's given.
 - (3) A load loses no edit. Whoever edited today ends it as an editor with no notice, unless they had
   handed back that day. Picking those people out of the file is only tested.
@@ -208,18 +209,18 @@ licenses given up and events published is only tested.
   each of their libraries has an editor who isn't away. That a later edit does bring the license back
   is only tested.
 - (11) Backdating a library's maintainers to before its latest handover doesn't change today's.
-- (12) An absence or a handover that's refused with 409 changes nothing. For other refusals, that's
-  only tested.
+- (12) A call that's refused for `other_absence` or `later_handover` changes nothing. For most other
+  refusals, that's only tested.
 
 **Only checked on every saved change:** the contract's dates and terms are in order, and there are at
 most 5,000 people and 500 libraries.
 
 **Only tested:**
-- Rhythms, who gets notice and when, whom a library gets back, lockouts,
-  `activity_from`, `is_away`, `needs_cover`, idle days after leave and the feed. Generated stories of
-  60 days are played on the server, and each day's state and a replay's reply must agree with a plain
-  model. They have late and repeated edits, mislaid history, backdated handovers, absences that are
-  changed, backdated and cancelled, hand-backs, changes of policy and power cuts.
+- Rhythms, who gets notice and when, whom a library gets back, lockouts, `activity_from`, `is_away`,
+  `needs_cover`, idle days after leave and the feed. Generated stories of 60 days are played on the
+  server, and each day's state, each refusal and a replay's reply must agree with a plain model. They
+  have late and repeated edits, mislaid history, backdated handovers, absences that are changed,
+  backdated and cancelled, hand-backs, changes of policy and power cuts.
 - That a replay gives the same dates and license-days as the live service, where each load is
   complete through the day before, and none follows a license given back that day
   for a library or after leave. Absences there are recorded ahead and left as they are, and no
