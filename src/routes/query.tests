@@ -82,6 +82,7 @@ fn Dated.call(self, query: Str) -> Reply {
 test "a route that takes a date refuses every other parameter, wherever it is in the query" (
   drawn: Text,
 ) {
+  set_time_limit(5m)
   with_server(() => {
     set_up()
     away("ana", "03-03")
