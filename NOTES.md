@@ -1,10 +1,5 @@
 # Notes
 
-## Open questions
-- Should a past leaver start a replay with a license if the team had asked for it back? They don't now.
-  The live service no longer counts them as away, but replays know of no requests, and only a person's
-  latest one is stored.
-
 ## Rules that must always hold
 1. Nobody is downgraded while they are the only editor of a shared library. Once the policy has been
    applied, every library that has maintainers has an editor, and one with a maintainer who isn't
@@ -85,6 +80,7 @@
 - A past leaver is someone who, by what was known on a replay's first day, is away as a leaver whose
   `from` is before the start of that day's billing period. Under all three policies they start as a
   viewer with no license, as if given notice on their `from`, and that isn't counted as a downgrade.
+  That's so even if the team had asked for their license back, since replays know of no requests.
 - A replay bills the days before the earliest loaded edit too, and nobody is idle on them. Its
   `activity_from` is that edit's date, whenever it became known and whichever days are replayed.
 - In a replay, nobody answers a notice except by editing. A lockout is a day on which a viewer came
@@ -129,4 +125,5 @@
   its only editor, come when that's next applied.
 - An edit that's too early to bring the license back still counts toward idle days and ends an absence,
   once it's known. So it can affect whom a library gets back.
-- It may be refused on a full disk, whose reserve is kept for those who ask for a license.
+- It may be refused on a full disk, whose reserve is for those who ask for a license. The team's loads
+  use that reserve too.
