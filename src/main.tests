@@ -1,5 +1,4 @@
-// These tests run the real server on a simulated network, disk and clock. It starts on Monday
-// 2027-03-01, at six in the morning in Brazil.
+// Scenes about the whole server.
 import json
 import tasks
 import time
@@ -10,8 +9,8 @@ import server/scenarios {
 }
 import server/two_worlds
 import ./steps {
-  add_people, events, licenses, load, quarterly, set_library, set_policy, team, try_policy,
-  with_key, with_server,
+  FeedItem, add_people, events, feed, licenses, load, pass_until, quarterly, set_library,
+  set_policy, team, try_policy, with_key, with_server,
 }
 
 test "the contract is checked, kept from strangers, and outlasts a crash" with scenarios {
@@ -29,14 +28,6 @@ test "the contract is checked, kept from strangers, and outlasts a crash" with s
   })
 }
 
-// Returns the events after a number, each as a line such as "2027-03-01 added ana reused".
-fn feed(after: Int) -> List<Text> {
-  events(after).map(it => {
-    details = [it.person, it.license, it.by.map(by => "{by}")].filter_map(detail => copy detail)
-    "{it.date} {it.kind} {details.join(" ")}"
-  })
-}
-
 test "a new editor takes a license that the contract already pays for" with scenarios {
   with_server(() => {
     add_people("2026-10-01", ["ana"])
@@ -46,12 +37,10 @@ test "a new editor takes a license that the contract already pays for" with scen
 
     add_people("2027-03-01", ["ana", "bia", "caio"])
     expect licenses() == (3, 0)
-    expect feed(0) == [
-      "2027-03-01 imported ana",
-      "2027-03-01 licenses_changed 1",
-      "2027-03-01 added bia reused",
-      "2027-03-01 added caio bought",
-    ]
+    expect events(0)[0] == FeedItem { date: "2027-03-01", kind: "imported", person: "ana" }
+    expect events(1).size == 3
+      and feed()
+        == ["03-01 licenses_changed 1", "03-01 added bia reused", "03-01 added caio bought"]
 
     expect team().get("/events?after=1&limit=1").int_at("events.size") == 1
   })
@@ -117,7 +106,7 @@ test "a file with a bad line is refused, and the reply says which" with scenario
   })
 }
 
-// Ana edits every day, Bia once a month, and Caio stopped in October. Adding them is events 1 to 3.
+// Ana edits every day, Bia once a month, and Caio stopped in October.
 fn set_up_team() {
   expect team().put("/contract", quarterly).status() == 204
   add_people("2026-10-01", ["ana", "bia", "caio"])
@@ -138,7 +127,7 @@ test "people are told apart by rhythm, and nobody gets notice until there's a po
     people = team().get("/people")
     expect [0, 1, 2].map(i => people.text_at("people.{i}.rhythm"))
       == ["daily", "monthly", "stopped"]
-    expect feed(3) == [] and team().get("/policy").text_at("reclaim") == "nobody"
+    expect feed() == [] and team().get("/policy").text_at("reclaim") == "nobody"
     expect team().put("/policy", `{"reclaim":"stopped","notice_days":0}`).status() == 400
     expect team().put("/policy", `{"reclaim":"stopped","window_days":5}`).status() == 400
   })
@@ -157,13 +146,13 @@ test "an idle license is reclaimed with notice, reused, or given up on the billi
     wait(day * 23)
     expect licenses() == (3, 1)
     wait(day)
-    expect feed(3) == [
-      "2027-03-01 notice_given bia",
-      "2027-03-01 notice_given caio",
-      "2027-03-08 downgraded caio",
-      "2027-03-08 downgraded bia",
-      "2027-03-08 added davi reused",
-      "2027-04-01 licenses_changed -1",
+    expect feed() == [
+      "03-01 notice_given bia 03-08",
+      "03-01 notice_given caio 03-08",
+      "03-08 downgraded caio",
+      "03-08 downgraded bia",
+      "03-08 added davi reused",
+      "04-01 licenses_changed -1",
     ]
   })
 }
@@ -174,7 +163,7 @@ test "nobody is downgraded while activity isn't being loaded" with scenarios {
     set_policy(`{"reclaim":"stopped"}`)
     wait(day * 20)
     expect load("caio,2027-03-04\n").status() == 200
-    expect feed(3) == ["2027-03-01 notice_given caio", "2027-03-21 notice_withdrawn caio"]
+    expect feed() == ["03-01 notice_given caio 03-08", "03-21 notice_withdrawn caio"]
   })
 }
 
@@ -187,11 +176,8 @@ test "a library's only editor is kept until it has another" with scenarios {
     expect team().get("/people").json_at("people.2.is_only_editor") == "true"
     expect set_library("icons", ["caio", "ana"], "2027-03-11").status() == 204
     pass_days(7)
-    expect feed(4) == [
-      "2027-03-01 notice_withdrawn caio",
-      "2027-03-11 notice_given caio",
-      "2027-03-18 downgraded caio",
-    ]
+    expect feed()[1..]
+      == ["03-01 notice_withdrawn caio", "03-11 notice_given caio 03-18", "03-18 downgraded caio"]
   })
 }
 
@@ -204,7 +190,7 @@ test "the nightly review gives notice to someone whose library has another edito
     pass_days(7)
     expect team().post("/people/caio/license", "").text_at("outcome") == "restored"
     wait(day)
-    expect feed(8) == ["2027-03-09 notice_given bia"]
+    expect feed()[5..] == ["03-09 notice_given bia 03-16"]
   })
 }
 
@@ -215,7 +201,7 @@ test "every library keeps an editor, wherever it comes in the list" with scenari
     expect set_library(each("buttons", "icons", "logos"), ["bia", "caio"]).status() == 204
     set_policy(`{"reclaim":"stopped_and_monthly"}`)
     pass_days(7)
-    expect feed(5) == ["2027-03-08 downgraded caio", "2027-03-08 notice_withdrawn bia"]
+    expect feed()[2..] == ["03-08 downgraded caio", "03-08 notice_withdrawn bia"]
   })
 }
 
@@ -231,7 +217,7 @@ test "a free license is paid for until the renewal, if the contract says so" wit
     wait(day * 3)
     expect licenses() == (3, 1)
     wait(day)
-    expect feed(4) == ["2027-03-08 downgraded caio", "2027-03-12 licenses_changed -1"]
+    expect feed()[1..] == ["03-08 downgraded caio", "03-12 licenses_changed -1"]
   })
 }
 
@@ -243,7 +229,7 @@ test "a downgrade that waits for billing comes on its period's last day" with sc
     pass_days(29)
     pass_days(1)
     wait(day)
-    expect feed(4) == ["2027-03-31 downgraded caio", "2027-04-01 licenses_changed -1"]
+    expect feed()[1..] == ["03-31 downgraded caio", "04-01 licenses_changed -1"]
   })
 }
 
@@ -305,7 +291,7 @@ test "a renewal that's loaded on its billing date gives up the free licenses" wi
     pass_days(7)
     wait(day * 2)
     expect team().put("/contract", contract_of(["01-01", "03-10", "06-10"], 0)).status() == 204
-    expect feed(4) == ["2027-03-08 downgraded caio", "2027-03-10 licenses_changed -1"]
+    expect feed()[1..] == ["03-08 downgraded caio", "03-10 licenses_changed -1"]
   })
 }
 
@@ -334,11 +320,8 @@ test "a person sees their notice, and can keep their license or have it back" wi
     expect team().post("/people/caio/license", "").text_at("outcome") == "already_editor"
     expect team().post("/people/zeca/license", "").status() == 404
     pass_days(1)
-    expect feed(5) == [
-      "2027-03-01 notice_withdrawn bia",
-      "2027-03-08 downgraded caio",
-      "2027-03-08 restored caio reused",
-    ]
+    expect feed()[2..]
+      == ["03-01 notice_withdrawn bia", "03-08 downgraded caio", "03-08 restored caio reused"]
   })
 }
 
@@ -349,11 +332,8 @@ test "an edit on the day of a downgrade stops it, and a viewer's edit undoes one
     wait(day * 7)
     expect load("bia,2027-03-08\n").status() == 200
     expect load("caio,2027-03-08\n").status() == 200
-    expect feed(5) == [
-      "2027-03-08 notice_withdrawn bia",
-      "2027-03-08 downgraded caio",
-      "2027-03-08 restored caio reused",
-    ]
+    expect feed()[2..]
+      == ["03-08 notice_withdrawn bia", "03-08 downgraded caio", "03-08 restored caio reused"]
   })
 }
 
@@ -366,7 +346,7 @@ test "a viewer whose edit is in a load reuses the license that the same load fre
     set_policy(`{"reclaim":"stopped_and_monthly"}`)
     wait(day * 7)
     expect load("caio,2027-03-15\nana,2027-03-15\n").status() == 200
-    expect feed(7) == ["2027-03-15 downgraded bia", "2027-03-15 restored caio reused"]
+    expect feed()[4..] == ["03-15 downgraded bia", "03-15 restored caio reused"]
   })
 }
 
@@ -383,11 +363,11 @@ test "a handover reuses a license that's due that day only if the day's load cam
     if is_loaded_first { expect load("ana,2027-03-14\n").status() == 200 }
     expect set_library("icons", ["caio"], "2027-03-15").status() == 204
     expect load("ana,2027-03-14\n").status() == 200
-    expect feed(7)
+    expect feed()[4..]
       == if is_loaded_first {
-        ["2027-03-15 downgraded bia", "2027-03-15 restored caio reused"]
+        ["03-15 downgraded bia", "03-15 restored caio reused"]
       } else {
-        ["2027-03-15 restored caio bought", "2027-03-15 downgraded bia"]
+        ["03-15 restored caio bought", "03-15 downgraded bia"]
       }
   })
 }
@@ -400,7 +380,7 @@ test "late in the evening it's still the same day in Brazil" with scenarios {
     expect load("ana,2027-03-01\n").text_at("activity_through") == "2027-02-28"
     expect team().get("/people").text_at("people.0.last_edit") == "2027-02-28"
     expect with_key("caio").post("/me/license", "").status() == 200
-    expect feed(3) == ["2027-03-01 notice_given caio", "2027-03-01 notice_withdrawn caio"]
+    expect feed() == ["03-01 notice_given caio 03-08", "03-01 notice_withdrawn caio"]
   })
 }
 
@@ -424,7 +404,7 @@ test "a key that's revoked while its request is arriving changes nothing" with s
     _ = write("caio", "{head}content-type: application/json\r\ncontent-length: 2\r\n\r\n", 1s)
     expect team().delete("/people/caio/key").status() == 204
     expect write("caio", `{}`, 1s)[0].status() == 401
-    expect feed(4) == []
+    expect feed()[1..] == []
   })
 }
 
@@ -449,7 +429,7 @@ test "when two people ask at once for one free license, whatever fails, just one
 
     for viewer in viewers { expect viewer.post("/me/license", "").status() == 200 }
     expect licenses() == (4, 0)
-    expect feed(8).map(line => copy (line.words().last() else "")) == ["reused", "bought"]
+    expect feed()[5..].map(line => copy (line.words().last() else "")) == ["reused", "bought"]
   })
 }
 
@@ -483,7 +463,7 @@ test "a replay reports the money saved and the lockouts, and changes nothing" wi
     expect reply.int_at("proposed.downgrades") == 3 and reply.int_at("proposed.lockouts") == 2
     expect reply.json_at("people.1")
       == `{"id":"bia","downgraded_on":["2026-12-08"],"locked_out_on":["2027-01-05"]}`
-    expect feed(3) == [] and licenses() == (3, 0)
+    expect feed() == [] and licenses() == (3, 0)
 
     set_policy(`{"reclaim":"stopped"}`)
     gentler = try_policy(`{"reclaim":"nobody"}`)
@@ -553,14 +533,6 @@ test "loading an edit again changes a replay only if it has an earlier known_on"
   })
 }
 
-// Each morning, loads a file with no rows.
-fn pass_quiet_days(count: Int) {
-  for _ in 0..count {
-    wait(day)
-    expect load("").status() == 200
-  }
-}
-
 // Ana has stopped by March 1, unless her edit of February 20 is known.
 fn set_up_lone_editor() {
   expect team().put("/contract", quarterly).status() == 204
@@ -574,8 +546,8 @@ test "history that's loaded after the first notice's day doesn't undo a replay's
     policy = `{"reclaim":"stopped"}`
     set_up_lone_editor()
     set_policy(policy)
-    pass_quiet_days(8)
-    expect feed(1) == ["2027-03-01 notice_given ana", "2027-03-08 downgraded ana"]
+    pass_until("03-09")
+    expect feed() == ["03-01 notice_given ana 03-08", "03-08 downgraded ana"]
 
     wait(day)
     expect load("ana,2027-02-20\n").status() == 200
@@ -595,7 +567,7 @@ test "history counts from the next day if it's loaded in time, or says so" with 
     set_up_lone_editor()
     if how is not :before_any_notice { set_policy(policy) }
     if how is :on_the_day_of_the_notice { expect load("ana,2027-02-20\n").status() == 200 }
-    pass_quiet_days(8)
+    pass_until("03-09")
     wait(day)
     load_dated(match how {
       :before_any_notice => "ana,2027-02-20,\n"
@@ -607,7 +579,7 @@ test "history counts from the next day if it's loaded in time, or says so" with 
   })
 }
 
-// Ana maintains icons. She and Caio last edited on October 1. Adding the three is events 1 to 3.
+// Ana maintains icons. She and Caio last edited on October 1.
 fn set_up_idle_team(bias_edit: Str = "2026-10-05") {
   expect team().put("/contract", quarterly).status() == 204
   add_people("2026-10-01", ["ana", "bia", "caio"])
@@ -619,18 +591,16 @@ test "a library that's handed to viewers gets back the one who has been idle lea
   with_server(() => {
     set_up_idle_team()
     set_policy(`{"reclaim":"stopped"}`)
-    pass_quiet_days(7)
-    expect feed(5) == ["2027-03-08 downgraded caio", "2027-03-08 downgraded bia"]
+    pass_until("03-08")
+    expect feed()[2..] == ["03-08 downgraded caio", "03-08 downgraded bia"]
 
     expect set_library("icons", ["bia", "caio"], "2027-03-08").status() == 204
-    expect feed(7) == ["2027-03-08 restored bia reused", "2027-03-08 notice_given ana"]
-    expect events(8)[0].due == "2027-03-15"
+    expect feed()[4..] == ["03-08 restored bia reused", "03-08 notice_given ana 03-15"]
     expect team().get("/libraries").json_at("libraries.0.editors") == `["bia"]`
     expect team().get("/people").int_at("people.1.idle_days") == 153 and licenses() == (3, 1)
 
     expect set_library("icons", ["ana"], "2027-03-08").status() == 204
-    expect feed(9) == ["2027-03-08 notice_withdrawn ana", "2027-03-08 notice_given bia"]
-    expect events(10)[0].due == "2027-03-15"
+    expect feed()[6..] == ["03-08 notice_withdrawn ana", "03-08 notice_given bia 03-15"]
   })
 }
 
@@ -639,9 +609,9 @@ test "of viewers who are equally idle, a library gets back the id that sorts las
   with_server(() => {
     set_up_idle_team(bias_edit: "2026-10-01")
     set_policy(`{"reclaim":"stopped"}`)
-    pass_quiet_days(7)
+    pass_until("03-08")
     expect set_library("icons", maintainers, "2027-03-08").status() == 204
-    expect feed(7) == ["2027-03-08 restored caio reused", "2027-03-08 notice_given ana"]
+    expect feed()[4..] == ["03-08 restored caio reused", "03-08 notice_given ana 03-15"]
   })
 }
 
@@ -684,7 +654,7 @@ test "a misspelled through vouches for no days" with scenarios {
     wait(day * 7)
     _ = load("ana,2027-03-02\n", "?thru=2027-03-02")
     expect load("caio,2027-03-05\n").status() == 200
-    expect feed(4) == ["2027-03-08 notice_withdrawn caio"]
+    expect feed()[1..] == ["03-08 notice_withdrawn caio"]
   })
 }
 

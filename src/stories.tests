@@ -11,7 +11,7 @@ import ./model { Model, World, day_count, draw_absence, is_in_the_way, names, wo
 import ./policy { Policy }
 import ./pool { PersonId }
 import ./steps {
-  FeedItem, add_people, events, licenses, set_library, set_policy, team, try_policy, with_key,
+  FeedItem, add_people, events, licenses, load, set_library, set_policy, team, try_policy, with_key,
   with_server,
 }
 

@@ -3,10 +3,9 @@ import tasks
 import time
 import server/scenarios { Reply, day, kill, start, wait, write }
 import /src/steps {
-  add_people, events, licenses, load, quarterly, set_library, set_policy, team, try_policy,
-  with_key, with_server,
+  add_people, anas, away, feed, in_full, licenses, load, pass_until, quarterly, set_library,
+  set_policy, set_up, stopped, team, try_policy, try_recording, with_key, with_server,
 }
-import ./steps_by_date { anas, away, feed, in_full, pass_until, set_up, stopped, try_recording }
 
 with scenarios
 

@@ -1,8 +1,9 @@
 // Scenes about recording a library's past. Each starts on 2027-03-01, and a date with no year is in
 // 2027.
 import server/scenarios { Reply }
-import /src/steps { set_policy, team, try_policy, with_server }
-import ./steps_by_date { anas, feed, in_full, pass_until, set_up, stopped }
+import /src/steps {
+  anas, feed, in_full, pass_until, set_policy, set_up, stopped, team, try_policy, with_server,
+}
 
 with scenarios
 

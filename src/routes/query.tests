@@ -1,8 +1,7 @@
 // Scenes about a date that's sent in the wrong place. Each starts on 2027-03-01.
 import json
 import server/scenarios { Reply }
-import /src/steps { team, try_policy, with_key, with_server }
-import ./steps_by_date { anas, away, set_up }
+import /src/steps { anas, away, set_up, team, try_policy, with_key, with_server }
 
 with scenarios
 

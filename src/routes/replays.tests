@@ -1,8 +1,10 @@
 // Scenes about replays that start after someone has left. Each starts on 2027-03-01, and a date
 // with no year is in 2027.
 import server/scenarios { Reply }
-import /src/steps { licenses, load, quarterly, set_library, team, try_policy, with_server }
-import ./steps_by_date { away, in_full, pass_until, set_up, stopped }
+import /src/steps {
+  away, in_full, licenses, load, pass_until, quarterly, set_library, set_up, stopped, team,
+  try_policy, with_server,
+}
 
 with scenarios
 

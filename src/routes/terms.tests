@@ -1,7 +1,6 @@
 // Scenes about a contract that hasn't started. Each starts on 2027-03-01.
 import server/scenarios
-import /src/steps { add_people, load, team, with_server }
-import ./steps_by_date { anas, feed, pass_until }
+import /src/steps { add_people, anas, feed, load, pass_until, team, with_server }
 
 with scenarios
 

@@ -2,9 +2,9 @@
 import tasks
 import server/scenarios { TestClient, anonymous, kill, main_host, start, write }
 import /src/steps {
-  add_people, licenses, load, set_library, team, try_policy, with_key, with_server,
+  add_people, anas, away, feed, licenses, load, pass_until, set_library, set_up, stopped, team,
+  try_policy, with_key, with_server,
 }
-import ./steps_by_date { anas, away, feed, pass_until, set_up, stopped }
 
 with scenarios
 
