@@ -9,8 +9,9 @@ import server/scenarios {
 }
 import server/two_worlds
 import ./steps {
-  FeedItem, add_people, events, feed, licenses, load, pass_until, quarterly, set_library,
-  set_policy, team, try_policy, with_key, with_server,
+  Cast, FeedItem, add_people, all_stopped, events, feed, licenses, load, pass_until, quarterly,
+  set_library, set_policy, set_up, stopped, stopped_and_monthly, team, three_rhythms, try_policy,
+  waits_for_billing, with_key, with_server,
 }
 
 test "the contract is checked, kept from strangers, and outlasts a crash" with scenarios {
@@ -106,14 +107,6 @@ test "a file with a bad line is refused, and the reply says which" with scenario
   })
 }
 
-// Ana edits every day, Bia once a month, and Caio stopped in October.
-fn set_up_team() {
-  expect team().put("/contract", quarterly).status() == 204
-  add_people("2026-10-01", ["ana", "bia", "caio"])
-  daily = List.filled_by(28, i => "ana,2027-02-{(i + 1).zero_pad(2)}\n").join("")
-  expect load("{daily}bia,2027-01-05\nbia,2027-02-05\ncaio,2026-10-01\n").status() == 200
-}
-
 // Lets days pass, and then loads their activity, which is only Ana's.
 fn pass_days(count: Int) {
   wait(day * count)
@@ -123,7 +116,7 @@ fn pass_days(count: Int) {
 test "people are told apart by rhythm, and nobody gets notice until there's a policy"
     with scenarios {
   with_server(() => {
-    set_up_team()
+    set_up(three_rhythms, policy: none)
     people = team().get("/people")
     expect [0, 1, 2].map(i => people.text_at("people.{i}.rhythm"))
       == ["daily", "monthly", "stopped"]
@@ -136,8 +129,7 @@ test "people are told apart by rhythm, and nobody gets notice until there's a po
 test "an idle license is reclaimed with notice, reused, or given up on the billing date"
     with scenarios {
   with_server(() => {
-    set_up_team()
-    set_policy(`{"reclaim":"stopped_and_monthly"}`)
+    set_up(three_rhythms, stopped_and_monthly)
     expect team().get("/people").text_at("people.2.downgrade_on") == "2027-03-08"
     pass_days(6)
     expect licenses() == (3, 0)
@@ -159,8 +151,7 @@ test "an idle license is reclaimed with notice, reused, or given up on the billi
 
 test "nobody is downgraded while activity isn't being loaded" with scenarios {
   with_server(() => {
-    set_up_team()
-    set_policy(`{"reclaim":"stopped"}`)
+    set_up(three_rhythms)
     wait(day * 20)
     expect load("caio,2027-03-04\n").status() == 200
     expect feed() == ["03-01 notice_given caio 03-08", "03-21 notice_withdrawn caio"]
@@ -169,8 +160,7 @@ test "nobody is downgraded while activity isn't being loaded" with scenarios {
 
 test "a library's only editor is kept until it has another" with scenarios {
   with_server(() => {
-    set_up_team()
-    set_policy(`{"reclaim":"stopped"}`)
+    set_up(three_rhythms)
     expect set_library("icons", ["caio"]).status() == 204
     pass_days(10)
     expect team().get("/people").json_at("people.2.is_only_editor") == "true"
@@ -184,9 +174,9 @@ test "a library's only editor is kept until it has another" with scenarios {
 test "the nightly review gives notice to someone whose library has another editor again"
     with scenarios {
   with_server(() => {
-    set_up_team()
+    set_up(three_rhythms, policy: none)
     expect set_library("icons", ["bia", "caio"]).status() == 204
-    set_policy(`{"reclaim":"stopped_and_monthly"}`)
+    set_policy(stopped_and_monthly)
     pass_days(7)
     expect team().post("/people/caio/license", "").text_at("outcome") == "restored"
     wait(day)
@@ -196,10 +186,10 @@ test "the nightly review gives notice to someone whose library has another edito
 
 test "every library keeps an editor, wherever it comes in the list" with scenarios {
   with_server(() => {
-    set_up_team()
+    set_up(three_rhythms, policy: none)
     for name in ["buttons", "icons", "logos"] { expect set_library(name, ["ana"]).status() == 204 }
     expect set_library(each("buttons", "icons", "logos"), ["bia", "caio"]).status() == 204
-    set_policy(`{"reclaim":"stopped_and_monthly"}`)
+    set_policy(stopped_and_monthly)
     pass_days(7)
     expect feed()[2..] == ["03-08 downgraded caio", "03-08 notice_withdrawn bia"]
   })
@@ -207,12 +197,12 @@ test "every library keeps an editor, wherever it comes in the list" with scenari
 
 test "a free license is paid for until the renewal, if the contract says so" with scenarios {
   with_server(() => {
-    set_up_team()
+    set_up(three_rhythms, policy: none)
     contract = `{"billing_dates":["2027-03-01","2027-03-10","2027-03-12","2027-03-14"],"terms":[`
       + `{"from":"2027-03-01","price":90,"reduces_only_at_renewal":true},`
       + `{"from":"2027-03-12","price":90,"reduces_only_at_renewal":true}]}`
     expect team().put("/contract", contract).status() == 204
-    set_policy(`{"reclaim":"stopped"}`)
+    set_policy(stopped)
     pass_days(7)
     wait(day * 3)
     expect licenses() == (3, 1)
@@ -223,8 +213,7 @@ test "a free license is paid for until the renewal, if the contract says so" wit
 
 test "a downgrade that waits for billing comes on its period's last day" with scenarios {
   with_server(() => {
-    set_up_team()
-    set_policy(`{"reclaim":"stopped","waits_for_billing":true}`)
+    set_up(three_rhythms, waits_for_billing)
     expect team().get("/events?after=3").text_at("events.0.due") == "2027-03-31"
     pass_days(29)
     pass_days(1)
@@ -284,10 +273,10 @@ test "between billing dates, a contract that corrects nothing gives up no licens
 
 test "a renewal that's loaded on its billing date gives up the free licenses" with scenarios {
   with_server(() => {
-    set_up_team()
+    set_up(three_rhythms, policy: none)
     end = each("03-10", "06-10")  // The second renews early.
     expect team().put("/contract", contract_of(["01-01", end], 0)).status() == 204
-    set_policy(`{"reclaim":"stopped"}`)
+    set_policy(stopped)
     pass_days(7)
     wait(day * 2)
     expect team().put("/contract", contract_of(["01-01", "03-10", "06-10"], 0)).status() == 204
@@ -297,7 +286,7 @@ test "a renewal that's loaded on its billing date gives up the free licenses" wi
 
 test "a mistaken minimum can be corrected after a billing date has passed" with scenarios {
   with_server(() => {
-    set_up_team()
+    set_up(three_rhythms, policy: none)
     terms = `270.00,"reduces_only_at_renewal":true,"minimum_licenses":`
     expect team().put("/contract", quarterly.replace("270.00", "{terms}50")).status() == 204
     wait(day * 32)
@@ -308,9 +297,9 @@ test "a mistaken minimum can be corrected after a billing date has passed" with 
 
 test "a person sees their notice, and can keep their license or have it back" with scenarios {
   with_server(() => {
-    set_up_team()
+    set_up(three_rhythms, policy: none)
     (bia, caio) = (with_key("bia"), with_key("caio"))
-    set_policy(`{"reclaim":"stopped_and_monthly"}`)
+    set_policy(stopped_and_monthly)
     expect bia.get("/me").text_at("downgrade_on") == "2027-03-08"
     expect bia.post("/me/license", "").text_at("outcome") == "notice_withdrawn"
     pass_days(7)
@@ -327,8 +316,7 @@ test "a person sees their notice, and can keep their license or have it back" wi
 
 test "an edit on the day of a downgrade stops it, and a viewer's edit undoes one" with scenarios {
   with_server(() => {
-    set_up_team()
-    set_policy(`{"reclaim":"stopped_and_monthly"}`)
+    set_up(three_rhythms, stopped_and_monthly)
     wait(day * 7)
     expect load("bia,2027-03-08\n").status() == 200
     expect load("caio,2027-03-08\n").status() == 200
@@ -339,11 +327,10 @@ test "an edit on the day of a downgrade stops it, and a viewer's edit undoes one
 
 test "a viewer whose edit is in a load reuses the license that the same load frees" with scenarios {
   with_server(() => {
-    set_up_team()
-    set_policy(`{"reclaim":"stopped"}`)
+    set_up(three_rhythms)
     pass_days(7)
     add_people("2027-03-08", ["davi"])
-    set_policy(`{"reclaim":"stopped_and_monthly"}`)
+    set_policy(stopped_and_monthly)
     wait(day * 7)
     expect load("caio,2027-03-15\nana,2027-03-15\n").status() == 200
     expect feed()[4..] == ["03-15 downgraded bia", "03-15 restored caio reused"]
@@ -354,11 +341,10 @@ test "a handover reuses a license that's due that day only if the day's load cam
     with scenarios {
   is_loaded_first = each(true, false)
   with_server(() => {
-    set_up_team()
-    set_policy(`{"reclaim":"stopped"}`)
+    set_up(three_rhythms)
     pass_days(7)
     add_people("2027-03-08", ["davi"])
-    set_policy(`{"reclaim":"stopped_and_monthly"}`)
+    set_policy(stopped_and_monthly)
     wait(day * 7)
     if is_loaded_first { expect load("ana,2027-03-14\n").status() == 200 }
     expect set_library("icons", ["caio"], "2027-03-15").status() == 204
@@ -374,9 +360,9 @@ test "a handover reuses a license that's due that day only if the day's load cam
 
 test "late in the evening it's still the same day in Brazil" with scenarios {
   with_server(() => {
-    set_up_team()
+    set_up(three_rhythms, policy: none)
     wait(17h + 30m)
-    set_policy(`{"reclaim":"stopped"}`)
+    set_policy(stopped)
     expect load("ana,2027-03-01\n").text_at("activity_through") == "2027-02-28"
     expect team().get("/people").text_at("people.0.last_edit") == "2027-02-28"
     expect with_key("caio").post("/me/license", "").status() == 200
@@ -386,7 +372,7 @@ test "late in the evening it's still the same day in Brazil" with scenarios {
 
 test "a key stops working when it's replaced or revoked" with scenarios {
   with_server(() => {
-    set_up_team()
+    set_up(three_rhythms, policy: none)
     (first, second) = (with_key("bia"), with_key("bia"))
     expect first.get("/me").status() == 401 and second.get("/me").status() == 200
     expect team().delete("/people/bia/key").status() == 204
@@ -397,8 +383,7 @@ test "a key stops working when it's replaced or revoked" with scenarios {
 
 test "a key that's revoked while its request is arriving changes nothing" with scenarios {
   with_server(() => {
-    set_up_team()
-    set_policy(`{"reclaim":"stopped"}`)
+    set_up(three_rhythms)
     key = team().post("/people/caio/key", "").text_at("key")
     head = "POST /me/license HTTP/1.1\r\nhost: localhost\r\nauthorization: Bearer {key}\r\n"
     _ = write("caio", "{head}content-type: application/json\r\ncontent-length: 2\r\n\r\n", 1s)
@@ -410,8 +395,7 @@ test "a key that's revoked while its request is arriving changes nothing" with s
 
 // Leaves Bia and Caio as viewers, with one free license between them.
 fn set_up_one_free_license() -> List<TestClient> {
-  set_up_team()
-  set_policy(`{"reclaim":"stopped_and_monthly"}`)
+  set_up(three_rhythms, stopped_and_monthly)
   pass_days(7)
   add_people("2027-03-08", ["davi"])
   [with_key("bia"), with_key("caio")]
@@ -450,8 +434,8 @@ test "a license comes back even when the disk is full" with scenarios {
 
 test "a replay reports the money saved and the lockouts, and changes nothing" with scenarios {
   with_server(() => {
-    set_up_team()
-    reply = try_policy(`{"reclaim":"stopped"}`)
+    set_up(three_rhythms, policy: none)
+    reply = try_policy(stopped)
     expect reply.text_at("from") == "2026-10-01" and reply.text_at("to") == "2027-02-28"
 
     // All three are downgraded on December 8, when that quarter is already paid for. In the next,
@@ -465,7 +449,7 @@ test "a replay reports the money saved and the lockouts, and changes nothing" wi
       == `{"id":"bia","downgraded_on":["2026-12-08"],"locked_out_on":["2027-01-05"]}`
     expect feed() == [] and licenses() == (3, 0)
 
-    set_policy(`{"reclaim":"stopped"}`)
+    set_policy(stopped)
     gentler = try_policy(`{"reclaim":"nobody"}`)
     expect gentler.json_at("saved_against_current") == "-282.00"
     expect gentler.json_at("saved_against_no_reclaiming") == "0.00"
@@ -482,31 +466,29 @@ fn replayed_downgrades(policy: Str, person: Str) -> List<Text> {
 
 test "a replay protects a library's only editor for just the days that they had it" with scenarios {
   with_server(() => {
-    set_up_team()
-    policy = `{"reclaim":"stopped"}`
+    set_up(three_rhythms, policy: none)
     expect set_library("buttons", ["ana"]).status() == 204
 
     // Caio's notice runs out on December 8.
     expect set_library("icons", ["caio"], "2026-12-09").status() == 204
-    expect replayed_downgrades(policy, "caio") == ["2026-12-08"]
+    expect replayed_downgrades(stopped, "caio") == ["2026-12-08"]
     expect set_library("icons", ["caio"], "2026-12-08").status() == 204
-    expect replayed_downgrades(policy, "caio") == []
+    expect replayed_downgrades(stopped, "caio") == []
     expect set_library("icons", ["ana"], "2027-02-01").status() == 204
-    expect replayed_downgrades(policy, "caio") == ["2027-02-08"]
+    expect replayed_downgrades(stopped, "caio") == ["2027-02-08"]
   })
 }
 
 test "a replay goes by the day that the file says an edit became known" with scenarios {
   with_server(() => {
-    set_up_team()
-    policy = `{"reclaim":"stopped"}`
+    set_up(three_rhythms, policy: none)
     header = "person,date,known_on"
 
     // Caio edited during the notice that runs out on December 8.
     expect team().post("/activity", "{header}\ncaio,2026-12-05,2026-12-09\n", :text).status() == 200
-    expect replayed_downgrades(policy, "caio") == ["2026-12-08", "2027-02-15"]
+    expect replayed_downgrades(stopped, "caio") == ["2026-12-08", "2027-02-15"]
     expect team().post("/activity", "{header}\ncaio,2026-12-05,2026-12-08\n", :text).status() == 200
-    expect replayed_downgrades(policy, "caio") == ["2027-02-11"]
+    expect replayed_downgrades(stopped, "caio") == ["2027-02-11"]
   })
 }
 
@@ -516,43 +498,36 @@ fn load_dated(rows: Str) {
 
 test "loading an edit again changes a replay only if it has an earlier known_on" with scenarios {
   with_server(() => {
-    policy = `{"reclaim":"stopped"}`
     expect team().put("/contract", quarterly).status() == 204
     add_people("2026-10-01", ["ana"])
     load_dated("ana,2026-10-01,\nana,2026-12-05,2026-12-20\n")
-    expect replayed_downgrades(policy, "ana") == ["2026-12-08", "2027-02-26"]
+    expect replayed_downgrades(stopped, "ana") == ["2026-12-08", "2027-02-26"]
 
-    before = try_policy(policy).body
+    before = try_policy(stopped).body
     expect load("ana,2026-12-05\n").status() == 200
-    expect replayed_downgrades(policy, "ana") == ["2026-12-08", "2027-02-26"]
+    expect replayed_downgrades(stopped, "ana") == ["2026-12-08", "2027-02-26"]
     load_dated("ana,2026-12-05,\nana,2026-12-05,2026-12-21\n")
-    expect try_policy(policy).body == before
+    expect try_policy(stopped).body == before
 
     load_dated("ana,2026-12-05,2026-12-06\n")
-    expect replayed_downgrades(policy, "ana") == ["2027-02-11"]
+    expect replayed_downgrades(stopped, "ana") == ["2027-02-11"]
   })
 }
 
 // Ana has stopped by March 1, unless her edit of February 20 is known.
-fn set_up_lone_editor() {
-  expect team().put("/contract", quarterly).status() == 204
-  add_people("2026-12-30", ["ana"])
-  expect load("ana,2026-12-30\n").status() == 200
-}
+const lone_editor = Cast { people: ["ana"], since: "2026-12-30", edits: "ana,2026-12-30\n" }
 
 test "history that's loaded after the first notice's day doesn't undo a replay's downgrade"
     with scenarios {
   with_server(() => {
-    policy = `{"reclaim":"stopped"}`
-    set_up_lone_editor()
-    set_policy(policy)
+    set_up(lone_editor)
     pass_until("03-09")
     expect feed() == ["03-01 notice_given ana 03-08", "03-08 downgraded ana"]
 
     wait(day)
     expect load("ana,2027-02-20\n").status() == 200
-    expect replayed_downgrades(policy, "ana") == ["2027-03-08"]
-    reply = try_policy(policy)
+    expect replayed_downgrades(stopped, "ana") == ["2027-03-08"]
+    reply = try_policy(stopped)
     expect reply.int_at("proposed.lockouts") == 0 and reply.json_at("proposed.cost") == "209.87"
     expect reply.text_at("from") == "2026-10-01" and reply.text_at("activity_from") == "2026-12-30"
   })
@@ -563,9 +538,8 @@ type InTime = before_any_notice | on_the_day_of_the_notice | with_known_on
 test "history counts from the next day if it's loaded in time, or says so" with scenarios {
   how = each(InTime.all)
   with_server(() => {
-    policy = `{"reclaim":"stopped"}`
-    set_up_lone_editor()
-    if how is not :before_any_notice { set_policy(policy) }
+    set_up(lone_editor, policy: none)
+    if how is not :before_any_notice { set_policy(stopped) }
     if how is :on_the_day_of_the_notice { expect load("ana,2027-02-20\n").status() == 200 }
     pass_until("03-09")
     wait(day)
@@ -575,22 +549,13 @@ test "history counts from the next day if it's loaded in time, or says so" with 
       :with_known_on => "ana,2027-02-20,2027-02-21\n"
     })
 
-    expect try_policy(policy).int_at("proposed.downgrades") == 0
+    expect try_policy(stopped).int_at("proposed.downgrades") == 0
   })
-}
-
-// Ana maintains icons. She and Caio last edited on October 1.
-fn set_up_idle_team(bias_edit: Str = "2026-10-05") {
-  expect team().put("/contract", quarterly).status() == 204
-  add_people("2026-10-01", ["ana", "bia", "caio"])
-  expect set_library("icons", ["ana"]).status() == 204
-  expect load("ana,2026-10-01\nbia,{bias_edit}\ncaio,2026-10-01\n").status() == 200
 }
 
 test "a library that's handed to viewers gets back the one who has been idle least" with scenarios {
   with_server(() => {
-    set_up_idle_team()
-    set_policy(`{"reclaim":"stopped"}`)
+    set_up(all_stopped, icons: ["ana"])
     pass_until("03-08")
     expect feed()[2..] == ["03-08 downgraded caio", "03-08 downgraded bia"]
 
@@ -607,8 +572,8 @@ test "a library that's handed to viewers gets back the one who has been idle lea
 test "of viewers who are equally idle, a library gets back the id that sorts last" with scenarios {
   maintainers: List<Text> = each(["bia", "caio"], ["caio", "bia"])
   with_server(() => {
-    set_up_idle_team(bias_edit: "2026-10-01")
-    set_policy(`{"reclaim":"stopped"}`)
+    equally_idle = Cast { ..all_stopped, edits: all_stopped.edits.replace("10-05", "10-01") }
+    set_up(equally_idle, icons: ["ana"])
     pass_until("03-08")
     expect set_library("icons", maintainers, "2027-03-08").status() == 204
     expect feed()[4..] == ["03-08 restored caio reused", "03-08 notice_given ana 03-15"]
@@ -617,13 +582,12 @@ test "of viewers who are equally idle, a library gets back the id that sorts las
 
 test "a replay pays for the editor that a library gets back, and counts no lockout" with scenarios {
   with_server(() => {
-    policy = `{"reclaim":"stopped"}`
-    set_up_idle_team()
+    set_up(all_stopped, policy: none, icons: ["ana"])
     expect set_library("icons", ["bia", "caio"], "2027-02-01").status() == 204
-    expect ["ana", "bia", "caio"].map(person => replayed_downgrades(policy, person))
+    expect ["ana", "bia", "caio"].map(person => replayed_downgrades(stopped, person))
       == [["2027-02-08"], ["2026-12-12"], ["2026-12-08"]]
 
-    reply = try_policy(policy)
+    reply = try_policy(stopped)
     expect reply.int_at("proposed.lockouts") == 0
     expect reply.int_at("proposed.bills.1.license_days") == 87
     expect reply.json_at("proposed.bills.1.amount") == "261.00"
@@ -635,22 +599,20 @@ test "a replay pays for the editor that a library gets back, and counts no locko
 test "libraries get their editors back in order of name, and can share one" with scenarios {
   is_first = each(true, false)
   with_server(() => {
-    policy = `{"reclaim":"stopped"}`
-    set_up_idle_team()
+    set_up(all_stopped, policy: none, icons: ["ana"])
     expect set_library("icons", ["bia", "caio"], "2027-02-01").status() == 204
     name = if is_first { "buttons" } else { "type" }
     expect set_library(name, ["caio"], "2027-02-01").status() == 204
-    expect try_policy(policy).json_at("proposed.cost")
+    expect try_policy(stopped).json_at("proposed.cost")
       == if is_first { "1071.00" } else { "1155.00" }
-    expect replayed_downgrades(policy, "bia").join(" ")
+    expect replayed_downgrades(stopped, "bia").join(" ")
       == if is_first { "2026-12-12" } else { "2026-12-12 2027-02-08" }
   })
 }
 
 test "a misspelled through vouches for no days" with scenarios {
   with_server(() => {
-    set_up_team()
-    set_policy(`{"reclaim":"stopped"}`)
+    set_up(three_rhythms)
     wait(day * 7)
     _ = load("ana,2027-03-02\n", "?thru=2027-03-02")
     expect load("caio,2027-03-05\n").status() == 200
@@ -660,12 +622,12 @@ test "a misspelled through vouches for no days" with scenarios {
 
 test "a misspelled known_on doesn't let a replay see an edit early" with scenarios {
   with_server(() => {
-    set_up_team()
+    set_up(three_rhythms, policy: none)
     for header in ["person,date, known_on", "person,date,known_on"] {
       _ = team().post("/activity", "{header}\ncaio,2026-12-05,2026-12-09\n", :text)
     }
 
-    expect replayed_downgrades(`{"reclaim":"stopped"}`, "caio") == ["2026-12-08", "2027-02-15"]
+    expect replayed_downgrades(stopped, "caio") == ["2026-12-08", "2027-02-15"]
   })
 }
 
@@ -696,7 +658,7 @@ test "a file's known_on is read or refused however it's written, and other colum
 
 test "a replay waits for a late load, as the service would have" with scenarios {
   with_server(() => {
-    set_up_team()
+    set_up(three_rhythms, policy: none)
 
     // Under this policy Caio's notice is from March 1 to 8, but nothing is loaded until the 11th.
     pass_days(10)
@@ -708,48 +670,46 @@ test "a replay waits for a late load, as the service would have" with scenarios 
 
 test "a replay refuses days that it has no terms or activity for" with scenarios {
   with_server(() => {
-    policy = `{"reclaim":"stopped"}`
-    expect try_policy(policy).text_at("error") == "no_contract"
+    expect try_policy(stopped).text_at("error") == "no_contract"
     expect team().put("/contract", quarterly).status() == 204
-    expect try_policy(policy).text_at("error") == "no_activity"
-    set_up_team()
-    expect try_policy(policy, `,"to":"2027-03-01"`).text_at("error") == "no_activity"
-    expect try_policy(policy, `,"from":"2026-09-30"`).text_at("error") == "no_contract"
-    expect try_policy(policy, `,"to":"0000-01-01"`).text_at("error") == "no_contract"
-    expect try_policy(policy, `,"from":"2027-03-01"`).text_at("error") == "bad_dates"
-    expect try_policy(policy, `,"from":"2027-02-28"`).json_at("proposed.cost") == "9.00"
-    expect try_policy(policy, `,"to":"2027-01-01"`).json_at("no_reclaiming.cost") == "819.00"
+    expect try_policy(stopped).text_at("error") == "no_activity"
+    set_up(three_rhythms, policy: none)
+    expect try_policy(stopped, `,"to":"2027-03-01"`).text_at("error") == "no_activity"
+    expect try_policy(stopped, `,"from":"2026-09-30"`).text_at("error") == "no_contract"
+    expect try_policy(stopped, `,"to":"0000-01-01"`).text_at("error") == "no_contract"
+    expect try_policy(stopped, `,"from":"2027-03-01"`).text_at("error") == "bad_dates"
+    expect try_policy(stopped, `,"from":"2027-02-28"`).json_at("proposed.cost") == "9.00"
+    expect try_policy(stopped, `,"to":"2027-01-01"`).json_at("no_reclaiming.cost") == "819.00"
 
     expect team().put("/contract", quarterly.replace("2026-10", "2020-10")).status() == 204
-    expect try_policy(policy).text_at("from") == "2026-03-01"
-    expect try_policy(policy, `,"from":"2025-02-28"`).status() == 200
-    expect try_policy(policy, `,"from":"2025-02-27"`).text_at("error") == "bad_dates"
+    expect try_policy(stopped).text_at("from") == "2026-03-01"
+    expect try_policy(stopped, `,"from":"2025-02-28"`).status() == 200
+    expect try_policy(stopped, `,"from":"2025-02-27"`).text_at("error") == "bad_dates"
   })
 }
 
 test "a replay says when the earliest loaded edit was, even if it's outside the replay"
     with scenarios {
   with_server(() => {
-    policy = `{"reclaim":"stopped"}`
     expect team().put("/contract", quarterly).status() == 204
     add_people("2026-10-01", ["ana"])
     expect load("").status() == 200
-    expect try_policy(policy).json_at("activity_from") == "null"
+    expect try_policy(stopped).json_at("activity_from") == "null"
 
     load_dated("ana,2027-03-01,\n")  // This isn't known until tomorrow.
-    expect try_policy(policy).text_at("activity_from") == "2027-03-01"
+    expect try_policy(stopped).text_at("activity_from") == "2027-03-01"
 
     add_people("2026-10-01", ["bia"])
     load_dated("bia,2027-01-20,\nbia,2026-11-02,2027-03-01\n")
-    expect try_policy(policy, `,"from":"2027-02-01"`).text_at("activity_from") == "2026-11-02"
+    expect try_policy(stopped, `,"from":"2027-02-01"`).text_at("activity_from") == "2026-11-02"
   })
 }
 
 test "a replay can start on the first day of the calendar" with scenarios {
   with_server(() => {
-    set_up_team()
+    set_up(three_rhythms, policy: none)
     expect team().put("/contract", quarterly.replace("2026-10-01", "0000-01-01")).status() == 204
-    expect try_policy(`{"reclaim":"stopped"}`, `,"to":"0000-01-05"`).text_at("from") == "0000-01-01"
+    expect try_policy(stopped, `,"to":"0000-01-05"`).text_at("from") == "0000-01-01"
   })
 }
 
@@ -761,10 +721,10 @@ fn set_up_person(name: Str) -> Customer {
   add_people("2026-10-01", [name, "{name}.spare"])
   expect set_library("{name}-icons", ["{name}.spare"]).status() == 204
   expect load("{name},2026-10-02\n", "?through=2027-02-28").status() == 200
-  set_policy(`{"reclaim":"stopped"}`)
+  set_policy(stopped)
   leave = `{"from":"2027-02-27","back_on":"2027-03-12","known_on":"2027-02-20"}`
   expect team().put("/people/{name}.spare/absence", leave).status() == 204
-  expect try_policy(`{"reclaim":"stopped"}`).status() == 200
+  expect try_policy(stopped).status() == 200
   _ = with_key("{name}.spare")
   Customer {
     people: [with_key(name)],

@@ -73,16 +73,50 @@ pub fn events(after: Int) -> List<FeedItem> {
 }
 
 pub const stopped = `{"reclaim":"stopped"}`
+pub const stopped_and_monthly = `{"reclaim":"stopped_and_monthly"}`
+pub const waits_for_billing = `{"reclaim":"stopped","waits_for_billing":true}`
 
 pub fn in_full(date: Str) -> Text {
   if date.size == 5 { "2027-{date}" } else { date }
 }
 
-// Ana and Bia are editors, who by default last edited on February 26.
-pub fn set_up(policy: Str? = stopped, edits: Str = "ana,2027-02-26\nbia,2027-02-26\n") {
-  expect team().put("/contract", quarterly).status() == 204
-  add_people("2026-10-01", ["ana", "bia"])
-  expect load(edits).status() == 200
+// The editors that a scene starts with, and the rows of their first load.
+pub data Cast { people: List<Text> = ["ana", "bia"], since: Text = "2026-10-01", edits: Text }
+
+pub const both_active = Cast { edits: "ana,2027-02-26\nbia,2027-02-26\n" }
+pub const ana_stopped = Cast { edits: "ana,2026-10-05\nbia,2027-02-26\n" }
+pub const ana_never_edited = Cast { edits: "bia,2027-02-26\n" }
+
+// Ana edits every day, Bia once a month, and Caio stopped in October.
+pub const three_rhythms = Cast {
+  people: ["ana", "bia", "caio"],
+  edits: List.filled_by(28, i => "ana,2027-02-{(i + 1).zero_pad(2)}\n").join("")
+    + "bia,2027-01-05\nbia,2027-02-05\ncaio,2026-10-01\n",
+}
+
+// Bia and Caio have stopped, and Bia has been idle less.
+pub const only_ana_active = Cast {
+  people: ["ana", "bia", "caio"],
+  edits: "ana,2027-02-26\nbia,2026-10-05\ncaio,2026-10-01\n",
+}
+
+// All three have stopped, and Bia has been idle least.
+pub const all_stopped = Cast {
+  people: ["ana", "bia", "caio"],
+  edits: "ana,2026-10-01\nbia,2026-10-05\ncaio,2026-10-01\n",
+}
+
+// Opens a scene. `icons` is who has maintained a library of that name since 2026-10-01.
+pub fn set_up(
+  cast: Cast = both_active,
+  policy: Str? = stopped,
+  contract: Str = quarterly,
+  icons: List<Text>? = none,
+) {
+  expect team().put("/contract", contract).status() == 204
+  add_people(cast.since, cast.people.map(id => id[..]))
+  expect load(cast.edits).status() == 200
+  if icons is some(maintainers) { expect set_library("icons", maintainers).status() == 204 }
   if policy is some(given) { set_policy(given) }
 }
 

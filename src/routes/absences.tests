@@ -3,8 +3,9 @@ import tasks
 import time
 import server/scenarios { Reply, day, kill, start, wait, write }
 import /src/steps {
-  add_people, anas, away, feed, in_full, licenses, load, pass_until, quarterly, set_library,
-  set_policy, set_up, stopped, team, try_policy, try_recording, with_key, with_server,
+  ana_never_edited, anas, away, feed, in_full, licenses, load, only_ana_active, pass_until,
+  set_library, set_policy, set_up, stopped, stopped_and_monthly, team, try_policy, try_recording,
+  waits_for_billing, with_key, with_server,
 }
 
 with scenarios
@@ -114,7 +115,7 @@ test "an absence that shares a day with leave replaces it" {
 
 test "an earlier absence goes in once the one on record is cancelled, and a replay has both" {
   with_server(() => {
-    set_up(edits: "bia,2027-02-26\n")
+    set_up(ana_never_edited)
     away("ana", "02-01", known_on: "01-20")
     cancel("ana")
     expect try_last_december().status() == 204
@@ -181,7 +182,7 @@ test "an edit or a request ends an absence only if it's from the first day on" {
 
 test "getting a license back for an edit from before an absence doesn't end it" {
   with_server(() => {
-    set_up(`{"reclaim":"stopped","stopped_after_days":2}`)
+    set_up(policy: `{"reclaim":"stopped","stopped_after_days":2}`)
     away("ana", "03-09")
     pass_until("03-10")
     expect anas("role") == `"viewer"`
@@ -240,7 +241,7 @@ test "someone on leave is downgraded with notice, and has a license waiting on t
 test "leave gives no notice that would be due on the day back, or while nobody is reclaimed" {
   (policy, back_on) = each((some(stopped), "03-10"), (none, "04-12"))
   with_server(() => {
-    set_up(policy)
+    set_up(policy: policy)
     away("ana", "03-03", back_on)
     pass_until("04-12")
     expect feed() == []
@@ -249,7 +250,7 @@ test "leave gives no notice that would be due on the day back, or while nobody i
 
 test "a notice for leave waits for billing, if they're still away by then" {
   with_server(() => {
-    set_up(`{"reclaim":"stopped","waits_for_billing":true}`)
+    set_up(policy: waits_for_billing)
     away("ana", "03-03", "04-12")
     away("bia", "03-03", "03-31")
     pass_until("03-30")
@@ -298,9 +299,9 @@ test "a notice for leave is withdrawn at once when the leave no longer calls for
 }
 
 test "a leaver is reclaimed under every policy, and stays a viewer if that's cancelled" {
-  policy = each(none, some(stopped), some(`{"reclaim":"stopped_and_monthly"}`))
+  policy = each(none, some(stopped), some(stopped_and_monthly))
   with_server(() => {
-    set_up(policy)
+    set_up(policy: policy)
     ana = with_key("ana")
     away("ana", "03-03")
     pass_until("03-11")
@@ -344,7 +345,7 @@ test "coming back isn't a request, so someone whose leave is then extended is aw
 
 test "coming back ends a notice for idleness that's due that day, even after an edit meanwhile" {
   with_server(() => {
-    set_up(`{"reclaim":"stopped","stopped_after_days":3,"notice_days":2}`)
+    set_up(policy: `{"reclaim":"stopped","stopped_after_days":3,"notice_days":2}`)
     away("ana", "03-02", "03-10")
     pass_until("03-04")
     expect load("ana,2027-03-03\n").status() == 200
@@ -381,15 +382,6 @@ test "a day back that has already passed gives no license, and doesn't restart i
   })
 }
 
-// Ana last edited on February 26. Bia and Caio have stopped, and Bia has been idle less.
-fn set_up_library(maintainers: [Text]) {
-  expect team().put("/contract", quarterly).status() == 204
-  add_people("2026-10-01", ["ana", "bia", "caio"])
-  expect load("ana,2027-02-26\nbia,2026-10-05\ncaio,2026-10-01\n").status() == 200
-  expect set_library("icons", maintainers).status() == 204
-  set_policy(stopped)
-}
-
 // Lets the days pass up to a date, and returns those on which the library needed cover.
 fn days_needing_cover(until: Str) -> List<Text> {
   var dates = List<Text>()
@@ -404,7 +396,7 @@ fn days_needing_cover(until: Str) -> List<Text> {
 
 test "a library gets another editor while its own is away" {
   with_server(() => {
-    set_up_library(["ana", "bia", "caio"])
+    set_up(only_ana_active, icons: ["ana", "bia", "caio"])
     away("ana", "03-15", "04-12")
     expect days_needing_cover(until: "03-16") == []
     expect team().get("/people").json_at("people.1.is_only_editor") == "false"
@@ -424,7 +416,7 @@ test "a library gets another editor while its own is away" {
 
 test "a library's only maintainer is kept while away, and it needs cover" {
   with_server(() => {
-    set_up_library(["ana"])
+    set_up(only_ana_active, icons: ["ana"])
     away("ana", "03-15", "04-12")
     dates = days_needing_cover(until: "04-13")
     expect dates.size == 28 and dates[0] == "2027-03-15" and dates[27] == "2027-04-11"
@@ -434,7 +426,7 @@ test "a library's only maintainer is kept while away, and it needs cover" {
 
 test "a library's only editor who isn't away is spared, even on the day that they're due" {
   with_server(() => {
-    set_up_library(["ana", "caio"])
+    set_up(only_ana_active, icons: ["ana", "caio"])
     pass_until("03-07")
     away("ana", "03-08")
     pass_until("03-15")
@@ -450,7 +442,7 @@ test "a library's only editor who isn't away is spared, even on the day that the
 test "a library that's handed to viewers gets back one who is away only if all of them are" {
   is_caio_away = each(false, true)
   with_server(() => {
-    set_up_library([])
+    set_up(only_ana_active, icons: [])
     expect days_needing_cover(until: "03-08") == []
     away("bia", "03-08")
     if is_caio_away { away("caio", "03-08") }
@@ -462,7 +454,7 @@ test "a library that's handed to viewers gets back one who is away only if all o
 
 test "an absence that's long over leaves a viewer as they are" {
   with_server(() => {
-    set_up_library(["ana", "bia", "caio"])
+    set_up(only_ana_active, icons: ["ana", "bia", "caio"])
     away("ana", "03-15", "04-12")
     pass_until("03-09")
     before = feed()
@@ -502,7 +494,7 @@ fn replayed(dates: Str = "") -> (Text, Text, Text) {
 
 test "a replay goes by a leaver's record as it was known on each day" {
   with_server(() => {
-    set_up(edits: "bia,2027-02-26\n")
+    set_up(ana_never_edited)
     away("ana", "2026-12-01")
     expect replayed() == ("[]", "894.00", "894.00")
     away("ana", "2026-12-01", known_on: "2026-12-20")
@@ -516,7 +508,7 @@ test "a replay goes by a leaver's record as it was known on each day" {
 
 test "a replay has a return if that day's record or the previous day's has it" {
   with_server(() => {
-    set_up(edits: "bia,2027-02-26\n")
+    set_up(ana_never_edited)
     away("ana", "2026-12-01", "02-01", known_on: "2026-12-01")
     away("ana", "2026-12-01", "06-01", known_on: "02-01")
     expect replayed() == (`["2026-12-08","2027-02-08"]`, "801.00", "894.00")
@@ -531,7 +523,7 @@ test "a replay has a return if that day's record or the previous day's has it" {
 
 test "a return from before a replay's first day starts idle days again, if it was known in time" {
   with_server(() => {
-    set_up_library([])
+    set_up(only_ana_active, icons: [])
     away("ana", "2026-10-02", "2026-12-01", known_on: "2026-12-02")
     expect replayed(`,"from":"2027-01-01"`).0 == `["2027-01-08"]`
     away("ana", "2026-10-02", "2026-12-01", known_on: "2026-12-01")
@@ -555,7 +547,7 @@ test "a return at midnight doesn't wait for the license that the morning's load 
 test "when a library's editors go away at once, whatever fails, it keeps one who hasn't" {
   set_time_limit(120s)
   with_server(() => {
-    set_up_library(["ana", "bia", "caio"])
+    set_up(only_ana_active, icons: ["ana", "bia", "caio"])
     pass_until("03-08")
     leavers = ["ana", "bia"]
     replies = simulate(() => tasks.map_index(2, i => try_recording(leavers[i], "03-08")))

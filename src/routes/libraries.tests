@@ -2,7 +2,8 @@
 // 2027.
 import server/scenarios { Reply }
 import /src/steps {
-  anas, feed, in_full, pass_until, set_policy, set_up, stopped, team, try_policy, with_server,
+  ana_stopped, anas, feed, in_full, pass_until, set_policy, set_up, stopped, team, try_policy,
+  with_server,
 }
 
 with scenarios
@@ -13,7 +14,7 @@ fn hand_over(people: [Text], since: Str) -> Reply {
 
 // Ana has stopped, but has been the only maintainer of icons since February 1.
 fn set_up_icons() {
-  set_up(policy: none, edits: "ana,2026-10-05\nbia,2027-02-26\n")
+  set_up(ana_stopped, policy: none)
   expect hand_over(["ana"], "02-01").status() == 204
   set_policy(stopped)
 }

@@ -1,7 +1,7 @@
 // Scenes about a date that's sent in the wrong place. Each starts on 2027-03-01.
 import json
 import server/scenarios { Reply }
-import /src/steps { anas, away, set_up, team, try_policy, with_key, with_server }
+import /src/steps { ana_stopped, anas, away, set_up, team, try_policy, with_key, with_server }
 
 with scenarios
 
@@ -13,7 +13,7 @@ fn cost() -> Text { try_policy(`{"reclaim":"nobody"}`).json_at("proposed.cost") 
 
 test "an absence's known_on is refused in the query of PUT, and in the body of DELETE" {
   with_server(() => {
-    set_up(policy: none, edits: "ana,2026-10-05\nbia,2027-02-26\n")
+    set_up(ana_stopped, policy: none)
     path = "/people/ana/absence"
     expect is_bad_query(team().put("{path}?known_on=2026-12-01", `{"from":"2026-12-01"}`))
     expect anas("absence") == "null"

@@ -2,8 +2,8 @@
 import tasks
 import server/scenarios { TestClient, anonymous, kill, main_host, start, write }
 import /src/steps {
-  add_people, anas, away, feed, licenses, load, pass_until, set_library, set_up, stopped, team,
-  try_policy, with_key, with_server,
+  add_people, ana_stopped, anas, away, feed, licenses, load, pass_until, set_library, set_up,
+  stopped, team, try_policy, waits_for_billing, with_key, with_server,
 }
 
 with scenarios
@@ -14,9 +14,9 @@ fn hands_back(person: TestClient) {
 }
 
 test "a license that's handed back is free at once under any policy, and is given up as usual" {
-  policy = each(none, some(stopped), some(`{"reclaim":"stopped","waits_for_billing":true}`))
+  policy = each(none, some(stopped), some(waits_for_billing))
   with_server(() => {
-    set_up(policy)
+    set_up(policy: policy)
     ana = with_key("ana")
     hands_back(ana)
     me = ana.get("/me")
@@ -53,11 +53,9 @@ test "a license that's handed back is reused, and can be asked for and handed ba
   })
 }
 
-const anas_old_edit = "ana,2026-10-05\nbia,2027-02-26\n"
-
 test "handing back ends a notice, and an edit from during it then brings nothing back" {
   with_server(() => {
-    set_up(edits: anas_old_edit)
+    set_up(ana_stopped)
     pass_until("03-03")
     hands_back(with_key("ana"))
     expect anas("downgrade_on") == "null"
@@ -70,7 +68,7 @@ test "handing back ends a notice, and an edit from during it then brings nothing
 
 test "someone whom the policy downgraded hasn't handed back, even if they then try to" {
   with_server(() => {
-    set_up(edits: anas_old_edit)
+    set_up(ana_stopped)
     pass_until("03-08")
     expect team().get("/events?after=3").json_at("events")
       == `[{"number":4,"date":"2027-03-08","kind":"downgraded","person":"ana"}]`
@@ -238,7 +236,7 @@ test "a library gets back someone whose absence is ended by an edit from the day
 
 test "someone on notice is spared once their library's other editor hands back" {
   with_server(() => {
-    set_up(edits: anas_old_edit)
+    set_up(ana_stopped)
     expect set_library("icons", ["ana", "bia"]).status() == 204
     pass_until("03-07")
     hands_back(with_key("bia"))
