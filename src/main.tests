@@ -1,17 +1,14 @@
 // Scenes about the whole server.
-import json
 import tasks
 import time
 import server/access_test { Customer }
 import server/request_search
-import server/scenarios {
-  TestClient, anonymous, day, kill, main_host, power_loss, start, wait, write,
-}
+import server/scenarios { TestClient, anonymous, day, kill, main_host, power_loss, start, wait }
 import server/two_worlds
 import ./steps {
-  Cast, FeedItem, add_people, all_stopped, events, feed, licenses, load, pass_until, quarterly,
-  set_library, set_policy, set_up, stopped, stopped_and_monthly, team, three_rhythms, try_policy,
-  waits_for_billing, with_key, with_server,
+  Cast, FeedItem, add_people, all_stopped, call_slowly, downgrades_of, events, feed, licenses, load,
+  pass_until, quarterly, revoke, set_library, set_policy, set_up, stopped, stopped_and_monthly,
+  team, three_rhythms, try_replay, waits_for_billing, with_key, with_server,
 }
 
 test "the contract is checked, kept from strangers, and outlasts a crash" with scenarios {
@@ -375,7 +372,7 @@ test "a key stops working when it's replaced or revoked" with scenarios {
     set_up(three_rhythms, policy: none)
     (first, second) = (with_key("bia"), with_key("bia"))
     expect first.get("/me").status() == 401 and second.get("/me").status() == 200
-    expect team().delete("/people/bia/key").status() == 204
+    revoke("bia")
     expect second.post("/me/license", "").status() == 401
     expect team().get("/me").status() == 403
   })
@@ -384,11 +381,7 @@ test "a key stops working when it's replaced or revoked" with scenarios {
 test "a key that's revoked while its request is arriving changes nothing" with scenarios {
   with_server(() => {
     set_up(three_rhythms)
-    key = team().post("/people/caio/key", "").text_at("key")
-    head = "POST /me/license HTTP/1.1\r\nhost: localhost\r\nauthorization: Bearer {key}\r\n"
-    _ = write("caio", "{head}content-type: application/json\r\ncontent-length: 2\r\n\r\n", 1s)
-    expect team().delete("/people/caio/key").status() == 204
-    expect write("caio", `{}`, 1s)[0].status() == 401
+    expect call_slowly("POST", "caio", () => revoke("caio")) == 401
     expect feed()[1..] == []
   })
 }
@@ -435,7 +428,7 @@ test "a license comes back even when the disk is full" with scenarios {
 test "a replay reports the money saved and the lockouts, and changes nothing" with scenarios {
   with_server(() => {
     set_up(three_rhythms, policy: none)
-    reply = try_policy(stopped)
+    reply = try_replay()
     expect reply.text_at("from") == "2026-10-01" and reply.text_at("to") == "2027-02-28"
 
     // All three are downgraded on December 8, when that quarter is already paid for. In the next,
@@ -450,18 +443,10 @@ test "a replay reports the money saved and the lockouts, and changes nothing" wi
     expect feed() == [] and licenses() == (3, 0)
 
     set_policy(stopped)
-    gentler = try_policy(`{"reclaim":"nobody"}`)
+    gentler = try_replay(`{"reclaim":"nobody"}`)
     expect gentler.json_at("saved_against_current") == "-282.00"
     expect gentler.json_at("saved_against_no_reclaiming") == "0.00"
   })
-}
-
-// Returns the dates on which a replay of a policy downgrades a person.
-fn replayed_downgrades(policy: Str, person: Str) -> List<Text> {
-  reply = json.parse(try_policy(policy).body)
-  affected =
-    reply.at("people").items().first_where(it => it.at("id").text() == person) else return []
-  affected.at("downgraded_on").decode<List<Text>>()
 }
 
 test "a replay protects a library's only editor for just the days that they had it" with scenarios {
@@ -471,11 +456,11 @@ test "a replay protects a library's only editor for just the days that they had 
 
     // Caio's notice runs out on December 8.
     expect set_library("icons", ["caio"], "2026-12-09").status() == 204
-    expect replayed_downgrades(stopped, "caio") == ["2026-12-08"]
+    expect downgrades_of("caio", try_replay()) == ["2026-12-08"]
     expect set_library("icons", ["caio"], "2026-12-08").status() == 204
-    expect replayed_downgrades(stopped, "caio") == []
+    expect downgrades_of("caio", try_replay()) == []
     expect set_library("icons", ["ana"], "2027-02-01").status() == 204
-    expect replayed_downgrades(stopped, "caio") == ["2027-02-08"]
+    expect downgrades_of("caio", try_replay()) == ["2027-02-08"]
   })
 }
 
@@ -486,9 +471,9 @@ test "a replay goes by the day that the file says an edit became known" with sce
 
     // Caio edited during the notice that runs out on December 8.
     expect team().post("/activity", "{header}\ncaio,2026-12-05,2026-12-09\n", :text).status() == 200
-    expect replayed_downgrades(stopped, "caio") == ["2026-12-08", "2027-02-15"]
+    expect downgrades_of("caio", try_replay()) == ["2026-12-08", "2027-02-15"]
     expect team().post("/activity", "{header}\ncaio,2026-12-05,2026-12-08\n", :text).status() == 200
-    expect replayed_downgrades(stopped, "caio") == ["2027-02-11"]
+    expect downgrades_of("caio", try_replay()) == ["2027-02-11"]
   })
 }
 
@@ -501,16 +486,16 @@ test "loading an edit again changes a replay only if it has an earlier known_on"
     expect team().put("/contract", quarterly).status() == 204
     add_people("2026-10-01", ["ana"])
     load_dated("ana,2026-10-01,\nana,2026-12-05,2026-12-20\n")
-    expect replayed_downgrades(stopped, "ana") == ["2026-12-08", "2027-02-26"]
+    expect downgrades_of("ana", try_replay()) == ["2026-12-08", "2027-02-26"]
 
-    before = try_policy(stopped).body
+    before = try_replay().body
     expect load("ana,2026-12-05\n").status() == 200
-    expect replayed_downgrades(stopped, "ana") == ["2026-12-08", "2027-02-26"]
+    expect downgrades_of("ana", try_replay()) == ["2026-12-08", "2027-02-26"]
     load_dated("ana,2026-12-05,\nana,2026-12-05,2026-12-21\n")
-    expect try_policy(stopped).body == before
+    expect try_replay().body == before
 
     load_dated("ana,2026-12-05,2026-12-06\n")
-    expect replayed_downgrades(stopped, "ana") == ["2027-02-11"]
+    expect downgrades_of("ana", try_replay()) == ["2027-02-11"]
   })
 }
 
@@ -526,8 +511,8 @@ test "history that's loaded after the first notice's day doesn't undo a replay's
 
     wait(day)
     expect load("ana,2027-02-20\n").status() == 200
-    expect replayed_downgrades(stopped, "ana") == ["2027-03-08"]
-    reply = try_policy(stopped)
+    expect downgrades_of("ana", try_replay()) == ["2027-03-08"]
+    reply = try_replay()
     expect reply.int_at("proposed.lockouts") == 0 and reply.json_at("proposed.cost") == "209.87"
     expect reply.text_at("from") == "2026-10-01" and reply.text_at("activity_from") == "2026-12-30"
   })
@@ -549,7 +534,7 @@ test "history counts from the next day if it's loaded in time, or says so" with 
       :with_known_on => "ana,2027-02-20,2027-02-21\n"
     })
 
-    expect try_policy(stopped).int_at("proposed.downgrades") == 0
+    expect try_replay().int_at("proposed.downgrades") == 0
   })
 }
 
@@ -584,10 +569,10 @@ test "a replay pays for the editor that a library gets back, and counts no locko
   with_server(() => {
     set_up(all_stopped, policy: none, icons: ["ana"])
     expect set_library("icons", ["bia", "caio"], "2027-02-01").status() == 204
-    expect ["ana", "bia", "caio"].map(person => replayed_downgrades(stopped, person))
+    expect ["ana", "bia", "caio"].map(person => downgrades_of(person, try_replay()))
       == [["2027-02-08"], ["2026-12-12"], ["2026-12-08"]]
 
-    reply = try_policy(stopped)
+    reply = try_replay()
     expect reply.int_at("proposed.lockouts") == 0
     expect reply.int_at("proposed.bills.1.license_days") == 87
     expect reply.json_at("proposed.bills.1.amount") == "261.00"
@@ -603,9 +588,8 @@ test "libraries get their editors back in order of name, and can share one" with
     expect set_library("icons", ["bia", "caio"], "2027-02-01").status() == 204
     name = if is_first { "buttons" } else { "type" }
     expect set_library(name, ["caio"], "2027-02-01").status() == 204
-    expect try_policy(stopped).json_at("proposed.cost")
-      == if is_first { "1071.00" } else { "1155.00" }
-    expect replayed_downgrades(stopped, "bia").join(" ")
+    expect try_replay().json_at("proposed.cost") == if is_first { "1071.00" } else { "1155.00" }
+    expect downgrades_of("bia", try_replay()).join(" ")
       == if is_first { "2026-12-12" } else { "2026-12-12 2027-02-08" }
   })
 }
@@ -627,7 +611,7 @@ test "a misspelled known_on doesn't let a replay see an edit early" with scenari
       _ = team().post("/activity", "{header}\ncaio,2026-12-05,2026-12-09\n", :text)
     }
 
-    expect replayed_downgrades(stopped, "caio") == ["2026-12-08", "2027-02-15"]
+    expect downgrades_of("caio", try_replay()) == ["2026-12-08", "2027-02-15"]
   })
 }
 
@@ -663,28 +647,28 @@ test "a replay waits for a late load, as the service would have" with scenarios 
     // Under this policy Caio's notice is from March 1 to 8, but nothing is loaded until the 11th.
     pass_days(10)
     pass_days(1)
-    expect replayed_downgrades(`{"reclaim":"stopped","stopped_after_days":150}`, "caio")
+    expect downgrades_of("caio", try_replay(`{"reclaim":"stopped","stopped_after_days":150}`))
       == ["2027-03-11"]
   })
 }
 
 test "a replay refuses days that it has no terms or activity for" with scenarios {
   with_server(() => {
-    expect try_policy(stopped).text_at("error") == "no_contract"
+    expect try_replay().text_at("error") == "no_contract"
     expect team().put("/contract", quarterly).status() == 204
-    expect try_policy(stopped).text_at("error") == "no_activity"
+    expect try_replay().text_at("error") == "no_activity"
     set_up(three_rhythms, policy: none)
-    expect try_policy(stopped, `,"to":"2027-03-01"`).text_at("error") == "no_activity"
-    expect try_policy(stopped, `,"from":"2026-09-30"`).text_at("error") == "no_contract"
-    expect try_policy(stopped, `,"to":"0000-01-01"`).text_at("error") == "no_contract"
-    expect try_policy(stopped, `,"from":"2027-03-01"`).text_at("error") == "bad_dates"
-    expect try_policy(stopped, `,"from":"2027-02-28"`).json_at("proposed.cost") == "9.00"
-    expect try_policy(stopped, `,"to":"2027-01-01"`).json_at("no_reclaiming.cost") == "819.00"
+    expect try_replay(to: "2027-03-01").text_at("error") == "no_activity"
+    expect try_replay(from: "2026-09-30").text_at("error") == "no_contract"
+    expect try_replay(to: "0000-01-01").text_at("error") == "no_contract"
+    expect try_replay(from: "2027-03-01").text_at("error") == "bad_dates"
+    expect try_replay(from: "2027-02-28").json_at("proposed.cost") == "9.00"
+    expect try_replay(to: "2027-01-01").json_at("no_reclaiming.cost") == "819.00"
 
     expect team().put("/contract", quarterly.replace("2026-10", "2020-10")).status() == 204
-    expect try_policy(stopped).text_at("from") == "2026-03-01"
-    expect try_policy(stopped, `,"from":"2025-02-28"`).status() == 200
-    expect try_policy(stopped, `,"from":"2025-02-27"`).text_at("error") == "bad_dates"
+    expect try_replay().text_at("from") == "2026-03-01"
+    expect try_replay(from: "2025-02-28").status() == 200
+    expect try_replay(from: "2025-02-27").text_at("error") == "bad_dates"
   })
 }
 
@@ -694,14 +678,14 @@ test "a replay says when the earliest loaded edit was, even if it's outside the 
     expect team().put("/contract", quarterly).status() == 204
     add_people("2026-10-01", ["ana"])
     expect load("").status() == 200
-    expect try_policy(stopped).json_at("activity_from") == "null"
+    expect try_replay().json_at("activity_from") == "null"
 
     load_dated("ana,2027-03-01,\n")  // This isn't known until tomorrow.
-    expect try_policy(stopped).text_at("activity_from") == "2027-03-01"
+    expect try_replay().text_at("activity_from") == "2027-03-01"
 
     add_people("2026-10-01", ["bia"])
     load_dated("bia,2027-01-20,\nbia,2026-11-02,2027-03-01\n")
-    expect try_policy(stopped, `,"from":"2027-02-01"`).text_at("activity_from") == "2026-11-02"
+    expect try_replay(from: "2027-02-01").text_at("activity_from") == "2026-11-02"
   })
 }
 
@@ -709,7 +693,7 @@ test "a replay can start on the first day of the calendar" with scenarios {
   with_server(() => {
     set_up(three_rhythms, policy: none)
     expect team().put("/contract", quarterly.replace("2026-10-01", "0000-01-01")).status() == 204
-    expect try_policy(stopped, `,"to":"0000-01-05"`).text_at("from") == "0000-01-01"
+    expect try_replay(to: "0000-01-05").text_at("from") == "0000-01-01"
   })
 }
 
@@ -724,7 +708,7 @@ fn set_up_person(name: Str) -> Customer {
   set_policy(stopped)
   leave = `{"from":"2027-02-27","back_on":"2027-03-12","known_on":"2027-02-20"}`
   expect team().put("/people/{name}.spare/absence", leave).status() == 204
-  expect try_policy(stopped).status() == 200
+  expect try_replay().status() == 200
   _ = with_key("{name}.spare")
   Customer {
     people: [with_key(name)],

@@ -3,7 +3,7 @@
 // 2027.
 import json { Json }
 import time
-import server/scenarios { Reply, TestClient, as_user, checkpoint, day, wait }
+import server/scenarios { Reply, TestClient, as_user, checkpoint, day, wait, write }
 import ./main
 
 const team_token = "a-token-for-the-design-system-team"
@@ -25,10 +25,13 @@ pub fn team() -> TestClient {
 pub const quarterly = `{"billing_dates":["2026-10-01","2027-01-01","2027-04-01","2027-07-01"],`
   + `"terms":[{"from":"2026-10-01","price":270.00}]}`
 
+fn new_key(person: Str) -> Text { team().post("/people/{person}/key", "").text_at("key") }
+
 pub fn with_key(person: Str) -> TestClient {
-  key = team().post("/people/{person}/key", "").text_at("key")
-  as_user(person).with_header("authorization", "Bearer {key}")
+  as_user(person).with_header("authorization", "Bearer {new_key(person)}")
 }
+
+pub fn revoke(person: Str) { expect team().delete("/people/{person}/key").status() == 204 }
 
 pub fn add_people(since: Str, ids: [Str]) {
   people = ids.map(id => json.object().put("id", id).put("editor_since", since).finish())
@@ -46,8 +49,35 @@ pub fn load(rows: Str, query: Str = "") -> Reply {
 
 pub fn set_policy(policy: Str) { expect team().put("/policy", policy).status() == 204 }
 
-pub fn try_policy(policy: Str, dates: Str = "") -> Reply {
-  team().post("/replays", "\{\"policy\":{policy}{dates}}")
+pub fn try_replay(policy: Str = stopped, from: Str? = none, to: Str? = none) -> Reply {
+  var body = json.object().put("policy", json.parse(policy).root().tree())
+  if from is some(date) { body = body.put("from", in_full(date)) }
+  if to is some(date) { body = body.put("to", in_full(date)) }
+  team().post("/replays", body.finish())
+}
+
+// Returns the dates on which a replay's proposed policy downgrades a person.
+pub fn downgrades_of(person: Str, replayed: Reply) -> List<Text> {
+  reply = json.parse(replayed.body)
+  affected =
+    reply.at("people").items().first_where(it => it.at("id").text() == person) else return []
+  affected.at("downgraded_on").decode<List<Text>>()
+}
+
+// Returns a replay's costs under the proposed policy, the current one, and no reclaiming.
+pub fn costs_of(replayed: Reply) -> List<Text> {
+  ["proposed", "current", "no_reclaiming"].map(it => replayed.json_at("{it}.cost"))
+}
+
+// Calls /me/license with a new key of the person's, and does something else while the request's
+// body is still to come. Returns the reply's status.
+pub fn call_slowly(method: Str, person: Str, meanwhile: fn()) -> Int {
+  head = "{method} /me/license HTTP/1.1\r\nhost: localhost\r\n"
+    + "authorization: Bearer {new_key(person)}\r\n"
+    + "content-type: application/json\r\ncontent-length: 2\r\n\r\n"
+  _ = write(person, head, 1s)
+  meanwhile()
+  write(person, `{}`, 1s)[0].status()
 }
 
 // Returns how many licenses are paid for, and how many of those are free.

@@ -11,7 +11,7 @@ import ./model { Model, World, day_count, draw_absence, is_in_the_way, names, wo
 import ./policy { Policy }
 import ./pool { PersonId }
 import ./steps {
-  FeedItem, add_people, events, licenses, load, set_library, set_policy, team, try_policy, with_key,
+  FeedItem, add_people, events, licenses, load, set_library, set_policy, team, try_replay, with_key,
   with_server,
 }
 
@@ -326,7 +326,7 @@ fn compare_replay_with_live(story: Story) -> List<Affected> {
     paid.push(licenses().0)
   }
 
-  replayed = json.decode<Comparison>(try_policy(json.encode(story.world.policy)).body)
+  replayed = json.decode<Comparison>(try_replay(json.encode(story.world.policy)).body)
   expect replayed.current.bills.map(bill => bill.license_days)
     == story.world.periods.map(it => paid[it.start..min(it.end, day_count)].sum())
 
@@ -563,9 +563,8 @@ test "a replay of what the team sent agrees with the plain model" (seed: u64, po
     // By the later start, some people have left.
     for from in [story.world.from, story.world.from + 35] {
       sent = World { ..live.model.world, from }
-      reply = json.decode<Comparison>(
-        try_policy(json.encode(policy), ",\"from\":\"{date(sent.from)}\"").body
-      )
+      reply =
+        json.decode<Comparison>(try_replay(json.encode(policy), from: "{date(sent.from)}").body)
       (proposed, affected) = expect_as_modeled(reply.proposed, sent, policy)
       (current, _) = expect_as_modeled(reply.current, sent, sent.policy)
       (no_reclaiming, _) = expect_as_modeled(reply.no_reclaiming, sent, Policy { reclaim: :nobody })

@@ -1,11 +1,11 @@
 // Scenes about leave and leavers. Each starts on 2027-03-01, and a date with no year is in 2027.
 import tasks
 import time
-import server/scenarios { Reply, day, kill, start, wait, write }
+import server/scenarios { Reply, day, kill, start, wait }
 import /src/steps {
-  ana_never_edited, anas, away, feed, in_full, licenses, load, only_ana_active, pass_until,
-  set_library, set_policy, set_up, stopped, stopped_and_monthly, team, try_policy, try_recording,
-  waits_for_billing, with_key, with_server,
+  ana_never_edited, anas, away, call_slowly, costs_of, downgrades_of, feed, in_full, licenses, load,
+  only_ana_active, pass_until, set_library, set_policy, set_up, stopped, stopped_and_monthly, team,
+  try_recording, try_replay, waits_for_billing, with_key, with_server,
 }
 
 with scenarios
@@ -70,13 +70,13 @@ test "recording a leaver's holiday is refused until their leaving is cancelled" 
     ana = with_key("ana")
     away("ana", "03-03")
     pass_until("03-15")
-    (events_before, replay_before) = (feed(), try_policy(stopped).body)
+    (events_before, replay_before) = (feed(), try_replay().body)
     expect_other_absence(try_last_december())
     expect_other_absence(try_recording("ana", "06-01", "06-20"))
     expect_other_absence(try_recording("ana", "03-03", "06-20"))
     expect ana.post("/me/license", "").status() == 401 and anas("role") == `"viewer"`
     expect anas("absence") == `{"from":"2027-03-03","back_on":null}`
-    expect feed() == events_before and try_policy(stopped).body == replay_before
+    expect feed() == events_before and try_replay().body == replay_before
 
     away("ana", "03-04")
     cancel("ana")
@@ -120,7 +120,7 @@ test "an earlier absence goes in once the one on record is cancelled, and a repl
     cancel("ana")
     expect try_last_december().status() == 204
     away("ana", "02-01", known_on: "01-20")
-    expect replayed().0 == `["2026-12-08","2027-02-08"]`
+    expect downgrades_of("ana", try_replay()) == ["2026-12-08", "2027-02-08"]
   })
 }
 
@@ -214,11 +214,8 @@ test "a leaver's key is refused from their first day away, for as long as the re
 test "a key whose holder leaves while its request is arriving changes nothing" {
   with_server(() => {
     set_up()
-    key = team().post("/people/ana/key", "").text_at("key")
-    head = "POST /me/license HTTP/1.1\r\nhost: localhost\r\nauthorization: Bearer {key}\r\n"
-    _ = write("ana", "{head}content-type: application/json\r\ncontent-length: 2\r\n\r\n", 1s)
-    away("ana", "03-01")
-    expect write("ana", `{}`, 1s)[0].status() == 401 and anas("is_away") == "true"
+    expect call_slowly("POST", "ana", () => away("ana", "03-01")) == 401
+    expect anas("is_away") == "true"
   })
 }
 
@@ -474,7 +471,7 @@ test "a replay bills a return, and doesn't count it as a lockout" {
     away("ana", "03-03", "04-12")
     pass_until("04-13")
     expect load("ana,2027-04-12\n").status() == 200
-    reply = try_policy(stopped)
+    reply = try_replay()
     expect reply.json_at("people")
       == `[{"id":"ana","downgraded_on":["2027-03-10"],"locked_out_on":[]}]`
     expect reply.int_at("proposed.bills.2.license_days") == 13
@@ -484,25 +481,24 @@ test "a replay bills a return, and doesn't count it as a lockout" {
   })
 }
 
-// Returns a replay's downgrades of Ana as JSON, its cost, and the cost of reclaiming nobody.
-fn replayed(dates: Str = "") -> (Text, Text, Text) {
-  reply = try_policy(stopped, dates)
-  is_affected = reply.int_at("people.size") > 0 and reply.text_at("people.0.id") == "ana"
-  downgrades: Text = if is_affected { reply.json_at("people.0.downgraded_on") } else { "[]" }
-  (downgrades, reply.json_at("proposed.cost"), reply.json_at("no_reclaiming.cost"))
+// Expects Ana's downgrades and the cost under `stopped`, and the cost of reclaiming nobody.
+fn expect_replay(downgrades: List<Text>, cost: Text, cost_of_no_reclaiming: Text) {
+  reply = try_replay()
+  expect downgrades_of("ana", reply) == downgrades
+  expect costs_of(reply) == [cost, cost, cost_of_no_reclaiming]
 }
 
 test "a replay goes by a leaver's record as it was known on each day" {
   with_server(() => {
     set_up(ana_never_edited)
     away("ana", "2026-12-01")
-    expect replayed() == ("[]", "894.00", "894.00")
+    expect_replay([], "894.00", "894.00")
     away("ana", "2026-12-01", known_on: "2026-12-20")
-    expect replayed() == (`["2026-12-27"]`, "717.00", "717.00")
+    expect_replay(["2026-12-27"], "717.00", "717.00")
     cancel("ana")
-    expect replayed() == (`["2026-12-27"]`, "717.00", "717.00")
+    expect_replay(["2026-12-27"], "717.00", "717.00")
     cancel("ana", "?known_on=2026-12-20")
-    expect replayed() == ("[]", "894.00", "894.00")
+    expect_replay([], "894.00", "894.00")
   })
 }
 
@@ -511,13 +507,13 @@ test "a replay has a return if that day's record or the previous day's has it" {
     set_up(ana_never_edited)
     away("ana", "2026-12-01", "02-01", known_on: "2026-12-01")
     away("ana", "2026-12-01", "06-01", known_on: "02-01")
-    expect replayed() == (`["2026-12-08","2027-02-08"]`, "801.00", "894.00")
+    expect_replay(["2026-12-08", "2027-02-08"], "801.00", "894.00")
     away("ana", "2026-12-01", "06-01", known_on: "01-31")
-    expect replayed() == (`["2026-12-08"]`, "717.00", "894.00")
+    expect_replay(["2026-12-08"], "717.00", "894.00")
     away("ana", "2026-12-01", "02-01", known_on: "02-02")
-    expect replayed() == (`["2026-12-08"]`, "717.00", "894.00")
+    expect_replay(["2026-12-08"], "717.00", "894.00")
     away("ana", "2026-12-01", "02-01", known_on: "02-01")
-    expect replayed() == (`["2026-12-08"]`, "801.00", "894.00")
+    expect_replay(["2026-12-08"], "801.00", "894.00")
   })
 }
 
@@ -525,10 +521,10 @@ test "a return from before a replay's first day starts idle days again, if it wa
   with_server(() => {
     set_up(only_ana_active, icons: [])
     away("ana", "2026-10-02", "2026-12-01", known_on: "2026-12-02")
-    expect replayed(`,"from":"2027-01-01"`).0 == `["2027-01-08"]`
+    expect downgrades_of("ana", try_replay(from: "01-01")) == ["2027-01-08"]
     away("ana", "2026-10-02", "2026-12-01", known_on: "2026-12-01")
-    expect replayed(`,"from":"2027-01-01"`).0 == `["2027-02-07"]`
-      and replayed().0 == `["2027-02-07"]`
+    expect downgrades_of("ana", try_replay(from: "01-01")) == ["2027-02-07"]
+    expect downgrades_of("ana", try_replay()) == ["2027-02-07"]
   })
 }
 
@@ -540,7 +536,7 @@ test "a return at midnight doesn't wait for the license that the morning's load 
     pass_until("04-13")
     expect feed()[4..] == ["04-12 restored ana bought", "04-12 downgraded bia"]
     expect licenses() == (2, 1)
-    expect try_policy(stopped).int_at("proposed.bills.2.license_days") == 12
+    expect try_replay().int_at("proposed.bills.2.license_days") == 12
   })
 }
 

@@ -2,7 +2,7 @@
 // 2027.
 import server/scenarios { Reply }
 import /src/steps {
-  ana_stopped, anas, feed, in_full, pass_until, set_policy, set_up, stopped, team, try_policy,
+  ana_stopped, anas, feed, in_full, pass_until, set_policy, set_up, stopped, team, try_replay,
   with_server,
 }
 
@@ -29,11 +29,11 @@ fn maintainers() -> Text { team().get("/libraries").json_at("libraries.0.maintai
 test "other maintainers can't be backdated to before a library's latest handover" {
   with_server(() => {
     set_up_icons()
-    before = try_policy(stopped).body
+    before = try_replay().body
     expect_later_handover(hand_over(["bia"], "2026-10-01"))
     expect_later_handover(hand_over(["ana", "bia"], "01-31"))
     expect_later_handover(hand_over([], "01-31"))
-    expect try_policy(stopped).body == before
+    expect try_replay().body == before
     pass_until("03-09")
     expect maintainers() == `["ana"]` and anas("role") == `"editor"` and feed() == []
   })
@@ -71,7 +71,7 @@ test "a library's history goes in oldest first, once today's maintainers are bac
     expect hand_over(["bia"], "2026-10-01").status() == 204
     expect hand_over(["ana"], "02-01").status() == 204
     expect maintainers() == `["ana"]` and anas("downgrade_on") == "null"
-    expect try_policy(stopped).json_at("people.0.downgraded_on") == `["2026-12-12"]`
+    expect try_replay().json_at("people.0.downgraded_on") == `["2026-12-12"]`
   })
 }
 

@@ -1,7 +1,7 @@
 // Scenes about a date that's sent in the wrong place. Each starts on 2027-03-01.
 import json
 import server/scenarios { Reply }
-import /src/steps { ana_stopped, anas, away, set_up, team, try_policy, with_key, with_server }
+import /src/steps { ana_stopped, anas, away, set_up, team, try_replay, with_key, with_server }
 
 with scenarios
 
@@ -9,7 +9,7 @@ fn is_bad_query(reply: Reply) -> Bool {
   reply.status() == 400 and reply.text_at("error") == "bad_query"
 }
 
-fn cost() -> Text { try_policy(`{"reclaim":"nobody"}`).json_at("proposed.cost") }
+fn cost() -> Text { try_replay(`{"reclaim":"nobody"}`).json_at("proposed.cost") }
 
 test "an absence's known_on is refused in the query of PUT, and in the body of DELETE" {
   with_server(() => {

@@ -2,19 +2,11 @@
 // with no year is in 2027.
 import server/scenarios { Reply }
 import /src/steps {
-  away, in_full, licenses, load, pass_until, quarterly, set_library, set_up, stopped, team,
-  try_policy, with_server,
+  away, costs_of, licenses, load, pass_until, quarterly, set_library, set_up, team, try_replay,
+  with_server,
 }
 
 with scenarios
-
-fn replayed(from: Str = "04-01", to: Str = "06-30") -> Reply {
-  try_policy(stopped, ",\"from\":\"{in_full(from)}\",\"to\":\"{in_full(to)}\"")
-}
-
-fn costs(reply: Reply) -> List<Text> {
-  ["proposed", "current", "no_reclaiming"].map(it => reply.json_at("{it}.cost"))
-}
 
 const only_bia = `[{"id":"bia","downgraded_on":["2027-05-05"],"locked_out_on":[]}]`
 
@@ -24,11 +16,11 @@ test "a replay doesn't bill someone who left before its first billing period" {
     set_up()
     away("ana", "03-03")
     pass_until("07-01")
-    reply = replayed()
-    expect costs(reply) == ["270.00", "270.00", "270.00"] and reply.json_at("people") == only_bia
+    reply = try_replay(from: "04-01", to: "06-30")
+    expect costs_of(reply) == ["270.00", "270.00", "270.00"] and reply.json_at("people") == only_bia
     expect reply.int_at("no_reclaiming.downgrades") == 0
 
-    earlier = replayed("03-15", "03-31")
+    earlier = try_replay(from: "03-15", to: "03-31")
     expect earlier.json_at("people.0.downgraded_on") == `["2027-03-22"]`
     expect earlier.json_at("proposed.cost") == "102.00"
   })
@@ -41,8 +33,8 @@ test "a replay bills a past leaver whom a library needs" {
     expect set_library("icons", ["ana"]).status() == 204
     away("ana", "03-03")
     pass_until("07-01")
-    reply = replayed()
-    expect costs(reply) == ["540.00", "540.00", "540.00"] and reply.json_at("people") == only_bia
+    reply = try_replay(from: "04-01", to: "06-30")
+    expect costs_of(reply) == ["540.00", "540.00", "540.00"] and reply.json_at("people") == only_bia
   })
 }
 
@@ -53,8 +45,8 @@ test "a replay bills a leaver whose leaving wasn't known on its first day" {
     pass_until("04-02")
     away("ana", "03-03")
     pass_until("07-01")
-    reply = replayed()
-    expect costs(reply) == ["540.00", "540.00", "540.00"]
+    reply = try_replay(from: "04-01", to: "06-30")
+    expect costs_of(reply) == ["540.00", "540.00", "540.00"]
     expect reply.json_at("people.0.downgraded_on") == `["2027-04-09"]`
   })
 }
@@ -67,10 +59,10 @@ test "a past leaver who comes to edit in a replay is locked out" {
     pass_until("05-11")
     expect load("ana,2027-05-10\n").status() == 200
     pass_until("07-01")
-    reply = replayed()
+    reply = try_replay(from: "04-01", to: "06-30")
     expect reply.json_at("people.0")
       == `{"id":"ana","downgraded_on":[],"locked_out_on":["2027-05-10"]}`
-    expect costs(reply) == ["270.00", "270.00", "424.29"]
+    expect costs_of(reply) == ["270.00", "270.00", "424.29"]
     expect reply.int_at("no_reclaiming.bills.0.license_days") == 143
   })
 }
@@ -78,7 +70,7 @@ test "a past leaver who comes to edit in a replay is locked out" {
 // Returns the license-days of April 1 to 10, when nobody but leavers is reclaimed.
 fn early_april() -> Int {
   pass_until("04-11")
-  replayed(to: "04-10").int_at("no_reclaiming.bills.0.license_days")
+  try_replay(from: "04-01", to: "04-10").int_at("no_reclaiming.bills.0.license_days")
 }
 
 test "a replay starts without only a leaver who left before the billing date" {

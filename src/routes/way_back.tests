@@ -1,9 +1,9 @@
 // Scenes about handing a license back.
 import tasks
-import server/scenarios { TestClient, anonymous, kill, main_host, start, write }
+import server/scenarios { TestClient, anonymous, kill, main_host, start }
 import /src/steps {
-  add_people, ana_stopped, anas, away, feed, licenses, load, pass_until, set_library, set_up,
-  stopped, team, try_policy, waits_for_billing, with_key, with_server,
+  add_people, ana_stopped, anas, away, call_slowly, feed, licenses, load, pass_until, revoke,
+  set_library, set_up, stopped, team, try_replay, waits_for_billing, with_key, with_server,
 }
 
 with scenarios
@@ -250,7 +250,7 @@ test "a replay ignores handing back" {
     set_up()
     if each(true, false) { hands_back(with_key("ana")) }
     pass_until("03-10")
-    reply = try_policy(stopped)
+    reply = try_replay()
     expect reply.int_at("current.downgrades") == 0 and reply.json_at("current.cost") == "948.00"
   })
 }
@@ -274,11 +274,7 @@ test "when a library's two editors hand back at once, whatever fails, just one o
 test "a key that's revoked while its hand-back is arriving changes nothing" {
   with_server(() => {
     set_up()
-    key = team().post("/people/ana/key", "").text_at("key")
-    head = "DELETE /me/license HTTP/1.1\r\nhost: localhost\r\nauthorization: Bearer {key}\r\n"
-    _ = write("ana", "{head}content-type: application/json\r\ncontent-length: 2\r\n\r\n", 1s)
-    expect team().delete("/people/ana/key").status() == 204
-    expect write("ana", `{}`, 1s)[0].status() == 401
+    expect call_slowly("DELETE", "ana", () => revoke("ana")) == 401
     expect feed() == []
   })
 }
