@@ -1,14 +1,14 @@
 // Scenes about the whole server.
 import tasks
-import time
 import server/access_test { Customer }
 import server/request_search
 import server/scenarios { TestClient, anonymous, day, kill, main_host, power_loss, start, wait }
 import server/two_worlds
 import ./steps {
-  Cast, FeedItem, add_people, all_stopped, call_slowly, downgrades_of, events, feed, licenses, load,
-  pass_until, quarterly, revoke, set_library, set_policy, set_up, stopped, stopped_and_monthly,
-  team, three_rhythms, try_replay, waits_for_billing, with_key, with_server,
+  Cast, FeedItem, add_people, all_stopped, call_slowly, downgrades_of, events, feed, jump_to,
+  licenses, load, load_dated, pass_until, put_contract, put_library, put_policy, quarterly, revoke,
+  set_up, stopped, stopped_and_monthly, team, three_rhythms, try_library, try_load, try_replay,
+  waits_for_billing, with_key, with_server,
 }
 
 test "the contract is checked, kept from strangers, and outlasts a crash" with scenarios {
@@ -18,7 +18,7 @@ test "the contract is checked, kept from strangers, and outlasts a crash" with s
     expect team().put("/contract", quarterly.replace("270.00", "270.005")).status() == 400
     expect team().put("/contract", quarterly.replace("2027-07", "2027-02")).text_at("error")
       == "dates_out_of_order"
-    expect team().put("/contract", quarterly).status() == 204
+    put_contract(quarterly)
 
     kill()
     start([])
@@ -30,10 +30,10 @@ test "a new editor takes a license that the contract already pays for" with scen
   with_server(() => {
     add_people("2026-10-01", ["ana"])
     with_minimum = quarterly.replace("270.00", `270.00,"minimum_licenses":2`)
-    expect team().put("/contract", with_minimum).status() == 204
+    put_contract(with_minimum)
     expect licenses() == (2, 1)
 
-    add_people("2027-03-01", ["ana", "bia", "caio"])
+    add_people("03-01", ["ana", "bia", "caio"])
     expect licenses() == (3, 0)
     expect events(0)[0] == FeedItem { date: "2027-03-01", kind: "imported", person: "ana" }
     expect events(1).size == 3
@@ -62,10 +62,10 @@ test "a list of people with one bad date adds nobody" with scenarios {
 test "a library is maintained by people who have been added" with scenarios {
   with_server(() => {
     add_people("2026-10-01", ["ana", "bia"])
-    expect set_library("icons", ["ana", "zeca"]).text_at("error") == "unknown_person"
-    expect set_library("icons", ["ana"], "2027-03-02").text_at("error") == "future"
-    expect set_library("icons", ["ana"]).status() == 204
-    expect set_library("icons", ["bia", "bia"], "2027-01-01").status() == 204
+    expect try_library("icons", ["ana", "zeca"]).text_at("error") == "unknown_person"
+    expect try_library("icons", ["ana"], "03-02").text_at("error") == "future"
+    put_library("icons", ["ana"])
+    put_library("icons", ["bia", "bia"], "01-01")
     expect team().get("/libraries").json_at("libraries")
       == `[{"name":"icons","maintainers":["bia"],"editors":["bia"],"needs_cover":false}]`
   })
@@ -75,11 +75,11 @@ test "a file of activity is complete through yesterday, unless the team says oth
     with scenarios {
   with_server(() => {
     add_people("2026-10-01", ["ana"])
-    expect load("ana,2027-01-05\n", "?through=2027-01-31").body
+    expect try_load("ana,2027-01-05\n", "?through=2027-01-31").body
       == `{"rows":1,"activity_through":"2027-01-31"}`
-    expect load("").text_at("activity_through") == "2027-02-28"
-    expect load("", "?through=2027-03-01").text_at("error") == "future"
-    expect load("", "?through=").status() == 400
+    expect try_load("").text_at("activity_through") == "2027-02-28"
+    expect try_load("", "?through=2027-03-01").text_at("error") == "future"
+    expect try_load("", "?through=").status() == 400
   })
 }
 
@@ -100,14 +100,8 @@ test "a file with a bad line is refused, and the reply says which" with scenario
     }
 
     expect team().post("/activity", each("", "<html>"), :text).status() == 400
-    expect load("", "?through=2027-01-01").text_at("activity_through") == "2027-01-01"
+    expect try_load("", "?through=2027-01-01").text_at("activity_through") == "2027-01-01"
   })
-}
-
-// Lets days pass, and then loads their activity, which is only Ana's.
-fn pass_days(count: Int) {
-  wait(day * count)
-  expect load("ana,{time.date(Clock.now() - day)}\n").status() == 200
 }
 
 test "people are told apart by rhythm, and nobody gets notice until there's a policy"
@@ -128,10 +122,10 @@ test "an idle license is reclaimed with notice, reused, or given up on the billi
   with_server(() => {
     set_up(three_rhythms, stopped_and_monthly)
     expect team().get("/people").text_at("people.2.downgrade_on") == "2027-03-08"
-    pass_days(6)
+    jump_to("03-07")
     expect licenses() == (3, 0)
-    pass_days(1)
-    add_people("2027-03-08", ["davi"])
+    jump_to("03-08")
+    add_people("03-08", ["davi"])
     wait(day * 23)
     expect licenses() == (3, 1)
     wait(day)
@@ -150,7 +144,7 @@ test "nobody is downgraded while activity isn't being loaded" with scenarios {
   with_server(() => {
     set_up(three_rhythms)
     wait(day * 20)
-    expect load("caio,2027-03-04\n").status() == 200
+    load("caio,2027-03-04\n")
     expect feed() == ["03-01 notice_given caio 03-08", "03-21 notice_withdrawn caio"]
   })
 }
@@ -158,11 +152,11 @@ test "nobody is downgraded while activity isn't being loaded" with scenarios {
 test "a library's only editor is kept until it has another" with scenarios {
   with_server(() => {
     set_up(three_rhythms)
-    expect set_library("icons", ["caio"]).status() == 204
-    pass_days(10)
+    put_library("icons", ["caio"])
+    jump_to("03-11")
     expect team().get("/people").json_at("people.2.is_only_editor") == "true"
-    expect set_library("icons", ["caio", "ana"], "2027-03-11").status() == 204
-    pass_days(7)
+    put_library("icons", ["caio", "ana"], "03-11")
+    jump_to("03-18")
     expect feed()[1..]
       == ["03-01 notice_withdrawn caio", "03-11 notice_given caio 03-18", "03-18 downgraded caio"]
   })
@@ -172,9 +166,9 @@ test "the nightly review gives notice to someone whose library has another edito
     with scenarios {
   with_server(() => {
     set_up(three_rhythms, policy: none)
-    expect set_library("icons", ["bia", "caio"]).status() == 204
-    set_policy(stopped_and_monthly)
-    pass_days(7)
+    put_library("icons", ["bia", "caio"])
+    put_policy(stopped_and_monthly)
+    jump_to("03-08")
     expect team().post("/people/caio/license", "").text_at("outcome") == "restored"
     wait(day)
     expect feed()[5..] == ["03-09 notice_given bia 03-16"]
@@ -184,10 +178,10 @@ test "the nightly review gives notice to someone whose library has another edito
 test "every library keeps an editor, wherever it comes in the list" with scenarios {
   with_server(() => {
     set_up(three_rhythms, policy: none)
-    for name in ["buttons", "icons", "logos"] { expect set_library(name, ["ana"]).status() == 204 }
-    expect set_library(each("buttons", "icons", "logos"), ["bia", "caio"]).status() == 204
-    set_policy(stopped_and_monthly)
-    pass_days(7)
+    for name in ["buttons", "icons", "logos"] { put_library(name, ["ana"]) }
+    put_library(each("buttons", "icons", "logos"), ["bia", "caio"])
+    put_policy(stopped_and_monthly)
+    jump_to("03-08")
     expect feed()[2..] == ["03-08 downgraded caio", "03-08 notice_withdrawn bia"]
   })
 }
@@ -198,9 +192,9 @@ test "a free license is paid for until the renewal, if the contract says so" wit
     contract = `{"billing_dates":["2027-03-01","2027-03-10","2027-03-12","2027-03-14"],"terms":[`
       + `{"from":"2027-03-01","price":90,"reduces_only_at_renewal":true},`
       + `{"from":"2027-03-12","price":90,"reduces_only_at_renewal":true}]}`
-    expect team().put("/contract", contract).status() == 204
-    set_policy(stopped)
-    pass_days(7)
+    put_contract(contract)
+    put_policy(stopped)
+    jump_to("03-08")
     wait(day * 3)
     expect licenses() == (3, 1)
     wait(day)
@@ -212,8 +206,8 @@ test "a downgrade that waits for billing comes on its period's last day" with sc
   with_server(() => {
     set_up(three_rhythms, waits_for_billing)
     expect team().get("/events?after=3").text_at("events.0.due") == "2027-03-31"
-    pass_days(29)
-    pass_days(1)
+    jump_to("03-30")
+    jump_to("03-31")
     wait(day)
     expect feed()[1..] == ["03-31 downgraded caio", "04-01 licenses_changed -1"]
   })
@@ -222,7 +216,7 @@ test "a downgrade that waits for billing comes on its period's last day" with sc
 test "a billing date that the service was down for gives up nothing" with scenarios {
   with_server(() => {
     terms = `270.00,"minimum_licenses":5},{"from":"2027-04-01","price":300,"minimum_licenses":1`
-    expect team().put("/contract", quarterly.replace("270.00", terms)).status() == 204
+    put_contract(quarterly.replace("270.00", terms))
     kill()
     wait(day * 33)
     start([])
@@ -234,7 +228,7 @@ test "a billing date that the service was down for gives up nothing" with scenar
 test "a higher minimum applies even if the service was down on its billing date" with scenarios {
   with_server(() => {
     terms = `270.00},{"from":"2027-04-01","price":300,"minimum_licenses":4`
-    expect team().put("/contract", quarterly.replace("270.00", terms)).status() == 204
+    put_contract(quarterly.replace("270.00", terms))
     kill()
     wait(day * 33)
     start([])
@@ -254,14 +248,14 @@ fn contract_of(dates: [Str], minimum: Int) -> Text {
 test "between billing dates, a contract that corrects nothing gives up no license" with scenarios {
   with_server(() => {
     first = contract_of(["01-01", "03-03"], 5)
-    expect team().put("/contract", first).status() == 204
+    put_contract(first)
     (days, next) = each(
       (4, first),                               // the same one again, after its end
       (0, contract_of(["03-03", "06-03"], 1)),  // a renewal, ahead of time
       (4, contract_of(["03-03", "06-03"], 1)),  // a renewal, two days late
     )
     wait(day * days)
-    expect team().put("/contract", next).status() == 204
+    put_contract(next)
     expect licenses() == (5, 5)
     expect team().post("/people", `{"people":[{"id":"ana"},{"id":"bia"}]}`).status() == 204
     expect events(1).map(it => copy it.license) == [some("reused"), some("reused")]
@@ -272,11 +266,11 @@ test "a renewal that's loaded on its billing date gives up the free licenses" wi
   with_server(() => {
     set_up(three_rhythms, policy: none)
     end = each("03-10", "06-10")  // The second renews early.
-    expect team().put("/contract", contract_of(["01-01", end], 0)).status() == 204
-    set_policy(stopped)
-    pass_days(7)
+    put_contract(contract_of(["01-01", end], 0))
+    put_policy(stopped)
+    jump_to("03-08")
     wait(day * 2)
-    expect team().put("/contract", contract_of(["01-01", "03-10", "06-10"], 0)).status() == 204
+    put_contract(contract_of(["01-01", "03-10", "06-10"], 0))
     expect feed()[1..] == ["03-08 downgraded caio", "03-10 licenses_changed -1"]
   })
 }
@@ -285,9 +279,9 @@ test "a mistaken minimum can be corrected after a billing date has passed" with 
   with_server(() => {
     set_up(three_rhythms, policy: none)
     terms = `270.00,"reduces_only_at_renewal":true,"minimum_licenses":`
-    expect team().put("/contract", quarterly.replace("270.00", "{terms}50")).status() == 204
+    put_contract(quarterly.replace("270.00", "{terms}50"))
     wait(day * 32)
-    expect team().put("/contract", quarterly.replace("270.00", "{terms}5")).status() == 204
+    put_contract(quarterly.replace("270.00", "{terms}5"))
     expect licenses() == (5, 2)
   })
 }
@@ -296,16 +290,16 @@ test "a person sees their notice, and can keep their license or have it back" wi
   with_server(() => {
     set_up(three_rhythms, policy: none)
     (bia, caio) = (with_key("bia"), with_key("caio"))
-    set_policy(stopped_and_monthly)
+    put_policy(stopped_and_monthly)
     expect bia.get("/me").text_at("downgrade_on") == "2027-03-08"
     expect bia.post("/me/license", "").text_at("outcome") == "notice_withdrawn"
-    pass_days(7)
+    jump_to("03-08")
     expect bia.get("/me").text_at("role") == "editor"
       and caio.get("/me").text_at("role") == "viewer"
     expect caio.post("/me/license", "").text_at("outcome") == "restored"
     expect team().post("/people/caio/license", "").text_at("outcome") == "already_editor"
     expect team().post("/people/zeca/license", "").status() == 404
-    pass_days(1)
+    jump_to("03-09")
     expect feed()[2..]
       == ["03-01 notice_withdrawn bia", "03-08 downgraded caio", "03-08 restored caio reused"]
   })
@@ -315,8 +309,8 @@ test "an edit on the day of a downgrade stops it, and a viewer's edit undoes one
   with_server(() => {
     set_up(three_rhythms, stopped_and_monthly)
     wait(day * 7)
-    expect load("bia,2027-03-08\n").status() == 200
-    expect load("caio,2027-03-08\n").status() == 200
+    load("bia,2027-03-08\n")
+    load("caio,2027-03-08\n")
     expect feed()[2..]
       == ["03-08 notice_withdrawn bia", "03-08 downgraded caio", "03-08 restored caio reused"]
   })
@@ -325,11 +319,11 @@ test "an edit on the day of a downgrade stops it, and a viewer's edit undoes one
 test "a viewer whose edit is in a load reuses the license that the same load frees" with scenarios {
   with_server(() => {
     set_up(three_rhythms)
-    pass_days(7)
-    add_people("2027-03-08", ["davi"])
-    set_policy(stopped_and_monthly)
+    jump_to("03-08")
+    add_people("03-08", ["davi"])
+    put_policy(stopped_and_monthly)
     wait(day * 7)
-    expect load("caio,2027-03-15\nana,2027-03-15\n").status() == 200
+    load("caio,2027-03-15\nana,2027-03-15\n")
     expect feed()[4..] == ["03-15 downgraded bia", "03-15 restored caio reused"]
   })
 }
@@ -339,13 +333,13 @@ test "a handover reuses a license that's due that day only if the day's load cam
   is_loaded_first = each(true, false)
   with_server(() => {
     set_up(three_rhythms)
-    pass_days(7)
-    add_people("2027-03-08", ["davi"])
-    set_policy(stopped_and_monthly)
+    jump_to("03-08")
+    add_people("03-08", ["davi"])
+    put_policy(stopped_and_monthly)
     wait(day * 7)
-    if is_loaded_first { expect load("ana,2027-03-14\n").status() == 200 }
-    expect set_library("icons", ["caio"], "2027-03-15").status() == 204
-    expect load("ana,2027-03-14\n").status() == 200
+    if is_loaded_first { load("ana,2027-03-14\n") }
+    put_library("icons", ["caio"], "03-15")
+    load("ana,2027-03-14\n")
     expect feed()[4..]
       == if is_loaded_first {
         ["03-15 downgraded bia", "03-15 restored caio reused"]
@@ -359,8 +353,8 @@ test "late in the evening it's still the same day in Brazil" with scenarios {
   with_server(() => {
     set_up(three_rhythms, policy: none)
     wait(17h + 30m)
-    set_policy(stopped)
-    expect load("ana,2027-03-01\n").text_at("activity_through") == "2027-02-28"
+    put_policy(stopped)
+    expect try_load("ana,2027-03-01\n").text_at("activity_through") == "2027-02-28"
     expect team().get("/people").text_at("people.0.last_edit") == "2027-02-28"
     expect with_key("caio").post("/me/license", "").status() == 200
     expect feed() == ["03-01 notice_given caio 03-08", "03-01 notice_withdrawn caio"]
@@ -389,8 +383,8 @@ test "a key that's revoked while its request is arriving changes nothing" with s
 // Leaves Bia and Caio as viewers, with one free license between them.
 fn set_up_one_free_license() -> List<TestClient> {
   set_up(three_rhythms, stopped_and_monthly)
-  pass_days(7)
-  add_people("2027-03-08", ["davi"])
+  jump_to("03-08")
+  add_people("03-08", ["davi"])
   [with_key("bia"), with_key("caio")]
 }
 
@@ -442,7 +436,7 @@ test "a replay reports the money saved and the lockouts, and changes nothing" wi
       == `{"id":"bia","downgraded_on":["2026-12-08"],"locked_out_on":["2027-01-05"]}`
     expect feed() == [] and licenses() == (3, 0)
 
-    set_policy(stopped)
+    put_policy(stopped)
     gentler = try_replay(`{"reclaim":"nobody"}`)
     expect gentler.json_at("saved_against_current") == "-282.00"
     expect gentler.json_at("saved_against_no_reclaiming") == "0.00"
@@ -452,14 +446,14 @@ test "a replay reports the money saved and the lockouts, and changes nothing" wi
 test "a replay protects a library's only editor for just the days that they had it" with scenarios {
   with_server(() => {
     set_up(three_rhythms, policy: none)
-    expect set_library("buttons", ["ana"]).status() == 204
+    put_library("buttons", ["ana"])
 
     // Caio's notice runs out on December 8.
-    expect set_library("icons", ["caio"], "2026-12-09").status() == 204
+    put_library("icons", ["caio"], "2026-12-09")
     expect downgrades_of("caio", try_replay()) == ["2026-12-08"]
-    expect set_library("icons", ["caio"], "2026-12-08").status() == 204
+    put_library("icons", ["caio"], "2026-12-08")
     expect downgrades_of("caio", try_replay()) == []
-    expect set_library("icons", ["ana"], "2027-02-01").status() == 204
+    put_library("icons", ["ana"], "02-01")
     expect downgrades_of("caio", try_replay()) == ["2027-02-08"]
   })
 }
@@ -467,29 +461,24 @@ test "a replay protects a library's only editor for just the days that they had 
 test "a replay goes by the day that the file says an edit became known" with scenarios {
   with_server(() => {
     set_up(three_rhythms, policy: none)
-    header = "person,date,known_on"
 
     // Caio edited during the notice that runs out on December 8.
-    expect team().post("/activity", "{header}\ncaio,2026-12-05,2026-12-09\n", :text).status() == 200
+    load_dated("caio,2026-12-05,2026-12-09\n")
     expect downgrades_of("caio", try_replay()) == ["2026-12-08", "2027-02-15"]
-    expect team().post("/activity", "{header}\ncaio,2026-12-05,2026-12-08\n", :text).status() == 200
+    load_dated("caio,2026-12-05,2026-12-08\n")
     expect downgrades_of("caio", try_replay()) == ["2027-02-11"]
   })
 }
 
-fn load_dated(rows: Str) {
-  expect team().post("/activity", "person,date,known_on\n{rows}", :text).status() == 200
-}
-
 test "loading an edit again changes a replay only if it has an earlier known_on" with scenarios {
   with_server(() => {
-    expect team().put("/contract", quarterly).status() == 204
+    put_contract(quarterly)
     add_people("2026-10-01", ["ana"])
     load_dated("ana,2026-10-01,\nana,2026-12-05,2026-12-20\n")
     expect downgrades_of("ana", try_replay()) == ["2026-12-08", "2027-02-26"]
 
     before = try_replay().body
-    expect load("ana,2026-12-05\n").status() == 200
+    load("ana,2026-12-05\n")
     expect downgrades_of("ana", try_replay()) == ["2026-12-08", "2027-02-26"]
     load_dated("ana,2026-12-05,\nana,2026-12-05,2026-12-21\n")
     expect try_replay().body == before
@@ -510,7 +499,7 @@ test "history that's loaded after the first notice's day doesn't undo a replay's
     expect feed() == ["03-01 notice_given ana 03-08", "03-08 downgraded ana"]
 
     wait(day)
-    expect load("ana,2027-02-20\n").status() == 200
+    load("ana,2027-02-20\n")
     expect downgrades_of("ana", try_replay()) == ["2027-03-08"]
     reply = try_replay()
     expect reply.int_at("proposed.lockouts") == 0 and reply.json_at("proposed.cost") == "209.87"
@@ -524,8 +513,8 @@ test "history counts from the next day if it's loaded in time, or says so" with 
   how = each(InTime.all)
   with_server(() => {
     set_up(lone_editor, policy: none)
-    if how is not :before_any_notice { set_policy(stopped) }
-    if how is :on_the_day_of_the_notice { expect load("ana,2027-02-20\n").status() == 200 }
+    if how is not :before_any_notice { put_policy(stopped) }
+    if how is :on_the_day_of_the_notice { load("ana,2027-02-20\n") }
     pass_until("03-09")
     wait(day)
     load_dated(match how {
@@ -544,12 +533,12 @@ test "a library that's handed to viewers gets back the one who has been idle lea
     pass_until("03-08")
     expect feed()[2..] == ["03-08 downgraded caio", "03-08 downgraded bia"]
 
-    expect set_library("icons", ["bia", "caio"], "2027-03-08").status() == 204
+    put_library("icons", ["bia", "caio"], "03-08")
     expect feed()[4..] == ["03-08 restored bia reused", "03-08 notice_given ana 03-15"]
     expect team().get("/libraries").json_at("libraries.0.editors") == `["bia"]`
     expect team().get("/people").int_at("people.1.idle_days") == 153 and licenses() == (3, 1)
 
-    expect set_library("icons", ["ana"], "2027-03-08").status() == 204
+    put_library("icons", ["ana"], "03-08")
     expect feed()[6..] == ["03-08 notice_withdrawn ana", "03-08 notice_given bia 03-15"]
   })
 }
@@ -560,7 +549,7 @@ test "of viewers who are equally idle, a library gets back the id that sorts las
     equally_idle = Cast { ..all_stopped, edits: all_stopped.edits.replace("10-05", "10-01") }
     set_up(equally_idle, icons: ["ana"])
     pass_until("03-08")
-    expect set_library("icons", maintainers, "2027-03-08").status() == 204
+    put_library("icons", maintainers, "03-08")
     expect feed()[4..] == ["03-08 restored caio reused", "03-08 notice_given ana 03-15"]
   })
 }
@@ -568,7 +557,7 @@ test "of viewers who are equally idle, a library gets back the id that sorts las
 test "a replay pays for the editor that a library gets back, and counts no lockout" with scenarios {
   with_server(() => {
     set_up(all_stopped, policy: none, icons: ["ana"])
-    expect set_library("icons", ["bia", "caio"], "2027-02-01").status() == 204
+    put_library("icons", ["bia", "caio"], "02-01")
     expect ["ana", "bia", "caio"].map(person => downgrades_of(person, try_replay()))
       == [["2027-02-08"], ["2026-12-12"], ["2026-12-08"]]
 
@@ -585,9 +574,9 @@ test "libraries get their editors back in order of name, and can share one" with
   is_first = each(true, false)
   with_server(() => {
     set_up(all_stopped, policy: none, icons: ["ana"])
-    expect set_library("icons", ["bia", "caio"], "2027-02-01").status() == 204
+    put_library("icons", ["bia", "caio"], "02-01")
     name = if is_first { "buttons" } else { "type" }
-    expect set_library(name, ["caio"], "2027-02-01").status() == 204
+    put_library(name, ["caio"], "02-01")
     expect try_replay().json_at("proposed.cost") == if is_first { "1071.00" } else { "1155.00" }
     expect downgrades_of("bia", try_replay()).join(" ")
       == if is_first { "2026-12-12" } else { "2026-12-12 2027-02-08" }
@@ -598,8 +587,8 @@ test "a misspelled through vouches for no days" with scenarios {
   with_server(() => {
     set_up(three_rhythms)
     wait(day * 7)
-    _ = load("ana,2027-03-02\n", "?thru=2027-03-02")
-    expect load("caio,2027-03-05\n").status() == 200
+    _ = try_load("ana,2027-03-02\n", "?thru=2027-03-02")
+    load("caio,2027-03-05\n")
     expect feed()[1..] == ["03-08 notice_withdrawn caio"]
   })
 }
@@ -618,7 +607,7 @@ test "a misspelled known_on doesn't let a replay see an edit early" with scenari
 test "a load goes by the date in its query, whatever that's called, or is refused" (name: Text)
     with scenarios {
   with_server(() => {
-    reply = load("", "?{name.percent_encode()}=2027-01-31")
+    reply = try_load("", "?{name.percent_encode()}=2027-01-31")
     expect reply.status() == 400 or reply.text_at("activity_through") == "2027-01-31"
   })
 }
@@ -645,8 +634,8 @@ test "a replay waits for a late load, as the service would have" with scenarios 
     set_up(three_rhythms, policy: none)
 
     // Under this policy Caio's notice is from March 1 to 8, but nothing is loaded until the 11th.
-    pass_days(10)
-    pass_days(1)
+    jump_to("03-11")
+    jump_to("03-12")
     expect downgrades_of("caio", try_replay(`{"reclaim":"stopped","stopped_after_days":150}`))
       == ["2027-03-11"]
   })
@@ -655,7 +644,7 @@ test "a replay waits for a late load, as the service would have" with scenarios 
 test "a replay refuses days that it has no terms or activity for" with scenarios {
   with_server(() => {
     expect try_replay().text_at("error") == "no_contract"
-    expect team().put("/contract", quarterly).status() == 204
+    put_contract(quarterly)
     expect try_replay().text_at("error") == "no_activity"
     set_up(three_rhythms, policy: none)
     expect try_replay(to: "2027-03-01").text_at("error") == "no_activity"
@@ -665,7 +654,7 @@ test "a replay refuses days that it has no terms or activity for" with scenarios
     expect try_replay(from: "2027-02-28").json_at("proposed.cost") == "9.00"
     expect try_replay(to: "2027-01-01").json_at("no_reclaiming.cost") == "819.00"
 
-    expect team().put("/contract", quarterly.replace("2026-10", "2020-10")).status() == 204
+    put_contract(quarterly.replace("2026-10", "2020-10"))
     expect try_replay().text_at("from") == "2026-03-01"
     expect try_replay(from: "2025-02-28").status() == 200
     expect try_replay(from: "2025-02-27").text_at("error") == "bad_dates"
@@ -675,9 +664,9 @@ test "a replay refuses days that it has no terms or activity for" with scenarios
 test "a replay says when the earliest loaded edit was, even if it's outside the replay"
     with scenarios {
   with_server(() => {
-    expect team().put("/contract", quarterly).status() == 204
+    put_contract(quarterly)
     add_people("2026-10-01", ["ana"])
-    expect load("").status() == 200
+    load("")
     expect try_replay().json_at("activity_from") == "null"
 
     load_dated("ana,2027-03-01,\n")  // This isn't known until tomorrow.
@@ -692,7 +681,7 @@ test "a replay says when the earliest loaded edit was, even if it's outside the 
 test "a replay can start on the first day of the calendar" with scenarios {
   with_server(() => {
     set_up(three_rhythms, policy: none)
-    expect team().put("/contract", quarterly.replace("2026-10-01", "0000-01-01")).status() == 204
+    put_contract(quarterly.replace("2026-10-01", "0000-01-01"))
     expect try_replay(to: "0000-01-05").text_at("from") == "0000-01-01"
   })
 }
@@ -701,11 +690,11 @@ test "a replay can start on the first day of the calendar" with scenarios {
 // person has just one key. Revoking it has a test of its own above.
 fn set_up_person(name: Str) -> Customer {
   terms = `270.00,"minimum_licenses":3,"reduces_only_at_renewal":true`
-  expect team().put("/contract", quarterly.replace("270.00", terms)).status() == 204
+  put_contract(quarterly.replace("270.00", terms))
   add_people("2026-10-01", [name, "{name}.spare"])
-  expect set_library("{name}-icons", ["{name}.spare"]).status() == 204
-  expect load("{name},2026-10-02\n", "?through=2027-02-28").status() == 200
-  set_policy(stopped)
+  put_library("{name}-icons", ["{name}.spare"])
+  expect try_load("{name},2026-10-02\n", "?through=2027-02-28").status() == 200
+  put_policy(stopped)
   leave = `{"from":"2027-02-27","back_on":"2027-03-12","known_on":"2027-02-20"}`
   expect team().put("/people/{name}.spare/absence", leave).status() == 204
   expect try_replay().status() == 200
@@ -730,11 +719,11 @@ test "a person can't tell what has happened to someone else" with scenarios {
     (bia, davi) = (copy set_up_one_free_license()[0], with_key("davi"))
     _ = worlds.secretly(owner: team(), outsiders: [bia, anonymous()], () => match secret {
       0 => team().post("/people/caio/license", "")  // This takes the free license.
-      1 => load("davi,2027-03-08\ncaio,2027-01-20\n")
+      1 => try_load("davi,2027-03-08\ncaio,2027-01-20\n")
       2 => team().post("/people", `{"people":[{"id":"edu"}]}`)
       3 => team().put("/people/davi/absence", `{"from":"2027-03-09"}`)
       4 => davi.delete("/me/license")
-      else => set_library("icons", ["davi"])
+      else => try_library("icons", ["davi"])
     })
 
     for outsider in [bia, anonymous()] {

@@ -1,10 +1,14 @@
 // The steps that scenes share. A scene runs the real server on a simulated network, disk and clock.
-// It starts on Monday 2027-03-01, at six in the morning in Brazil, and a date with no year is in
-// 2027.
+// It starts on Monday 2027-03-01, at six in the morning in Brazil.
+//
+// A step whose name starts with `try_` returns the reply, and the others expect the call to
+// succeed. Outside a file's rows, a date with no year is in 2027.
 import json { Json }
 import time
 import server/scenarios { Reply, TestClient, as_user, checkpoint, day, wait, write }
 import ./main
+
+// Opening a scene
 
 const team_token = "a-token-for-the-design-system-team"
 
@@ -18,97 +22,12 @@ pub fn with_server(scene: fn()) {
   })
 }
 
-pub fn team() -> TestClient {
-  as_user("team").with_header("authorization", "Bearer {team_token}")
-}
-
 pub const quarterly = `{"billing_dates":["2026-10-01","2027-01-01","2027-04-01","2027-07-01"],`
   + `"terms":[{"from":"2026-10-01","price":270.00}]}`
-
-fn new_key(person: Str) -> Text { team().post("/people/{person}/key", "").text_at("key") }
-
-pub fn with_key(person: Str) -> TestClient {
-  as_user(person).with_header("authorization", "Bearer {new_key(person)}")
-}
-
-pub fn revoke(person: Str) { expect team().delete("/people/{person}/key").status() == 204 }
-
-pub fn add_people(since: Str, ids: [Str]) {
-  people = ids.map(id => json.object().put("id", id).put("editor_since", since).finish())
-  expect team().post("/people", "\{\"people\":[{people.join(",")}]}").status() == 204
-}
-
-pub fn set_library(name: Str, maintainers: [Text], since: Str = "2026-10-01") -> Reply {
-  body = json.object().put("maintainers", maintainers).put("since", since).finish()
-  team().put("/libraries/{name}", body)
-}
-
-pub fn load(rows: Str, query: Str = "") -> Reply {
-  team().post("/activity{query}", "person,date\n{rows}", :text)
-}
-
-pub fn set_policy(policy: Str) { expect team().put("/policy", policy).status() == 204 }
-
-pub fn try_replay(policy: Str = stopped, from: Str? = none, to: Str? = none) -> Reply {
-  var body = json.object().put("policy", json.parse(policy).root().tree())
-  if from is some(date) { body = body.put("from", in_full(date)) }
-  if to is some(date) { body = body.put("to", in_full(date)) }
-  team().post("/replays", body.finish())
-}
-
-// Returns the dates on which a replay's proposed policy downgrades a person.
-pub fn downgrades_of(person: Str, replayed: Reply) -> List<Text> {
-  reply = json.parse(replayed.body)
-  affected =
-    reply.at("people").items().first_where(it => it.at("id").text() == person) else return []
-  affected.at("downgraded_on").decode<List<Text>>()
-}
-
-// Returns a replay's costs under the proposed policy, the current one, and no reclaiming.
-pub fn costs_of(replayed: Reply) -> List<Text> {
-  ["proposed", "current", "no_reclaiming"].map(it => replayed.json_at("{it}.cost"))
-}
-
-// Calls /me/license with a new key of the person's, and does something else while the request's
-// body is still to come. Returns the reply's status.
-pub fn call_slowly(method: Str, person: Str, meanwhile: fn()) -> Int {
-  head = "{method} /me/license HTTP/1.1\r\nhost: localhost\r\n"
-    + "authorization: Bearer {new_key(person)}\r\n"
-    + "content-type: application/json\r\ncontent-length: 2\r\n\r\n"
-  _ = write(person, head, 1s)
-  meanwhile()
-  write(person, `{}`, 1s)[0].status()
-}
-
-// Returns how many licenses are paid for, and how many of those are free.
-pub fn licenses() -> (Int, Int) {
-  reply = team().get("/licenses")
-  (reply.int_at("paid"), reply.int_at("free"))
-}
-
-pub data FeedItem {
-  date: Text,
-  kind: Text,
-  person: Text? = none,
-  due: Text? = none,
-  license: Text? = none,
-  by: Int? = none,
-  handed_back: Bool? = none,
-}
-
-data Feed is Json { events: List<FeedItem> }
-
-pub fn events(after: Int) -> List<FeedItem> {
-  json.decode<Feed>(team().get("/events?after={after}&limit=1000").body).events
-}
 
 pub const stopped = `{"reclaim":"stopped"}`
 pub const stopped_and_monthly = `{"reclaim":"stopped_and_monthly"}`
 pub const waits_for_billing = `{"reclaim":"stopped","waits_for_billing":true}`
-
-pub fn in_full(date: Str) -> Text {
-  if date.size == 5 { "2027-{date}" } else { date }
-}
 
 // The editors that a scene starts with, and the rows of their first load.
 pub data Cast { people: List<Text> = ["ana", "bia"], since: Text = "2026-10-01", edits: Text }
@@ -143,11 +62,71 @@ pub fn set_up(
   contract: Str = quarterly,
   icons: List<Text>? = none,
 ) {
-  expect team().put("/contract", contract).status() == 204
+  put_contract(contract)
   add_people(cast.since, cast.people.map(id => id[..]))
-  expect load(cast.edits).status() == 200
-  if icons is some(maintainers) { expect set_library("icons", maintainers).status() == 204 }
-  if policy is some(given) { set_policy(given) }
+  load(cast.edits)
+  if icons is some(maintainers) { put_library("icons", maintainers) }
+  if policy is some(given) { put_policy(given) }
+}
+
+// Callers
+
+pub fn team() -> TestClient {
+  as_user("team").with_header("authorization", "Bearer {team_token}")
+}
+
+fn new_key(person: Str) -> Text { team().post("/people/{person}/key", "").text_at("key") }
+
+pub fn with_key(person: Str) -> TestClient {
+  as_user(person).with_header("authorization", "Bearer {new_key(person)}")
+}
+
+pub fn revoke(person: Str) { expect team().delete("/people/{person}/key").status() == 204 }
+
+// Calls /me/license with a new key of the person's, and does something else while the request's
+// body is still to come. Returns the reply's status.
+pub fn call_slowly(method: Str, person: Str, meanwhile: fn()) -> Int {
+  head = "{method} /me/license HTTP/1.1\r\nhost: localhost\r\n"
+    + "authorization: Bearer {new_key(person)}\r\n"
+    + "content-type: application/json\r\ncontent-length: 2\r\n\r\n"
+  _ = write(person, head, 1s)
+  meanwhile()
+  write(person, `{}`, 1s)[0].status()
+}
+
+// The team's calls
+
+pub fn in_full(date: Str) -> Text {
+  if date.size == 5 { "2027-{date}" } else { date }
+}
+
+pub fn put_contract(contract: Str) { expect team().put("/contract", contract).status() == 204 }
+
+pub fn put_policy(policy: Str) { expect team().put("/policy", policy).status() == 204 }
+
+pub fn add_people(since: Str, ids: [Str]) {
+  people = ids.map(id => json.object().put("id", id).put("editor_since", in_full(since)).finish())
+  expect team().post("/people", "\{\"people\":[{people.join(",")}]}").status() == 204
+}
+
+pub fn try_library(name: Str, maintainers: [Text], since: Str = "2026-10-01") -> Reply {
+  body = json.object().put("maintainers", maintainers).put("since", in_full(since)).finish()
+  team().put("/libraries/{name}", body)
+}
+
+pub fn put_library(name: Str, maintainers: [Text], since: Str = "2026-10-01") {
+  expect try_library(name, maintainers, since).status() == 204
+}
+
+pub fn try_load(rows: Str, query: Str = "") -> Reply {
+  team().post("/activity{query}", "person,date\n{rows}", :text)
+}
+
+pub fn load(rows: Str) { expect try_load(rows).status() == 200 }
+
+// Loads rows that end with a `known_on`, which may be empty.
+pub fn load_dated(rows: Str) {
+  expect team().post("/activity", "person,date,known_on\n{rows}", :text).status() == 200
 }
 
 pub fn try_recording(person: Str, from: Str, back_on: Str? = none, known_on: Str? = none) -> Reply {
@@ -161,12 +140,59 @@ pub fn away(person: Str, from: Str, back_on: Str? = none, known_on: Str? = none)
   expect try_recording(person, from, back_on, known_on).status() == 204
 }
 
+pub fn cancel(person: Str, query: Str = "") {
+  expect team().delete("/people/{person}/absence{query}").status() == 204
+}
+
+pub fn try_replay(policy: Str = stopped, from: Str? = none, to: Str? = none) -> Reply {
+  var body = json.object().put("policy", json.parse(policy).root().tree())
+  if from is some(date) { body = body.put("from", in_full(date)) }
+  if to is some(date) { body = body.put("to", in_full(date)) }
+  team().post("/replays", body.finish())
+}
+
+// Time
+
 // Lets the days pass up to a date. Each morning, loads a file with no rows.
 pub fn pass_until(date: Str) {
   while "{time.date(Clock.now())}" < in_full(date) {
     wait(day)
-    expect load("").status() == 200
+    load("")
   }
+}
+
+// Lets the days pass up to a date with nothing loaded. Then loads Ana's edit of the day before.
+pub fn jump_to(date: Str) {
+  last = time.Date.parse(in_full(date)) else panic("it's a date")
+  wait(day * (last.day_number() - time.date(Clock.now()).day_number()))
+  load("ana,{time.date(Clock.now() - day)}\n")
+}
+
+// What the team sees
+
+// Returns how many licenses are paid for, and how many of those are free.
+pub fn licenses() -> (Int, Int) {
+  reply = team().get("/licenses")
+  (reply.int_at("paid"), reply.int_at("free"))
+}
+
+// Returns one field of what the team sees of Ana, as JSON.
+pub fn anas(field: Str) -> Text { team().get("/people").json_at("people.0.{field}") }
+
+pub data FeedItem {
+  date: Text,
+  kind: Text,
+  person: Text? = none,
+  due: Text? = none,
+  license: Text? = none,
+  by: Int? = none,
+  handed_back: Bool? = none,
+}
+
+data Feed is Json { events: List<FeedItem> }
+
+pub fn events(after: Int) -> List<FeedItem> {
+  json.decode<Feed>(team().get("/events?after={after}&limit=1000").body).events
 }
 
 // Returns the events that follow the first people's being imported, as lines such as
@@ -180,5 +206,15 @@ pub fn feed() -> List<Text> {
   })
 }
 
-// Returns one field of what the team sees of Ana, as JSON.
-pub fn anas(field: Str) -> Text { team().get("/people").json_at("people.0.{field}") }
+// Returns the dates on which a replay's proposed policy downgrades a person.
+pub fn downgrades_of(person: Str, replayed: Reply) -> List<Text> {
+  reply = json.parse(replayed.body)
+  affected =
+    reply.at("people").items().first_where(it => it.at("id").text() == person) else return []
+  affected.at("downgraded_on").decode<List<Text>>()
+}
+
+// Returns a replay's costs under the proposed policy, the current one, and no reclaiming.
+pub fn costs_of(replayed: Reply) -> List<Text> {
+  ["proposed", "current", "no_reclaiming"].map(it => replayed.json_at("{it}.cost"))
+}

@@ -11,8 +11,8 @@ import ./model { Model, World, day_count, draw_absence, is_in_the_way, names, wo
 import ./policy { Policy }
 import ./pool { PersonId }
 import ./steps {
-  FeedItem, add_people, events, licenses, load, set_library, set_policy, team, try_replay, with_key,
-  with_server,
+  FeedItem, add_people, events, licenses, load, put_contract, put_policy, team, try_library,
+  try_replay, with_key, with_server,
 }
 
 // Day 0 is 2027-03-01, when a scene starts.
@@ -250,13 +250,13 @@ fn is_viewer(person: Int) -> Bool {
 fn Story.play(self, step: Step, is_refused: Bool = false) {
   match step {
     :set_up => {
-      expect team().put("/contract", json.encode(@contract)).status() == 204
-      set_policy(json.encode(@world.policy))
+      put_contract(json.encode(@contract))
+      put_policy(json.encode(@world.policy))
     }
     :midnight => wait(24h, jumps: 2)
     :hand_over(library, since, people) => {
       maintainers: List<Text> = people.map(it => "{names[it]}")
-      reply = set_library("library-{library}", maintainers, "{date(since)}")
+      reply = try_library("library-{library}", maintainers, "{date(since)}")
       expect reply.status() == if is_refused { 409 } else { 204 }
     }
     :load(through, rows) => {
@@ -278,7 +278,7 @@ fn Story.play(self, step: Step, is_refused: Bool = false) {
       is_needed = me.status() == 200 and me.json_at("is_only_editor") == "true"
       expect client.delete("/me/license").status() == if is_needed { 409 } else { me.status() }
     }
-    :change_policy(policy) => set_policy(json.encode(policy))
+    :change_policy(policy) => put_policy(json.encode(policy))
     :power_cut => {
       power_loss()
       start([])

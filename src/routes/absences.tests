@@ -3,16 +3,12 @@ import tasks
 import time
 import server/scenarios { Reply, day, kill, start, wait }
 import /src/steps {
-  ana_never_edited, anas, away, call_slowly, costs_of, downgrades_of, feed, in_full, licenses, load,
-  only_ana_active, pass_until, set_library, set_policy, set_up, stopped, stopped_and_monthly, team,
-  try_recording, try_replay, waits_for_billing, with_key, with_server,
+  ana_never_edited, anas, away, call_slowly, cancel, costs_of, downgrades_of, feed, in_full,
+  licenses, load, only_ana_active, pass_until, put_library, put_policy, set_up, stopped,
+  stopped_and_monthly, team, try_recording, try_replay, waits_for_billing, with_key, with_server,
 }
 
 with scenarios
-
-fn cancel(person: Str, query: Str = "") {
-  expect team().delete("/people/{person}/absence{query}").status() == 204
-}
 
 test "a person has one absence, which outlasts a crash and can be replaced or cancelled" {
   with_server(() => {
@@ -174,7 +170,7 @@ test "an edit or a request ends an absence only if it's from the first day on" {
     }
 
     if sign is :edit_of_yesterday { wait(day) }
-    if sign is not :request { expect load("ana,{in_full(date)}\n").status() == 200 }
+    if sign is not :request { load("ana,{in_full(date)}\n") }
     pass_until("03-03")
     expect anas("is_away") == "{date == "03-02"}"
   })
@@ -186,7 +182,7 @@ test "getting a license back for an edit from before an absence doesn't end it" 
     away("ana", "03-09")
     pass_until("03-10")
     expect anas("role") == `"viewer"`
-    expect load("ana,2027-03-05\n").status() == 200
+    load("ana,2027-03-05\n")
     expect anas("role") == `"editor"` and anas("idle_days") == "0" and anas("is_away") == "true"
   })
 }
@@ -260,7 +256,8 @@ test "an edit during leave withdraws its notice, and no other follows" {
     set_up()
     away("ana", "03-03", "04-12")
     pass_until("03-06")
-    expect load("ana,2027-03-05\n").status() == 200 and anas("is_away") == "false"
+    load("ana,2027-03-05\n")
+    expect anas("is_away") == "false"
     pass_until("04-12")
     expect feed() == ["03-03 notice_given ana 03-10", "03-06 notice_withdrawn ana"]
   })
@@ -288,7 +285,7 @@ test "a notice for leave is withdrawn at once when the leave no longer calls for
       :cancelled => cancel("ana")
       :shortened => away("ana", "03-01", "03-08")
       :put_off => away("ana", "03-02", "04-12")
-      :nobody_reclaimed => set_policy(`{"reclaim":"nobody"}`)
+      :nobody_reclaimed => put_policy(`{"reclaim":"nobody"}`)
     }
 
     expect feed() == ["03-01 notice_given ana 03-08", "03-01 notice_withdrawn ana"]
@@ -323,7 +320,7 @@ test "someone who is back early has their license at once, under any policy" {
     set_up()
     away("ana", "03-03", "04-12")
     pass_until("03-20")
-    set_policy(policy)
+    put_policy(policy)
     away("ana", "03-03", "03-20")
     expect feed()[2..] == ["03-20 restored ana reused"]
   })
@@ -345,7 +342,7 @@ test "coming back ends a notice for idleness that's due that day, even after an 
     set_up(policy: `{"reclaim":"stopped","stopped_after_days":3,"notice_days":2}`)
     away("ana", "03-02", "03-10")
     pass_until("03-04")
-    expect load("ana,2027-03-03\n").status() == 200
+    load("ana,2027-03-03\n")
     pass_until("03-13")
     expect feed().filter(it => it.contains("ana")).last_items(2)
       == ["03-08 notice_given ana 03-10", "03-10 notice_withdrawn ana"]
@@ -443,7 +440,7 @@ test "a library that's handed to viewers gets back one who is away only if all o
     expect days_needing_cover(until: "03-08") == []
     away("bia", "03-08")
     if is_caio_away { away("caio", "03-08") }
-    expect set_library("icons", ["bia", "caio"], "2027-03-08").status() == 204
+    put_library("icons", ["bia", "caio"], "03-08")
     expect feed()[4..] == ["03-08 restored {if is_caio_away { "bia" } else { "caio" }} reused"]
     expect team().get("/libraries").json_at("libraries.0.needs_cover") == "{is_caio_away}"
   })
@@ -470,7 +467,7 @@ test "a replay bills a return, and doesn't count it as a lockout" {
     set_up()
     away("ana", "03-03", "04-12")
     pass_until("04-13")
-    expect load("ana,2027-04-12\n").status() == 200
+    load("ana,2027-04-12\n")
     reply = try_replay()
     expect reply.json_at("people")
       == `[{"id":"ana","downgraded_on":["2027-03-10"],"locked_out_on":[]}]`

@@ -2,21 +2,17 @@
 // 2027.
 import server/scenarios { Reply }
 import /src/steps {
-  ana_stopped, anas, feed, in_full, pass_until, set_policy, set_up, stopped, team, try_replay,
-  with_server,
+  ana_stopped, anas, feed, pass_until, put_library, put_policy, set_up, stopped, team, try_library,
+  try_replay, with_server,
 }
 
 with scenarios
 
-fn hand_over(people: [Text], since: Str) -> Reply {
-  steps.set_library("icons", people, in_full(since))
-}
-
 // Ana has stopped, but has been the only maintainer of icons since February 1.
 fn set_up_icons() {
   set_up(ana_stopped, policy: none)
-  expect hand_over(["ana"], "02-01").status() == 204
-  set_policy(stopped)
+  put_library("icons", ["ana"], "02-01")
+  put_policy(stopped)
 }
 
 fn expect_later_handover(reply: Reply) {
@@ -30,9 +26,9 @@ test "other maintainers can't be backdated to before a library's latest handover
   with_server(() => {
     set_up_icons()
     before = try_replay().body
-    expect_later_handover(hand_over(["bia"], "2026-10-01"))
-    expect_later_handover(hand_over(["ana", "bia"], "01-31"))
-    expect_later_handover(hand_over([], "01-31"))
+    expect_later_handover(try_library("icons", ["bia"], "2026-10-01"))
+    expect_later_handover(try_library("icons", ["ana", "bia"], "01-31"))
+    expect_later_handover(try_library("icons", [], "01-31"))
     expect try_replay().body == before
     pass_until("03-09")
     expect maintainers() == `["ana"]` and anas("role") == `"editor"` and feed() == []
@@ -42,34 +38,34 @@ test "other maintainers can't be backdated to before a library's latest handover
 test "a retired library can't be given maintainers from before it was retired" {
   with_server(() => {
     set_up_icons()
-    expect hand_over([], "02-10").status() == 204
-    expect_later_handover(hand_over(["ana"], "02-09"))
+    put_library("icons", [], "02-10")
+    expect_later_handover(try_library("icons", ["ana"], "02-09"))
   })
 }
 
 test "the latest handover can be corrected from its own day" {
   with_server(() => {
     set_up_icons()
-    expect hand_over(["bia"], "02-01").status() == 204
+    put_library("icons", ["bia"], "02-01")
     expect feed() == ["03-01 notice_given ana 03-08"]
-    expect hand_over(["bia"], "2026-10-01").status() == 204
+    put_library("icons", ["bia"], "2026-10-01")
   })
 }
 
 test "the same people can be backdated, in any order" {
   with_server(() => {
     set_up_icons()
-    expect hand_over(["ana", "bia"], "02-10").status() == 204
-    expect hand_over(["bia", "ana", "bia"], "2026-10-01").status() == 204
+    put_library("icons", ["ana", "bia"], "02-10")
+    put_library("icons", ["bia", "ana", "bia"], "2026-10-01")
   })
 }
 
 test "a library's history goes in oldest first, once today's maintainers are backdated" {
   with_server(() => {
     set_up_icons()
-    expect hand_over(["ana"], "2026-10-01").status() == 204
-    expect hand_over(["bia"], "2026-10-01").status() == 204
-    expect hand_over(["ana"], "02-01").status() == 204
+    put_library("icons", ["ana"], "2026-10-01")
+    put_library("icons", ["bia"], "2026-10-01")
+    put_library("icons", ["ana"], "02-01")
     expect maintainers() == `["ana"]` and anas("downgrade_on") == "null"
     expect try_replay().json_at("people.0.downgraded_on") == `["2026-12-12"]`
   })
@@ -78,6 +74,6 @@ test "a library's history goes in oldest first, once today's maintainers are bac
 test "an unknown maintainer is reported before a later handover" {
   with_server(() => {
     set_up_icons()
-    expect hand_over(["zeca"], "2026-10-01").text_at("error") == "unknown_person"
+    expect try_library("icons", ["zeca"], "2026-10-01").text_at("error") == "unknown_person"
   })
 }

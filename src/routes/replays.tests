@@ -2,8 +2,8 @@
 // with no year is in 2027.
 import server/scenarios { Reply }
 import /src/steps {
-  away, costs_of, licenses, load, pass_until, quarterly, set_library, set_up, team, try_replay,
-  with_server,
+  away, costs_of, licenses, load, pass_until, put_contract, put_library, quarterly, set_up,
+  try_replay, with_server,
 }
 
 with scenarios
@@ -30,7 +30,7 @@ test "a replay bills a past leaver whom a library needs" {
   set_time_limit(120s)
   with_server(() => {
     set_up()
-    expect set_library("icons", ["ana"]).status() == 204
+    put_library("icons", ["ana"])
     away("ana", "03-03")
     pass_until("07-01")
     reply = try_replay(from: "04-01", to: "06-30")
@@ -57,7 +57,7 @@ test "a past leaver who comes to edit in a replay is locked out" {
     set_up()
     away("ana", "03-03")
     pass_until("05-11")
-    expect load("ana,2027-05-10\n").status() == 200
+    load("ana,2027-05-10\n")
     pass_until("07-01")
     reply = try_replay(from: "04-01", to: "06-30")
     expect reply.json_at("people.0")
@@ -89,7 +89,7 @@ test "a past leaver's edit from after leaving counts in a replay from the day it
     set_up()
     away("ana", "03-03")
     pass_until(loaded_on)
-    expect load("ana,2027-03-03\n").status() == 200
+    load("ana,2027-03-03\n")
     expect early_april() == license_days
   })
 }
@@ -108,7 +108,7 @@ test "a replay has no license for a past leaver even if its first period can't g
   with_server(() => {
     set_up()
     terms = `270.00,"reduces_only_at_renewal":true`
-    expect team().put("/contract", quarterly.replace("270.00", terms)).status() == 204
+    put_contract(quarterly.replace("270.00", terms))
     away("ana", "03-03")
     expect early_april() == 10 and licenses() == (2, 1)
   })

@@ -1,7 +1,8 @@
 // Scenes about a contract that hasn't started. Each starts on 2027-03-01.
 import server/scenarios
 import /src/steps {
-  ana_stopped, anas, feed, pass_until, set_up, stopped, team, waits_for_billing, with_server,
+  ana_stopped, anas, feed, pass_until, put_contract, set_up, stopped, waits_for_billing,
+  with_server,
 }
 
 with scenarios
@@ -33,7 +34,7 @@ test "a notice waits for the second billing date only if it can't run out before
 test "a notice keeps its date when an earlier billing date turns up" {
   with_server(() => {
     set_up(ana_stopped, waits_for_billing, coming.replace("04-01", "01-01"))
-    expect team().put("/contract", coming).status() == 204
+    put_contract(coming)
     pass_until("03-02")
     expect anas("downgrade_on") == `"2027-06-30"`
   })

@@ -2,8 +2,8 @@
 import tasks
 import server/scenarios { TestClient, anonymous, kill, main_host, start }
 import /src/steps {
-  add_people, ana_stopped, anas, away, call_slowly, feed, licenses, load, pass_until, revoke,
-  set_library, set_up, stopped, team, try_replay, waits_for_billing, with_key, with_server,
+  add_people, ana_stopped, anas, away, call_slowly, feed, licenses, load, pass_until, put_library,
+  revoke, set_up, stopped, team, try_replay, waits_for_billing, with_key, with_server,
 }
 
 with scenarios
@@ -40,7 +40,7 @@ test "a license that's handed back is reused, and can be asked for and handed ba
     ana = with_key("ana")
     hands_back(ana)
     pass_until("03-02")
-    add_people("2027-03-02", ["caio"])
+    add_people("03-02", ["caio"])
     pass_until("03-03")
     expect ana.post("/me/license", "").text_at("outcome") == "restored" and licenses() == (3, 0)
     hands_back(ana)
@@ -60,7 +60,7 @@ test "handing back ends a notice, and an edit from during it then brings nothing
     hands_back(with_key("ana"))
     expect anas("downgrade_on") == "null"
     pass_until("03-04")
-    expect load("ana,2027-03-02\n").status() == 200
+    load("ana,2027-03-02\n")
     pass_until("03-31")
     expect feed() == ["03-01 notice_given ana 03-08", "03-03 downgraded ana handed_back=true"]
   })
@@ -73,7 +73,7 @@ test "someone whom the policy downgraded hasn't handed back, even if they then t
     expect team().get("/events?after=3").json_at("events")
       == `[{"number":4,"date":"2027-03-08","kind":"downgraded","person":"ana"}]`
     expect with_key("ana").delete("/me/license").text_at("outcome") == "already_viewer"
-    expect load("ana,2027-03-02\n").status() == 200
+    load("ana,2027-03-02\n")
     expect feed()[2..] == ["03-08 restored ana reused"]
   })
 }
@@ -114,14 +114,14 @@ test "a library's only editor can't hand back until it has another, even when aw
   with_server(() => {
     set_up()
     ana = with_key("ana")
-    expect set_library("icons", ["ana", "bia"]).status() == 204
-    expect set_library(name, ["ana"]).status() == 204
+    put_library("icons", ["ana", "bia"])
+    put_library(name, ["ana"])
     if is_away { away("ana", "03-01", "04-12") }
     refusal = ana.delete("/me/license")
     expect refusal.status() == 409 and refusal.text_at("error") == "only_editor"
     expect anas("role") == `"editor"` and feed() == [] and licenses() == (2, 0)
 
-    expect set_library(name, ["ana", "bia"]).status() == 204
+    put_library(name, ["ana", "bia"])
     hands_back(ana)
     expect with_key("bia").delete("/me/license").status() == 409
   })
@@ -135,12 +135,12 @@ test "only an edit from after the day of handing back brings a license back" {
     hands_back(with_key("ana"))
     for date in ["03-02", "03-03"] {
       pass_until(date)
-      expect load("ana,2027-03-02\n").status() == 200
+      load("ana,2027-03-02\n")
       expect anas("role") == `"viewer"`
     }
 
     pass_until(loaded_on)
-    expect load("ana,2027-03-03\n").status() == 200
+    load("ana,2027-03-03\n")
     expect feed() == ["03-02 downgraded ana handed_back=true", "{loaded_on} restored ana reused"]
   })
 }
@@ -148,7 +148,7 @@ test "only an edit from after the day of handing back brings a license back" {
 test "an edit of today that's loaded before handing back doesn't undo it either" {
   with_server(() => {
     set_up()
-    expect load("ana,2027-03-01\n").status() == 200
+    load("ana,2027-03-01\n")
     hands_back(with_key("ana"))
     pass_until("03-03")
     expect feed() == ["03-01 downgraded ana handed_back=true"]
@@ -163,7 +163,7 @@ test "an edit from between two hand-backs doesn't undo the second" {
     pass_until("03-03")
     expect ana.post("/me/license", "").status() == 200
     hands_back(ana)
-    expect load("ana,2027-03-02\nana,2027-03-03\n").status() == 200
+    load("ana,2027-03-02\nana,2027-03-03\n")
     pass_until("03-05")
     expect anas("role") == `"viewer"`
   })
@@ -176,7 +176,7 @@ test "handing back again doesn't put off the day from which an edit counts" {
     hands_back(ana)
     pass_until("03-03")
     expect ana.delete("/me/license").text_at("outcome") == "already_viewer"
-    expect load("ana,2027-03-02\n").status() == 200
+    load("ana,2027-03-02\n")
     expect feed()[1..] == ["03-03 restored ana reused"]
   })
 }
@@ -188,7 +188,7 @@ test "someone who hands back on their day back is restored if the policy is appl
     away("ana", "03-02", "03-04")
     pass_until("03-04")
     hands_back(with_key("ana"))
-    if is_applied_again { expect load("").status() == 200 }
+    if is_applied_again { load("") }
     pass_until("03-06")
     expect feed()[1..].join("") == if is_applied_again { "03-04 restored ana reused" } else { "" }
   })
@@ -208,7 +208,7 @@ test "someone who hands back on their day back is restored if their leave is the
 test "a library's only editor who isn't away can hand back, and it then gets a maintainer back" {
   with_server(() => {
     set_up()
-    expect set_library("icons", ["ana", "bia"]).status() == 204
+    put_library("icons", ["ana", "bia"])
     away("bia", "03-01", "04-12")
     hands_back(with_key("ana"))
     pass_until("03-02")
@@ -224,12 +224,12 @@ test "a library gets back someone whose absence is ended by an edit from the day
   has_edited = each(true, false)
   with_server(() => {
     set_up(policy: none)
-    expect set_library("icons", ["ana", "bia"]).status() == 204
+    put_library("icons", ["ana", "bia"])
     for person in ["ana", "bia"] { away(person, "03-03", "04-12") }
     pass_until("03-03")
     hands_back(with_key("ana"))
     pass_until("03-04")
-    if has_edited { expect load("ana,2027-03-03\n").status() == 200 }
+    if has_edited { load("ana,2027-03-03\n") }
     expect feed()[1..].join("") == if has_edited { "03-04 restored ana reused" } else { "" }
   })
 }
@@ -237,7 +237,7 @@ test "a library gets back someone whose absence is ended by an edit from the day
 test "someone on notice is spared once their library's other editor hands back" {
   with_server(() => {
     set_up(ana_stopped)
-    expect set_library("icons", ["ana", "bia"]).status() == 204
+    put_library("icons", ["ana", "bia"])
     pass_until("03-07")
     hands_back(with_key("bia"))
     pass_until("03-09")
@@ -259,7 +259,7 @@ test "when a library's two editors hand back at once, whatever fails, just one o
   set_time_limit(120s)
   with_server(() => {
     set_up()
-    expect set_library("icons", ["ana", "bia"]).status() == 204
+    put_library("icons", ["ana", "bia"])
     editors = [with_key("ana"), with_key("bia")]
     replies = simulate(() => tasks.map_index(2, i => editors[i].delete("/me/license")))
     for i, reply in replies {
