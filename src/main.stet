@@ -11,13 +11,14 @@ import ./access
 import ./calendar
 import ./live
 import ./routes/absences
+import ./routes/keys
 import ./routes/libraries
+import ./routes/licenses
 import ./routes/loading
 import ./routes/people
 import ./routes/replays
 import ./routes/reports
 import ./routes/terms
-import ./routes/way_back
 import ./state { State, database }
 
 fn start_day(edit state: State, edit tx: Tx) { live.start_day(edit state, calendar.day_at(tx.now)) }
@@ -30,13 +31,14 @@ fn add_routes(edit router: http.Router<Text>) {
   }
 
   absences.add_routes(edit router)
+  keys.add_routes(edit router)
   libraries.add_routes(edit router)
+  licenses.add_routes(edit router)
   loading.add_routes(edit router)
   people.add_routes(edit router)
   replays.add_routes(edit router)
   reports.add_routes(edit router)
   terms.add_routes(edit router)
-  way_back.add_routes(edit router)
   router.background(() => jobs.daily(database, "start the day", calendar.brasilia(), start_day))
   router.health("/healthz", () => true)
 }

@@ -1,22 +1,18 @@
 // The routes by which a person keeps their license, hands it back or gets it back.
-import codec
 import error
 import json { Json }
-import server/auth
 import server/http { Request, Response, SignedIn, Staff }
 import server/verbs { Verbs }
 import /src/access
 import /src/calendar { day_at }
 import /src/live
 import /src/pool { PersonId }
-import /src/state { Key, State, database }
+import /src/state { State, database }
 
 pub fn add_routes(edit router: http.Router<Text>) {
   router.write("POST /me/license", ask_for_self)
   router.write("DELETE /me/license", hand_back)
   router.write("POST /people/:id/license", ask_for_person)
-  router.write("POST /people/:id/key", issue_key)
-  router.write("DELETE /people/:id/key", revoke_key)
 }
 
 fn ask_for_self(caller: SignedIn<Text>, request: Request) -> Response {
@@ -63,23 +59,5 @@ fn hand_back(caller: SignedIn<Text>, request: Request) -> Response {
     }
 
     http.json_of(200, Outcome { outcome })
-  })
-}
-
-// A person has one key, so a new one ends the one before.
-fn issue_key(caller: Staff<Text>, request: Request, id: PersonId) -> Response {
-  token = auth.new_token()
-  database.write(request, caller, (state, _) => {
-    if not state.pool.seats.has(id) { fail error.not_found() }
-    state.keys.put(id, Key { hash: codec.hex(token.hash) })
-    http.json(201, json.object().put("person", id).finish()).with_token("key", token)
-  })
-}
-
-fn revoke_key(caller: Staff<Text>, request: Request, id: PersonId) -> Response {
-  database.write(request, caller, (state, _) => {
-    if not state.keys.has(id) { fail error.not_found() }
-    state.keys.remove(id)
-    http.empty(204)
   })
 }
