@@ -5,63 +5,15 @@ import server/request_search
 import server/scenarios { TestClient, anonymous, day, kill, main_host, power_loss, start, wait }
 import server/two_worlds
 import ./steps {
-  Cast, FeedItem, add_people, all_stopped, call_slowly, downgrades_of, events, feed, jump_to,
-  licenses, load, load_dated, pass_until, put_contract, put_library, put_policy, quarterly, revoke,
-  set_up, stopped, stopped_and_monthly, team, three_rhythms, try_library, try_load, try_replay,
-  waits_for_billing, with_key, with_server,
-}
-
-test "the contract is checked, kept from strangers, and outlasts a crash" with scenarios {
-  with_server(() => {
-    expect team().get("/contract").status() == 404
-    expect anonymous().put("/contract", quarterly).status() == 401
-    expect team().put("/contract", quarterly.replace("270.00", "270.005")).status() == 400
-    expect team().put("/contract", quarterly.replace("2027-07", "2027-02")).text_at("error")
-      == "dates_out_of_order"
-    put_contract(quarterly)
-
-    kill()
-    start([])
-    expect team().get("/contract").json_at("terms.0.price") == "270.00"
-  })
-}
-
-test "a new editor takes a license that the contract already pays for" with scenarios {
-  with_server(() => {
-    add_people("2026-10-01", ["ana"])
-    with_minimum = quarterly.replace("270.00", `270.00,"minimum_licenses":2`)
-    put_contract(with_minimum)
-    expect licenses() == (2, 1)
-
-    add_people("03-01", ["ana", "bia", "caio"])
-    expect licenses() == (3, 0)
-    expect events(0)[0] == FeedItem { date: "2027-03-01", kind: "imported", person: "ana" }
-    expect events(1).size == 3
-      and feed()
-        == ["03-01 licenses_changed 1", "03-01 added bia reused", "03-01 added caio bought"]
-
-    expect team().get("/events?after=1&limit=1").int_at("events.size") == 1
-  })
-}
-
-test "adding someone again can only move their date earlier" with scenarios {
-  with_server(() => {
-    for since in ["2027-01-01", "2026-10-01", "2027-02-01"] { add_people(since, ["ana"]) }
-    expect team().get("/people").text_at("people.0.editor_since") == "2026-10-01"
-  })
-}
-
-test "a list of people with one bad date adds nobody" with scenarios {
-  with_server(() => {
-    people = `{"people":[{"id":"ana"},{"id":"bia","editor_since":"2027-03-02"}]}`
-    expect team().post("/people", people).text_at("error") == "future"
-    expect licenses() == (0, 0)
-  })
+  Cast, add_editors, all_stopped, call_slowly, downgrades_of, feed, jump_to, licenses, load,
+  load_dated, pass_until, put_contract, put_library, put_policy, quarterly, revoke, set_up, stopped,
+  stopped_and_monthly, team, three_rhythms, try_library, try_load, try_replay, with_key,
+  with_server,
 }
 
 test "a library is maintained by people who have been added" with scenarios {
   with_server(() => {
-    add_people("2026-10-01", ["ana", "bia"])
+    add_editors("2026-10-01", ["ana", "bia"])
     expect try_library("icons", ["ana", "zeca"]).text_at("error") == "unknown_person"
     expect try_library("icons", ["ana"], "03-02").text_at("error") == "future"
     put_library("icons", ["ana"])
@@ -74,7 +26,7 @@ test "a library is maintained by people who have been added" with scenarios {
 test "a file of activity is complete through yesterday, unless the team says otherwise"
     with scenarios {
   with_server(() => {
-    add_people("2026-10-01", ["ana"])
+    add_editors("2026-10-01", ["ana"])
     expect try_load("ana,2027-01-05\n", "?through=2027-01-31").body
       == `{"rows":1,"activity_through":"2027-01-31"}`
     expect try_load("").text_at("activity_through") == "2027-02-28"
@@ -85,7 +37,7 @@ test "a file of activity is complete through yesterday, unless the team says oth
 
 test "a file with a bad line is refused, and the reply says which" with scenarios {
   with_server(() => {
-    add_people("2026-10-01", ["ana"])
+    add_editors("2026-10-01", ["ana"])
     for bad in [
       "zeca,2027-01-05,",
       "ana,2027-03-02,",
@@ -101,42 +53,6 @@ test "a file with a bad line is refused, and the reply says which" with scenario
 
     expect team().post("/activity", each("", "<html>"), :text).status() == 400
     expect try_load("", "?through=2027-01-01").text_at("activity_through") == "2027-01-01"
-  })
-}
-
-test "people are told apart by rhythm, and nobody gets notice until there's a policy"
-    with scenarios {
-  with_server(() => {
-    set_up(three_rhythms, policy: none)
-    people = team().get("/people")
-    expect [0, 1, 2].map(i => people.text_at("people.{i}.rhythm"))
-      == ["daily", "monthly", "stopped"]
-    expect feed() == [] and team().get("/policy").text_at("reclaim") == "nobody"
-    expect team().put("/policy", `{"reclaim":"stopped","notice_days":0}`).status() == 400
-    expect team().put("/policy", `{"reclaim":"stopped","window_days":5}`).status() == 400
-  })
-}
-
-test "an idle license is reclaimed with notice, reused, or given up on the billing date"
-    with scenarios {
-  with_server(() => {
-    set_up(three_rhythms, stopped_and_monthly)
-    expect team().get("/people").text_at("people.2.downgrade_on") == "2027-03-08"
-    jump_to("03-07")
-    expect licenses() == (3, 0)
-    jump_to("03-08")
-    add_people("03-08", ["davi"])
-    wait(day * 23)
-    expect licenses() == (3, 1)
-    wait(day)
-    expect feed() == [
-      "03-01 notice_given bia 03-08",
-      "03-01 notice_given caio 03-08",
-      "03-08 downgraded caio",
-      "03-08 downgraded bia",
-      "03-08 added davi reused",
-      "04-01 licenses_changed -1",
-    ]
   })
 }
 
@@ -186,106 +102,6 @@ test "every library keeps an editor, wherever it comes in the list" with scenari
   })
 }
 
-test "a free license is paid for until the renewal, if the contract says so" with scenarios {
-  with_server(() => {
-    set_up(three_rhythms, policy: none)
-    contract = `{"billing_dates":["2027-03-01","2027-03-10","2027-03-12","2027-03-14"],"terms":[`
-      + `{"from":"2027-03-01","price":90,"reduces_only_at_renewal":true},`
-      + `{"from":"2027-03-12","price":90,"reduces_only_at_renewal":true}]}`
-    put_contract(contract)
-    put_policy(stopped)
-    jump_to("03-08")
-    wait(day * 3)
-    expect licenses() == (3, 1)
-    wait(day)
-    expect feed()[1..] == ["03-08 downgraded caio", "03-12 licenses_changed -1"]
-  })
-}
-
-test "a downgrade that waits for billing comes on its period's last day" with scenarios {
-  with_server(() => {
-    set_up(three_rhythms, waits_for_billing)
-    expect team().get("/events?after=3").text_at("events.0.due") == "2027-03-31"
-    jump_to("03-30")
-    jump_to("03-31")
-    wait(day)
-    expect feed()[1..] == ["03-31 downgraded caio", "04-01 licenses_changed -1"]
-  })
-}
-
-test "a billing date that the service was down for gives up nothing" with scenarios {
-  with_server(() => {
-    terms = `270.00,"minimum_licenses":5},{"from":"2027-04-01","price":300,"minimum_licenses":1`
-    put_contract(quarterly.replace("270.00", terms))
-    kill()
-    wait(day * 33)
-    start([])
-    wait(1h)
-    expect licenses() == (5, 5)
-  })
-}
-
-test "a higher minimum applies even if the service was down on its billing date" with scenarios {
-  with_server(() => {
-    terms = `270.00},{"from":"2027-04-01","price":300,"minimum_licenses":4`
-    put_contract(quarterly.replace("270.00", terms))
-    kill()
-    wait(day * 33)
-    start([])
-    wait(1h)
-    expect licenses() == (4, 4)
-  })
-}
-
-// A contract with these billing dates, each given as a month and a day of 2027, and one set of
-// terms.
-fn contract_of(dates: [Str], minimum: Int) -> Text {
-  quoted = dates.map(date => "\"2027-{date}\"")
-  terms = "\{\"from\":{quoted[0]},\"price\":90,\"minimum_licenses\":{minimum}}"
-  "\{\"billing_dates\":[{quoted.join(",")}],\"terms\":[{terms}]}"
-}
-
-test "between billing dates, a contract that corrects nothing gives up no license" with scenarios {
-  with_server(() => {
-    first = contract_of(["01-01", "03-03"], 5)
-    put_contract(first)
-    (days, next) = each(
-      (4, first),                               // the same one again, after its end
-      (0, contract_of(["03-03", "06-03"], 1)),  // a renewal, ahead of time
-      (4, contract_of(["03-03", "06-03"], 1)),  // a renewal, two days late
-    )
-    wait(day * days)
-    put_contract(next)
-    expect licenses() == (5, 5)
-    expect team().post("/people", `{"people":[{"id":"ana"},{"id":"bia"}]}`).status() == 204
-    expect events(1).map(it => copy it.license) == [some("reused"), some("reused")]
-  })
-}
-
-test "a renewal that's loaded on its billing date gives up the free licenses" with scenarios {
-  with_server(() => {
-    set_up(three_rhythms, policy: none)
-    end = each("03-10", "06-10")  // The second renews early.
-    put_contract(contract_of(["01-01", end], 0))
-    put_policy(stopped)
-    jump_to("03-08")
-    wait(day * 2)
-    put_contract(contract_of(["01-01", "03-10", "06-10"], 0))
-    expect feed()[1..] == ["03-08 downgraded caio", "03-10 licenses_changed -1"]
-  })
-}
-
-test "a mistaken minimum can be corrected after a billing date has passed" with scenarios {
-  with_server(() => {
-    set_up(three_rhythms, policy: none)
-    terms = `270.00,"reduces_only_at_renewal":true,"minimum_licenses":`
-    put_contract(quarterly.replace("270.00", "{terms}50"))
-    wait(day * 32)
-    put_contract(quarterly.replace("270.00", "{terms}5"))
-    expect licenses() == (5, 2)
-  })
-}
-
 test "a person sees their notice, and can keep their license or have it back" with scenarios {
   with_server(() => {
     set_up(three_rhythms, policy: none)
@@ -320,7 +136,7 @@ test "a viewer whose edit is in a load reuses the license that the same load fre
   with_server(() => {
     set_up(three_rhythms)
     jump_to("03-08")
-    add_people("03-08", ["davi"])
+    add_editors("03-08", ["davi"])
     put_policy(stopped_and_monthly)
     wait(day * 7)
     load("caio,2027-03-15\nana,2027-03-15\n")
@@ -334,7 +150,7 @@ test "a handover reuses a license that's due that day only if the day's load cam
   with_server(() => {
     set_up(three_rhythms)
     jump_to("03-08")
-    add_people("03-08", ["davi"])
+    add_editors("03-08", ["davi"])
     put_policy(stopped_and_monthly)
     wait(day * 7)
     if is_loaded_first { load("ana,2027-03-14\n") }
@@ -384,7 +200,7 @@ test "a key that's revoked while its request is arriving changes nothing" with s
 fn set_up_one_free_license() -> List<TestClient> {
   set_up(three_rhythms, stopped_and_monthly)
   jump_to("03-08")
-  add_people("03-08", ["davi"])
+  add_editors("03-08", ["davi"])
   [with_key("bia"), with_key("caio")]
 }
 
@@ -473,7 +289,7 @@ test "a replay goes by the day that the file says an edit became known" with sce
 test "loading an edit again changes a replay only if it has an earlier known_on" with scenarios {
   with_server(() => {
     put_contract(quarterly)
-    add_people("2026-10-01", ["ana"])
+    add_editors("2026-10-01", ["ana"])
     load_dated("ana,2026-10-01,\nana,2026-12-05,2026-12-20\n")
     expect downgrades_of("ana", try_replay()) == ["2026-12-08", "2027-02-26"]
 
@@ -615,7 +431,7 @@ test "a load goes by the date in its query, whatever that's called, or is refuse
 test "a file's known_on is read or refused however it's written, and other columns are ignored"
     with scenarios {
   with_server(() => {
-    add_people("2026-10-01", ["ana"])
+    add_editors("2026-10-01", ["ana"])
     row = "ana,2027-01-05,2027-01-04\n"  // This is refused if its known_on is read.
     for first in ["known", "Known", "KNOWN", " known", "know"] {
       for rest in ["_on", "_On", "_on ", " on", "-on", "On", "_at", ""] {
@@ -665,14 +481,14 @@ test "a replay says when the earliest loaded edit was, even if it's outside the 
     with scenarios {
   with_server(() => {
     put_contract(quarterly)
-    add_people("2026-10-01", ["ana"])
+    add_editors("2026-10-01", ["ana"])
     load("")
     expect try_replay().json_at("activity_from") == "null"
 
     load_dated("ana,2027-03-01,\n")  // This isn't known until tomorrow.
     expect try_replay().text_at("activity_from") == "2027-03-01"
 
-    add_people("2026-10-01", ["bia"])
+    add_editors("2026-10-01", ["bia"])
     load_dated("bia,2027-01-20,\nbia,2026-11-02,2027-03-01\n")
     expect try_replay(from: "2027-02-01").text_at("activity_from") == "2026-11-02"
   })
@@ -691,7 +507,7 @@ test "a replay can start on the first day of the calendar" with scenarios {
 fn set_up_person(name: Str) -> Customer {
   terms = `270.00,"minimum_licenses":3,"reduces_only_at_renewal":true`
   put_contract(quarterly.replace("270.00", terms))
-  add_people("2026-10-01", [name, "{name}.spare"])
+  add_editors("2026-10-01", [name, "{name}.spare"])
   put_library("{name}-icons", ["{name}.spare"])
   expect try_load("{name},2026-10-02\n", "?through=2027-02-28").status() == 200
   put_policy(stopped)

@@ -63,7 +63,7 @@ pub fn set_up(
   icons: List<Text>? = none,
 ) {
   put_contract(contract)
-  add_people(cast.since, cast.people.map(id => id[..]))
+  add_editors(cast.since, cast.people.map(id => id[..]))
   load(cast.edits)
   if icons is some(maintainers) { put_library("icons", maintainers) }
   if policy is some(given) { put_policy(given) }
@@ -104,7 +104,7 @@ pub fn put_contract(contract: Str) { expect team().put("/contract", contract).st
 
 pub fn put_policy(policy: Str) { expect team().put("/policy", policy).status() == 204 }
 
-pub fn add_people(since: Str, ids: [Str]) {
+pub fn add_editors(since: Str, ids: [Str]) {
   people = ids.map(id => json.object().put("id", id).put("editor_since", in_full(since)).finish())
   expect team().post("/people", "\{\"people\":[{people.join(",")}]}").status() == 204
 }

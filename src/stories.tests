@@ -11,7 +11,7 @@ import ./model { Model, World, day_count, draw_absence, is_in_the_way, names, wo
 import ./policy { Policy }
 import ./pool { PersonId }
 import ./steps {
-  FeedItem, add_people, events, licenses, load, put_contract, put_policy, team, try_library,
+  FeedItem, add_editors, events, licenses, load, put_contract, put_policy, team, try_library,
   try_replay, with_key, with_server,
 }
 
@@ -268,7 +268,7 @@ fn Story.play(self, step: Step, is_refused: Bool = false) {
 
       expect team().post("/activity?through={date(through)}", file, :text).status() == 200
     }
-    :join(person) => add_people("{date(@world.since[person])}", [names[person]])
+    :join(person) => add_editors("{date(@world.since[person])}", [names[person]])
     :come_to_edit(person) => if is_viewer(person) { @play(:ask(person)) }
     :ask(person) => expect team().post("/people/{names[person]}/license", "").status() == 200
     :hand_back(person) => {

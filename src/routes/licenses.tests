@@ -2,7 +2,7 @@
 import tasks
 import server/scenarios { TestClient, anonymous, kill, main_host, start }
 import /src/steps {
-  add_people, ana_stopped, anas, away, call_slowly, feed, licenses, load, pass_until, put_library,
+  add_editors, ana_stopped, anas, away, call_slowly, feed, licenses, load, pass_until, put_library,
   revoke, set_up, stopped, team, try_replay, waits_for_billing, with_key, with_server,
 }
 
@@ -40,7 +40,7 @@ test "a license that's handed back is reused, and can be asked for and handed ba
     ana = with_key("ana")
     hands_back(ana)
     pass_until("03-02")
-    add_people("03-02", ["caio"])
+    add_editors("03-02", ["caio"])
     pass_until("03-03")
     expect ana.post("/me/license", "").text_at("outcome") == "restored" and licenses() == (3, 0)
     hands_back(ana)
