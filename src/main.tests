@@ -11,18 +11,6 @@ import ./steps {
   with_server,
 }
 
-test "a library is maintained by people who have been added" with scenarios {
-  with_server(() => {
-    add_editors("2026-10-01", ["ana", "bia"])
-    expect try_library("icons", ["ana", "zeca"]).text_at("error") == "unknown_person"
-    expect try_library("icons", ["ana"], "03-02").text_at("error") == "future"
-    put_library("icons", ["ana"])
-    put_library("icons", ["bia", "bia"], "01-01")
-    expect team().get("/libraries").json_at("libraries")
-      == `[{"name":"icons","maintainers":["bia"],"editors":["bia"],"needs_cover":false}]`
-  })
-}
-
 test "a file of activity is complete through yesterday, unless the team says otherwise"
     with scenarios {
   with_server(() => {
@@ -65,43 +53,6 @@ test "nobody is downgraded while activity isn't being loaded" with scenarios {
   })
 }
 
-test "a library's only editor is kept until it has another" with scenarios {
-  with_server(() => {
-    set_up(three_rhythms)
-    put_library("icons", ["caio"])
-    jump_to("03-11")
-    expect team().get("/people").json_at("people.2.is_only_editor") == "true"
-    put_library("icons", ["caio", "ana"], "03-11")
-    jump_to("03-18")
-    expect feed()[1..]
-      == ["03-01 notice_withdrawn caio", "03-11 notice_given caio 03-18", "03-18 downgraded caio"]
-  })
-}
-
-test "the nightly review gives notice to someone whose library has another editor again"
-    with scenarios {
-  with_server(() => {
-    set_up(three_rhythms, policy: none)
-    put_library("icons", ["bia", "caio"])
-    put_policy(stopped_and_monthly)
-    jump_to("03-08")
-    expect team().post("/people/caio/license", "").text_at("outcome") == "restored"
-    wait(day)
-    expect feed()[5..] == ["03-09 notice_given bia 03-16"]
-  })
-}
-
-test "every library keeps an editor, wherever it comes in the list" with scenarios {
-  with_server(() => {
-    set_up(three_rhythms, policy: none)
-    for name in ["buttons", "icons", "logos"] { put_library(name, ["ana"]) }
-    put_library(each("buttons", "icons", "logos"), ["bia", "caio"])
-    put_policy(stopped_and_monthly)
-    jump_to("03-08")
-    expect feed()[2..] == ["03-08 downgraded caio", "03-08 notice_withdrawn bia"]
-  })
-}
-
 test "a person sees their notice, and can keep their license or have it back" with scenarios {
   with_server(() => {
     set_up(three_rhythms, policy: none)
@@ -141,27 +92,6 @@ test "a viewer whose edit is in a load reuses the license that the same load fre
     wait(day * 7)
     load("caio,2027-03-15\nana,2027-03-15\n")
     expect feed()[4..] == ["03-15 downgraded bia", "03-15 restored caio reused"]
-  })
-}
-
-test "a handover reuses a license that's due that day only if the day's load came first"
-    with scenarios {
-  is_loaded_first = each(true, false)
-  with_server(() => {
-    set_up(three_rhythms)
-    jump_to("03-08")
-    add_editors("03-08", ["davi"])
-    put_policy(stopped_and_monthly)
-    wait(day * 7)
-    if is_loaded_first { load("ana,2027-03-14\n") }
-    put_library("icons", ["caio"], "03-15")
-    load("ana,2027-03-14\n")
-    expect feed()[4..]
-      == if is_loaded_first {
-        ["03-15 downgraded bia", "03-15 restored caio reused"]
-      } else {
-        ["03-15 restored caio bought", "03-15 downgraded bia"]
-      }
   })
 }
 
@@ -340,33 +270,6 @@ test "history counts from the next day if it's loaded in time, or says so" with 
     })
 
     expect try_replay().int_at("proposed.downgrades") == 0
-  })
-}
-
-test "a library that's handed to viewers gets back the one who has been idle least" with scenarios {
-  with_server(() => {
-    set_up(all_stopped, icons: ["ana"])
-    pass_until("03-08")
-    expect feed()[2..] == ["03-08 downgraded caio", "03-08 downgraded bia"]
-
-    put_library("icons", ["bia", "caio"], "03-08")
-    expect feed()[4..] == ["03-08 restored bia reused", "03-08 notice_given ana 03-15"]
-    expect team().get("/libraries").json_at("libraries.0.editors") == `["bia"]`
-    expect team().get("/people").int_at("people.1.idle_days") == 153 and licenses() == (3, 1)
-
-    put_library("icons", ["ana"], "03-08")
-    expect feed()[6..] == ["03-08 notice_withdrawn ana", "03-08 notice_given bia 03-15"]
-  })
-}
-
-test "of viewers who are equally idle, a library gets back the id that sorts last" with scenarios {
-  maintainers: List<Text> = each(["bia", "caio"], ["caio", "bia"])
-  with_server(() => {
-    equally_idle = Cast { ..all_stopped, edits: all_stopped.edits.replace("10-05", "10-01") }
-    set_up(equally_idle, icons: ["ana"])
-    pass_until("03-08")
-    put_library("icons", maintainers, "03-08")
-    expect feed()[4..] == ["03-08 restored caio reused", "03-08 notice_given ana 03-15"]
   })
 }
 

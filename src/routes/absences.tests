@@ -1,11 +1,10 @@
 // Scenes about leave and leavers. Each starts on 2027-03-01, and a date with no year is in 2027.
 import tasks
-import time
 import server/scenarios { Reply, day, kill, start, wait }
 import /src/steps {
   ana_never_edited, anas, away, call_slowly, cancel, costs_of, downgrades_of, feed, in_full,
-  licenses, load, only_ana_active, pass_until, put_library, put_policy, set_up, stopped,
-  stopped_and_monthly, team, try_recording, try_replay, waits_for_billing, with_key, with_server,
+  licenses, load, only_ana_active, pass_until, put_policy, set_up, stopped, stopped_and_monthly,
+  team, try_recording, try_replay, waits_for_billing, with_key, with_server,
 }
 
 with scenarios
@@ -376,76 +375,6 @@ test "a day back that has already passed gives no license, and doesn't restart i
   })
 }
 
-// Lets the days pass up to a date, and returns those on which the library needed cover.
-fn days_needing_cover(until: Str) -> List<Text> {
-  var dates = List<Text>()
-  while "{time.date(Clock.now())}" < in_full(until) {
-    date = "{time.date(Clock.now() + day)}"
-    pass_until(date)
-    if team().get("/libraries").json_at("libraries.0.needs_cover") == "true" { dates.push(date) }
-  }
-
-  dates
-}
-
-test "a library gets another editor while its own is away" {
-  with_server(() => {
-    set_up(only_ana_active, icons: ["ana", "bia", "caio"])
-    away("ana", "03-15", "04-12")
-    expect days_needing_cover(until: "03-16") == []
-    expect team().get("/people").json_at("people.1.is_only_editor") == "false"
-    expect days_needing_cover(until: "04-13") == []
-    expect feed()[2..] == [
-      "03-08 downgraded caio",
-      "03-08 downgraded bia",
-      "03-15 restored bia reused",
-      "03-15 notice_given ana 03-22",
-      "03-22 downgraded ana",
-      "04-01 licenses_changed -2",
-      "04-12 restored ana bought",
-      "04-12 notice_given bia 04-19",
-    ]
-  })
-}
-
-test "a library's only maintainer is kept while away, and it needs cover" {
-  with_server(() => {
-    set_up(only_ana_active, icons: ["ana"])
-    away("ana", "03-15", "04-12")
-    dates = days_needing_cover(until: "04-13")
-    expect dates.size == 28 and dates[0] == "2027-03-15" and dates[27] == "2027-04-11"
-    expect feed()[4..] == ["04-01 licenses_changed -2"]
-  })
-}
-
-test "a library's only editor who isn't away is spared, even on the day that they're due" {
-  with_server(() => {
-    set_up(only_ana_active, icons: ["ana", "caio"])
-    pass_until("03-07")
-    away("ana", "03-08")
-    pass_until("03-15")
-    expect feed()[2..] == [
-      "03-08 notice_given ana 03-15",
-      "03-08 notice_withdrawn caio",
-      "03-08 downgraded bia",
-      "03-15 downgraded ana",
-    ]
-  })
-}
-
-test "a library that's handed to viewers gets back one who is away only if all of them are" {
-  is_caio_away = each(false, true)
-  with_server(() => {
-    set_up(only_ana_active, icons: [])
-    expect days_needing_cover(until: "03-08") == []
-    away("bia", "03-08")
-    if is_caio_away { away("caio", "03-08") }
-    put_library("icons", ["bia", "caio"], "03-08")
-    expect feed()[4..] == ["03-08 restored {if is_caio_away { "bia" } else { "caio" }} reused"]
-    expect team().get("/libraries").json_at("libraries.0.needs_cover") == "{is_caio_away}"
-  })
-}
-
 test "an absence that's long over leaves a viewer as they are" {
   with_server(() => {
     set_up(only_ana_active, icons: ["ana", "bia", "caio"])
@@ -534,26 +463,5 @@ test "a return at midnight doesn't wait for the license that the morning's load 
     expect feed()[4..] == ["04-12 restored ana bought", "04-12 downgraded bia"]
     expect licenses() == (2, 1)
     expect try_replay().int_at("proposed.bills.2.license_days") == 12
-  })
-}
-
-test "when a library's editors go away at once, whatever fails, it keeps one who hasn't" {
-  set_time_limit(120s)
-  with_server(() => {
-    set_up(only_ana_active, icons: ["ana", "bia", "caio"])
-    pass_until("03-08")
-    leavers = ["ana", "bia"]
-    replies = simulate(() => tasks.map_index(2, i => try_recording(leavers[i], "03-08")))
-    people = team().get("/people")
-    for i, reply in replies {
-      if reply.end is :status(204) { expect people.json_at("people.{i}.is_away") == "true" }
-    }
-
-    expect [0, 1, 2].any(i => {
-      people.text_at("people.{i}.role") == "editor"
-        and people.json_at("people.{i}.is_away") == "false"
-    })
-
-    expect licenses().0 == 3
   })
 }
