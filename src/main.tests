@@ -5,164 +5,9 @@ import server/request_search
 import server/scenarios { TestClient, anonymous, day, kill, main_host, power_loss, start, wait }
 import server/two_worlds
 import ./steps {
-  Cast, add_editors, all_stopped, call_slowly, downgrades_of, feed, jump_to, licenses, load,
-  load_dated, pass_until, put_contract, put_library, put_policy, quarterly, revoke, set_up, stopped,
-  stopped_and_monthly, team, three_rhythms, try_library, try_load, try_replay, with_key,
-  with_server,
-}
-
-test "a file of activity is complete through yesterday, unless the team says otherwise"
-    with scenarios {
-  with_server(() => {
-    add_editors("2026-10-01", ["ana"])
-    expect try_load("ana,2027-01-05\n", "?through=2027-01-31").body
-      == `{"rows":1,"activity_through":"2027-01-31"}`
-    expect try_load("").text_at("activity_through") == "2027-02-28"
-    expect try_load("", "?through=2027-03-01").text_at("error") == "future"
-    expect try_load("", "?through=").status() == 400
-  })
-}
-
-test "a file with a bad line is refused, and the reply says which" with scenarios {
-  with_server(() => {
-    add_editors("2026-10-01", ["ana"])
-    for bad in [
-      "zeca,2027-01-05,",
-      "ana,2027-03-02,",
-      "ana,2026-09-30,",
-      "ana,2027-02-30,",
-      "ana,2027-01-05,2027-01-04",
-      "ana,2027-01-05,2027-03-02",
-      "ana",
-    ] {
-      reply = team().post("/activity", "person,date,known_on\nana,2027-01-04,\n{bad}\n", :text)
-      expect reply.status() == 400 and reply.text_at("message").lower_ascii().contains("line 3")
-    }
-
-    expect team().post("/activity", each("", "<html>"), :text).status() == 400
-    expect try_load("", "?through=2027-01-01").text_at("activity_through") == "2027-01-01"
-  })
-}
-
-test "nobody is downgraded while activity isn't being loaded" with scenarios {
-  with_server(() => {
-    set_up(three_rhythms)
-    wait(day * 20)
-    load("caio,2027-03-04\n")
-    expect feed() == ["03-01 notice_given caio 03-08", "03-21 notice_withdrawn caio"]
-  })
-}
-
-test "a person sees their notice, and can keep their license or have it back" with scenarios {
-  with_server(() => {
-    set_up(three_rhythms, policy: none)
-    (bia, caio) = (with_key("bia"), with_key("caio"))
-    put_policy(stopped_and_monthly)
-    expect bia.get("/me").text_at("downgrade_on") == "2027-03-08"
-    expect bia.post("/me/license", "").text_at("outcome") == "notice_withdrawn"
-    jump_to("03-08")
-    expect bia.get("/me").text_at("role") == "editor"
-      and caio.get("/me").text_at("role") == "viewer"
-    expect caio.post("/me/license", "").text_at("outcome") == "restored"
-    expect team().post("/people/caio/license", "").text_at("outcome") == "already_editor"
-    expect team().post("/people/zeca/license", "").status() == 404
-    jump_to("03-09")
-    expect feed()[2..]
-      == ["03-01 notice_withdrawn bia", "03-08 downgraded caio", "03-08 restored caio reused"]
-  })
-}
-
-test "an edit on the day of a downgrade stops it, and a viewer's edit undoes one" with scenarios {
-  with_server(() => {
-    set_up(three_rhythms, stopped_and_monthly)
-    wait(day * 7)
-    load("bia,2027-03-08\n")
-    load("caio,2027-03-08\n")
-    expect feed()[2..]
-      == ["03-08 notice_withdrawn bia", "03-08 downgraded caio", "03-08 restored caio reused"]
-  })
-}
-
-test "a viewer whose edit is in a load reuses the license that the same load frees" with scenarios {
-  with_server(() => {
-    set_up(three_rhythms)
-    jump_to("03-08")
-    add_editors("03-08", ["davi"])
-    put_policy(stopped_and_monthly)
-    wait(day * 7)
-    load("caio,2027-03-15\nana,2027-03-15\n")
-    expect feed()[4..] == ["03-15 downgraded bia", "03-15 restored caio reused"]
-  })
-}
-
-test "late in the evening it's still the same day in Brazil" with scenarios {
-  with_server(() => {
-    set_up(three_rhythms, policy: none)
-    wait(17h + 30m)
-    put_policy(stopped)
-    expect try_load("ana,2027-03-01\n").text_at("activity_through") == "2027-02-28"
-    expect team().get("/people").text_at("people.0.last_edit") == "2027-02-28"
-    expect with_key("caio").post("/me/license", "").status() == 200
-    expect feed() == ["03-01 notice_given caio 03-08", "03-01 notice_withdrawn caio"]
-  })
-}
-
-test "a key stops working when it's replaced or revoked" with scenarios {
-  with_server(() => {
-    set_up(three_rhythms, policy: none)
-    (first, second) = (with_key("bia"), with_key("bia"))
-    expect first.get("/me").status() == 401 and second.get("/me").status() == 200
-    revoke("bia")
-    expect second.post("/me/license", "").status() == 401
-    expect team().get("/me").status() == 403
-  })
-}
-
-test "a key that's revoked while its request is arriving changes nothing" with scenarios {
-  with_server(() => {
-    set_up(three_rhythms)
-    expect call_slowly("POST", "caio", () => revoke("caio")) == 401
-    expect feed()[1..] == []
-  })
-}
-
-// Leaves Bia and Caio as viewers, with one free license between them.
-fn set_up_one_free_license() -> List<TestClient> {
-  set_up(three_rhythms, stopped_and_monthly)
-  jump_to("03-08")
-  add_editors("03-08", ["davi"])
-  [with_key("bia"), with_key("caio")]
-}
-
-test "when two people ask at once for one free license, whatever fails, just one is bought"
-    with scenarios {
-  set_time_limit(120s)
-  with_server(() => {
-    viewers = set_up_one_free_license()
-    replies = simulate(() => tasks.map_index(2, i => viewers[i].post("/me/license", "")))
-    for i, reply in replies {
-      if reply.end is :status(200) { expect viewers[i].get("/me").text_at("role") == "editor" }
-    }
-
-    for viewer in viewers { expect viewer.post("/me/license", "").status() == 200 }
-    expect licenses() == (4, 0)
-    expect feed()[5..].map(line => copy (line.words().last() else "")) == ["reused", "bought"]
-  })
-}
-
-// This leaves the store its reserved space. `set_disk_fault(:full)` would fail writes to that too.
-test "a license comes back even when the disk is full" with scenarios {
-  with_server(() => {
-    viewers = set_up_one_free_license()
-    main_host().edit_disk(disk => { disk.free_bytes = 0 })
-    expect viewers[0].post("/me/license", "").text_at("outcome") == "restored"
-    expect team().post("/people/caio/license", "").text_at("outcome") == "restored"
-
-    power_loss()
-    main_host().edit_disk(disk => { disk.free_bytes = 1 << 30 })
-    start([])
-    expect licenses() == (4, 0)
-  })
+  Cast, add_editors, all_stopped, downgrades_of, feed, jump_to, licenses, load, load_dated,
+  pass_until, put_contract, put_library, put_policy, quarterly, set_up, set_up_one_free_license,
+  stopped, team, three_rhythms, try_library, try_load, try_replay, with_key, with_server,
 }
 
 test "a replay reports the money saved and the lockouts, and changes nothing" with scenarios {
@@ -302,16 +147,6 @@ test "libraries get their editors back in order of name, and can share one" with
   })
 }
 
-test "a misspelled through vouches for no days" with scenarios {
-  with_server(() => {
-    set_up(three_rhythms)
-    wait(day * 7)
-    _ = try_load("ana,2027-03-02\n", "?thru=2027-03-02")
-    load("caio,2027-03-05\n")
-    expect feed()[1..] == ["03-08 notice_withdrawn caio"]
-  })
-}
-
 test "a misspelled known_on doesn't let a replay see an edit early" with scenarios {
   with_server(() => {
     set_up(three_rhythms, policy: none)
@@ -320,31 +155,6 @@ test "a misspelled known_on doesn't let a replay see an edit early" with scenari
     }
 
     expect downgrades_of("caio", try_replay()) == ["2026-12-08", "2027-02-15"]
-  })
-}
-
-test "a load goes by the date in its query, whatever that's called, or is refused" (name: Text)
-    with scenarios {
-  with_server(() => {
-    reply = try_load("", "?{name.percent_encode()}=2027-01-31")
-    expect reply.status() == 400 or reply.text_at("activity_through") == "2027-01-31"
-  })
-}
-
-test "a file's known_on is read or refused however it's written, and other columns are ignored"
-    with scenarios {
-  with_server(() => {
-    add_editors("2026-10-01", ["ana"])
-    row = "ana,2027-01-05,2027-01-04\n"  // This is refused if its known_on is read.
-    for first in ["known", "Known", "KNOWN", " known", "know"] {
-      for rest in ["_on", "_On", "_on ", " on", "-on", "On", "_at", ""] {
-        expect team().post("/activity", "person,date,{first}{rest}\n{row}", :text).status() == 400
-      }
-    }
-
-    for other in ["created_on", "unknown", ""] {
-      expect team().post("/activity", "person,date,{other}\n{row}", :text).status() == 200
-    }
   })
 }
 

@@ -69,6 +69,14 @@ pub fn set_up(
   if policy is some(given) { put_policy(given) }
 }
 
+// Leaves Bia and Caio as viewers, with one free license between them, and returns their keys.
+pub fn set_up_one_free_license() -> List<TestClient> {
+  set_up(three_rhythms, stopped_and_monthly)
+  jump_to("03-08")
+  add_editors("03-08", ["davi"])
+  [with_key("bia"), with_key("caio")]
+}
+
 // Callers
 
 pub fn team() -> TestClient {

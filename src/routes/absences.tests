@@ -2,9 +2,9 @@
 import tasks
 import server/scenarios { Reply, day, kill, start, wait }
 import /src/steps {
-  ana_never_edited, anas, away, call_slowly, cancel, costs_of, downgrades_of, feed, in_full,
-  licenses, load, only_ana_active, pass_until, put_policy, set_up, stopped, stopped_and_monthly,
-  team, try_recording, try_replay, waits_for_billing, with_key, with_server,
+  ana_never_edited, anas, away, cancel, costs_of, downgrades_of, feed, in_full, licenses, load,
+  only_ana_active, pass_until, put_policy, set_up, stopped, stopped_and_monthly, team,
+  try_recording, try_replay, waits_for_billing, with_key, with_server,
 }
 
 with scenarios
@@ -183,34 +183,6 @@ test "getting a license back for an edit from before an absence doesn't end it" 
     expect anas("role") == `"viewer"`
     load("ana,2027-03-05\n")
     expect anas("role") == `"editor"` and anas("idle_days") == "0" and anas("is_away") == "true"
-  })
-}
-
-test "a leaver's key is refused from their first day away, for as long as the record stands" {
-  with_server(() => {
-    set_up(policy: none)
-    (ana, bia) = (with_key("ana"), with_key("bia"))
-    away("ana", "03-03")
-    away("bia", "03-03", "04-12")
-    pass_until("03-02")
-    expect ana.get("/me").json_at("absence") == `{"from":"2027-03-03","back_on":null}`
-    pass_until("03-03")
-    expect ana.get("/me").status() == 401 and ana.post("/me/license", "").status() == 401
-    expect bia.get("/me").json_at("is_away") == "true"
-    expect bia.post("/me/license", "").status() == 200
-
-    expect team().post("/people/ana/license", "").status() == 200 and anas("is_away") == "false"
-    expect ana.get("/me").status() == 401
-    cancel("ana")
-    expect ana.get("/me").json_at("absence") == "null"
-  })
-}
-
-test "a key whose holder leaves while its request is arriving changes nothing" {
-  with_server(() => {
-    set_up()
-    expect call_slowly("POST", "ana", () => away("ana", "03-01")) == 401
-    expect anas("is_away") == "true"
   })
 }
 

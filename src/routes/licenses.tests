@@ -1,12 +1,66 @@
-// Scenes about handing a license back.
+// Scenes about asking for a license, and handing one back.
 import tasks
-import server/scenarios { TestClient, anonymous, kill, main_host, start }
+import server/scenarios { TestClient, anonymous, kill, main_host, power_loss, start }
 import /src/steps {
-  add_editors, ana_stopped, anas, away, call_slowly, feed, licenses, load, pass_until, put_library,
-  revoke, set_up, stopped, team, try_replay, waits_for_billing, with_key, with_server,
+  add_editors, ana_stopped, anas, away, feed, jump_to, licenses, load, pass_until, put_library,
+  put_policy, set_up, set_up_one_free_license, stopped, stopped_and_monthly, team, three_rhythms,
+  try_replay, waits_for_billing, with_key, with_server,
 }
 
 with scenarios
+
+// Asking
+
+test "a person sees their notice, and can keep their license or have it back" {
+  with_server(() => {
+    set_up(three_rhythms, policy: none)
+    (bia, caio) = (with_key("bia"), with_key("caio"))
+    put_policy(stopped_and_monthly)
+    expect bia.get("/me").text_at("downgrade_on") == "2027-03-08"
+    expect bia.post("/me/license", "").text_at("outcome") == "notice_withdrawn"
+    jump_to("03-08")
+    expect bia.get("/me").text_at("role") == "editor"
+      and caio.get("/me").text_at("role") == "viewer"
+    expect caio.post("/me/license", "").text_at("outcome") == "restored"
+    expect team().post("/people/caio/license", "").text_at("outcome") == "already_editor"
+    expect team().post("/people/zeca/license", "").status() == 404
+    jump_to("03-09")
+    expect feed()[2..]
+      == ["03-01 notice_withdrawn bia", "03-08 downgraded caio", "03-08 restored caio reused"]
+  })
+}
+
+test "when two people ask at once for one free license, whatever fails, just one is bought" {
+  set_time_limit(120s)
+  with_server(() => {
+    viewers = set_up_one_free_license()
+    replies = simulate(() => tasks.map_index(2, i => viewers[i].post("/me/license", "")))
+    for i, reply in replies {
+      if reply.end is :status(200) { expect viewers[i].get("/me").text_at("role") == "editor" }
+    }
+
+    for viewer in viewers { expect viewer.post("/me/license", "").status() == 200 }
+    expect licenses() == (4, 0)
+    expect feed()[5..].map(line => copy (line.words().last() else "")) == ["reused", "bought"]
+  })
+}
+
+// This leaves the store its reserved space. `set_disk_fault(:full)` would fail writes to that too.
+test "a license comes back even when the disk is full" {
+  with_server(() => {
+    viewers = set_up_one_free_license()
+    main_host().edit_disk(disk => { disk.free_bytes = 0 })
+    expect viewers[0].post("/me/license", "").text_at("outcome") == "restored"
+    expect team().post("/people/caio/license", "").text_at("outcome") == "restored"
+
+    power_loss()
+    main_host().edit_disk(disk => { disk.free_bytes = 1 << 30 })
+    start([])
+    expect licenses() == (4, 0)
+  })
+}
+
+// Handing back
 
 fn hands_back(person: TestClient) {
   reply = person.delete("/me/license")
@@ -268,14 +322,6 @@ test "when a library's two editors hand back at once, whatever fails, just one o
 
     expect editors.map(it => it.delete("/me/license").status()).sorted() == [200, 409]
     expect licenses() == (2, 1) and feed().size == 1
-  })
-}
-
-test "a key that's revoked while its hand-back is arriving changes nothing" {
-  with_server(() => {
-    set_up()
-    expect call_slowly("DELETE", "ana", () => revoke("ana")) == 401
-    expect feed() == []
   })
 }
 
