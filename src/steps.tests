@@ -91,6 +91,11 @@ pub fn with_key(person: Str) -> TestClient {
 
 pub fn revoke(person: Str) { expect team().delete("/people/{person}/key").status() == 204 }
 
+pub fn hands_back(person: TestClient) {
+  reply = person.delete("/me/license")
+  expect reply.status() == 200 and reply.body == `{"outcome":"handed_back"}`
+}
+
 // Calls /me/license with a new key of the person's, and does something else while the request's
 // body is still to come. Returns the reply's status.
 pub fn call_slowly(method: Str, person: Str, meanwhile: fn()) -> Int {

@@ -1,13 +1,16 @@
-// Scenes about leave and leavers. Each starts on 2027-03-01, and a date with no year is in 2027.
+// Scenes about leave and leavers. What those mean for a key, a library or a replay is in that
+// route's tests.
 import tasks
 import server/scenarios { Reply, day, kill, start, wait }
 import /src/steps {
-  ana_never_edited, anas, away, cancel, costs_of, downgrades_of, feed, in_full, licenses, load,
+  ana_never_edited, anas, away, cancel, downgrades_of, feed, in_full, licenses, load,
   only_ana_active, pass_until, put_policy, set_up, stopped, stopped_and_monthly, team,
   try_recording, try_replay, waits_for_billing, with_key, with_server,
 }
 
 with scenarios
+
+// Recording an absence
 
 test "a person has one absence, which outlasts a crash and can be replaced or cancelled" {
   with_server(() => {
@@ -144,6 +147,8 @@ test "when two separate absences are recorded at once, whatever fails, at most o
   })
 }
 
+// Who is away
+
 test "someone is away from their first day through the day before they're back" {
   with_server(() => {
     set_up(policy: none)
@@ -185,6 +190,8 @@ test "getting a license back for an edit from before an absence doesn't end it" 
     expect anas("role") == `"editor"` and anas("idle_days") == "0" and anas("is_away") == "true"
   })
 }
+
+// Notices during an absence
 
 test "someone on leave is downgraded with notice, and has a license waiting on the day back" {
   with_server(() => {
@@ -276,6 +283,8 @@ test "a leaver is reclaimed under every policy, and stays a viewer if that's can
   })
 }
 
+// Coming back
+
 test "the shortest leave that frees a license ends the day after its downgrade" {
   with_server(() => {
     set_up()
@@ -360,69 +369,6 @@ test "an absence that's long over leaves a viewer as they are" {
     people = team().get("/people")
     expect people.json_at("people.2.absence") == `{"from":"2026-11-01","back_on":"2026-12-01"}`
     expect people.text_at("people.2.role") == "viewer" and feed() == before
-  })
-}
-
-test "a replay bills a return, and doesn't count it as a lockout" {
-  with_server(() => {
-    set_up()
-    away("ana", "03-03", "04-12")
-    pass_until("04-13")
-    load("ana,2027-04-12\n")
-    reply = try_replay()
-    expect reply.json_at("people")
-      == `[{"id":"ana","downgraded_on":["2027-03-10"],"locked_out_on":[]}]`
-    expect reply.int_at("proposed.bills.2.license_days") == 13
-    expect reply.json_at("proposed.bills.2.amount") == "38.57"
-    expect reply.json_at("proposed.cost") == "1118.57"
-    expect reply.json_at("saved_against_no_reclaiming") == "32.64"
-  })
-}
-
-// Expects Ana's downgrades and the cost under `stopped`, and the cost of reclaiming nobody.
-fn expect_replay(downgrades: List<Text>, cost: Text, cost_of_no_reclaiming: Text) {
-  reply = try_replay()
-  expect downgrades_of("ana", reply) == downgrades
-  expect costs_of(reply) == [cost, cost, cost_of_no_reclaiming]
-}
-
-test "a replay goes by a leaver's record as it was known on each day" {
-  with_server(() => {
-    set_up(ana_never_edited)
-    away("ana", "2026-12-01")
-    expect_replay([], "894.00", "894.00")
-    away("ana", "2026-12-01", known_on: "2026-12-20")
-    expect_replay(["2026-12-27"], "717.00", "717.00")
-    cancel("ana")
-    expect_replay(["2026-12-27"], "717.00", "717.00")
-    cancel("ana", "?known_on=2026-12-20")
-    expect_replay([], "894.00", "894.00")
-  })
-}
-
-test "a replay has a return if that day's record or the previous day's has it" {
-  with_server(() => {
-    set_up(ana_never_edited)
-    away("ana", "2026-12-01", "02-01", known_on: "2026-12-01")
-    away("ana", "2026-12-01", "06-01", known_on: "02-01")
-    expect_replay(["2026-12-08", "2027-02-08"], "801.00", "894.00")
-    away("ana", "2026-12-01", "06-01", known_on: "01-31")
-    expect_replay(["2026-12-08"], "717.00", "894.00")
-    away("ana", "2026-12-01", "02-01", known_on: "02-02")
-    expect_replay(["2026-12-08"], "717.00", "894.00")
-    away("ana", "2026-12-01", "02-01", known_on: "02-01")
-    expect_replay(["2026-12-08"], "801.00", "894.00")
-  })
-}
-
-test "a return from before a replay's first day starts idle days again, if it was known in time" {
-  with_server(() => {
-    set_up(only_ana_active, icons: [])
-    away("ana", "2026-10-02", "2026-12-01", known_on: "2026-12-02")
-    expect downgrades_of("ana", try_replay(from: "01-01")) == ["2027-01-08"]
-    away("ana", "2026-10-02", "2026-12-01", known_on: "2026-12-01")
-    expect downgrades_of("ana", try_replay(from: "01-01")) == ["2027-02-07"]
-    expect downgrades_of("ana", try_replay()) == ["2027-02-07"]
   })
 }
 

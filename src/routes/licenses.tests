@@ -2,9 +2,9 @@
 import tasks
 import server/scenarios { TestClient, anonymous, kill, main_host, power_loss, start }
 import /src/steps {
-  add_editors, ana_stopped, anas, away, feed, jump_to, licenses, load, pass_until, put_library,
-  put_policy, set_up, set_up_one_free_license, stopped, stopped_and_monthly, team, three_rhythms,
-  try_replay, waits_for_billing, with_key, with_server,
+  add_editors, ana_stopped, anas, away, feed, hands_back, jump_to, licenses, load, pass_until,
+  put_library, put_policy, set_up, set_up_one_free_license, stopped, stopped_and_monthly, team,
+  three_rhythms, waits_for_billing, with_key, with_server,
 }
 
 with scenarios
@@ -61,11 +61,6 @@ test "a license comes back even when the disk is full" {
 }
 
 // Handing back
-
-fn hands_back(person: TestClient) {
-  reply = person.delete("/me/license")
-  expect reply.status() == 200 and reply.body == `{"outcome":"handed_back"}`
-}
 
 test "a license that's handed back is free at once under any policy, and is given up as usual" {
   policy = each(none, some(stopped), some(waits_for_billing))
@@ -296,16 +291,6 @@ test "someone on notice is spared once their library's other editor hands back" 
     hands_back(with_key("bia"))
     pass_until("03-09")
     expect feed()[1..] == ["03-07 downgraded bia handed_back=true", "03-08 notice_withdrawn ana"]
-  })
-}
-
-test "a replay ignores handing back" {
-  with_server(() => {
-    set_up()
-    if each(true, false) { hands_back(with_key("ana")) }
-    pass_until("03-10")
-    reply = try_replay()
-    expect reply.int_at("current.downgrades") == 0 and reply.json_at("current.cost") == "948.00"
   })
 }
 

@@ -1,4 +1,4 @@
-// Scenes about a date that's sent in the wrong place. Each starts on 2027-03-01.
+// Scenes about a date that's sent in the wrong place.
 import json
 import server/scenarios { Reply }
 import /src/steps { ana_stopped, anas, away, set_up, team, try_replay, with_key, with_server }
