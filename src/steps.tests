@@ -122,6 +122,13 @@ pub fn add_editors(since: Str, ids: [Str]) {
   expect team().post("/people", "\{\"people\":[{people.join(",")}]}").status() == 204
 }
 
+// Adds that many more editors today, and returns their ids.
+pub fn add_many(count: Int) -> List<Text> {
+  ids: List<Text> = List.filled_by(count, i => "p{i}")
+  add_editors("{time.date(Clock.now())}", ids.map(id => id[..]))
+  ids
+}
+
 pub fn try_library(name: Str, maintainers: [Text], since: Str = "2026-10-01") -> Reply {
   body = json.object().put("maintainers", maintainers).put("since", in_full(since)).finish()
   team().put("/libraries/{name}", body)

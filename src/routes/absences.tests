@@ -345,6 +345,21 @@ test "a return that the service was down for happens when it's next up, and only
   })
 }
 
+test "a return isn't lost if its day is the first that the service misses" {
+  with_server(() => {
+    set_up()
+    away("ana", "03-03", "03-12")
+    pass_until("03-11")
+    kill()
+    wait(day * 4)
+    start([])
+    wait(1h)
+    pass_until("03-18")
+    expect feed()[1..] == ["03-10 downgraded ana", "03-15 restored ana reused"]
+    expect anas("idle_days") == "2"
+  })
+}
+
 test "a day back that has already passed gives no license, and doesn't restart idle days" {
   with_server(() => {
     set_up()

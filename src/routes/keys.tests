@@ -18,6 +18,13 @@ test "a key stops working when it's replaced or revoked" {
   })
 }
 
+test "someone who has no key has none to revoke" {
+  with_server(() => {
+    set_up()
+    expect team().delete("/people/ana/key").status() == 404
+  })
+}
+
 test "a key that's revoked while its request is arriving changes nothing" {
   with_server(() => {
     set_up(three_rhythms)

@@ -3,9 +3,9 @@ import tasks
 import time
 import server/scenarios { Reply, day, wait }
 import /src/steps {
-  Cast, add_editors, all_stopped, ana_stopped, anas, away, feed, in_full, jump_to, licenses, load,
-  only_ana_active, pass_until, put_library, put_policy, set_up, stopped, stopped_and_monthly, team,
-  three_rhythms, try_library, try_recording, try_replay, with_server,
+  Cast, add_editors, add_many, all_stopped, ana_stopped, anas, away, both_active, feed, in_full,
+  jump_to, licenses, load, only_ana_active, pass_until, put_library, put_policy, set_up, stopped,
+  stopped_and_monthly, team, three_rhythms, try_library, try_recording, try_replay, with_server,
 }
 
 with scenarios
@@ -21,6 +21,15 @@ test "a library is maintained by people who have been added" {
     put_library("icons", ["bia", "bia"], "01-01")
     expect team().get("/libraries").json_at("libraries")
       == `[{"name":"icons","maintainers":["bia"],"editors":["bia"],"needs_cover":false}]`
+  })
+}
+
+test "a library has at most 100 maintainers" {
+  with_server(() => {
+    set_up()
+    everyone = both_active.people + add_many(99)
+    expect try_library("icons", everyone[..100]).status() == 204
+    expect try_library("icons", everyone).status() == 400
   })
 }
 

@@ -1,8 +1,8 @@
 // Scenes about loading activity. What a replay makes of a load is in replays.tests.
-import server/scenarios { day, wait }
+import server/scenarios { Reply, day, main_host, wait }
 import /src/steps {
-  add_editors, feed, jump_to, load, put_policy, set_up, stopped, stopped_and_monthly, team,
-  three_rhythms, try_load, with_key, with_server,
+  add_editors, add_many, anas, feed, jump_to, load, put_policy, set_up, stopped,
+  stopped_and_monthly, team, three_rhythms, try_load, with_key, with_server,
 }
 
 with scenarios
@@ -43,6 +43,35 @@ test "a file's known_on is read or refused however it's written, and other colum
     for other in ["created_on", "unknown", ""] {
       expect team().post("/activity", "person,date,{other}\n{row}", :text).status() == 200
     }
+  })
+}
+
+fn try_loading_bytes(file: [u8]) -> Reply {
+  team().with_header("content-type", "text/csv").call_with_bytes("POST", "/activity", file)
+}
+
+test "a file may have a byte order mark, CRLF line ends and quoted cells, but has to be UTF-8" {
+  with_server(() => {
+    set_up()
+    byte_order_mark: List<u8> = [0xEF, 0xBB, 0xBF]
+    lines = "date,file,person\r\n2027-02-27,\"Home, v2\",ana\r\n2027-02-27,Logo,ana\r\n"
+    reply = try_loading_bytes(concat([byte_order_mark, lines]))
+    expect reply.status() == 200 and reply.int_at("rows") == 2
+    expect anas("last_edit") == `"2027-02-27"`
+
+    stray: List<u8> = [0xE3]
+    refusal = try_loading_bytes(concat(["date,file,person\n2027-02-27,Bot", stray, "o,ana\n"]))
+    expect refusal.status() == 400 and refusal.text_at("error") == "bad_csv"
+  })
+}
+
+test "a load may use a full disk's reserve" {
+  with_server(() => {
+    set_up()
+    _ = add_many(99)
+    main_host().edit_disk(disk => { disk.free_bytes = 0 })
+    load("ana,2027-02-27\n")
+    expect anas("last_edit") == `"2027-02-27"`
   })
 }
 

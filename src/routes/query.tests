@@ -57,6 +57,21 @@ test "a date in a query that doesn't take it is refused, and changes nothing" {
   })
 }
 
+test "a bad query is reported before a bad body, and either before an unknown person" {
+  with_server(() => {
+    set_up()
+    expect is_bad_query(team().put("/people/zoe/absence?x=1", `{"from":"2027-03-03"}`))
+    expect is_bad_query(team().put("/people/ana/absence?x=1", "not JSON"))
+
+    body = `{"known_on":"2026-12-01"}`
+    expect is_bad_query(team().call("DELETE", "/people/ana/absence?x=1", body))
+    for person in ["ana", "zoe"] {
+      reply = team().call("DELETE", "/people/{person}/absence", body)
+      expect reply.status() == 400 and reply.text_at("error") == "bad_body"
+    }
+  })
+}
+
 test "a request for a license may have any query" {
   with_server(() => {
     set_up()

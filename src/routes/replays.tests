@@ -400,3 +400,26 @@ test "a replay has no license for a past leaver even if its first period can't g
     expect early_april() == 10 and licenses() == (2, 1)
   })
 }
+
+test "a replay starts without a past leaver even if the team had asked for their license" {
+  with_server(() => {
+    set_up()
+    away("ana", "03-03")
+    pass_until("03-15")
+    expect team().post("/people/ana/license", "").text_at("outcome") == "restored"
+    pass_until("04-11")
+    expect feed()[2..] == ["03-15 restored ana reused"] and licenses() == (2, 0)
+    reply = try_replay(from: "04-01", to: "04-10")
+    expect costs_of(reply) == ["29.67", "29.67", "29.67"] and reply.json_at("people") == "[]"
+  })
+}
+
+test "a replay that starts without a past leaver still bills the contract's minimum" {
+  with_server(() => {
+    set_up(contract: quarterly.replace("270.00", `270.00,"minimum_licenses":2`))
+    away("ana", "03-03")
+    pass_until("04-11")
+    reply = try_replay(from: "04-01", to: "04-10")
+    expect costs_of(reply) == ["59.34", "59.34", "59.34"] and reply.json_at("people") == "[]"
+  })
+}

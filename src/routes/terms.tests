@@ -1,7 +1,7 @@
 // Scenes about the contract and the policy.
 import server/scenarios { day, kill, start, wait, anonymous }
 import /src/steps {
-  add_editors, ana_stopped, anas, events, feed, jump_to, licenses, pass_until, put_contract,
+  add_editors, ana_stopped, anas, away, events, feed, jump_to, licenses, pass_until, put_contract,
   put_policy, quarterly, set_up, stopped, stopped_and_monthly, team, three_rhythms,
   waits_for_billing, with_server,
 }
@@ -172,6 +172,20 @@ test "a notice waits for the contract's first billing date, and its license is g
     pass_until("04-01")
     expect feed()
       == ["03-01 notice_given ana 03-31", "03-31 downgraded ana", "04-01 licenses_changed -1"]
+  })
+}
+
+test "a notice for leave waits for the contract's first billing date too" {
+  with_server(() => {
+    set_up(policy: waits_for_billing, contract: coming)
+    away("ana", "03-03", "04-12")
+    pass_until("04-12")
+    expect feed() == [
+      "03-03 notice_given ana 03-31",
+      "03-31 downgraded ana",
+      "04-01 licenses_changed -1",
+      "04-12 restored ana bought",
+    ]
   })
 }
 
