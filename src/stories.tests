@@ -7,7 +7,8 @@ import server/scenarios { power_loss, start, wait }
 import ./absence { Absence }
 import ./contract { Contract, Money, Terms }
 import ./known { Edit }
-import ./model { Model, World, day_count, draw_absence, is_in_the_way, names, world_of }
+import ./model/model { Model, is_in_the_way }
+import ./model/worlds { World, day_count, draw_absence, names, world_of }
 import ./policy { Policy }
 import ./pool { PersonId }
 import ./steps {

@@ -1,105 +1,10 @@
-// Checks the replay against a slow, plain model, which is written from README.md's words and calls
-// none of the code's rules. The model looks through all of history afresh for every decision.
-import random
-import ./absence { Absence, Record }
-import ./contract { Period, Price }
-import ./known { Edit }
-import ./library { Library }
-import ./policy { Policy, Reclaim }
-import ./pool { PersonId }
-import ./replay { History, Moves, Person }
-
-pub const names: List<PersonId> = ["ana", "bia", "caio", "davi"]  // in the order that they sort
-pub const day_count = 60
-
-pub data World {
-  policy: Policy,
-  since: List<Int>,                         // by person
-  edits: List<List<Edit>>,                  // by person
-  libraries: List<List<(Int, List<Int>)>>,  // each one's handovers in order: a day, and to whom
-  periods: List<Period>,
-  loads: List<(Int, Int)>,
-  from: Int,
-  // by person: what was known from a day on
-  absences: List<List<(Int, Absence?)>> = [[], [], [], []],
-}
-
-pub fn world_of(seed: u64) -> World {
-  var rng = random.new(seed)
-  daily_edit_days = 1 + rng.below(4)
-  policy = Policy {
-    reclaim: Reclaim.all[min(rng.below(5), 2)],
-    daily_edit_days,
-    window_days: daily_edit_days + rng.below(8),
-    stopped_after_days: 1 + rng.below(12),
-    monthly_idle_days: 1 + rng.below(6),
-    notice_days: 1 + rng.below(4),
-    waits_for_billing: rng.below(3) == 0,
-  }
-
-  var world = World {
-    policy,
-    since: [],
-    edits: [],
-    libraries: [],
-    periods: [],
-    loads: [],
-    from: rng.below(15),
-  }
-
-  for _ in names {
-    (since, rarity) = (rng.below(2) * rng.below(40), 2 + rng.below(25))
-    var edits = List<Edit>()
-    for day in since..day_count {
-      if rng.below(rarity) == 0 {
-        edits.push(Edit { day, known_on: day + 1 + rng.below(2) * rng.below(9) })
-      }
-    }
-
-    world.since.push(since)
-    world.edits.push(edits)
-  }
-
-  for _ in 0..rng.below(3) {
-    var handovers = List<(Int, List<Int>)>()
-    for day in [rng.below(10), 10 + rng.below(50)] {
-      handovers.push((day, [rng.below(4), rng.below(4)]))
-    }
-
-    world.libraries.push(handovers)
-  }
-
-  var start = 0
-  while start < day_count {
-    end = start + 1 + rng.below(20)
-    price = Price.units(rng.below(10_000))
-    world.periods.push(Period {
-      start,
-      end,
-      price,
-      minimum: rng.below(2) * rng.below(6),
-      may_reduce: rng.below(4) > 0,
-    })
-
-    start = end
-  }
-
-  for day in 10 + rng.below(80)..day_count {
-    if rng.below(3) == 0 { world.loads.push((day, day - 1 - rng.below(2))) }
-  }
-
-  world
-}
-
-// Draws leave or a leaving, which may be long over or still to come, or else a cancellation.
-pub fn draw_absence(edit rng: random.Rng, since: Int, today: Int, standing: Absence?) -> Absence? {
-  if rng.below(6) == 0 { return none }
-  var from = max(today - 8 + rng.below(14), since + 1)
-  if standing is some(it) and rng.below(2) == 0 { from = it.from }
-  if rng.below(5) == 0 { return Absence { from } }
-  back_on = if rng.below(2) == 0 { today - 1 + rng.below(4) } else { from + rng.below(20) }
-  Absence { from, back_on: max(back_on, from + 1) }
-}
+// A slow, plain model, which is written from the words of README.md and NOTES.md, and calls none of
+// the code's rules. It looks through all of history afresh for every decision.
+import /src/absence { Absence }
+import /src/contract { Period }
+import /src/pool { PersonId }
+import /src/replay { Moves }
+import ./worlds { World, day_count, names }
 
 // Whether the team has to cancel the absence on record before it can record the new one.
 pub fn is_in_the_way(standing: Absence?, new: Absence?, known_on: Int) -> Bool {
@@ -107,45 +12,6 @@ pub fn is_in_the_way(standing: Absence?, new: Absence?, known_on: Int) -> Bool {
   back_on = first.back_on else return second.back_on is not none
   back_on > known_on
     and every day in first.from..back_on { not (second.from <= day < (second.back_on else 1000)) }
-}
-
-pub fn world_with_absences(seed: u64) -> World {
-  var world = world_of(seed), rng = random.new(seed +% 1)
-  for person, edit changes in world.absences {
-    for day in 0..day_count {
-      standing = changes.last()?.1
-      is_due_back = standing?.back_on is some(back_on) and back_on == day
-      if rng.below(if is_due_back { 3 } else { 15 }) == 0 {
-        changes.push((day, draw_absence(edit rng, world.since[person], day, standing)))
-      }
-    }
-  }
-
-  world
-}
-
-fn World.history(self) -> History {
-  libraries = @libraries.map(handovers => {
-    var library = Library {}
-    for (day, people) in handovers { library.set(day, Set.of(people.map(it => copy names[it]))) }
-    library
-  })
-
-  people = List.filled_by(names.size, i => Person(names[i], @since[i], @edits[i]))
-  var absences = Map<PersonId, Record>()
-  for person, changes in @absences {
-    for (day, absence) in changes {
-      absences.get_or_insert(names[person], Record {}).set(day, absence)
-    }
-  }
-
-  History {
-    absences,
-    people,
-    libraries,
-    periods: @periods,
-    loads: @loads.map(((day, through)) => (day, through)),
-  }
 }
 
 pub data Model {
@@ -306,7 +172,7 @@ pub fn Model.start_period(edit self, period: Period) {
   @licenses = max(period.minimum, if period.may_reduce { @editors() } else { @licenses })
 }
 
-fn Model.replayed_returns(self, day: Int) -> List<Int> {
+pub fn Model.replayed_returns(self, day: Int) -> List<Int> {
   @due_back(day, known_on: day - 1) + @due_back(day, known_on: day)
 }
 
@@ -355,101 +221,4 @@ pub fn Model.run(edit self) -> List<Int> {
   }
 
   bills
-}
-
-test "a replay agrees with the plain model" (seed: u64) {
-  var world = each(world_of(seed), world_with_absences(seed))
-  world.from += each(0, 20, 40)  // By the later days, some people have left.
-  outcome = replay.replay(world.history(), world.policy, world.from, day_count - 1)
-  var model = Model { world }
-  expect outcome.costs.bills.map(bill => bill.amount.units) == model.run()
-  expect outcome.moves == model.moves
-}
-
-fn downgrades_until(world: World, last: Int) -> List<List<Int>> {
-  moves = replay.replay(world.history(), world.policy, world.from, day_count - 1).moves
-  names.map(
-    name => (moves.get(name)?.downgrades else []).filter(day => day <= last).map(day => Int(day))
-  )
-}
-
-test "what happens from a day on changes no decision up to that day" (seed: u64, other_seed: u64) {
-  (world, other, cut) = (world_of(seed), world_of(other_seed), Int(seed % day_count))
-  var changed = copy world
-  for person, edit edits in changed.edits {
-    edits.retain(it => it.day < cut)
-    edits.extend(other.edits[person].filter(it => it.day >= max(cut, world.since[person])))
-
-    // Earlier edits that are still unknown on that day might never come to light.
-    for edit unknown in edits {
-      if unknown.known_on > cut { unknown.known_on += 1000 }
-    }
-  }
-
-  expect downgrades_until(changed, cut) == downgrades_until(world, cut)
-}
-
-test "what's recorded about absences after a day changes nothing in a replay up to that day" (
-  seed: u64,
-  other_seed: u64,
-) {
-  (world, cut) = (world_with_absences(seed), 15 + Int(seed % (day_count - 15)))
-  var changed = copy world, rng = random.new(other_seed)
-  for person, edit changes in changed.absences {
-    changes.retain(it => it.0 <= cut)
-    for day in cut + 1..cut + 1 + rng.below(4) {
-      changes.push((day, draw_absence(edit rng, world.since[person], rng.below(day), none)))
-    }
-  }
-
-  expect downgrades_until(changed, cut) == downgrades_until(world, cut)
-  outcomes = [world, changed].map(it => replay.replay(it.history(), it.policy, it.from, cut))
-  expect outcomes[0].moves == outcomes[1].moves
-    and outcomes[0].costs.bills == outcomes[1].costs.bills
-}
-
-test "someone who left before a replay's first period costs the same as if they had never joined" (
-  seed: u64,
-) {
-  var world = world_with_absences(seed), rng = random.new(~seed)
-  world.from += 25
-  start = world.periods.last_where(it => it.start <= world.from)?.start else panic("one does")
-
-  // Davi has no edits and no library, but may have had leave before.
-  world.edits[3] = []
-  for edit handovers in world.libraries {
-    for edit handover in handovers { handover.1.retain(it => it != 3) }
-  }
-
-  var without = copy world
-  without.since[3] = day_count
-  without.absences[3] = []
-
-  known_on = rng.below(world.from)
-  world.since[3] = 0
-  world.absences[3].retain(it => it.0 < known_on)
-  world.absences[3].push((known_on, Absence { from: 1 + rng.below(start - 1) }))
-
-  outcomes =
-    [world, without].map(it => replay.replay(it.history(), it.policy, it.from, day_count - 1))
-  expect outcomes[0].costs.bills == outcomes[1].costs.bills
-    and outcomes[0].moves == outcomes[1].moves
-}
-
-test "nobody is locked out on the day that they're due back" (seed: u64) {
-  world = world_with_absences(seed)
-  (model, outcome) =
-    (Model { world }, replay.replay(world.history(), world.policy, world.from, day_count - 1))
-  for person, id in names {
-    for day in outcome.moves.get(id)?.lockouts else [] {
-      expect not model.replayed_returns(day).has(person)
-    }
-  }
-}
-
-test "reclaiming never costs more than keeping every license" (seed: u64) {
-  world = world_of(seed)
-  kept = replay.replay(world.history(), Policy { reclaim: :nobody }, world.from, day_count - 1)
-  reclaimed = replay.replay(world.history(), world.policy, world.from, day_count - 1)
-  expect kept.moves.is_empty() and reclaimed.costs.total <= kept.costs.total
 }
