@@ -1,9 +1,12 @@
 // A slow, plain model, which is written from the words of README.md and NOTES.md, and calls none of
-// the code's rules. It looks through all of history afresh for every decision.
+// the code's rules. It looks through all of history afresh for every decision. `Model` has
+// the rules and runs a replay, and `Live` follows a story as the live service should.
 import /src/absence { Absence }
 import /src/contract { Period }
 import /src/pool { PersonId }
 import /src/replay { Moves }
+import /src/known { Edit }
+import ./stories { Row, Step, Story }
 import ./worlds { World, day_count, names }
 
 // Whether the team has to cancel the absence on record before it can record the new one.
@@ -52,7 +55,7 @@ pub fn Model.is_away(self, person: Int) -> Bool {
 }
 
 // Returns whose record, as it was on `known_on`, has them back on that day.
-pub fn Model.due_back(self, day: Int, known_on: Int) -> List<Int> {
+fn Model.due_back(self, day: Int, known_on: Int) -> List<Int> {
   [0, 1, 2, 3].filter(it => @absence(it, known_on)?.back_on is some(back_on) and back_on == day)
 }
 
@@ -95,7 +98,7 @@ fn Model.edited_after_handing_back(self, person: Int) -> Bool {
 
 pub fn Model.editors(self) -> Int { @is_editor.count(it => it) }
 
-pub fn Model.give_license(edit self, person: Int) {
+fn Model.give_license(edit self, person: Int) {
   if @editors() == @licenses { @licenses += 1 }
   @is_editor[person] = true
   @handed_back_on[person] = none
@@ -103,18 +106,18 @@ pub fn Model.give_license(edit self, person: Int) {
   @idle_from[person] = @today
 }
 
-pub fn Model.start_afresh(edit self, person: Int) {
+fn Model.start_afresh(edit self, person: Int) {
   if not @is_editor[person] { @give_license(person) }
   @notice[person] = none
   @idle_from[person] = @today
 }
 
-pub fn Model.ask(edit self, person: Int) {
+fn Model.ask(edit self, person: Int) {
   @start_afresh(person)
   @requests.push((person, @today))
 }
 
-pub fn Model.hand_back(edit self, person: Int) {
+fn Model.hand_back(edit self, person: Int) {
   has_left = @absence(person, @today) is some(it) and it.back_on is none and it.from <= @today
   if has_left or not @is_editor[person] or @is_only_editor(person) { return }
   @is_editor[person] = false
@@ -123,7 +126,7 @@ pub fn Model.hand_back(edit self, person: Int) {
 }
 
 // Those `at_work` have edited today, and ask once this is over.
-pub fn Model.review(edit self, returning: [Int] = [], at_work: [Int] = []) {
+fn Model.review(edit self, returning: [Int] = [], at_work: [Int] = []) {
   for person in [0, 1, 2, 3].sorted_by(it => -@idle_days(it)) {
     (_, due) = @notice[person] else continue
     if returning.has(person) { continue }
@@ -168,7 +171,7 @@ pub fn Model.review(edit self, returning: [Int] = [], at_work: [Int] = []) {
   }
 }
 
-pub fn Model.start_period(edit self, period: Period) {
+fn Model.start_period(edit self, period: Period) {
   @licenses = max(period.minimum, if period.may_reduce { @editors() } else { @licenses })
 }
 
@@ -221,4 +224,113 @@ pub fn Model.run(edit self) -> List<Int> {
   }
 
   bills
+}
+
+// The model as a live service. Its world has only what the team has sent so far.
+pub data Live {
+  model: Model,
+  is_set_up: Bool = false,
+  joined: List<Int> = [],
+  first_notice: Int? = none,
+}
+
+pub fn Live.new(story: Story) -> Live {
+  world = World { ..story.world, edits: [[], [], [], []], libraries: [[], [], []], loads: [] }
+  Live { model: Model { world } }
+}
+
+fn Live.due_back(self) -> List<Int> { @model.due_back(@model.today, known_on: @model.today) }
+
+// Whenever the policy is applied on someone's day back, they end up with a license.
+fn Live.review(edit self, at_work: [Int] = []) { @model.review(@due_back(), at_work) }
+
+pub fn Live.refuses(self, step: Step) -> Bool {
+  match step {
+    :record_absence(person, known_on, absence) => {
+      is_in_the_way(@model.absence(person, @model.today), absence, known_on)
+    }
+    :hand_over(library, since, people) => {
+      // Other people can't be backdated to a day that today's maintainers aren't on record for.
+      handovers = @model.world.libraries[library]
+      current = Set.of(handovers.last()?.1 else return false)
+      Set.of(people) != current and any day in since..@model.today {
+        handovers.last_where(it => it.0 <= day).map(it => Set.of(it.1)) != some(current)
+      }
+    }
+    else => false
+  }
+}
+
+pub fn Live.follow(edit self, step: Step) {
+  if @refuses(step) { return }
+  match step {
+    :set_up => {
+      @is_set_up = true
+      for period in copy @model.world.periods {
+        if period.start <= @model.today { @model.licenses = period.minimum }
+      }
+    }
+    :midnight => {
+      @model.today += 1
+      for period in copy @model.world.periods {
+        if @is_set_up and period.start == @model.today { @model.start_period(period) }
+      }
+
+      @review()
+    }
+    :hand_over(library, since, people) => {
+      @model.world.libraries[library].retain(it => it.0 < since)
+      @model.world.libraries[library].push((since, people))
+      @review()
+    }
+    :load(through, rows) => @load(through, rows)
+    :join(person) => {
+      @joined.push(person)
+      @model.give_license(person)
+      @model.idle_from[person] = 0  // Being loaded isn't a sign of life.
+    }
+    :come_to_edit(person) => if not @model.is_editor[person] { @model.ask(person) }
+    :ask(person) => @model.ask(person)
+    :hand_back(person) => @model.hand_back(person)
+    :change_policy(policy) => {
+      @model.world.policy = policy
+      @review()
+    }
+    :power_cut => {}
+    :record_absence(person, known_on, absence) => {
+      were_due = @due_back()
+      @model.world.absences[person].retain(it => it.0 < known_on)
+      @model.world.absences[person].push((known_on, absence))
+      @model.review(were_due + @due_back())
+    }
+  }
+
+  if @first_notice is none and @model.notice.any(it => it is not none) {
+    @first_notice = @model.today
+  }
+}
+
+fn Live.load(edit self, through: Int, rows: [Row]) {
+  today = @model.today
+  @model.world.loads.push((today, max(through, @model.world.loads.last()?.1 else through)))
+  stored = copy @model.world.edits
+  for row in rows {
+    if row.known_on is none and stored[row.person].any(it => it.day == row.day) { continue }
+    is_history = row.day < @model.world.loads[0].0 and today <= (@first_notice else today)
+    known_on = max(row.known_on else if is_history { 0 } else { today }, row.day + 1)
+    edit edits = @model.world.edits[row.person]
+    if edits.any(it => it.day == row.day and it.known_on <= known_on) { continue }
+    edits.retain(it => it.day != row.day)
+    edits.push(Edit { day: row.day, known_on })
+  }
+
+  at_work = rows
+    .filter(row => row.day == today and @model.handed_back_on[row.person] != some(today))
+    .map(row => row.person)
+  for person in at_work {
+    if @model.is_editor[person] { @model.ask(person) }
+  }
+
+  @review(at_work)
+  for person in at_work { @model.ask(person) }
 }
