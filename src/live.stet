@@ -7,7 +7,8 @@ import ./event { Event }
 import ./known { Known }
 import ./library { Library }
 import ./pool {
-  Answer, HandBack, Maintainers, PersonId, Pool, Seat, drops_nothing, only_gives, takes_nothing,
+  Answer, HandBack, Maintainers, PersonId, Pool, Seat, drops_nothing, leaves_others_alone,
+  only_gives, takes_nothing,
 }
 import ./review { Facts }
 import ./state {
@@ -262,11 +263,9 @@ pub fn ask(edit state: State, person: PersonId, today: Day) -> Answer {
   claim state.pool.seats.get(person)?.access is some(:editor)
   claim state.pool.seats.get(person)?.asked_on == some(today)
   claim only_gives((old state).pool, state.pool)
-  claim every other: PersonId {
-    other == person or state.pool.seats.get(other) == (old state).pool.seats.get(other)
-  }
+  claim leaves_others_alone((old state).pool, state.pool, person)
 
-  answer = state.pool.ask(person, today)
+  answer = state.pool.grant_request(person, today)
   match answer {
     :already_editor => {}
     :notice_withdrawn => publish(edit state, today, :notice_withdrawn(person))
@@ -294,10 +293,7 @@ pub fn hand_back(edit state: State, person: PersonId, today: Day) -> HandBack {
     identical(state, old state)
   }
 
-  claim every other: PersonId {
-    other == person or state.pool.seats.get(other) == (old state).pool.seats.get(other)
-  }
-
+  claim leaves_others_alone((old state).pool, state.pool, person)
   claim state.pool.licenses() == (old state).pool.licenses()
   claim keeps_editors(old state, state)
 

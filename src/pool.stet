@@ -1,5 +1,10 @@
 // The paid licenses, and who holds them. The live service and a replay both change them only
 // through the methods here.
+//
+// Someone who has been added gets a license in one of three ways, which differ in what they record:
+// - `grant_request` starts their idle days again, and ends an absence that has begun.
+// - `grant_fresh_start` only starts their idle days again.
+// - `grant_for_library` does neither.
 import server/store
 import ./calendar { Day }
 
@@ -24,7 +29,7 @@ pub data Seat {
   since: Day,             // when they first held a license
   asked_on: Day? = none,  // when they last asked to keep it or to have it back
   access: Access = :editor,
-  renewed_on: Day? = none,  // when their idle days last started again without their asking
+  renewed_on: Day? = none,  // their last fresh start. It's stored under this name.
 }
 
 pub fn Seat.is_editor(self) -> Bool { @access is :editor | :on_notice(_) }
@@ -90,10 +95,17 @@ pub spec fn Pool.looks_after(self, library: Maintainers, away: Set<PersonId>) ->
 }
 
 // Nobody has been added, and nobody has asked for their license.
-pub spec fn has_no_news(before: Pool, after: Pool) -> Bool {
+pub spec fn keeps_people_and_requests(before: Pool, after: Pool) -> Bool {
   every person: PersonId {
     after.seats.has(person) == before.seats.has(person)
       and after.seats.get(person)?.asked_on == before.seats.get(person)?.asked_on
+  }
+}
+
+// Nobody's seat has changed but the person's.
+pub spec fn leaves_others_alone(before: Pool, after: Pool, person: PersonId) -> Bool {
+  every other: PersonId {
+    other == person or after.seats.get(other) == before.seats.get(other)
   }
 }
 
@@ -134,8 +146,8 @@ pub spec fn only_gives(before: Pool, after: Pool) -> Bool {
     }
 }
 
-// Gives a license to someone who has none.
-fn Pool.seat(edit self, person: PersonId, seat: Seat) -> Source {
+// Takes a free license, or else buys one, for someone who has none.
+fn Pool.assign_license(edit self, person: PersonId, seat: Seat) -> Source {
   require not @is_editor(person)
   claim took_one(old self, self, result)
 
@@ -146,12 +158,22 @@ fn Pool.seat(edit self, person: PersonId, seat: Seat) -> Source {
   source
 }
 
+pub type Answer = already_editor | notice_withdrawn | restored(Source)
+
+// Makes a person an editor with no notice, and with the dates of `seat`.
+fn Pool.make_editor(edit self, person: PersonId, seat: Seat) -> Answer {
+  access = @seats[person].access
+  if not @is_editor(person) { return :restored(@assign_license(person, seat)) }
+  @seats[person] = Seat { ..seat, access: :editor }
+  if access is :editor { :already_editor } else { :notice_withdrawn }
+}
+
 // Adds a person as an editor.
 pub fn Pool.add(edit self, person: PersonId, since: Day) -> Source {
   require not @seats.has(person)
   claim took_one(old self, self, result) and @is_editor(person)
 
-  @seat(person, Seat { since })
+  @assign_license(person, Seat { since })
 }
 
 // Records that a person has held a license since an earlier day than was thought.
@@ -161,16 +183,11 @@ pub fn Pool.backdate(edit self, person: PersonId, since: Day) {
   @seats[person].since = min(@seats[person].since, since)
 }
 
-pub type Answer = already_editor | notice_withdrawn | restored(Source)
-
 // The quick way back: whoever asks is an editor at once, with no notice hanging over them.
-pub fn Pool.ask(edit self, person: PersonId, today: Day) -> Answer {
+pub fn Pool.grant_request(edit self, person: PersonId, today: Day) -> Answer {
   require @seats.has(person)
   claim @seats.get(person) is some(seat) and seat.access is :editor
-  claim every other: PersonId {
-    other == person or @seats.get(other) == (old @seats).get(other)
-  }
-
+  claim leaves_others_alone(old self, self, person)
   claim (result is :restored(_)) == not (old self).is_editor(person)
   claim if result is :restored(source) {
     took_one(old self, self, source)
@@ -178,17 +195,14 @@ pub fn Pool.ask(edit self, person: PersonId, today: Day) -> Answer {
     @licenses() == (old self).licenses() and @editors == old @editors
   }
 
-  @keep(person, Seat { ..@seats[person], asked_on: today })
+  @make_editor(person, Seat { ..@seats[person], asked_on: today })
 }
 
-// Does what asking would, but isn't a request, and so doesn't end an absence.
-pub fn Pool.renew(edit self, person: PersonId, today: Day) -> Answer {
+// For someone who is back from leave, or a viewer who turns out to have edited.
+pub fn Pool.grant_fresh_start(edit self, person: PersonId, today: Day) -> Answer {
   require @seats.has(person)
   claim @seats.get(person) == Seat { ..(old @seats)[person], access: :editor, renewed_on: today }
-  claim every other: PersonId {
-    other == person or @seats.get(other) == (old @seats).get(other)
-  }
-
+  claim leaves_others_alone(old self, self, person)
   claim (result is :restored(_)) == not (old self).is_editor(person)
   claim if result is :restored(source) {
     took_one(old self, self, source)
@@ -196,27 +210,17 @@ pub fn Pool.renew(edit self, person: PersonId, today: Day) -> Answer {
     @licenses() == (old self).licenses() and @editors == old @editors
   }
 
-  @keep(person, Seat { ..@seats[person], renewed_on: today })
+  @make_editor(person, Seat { ..@seats[person], renewed_on: today })
 }
 
-// Makes a person an editor with no notice, and with the dates of `seat`.
-fn Pool.keep(edit self, person: PersonId, seat: Seat) -> Answer {
-  access = @seats[person].access
-  if not @is_editor(person) { return :restored(@seat(person, seat)) }
-  @seats[person] = Seat { ..seat, access: :editor }
-  if access is :editor { :already_editor } else { :notice_withdrawn }
-}
-
-// Gives a viewer their license back without their asking, so their idle days run on.
-pub fn Pool.restore(edit self, person: PersonId) -> Source {
+// For a viewer whom a library needs.
+pub fn Pool.grant_for_library(edit self, person: PersonId) -> Source {
   require @seats.has(person) and not @is_editor(person)
   claim took_one(old self, self, result)
   claim @seats.get(person) == Seat { ..(old @seats)[person], access: :editor }
-  claim every other: PersonId {
-    other == person or @seats.get(other) == (old @seats).get(other)
-  }
+  claim leaves_others_alone(old self, self, person)
 
-  @seat(person, @seats[person])
+  @assign_license(person, @seats[person])
 }
 
 // Puts an editor on notice, or with none, takes them off it.
@@ -225,7 +229,7 @@ pub fn Pool.set_notice(edit self, person: PersonId, notice: Notice?) {
   claim every anyone: PersonId { @is_editor(anyone) == (old self).is_editor(anyone) }
   claim @licenses() == (old self).licenses() and @editors == old @editors
 
-  claim has_no_news(old self, self)
+  claim keeps_people_and_requests(old self, self)
 
   access: Access = if notice is some(given) { :on_notice(given) } else { :editor }
   @seats[person] = Seat { ..@seats[person], access }
@@ -252,10 +256,7 @@ pub fn Pool.downgrade(
       and notice.due <= today
       and not libraries.any(library => (old self).is_needed(person, library, away)))
   claim if result { not @is_editor(person) } else { identical(self, old self) }
-  claim every other: PersonId {
-    other == person or @seats.get(other) == (old @seats).get(other)
-  }
-
+  claim leaves_others_alone(old self, self, person)
   claim @licenses() == (old self).licenses()
 
   // No library is left with nobody who can edit it.
@@ -267,7 +268,7 @@ pub fn Pool.downgrade(
     if (old self).has_editor_here(library, away) { @has_editor_here(library, away) }
   }
 
-  claim has_no_news(old self, self)
+  claim keeps_people_and_requests(old self, self)
 
   seat = @seats.get(person) else return false
   :on_notice(notice) = seat.access else return false

@@ -29,8 +29,8 @@ test "a freed license goes to the next person, and asking for it back then buys 
   pool.set_notice("ana", notice)
   expect pool.downgrade("ana", [], 17)
   expect pool.add("bia", 18) == :reused
-  expect pool.ask("ana", 19) == :restored(:bought)
-  expect pool.ask("ana", 19) == :already_editor
+  expect pool.grant_request("ana", 19) == :restored(:bought)
+  expect pool.grant_request("ana", 19) == :already_editor
   expect pool.licenses() == 2
 }
 

@@ -146,7 +146,7 @@ pub fn replay(history: History, policy: Policy, from: Day, to: Day) -> Outcome {
     }
   }
 
-  claim never uses Pool.renew except [review.review, recall_returns]
+  claim never uses Pool.grant_fresh_start except [review.review, recall_returns]
 
   // It protects every library, with the maintainers that it had on that day.
   claim before review.review(_, facts) {
@@ -248,13 +248,13 @@ spec fn is_all_editors(pool: Pool) -> Bool {
 
 // A return from before the first day starts idle days again, just as an edit from then does.
 fn recall_returns(edit pool: Pool, history: History, from: Day) {
-  claim before Pool.renew(_, id, day) { day < from and history.had_return(id, day) }
+  claim before Pool.grant_fresh_start(_, id, day) { day < from and history.had_return(id, day) }
   claim if is_all_editors(old pool) { is_all_editors(pool) }
 
   for id, record in history.absences {
     invariant if is_all_editors(old pool) { is_all_editors(pool) }
 
-    if record.last_return_before(from) is some(day) { _ = pool.renew(id, day) }
+    if record.last_return_before(from) is some(day) { _ = pool.grant_fresh_start(id, day) }
   }
 }
 
@@ -304,7 +304,7 @@ fn work(edit pool: Pool, edit moves: Map<PersonId, Moves>, people: [Person], tod
     if person.since == today { _ = pool.add(person.id, today) }
     if person.edited_on(today) and not pool.is_editor(person.id) {
       moves.get_or_insert(person.id, Moves {}).lockouts.push(today)
-      _ = pool.ask(person.id, today)
+      _ = pool.grant_request(person.id, today)
     }
   }
 }

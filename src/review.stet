@@ -5,7 +5,9 @@ import ./contract { Period }
 import ./event { Event }
 import ./known { Known }
 import ./policy { Policy }
-import ./pool { Maintainers, Notice, PersonId, Pool, Seat, drops_nothing, has_no_news, only_gives }
+import ./pool {
+  Maintainers, Notice, PersonId, Pool, Seat, drops_nothing, keeps_people_and_requests, only_gives,
+}
 
 // Everything that a review may go by.
 pub data Facts {
@@ -41,7 +43,7 @@ pub fn review(edit pool: Pool, facts: Facts) -> List<Event> {
     }
   }
 
-  claim has_no_news(old pool, pool)
+  claim keeps_people_and_requests(old pool, pool)
   claim every person in facts.returning { pool.is_editor(person) }
   claim starts_notices_today(old pool, pool, facts)
   claim drops_nothing(old pool, pool)
@@ -139,7 +141,7 @@ fn Facts.rank(self, person: PersonId, seat: Seat) -> (Int, PersonId) {
 // The longest idle go first, so that a library keeps whichever of its editors worked last.
 fn downgrade_due(edit pool: Pool, facts: Facts, away: Set<PersonId>, edit events: List<Event>) {
   claim drops_nothing(old pool, pool) and pool.licenses() == (old pool).licenses()
-  claim has_no_news(old pool, pool)
+  claim keeps_people_and_requests(old pool, pool)
   claim every library in facts.libraries {
     if (old pool).has_editor(library) { pool.has_editor(library) }
   }
@@ -171,7 +173,7 @@ fn downgrade_due(edit pool: Pool, facts: Facts, away: Set<PersonId>, edit events
 // An edit by a viewer shows that their downgrade was a mistake, or that they're back at work.
 // People finish their work and then hand back, so an edit from that day shows neither.
 fn restore_active(edit pool: Pool, known: Known, edit events: List<Event>) {
-  claim only_gives(old pool, pool) and has_no_news(old pool, pool)
+  claim only_gives(old pool, pool) and keeps_people_and_requests(old pool, pool)
   claim every person: PersonId {
     if is_done_editing(old pool, person, known) {
       pool.seats.get(person) == (old pool).seats.get(person)
@@ -189,7 +191,7 @@ fn restore_active(edit pool: Pool, known: Known, edit events: List<Event>) {
   })
 
   for person in active {
-    if pool.renew(person, known.today) is :restored(source) {
+    if pool.grant_fresh_start(person, known.today) is :restored(source) {
       events.push(:restored(person, source))
     }
   }
@@ -197,7 +199,7 @@ fn restore_active(edit pool: Pool, known: Known, edit events: List<Event>) {
 
 // Whoever comes back from leave starts afresh, whatever has happened meanwhile.
 fn welcome_back(edit pool: Pool, facts: Facts, edit events: List<Event>) {
-  claim only_gives(old pool, pool) and has_no_news(old pool, pool)
+  claim only_gives(old pool, pool) and keeps_people_and_requests(old pool, pool)
   claim every person in facts.returning { pool.is_editor(person) }
   claim every person: PersonId {
     facts.returning.has(person) or pool.seats.get(person) == (old pool).seats.get(person)
@@ -207,7 +209,7 @@ fn welcome_back(edit pool: Pool, facts: Facts, edit events: List<Event>) {
   for at, person in people {
     invariant every done in people[..at] { pool.is_editor(done) }
 
-    match pool.renew(person, facts.known.today) {
+    match pool.grant_fresh_start(person, facts.known.today) {
       :already_editor => {}
       :notice_withdrawn => events.push(:notice_withdrawn(person))
       :restored(source) => events.push(:restored(person, source))
@@ -228,7 +230,7 @@ fn restore_maintainers(
     pool.looks_after(library, away) or facts.awaits_editor(library)
   }
 
-  claim only_gives(old pool, pool) and has_no_news(old pool, pool)
+  claim only_gives(old pool, pool) and keeps_people_and_requests(old pool, pool)
   claim every person: PersonId {
     pool.seats.get(person) == (old pool).seats.get(person) or any library in facts.libraries {
       library.has(person) and not (old pool).has_editor_here(library, away)
@@ -252,7 +254,7 @@ fn restore_maintainers(
     })
 
     (_, person) = joined.max() else continue
-    source = pool.restore(person)
+    source = pool.grant_for_library(person)
     events.push(:restored(person, source))
   }
 }
@@ -260,7 +262,7 @@ fn restore_maintainers(
 fn update_notices(edit pool: Pool, facts: Facts, away: Set<PersonId>, edit events: List<Event>) {
   claim starts_notices_today(old pool, pool, facts) and drops_nothing(old pool, pool)
   claim pool.licenses() == (old pool).licenses() and pool.editors == old pool.editors
-  claim has_no_news(old pool, pool)
+  claim keeps_people_and_requests(old pool, pool)
   claim every anyone: PersonId {
     pool.is_editor(anyone) == (old pool).is_editor(anyone)
       and pool.seats.has(anyone) == (old pool).seats.has(anyone)

@@ -3,9 +3,9 @@
 // the rules and runs a replay, and `Live` follows a story as the live service should.
 import /src/absence { Absence }
 import /src/contract { Period }
+import /src/known { Edit }
 import /src/pool { PersonId }
 import /src/replay { Moves }
-import /src/known { Edit }
 import ./stories { Row, Step, Story }
 import ./worlds { World, day_count, names }
 

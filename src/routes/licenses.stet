@@ -6,7 +6,7 @@ import server/verbs { Verbs }
 import /src/access
 import /src/calendar { day_at }
 import /src/live
-import /src/pool { PersonId }
+import /src/pool { PersonId, leaves_others_alone }
 import /src/state { State, database }
 
 pub fn add_routes(edit router: http.Router<Text>) {
@@ -33,9 +33,7 @@ fn ask(edit state: State, person: PersonId, now: Moment) -> Response {
   // Only a stranger is refused, and nobody else's seat changes.
   claim succeeds == (old state).pool.seats.has(person)
   claim if succeeds { state.pool.seats.get(person)?.access is some(:editor) }
-  claim every other: PersonId {
-    other == person or state.pool.seats.get(other) == (old state).pool.seats.get(other)
-  }
+  claim leaves_others_alone((old state).pool, state.pool, person)
 
   if not state.pool.seats.has(person) { fail error.not_found() }
   outcome = match live.ask(edit state, person, day_at(now)) {
