@@ -3,7 +3,7 @@ import ./absence { Absence, Record }
 import ./activity { Activity, Report }
 import ./calendar { Day }
 import ./contract { Contract, Period }
-import ./event { Event }
+import ./event { Event, event_for }
 import ./known { Known }
 import ./library { Library }
 import ./pool {
@@ -266,12 +266,7 @@ pub fn ask(edit state: State, person: PersonId, today: Day) -> Answer {
   claim leaves_others_alone((old state).pool, state.pool, person)
 
   answer = state.pool.grant_request(person, today)
-  match answer {
-    :already_editor => {}
-    :notice_withdrawn => publish(edit state, today, :notice_withdrawn(person))
-    :restored(source) => publish(edit state, today, :restored(person, source))
-  }
-
+  if event_for(person, answer) is some(event) { publish(edit state, today, event) }
   answer
 }
 

@@ -1,8 +1,9 @@
 // The review, which applies a policy to the pool on one day. The live service runs it every night
 // and whenever its inputs change, and a replay runs it for each day of the past.
 import ./absence { Absence, who_is_away }
+import ./calendar { Day }
 import ./contract { Period }
-import ./event { Event }
+import ./event { Event, event_for }
 import ./known { Known }
 import ./policy { Policy }
 import ./pool {
@@ -190,11 +191,7 @@ fn restore_active(edit pool: Pool, known: Known, edit events: List<Event>) {
     if is_active { copy person } else { none }
   })
 
-  for person in active {
-    if pool.grant_fresh_start(person, known.today) is :restored(source) {
-      events.push(:restored(person, source))
-    }
-  }
+  for person in active { start_afresh(edit pool, person, known.today, edit events) }
 }
 
 // Whoever comes back from leave starts afresh, whatever has happened meanwhile.
@@ -209,12 +206,13 @@ fn welcome_back(edit pool: Pool, facts: Facts, edit events: List<Event>) {
   for at, person in people {
     invariant every done in people[..at] { pool.is_editor(done) }
 
-    match pool.grant_fresh_start(person, facts.known.today) {
-      :already_editor => {}
-      :notice_withdrawn => events.push(:notice_withdrawn(person))
-      :restored(source) => events.push(:restored(person, source))
-    }
+    start_afresh(edit pool, person, facts.known.today, edit events)
   }
+}
+
+fn start_afresh(edit pool: Pool, person: PersonId, today: Day, edit events: List<Event>) {
+  answer = pool.grant_fresh_start(person, today)
+  if event_for(person, answer) is some(event) { events.push(event) }
 }
 
 // A library with no editor gets back the maintainer whom downgrades would have spared. Those who

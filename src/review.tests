@@ -1,5 +1,4 @@
 import ./known { Edit }
-import ./calendar { Day }
 
 // A team whose activity is loaded by hand. Everyone joined, and last edited, on day 0.
 type Team {
