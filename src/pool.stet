@@ -78,10 +78,52 @@ pub fn Pool.has_maintainer_here(self, library: Maintainers, away: Set<PersonId>)
   library.any(person => @seats.has(person) and not away.has(person))
 }
 
+pub fn Pool.only_editor(self, library: Maintainers) -> PersonId? {
+  claim every person: PersonId { (result == some(person)) == @is_only_editor(person, library) }
+
+  only_one(library, person => @is_editor(person))
+}
+
+// Returns whom the policy has to spare for a library: its only editor, or else its only editor who
+// isn't away.
+pub fn Pool.needed_editor(self, library: Maintainers, away: Set<PersonId>) -> PersonId? {
+  claim every person: PersonId {
+    (result == some(person)) == @is_needed(person, library, away)
+  }
+
+  only = @only_editor(library)
+  if only is not none or away.is_empty() { return only }
+  only_one(library, person => @is_editor(person) and not away.has(person))
+}
+
+// Returns the maintainer who passes a test, if just one does.
+fn only_one(library: Maintainers, passes: fn(PersonId) -> Bool) -> PersonId? {
+  var found: PersonId? = none
+  for person in library {
+    if not passes(person) { continue }
+    if found is not none { return none }
+    found = person
+  }
+
+  found
+}
+
 pub spec fn Pool.is_only_editor(self, person: PersonId, library: Maintainers) -> Bool {
   library.has(person)
     and @is_editor(person)
     and every other in library { other == person or not @is_editor(other) }
+}
+
+// They're the library's only editor, or its only one who isn't away.
+pub spec fn Pool.is_needed(
+  self,
+  person: PersonId,
+  library: Maintainers,
+  away: Set<PersonId>,
+) -> Bool {
+  library.has(person) and @is_editor(person) and every other in library {
+    other == person or not @is_editor(other) or (away.has(other) and not away.has(person))
+  }
 }
 
 // The library has an editor, unless none of its maintainers has joined.
@@ -235,13 +277,6 @@ pub fn Pool.set_notice(edit self, person: PersonId, notice: Notice?) {
   @seats[person] = Seat { ..@seats[person], access }
 }
 
-// They're the library's only editor, or its only one who isn't away.
-fn Pool.is_needed(self, person: PersonId, library: Maintainers, away: Set<PersonId>) -> Bool {
-  library.has(person) and @is_editor(person) and library.all(other => {
-    other == person or not @is_editor(other) or (away.has(other) and not away.has(person))
-  })
-}
-
 // Makes a person a viewer, and returns true, if their notice has run out and no library depends on
 // them. Once a pool is set up, this is the only way to lose a license without handing it back.
 pub fn Pool.downgrade(
@@ -254,7 +289,7 @@ pub fn Pool.downgrade(
   claim result
     == ((old @seats).get(person)?.access is some(:on_notice(notice))
       and notice.due <= today
-      and not libraries.any(library => (old self).is_needed(person, library, away)))
+      and every library in libraries { not (old self).is_needed(person, library, away) })
   claim if result { not @is_editor(person) } else { identical(self, old self) }
   claim leaves_others_alone(old self, self, person)
   claim @licenses() == (old self).licenses()
@@ -273,7 +308,10 @@ pub fn Pool.downgrade(
   seat = @seats.get(person) else return false
   :on_notice(notice) = seat.access else return false
   if today < notice.due { return false }
-  if libraries.any(library => @is_needed(person, library, away)) { return false }
+  if libraries.any(it => it.has(person) and @needed_editor(it, away) == some(person)) {
+    return false
+  }
+
   @seats[person] = Seat { ..seat, access: :viewer(notice) }
   @editors -= 1
   true
@@ -301,7 +339,10 @@ pub fn Pool.hand_back(
   require @seats.has(person)
 
   if not @is_editor(person) { return :already_viewer }
-  if libraries.any(library => @is_needed(person, library, away: Set())) { return :only_editor }
+  if libraries.any(it => it.has(person) and @only_editor(it) == some(person)) {
+    return :only_editor
+  }
+
   @seats[person] = Seat { ..@seats[person], access: :handed_back(today) }
   @editors -= 1
   :handed_back

@@ -270,11 +270,7 @@ fn update_notices(edit pool: Pool, facts: Facts, away: Set<PersonId>, edit event
     (old pool).is_editor(person) or pool.seats.get(person) == (old pool).seats.get(person)
   }
 
-  var needed = only_editors(pool, facts.libraries)
-  if not away.is_empty() {
-    needed.add_all(only_editors(pool, facts.libraries, ignoring: away))
-  }
-
+  needed = Set.of(facts.libraries.filter_map(library => pool.needed_editor(library, away)))
   for person, seat in copy pool.seats {
     match seat.access {
       :editor => if facts.is_too_idle(person, seat) or away.has(person) {
@@ -290,24 +286,4 @@ fn update_notices(edit pool: Pool, facts: Facts, away: Set<PersonId>, edit event
       :viewer(_) | :handed_back(_) => {}
     }
   }
-}
-
-// Returns everyone who is the only editor of some library.
-pub fn only_editors(
-  pool: Pool,
-  libraries: [Maintainers],
-  ignoring: Set<PersonId> = Set(),
-) -> Set<PersonId> {
-  Set.of(libraries.filter_map(library => only_editor(pool, library, ignoring)))
-}
-
-fn only_editor(pool: Pool, library: Maintainers, ignoring: Set<PersonId>) -> PersonId? {
-  var found: PersonId? = none
-  for person in library {
-    if not pool.is_editor(person) or ignoring.has(person) { continue }
-    if found is not none { return none }
-    found = person
-  }
-
-  found
 }

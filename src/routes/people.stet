@@ -11,7 +11,6 @@ import /src/known { Known }
 import /src/live
 import /src/policy { Policy, Rhythm }
 import /src/pool { PersonId, Seat, takes_nothing }
-import /src/review
 import /src/state { State, database }
 import ./query
 
@@ -107,10 +106,10 @@ pub proof fn view_hides_others(
 
 fn views_of(state: State, people: [PersonId], today: Day) -> List<PersonView> {
   known = state.known(today)
-  needed = review.only_editors(state.pool, state.maintainers())
+  only_editors = Set.of(state.maintainers().filter_map(library => state.pool.only_editor(library)))
   people.map(id => {
     seat = error.found(state.pool.seats.get(id))
-    view_of(state.policy, known, id, seat, needed.has(id), state.absence_of(id))
+    view_of(state.policy, known, id, seat, only_editors.has(id), state.absence_of(id))
   })
 }
 
