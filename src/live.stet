@@ -178,11 +178,7 @@ proof fn sees_who_is_away(state: State, facts: Facts, today: Day) {
 
 pub fn set_library(edit state: State, name: Str, since: Day, maintainers: Maintainers, today: Day) {
   claim if fails { identical(state, old state) }
-  claim if succeeds {
-    state.serves_libraries() and state.has_licenses_waiting(today)
-  }
-
-  claim if succeeds and state.activity.is_valid() { state.looks_after_libraries(today) }
+  claim if succeeds { state.has_policy_applied(today) }
   claim if maintainers.all(it => (old state).pool.seats.has(it)) {
     strands_no_library(old state, state)
   }
@@ -235,11 +231,7 @@ pub fn set_absence(
     }
   }
 
-  claim if succeeds {
-    state.serves_libraries() and state.has_licenses_waiting(today)
-  }
-
-  claim if succeeds and state.activity.is_valid() { state.looks_after_libraries(today) }
+  claim if succeeds { state.has_policy_applied(today) }
 
   // Replacing a record on its day back doesn't undo the return.
   claim if succeeds and (old state).stored_absence(person)?.back_on == some(today) {
@@ -345,8 +337,7 @@ pub fn review_load(edit state: State, edited_today: [PersonId], today: Day) {
   claim drops_nothing((old state).pool, state.pool)
   claim state.pool.licenses() == (old state).pool.licenses() or state.pool.free() == 0
   claim keeps_editors(old state, state)
-  claim state.serves_libraries() and state.has_licenses_waiting(today)
-  claim if state.activity.is_valid() { state.looks_after_libraries(today) }
+  claim state.has_policy_applied(today)
   claim gives_full_notice(old state, state, today)
   claim waits_for_notice(old state, state, today)
   claim if state.activity.is_valid() {
@@ -417,8 +408,7 @@ pub fn review_load(edit state: State, edited_today: [PersonId], today: Day) {
 // Runs at midnight, or as soon after as the service is up.
 pub fn start_day(edit state: State, today: Day) {
   claim keeps_editors(old state, state)
-  claim state.serves_libraries() and state.has_licenses_waiting(today)
-  claim if state.activity.is_valid() { state.looks_after_libraries(today) }
+  claim state.has_policy_applied(today)
   claim reduces_in_time(old state, state, today)
   claim reuses_first(old state, state)
 

@@ -48,6 +48,13 @@ pub spec fn State.has_licenses_waiting(self, today: Day) -> Bool {
   }
 }
 
+// What's true once the policy has been applied.
+pub spec fn State.has_policy_applied(self, today: Day) -> Bool {
+  @serves_libraries()
+    and @has_licenses_waiting(today)
+    and if @activity.is_valid() { @looks_after_libraries(today) }
+}
+
 // They handed back, and no stored edit of theirs is from a later day. They aren't due back from
 // leave, and each of their libraries has an editor who isn't away.
 pub spec fn State.hand_back_stands(self, person: PersonId, today: Day) -> Bool {
