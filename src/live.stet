@@ -65,7 +65,7 @@ pub fn add_person(edit state: State, person: PersonId, since: Day, today: Day) {
 
 // Returns who is due back today, or was on a day that the service was down for. The caller passes
 // them to a review, since those days won't count again.
-fn take_returns(edit state: State, today: Day) -> List<PersonId> {
+fn take_returns(edit state: State, today: Day) -> Set<PersonId> {
   claim every person: PersonId {
     if state.stored_absence(person)?.back_on == some(today) { result.has(person) }
   }
@@ -73,23 +73,34 @@ fn take_returns(edit state: State, today: Day) -> List<PersonId> {
   claim every person in result { (old state).is_due_back(person, today) }
 
   last_done = replace(edit state.returns_through, today) else today
-  state.current_absences().filter_map((person, absence) => {
+  Set.of(state.current_absences().filter_map((person, absence) => {
     back_on = try absence.back_on
     if back_on == today or last_done < back_on < today { copy person } else { none }
-  })
+  }))
 }
 
-// The caller makes everyone in `arriving` an editor next, so their libraries need nobody else back.
-// Those in `were_due` come back, whatever their records say now.
-pub fn run_review(
-  edit state: State,
-  today: Day,
-  arriving: [PersonId] = [],
-  were_due: [PersonId] = [],
-) {
+// Runs a review, in which those who are due back from leave return.
+pub fn apply_policy(edit state: State, today: Day, arriving: [PersonId] = []) {
+  claim every person: PersonId {
+    if state.activity.is_valid() and (old state).hand_back_stands(person, today) {
+      state.pool.seats.get(person) == (old state).pool.seats.get(person)
+    }
+  }
+
+  returning = take_returns(edit state, today)
+  run_review(edit state, today, returning, arriving)
+}
+
+// Those in `returning` come back from leave, whatever their records say now. The caller makes
+// everyone in `arriving` an editor next, so their libraries need nobody else back.
+fn run_review(edit state: State, today: Day, returning: Set<PersonId>, arriving: [PersonId] = []) {
+  proved require every person: PersonId {
+    if state.stored_absence(person)?.back_on == some(today) { returning.has(person) }
+  }
+
   claim keeps_editors(old state, state)
   claim state.has_licenses_waiting(today)
-  claim every person in were_due { state.pool.is_editor(person) }
+  claim every person in returning { state.pool.is_editor(person) }
   claim every (_, library) in state.libraries.entries() {
     if library.versions.last() is some(latest) {
       state.pool.serves(latest.maintainers) or arriving.any(it => latest.maintainers.has(it))
@@ -116,12 +127,11 @@ pub fn run_review(
   claim every person: PersonId {
     if state.activity.is_valid()
         and (old state).hand_back_stands(person, today)
-        and not were_due.has(person) {
+        and not returning.has(person) {
       state.pool.seats.get(person) == (old state).pool.seats.get(person)
     }
   }
 
-  returning = Set.of(take_returns(edit state, today) + were_due)
   (known, libraries, periods) = (state.known(today), state.maintainers(), state.periods())
   absences = state.current_absences()
   facts = Facts { policy: state.policy, known, libraries, periods, arriving, absences, returning }
@@ -129,7 +139,7 @@ pub fn run_review(
   prove every person: PersonId {
     if state.activity.is_valid()
         and (old state).hand_back_stands(person, today)
-        and not were_due.has(person) {
+        and not returning.has(person) {
       review.hand_back_stands(state.pool, person, facts)
     }
   }
@@ -193,7 +203,7 @@ pub fn set_library(edit state: State, name: Str, since: Day, maintainers: Mainta
   library.set(since, maintainers)
   spec current = library.maintainers()
   state.libraries.put(name, library)
-  run_review(edit state, today)
+  apply_policy(edit state, today)
 
   // The review saw to this library, and took no editor from the others.
   prove if maintainers.all(it => (old state).pool.seats.has(it)) {
@@ -242,13 +252,14 @@ pub fn set_absence(
     if standing.would_be_lost_to(new, known_on) { fail OtherAbsence {} }
   }
 
-  // Up to now, the old record decides. So a return that's still to be made isn't lost, and a
-  // `back_on` that has passed brings none.
-  were_due = take_returns(edit state, today)
+  // Up to now, the old record decides, so a return that's still to be made isn't lost. The new one
+  // brings a return only if that's today, and none for a `back_on` that has passed.
+  var returning = take_returns(edit state, today)
+  if absence?.back_on == some(today) { returning.add(person) }
   var record = state.absences.get(person) else Record {}
   record.set(known_on, absence)
   state.absences.put(person, record)
-  run_review(edit state, today, were_due: were_due)
+  run_review(edit state, today, returning)
 }
 
 pub fn ask(edit state: State, person: PersonId, today: Day) -> Answer {
@@ -368,7 +379,7 @@ pub fn review_load(edit state: State, edited_today: [PersonId], today: Day) {
     if state.pool.is_editor(person) { _ = ask(edit state, person, today) }
   }
 
-  run_review(edit state, today, arriving: asking)
+  apply_policy(edit state, today, arriving: asking)
   spec reviewed = state.pool
   spec at_review = state
   for at, person in asking {
@@ -415,5 +426,5 @@ pub fn start_day(edit state: State, today: Day) {
   before = state.pool.licenses()
   if state.period_on(today) is some(period) { follow_period(edit state.pool, period, today) }
   publish_licenses(edit state, today, before)
-  run_review(edit state, today)
+  apply_policy(edit state, today)
 }

@@ -34,7 +34,7 @@ fn show_policy(_: Staff<Text>) -> Policy { database.state().policy }
 fn set_policy(caller: Staff<Text>, request: Request, policy: Policy) -> Response {
   database.write(request, caller, (state, tx) => {
     state.policy = policy
-    live.run_review(edit state, day_at(tx.now))
+    live.apply_policy(edit state, day_at(tx.now))
     http.empty(204)
   })
 }
