@@ -51,6 +51,12 @@ pub Pool is store.Row
 
 pub fn Pool.new() -> Pool { Pool {} }
 
+// Returns a pool with a license for each of these editors, and no others. A replay starts from one.
+pub fn Pool.of(take seats: Map<PersonId, Seat>) -> Pool {
+  editors = seats.values().count(seat => seat.is_editor())
+  Pool { seats, editors, held: editors }
+}
+
 // The number of licenses that are paid for.
 pub fn Pool.licenses(self) -> Size { max(@held, @minimum) }
 
@@ -278,7 +284,7 @@ pub fn Pool.set_notice(edit self, person: PersonId, notice: Notice?) {
 }
 
 // Makes a person a viewer, and returns true, if their notice has run out and no library depends on
-// them. Once a pool is set up, this is the only way to lose a license without handing it back.
+// them. This is the only way to lose a license without handing it back.
 pub fn Pool.downgrade(
   edit self,
   person: PersonId,
@@ -315,16 +321,6 @@ pub fn Pool.downgrade(
   @seats[person] = Seat { ..seat, access: :viewer(notice) }
   @editors -= 1
   true
-}
-
-// Sets a replay up with someone who was downgraded, and whose license was given up, before it
-// starts.
-pub fn Pool.start_as_viewer(edit self, person: PersonId, notice: Notice) {
-  require @is_editor(person)
-
-  @seats[person].access = :viewer(notice)
-  @editors -= 1
-  @held -= 1
 }
 
 pub type HandBack = handed_back | already_viewer | only_editor

@@ -1,13 +1,13 @@
 // Replays history under a policy, one day at a time, with the same pool and review as the live
 // service.
-import ./absence { Absence, Record, who_is_away }
+import ./absence { Absence, Record }
 import ./billing { Costs }
 import ./calendar { Day }
 import ./contract { Period }
 import ./known { Edit, Known }
 import ./library { Library }
 import ./policy { Policy }
-import ./pool { Maintainers, Notice, PersonId, Pool }
+import ./pool { Maintainers, Notice, PersonId, Pool, Seat }
 import ./review { Facts }
 
 pub type Person {
@@ -49,8 +49,8 @@ spec fn History.had_return(self, id: PersonId, day: Day) -> Bool {
   @had_on_record(id, day)?.back_on == some(day) or @had_on_record(id, day - 1)?.back_on == some(day)
 }
 
-// By what's known, they're away as a leaver, and left before the day's billing period.
-spec fn History.is_long_gone(self, id: PersonId, known: Known) -> Bool {
+// By what's known, they're away as a leaver, and left before that day's billing period.
+spec fn History.is_past_leaver(self, id: PersonId, known: Known) -> Bool {
   @had_on_record(id, known.today) is some(absence)
     and absence.back_on is none
     and @periods.first_where(it => it.start <= known.today < it.end) is some(period)
@@ -115,7 +115,7 @@ pub data Outcome {
   moves: Map<PersonId, Moves>,  // for each person who was ever downgraded or locked out
 }
 
-// Everyone who had joined by `from` starts with a license and no notice, unless they're long gone.
+// Everyone who had joined by `from` starts with a license and no notice, except for past leavers.
 // Nobody answers a notice except by editing. A viewer who comes to edit is locked out, and asks for
 // their license back.
 pub fn replay(history: History, policy: Policy, from: Day, to: Day) -> Outcome {
@@ -123,16 +123,11 @@ pub fn replay(history: History, policy: Policy, from: Day, to: Day) -> Outcome {
   claim before review.review(_, facts) { facts.known.today == from + review.review.calls.size }
   claim never uses Pool.downgrade except [review.review]
   claim never uses Pool.hand_back
-  claim never uses Pool.start_as_viewer except [starting_pool]
+  claim never uses Pool.of except [starting_pool]
 
-  // It starts with a license for each person who has joined and isn't long gone, and for nobody
-  // else.
+  // Its first review finds no license that a past leaver had.
   claim before review.review(pool, facts) {
-    if facts.known.today == from {
-      pool.held == pool.editors and every id, _ in pool.seats {
-        pool.is_editor(id) == not history.is_long_gone(id, facts.known)
-      }
-    }
+    if facts.known.today == from { history.starts_with(pool, facts.known) }
   }
 
   // It's told only what had come to light by that day.
@@ -146,7 +141,7 @@ pub fn replay(history: History, policy: Policy, from: Day, to: Day) -> Outcome {
     }
   }
 
-  claim never uses Pool.grant_fresh_start except [review.review, recall_returns]
+  claim never uses Pool.grant_fresh_start except [review.review]
 
   // It protects every library, with the maintainers that it had on that day.
   claim before review.review(_, facts) {
@@ -165,18 +160,23 @@ pub fn replay(history: History, policy: Policy, from: Day, to: Day) -> Outcome {
     periods == history.periods and first_day == from and daily.size == max(to - from + 1, 0)
   }
 
-  var pool = Pool(), known = Known(from), moves = Map<PersonId, Moves>(), daily = List<Size>()
-  var learned = List.filled(history.people.size, 0)
+  var known = Known(from), learned = List.filled(history.people.size, 0)
+  catch_up(edit known, edit learned, history)
+  var pool = starting_pool(history, known)
   var libraries = history.libraries.map(library => library.maintainers_on(from))
+  var moves = Map<PersonId, Moves>(), daily = List<Size>()
   for today in from..=to {
     invariant known.today <= today and history.had_shown(known)
     invariant review.review.calls.size == today - from and daily.size == today - from
     invariant are_as_on(libraries, history.libraries, max(today - 1, from))
+    invariant if today == from { known.today == from and history.starts_with(pool, known) }
 
-    known.advance_to(today)
-    catch_up(edit known, edit learned, history)
-    if today == from { pool = starting_pool(history, known) }
-    follow_handovers(edit libraries, history.libraries, today)
+    if today > from {
+      known.advance_to(today)
+      catch_up(edit known, edit learned, history)
+      follow_handovers(edit libraries, history.libraries, today)
+    }
+
     period = history.period_on(today)
     if today == period.start or today == from {
       pool.start_period(period.minimum, period.may_reduce)
@@ -204,58 +204,47 @@ pub fn replay(history: History, policy: Policy, from: Day, to: Day) -> Outcome {
   Outcome { costs: billing.costs(history.periods, from, daily), moves }
 }
 
+// There's a license for each person in the pool who isn't a past leaver, and for nobody else.
+spec fn History.starts_with(self, pool: Pool, known: Known) -> Bool {
+  pool.held == pool.editors
+    and every id, _ in pool.seats { pool.is_editor(id) == not @is_past_leaver(id, known) }
+}
+
 // Returns the pool as a replay's first day begins.
 fn starting_pool(history: History, known: Known) -> Pool {
-  claim result.held == result.editors and result.minimum == 0
-  claim every id, _ in result.seats { result.is_editor(id) == not history.is_long_gone(id, known) }
+  claim history.starts_with(result, known) and result.minimum == 0
+  claim every id, seat in result.seats { history.had_fresh_start(id, seat, known.today) }
 
-  var pool = Pool()
+  var seats = Map<PersonId, Seat>()
   for person in history.people {
-    invariant is_all_editors(pool)
-
-    if person.since < known.today { _ = pool.add(person.id, person.since) }
+    if person.since < known.today { seats[person.id] = starting_seat(history, person, known) }
   }
 
-  // This comes first, since a return would make a leaver an editor again.
-  recall_returns(edit pool, history, known.today)
-  (absences, period) = (history.absences_on(known.today), history.period_on(known.today))
-  away = who_is_away(absences, pool, known)
-  prove every id, _ in pool.seats {
-    if history.is_long_gone(id, known) { away.has(id) }
-  }
-
-  for id in away {
-    invariant pool.held == pool.editors and pool.minimum == 0
-    invariant every it, _ in pool.seats {
-      pool.is_editor(it) == (_rest.has(it) or not history.is_long_gone(it, known))
-    }
-
-    absence = absences[id]
-    if absence.is_leaving() and absence.from < period.start {
-      pool.start_as_viewer(id, Notice { given: absence.from, due: period.start })
-    }
-  }
-
-  pool
+  Pool.of(seats)
 }
 
-// Everyone holds a license without having asked for it, and there are no others.
-spec fn is_all_editors(pool: Pool) -> Bool {
-  pool.held == pool.editors
-    and pool.minimum == 0
-    and every _, seat in pool.seats { seat.is_editor() and seat.asked_on is none }
+// If the seat has a fresh start, that's a return from before the first day.
+spec fn History.had_fresh_start(self, id: PersonId, seat: Seat, first_day: Day) -> Bool {
+  if seat.renewed_on is some(day) { day < first_day and @had_return(id, day) }
 }
 
-// A return from before the first day starts idle days again, just as an edit from then does.
-fn recall_returns(edit pool: Pool, history: History, from: Day) {
-  claim before Pool.grant_fresh_start(_, id, day) { day < from and history.had_return(id, day) }
-  claim if is_all_editors(old pool) { is_all_editors(pool) }
+fn starting_seat(history: History, person: Person, known: Known) -> Seat {
+  claim result.is_editor() == not history.is_past_leaver(person.id, known)
+  claim history.had_fresh_start(person.id, result, known.today)
 
-  for id, record in history.absences {
-    invariant if is_all_editors(old pool) { is_all_editors(pool) }
+  record = history.absences.get(person.id) else return Seat { since: person.since }
 
-    if record.last_return_before(from) is some(day) { _ = pool.grant_fresh_start(id, day) }
-  }
+  // A return from before the first day starts idle days again, just as an edit from then does.
+  seat = Seat { since: person.since, renewed_on: record.last_return_before(known.today) }
+  absence = record.as_known_on(known.today) else return seat
+  billing_date = history.period_on(known.today).start
+  has_left = absence.is_leaving() and absence.keeps_away(known, person.id, seat)
+  if not has_left or absence.from >= billing_date { return seat }
+
+  // A past leaver starts as if given notice on leaving, so an edit from then on brings their
+  // license back. Nothing goes by a viewer's `due`. It's the billing date on which the license is
+  // taken to have been given up.
+  Seat { ..seat, access: :viewer(Notice { given: absence.from, due: billing_date }) }
 }
 
 // Learns what had become known by `known.today`. `learned` counts each person's news so far.
