@@ -6,13 +6,14 @@ import ./contract { Contract, Period }
 import ./event { Event, event_for }
 import ./known { Known }
 import ./library { Library }
+import ./policy { Policy }
 import ./pool {
   Answer, HandBack, Maintainers, PersonId, Pool, Seat, drops_nothing, leaves_others_alone,
   only_gives, takes_nothing,
 }
 import ./review { Facts }
 import ./state {
-  Entry, State, gives_full_notice, keeps_editors, reduces_in_time, only_the_absent_went,
+  Entry, Key, State, gives_full_notice, keeps_editors, reduces_in_time, only_the_absent_went,
   reuses_first, strands_no_library, waits_for_notice,
 }
 
@@ -80,7 +81,7 @@ fn take_returns(edit state: State, today: Day) -> Set<PersonId> {
 }
 
 // Runs a review, in which those who are due back from leave return.
-pub fn apply_policy(edit state: State, today: Day, arriving: [PersonId] = []) {
+fn apply_policy(edit state: State, today: Day, arriving: [PersonId] = []) {
   claim every person: PersonId {
     if state.activity.is_valid() and (old state).hand_back_stands(person, today) {
       state.pool.seats.get(person) == (old state).pool.seats.get(person)
@@ -184,6 +185,13 @@ proof fn sees_who_is_away(state: State, facts: Facts, today: Day) {
       facts.is_here(person, state.pool) == not state.is_away(person, today)
     }
   }
+}
+
+pub fn set_policy(edit state: State, policy: Policy, today: Day) {
+  claim state.policy == policy and state.has_policy_applied(today)
+
+  state.policy = policy
+  apply_policy(edit state, today)
 }
 
 pub fn set_library(edit state: State, name: Str, since: Day, maintainers: Maintainers, today: Day) {
@@ -300,8 +308,31 @@ pub fn hand_back(edit state: State, person: PersonId, today: Day) -> HandBack {
   answer
 }
 
-// Stores the edits of one load, which are listed by person.
-pub fn record_edits(edit state: State, load: [(PersonId, List<Report>)], today: Day) {
+// A person has one key, so a new one ends the one before.
+pub fn set_key(edit state: State, person: PersonId, hash: Str) {
+  state.keys.put(person, Key { hash })
+}
+
+pub fn revoke_key(edit state: State, person: PersonId) { state.keys.remove(person) }
+
+// Stores a load's edits, which are listed by person, takes all activity up to `through` as
+// complete, and applies the policy.
+pub fn load_activity(
+  edit state: State,
+  load: [(PersonId, List<Report>)],
+  through: Day,
+  today: Day,
+) {
+  record_edits(edit state, load, today)
+  state.activity.complete_through(through, today)
+  edited_today = load.filter_map(((person, reports)) => {
+    if reports.any(report => report.day == today) { copy person } else { none }
+  })
+
+  review_load(edit state, edited_today, today)
+}
+
+fn record_edits(edit state: State, load: [(PersonId, List<Report>)], today: Day) {
   spec is_past_first_notice = any (_, entry) in (old state).feed.entries() {
     entry.event is :notice_given(_, _) and entry.day < today
   }
@@ -339,7 +370,7 @@ pub fn record_edits(edit state: State, load: [(PersonId, List<Report>)], today: 
 // A review doesn't see today's edits until tomorrow, so those who made them count as having asked,
 // unless they've handed back today. Editors ask first, so as not to be downgraded, and viewers
 // last, to reuse what the review frees.
-pub fn review_load(edit state: State, edited_today: [PersonId], today: Day) {
+fn review_load(edit state: State, edited_today: [PersonId], today: Day) {
   claim every person in edited_today {
     state.pool.seats.get(person)?.access is some(:editor)
       or (old state).pool.has_handed_back_since(person, today)

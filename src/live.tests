@@ -6,7 +6,6 @@ import server/rules
 import server/saved_state
 import ./calendar { date_of, day_at }
 import ./contract { Terms }
-import ./policy { Policy }
 import ./pool { Notice }
 import ./state { database }
 
@@ -198,9 +197,7 @@ test "a notice, a downgrade and the way back take little memory, whichever histo
     tasks.isolated(limits: little_memory, () => {
       for _ in 0..2 {
         change((state, today) => {
-          record_edits(edit state, [("p0", [Report { day: today }])], today)
-          state.activity.complete_through(today - 1, today)
-          review_load(edit state, ["p0"], today)
+          load_activity(edit state, [("p0", [Report { day: today }])], today - 1, today)
         })
 
         _ = tasks.sleep(24h * 7)

@@ -95,16 +95,14 @@ fn load_activity(
     today = day_at(tx.now)
     through = coverage.through?.day_number() else today - 1
     error.check(through < today, "through must be a day that has ended.", code: "future")
-    var count = 0, edited_today = List<PersonId>()
+    var count = 0
     for person, rows in by_person {
       check_rows(state.pool, person, rows, today)
       count += rows.reports.size
-      if rows.reports.any(report => report.day == today) { edited_today.push(person) }
     }
 
-    live.record_edits(edit state, by_person.map((person, rows) => (person, rows.reports)), today)
-    state.activity.complete_through(through, today)
-    live.review_load(edit state, edited_today, today)
+    load = by_person.map((person, rows) => (person, rows.reports))
+    live.load_activity(edit state, load, through, today)
     activity_through = state.activity.through().map(day => date_of(day))
     http.json_of(200, Loaded { rows: count, activity_through })
   })

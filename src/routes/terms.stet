@@ -33,8 +33,7 @@ fn show_policy(_: Staff<Text>) -> Policy { database.state().policy }
 
 fn set_policy(caller: Staff<Text>, request: Request, policy: Policy) -> Response {
   database.write(request, caller, (state, tx) => {
-    state.policy = policy
-    live.apply_policy(edit state, day_at(tx.now))
+    live.set_policy(edit state, policy, day_at(tx.now))
     http.empty(204)
   })
 }
