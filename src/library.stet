@@ -1,6 +1,6 @@
 // A shared library, and who has maintained it over time.
 import ./calendar { Day }
-import ./pool { Maintainers }
+import ./pool { Maintainers, PersonId }
 
 pub data Version { since: Day, maintainers: Maintainers }
 pub data Library { versions: List<Version> = [] }  // earliest first
@@ -44,6 +44,11 @@ pub fn Library.maintainers_on(self, day: Day) -> Maintainers {
 }
 
 pub fn Library.maintainers(self) -> Maintainers { @versions.last()?.maintainers else Set() }
+
+// A library needs cover if it has maintainers, and all of them are away.
+pub fn needs_cover(maintainers: [PersonId], away: Set<PersonId>) -> Bool {
+  not maintainers.is_empty() and maintainers.all(it => away.has(it))
+}
 
 test "a library remembers who maintained it on each day" {
   var library = Library {}

@@ -108,6 +108,29 @@ fn History.complete_on(self, today: Day) -> Int {
   min(max(loaded, @loads[0].0 - 1), today - 1)
 }
 
+pub const max_days = 731
+
+pub type Refusal = no_contract | no_activity | past_activity | outside_contract | bad_length
+
+// Returns a replay's first and last days. Unless it's given dates, it covers the latest 365 days
+// that have both terms and complete activity.
+pub fn choose_days(
+  periods: [Period],
+  complete_through: Day?,
+  wanted_from: Day?,
+  wanted_to: Day?,
+) -> (Day, Day) {
+  first = periods.first() else fail Refusal.no_contract
+  (start, end) = (first.start, periods[periods.size - 1].end)
+  through = complete_through else fail Refusal.no_activity
+  to = wanted_to else min(through, end - 1)
+  from = wanted_from else max(to - 364, start)
+  if to > through { fail Refusal.past_activity }
+  if min(from, to) < start or to >= end { fail Refusal.outside_contract }
+  if not (0 <= to - from < max_days) { fail Refusal.bad_length }
+  (from, to)
+}
+
 pub data Moves { downgrades: List<Day> = [], lockouts: List<Day> = [] }
 
 pub data Outcome {

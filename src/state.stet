@@ -15,6 +15,7 @@ import ./known { Edit, Known }
 import ./library { Library }
 import ./policy { Policy }
 import ./pool { Maintainers, PersonId, Pool }
+import ./replay { History, Person }
 
 pub data Entry { day: Day, event: Event }
 
@@ -96,6 +97,25 @@ pub fn State.key_holder(self, hash: Str, today: Day) -> PersonId? {
 
 pub fn State.known(self, today: Day) -> Known {
   @activity.known_today(@pool.seats.keys(), today, @policy.daily_edit_days)
+}
+
+// Returns all that a replay goes by.
+pub fn State.history(self) -> History {
+  claim identical(result.libraries, @libraries.entries().map(row => row.1))
+  claim result.periods == @periods()
+  claim result.loads == @activity.loads_in_order()
+  claim every id: PersonId { result.absences.get(id) == @absences.row(id) }
+  claim every person in result.people {
+    every news in person.news { @activity.has(person.id, news) }
+  }
+
+  History {
+    people: @pool.seats.map((id, seat) => Person(id, seat.since, @activity.edits_by(id))),
+    libraries: @libraries.all().values(),
+    periods: @periods(),
+    loads: @activity.loads_in_order(),
+    absences: @absences.all().to_map(),
+  }
 }
 
 // This stops at the first such notice, and little comes before that but each person's joining.

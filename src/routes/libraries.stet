@@ -65,9 +65,9 @@ fn list_libraries(_: Staff<Text>, request: Request) -> Libraries {
   database.read(request, state => {
     away = state.away(today)
     libraries = state.libraries.all().map(row => {
-      (name, maintainers) = (row.key(), row.read(library => library.maintainers().keys()))
+      (name, maintainers) = (row.key(), row.read(it => it.maintainers().keys()))
       editors = maintainers.filter(it => state.pool.is_editor(it))
-      needs_cover = not maintainers.is_empty() and maintainers.all(it => away.has(it))
+      needs_cover = library.needs_cover(maintainers, away)
       LibraryView { name, maintainers, editors, needs_cover }
     })
 

@@ -4,11 +4,11 @@ import json { Json }
 import time { Date }
 import server/http { Later, Request, Staff }
 import server/verbs { Verbs }
-import /src/calendar { Day, date_of }
+import /src/calendar { date_of }
 import /src/contract { Money }
 import /src/policy { Policy }
 import /src/pool { PersonId }
-import /src/replay { History, Outcome, Person }
+import /src/replay { Outcome, Refusal, max_days }
 import /src/state { State, database }
 import ./query
 
@@ -18,47 +18,14 @@ pub fn add_routes(edit router: http.Router<Text>) {
   })
 }
 
-const max_days = 731
-
 data Wanted is Json { policy: Policy, from: Date? = none, to: Date? = none }
 
-// Unless it's given dates, a replay covers the latest 365 days that have both activity and terms.
-fn days_of(state: State, wanted: Wanted) -> (Day, Day) {
-  periods = state.periods()
-  first = periods.first() else fail error.conflict("Load the contract first.", code: "no_contract")
-  (start, end) = (first.start, periods[periods.size - 1].end)
-  through = state.activity.through()
-    else fail error.conflict("Load some activity first.", code: "no_activity")
-  to = wanted.to?.day_number() else min(through, end - 1)
-  from = wanted.from?.day_number() else max(to - 364, start)
-  if to > through {
-    fail error.conflict("Activity isn't complete that far.", code: "no_activity")
-  }
-
-  if min(from, to) < start or to >= end {
-    fail error.conflict("The billing dates don't cover those days.", code: "no_contract")
-  }
-
-  error.check(0 <= to - from < max_days, "A replay covers 1 to {max_days} days.", code: "bad_dates")
-  (from, to)
-}
-
-fn history_of(state: State) -> History {
-  claim identical(result.libraries, state.libraries.entries().map(row => row.1))
-  claim result.periods == state.periods()
-  claim result.loads == state.activity.loads_in_order()
-  claim every id: PersonId { result.absences.get(id) == state.absences.row(id) }
-  claim every person in result.people {
-    every news in person.news { state.activity.has(person.id, news) }
-  }
-
-  History {
-    people: state.pool.seats.map((id, seat) => Person(id, seat.since, state.activity.edits_by(id))),
-    libraries: state.libraries.all().values(),
-    periods: state.periods(),
-    loads: state.activity.loads_in_order(),
-    absences: state.absences.all().to_map(),
-  }
+table error_for(refusal: Refusal) -> error.Error {
+  :no_contract      => error.conflict("Load the contract first.", code: "no_contract")
+  :no_activity      => error.conflict("Load some activity first.", code: "no_activity")
+  :past_activity    => error.conflict("Activity isn't complete that far.", code: "no_activity")
+  :outside_contract => error.conflict("The billing dates don't cover those days.", code: "no_contract")
+  :bad_length       => error.bad_request("A replay covers 1 to {max_days} days.", code: "bad_dates")
 }
 
 data BillView { from: Date, to: Date, license_days: Int, amount: Money }
@@ -110,7 +77,7 @@ Comparison is Json { writes_null = true }
 
 fn comparison_of(state: State, wanted: Wanted) -> Comparison {
   claim before replay.replay(replayed, _, _, _) {
-    last history_of(state) returned stored and identical(stored, replayed)
+    last State.history(state) returned stored and identical(stored, replayed)
   }
 
   claim if succeeds {
@@ -123,8 +90,16 @@ fn comparison_of(state: State, wanted: Wanted) -> Comparison {
     result.proposed.adds_up() and result.current.adds_up() and result.no_reclaiming.adds_up()
   }
 
-  (from, to) = days_of(state, wanted)
-  history = history_of(state)
+  (from, to) = replay.choose_days(
+    state.periods(),
+    state.activity.through(),
+    wanted.from?.day_number(),
+    wanted.to?.day_number(),
+  ) catch refusal {
+    fail error_for(refusal)
+  }
+
+  history = state.history()
   outcome = replay.replay(history, wanted.policy, from, to)
   proposed = summary_of(outcome)
   current = summary_of(replay.replay(history, state.policy, from, to))
