@@ -210,10 +210,16 @@ pub fn set_library(edit state: State, name: Str, since: Day, maintainers: Mainta
   var library = state.libraries.get(name) else Library {}
   library.set(since, maintainers)
   spec current = library.maintainers()
+  prove every it in current { maintainers.has(it) }
   state.libraries.put(name, library)
   apply_policy(edit state, today)
 
   // The review saw to this library, and took no editor from the others.
+  prove state.pool.serves(current)
+  prove every it in current {
+    state.pool.seats.has(it) or not (old state).pool.seats.has(it)
+  }
+
   prove if maintainers.all(it => (old state).pool.seats.has(it)) {
     current.is_empty() or state.pool.has_editor(current)
   }

@@ -104,8 +104,23 @@ pub fn Pool.needed_editor(self, library: Maintainers, away: Set<PersonId>) -> Pe
 
 // Returns the maintainer who passes a test, if just one does.
 fn only_one(library: Maintainers, passes: fn(PersonId) -> Bool) -> PersonId? {
+  claim if result is some(only) {
+    library.has(only)
+      and passes(only)
+      and every other in library { other == only or not passes(other) }
+  } else {
+    every person in library {
+      if passes(person) {
+        any other in library { other != person and passes(other) }
+      }
+    }
+  }
+
   var found: PersonId? = none
   for person in library {
+    invariant if found is some(it) { library.has(it) and passes(it) and not _rest.has(it) }
+    invariant every it in library { _rest.has(it) or not passes(it) or found == some(it) }
+
     if not passes(person) { continue }
     if found is not none { return none }
     found = person

@@ -192,7 +192,9 @@ pub fn replay(history: History, policy: Policy, from: Day, to: Day) -> Outcome {
     invariant known.today <= today and history.had_shown(known)
     invariant review.review.calls.size == today - from and daily.size == today - from
     invariant are_as_on(libraries, history.libraries, max(today - 1, from))
-    invariant if today == from { known.today == from and history.starts_with(pool, known) }
+    invariant if today == from {
+      known.today == from and history.starts_with(pool, known) and pool.minimum == 0
+    }
 
     if today > from {
       known.advance_to(today)
@@ -205,6 +207,7 @@ pub fn replay(history: History, policy: Policy, from: Day, to: Day) -> Outcome {
       pool.start_period(period.minimum, period.may_reduce)
     }
 
+    prove if today == from { history.starts_with(pool, known) }
     arriving = history.people.filter_map(it => if it.since == today { copy it.id } else { none })
     for event in review.review(edit pool, Facts {
       policy,
@@ -240,6 +243,8 @@ fn starting_pool(history: History, known: Known) -> Pool {
 
   var seats = Map<PersonId, Seat>()
   for person in history.people {
+    invariant every id, seat in seats { seat.is_editor() == not history.is_past_leaver(id, known) }
+
     if person.since < known.today { seats[person.id] = starting_seat(history, person, known) }
   }
 
