@@ -3,12 +3,14 @@
 import tasks
 import server/access_test { Customer }
 import server/request_search
-import server/scenarios { TestClient, anonymous, day, kill, main_host, power_loss, start, wait }
+import server/scenarios { anonymous }
 import server/two_worlds
 import ./steps {
   add_editors, put_contract, put_library, put_policy, quarterly, set_up_one_free_license, stopped,
   team, try_library, try_load, try_replay, with_key, with_server,
 }
+
+with scenarios
 
 // Each person is a customer here, and the team serves them all. There are no leavers, since a
 // person has just one key. Revoking it is tested in routes/keys.tests.
@@ -30,13 +32,13 @@ fn set_up_person(name: Str) -> Customer {
   }
 }
 
-test "a person's key reaches nothing but their own license" with scenarios {
+test "a person's key reaches nothing but their own license" {
   set_time_limit(5m)
   access_test.run(with_server, set_up_person)
 }
 
 // Bia is a viewer with no library, so nothing that the team does about others concerns her.
-test "a person can't tell what has happened to someone else" with scenarios {
+test "a person can't tell what has happened to someone else" {
   set_time_limit(5m)
   secret = each(0..6)
   two_worlds.run(with_server, worlds => {
@@ -56,6 +58,6 @@ test "a person can't tell what has happened to someone else" with scenarios {
   })
 }
 
-test "no sequence of requests breaks a rule" (seed: request_search.Seed) with scenarios {
+test "no sequence of requests breaks a rule" (seed: request_search.Seed) {
   request_search.run(with_server, seed, set_up_person)
 }

@@ -28,7 +28,7 @@ pub Policy is Json
 pub data Habit { rhythm: Rhythm, idle_days: Size, last_edit: Day? }
 
 // Idle days are counted only where activity has been loaded, so missing data makes nobody idle.
-// They start again when a person joins, edits or asks for their license, or has a fresh start.
+// They start again when a person joins, edits, asks for their license or has a fresh start.
 pub fn Policy.habit(self, known: Known, person: PersonId, seat: Seat) -> Habit {
   edits = known.edits_by(person)
   last_edit = edits.last()?.day

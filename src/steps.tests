@@ -2,7 +2,7 @@
 // It starts on Monday 2027-03-01, at six in the morning in Brazil.
 //
 // A step whose name starts with `try_` returns the reply, and the others expect the call to
-// succeed. Outside a file's rows, a date with no year is in 2027.
+// succeed. A step's date may leave out its year, which is then 2027.
 import json { Json }
 import time
 import server/scenarios { Reply, TestClient, as_user, checkpoint, day, wait, write }

@@ -1,6 +1,6 @@
 // Scenes about asking for a license, and handing one back.
 import tasks
-import server/scenarios { TestClient, anonymous, kill, main_host, power_loss, start }
+import server/scenarios { anonymous, kill, main_host, power_loss, start }
 import /src/steps {
   add_editors, ana_stopped, anas, away, feed, hands_back, jump_to, licenses, load, pass_until,
   put_library, put_policy, set_up, set_up_one_free_license, stopped, stopped_and_monthly, team,

@@ -1,5 +1,5 @@
 // Scenes about the contract and the policy.
-import server/scenarios { day, kill, start, wait, anonymous }
+import server/scenarios { anonymous, day, kill, start, wait }
 import /src/steps {
   add_editors, ana_stopped, anas, away, events, feed, jump_to, licenses, pass_until, put_contract,
   put_policy, quarterly, set_up, stopped, stopped_and_monthly, team, three_rhythms,
