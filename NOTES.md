@@ -31,8 +31,8 @@ These are the ones that neither SPEC.md nor README.md gives.
 
 ### Requests
 - Days are Brasília's (UTC−3), and all amounts are in the contract's one currency.
-- `bad_query` comes before any other fault, and `bad_body` before a 404 for someone who hasn't been
-  added. Any 400 or 404 comes before `other_absence` or `later_handover`.
+- `bad_query` comes before any fault in the body. It and `bad_body` come before a 404 for someone who
+  hasn't been added. Any 400 or 404 comes before `other_absence` or `later_handover`.
 - An id is in lower case, and a library's name can't have a slash.
 - Adding someone again can only move their `editor_since` earlier. Someone added with a past date is
   published as `imported`, since their license isn't a new purchase. They take a free one if there is one.
@@ -100,7 +100,7 @@ These are the ones that neither SPEC.md nor README.md gives.
 - It ends any notice, with no `notice_withdrawn`.
 - It doesn't apply the policy. A library's cover, and the withdrawal of a notice of someone who is now
   its only editor, come when that's next applied.
-- A library's only editor who isn't away may hand back if it has another who is. It then gets a
+- A library's only editor who isn't away may hand back if it also has one who is away. It then gets a
   maintainer back, who may be them.
 - An edit that's too early to bring the license back still counts toward idle days and ends an absence,
   once it's known.

@@ -59,8 +59,8 @@ since she's her library's only editor. From here on, load each day's activity th
 - No event in the feed is changed or removed.
 
 **These are proved of the code that decides.**
-- Whoever asks for their license ends up an editor with no notice. Asking or handing back changes
-  nobody else's license or notice.
+- Whoever asks for their license ends up an editor with no notice, if the request can be saved. The
+  team has to ask for a leaver. Asking or handing back changes nobody else's license or notice.
 - Once the policy has been applied, everyone who is due back that day has a license, and every library
   with maintainers has an editor. If one of those maintainers isn't away, it has an editor who isn't.
 - Neither a load nor the policy undoes a hand-back, as long as no edit of that person's is from a later
@@ -70,7 +70,7 @@ since she's her library's only editor. From here on, load each day's activity th
   edits count as known on an earlier day.
 - Each day of a replay is decided only by the edits that count as known by then, and by the absences
   that were on record then. By those facts, it keeps the promise on notices, takes no library's last
-  editor, and buys a license only if none is free.
+  editor, and buys a license only if none is free. It takes the days before the first load as loaded.
 - Each bill in a replay is the exact price of its license-days, to the nearest cent. A cost is the sum
   of its bills, and a saving is the difference between two costs.
 - Only the team may call a route, apart from `/me`, `/me/license` and `/healthz`.
@@ -80,14 +80,15 @@ call that panics. Each saved change is also checked for a sound contract, and fo
 and libraries.
 
 **Everything else is only tested.** That includes:
-- Reading a request, telling who sent it, and writing the reply. It also includes applying the policy
-  at the right times, and keeping the minimum in step with the contract.
+- Reading a request, telling who sent it, and writing the reply.
+- That the policy is applied at the right times, that it's told correctly who has edited today and whom
+  a changed absence brings back, and that the minimum is kept in step with the contract.
 - That anything is reclaimed at all, since a service that did nothing would keep the first list of
   promises too. Rhythms, who gets notice and when, whom a library gets back, and the feed are compared
   with a plain model on each day of generated stories, which have late loads, corrections and power cuts.
 - That a replay is given all of the activity, runs the right policy for each cost, and counts each
   day's licenses and lockouts correctly. Replays are compared with the same model. In stories where the
-  team loads promptly and changes nothing after the fact, they're also compared with the live service.
+  team keeps tidy records and nobody hands back, they're also compared with the live service.
 - That a refused call changes nothing, and that a viewer with no library can't tell what has happened
   to anyone else.
 - What happens with crashes, outages, a full disk, simultaneous requests and the largest sizes, and
